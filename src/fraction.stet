@@ -1,0 +1,196 @@
+// Exact fractions of any size.
+import big { Integer }
+import ./ratio { Ratio }
+
+// Two of these can be multiplied, and two such products added, without overflowing an Int.
+const max_small = 2_000_000_000
+
+type Small = Int where -max_small <= it <= max_small
+
+// Most fractions are small, and those take no memory of their own.
+type Parts = small(top: Small, bottom: Small) | large(Frozen<LargeParts>)
+data LargeParts { top: Integer, bottom: Integer }
+
+// It's in lowest terms, and small if it can be, so `==` compares values.
+pub type Fraction { parts: Parts }
+  claim @value().is_number()
+
+pub spec fn Fraction.value(self) -> Ratio {
+  match @parts {
+    :small(top, bottom) => Ratio { top, bottom }
+    :large(parts) => Ratio { top: parts.top.value(), bottom: parts.bottom.value() }
+  }
+}
+
+pub const zero = Fraction { parts: :small(0, 1) }
+pub const one = Fraction { parts: :small(1, 1) }
+
+pub fn whole(n: Int) -> Fraction { of_integers(Integer.from_int(n), Integer.from_int(1)) }
+
+fn of_ints(top: Int, bottom: Int) -> Fraction {
+  require top > Int.min_value(), bottom > 0
+  claim result.value().equals(Ratio { top, bottom })
+
+  common = top.gcd(bottom)
+  (lowest_top, lowest_bottom) = (top / common, bottom / common)
+  if Small.of(lowest_top) is some(small_top) and Small.of(lowest_bottom) is some(small_bottom) {
+    return Fraction { parts: :small(small_top, small_bottom) }
+  }
+
+  parts = LargeParts { top: Integer.from_int(lowest_top), bottom: Integer.from_int(lowest_bottom) }
+  Fraction { parts: :large(Frozen.of(parts)) }
+}
+
+pub fn of_integers(top: Integer, bottom: Integer) -> Fraction {
+  require bottom.sign() > 0
+  claim result.value().equals(Ratio { top: top.value(), bottom: bottom.value() })
+
+  common = top.magnitude.gcd(bottom.magnitude).to_integer()
+  parts = LargeParts { top: divide_exactly(top, common), bottom: divide_exactly(bottom, common) }
+  if to_small(parts.top) is some(small_top) and to_small(parts.bottom) is some(small_bottom) {
+    return Fraction { parts: :small(small_top, small_bottom) }
+  }
+
+  Fraction { parts: :large(Frozen.of(parts)) }
+}
+
+fn to_small(n: Integer) -> Small? { Small.of(try n.to_int()) }
+
+fn divide_exactly(n: Integer, divisor: Integer) -> Integer {
+  claim result.value() * divisor.value() == n.value()
+
+  division = n.div_rem_truncated(divisor) else panic("a common divisor isn't zero")
+  if not division.remainder.is_zero() { panic("a common divisor leaves no remainder") }
+  division.quotient
+}
+
+pub fn Fraction.top(self) -> Integer {
+  claim result.value() == @value().top
+
+  match @parts {
+    :small(top, _) => Integer.from_int(top)
+    :large(parts) => parts.top
+  }
+}
+
+pub fn Fraction.bottom(self) -> Integer {
+  claim result.value() == @value().bottom
+
+  match @parts {
+    :small(_, bottom) => Integer.from_int(bottom)
+    :large(parts) => parts.bottom
+  }
+}
+
+pub fn Fraction.sign(self) -> Int {
+  claim result == if @value().top < 0 { -1 } else if @value().top == 0 { 0 } else { 1 }
+
+  match @parts {
+    :small(top, _) => top.sign()
+    :large(parts) => parts.top.sign()
+  }
+}
+
+pub fn Fraction.is_zero(self) -> Bool { @sign() == 0 }
+
+pub fn Fraction.is_below(self, other: Fraction) -> Bool {
+  claim result == not other.value().is_at_most(@value())
+
+  if @parts is :small(a, b) and other.parts is :small(c, d) { return a * d < c * b }
+  @top().mul(other.bottom()).compare(other.top().mul(@bottom())) < 0
+}
+
+pub fn Fraction.min(self, other: Fraction) -> Fraction {
+  if other.is_below(self) { other } else { self }
+}
+
+pub fn Fraction.max(self, other: Fraction) -> Fraction {
+  if @is_below(other) { other } else { self }
+}
+
+pub fn Fraction.negated(self) -> Fraction {
+  claim result.value() == @value().negated()
+
+  match @parts {
+    :small(top, bottom) => Fraction { parts: :small(-top, bottom) }
+    :large(parts) => {
+      Fraction {
+        parts: :large(Frozen.of(LargeParts { top: parts.top.neg(), bottom: parts.bottom })),
+      }
+    }
+  }
+}
+
+pub fn Fraction.plus(self, other: Fraction) -> Fraction {
+  claim result.value().equals(@value().plus(other.value()))
+
+  if @parts is :small(a, b) and other.parts is :small(c, d) { return of_ints(a * d + c * b, b * d) }
+  top = @top().mul(other.bottom()).add(other.top().mul(@bottom()))
+  of_integers(top, @bottom().mul(other.bottom()))
+}
+
+pub fn Fraction.minus(self, other: Fraction) -> Fraction {
+  claim result.value().equals(@value().plus(other.value().negated()))
+
+  @plus(other.negated())
+}
+
+pub fn Fraction.times(self, other: Fraction) -> Fraction {
+  claim result.value().equals(@value().times(other.value()))
+
+  if @parts is :small(a, b) and other.parts is :small(c, d) { return of_ints(a * c, b * d) }
+  of_integers(@top().mul(other.top()), @bottom().mul(other.bottom()))
+}
+
+pub fn Fraction.inverse(self) -> Fraction {
+  require not @is_zero()
+  claim result.value().equals(@value().inverse())
+
+  if @parts is :small(top, bottom) { return of_ints(bottom * top.sign(), top.abs()) }
+  of_integers(@bottom().mul_int(@sign()), @top().abs())
+}
+
+pub fn Fraction.over(self, divisor: Fraction) -> Fraction {
+  require not divisor.is_zero()
+
+  @times(divisor.inverse())
+}
+
+pub fn Fraction.power(self, exponent: Size) -> Fraction {
+  of_integers(@top().pow(exponent), @bottom().pow(exponent))
+}
+
+pub fn Fraction.floor(self) -> Fraction {
+  division = @top().div_rem_floor(@bottom()) else panic("a denominator isn't zero")
+  of_integers(division.quotient, Integer.from_int(1))
+}
+
+pub fn Fraction.ceiling(self) -> Fraction { @negated().floor().negated() }
+
+pub fn Fraction.is_whole(self) -> Bool { @bottom().to_int() == 1 }
+
+// Reads digits with an optional decimal point, such as 12 or 0.25.
+pub fn parse_decimal(text: Str) -> Fraction? {
+  (digits, after_point) = text.cut('.')
+  if digits.is_empty() or after_point == "" { return none }
+  places = after_point else ""
+  top = try big.Nat.parse_decimal(digits + places, max_digits: text.size)
+  of_integers(top.to_integer(), Integer.from_int(10).pow(places.size))
+}
+
+// A fraction prints exactly: as a decimal if it has one that ends, and otherwise as in 1/3.
+pub Fraction is Shown {
+  fn text(self) -> Text {
+    // A denominator that divides any power of ten divides this one.
+    places = Size(@bottom().magnitude.bit_length())
+    scaled = @times(whole(10).power(places))
+    if not scaled.is_whole() { return "{@top()}/{@bottom()}" }
+
+    digits = scaled.top().abs().decimal().pad_start(places + 1, fill: '0')
+    point = digits.size - places
+    sign = if @sign() < 0 { "-" } else { "" }
+    var text = "{sign}{digits[..point]}.{digits[point..]}"
+    while text.ends_with("0") { _ = text.pop() }
+    text.trim_suffix(".")
+  }
+}

@@ -1,0 +1,31 @@
+// The rational numbers as a textbook defines them. Claims use these to say what exact arithmetic
+// means, and none of this is built into the program.
+
+// The number top / bottom. It needn't be in lowest terms.
+pub spec data Ratio { top: Int, bottom: Int }
+
+pub spec fn Ratio.is_number(self) -> Bool { @bottom > 0 }
+
+pub spec fn Ratio.equals(self, other: Ratio) -> Bool { @top * other.bottom == other.top * @bottom }
+
+pub spec fn Ratio.is_at_most(self, other: Ratio) -> Bool {
+  @top * other.bottom <= other.top * @bottom
+}
+
+pub spec fn Ratio.negated(self) -> Ratio { Ratio { top: -@top, bottom: @bottom } }
+
+pub spec fn Ratio.plus(self, other: Ratio) -> Ratio {
+  Ratio { top: @top * other.bottom + other.top * @bottom, bottom: @bottom * other.bottom }
+}
+
+pub spec fn Ratio.times(self, other: Ratio) -> Ratio {
+  Ratio { top: @top * other.top, bottom: @bottom * other.bottom }
+}
+
+pub spec fn Ratio.inverse(self) -> Ratio {
+  if @top < 0 {
+    Ratio { top: -@bottom, bottom: -@top }
+  } else {
+    Ratio { top: @bottom, bottom: @top }
+  }
+}

@@ -1,0 +1,126 @@
+// A ranking formula, and the score that it gives to a page.
+import ./fraction { Fraction }
+
+// Byte offsets in the formula's source.
+pub data Span { start: Size, end: Size }
+
+pub type Direction = increasing | decreasing
+
+// A signal with no direction may move the score either way.
+pub data Signal { name: Text, low: Fraction, high: Fraction, is_whole: Bool, direction: Direction? }
+
+pub fn Signal.allows(self, value: Fraction) -> Bool {
+  not value.is_below(@low) and not @high.is_below(value) and (value.is_whole() or not @is_whole)
+}
+
+// A value for each signal, in the order that they're declared.
+pub type Page = List<Fraction>
+
+pub data Point { x: Fraction, y: Fraction }
+
+// Straight lines join the points, whose x's rise. It's flat before the first and after the last.
+pub data Curve { points: List<Point> } where points.size > 0
+
+pub fn slope_between(from: Point, to: Point) -> Fraction {
+  to.y.minus(from.y).over(to.x.minus(from.x))
+}
+
+pub fn Curve.at(self, x: Fraction) -> Fraction {
+  next = @points.partition_point(point => point.x.is_below(x))
+  if next == 0 { return @points[0].y }
+  from = @points[next - 1]
+  to = @points.get(next) else return from.y
+  from.y.plus(slope_between(from, to).times(x.minus(from.x)))
+}
+
+pub type Operator = add | subtract | multiply | divide | min | max
+
+// The columns say whether it holds when the left side is below, equal to or above the right.
+pub table Relation | symbol: Str | if_below: Bool | if_equal: Bool | if_above: Bool {
+  less             | "<"         | true           | false          | false
+  at_most          | "<="        | true           | true           | false
+  equal            | "=="        | false          | true           | false
+  not_equal        | "!="        | true           | false          | true
+  at_least         | ">="        | false          | true           | true
+  greater          | ">"         | false          | false          | true
+}
+
+pub fn Relation.holds(self, left: Fraction, right: Fraction) -> Bool {
+  if left.is_below(right) {
+    @if_below
+  } else if right.is_below(left) {
+    @if_above
+  } else {
+    @if_equal
+  }
+}
+
+// A position in a formula's nodes.
+pub type NodeId = Size
+
+pub data Threshold { left: NodeId, relation: Relation, right: NodeId, span: Span }
+
+pub type Expression =
+  | number(Fraction)
+  | signal(Size)
+  | negate(NodeId)
+  | binary(Operator, left: NodeId, right: NodeId)
+  | power(base: NodeId, exponent: Size)
+  | lookup(curve: Size, argument: NodeId)
+  | branch(Threshold, yes: NodeId, no: NodeId)
+
+pub fn Expression.operands(self) -> List<NodeId> {
+  match self {
+    :number(_) | :signal(_) => []
+    :negate(operand) | :power(operand, _) | :lookup(_, operand) => [operand]
+    :binary(_, left, right) => [left, right]
+    :branch(threshold, yes, no) => [threshold.left, threshold.right, yes, no]
+  }
+}
+
+pub data Node { expression: Expression, span: Span }
+
+// Each node comes after its operands. All the uses of a `let` share its node.
+pub data Formula { signals: List<Signal>, curves: List<Curve>, nodes: List<Node>, score: NodeId }
+
+// Returns each node's value, which is none if working it out divides by zero. That doesn't spread
+// from a branch that isn't taken.
+pub fn Formula.values(self, page: [Fraction]) -> List<Fraction?> {
+  var values = List<Fraction?>()
+  for node in @nodes { values.push(@evaluate(node.expression, page, values)) }
+  values
+}
+
+pub fn Formula.score_of(self, page: [Fraction]) -> Fraction? { @values(page)[@score] }
+
+fn Formula.evaluate(
+  self,
+  expression: Expression,
+  page: [Fraction],
+  values: [Fraction?],
+) -> Fraction? {
+  match expression {
+    :number(value) => value
+    :signal(index) => page[index]
+    :negate(operand) => (try values[operand]).negated()
+    :binary(operator, left, right) => operator.apply(try values[left], try values[right])
+    :power(base, exponent) => (try values[base]).power(exponent)
+    :lookup(curve, argument) => @curves[curve].at(try values[argument])
+    :branch(threshold, yes, no) => values[if try threshold.holds(values) { yes } else { no }]
+  }
+}
+
+pub fn Threshold.holds(self, values: [Fraction?]) -> Bool? {
+  @relation.holds(try values[@left], try values[@right])
+}
+
+pub fn Operator.apply(self, left: Fraction, right: Fraction) -> Fraction? {
+  match self {
+    :add => left.plus(right)
+    :subtract => left.minus(right)
+    :multiply => left.times(right)
+    :divide => if right.is_zero() { none } else { left.over(right) }
+    :min => left.min(right)
+    :max => left.max(right)
+  }
+}

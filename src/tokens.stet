@@ -12,8 +12,9 @@ const digits = ascii_set("0123456789")
 const word_bytes = ascii_set_where(c => c is 'a'..='z' | 'A'..='Z' | '0'..='9' | '_')
 
 // A symbol comes before any shorter one that it starts with.
-const symbols: List<Text> =
-  ["<=", ">=", "==", "!=", "<", ">", "=", "+", "-", "*", "/", "^", "(", ")", ",", ":"]
+const symbols: List<Text> = [
+  "<=", ">=", "==", "!=", "<", ">", "=", "+", "-", "*", "/", "^", "(", ")", ",", ":",
+]
 
 fn read_token(edit input: scan.Scanner) -> Token {
   first = input.skip_to_token()
@@ -55,7 +56,7 @@ pub fn Tokens.new(source: Str) -> Tokens {
 pub fn Tokens.peek(self) -> read Token { @all[@position] }
 
 pub fn Tokens.advance(edit self) -> Token {
-  token = @peek()
+  token = copy @peek()
   if token.kind != :end { @position += 1 }
   token
 }

@@ -1,0 +1,83 @@
+const declarations = """
+  signal x: -10 to 10, increasing  # a comment
+  curve ramp = (0, 0), (2, 1), (4, -1/3)
+  steps tier = (0, 5), (1, 6), (3, 7)
+  let twice = 2 * x
+
+  """
+
+// The scores when x is -1, 0, 1 and 3.
+fn scores(expression: Str) -> Text {
+  parsed = parse("{declarations}score = {expression}")
+  [-1, 0, 1, 3]
+    .map(x => parsed.score_of([fraction.whole(x)]).map(score => "{score}") else "?")
+    .join(" ")
+}
+
+// The message, and the text that it points to.
+fn complaint(source: Str) -> Text {
+  _ = parse(source) catch e { return "{source[e.span.start..e.span.end]}: {e.message}" }
+  "accepted"
+}
+
+test "a signal has a range and a direction" {
+  parsed = parse("signal a: whole -1 to 5, decreasing signal b: 0.5 to 2/3, any score = a")
+  expect parsed.signals.map(
+    s => "{s.name} {s.low} {s.high} {s.is_whole} {s.direction?.name else "-"}"
+  ) == ["a -1 5 true decreasing", "b 0.5 2/3 false -"]
+}
+
+test "arithmetic binds as it usually does" {
+  expect scores("1 - x - twice * 2") == "6 1 -4 -14"
+  expect scores("-x^2 + x^0") == "0 1 0 -8"
+  expect scores("6 / x / (1 + 1)") == "-3 ? 3 1"
+}
+
+test "caps, curves and steps" {
+  expect scores("min(x, 2, twice)") == "-2 0 1 2"
+  expect scores("max(x, 0.5)") == "0.5 0.5 1 3"
+  expect scores("abs(x)") == "1 0 1 3"
+  expect scores("clamp(x, 0, 2)") == "0 0 1 2"
+  expect scores("ramp(x)") == "0 0 0.5 1/3"
+  expect scores("tier(x)") == "5 5 6 7"
+}
+
+test "each comparison, on both sides of its threshold and at it" {
+  expect ["<", "<=", "==", "!=", ">=", ">"].map(symbol => scores("if x {symbol} 0 then 1 else 0"))
+    == ["1 0 0 0", "1 1 0 0", "0 1 0 0", "1 0 1 1", "0 1 1 1", "0 0 1 1"]
+}
+
+test "conditions combine, and stop as soon as they're settled" {
+  expect scores("if x < 0 or x > 0 and not x == 3 then 1 else 0") == "1 0 1 0"
+  expect scores("if (x < 0 or x > 0) and (x + 1) < 4 then 1 else 0") == "1 0 1 0"
+  expect scores("if 0 <= x < 3 then 1 else 0") == "0 1 1 0"
+  expect scores("if x != 0 and 1 / x < 1 then 1 else if x == 0 then 2 else 3") == "1 2 3 1"
+  expect scores("if x == 0 or 1 / x < 1 then 1 else 0") == "1 1 0 1"
+}
+
+test "a mistake is explained and located" {
+  expect complaint("")
+    == ": expected `signal`, `curve`, `steps`, `let` or `score`, but found the end of the file"
+  expect complaint("score = y") == "y: `y` isn't declared above this"
+  expect complaint("let a = a score = a") == "a: `a` isn't declared above this"
+  expect complaint("let a = 1 let a = 2") == "a: `a` is already declared"
+  expect complaint("let min = 1") == "min: `min` is a reserved word"
+  expect complaint("score = 1 2") == "2: expected the file to end after the score, but found `2`"
+  expect complaint("score = 1 < 2") == "1 < 2: expected a number, but this is a condition"
+  expect complaint("score = if 1 then 2 else 3")
+    == "1: expected a condition such as `x > 0`, but this is a number"
+  expect complaint("score = 2^101")
+    == "101: expected a whole exponent from 0 to 100, but found `101`"
+  expect complaint("score = 2^0.5")
+    == "0.5: expected a whole exponent from 0 to 100, but found `0.5`"
+  expect complaint("score = min(1)") == "min(1): `min` takes two values or more"
+  expect complaint("signal a: 2 to 1, any") == "2 to 1: this range is empty"
+  expect complaint("signal a: 0 to 1/0, any") == "1/0: this divides by zero"
+  expect complaint("signal a: whole 0 to 0.5, any")
+    == "0 to 0.5: a whole signal's range needs whole ends"
+  expect complaint("signal a: 0 to 1, up")
+    == "up: expected `increasing`, `decreasing` or `any`, but found `up`"
+  expect complaint("curve c = (1, 0), (1, 2)")
+    == "(1, 2): each point needs a larger input than the one before it"
+  expect complaint("score = {"(".repeat(600)}") == "(: this is nested too deeply"
+}

@@ -50,7 +50,7 @@ fn Parser.condition_since(self, start: Size, take condition: Condition) -> Phras
 fn Parser.read_amount(edit self) -> NodeId { @read_or().amount() }
 
 fn Parser.read_or(edit self) -> Phrase {
-  max_depth 500
+  max_depth 300
 
   first = @read_and()
   if @tokens.peek().text != "or" { return first }

@@ -1,0 +1,334 @@
+// What's known of a number: its bounds, and whether it can be zero.
+import ./fraction { Fraction, zero }
+import ./ratio { Ratio, order_is_transitive, product_is_bounded, sums_keep_order }
+
+// An end that's none is infinite. `skips_zero` keeps the strictness of a test such as `x > 0`,
+// which closed ends would lose.
+pub data Interval { low: Fraction?, high: Fraction?, skips_zero: Bool = false }
+
+pub spec fn Interval.has(self, x: Ratio) -> Bool {
+  x.is_number()
+    and is_lower_bound(@low, x)
+    and is_upper_bound(@high, x)
+    and not (@skips_zero and x.top == 0)
+}
+
+spec fn is_lower_bound(end: Fraction?, x: Ratio) -> Bool {
+  end is not some(low) or low.value().is_at_most(x)
+}
+
+spec fn is_upper_bound(end: Fraction?, x: Ratio) -> Bool {
+  end is not some(high) or x.is_at_most(high.value())
+}
+
+pub const everything = Interval { low: none, high: none }
+
+pub fn exactly(value: Fraction) -> Interval { Interval { low: value, high: value } }
+
+pub fn between(low: Fraction, high: Fraction) -> Interval { Interval { low, high } }
+
+pub fn Interval.only_value(self) -> Fraction? {
+  if @low == @high { @low } else { none }
+}
+
+pub fn Interval.may_be_negative(self) -> Bool {
+  claim every x: Ratio {
+    if @has(x) and x.top < 0 { result }
+  }
+
+  @low is not some(low) or low.sign() < 0
+}
+
+pub fn Interval.may_be_positive(self) -> Bool {
+  claim every x: Ratio {
+    if @has(x) and x.top > 0 { result }
+  }
+
+  @high is not some(high) or high.sign() > 0
+}
+
+pub fn Interval.may_be_zero(self) -> Bool {
+  claim every x: Ratio {
+    if @has(x) and x.top == 0 { result }
+  }
+
+  not (@skips_zero
+    or (@low is some(low) and low.sign() > 0)
+    or (@high is some(high) and high.sign() < 0))
+}
+
+pub fn Interval.has_both_signs(self) -> Bool { @may_be_negative() and @may_be_positive() }
+
+pub fn Interval.is_empty(self) -> Bool {
+  claim every x: Ratio {
+    if @has(x) { not result }
+  }
+
+  if @low is some(low) and @high is some(high) and high.is_below(low) { return true }
+  not (@may_be_negative() or @may_be_zero() or @may_be_positive())
+}
+
+// In these two, none stands for the infinity that loses.
+fn least_known(a: Fraction?, b: Fraction?) -> Fraction? {
+  if a is some(x) and b is some(y) { x.min(y) } else { a else b }
+}
+
+fn greatest_known(a: Fraction?, b: Fraction?) -> Fraction? {
+  if a is some(x) and b is some(y) { x.max(y) } else { a else b }
+}
+
+// In these two, none stands for the infinity that wins.
+fn least_end(a: Fraction?, b: Fraction?) -> Fraction? { (try a).min(try b) }
+
+fn greatest_end(a: Fraction?, b: Fraction?) -> Fraction? { (try a).max(try b) }
+
+pub fn Interval.intersection(self, other: Interval) -> Interval {
+  claim every x: Ratio {
+    if @has(x) and other.has(x) { result.has(x) }
+  }
+
+  Interval {
+    low: greatest_known(@low, other.low),
+    high: least_known(@high, other.high),
+    skips_zero: @skips_zero or other.skips_zero,
+  }
+}
+
+// Covers both, and the gap between them apart from zero.
+pub fn Interval.union(self, other: Interval) -> Interval {
+  claim every x: Ratio {
+    if @has(x) or other.has(x) { result.has(x) }
+  }
+
+  Interval {
+    low: least_end(@low, other.low),
+    high: greatest_end(@high, other.high),
+    skips_zero: not @may_be_zero() and not other.may_be_zero(),
+  }
+}
+
+// Covers both, and all of the gap between them.
+pub fn Interval.hull(self, other: Interval) -> Interval {
+  both = @union(other)
+  Interval { ..both, skips_zero: both.skips_zero and not both.has_both_signs() }
+}
+
+pub fn Interval.min(self, other: Interval) -> Interval {
+  claim every x: Ratio {
+    every y: Ratio {
+      if @has(x) and other.has(y) {
+        result.has(if x.is_at_most(y) { x } else { y })
+      }
+    }
+  }
+
+  Interval { ..@union(other), high: least_known(@high, other.high) }
+}
+
+pub fn Interval.max(self, other: Interval) -> Interval {
+  claim every x: Ratio {
+    every y: Ratio {
+      if @has(x) and other.has(y) {
+        result.has(if x.is_at_most(y) { y } else { x })
+      }
+    }
+  }
+
+  Interval { ..@union(other), low: greatest_known(@low, other.low) }
+}
+
+pub fn Interval.negated(self) -> Interval {
+  claim every x: Ratio { result.has(x.negated()) == @has(x) }
+
+  Interval { low: negated_end(@high), high: negated_end(@low), skips_zero: @skips_zero }
+}
+
+fn negated_end(end: Fraction?) -> Fraction? { (try end).negated() }
+
+pub fn Interval.plus(self, other: Interval) -> Interval {
+  claim every x: Ratio {
+    every y: Ratio {
+      if @has(x) and other.has(y) { result.has(x.plus(y)) }
+    }
+  }
+
+  may_cancel = (@may_be_negative() and other.may_be_positive())
+    or (@may_be_positive() and other.may_be_negative())
+    or (@may_be_zero() and other.may_be_zero())
+  Interval {
+    low: sum_of_ends(@low, other.low),
+    high: sum_of_ends(@high, other.high),
+    skips_zero: not may_cancel,
+  }
+}
+
+fn sum_of_ends(a: Fraction?, b: Fraction?) -> Fraction? {
+  claim every x: Ratio {
+    every y: Ratio {
+      if x.is_number() and y.is_number() and is_lower_bound(a, x) and is_lower_bound(b, y) {
+        is_lower_bound(result, x.plus(y))
+      }
+    }
+  }
+
+  claim every x: Ratio {
+    every y: Ratio {
+      if x.is_number() and y.is_number() and is_upper_bound(a, x) and is_upper_bound(b, y) {
+        is_upper_bound(result, x.plus(y))
+      }
+    }
+  }
+
+  (left, right) = (try a, try b)
+  sum = left.plus(right)
+  spec exact = left.value().plus(right.value())
+  prove every x: Ratio {
+    every y: Ratio {
+      if x.is_number() and y.is_number() and is_lower_bound(a, x) and is_lower_bound(b, y) {
+        sum.value().is_at_most(x.plus(y))
+      }
+    }
+  } by {
+    sums_keep_order(left.value(), x, right.value(), y)
+    order_is_transitive(sum.value(), exact, x.plus(y))
+  }
+
+  prove every x: Ratio {
+    every y: Ratio {
+      if x.is_number() and y.is_number() and is_upper_bound(a, x) and is_upper_bound(b, y) {
+        x.plus(y).is_at_most(sum.value())
+      }
+    }
+  } by {
+    sums_keep_order(x, left.value(), y, right.value())
+    order_is_transitive(x.plus(y), exact, sum.value())
+  }
+
+  sum
+}
+
+pub fn Interval.minus(self, other: Interval) -> Interval { @plus(other.negated()) }
+
+// The size of the part that's zero or more.
+data Magnitude { least: Fraction, most: Fraction? }
+
+spec fn Magnitude.has(self, x: Ratio) -> Bool {
+  x.is_number()
+    and @least.value().top >= 0
+    and x.top >= 0
+    and @least.value().is_at_most(x)
+    and is_upper_bound(@most, x)
+}
+
+fn Interval.upper_part(self) -> Magnitude {
+  claim every x: Ratio {
+    if @has(x) and x.top >= 0 { result.has(x) }
+  }
+
+  Magnitude { least: (@low else zero).max(zero), most: @high }
+}
+
+// An upper bound on a product, if the other factor is at most `limit`.
+fn Magnitude.greatest_product(self, limit: Fraction?) -> Fraction? {
+  claim every x: Ratio {
+    every y: Ratio {
+      if @has(x) and y.is_number() and is_upper_bound(limit, y) {
+        is_upper_bound(result, x.times(y))
+      }
+    }
+  }
+
+  if @most is some(most) and most.is_zero() { return zero }
+  factor = try limit
+  end = if factor.sign() > 0 { try @most } else { @least }
+  product = end.times(factor)
+  prove every x: Ratio {
+    every y: Ratio {
+      if @has(x) and y.is_number() and is_upper_bound(limit, y) {
+        x.times(y).is_at_most(product.value())
+      }
+    }
+  } by {
+    product_is_bounded(x, y, end.value(), factor.value())
+    order_is_transitive(x.times(y), end.value().times(factor.value()), product.value())
+  }
+
+  product
+}
+
+fn Magnitude.times(self, other: Interval) -> Interval {
+  claim every x: Ratio {
+    every y: Ratio {
+      if @has(x) and other.has(y) { result.has(x.times(y)) }
+    }
+  }
+
+  opposite = @greatest_product(negated_end(other.low))
+  prove every x: Ratio {
+    every y: Ratio {
+      if @has(x) and other.has(y) { is_upper_bound(opposite, x.times(y.negated())) }
+    }
+  }
+
+  Interval { low: negated_end(opposite), high: @greatest_product(other.high) }
+}
+
+pub fn Interval.times(self, other: Interval) -> Interval {
+  claim every x: Ratio {
+    every y: Ratio {
+      if @has(x) and other.has(y) { result.has(x.times(y)) }
+    }
+  }
+
+  product = @by_sign(part => part.times(other), part => part.times(other).negated())
+  Interval { ..product, skips_zero: not @may_be_zero() and not other.may_be_zero() }
+}
+
+// Joins the results for the part from zero up, and for the size of the part from zero down.
+inline fn Interval.by_sign(
+  self,
+  upper: fn(Magnitude) -> Interval,
+  lower: fn(Magnitude) -> Interval,
+) -> Interval {
+  if not @may_be_negative() { return upper(@upper_part()) }
+  below = lower(@negated().upper_part())
+  if @may_be_positive() { below.union(upper(@upper_part())) } else { below }
+}
+
+fn Magnitude.inverse(self) -> Interval {
+  claim every x: Ratio {
+    if @has(x) and x.top != 0 { result.has(x.inverse()) }
+  }
+
+  Interval {
+    low: if @most is some(most) and not most.is_zero() { most.inverse() } else { zero },
+    high: if @least.is_zero() { none } else { @least.inverse() },
+  }
+}
+
+// Zero has no inverse, and is left out. It's for the caller to show that nothing divides by it.
+pub fn Interval.inverse(self) -> Interval {
+  claim every x: Ratio {
+    if @has(x) and x.top != 0 { result.has(x.inverse()) }
+  }
+
+  Interval {
+    ..@by_sign(part => part.inverse(), part => part.inverse().negated()),
+    skips_zero: true,
+  }
+}
+
+fn Magnitude.power(self, exponent: Size) -> Interval {
+  Interval { low: @least.power(exponent), high: @most.map(most => most.power(exponent)) }
+}
+
+pub fn Interval.power(self, exponent: Size) -> Interval {
+  require exponent > 0
+
+  powers = @by_sign(
+    part => part.power(exponent),
+    part => if exponent % 2 == 0 { part.power(exponent) } else { part.power(exponent).negated() },
+  )
+
+  Interval { ..powers, skips_zero: not @may_be_zero() }
+}

@@ -1,0 +1,48 @@
+import ./formula { Signal }
+import ./fraction { whole }
+import ./region { signs_of }
+import ./terms { Arms }
+
+// Has x and y, which both run from 0 to 10.
+fn new_terms() -> Terms {
+  Terms(["x", "y"].map(name => Signal {
+    name,
+    low: whole(0),
+    high: whole(10),
+    is_whole: false,
+    direction: none,
+  }))
+}
+
+fn bound(terms: Terms, region: Region, id: TermId) -> Text {
+  var bounds = Bounds.within(terms, region) else return "no pages"
+  range = bounds.of(id)
+  "{range.low.map(low => "{low}") else "-inf"} {range.high.map(high => "{high}") else "inf"}"
+}
+
+test "a branch covers each arm that its test allows" {
+  var terms = new_terms()
+  (x, y) = (terms.variable(0), terms.variable(1))
+  test = terms.difference(x, y)
+  branch =
+    terms.branch(test, Arms { below: terms.negated(x), at: terms.constant(whole(50)), above: y })
+  all = Region.declared(terms)
+  expect bound(terms, all, branch) == "-10 50"
+  expect bound(terms, all.assuming(terms, test, signs_of([:above])), branch) == "0 10"
+  expect bound(terms, all.assuming(terms, test, signs_of([:at])), branch) == "50 50"
+}
+
+test "an assumption narrows the variables in its test" {
+  var terms = new_terms()
+  (x, y) = (terms.variable(0), terms.variable(1))
+  test = terms.shifted(terms.product(x, y), whole(-40))
+  high = Region.declared(terms).assuming(terms, test, signs_of([:above]))
+  expect bound(terms, high, x) == "4 10"
+  expect bound(terms, high.with_range(1, Range { low: whole(0), high: whole(4) }), x) == "no pages"
+}
+
+test "a quotient is unbounded where its divisor nears zero" {
+  var terms = new_terms()
+  ratio = terms.quotient(terms.variable(0), terms.variable(1))
+  expect bound(terms, Region.declared(terms), ratio) == "0 inf"
+}

@@ -78,6 +78,10 @@ pub fn Terms.parts_of(self, roots: [TermId]) -> List<TermId> {
   seen.keys().sorted()
 }
 
+pub fn Terms.variables_in(self, roots: [TermId]) -> List<Size> {
+  @parts_of(roots).filter_map(id => if @all[id] is :variable(index) { index } else { none })
+}
+
 pub fn Terms.constant(edit self, value: Fraction) -> TermId { @intern(:constant(value)) }
 
 pub fn Terms.variable(edit self, index: Size) -> TermId { @intern(:variable(index)) }

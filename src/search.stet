@@ -1,0 +1,165 @@
+// Shows that a term is never negative, by splitting a region until its bounds say so.
+import ./bounds { Bounds }
+import ./formula { Page }
+import ./fraction { Fraction }
+import ./interval { Interval }
+import ./region { Range, Region, as_cut }
+import ./splitting
+import ./terms { TermId, Terms }
+
+// Is `goal` zero or more on every page of `region` where it's defined?
+pub data Question {
+  goal: TermId,
+  region: Region,
+  moving: Size? = none,    // The signal that's being studied.
+  is_slope: Bool = false,  // A slope doesn't matter at a lone value of the moving signal.
+}
+
+// A part of a question's region, and the goal's bounds there.
+pub data Piece { region: Region, range: Interval }
+
+pub type Answer<T> = holds(List<Piece>) | refuted(T) | undecided(Piece)
+
+// Where the goal seems to be negative. A page has a value for every variable.
+pub type Lead =
+  | at(Page)
+  // No value of the moving signal was found to fit. A threshold may be at an irrational one in this
+  // range.
+  | along(Page, Range)
+
+// Examines at most `effort` regions. Only `confirm` can refute the question, so a false lead is
+// harmless.
+pub fn search<T: Owned>(
+  terms: Terms,
+  question: Question,
+  effort: Int,
+  confirm: fn(Lead) -> T?,
+) -> Answer<T> {
+  var frontier = Frontier {}, stuck: Piece? = none
+  frontier.add(terms, question, question.region)
+  for examined in 1..=effort {
+    // Taking the worst finds a violation soonest, and taking the oldest keeps that from starving
+    // the rest.
+    piece = frontier.take_open(wants_worst: examined % 2 == 1) else break
+    if sample(terms, question, piece.region, is_greedy: false) is some(lead)
+        and confirm(lead) is some(found) {
+      return :refuted(found)
+    }
+
+    is_power_of_two = (examined & (examined - 1)) == 0
+    if is_power_of_two
+        and sample(terms, question, piece.region, is_greedy: true) is some(lead)
+        and confirm(lead) is some(found) {
+      return :refuted(found)
+    }
+
+    var within =
+      Bounds.within(terms, piece.region) else panic("an open region isn't known to be empty")
+    match splitting.split(terms, question.goal, piece.region, edit within) {
+      some(parts) => for each in parts { frontier.add(terms, question, each) }
+      none => stuck = stuck else piece
+    }
+  }
+
+  if (stuck else frontier.take_open(wants_worst: true)) is some(piece) {
+    :undecided(piece)
+  } else {
+    :holds(frontier.settled)
+  }
+}
+
+type Frontier { settled: List<Piece> = [], open: List<Piece> = [] }
+
+fn Frontier.add(edit self, terms: Terms, question: Question, region: Region) {
+  var within = Bounds.within(terms, region) else return
+  if question.is_slope
+      and question.moving is some(index)
+      and within.ranges[index].width().is_zero() {
+    return
+  }
+
+  range = within.of(question.goal)
+  if range.is_empty() { return }
+  if range.may_be_negative() {
+    @open.push(Piece { region, range })
+  } else {
+    @settled.push(Piece { region, range })
+  }
+}
+
+fn Frontier.take_open(edit self, wants_worst: Bool) -> Piece? {
+  if @open.is_empty() { return none }
+  var chosen: Size = 0
+  if wants_worst {
+    for index, piece in @open {
+      if not reaches_lower(@open[chosen].range, piece.range) { chosen = index }
+    }
+  }
+
+  @open.remove(chosen)
+}
+
+fn reaches_lower(a: Interval, b: Interval) -> Bool {
+  b.low is some(b_low) and (a.low is not some(a_low) or a_low.is_below(b_low))
+}
+
+// Looks for a page in the region where the goal is negative, by fixing one variable at a time. A
+// greedy look takes whichever value lowers the goal's bound most, and a plain one takes the first
+// that fits.
+fn sample(terms: Terms, question: Question, region: Region, is_greedy: Bool) -> Lead? {
+  slanted = region.assumptions.keys().filter(test => as_cut(terms, test) is none)
+  delicate = Set.of(terms.variables_in(if is_greedy { slanted + [question.goal] } else { slanted }))
+  var fixed = copy region, ranges = copy (try Bounds.within(terms, region)).ranges
+  var order = List.filled_by(ranges.size, index => Size(index))
+  order.sort_by(index => index == question.moving)
+  for index in order {
+    range = ranges[index]
+    middle = range.middle(terms.variables[index].is_whole)
+    if not delicate.has(index) {
+      fixed.ranges[index] = Range { low: middle, high: middle }
+    } else if best_value(
+      terms,
+      question.goal,
+      fixed,
+      index,
+      [middle, range.low, range.high],
+      is_greedy,
+    ) is some(value) {
+      fixed.ranges[index] = Range { low: value, high: value }
+      ranges = copy (try Bounds.within(terms, fixed)).ranges
+    } else {
+      return if index == question.moving {
+        :along(fixed.ranges.map(each => each.low), range)
+      } else {
+        none
+      }
+    }
+  }
+
+  var at_page = try Bounds.within(terms, fixed)
+  if at_page.of(question.goal).may_be_negative() {
+    :at(fixed.ranges.map(each => each.low))
+  } else {
+    none
+  }
+}
+
+fn best_value(
+  terms: Terms,
+  goal: TermId,
+  region: Region,
+  index: Size,
+  values: [Fraction],
+  is_greedy: Bool,
+) -> Fraction? {
+  var best: (Fraction, Interval)? = none
+  for value in values {
+    var within = Bounds.within(terms, region.with_range(index, Range { low: value, high: value }))
+      else continue
+    if not is_greedy { return value }
+    range = within.of(goal)
+    if best is not some((_, lowest)) or reaches_lower(range, lowest) { best = (value, range) }
+  }
+
+  best?.0
+}

@@ -10,6 +10,12 @@ pub type Direction = increasing | decreasing
 pub data Signal { name: Text, low: Fraction, high: Fraction, is_whole: Bool, direction: Direction? }
 
 pub fn Signal.allows(self, value: Fraction) -> Bool {
+  claim if result {
+    @low.value().is_at_most(value.value()) and value.value().is_at_most(@high.value())
+  }
+
+  claim if result and @is_whole { value.value().bottom == 1 }
+
   not value.is_below(@low) and not @high.is_below(value) and (value.is_whole() or not @is_whole)
 }
 

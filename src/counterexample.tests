@@ -1,0 +1,27 @@
+import ./fraction { whole }
+import ./parser
+
+fn parse(expression: Str) -> Formula {
+  parser.parse(
+    "signal x: 0 to 10, increasing signal n: whole 0 to 10, decreasing score = {expression}"
+  )
+}
+
+test "a pair is accepted only if it's allowed and strictly reversed" {
+  falling = parse("n - x")
+  page: Page = [whole(5), whole(5)]
+  expect check(falling, 0, page, whole(0), whole(10)) is not none
+  expect check(falling, 1, page, whole(1), whole(2)) is not none
+  expect check(falling, 0, page, whole(2), whole(1)) is none
+  expect check(falling, 0, page, whole(0), whole(11)) is none
+  expect check(falling, 1, page, whole(1), whole(3).over(whole(2))) is none
+  expect check(parse("x - n"), 0, page, whole(1), whole(2)) is none
+  expect check(parse("7"), 0, page, whole(1), whole(2)) is none
+  expect check(parse("1 / x"), 0, page, whole(0), whole(2)) is none
+}
+
+test "a drop too small for a float is still shown" {
+  tiny = parse("if x < 5 then x else x - 0.1^40")
+  found = near(tiny, 0, :at([whole(5), whole(0)])) else panic("the score drops at 5")
+  expect found.higher.page[0] == whole(5) and found.higher.score.is_below(found.lower.score)
+}

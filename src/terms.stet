@@ -20,6 +20,10 @@ pub fn Arms.on(self, side: Side) -> TermId {
   }
 }
 
+pub fn Arms.map(self, f: fn(TermId) -> TermId) -> Arms {
+  Arms { below: f(@below), at: f(@at), above: f(@above) }
+}
+
 // Which arm a bend's test picks, if that's always the smaller or the larger.
 pub type Pick = least | greatest | either
 
@@ -50,7 +54,7 @@ pub fn Term.operands(self) -> List<TermId> {
   }
 }
 
-// The first variables are the formula's signals.
+// The first variables are the formula's signals, and any others are ties.
 pub type Terms { pub readonly all: List<Term>, ids: Map<Term, TermId>, pub variables: List<Signal> }
 
 pub fn Terms.new(take signals: List<Signal>) -> Terms {
@@ -182,6 +186,19 @@ pub fn Terms.branch(edit self, test: TermId, arms: Arms) -> TermId {
   }) else panic("there are three sides")
 
   if below == at and at == above { at } else { @intern(:branch(test, Arms { below, at, above })) }
+}
+
+// Adds a variable that's -1, 0 or 1. It stands for a side that can't be told from a test's value.
+pub fn Terms.new_tie(edit self, may_be_below: Bool = true, may_be_above: Bool = true) -> TermId {
+  low = if may_be_below { fraction.one.negated() } else { fraction.zero }
+  high = if may_be_above { fraction.one } else { fraction.zero }
+  @variables.push(Signal { name: "tie", low, high, is_whole: true, direction: none })
+  @variable(@variables.size - 1)
+}
+
+// A branch in which `tie` picks the arm wherever the test is zero.
+pub fn Terms.tied_branch(edit self, test: TermId, tie: TermId, arms: Arms) -> TermId {
+  @branch(test, Arms { ..arms, at: @branch(tie, arms) })
 }
 
 pub fn Terms.bend(edit self, pick: Pick, test: TermId, below: TermId, above: TermId) -> TermId {

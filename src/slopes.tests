@@ -1,0 +1,34 @@
+import ./bounds { Bounds }
+import ./fraction { whole }
+import ./lowering
+import ./parser
+import ./region { Range, Region }
+
+// The bounds on the slope in x, when x is 2 and y is 3.
+fn slope(expression: Str, at_bend: AtBend = :either) -> Text {
+  parsed = parser.parse(
+    "signal x: 2 to 2, any signal y: 3 to 3, any curve c = (0, 0), (5, 1), (7, 9) score = {expression}"
+  )
+  var lowered = lowering.lower(parsed)
+  score = lowered.values[parsed.score]
+  slopes = slopes_of(edit lowered.terms, [score], 0, at_bend)
+  var at_page =
+    Bounds.within(lowered.terms, Region.declared(lowered.terms)) else panic("it has a page")
+  range = at_page.of(slopes[score])
+  [range.low, range.high].map(end => end.map(value => "{value}") else "inf").join(" ")
+}
+
+test "the rules of calculus" {
+  expect slope("y^2") == "0 0"
+  expect slope("x * y - x") == "2 2"
+  expect slope("(2 * x - 1)^3") == "54 54"
+  expect slope("x / y") == "1/3 1/3" and slope("x / (x + y)") == "0.12 0.12"
+}
+
+test "a cap, a curve or a branch has the slope of the piece that applies" {
+  expect slope("min(5 * x, y)") == "0 0" and slope("max(5 * x, y)") == "5 5"
+  expect slope("c(x * y)") == "12 12" and slope("c(10 * x)") == "0 0"
+  expect slope("if x < y then -x else x") == "-1 -1"
+}
+
+test "both slopes at a bend are covered on request" { expect slope("c(x + y)", :both) == "0.2 4" }

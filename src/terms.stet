@@ -55,10 +55,15 @@ pub fn Term.operands(self) -> List<TermId> {
 }
 
 // The first variables are the formula's signals, and any others are ties.
-pub type Terms { pub readonly all: List<Term>, ids: Map<Term, TermId>, pub variables: List<Signal> }
+pub type Terms {
+  pub readonly all: List<Term>,
+  ids: Map<Term, TermId>,
+  pub readonly signal_count: Size,
+  pub readonly variables: List<Signal>,
+}
 
 pub fn Terms.new(take signals: List<Signal>) -> Terms {
-  var terms = Terms { all: [], ids: Map(), variables: signals }
+  var terms = Terms { all: [], ids: Map(), signal_count: signals.size, variables: signals }
   _ = terms.constant(fraction.zero)
   terms
 }

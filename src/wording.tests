@@ -1,0 +1,37 @@
+import ./fraction { whole }
+import ./lowering
+import ./parser
+import ./region { signs_of }
+import ./terms { Side }
+
+// Describes the pages where these comparisons' tests are on these sides of zero.
+fn describe(comparisons: Str, sides: [List<Side>]) -> Text {
+  parsed = parser.parse(
+    "signal x: 0 to 10, any signal y: whole 0 to 10, any score = if {comparisons} then 1 else 0"
+  )
+  lowered = lowering.lower(parsed)
+  all = Region.declared(lowered.terms)
+  var narrower = copy all
+  for i, test in lowered.threshold_spans.keys().reversed() {
+    narrower = narrower.assuming(lowered.terms, test, signs_of(sides[i]))
+  }
+
+  conditions(lowered.terms, narrower, all).join(" and ")
+}
+
+test "a region's conditions keep their strictness" {
+  expect describe("x < 2 and x < 5", [[:at, :above], [:below]]) == "2 <= x < 5"
+  expect describe("x < 0 and y < 5", [[:above], [:below]]) == "x > 0 and y <= 4"
+  expect describe("x < 2", [[:at]]) == "x = 2"
+  expect describe("x < 1 + 3 * y", [[:below, :at]]) == "x - 3 * y <= 1"
+  expect describe("min(x, 2) / (x * y) < 1", [[:above]]) == "min(x, 2) / (x * y) > 1"
+}
+
+test "a long bound is rounded outward" {
+  (low, high) = (whole(1_000_000).over(whole(30_001)), whole(2_000_000).over(whole(30_001)))
+  expect describe_range(interval.between(low, high)) == "between 33.33 and 66.67"
+  expect describe_range(interval.between(high.negated(), low.negated()))
+    == "between -66.67 and -33.33"
+  expect describe_range(interval.exactly(low)) == "1000000/30001"
+  expect describe_range(Interval { low: whole(1).over(whole(3)), high: none }) == "at least 1/3"
+}

@@ -139,6 +139,12 @@ pub fn Terms.sum(edit self, a: TermId, b: TermId) -> TermId {
   @intern(:sum(min(a, b), max(a, b)))
 }
 
+pub fn Terms.total(edit self, parts: [TermId]) -> TermId {
+  var total = zero
+  for id in parts { total = @sum(total, id) }
+  total
+}
+
 pub fn Terms.difference(edit self, a: TermId, b: TermId) -> TermId { @sum(a, @negated(b)) }
 
 pub fn Terms.product(edit self, a: TermId, b: TermId) -> TermId {

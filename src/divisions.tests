@@ -1,0 +1,41 @@
+import ./parser
+
+fn hazard(rest: Str) -> Text {
+  source = "signal x: 0 to 10, any signal n: whole 0 to 10, any {rest}"
+  parsed = parser.parse(source)
+  found = find_hazard(parsed, lowering.lower(parsed), 200) else return "safe"
+  division = source[found.division().start..found.division().end]
+  match found {
+    :by_zero(_, page) => "{division} at {page.map(value => "{value}").join(", ")}"
+    :undecided(_, _) => "{division} undecided"
+  }
+}
+
+test "a zero divisor is found, with its page" {
+  expect hazard("score = 1 + x / n") == "x / n at 5, 0"
+  expect hazard("score = 1 / (3 * x - 1)") == "1 / (3 * x - 1) at 1/3, 5"
+  expect hazard("score = if x < 9 then 0 else 1 / (x - n)") == "1 / (x - n) at 10, 10"
+}
+
+test "a division counts even if its result makes no difference" {
+  expect hazard("score = 0 * (1 / x)") == "1 / x at 0, 5"
+  expect hazard("score = min(-5, 1 / x - 1 / x)") == "1 / x at 0, 5"
+  expect hazard("score = if 1 / x > 0 then 1 else 1") == "1 / x at 0, 5"
+}
+
+test "two divisions can't hide each other" {
+  expect hazard(
+    "let a = 1 / x let b = 2 / x score = (if b > 0 then a else 0) + (if a > 0 then b else 0)"
+  ) == "2 / x at 0, 5"
+}
+
+test "a guarded or unused division is safe" {
+  expect hazard("score = 1 / (x + 1) + 1 / (2 * n - 1)") == "safe"
+  expect hazard("let rate = x / n score = if n > 0 then rate else 0") == "safe"
+  expect hazard("score = if x != 0 and n / x > 1 then 1 else 0") == "safe"
+  expect hazard("let unused = 1 / x score = x") == "safe"
+}
+
+test "an irrational zero is left undecided" {
+  expect hazard("score = 1 / (x^2 - 2)") == "1 / (x^2 - 2) undecided"
+}

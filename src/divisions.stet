@@ -6,7 +6,7 @@ import ./fraction { one }
 import ./lowering { Lowered }
 import ./region { Region }
 import ./search { Lead, Question, search }
-import ./terms { Arms, TermId, Terms, zero }
+import ./terms { Arms, Side, TermId, Terms, zero }
 import ./wording
 
 pub type Hazard = by_zero(division: Span, Page) | undecided(division: Span, conditions: List<Text>)
@@ -72,6 +72,25 @@ fn risk_of_division(formula: Formula, edit lowered: Lowered, division: NodeId) -
   }
 
   made_total(edit lowered.terms, risks[formula.score])
+}
+
+// The risk in working out `root` with each branch on `held` taking the arm on this side.
+pub fn risk_of_limit(edit terms: Terms, root: TermId, held: TermId, side: Side) -> TermId {
+  values = rewrite(edit terms, [root], :force(held, side))
+  var risks = Map<TermId, TermId>()
+  for id in terms.parts_of([root]) {
+    term = copy terms.all[id]
+    parts: List<TermId> = match term {
+      :branch(test, arms) if test == held => [risks[test], risks[arms.on(side)]]
+      :branch(test, arms) => [risks[test], terms.branch(values[test], arms.map(arm => risks[arm]))]
+      :quotient(a, b) => [risks[a], risks[b], risk_of_divisor(edit terms, values[b])]
+      else => term.operands().map(operand => risks[operand])
+    }
+
+    risks[id] = terms.total(parts)
+  }
+
+  made_total(edit terms, risks[root])
 }
 
 fn division_by_zero(formula: Formula, lead: Lead) -> Hazard? {

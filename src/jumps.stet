@@ -1,0 +1,138 @@
+// Works out how a score jumps when a rising signal carries it over a threshold.
+//
+// Fix the other signals, and take any value of this one. The score's limit from the left, the score
+// there, and its limit from the right have to be in order. Each limit is the formula with its tests
+// held on the sides that they have just beside that value, which only matters for the tests that
+// are zero there.
+//
+// Several may be zero at once. So go from the score to its limit by holding one more test at a
+// time, inner tests first, and check each of those moves. While one test is moved, the later ones
+// are worked out as usual, and an earlier one that's zero may be held on any side that it could
+// have, as a tie chooses.
+import ./changes { Rewrite, changes_of, rewrite }
+import ./divisions
+import ./region { Region, signs_of }
+import ./search { Question, search }
+import ./slopes { slopes_of }
+import ./terms { Arms, Side, TermId, Terms, zero }
+
+// Knowing which way a test moves saves work but isn't needed, so it gets only a little effort.
+const effort_for_direction = 30
+
+// A branch's test, and which ways it may move as the signal rises, apart from its own jumps.
+pub data Crossing { test: TermId, may_rise: Bool, may_fall: Bool }
+
+// The tests that the signal can carry through zero, with inner ones first.
+pub fn crossings(edit terms: Terms, score: TermId, signal: Size) -> List<Crossing> {
+  tests = Set.of(terms.parts_of([score])
+      .filter_map(id => if terms.all[id] is :branch(test, _) { test } else { none }))
+    .keys()
+    .sorted()
+  slopes = slopes_of(edit terms, tests, signal)
+  tests.filter(test => slopes[test] != zero).map(test => {
+    falling = terms.negated(slopes[test])
+    Crossing {
+      test,
+      may_rise: may_be_negative(terms, falling, signal),
+      may_fall: may_be_negative(terms, slopes[test], signal),
+    }
+  })
+}
+
+fn may_be_negative(terms: Terms, slope: TermId, signal: Size) -> Bool {
+  question = Question {
+    goal: slope,
+    region: Region.declared(terms),
+    moving: signal,
+    is_slope: true,
+  }
+
+  search(terms, question, effort_for_direction, lead => if lead is :at(_) { true } else { none })
+    is not :holds(_)
+}
+
+// A test arrives at zero from one side, or leaves it for one.
+pub table Move | is_arriving: Bool | side: Side | is_rising: Bool {
+  from_below   | true              | :below     | true
+  to_above     | false             | :above     | true
+  from_above   | true              | :above     | false
+  to_below     | false             | :below     | false
+}
+
+fn Crossing.allows(self, move: Move) -> Bool {
+  if move.is_rising { @may_rise } else { @may_fall }
+}
+
+// It has its own copy of the terms, since it adds ties to them.
+pub data Jump {
+  terms: Terms,
+  region: Region,  // Where the move can happen.
+  size: TermId,  // How much it raises the score.
+  risk: TermId,  // This is negative where the limit divides by zero, and `size` then means nothing.
+}
+
+// Returns the jump when the last of these crossings makes this move, or none if there can't be one.
+pub fn jump(given: Terms, score: TermId, signal: Size, crossings: [Crossing], move: Move) -> Jump? {
+  crossing = crossings[crossings.size - 1]
+  changes_arm = given.all[..=score].any(
+    term => term is :branch(test, arms) and test == crossing.test and arms.on(move.side) != arms.at
+  )
+  if not crossing.allows(move) or not changes_arm { return none }
+
+  var terms = copy given
+  ties = add_ties(edit terms, crossings[..crossings.size - 1], crossing.test, move)
+  loosened = rewrite(edit terms, [score], :loosen(ties))
+  (root, test) = (loosened[score], loosened[crossing.test])
+
+  beside: Rewrite = :force(test, move.side)
+  at: Rewrite = :force(test, :at)
+  (before, after) = if move.is_arriving { (beside, at) } else { (at, beside) }
+  var size = changes_of(edit terms, [root], before, after)[root]
+  if crossing.may_rise and crossing.may_fall {
+    slope = slopes_of(edit terms, [test], signal, :both)[test]
+    size = terms.branch(
+      slope,
+      if move.is_rising {
+        Arms { below: zero, at: size, above: size }
+      } else {
+        Arms { below: size, at: size, above: zero }
+      },
+    )
+  }
+
+  risk = divisions.risk_of_limit(edit terms, root, test, move.side)
+
+  // Nothing arrives at the bottom of the signal's range, or leaves from the top.
+  declared = terms.variables[signal]
+  (end, inward) = if move.is_arriving {
+    (declared.low, Side.above)
+  } else {
+    (declared.high, Side.below)
+  }
+
+  from_end = terms.shifted(terms.variable(signal), end.negated())
+  region = Region.declared(terms)
+    .assuming(terms, test, signs_of([:at]))
+    .assuming(terms, from_end, signs_of([inward]))
+  Jump { terms, region, size, risk }
+}
+
+fn add_ties(
+  edit terms: Terms,
+  earlier: [Crossing],
+  test: TermId,
+  move: Move,
+) -> Map<TermId, TermId> {
+  var ties = Map<TermId, TermId>()
+  for other in earlier {
+    // Tests that differ only by a constant are never zero together.
+    if terms.split_offset(other.test).0 == terms.split_offset(test).0 { continue }
+    sides = Move.all
+      .filter(each => each.is_arriving == move.is_arriving and other.allows(each))
+      .map(each => each.side)
+    ties[other.test] =
+      terms.new_tie(may_be_below: sides.has(:below), may_be_above: sides.has(:above))
+  }
+
+  ties
+}

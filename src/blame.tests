@@ -1,0 +1,39 @@
+import ./fraction { whole }
+import ./parser
+
+// The culprit when x goes from 6 to 7.
+fn culprit(expression: Str) -> Text {
+  source = """
+    signal x: 0 to 10, any
+    curve dip = (0, 0), (5, 9), (8, 0), (10, 10)
+    steps tier = (0, 1), (3, 4), (7, 2), (9, 8)
+    score = {expression}
+    """
+  found = find_culprit(parser.parse(source), [whole(6)], [whole(7)])
+  "{source[found.span.start..found.span.end]}: {found.from} to {found.to}"
+}
+
+test "the place where the signal is turned around is blamed" {
+  expect culprit("3 + 2 * (10 - x)") == "10 - x: 4 to 3"
+  expect culprit("1 + x * (0 - 2)") == "x * (0 - 2): -12 to -14"
+  expect culprit("x + dip(x)") == "dip(x): 6 to 3"
+  expect culprit("1 + abs(x - 9)") == "abs(x - 9): 3 to 2"
+}
+
+test "a turn that's meant is passed over for one that's contested" {
+  expect culprit("1 - dip(x)") == "dip(x): 6 to 3"
+  expect culprit("1 / (x * (10 - x))") == "10 - x: 4 to 3"
+  expect culprit("1 + (5 - 42 / x)") == "5 - 42 / x: -2 to -1"
+}
+
+test "a signal that's never turned around is blamed where it's used" {
+  expect culprit("1 + 2 * x") == "2 * x: 12 to 14"
+  expect culprit("x") == "x: 6 to 7"
+}
+
+test "a threshold is blamed only if its jump did the harm" {
+  expect culprit("if x < 7 then x else x - 3") == "x < 7: 6 to 4"
+  expect culprit("if x > 1 and x < 7 then x else 0") == "x < 7: 6 to 0"
+  expect culprit("2 * tier(x)") == "(7, 2): 4 to 2"
+  expect culprit("if x < 7 then 10 - x else 3") == "10 - x: 4 to 3"
+}

@@ -1,0 +1,176 @@
+// Decides whether the score moves in each signal's declared direction.
+import ./bounds { Bounds }
+import ./changes { Image }
+import ./counterexample { Counterexample }
+import ./divisions { Hazard }
+import ./formula { Direction, Formula, Span }
+import ./interval { Interval }
+import ./jumps { Move }
+import ./lowering { Lowered }
+import ./region { Region }
+import ./search { Answer, Piece, Question, search }
+import ./slopes { slopes_of }
+import ./terms { TermId, Terms }
+import ./wording
+
+pub type Measure = slope | jump(threshold: Span)
+
+// Bounds on how the score moves as the signal rises, on the pages that meet the conditions.
+pub data Finding { measure: Measure, range: Interval, conditions: List<Text> }
+
+pub type Doubt =
+  | unsettled(expression: Span, Finding)
+  | no_limit(threshold: Span)  // Something divides by a number that nears zero at this threshold.
+  | no_score(division: Span)
+
+pub type Verdict = proved(List<Finding>) | reversed(Counterexample) | undecided(Doubt)
+
+pub data Outcome { signal: Size, direction: Direction, verdict: Verdict }
+pub data Analysis { hazard: Hazard?, outcomes: List<Outcome> }
+
+// `effort` is how many regions may be examined for each slope, jump or division.
+pub fn analyze(formula: Formula, effort: Int) -> Analysis {
+  lowered = lowering.lower(formula)
+  hazard = divisions.find_hazard(formula, lowered, effort)
+  var outcomes = List<Outcome>()
+  for signal, declared in formula.signals {
+    direction = declared.direction else continue
+    var verdict = Study { formula, signal, direction, effort }.decide(lowered)
+    if verdict is :proved(_) and hazard is some(found) {
+      verdict = :undecided(:no_score(found.division()))
+    }
+
+    outcomes.push(Outcome { signal, direction, verdict })
+  }
+
+  Analysis { hazard, outcomes }
+}
+
+// Both have to be proved. A counterexample outranks a doubt.
+fn Verdict.and_also(take self, take other: Verdict) -> Verdict {
+  match (self, other) {
+    (:proved(first), :proved(second)) => :proved(first + second)
+    (:proved(_), _) | (:undecided(_), :reversed(_)) => other
+    else => self
+  }
+}
+
+type Study { formula: read Formula, signal: Size, direction: Direction, effort: Int }
+
+fn Study.decide(self, lowered: Lowered) -> Verdict {
+  declared = @formula.signals[@signal]
+  if declared.low == declared.high { return :proved([]) }
+  if declared.is_whole { @check_without_gaps() } else { @check_slopes_and_jumps(lowered) }
+}
+
+// Treats a whole signal as if it took the values in between too. A proof of that covers the whole
+// ones.
+fn Study.check_without_gaps(self) -> Verdict {
+  var relaxed: Formula = copy @formula
+  relaxed.signals[@signal].is_whole = false
+  lowered = lowering.lower(relaxed)
+  if divisions.find_hazard(relaxed, lowered, @effort) is some(hazard) {
+    return :undecided(:no_score(hazard.division()))
+  }
+
+  @check_slopes_and_jumps(lowered)
+}
+
+fn Study.check_slopes_and_jumps(self, given: Lowered) -> Verdict {
+  var lowered = copy given
+  slopes = slopes_of(edit lowered.terms, lowered.values, @signal)
+  score = lowered.values[@formula.score]
+  var verdict = @check_rate(edit lowered, :slope, slopes, Region.declared(lowered.terms))
+  crossings = jumps.crossings(edit lowered.terms, score, @signal)
+  for i, crossing in crossings {
+    for move in Move.all {
+      if verdict is :reversed(_) { return verdict }
+      jump = jumps.jump(lowered.terms, score, @signal, crossings[..=i], move) else continue
+      verdict = verdict.and_also(@check_jump(jump, lowered.threshold_spans[crossing.test]))
+    }
+  }
+
+  verdict
+}
+
+// `rates` has the slope of each expression's term.
+fn Study.check_rate(
+  self,
+  edit lowered: Lowered,
+  measure: Measure,
+  rates: Image,
+  region: Region,
+) -> Verdict {
+  goal = @toward_goal(edit lowered.terms, rates[lowered.values[@formula.score]])
+  match @ask(lowered.terms, Question {
+    goal,
+    region,
+    moving: @signal,
+    is_slope: measure == :slope,
+  }) {
+    :holds(pieces) => :proved(pieces.map(piece => @finding(lowered.terms, measure, piece, region)))
+    :refuted(found) => :reversed(found)
+    :undecided(piece) => {
+      expression = doubtful_expression(@formula, lowered, rates, piece.region)
+      :undecided(:unsettled(expression, @finding(lowered.terms, measure, piece, region)))
+    }
+  }
+}
+
+fn Study.check_jump(self, take jump: jumps.Jump, threshold: Span) -> Verdict {
+  var terms = take jump.terms
+  region = jump.region
+  limit: Verdict = match @ask(terms, Question { goal: jump.risk, region, moving: @signal }) {
+    :holds(_) => :proved([])
+    :refuted(found) => return :reversed(found)
+    :undecided(_) => :undecided(:no_limit(threshold))
+  }
+
+  goal = @toward_goal(edit terms, jump.size)
+  limit.and_also(match @ask(terms, Question { goal, region, moving: @signal }) {
+    :holds(pieces) => :proved(pieces.map(piece => @finding(terms, :jump(threshold), piece, region)))
+    :refuted(found) => :reversed(found)
+    :undecided(piece) =>
+      :undecided(:unsettled(threshold, @finding(terms, :jump(threshold), piece, region)))
+  })
+}
+
+fn Study.ask(self, terms: Terms, question: Question) -> Answer<Counterexample> {
+  search(terms, question, @effort, lead => counterexample.near(@formula, @signal, lead))
+}
+
+// Turns a change in the score into a term that mustn't be negative.
+fn Study.toward_goal(self, edit terms: Terms, change: TermId) -> TermId {
+  if @direction == :increasing { change } else { terms.negated(change) }
+}
+
+fn Study.finding(
+  self,
+  terms: Terms,
+  measure: Measure,
+  piece: Piece,
+  whole_region: Region,
+) -> Finding {
+  range = if @direction == :increasing { piece.range } else { piece.range.negated() }
+  Finding { measure, range, conditions: wording.conditions(terms, piece.region, whole_region) }
+}
+
+// The innermost expression on a path from the score whose rate may have either sign.
+fn doubtful_expression(formula: Formula, lowered: Lowered, rates: Image, region: Region) -> Span {
+  var within =
+    Bounds.within(lowered.terms, region) else panic("an open region isn't known to be empty")
+  var id = formula.score
+  loop {
+    expression = formula.nodes[id].expression
+    var operands = expression.operands()
+    if expression is :branch(_, yes, no) {
+      taken = within.possible_arms(lowered.terms.all[lowered.values[id]])
+      operands = [yes, no].filter(
+        arm => taken.has(lowered.values[arm]) or lowered.values[arm] == lowered.values[id]
+      )
+    }
+
+    id = operands.first_where(operand => within.of(rates[lowered.values[operand]]).has_both_signs())
+      else return formula.nodes[id].span
+  }
+}

@@ -1,0 +1,118 @@
+import ./parser
+
+const declarations = """
+  signal y: 0 to 10, any
+  signal k: whole 0 to 10, any
+  curve saturating = (0, 0), (2, 6), (8, 9)
+  curve peak = (0, 0), (5, 9), (9, 8)
+  steps tier = (0, 1), (3, 2), (7, 5)
+  """
+
+// The verdict on x.
+fn verdict(expression: Str, x: Str = "0 to 10, increasing") -> Text {
+  source = "signal x: {x} {declarations} score = {expression}"
+  match analyze(parser.parse(source), effort: 300).outcomes[0].verdict {
+    :proved(_) => "proved"
+    :reversed(_) => "reversed"
+    :undecided(:unsettled(span, _)) => "unsettled: {source[span.start..span.end]}"
+    :undecided(:no_limit(span)) => "no limit: {source[span.start..span.end]}"
+    :undecided(:no_score(span)) => "no score: {source[span.start..span.end]}"
+  }
+}
+
+test "products, ratios, caps and curves are proved" {
+  expression = each(
+    "y",
+    "x * y + 3",
+    "x / (x + 5)",
+    "x * (25 - x)",
+    "min(x, 4) * max(x, y)",
+    "abs(x)",
+    "(x - 5)^3",
+    "saturating(x * y) * peak(y)",
+    "x + peak(x)",
+    "if k > 0 then x / k else 0",
+  )
+
+  expect verdict(expression) == "proved"
+  expect verdict("-({expression})", x: "0 to 10, decreasing") == "proved"
+}
+
+test "a slope the wrong way is refuted" {
+  expression = each(
+    "-x",
+    "x * (y - 0.001)",
+    "x * (19.9999 - x)",
+    "peak(x)",
+    "abs(x - 0.0001)",
+    "min(x, 19 - x)",
+  )
+  expect verdict(expression) == "reversed"
+  expect verdict("-({expression})", x: "0 to 10, decreasing") == "reversed"
+}
+
+test "branches that each rise don't make a formula rise" {
+  expression = each(
+    "if x < 5 then x else x - 1",
+    "if x <= 5 then x else x - 0.000000000001",
+    "if x == 5 then x + 0.1 else x",
+    "if x != 5 then x else x - 0.1",
+    "if x < 10 then x else x - 1",
+    "if x > 0 then x else 1",
+    "if x < y then 2 * x else x",
+    "if x * x < 2 then x + 0.001 else x",
+    "if x < 5 then x + y else x + 9.999",
+    "x - tier(x)",
+    "if tier(x) > 4 then x else x + 1",
+    "if abs(x - 5) < 1 then x + 1 else x",
+  )
+
+  expect verdict(expression) == "reversed"
+  expect verdict("-({expression})", x: "0 to 10, decreasing") == "reversed"
+}
+
+test "jumps the right way are proved" {
+  expression = each(
+    "if x < 5 then x else 2 * x - 5",
+    "if x < 5 then x else x + y",
+    "if x + y > 7 and x > 2 then x else 0",
+    "if x >= 0 then x else 99",
+    "if x == 5 then 5 else x",
+    "if min(x, 5) >= 5 then 1 else 0",
+    "if x * y > 0 then 1 else 0",
+    "if x * (y - 1) > 2 then 2 * x else x",
+    "tier(x) * saturating(x)",
+    "min(tier(x + y), 3) + saturating(tier(x))",
+    "(if x < 5 then 0 else 2) - (if 10 <= 2 * x then 1 else 0)",
+  )
+
+  expect verdict(expression) == "proved"
+  expect verdict("-({expression})", x: "0 to 10, decreasing") == "proved"
+}
+
+test "thresholds that are crossed together can't hide a drop" {
+  expect verdict("if x >= 5 and x^3 >= 125 then -1 else 0") == "reversed"
+  expect verdict("if x < 5 and x^3 < 125 then 1 else 0") == "reversed"
+  expect verdict("if x < 5 or x^3 < 125 then 1 else 0") == "reversed"
+  expect verdict("if x > 5 and x^3 > 125 then -1 else 0") == "reversed"
+}
+
+test "a pole at a threshold isn't taken for a jump" {
+  expect verdict("if x > 0 then -1 / x else -1000") == "reversed"
+  expect verdict("if x > 0 then max(-1 / x, -5) else -5") == "no limit: x > 0"
+}
+
+test "a formula that can divide by zero isn't proved" {
+  expect verdict("x + 1 / y") == "no score: 1 / y"
+  expect verdict("1 / y - x") == "reversed"
+}
+
+test "the expression that couldn't be decided is named" {
+  // Its slope is (x^2 - 2)^2, which touches zero at an irrational x.
+  expect verdict("y + 2 * (x^5 / 5 - 4 * x^3 / 3 + 4 * x)")
+    == "unsettled: x^5 / 5 - 4 * x^3 / 3 + 4 * x"
+}
+
+test "a signal with one value can't lower anything" {
+  expect verdict("-x", x: "3 to 3, increasing") == "proved"
+}

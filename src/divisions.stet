@@ -27,7 +27,7 @@ pub fn find_hazard(formula: Formula, lowered: Lowered, effort: Int) -> Hazard? {
     if not everywhere.of(lowered.values[divisor]).may_be_zero() { continue }
 
     var scratch = copy lowered
-    question = Question { goal: risk_of_division(formula, edit scratch, id), region: declared }
+    question = Question { goal: risk_of_division(formula, edit scratch, id), region: copy declared }
     match search(scratch.terms, question, effort, lead => division_by_zero(formula, lead)) {
       :holds(_) => {}
       :refuted(hazard) => return hazard

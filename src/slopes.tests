@@ -1,5 +1,4 @@
 import ./bounds { Bounds }
-import ./fraction { whole }
 import ./lowering
 import ./parser
 import ./region { Range, Region }

@@ -1,0 +1,167 @@
+// Writes an analysis for a person to read.
+import scan
+import ./analysis { Analysis, Doubt, Finding, Outcome }
+import ./blame
+import ./counterexample { Counterexample }
+import ./divisions { Hazard }
+import ./formula { Formula, Page, Span }
+import ./wording { describe_range }
+
+// How many of a proof's findings are listed, unless all are asked for.
+const findings_shown = 8
+
+// A quoted line is cut to about this many bytes on each side of the place where a span starts.
+const quoted_bytes = 100
+
+// A formula's text, and the name of its file.
+pub data Source { name: Str, text: Str }
+
+pub fn Source.locate(self, span: Span) -> Text {
+  position = scan.position(@text, span.start)
+  "{@name}:{position.line}:{position.column}"
+}
+
+// Returns the line where a span starts, and under it a line that marks the span.
+pub fn Source.quote(self, span: Span) -> List<Text> {
+  line_start = if @text[..span.start].find_last('\n') is some(at) { at + 1 } else { 0 }
+  before = @text[line_start..span.start].last_bytes(quoted_bytes).trim_start()
+  rest = @text[span.start..].cut('\n').0.first_bytes(quoted_bytes).trim_end()
+  marked = rest.first_bytes(span.end - span.start)
+  [
+    printable(before + rest),
+    " ".repeat(before.char_count()) + "^".repeat(max(marked.char_count(), 1)),
+  ]
+}
+
+// A comment may hold anything, including a terminal's escape codes.
+fn printable(text: Str) -> Text {
+  var safe = ""
+  for c in text.chars {
+    safe.push_char(if c == '\t' or c.is_unsafe_to_print() { ' ' } else { c })
+  }
+
+  safe
+}
+
+// A span's text on one line.
+fn Source.excerpt(self, span: Span) -> Text {
+  @text[span.start..span.end].lines()
+    .map(line => line.cut('#').0)
+    .join(" ")
+    .words()
+    .list()
+    .join(" ")
+}
+
+pub fn render(source: Source, formula: Formula, analysis: Analysis, is_full: Bool) -> Text {
+  var report = Report { source, formula, is_full }
+  if analysis.hazard is some(hazard) { report.add_hazard(hazard) }
+  for outcome in analysis.outcomes { report.add_outcome(outcome) }
+  proved = analysis.outcomes.count(outcome => outcome.verdict is :proved(_))
+  reversed = analysis.outcomes.count(outcome => outcome.verdict is :reversed(_))
+  report.add(
+    "{proved} proved, {reversed} reversed, {analysis.outcomes.size - proved - reversed} undecided"
+  )
+  report.text
+}
+
+type Report { source: Source, formula: read Formula, is_full: Bool, text: Text = "" }
+
+fn Report.add(edit self, line: Str) { @text.add("{line}\n") }
+
+fn Report.add_located(edit self, span: Span, message: Str) {
+  @add("  {@source.locate(span)}: {message}")
+  for line in @source.quote(span) { @add("    {line}") }
+}
+
+fn Report.add_hazard(edit self, hazard: Hazard) {
+  match hazard {
+    :by_zero(division, page) => {
+      @add("score: DIVIDES BY ZERO")
+      @add("  page: {@describe_page(page)}")
+      @add_located(division, "this divisor is zero")
+    }
+    :undecided(division, conditions) => {
+      @add("score: UNDECIDED whether it divides by zero")
+      @add_located(division, "this divisor may be zero{describe_conditions(conditions)}")
+    }
+  }
+
+  @add("")
+}
+
+fn Report.add_outcome(edit self, outcome: Outcome) {
+  (name, direction) = (copy @formula.signals[outcome.signal].name, outcome.direction.name)
+  match outcome.verdict {
+    :proved(findings) => {
+      @add("{name}: proved {direction}")
+      @add_proof(findings)
+    }
+    :reversed(found) => {
+      @add("{name}: NOT {direction}")
+      @add_counterexample(name, found)
+    }
+    :undecided(doubt) => {
+      @add("{name}: UNDECIDED whether {direction}")
+      @add_doubt(doubt)
+    }
+  }
+
+  @add("")
+}
+
+fn Report.add_proof(edit self, findings: [Finding]) {
+  if findings.is_empty() { @add("  it has only one value") }
+  shown = if @is_full { findings } else { findings.first_items(findings_shown) }
+  for finding in shown { @add("  {@describe_finding(finding)}") }
+  if shown.size < findings.size {
+    @add("  and {findings.size - shown.size} more, which --full lists")
+  }
+}
+
+fn Report.describe_finding(self, finding: Finding) -> Text {
+  subject = match finding.measure {
+    :slope => "the slope"
+    :jump(threshold) => "the jump at `{@source.excerpt(threshold)}`"
+  }
+
+  "{subject} is {describe_range(finding.range)}{describe_conditions(finding.conditions)}"
+}
+
+fn describe_conditions(conditions: [Text]) -> Text {
+  if conditions.is_empty() { "" } else { " where {conditions.join(" and ")}" }
+}
+
+fn Report.add_counterexample(edit self, name: Str, found: Counterexample) {
+  (lower, higher) = (found.lower, found.higher)
+  @add("  page A: {@describe_page(lower.page)}")
+  @add("  page B: {@describe_page(higher.page)}")
+  order = if higher.score.is_below(lower.score) { "lower" } else { "higher" }
+  @add("  B has more {name}, but scores {order}: A = {lower.score}, B = {higher.score}")
+  culprit = blame.find_culprit(@formula, lower.page, higher.page)
+  subject = if culprit.is_threshold {
+    "crossing this threshold takes its branch"
+  } else {
+    "this goes"
+  }
+
+  @add_located(culprit.span, "{subject} from {culprit.from} to {culprit.to}")
+}
+
+fn Report.describe_page(self, page: Page) -> Text {
+  List.filled_by(page.size, i => "{@formula.signals[i].name} = {page[i]}").join(", ")
+}
+
+fn Report.add_doubt(edit self, doubt: Doubt) {
+  match doubt {
+    :unsettled(expression, finding) => {
+      @add("  all that's known is that {@describe_finding(finding)}")
+      @add_located(expression, "couldn't decide which way this moves the score")
+    }
+    :no_limit(threshold) => @add_located(
+      threshold,
+      "couldn't measure the jump, since a divisor may near zero at this threshold",
+    )
+    :no_score(division) => @add_located(division, "there's no proof while this may divide by zero")
+  }
+}

@@ -90,6 +90,27 @@ test "jumps the right way are proved" {
   expect verdict("-({expression})", x: "0 to 10, decreasing") == "proved"
 }
 
+test "algebra proves what bounds alone never could" {
+  expression = each(
+    "(x + 1) / (x + 1 + y)",
+    "x * y - x * y",
+    "x * (20 - x)",
+    "x^3 - 3 * x^2 + 3 * x",
+    "x / (x + 1) + 1 / (x + 1)",
+    "if x + y > 7 and x > 2 then x + 1 else x",
+    "if x * (y - 1) > 2 then x + y else x",
+    "if x < y then x else 2 * x - y",
+    "if x > y then (x - y)^2 else 0",
+    "if x * y < 3 then x * y else 3",
+    "if x < 5 then x / (x + y + 1) else 5 / (6 + y)",
+    "if x / (y + 1) < 2 then x else 2 * y + 2",
+    "if x < 5 then x + y / (5.5 - x) else 5 + 2 * y",
+  )
+
+  expect verdict(expression) == "proved"
+  expect verdict("-({expression})", x: "0 to 10, decreasing") == "proved"
+}
+
 test "thresholds that are crossed together can't hide a drop" {
   expect verdict("if x >= 5 and x^3 >= 125 then -1 else 0") == "reversed"
   expect verdict("if x < 5 and x^3 < 125 then 1 else 0") == "reversed"

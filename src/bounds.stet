@@ -1,8 +1,12 @@
 // Bounds the values that terms take in a region. A bound covers each page where its term is
 // defined.
+import ./fraction
 import ./interval { Interval }
+import ./polynomial { Atom, Polynomial, atom }
 import ./region { Range, Region, as_cut }
 import ./terms { Side, Term, TermId, Terms }
+
+part algebra
 
 // Narrowing could creep on forever, so it stops after this many passes.
 const narrowing_passes = 2
@@ -13,6 +17,8 @@ pub type Bounds {
   pub readonly ranges: List<Range>,
   limits: Map<TermId, Interval>,  // What's assumed of terms, or follows from that.
   known: Map<TermId, Interval> = Map(),
+  forms: Map<TermId, Form> = Map(),
+  facts: List<Fact> = [],
 }
 
 // Returns none if the region is found to have no pages.
@@ -23,8 +29,11 @@ pub fn Bounds.within(terms: Terms, region: Region) -> Bounds? {
   slanted = tests.filter(test => as_cut(terms, test) is none)
   for pass in 0..=narrowing_passes {
     bounds.known.clear()
+    bounds.forms.clear()
+    bounds.facts.clear()
     for test in tests {
       if bounds.of(test).is_empty() { return none }
+      bounds.add_fact(test)
     }
 
     if pass == narrowing_passes or slanted.is_empty() { break }
@@ -37,6 +46,7 @@ pub fn Bounds.within(terms: Terms, region: Region) -> Bounds? {
 pub fn Bounds.of(edit self, id: TermId) -> Interval {
   if @known.get(id) is some(range) { return range }
   var range = @combine(copy @terms.all[id])
+  if @terms.all[id] is :sum(_, _) and @is_worth_tightening(range) { range = @tightened(id, range) }
   if @limits.get(id) is some(limit) { range = range.intersection(limit) }
   @known[id] = range
   range

@@ -33,6 +33,7 @@ test "a guarded or unused division is safe" {
   expect hazard("score = 1 / (x + 1) + 1 / (2 * n - 1)") == "safe"
   expect hazard("let rate = x / n score = if n > 0 then rate else 0") == "safe"
   expect hazard("score = if x != 0 and n / x > 1 then 1 else 0") == "safe"
+  expect hazard("score = if x < n then 1 / (2 * n - 2 * x) else 0") == "safe"
   expect hazard("let unused = 1 / x score = x") == "safe"
 }
 

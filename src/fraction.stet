@@ -115,7 +115,7 @@ pub fn Fraction.negated(self) -> Fraction {
     :small(top, bottom) => Fraction { parts: :small(-top, bottom) }
     :large(parts) => {
       Fraction {
-        parts: :large(Frozen.of(LargeParts { top: parts.top.neg(), bottom: parts.bottom })),
+        parts: :large(Frozen.of(LargeParts { top: parts.top.neg(), bottom: copy parts.bottom })),
       }
     }
   }

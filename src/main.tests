@@ -63,10 +63,10 @@ test "an undecided signal names its expression" with scenarios {
   formula = "signal x: 0 to 2, increasing\nscore = 1 + (x^5 / 5 - 4 * x^3 / 3 + 4 * x)"
   expected = """
     x: UNDECIDED whether increasing
-      all that's known is that the slope is between -4 and 5.0625 where 1 <= x <= 1.5
+      all that's known is that the slope is between -29/1200 and 0.0961 where 1.3 <= x <= 1.5
       f:2:14: couldn't decide which way this moves the score
         score = 1 + (x^5 / 5 - 4 * x^3 / 3 + 4 * x)
-                     ^^^^^^^^^^^^^^^^^^^^^
+                     ^^^^^^^^^^^^^^^^^^^^^^^^^^^^^
 
     0 proved, 0 reversed, 1 undecided
 

@@ -1,19 +1,21 @@
 // Decides whether the score moves in each signal's declared direction.
 import ./bounds { Bounds }
-import ./changes { Image }
+import ./changes { Image, changes_of }
 import ./counterexample { Counterexample }
 import ./divisions { Hazard }
 import ./formula { Direction, Formula, Span }
+import ./fraction
 import ./interval { Interval }
 import ./jumps { Move }
 import ./lowering { Lowered }
-import ./region { Region }
+import ./region { Range, Region }
 import ./search { Answer, Piece, Question, search }
 import ./slopes { slopes_of }
 import ./terms { TermId, Terms }
 import ./wording
 
-pub type Measure = slope | jump(threshold: Span)
+// A step is the change in the score when a whole signal goes up by one.
+pub type Measure = slope | step | jump(threshold: Span)
 
 // Bounds on how the score moves as the signal rises, on the pages that meet the conditions.
 pub data Finding { measure: Measure, range: Interval, conditions: List<Text> }
@@ -60,20 +62,42 @@ type Study { formula: read Formula, signal: Size, direction: Direction, effort: 
 fn Study.decide(self, lowered: Lowered) -> Verdict {
   declared = @formula.signals[@signal]
   if declared.low == declared.high { return :proved([]) }
-  if declared.is_whole { @check_without_gaps() } else { @check_slopes_and_jumps(lowered) }
+  if not declared.is_whole { return @check_slopes_and_jumps(lowered) }
+  by_steps = @check_steps(lowered)
+  if by_steps is :undecided(_)
+      and @check_without_gaps() is some(verdict)
+      and verdict is not :undecided(_) {
+    return verdict
+  }
+
+  by_steps
 }
 
-// Treats a whole signal as if it took the values in between too. A proof of that covers the whole
-// ones.
-fn Study.check_without_gaps(self) -> Verdict {
+// Compares each value of a whole signal with the next, which covers any thresholds between them.
+fn Study.check_steps(self, given: Lowered) -> Verdict {
+  var lowered = copy given
+  steps = changes_of(edit lowered.terms, lowered.values, :nothing, :step_up(@signal))
+  declared = @formula.signals[@signal]
+  starts = Range { low: declared.low, high: declared.high.minus(fraction.one) }
+  @check_rate(
+    edit lowered,
+    :step,
+    steps,
+    Region.declared(lowered.terms).with_range(@signal, starts),
+  )
+}
+
+// Treats a whole signal as if it took the values in between too, which is sometimes easier to
+// prove. Returns none if those may have no score.
+fn Study.check_without_gaps(self) -> Verdict? {
   var relaxed: Formula = copy @formula
   relaxed.signals[@signal].is_whole = false
   lowered = lowering.lower(relaxed)
-  if divisions.find_hazard(relaxed, lowered, @effort) is some(hazard) {
-    return :undecided(:no_score(hazard.division()))
+  if divisions.find_hazard(relaxed, lowered, @effort) is none {
+    @check_slopes_and_jumps(lowered)
+  } else {
+    none
   }
-
-  @check_slopes_and_jumps(lowered)
 }
 
 fn Study.check_slopes_and_jumps(self, given: Lowered) -> Verdict {
@@ -93,7 +117,7 @@ fn Study.check_slopes_and_jumps(self, given: Lowered) -> Verdict {
   verdict
 }
 
-// `rates` has the slope of each expression's term.
+// `rates` has the slope or the step of each expression's term.
 fn Study.check_rate(
   self,
   edit lowered: Lowered,

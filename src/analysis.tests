@@ -137,3 +137,30 @@ test "the expression that couldn't be decided is named" {
 test "a signal with one value can't lower anything" {
   expect verdict("-x", x: "3 to 3, increasing") == "proved"
 }
+
+const count = "whole 0 to 1000, increasing"
+
+test "a whole signal is proved even if the score dips between its values" {
+  expression = each(
+    "x * (x - 1)",
+    "if x < 5 then x else x - 1",
+    "if x > 0.2 and x < 0.8 then -1 else x",
+    "if x == 0 then 0 else 2 - 1 / x",
+    "x + 0.1 / (2 * x - 1)",
+    "saturating(x) * tier(x * y) + min(x, y)",
+    "if x * y > 5 then 2 * x / (x + 3) else x / (x + 3)",
+  )
+
+  expect verdict(expression, x: count) == "proved"
+  expect verdict("-({expression})", x: "whole 0 to 1000, decreasing") == "proved"
+}
+
+test "one bad step of a whole signal is found" {
+  expression = each(
+    "x * (x - 1.001)",
+    "x * (1998.9 - x)",
+    "if x == 617 then x - 1.5 else x",
+    "if x * y > 5 then x else x + 2",
+  )
+  expect verdict(expression, x: count) == "reversed"
+}

@@ -122,6 +122,7 @@ fn Report.add_proof(edit self, findings: [Finding]) {
 fn Report.describe_finding(self, finding: Finding) -> Text {
   subject = match finding.measure {
     :slope => "the slope"
+    :step => "the change for a step of 1"
     :jump(threshold) => "the jump at `{@source.excerpt(threshold)}`"
   }
 

@@ -130,7 +130,7 @@ fn Study.check_rate(
     goal,
     region,
     moving: @signal,
-    is_slope: measure == :slope,
+    skips_lone_values: measure == :slope,
   }) {
     :holds(pieces) => :proved(pieces.map(piece => @finding(lowered.terms, measure, piece, region)))
     :refuted(found) => :reversed(found)

@@ -78,6 +78,7 @@ test "jumps the right way are proved" {
     "if x + y > 7 and x > 2 then x else 0",
     "if x >= 0 then x else 99",
     "if x == 5 then 5 else x",
+    "if max(x, y) >= y then x else 99",
     "if min(x, 5) >= 5 then 1 else 0",
     "if x * y > 0 then 1 else 0",
     "if x * (y - 1) > 2 then 2 * x else x",

@@ -16,40 +16,8 @@ import ./search { Question, search }
 import ./slopes { slopes_of }
 import ./terms { Arms, Side, TermId, Terms, zero }
 
-// Knowing which way a test moves saves work but isn't needed, so it gets only a little effort.
-const effort_for_direction = 30
-
-// A branch's test, and which ways it may move as the signal rises, apart from its own jumps.
-pub data Crossing { test: TermId, may_rise: Bool, may_fall: Bool }
-
-// The tests that the signal can carry through zero, with inner ones first.
-pub fn crossings(edit terms: Terms, score: TermId, signal: Size) -> List<Crossing> {
-  tests = Set.of(terms.parts_of([score])
-      .filter_map(id => if terms.all[id] is :branch(test, _) { test } else { none }))
-    .keys()
-    .sorted()
-  slopes = slopes_of(edit terms, tests, signal)
-  tests.filter(test => slopes[test] != zero).map(test => {
-    falling = terms.negated(slopes[test])
-    Crossing {
-      test,
-      may_rise: may_be_negative(terms, falling, signal),
-      may_fall: may_be_negative(terms, slopes[test], signal),
-    }
-  })
-}
-
-fn may_be_negative(terms: Terms, slope: TermId, signal: Size) -> Bool {
-  question = Question {
-    goal: slope,
-    region: Region.declared(terms),
-    moving: signal,
-    is_slope: true,
-  }
-
-  search(terms, question, effort_for_direction, lead => if lead is :at(_) { true } else { none })
-    is not :holds(_)
-}
+// Ruling out a move saves a false alarm but isn't needed, so it gets only a little effort.
+const effort_for_moves = 30
 
 // A test arrives at zero from one side, or leaves it for one.
 pub table Move | is_arriving: Bool | side: Side | is_rising: Bool {
@@ -59,8 +27,41 @@ pub table Move | is_arriving: Bool | side: Side | is_rising: Bool {
   to_below     | false             | :below     | false
 }
 
-fn Crossing.allows(self, move: Move) -> Bool {
-  if move.is_rising { @may_rise } else { @may_fall }
+// A branch's test, and the moves that it may make as the signal rises, apart from its own jumps.
+pub data Crossing { test: TermId, moves: List<Move>, may_turn: Bool }
+
+// The tests that the signal can carry to zero or away from it, with inner ones first.
+pub fn crossings(edit terms: Terms, score: TermId, signal: Size) -> List<Crossing> {
+  tests = Set.of(terms.parts_of([score])
+      .filter_map(id => if terms.all[id] is :branch(test, _) { test } else { none }))
+    .keys()
+    .sorted()
+  slopes = slopes_of(edit terms, tests, signal)
+  tests.filter(test => slopes[test] != zero).map(test => {
+    sides = possible_signs(edit terms, test, signal)
+    slope_signs = possible_signs(edit terms, slopes[test], signal)
+    moves = Move.all.filter(
+      move => sides.has(move.side) and slope_signs.has(if move.is_rising { :above } else { :below })
+    )
+    Crossing { test, moves, may_turn: slope_signs.size == 2 }
+  })
+}
+
+// The sides of zero that a term may stay on while the signal moves a little.
+fn possible_signs(edit terms: Terms, id: TermId, signal: Size) -> List<Side> {
+  negated = terms.negated(id)
+  [Side.below, Side.above].filter(side => {
+    goal = if side == :below { id } else { negated }
+    question = Question {
+      goal,
+      region: Region.declared(terms),
+      moving: signal,
+      skips_lone_values: true,
+    }
+
+    search(terms, question, effort_for_moves, lead => if lead is :at(_) { true } else { none })
+      is not :holds(_)
+  })
 }
 
 // It has its own copy of the terms, since it adds ties to them.
@@ -77,7 +78,7 @@ pub fn jump(given: Terms, score: TermId, signal: Size, crossings: [Crossing], mo
   changes_arm = given.all[..=score].any(
     term => term is :branch(test, arms) and test == crossing.test and arms.on(move.side) != arms.at
   )
-  if not crossing.allows(move) or not changes_arm { return none }
+  if not crossing.moves.has(move) or not changes_arm { return none }
 
   var terms = copy given
   ties = add_ties(edit terms, crossings[..crossings.size - 1], crossing.test, move)
@@ -88,7 +89,7 @@ pub fn jump(given: Terms, score: TermId, signal: Size, crossings: [Crossing], mo
   at: Rewrite = :force(test, :at)
   (before, after) = if move.is_arriving { (beside, at) } else { (at, beside) }
   var size = changes_of(edit terms, [root], before, after)[root]
-  if crossing.may_rise and crossing.may_fall {
+  if crossing.may_turn {
     slope = slopes_of(edit terms, [test], signal, :both)[test]
     size = terms.branch(
       slope,
@@ -127,9 +128,7 @@ fn add_ties(
   for other in earlier {
     // Tests that differ only by a constant are never zero together.
     if terms.split_offset(other.test).0 == terms.split_offset(test).0 { continue }
-    sides = Move.all
-      .filter(each => each.is_arriving == move.is_arriving and other.allows(each))
-      .map(each => each.side)
+    sides = other.moves.filter(each => each.is_arriving == move.is_arriving).map(each => each.side)
     ties[other.test] =
       terms.new_tie(may_be_below: sides.has(:below), may_be_above: sides.has(:above))
   }

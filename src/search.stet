@@ -11,8 +11,8 @@ import ./terms { TermId, Terms }
 pub data Question {
   goal: TermId,
   region: Region,
-  moving: Size? = none,    // The signal that's being studied.
-  is_slope: Bool = false,  // A slope doesn't matter at a lone value of the moving signal.
+  moving: Size? = none,             // The signal that's being studied.
+  skips_lone_values: Bool = false,  // As for a slope, lone values of the moving signal do no harm.
 }
 
 // A part of a question's region, and the goal's bounds there.
@@ -72,7 +72,7 @@ type Frontier { settled: List<Piece> = [], open: List<Piece> = [] }
 
 fn Frontier.add(edit self, terms: Terms, question: Question, region: Region) {
   var within = Bounds.within(terms, region) else return
-  if question.is_slope
+  if question.skips_lone_values
       and question.moving is some(index)
       and within.ranges[index].width().is_zero() {
     return

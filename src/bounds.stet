@@ -58,7 +58,7 @@ fn Bounds.combine(edit self, term: Term) -> Interval {
     :variable(index) => interval.between(@ranges[index].low, @ranges[index].high)
     :sum(a, b) => @of(a).plus(@of(b))
     :product(a, b) => @of(a).times(@of(b))
-    :quotient(a, b) => @of(a).times(@of(b).inverse())
+    :quotient(a, b) => @of_quotient(a, b)
     :power(base, exponent) => @of(base).power(exponent)
     :curve(_, body, _, _) => @of(body)
     :between(exact, a, b) => @of(exact).intersection(@of(a).hull(@of(b)))
@@ -66,6 +66,17 @@ fn Bounds.combine(edit self, term: Term) -> Interval {
     :bend(:greatest, _, _, _) => @join_arms(term, (a, b) => a.max(b))
     :bend(:either, _, _, _) | :branch(_, _) => @join_arms(term, (a, b) => a.union(b))
   }
+}
+
+fn Bounds.of_quotient(edit self, top: TermId, bottom: TermId) -> Interval {
+  inverse = @of(bottom).inverse()
+  plain = @of(top).times(inverse)
+
+  // Rankers often saturate a signal as x / (x + k). Writing that as 1 - k / (x + k) shows that it's
+  // below 1.
+  :sum(a, b) = copy @terms.all[bottom] else return plain
+  rest = if a == top { b } else if b == top { a } else { return plain }
+  plain.intersection(interval.exactly(fraction.one).minus(@of(rest).times(inverse)))
 }
 
 inline fn Bounds.join_arms(

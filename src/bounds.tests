@@ -46,3 +46,10 @@ test "a quotient is unbounded where its divisor nears zero" {
   ratio = terms.quotient(terms.variable(0), terms.variable(1))
   expect bound(terms, Region.declared(terms), ratio) == "0 inf"
 }
+
+test "a saturating ratio stays below 1" {
+  var terms = new_terms()
+  x = terms.variable(0)
+  ratio = terms.quotient(terms.scaled(whole(3), x), terms.shifted(x, whole(5)))
+  expect bound(terms, Region.declared(terms), ratio) == "0 2"
+}

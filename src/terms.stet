@@ -165,7 +165,9 @@ pub fn Terms.quotient(edit self, a: TermId, b: TermId) -> TermId {
     return @scaled(divisor.inverse(), a)
   }
 
-  if a == zero { zero } else { @intern(:quotient(a, b)) }
+  if a == zero { return zero }
+  (factor, rest) = @split_factor(a)
+  @scaled(factor, @intern(:quotient(rest, b)))
 }
 
 pub fn Terms.power(edit self, base: TermId, exponent: Size) -> TermId {

@@ -14,6 +14,8 @@ import ./slopes { slopes_of }
 import ./terms { TermId, Terms }
 import ./wording
 
+const short_effort = 25
+
 // A step is the change in the score when a whole signal goes up by one.
 pub type Measure = slope | step | jump(threshold: Span)
 
@@ -63,6 +65,17 @@ fn Study.decide(self, lowered: Lowered) -> Verdict {
   declared = @formula.signals[@signal]
   if declared.low == declared.high { return :proved([]) }
   if not declared.is_whole { return @check_slopes_and_jumps(lowered) }
+
+  // Either way to check it may get stuck where the other is quick, so both get a short try first.
+  if @effort > short_effort {
+    verdict = Study { ..self, effort: short_effort }.check_whole(lowered)
+    if verdict is not :undecided(_) { return verdict }
+  }
+
+  @check_whole(lowered)
+}
+
+fn Study.check_whole(self, lowered: Lowered) -> Verdict {
   by_steps = @check_steps(lowered)
   if by_steps is :undecided(_)
       and @check_without_gaps() is some(verdict)

@@ -5,6 +5,9 @@ part of parser
 // The digits of an exact power grow with its exponent.
 const max_exponent = 100
 
+// The analysis recurses through an expression, and a deeper one could overflow the stack.
+const max_levels = 10_000
+
 type Exponent = Int where 0 <= it <= max_exponent
 
 type Condition =
@@ -34,6 +37,12 @@ fn Phrase.condition(self) -> Condition {
 }
 
 fn Parser.add(edit self, take expression: Expression, span: Span) -> NodeId {
+  depth = 1 + (expression.operands().map(operand => @depths[operand]).max() else 0)
+  if depth > max_levels {
+    fail SourceError { message: "this is more than {max_levels} operations deep", span }
+  }
+
+  @depths.push(depth)
   @nodes.push(Node { expression, span })
   @nodes.size - 1
 }

@@ -25,6 +25,7 @@ type Parser {
   signals: List<Signal> = [],
   curves: List<Curve> = [],
   nodes: List<Node> = [],
+  depths: List<Int> = [],  // One for each node.
 }
 
 pub fn parse(source: Str) -> Formula fails SourceError {

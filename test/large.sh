@@ -1,0 +1,35 @@
+#!/bin/sh
+# Runs the built program on formulas that are as deep as it allows, or far larger than real ones.
+set -eu
+
+# Checks the last line of the report on the file `formula`.
+expect_summary() {
+  "$PROGRAM" formula > out 2>&1 || true
+  [ "$(tail -n 1 out)" = "$2" ] || { echo "$1: expected '$2', but got: $(tail -n 5 out)"; exit 1; }
+}
+
+# Prints a printf format once for each number from 1 to a count. The format may use the number up to three times.
+repeat() {
+  awk -v count="$1" -v format="$2" 'BEGIN { for (i = 1; i <= count; i++) printf format, i, i, i }'
+}
+
+signals='signal x: 0 to 2000, increasing signal n: whole 0 to 2000, increasing'
+
+{ repeat 1000 'signal s%d: 0 to 1, increasing\n'; echo 'score = 0'; repeat 1000 '+ %d * s%d\n'; } > formula
+expect_summary 'a thousand signals' '1000 proved, 0 reversed, 0 undecided'
+
+{ repeat 100 'signal s%d: 0 to 1, increasing\n'; echo 'score = 1'; repeat 100 '* (if s%d < 0.5 then 1 + s%d else 2 + s%d)\n'; } > formula
+expect_summary 'a hundred branches' '100 proved, 0 reversed, 0 undecided'
+
+{ echo "$signals steps tier = (0, 0)"; repeat 1000 ', (%d, %d)\n'; echo 'score = tier(x) * (1 + n)'; } > formula
+expect_summary 'a thousand steps' '2 proved, 0 reversed, 0 undecided'
+
+{ echo "$signals curve c = (0, 0)"; repeat 1000 ', (%d, %d)\n'; echo 'score = c(x) + c(n)'; } | sed 's/(777, 777)/(777, 775)/' > formula
+expect_summary 'one dip in a thousand points' '0 proved, 2 reversed, 0 undecided'
+
+{ echo "$signals score = x"; repeat 4999 '+ x * n - x\n'; } > formula
+expect_summary 'the deepest sum' '1 proved, 1 reversed, 0 undecided'
+
+{ echo "$signals score = x"; repeat 10000 '+ n\n'; } > formula
+"$PROGRAM" formula 2> out && exit 1
+grep -q 'more than 10000 operations deep' out

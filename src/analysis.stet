@@ -34,6 +34,18 @@ pub data Analysis { hazard: Hazard?, outcomes: List<Outcome> }
 
 // `effort` is how many regions may be examined for each slope, jump or division.
 pub fn analyze(formula: Formula, effort: Int) -> Analysis {
+  // Nothing is called proved while a division is in doubt.
+  claim if result.hazard is not none {
+    every outcome in result.outcomes { outcome.verdict is not :proved(_) }
+  }
+
+  // No signal that has a direction is left out.
+  claim every signal, declared in formula.signals {
+    declared.direction is none or any outcome in result.outcomes {
+      outcome.signal == signal and outcome.direction == declared.direction
+    }
+  }
+
   lowered = lowering.lower(formula)
   hazard = divisions.find_hazard(formula, lowered, effort)
   var outcomes = List<Outcome>()

@@ -152,11 +152,17 @@ pub fn Fraction.inverse(self) -> Fraction {
 
 pub fn Fraction.over(self, divisor: Fraction) -> Fraction {
   require not divisor.is_zero()
+  claim result.value().equals(@value().times(divisor.value().inverse()))
 
   @times(divisor.inverse())
 }
 
 pub fn Fraction.power(self, exponent: Size) -> Fraction {
+  claim result.value().equals(Ratio {
+    top: big.power(@value().top, exponent),
+    bottom: big.power(@value().bottom, exponent),
+  })
+
   of_integers(@top().pow(exponent), @bottom().pow(exponent))
 }
 

@@ -12,3 +12,16 @@
 4. Numbers are exact fractions. Nothing is rounded before it's compared, and a printed bound is never tighter than the true one.
 5. A formula that can divide by zero never gets a proof.
 6. Every signal with a direction gets one answer: a proof, two pages, or the expression that couldn't be decided. Giving up is never reported as either of the others.
+
+## Other rules
+- A division only counts on pages that reach it. `and` and `or` stop once they're settled, and a `let` is only worked out where it's used.
+- A division that's reached counts even if its result makes no difference, as in `0 * (1 / x)`.
+- While a division is in doubt, counterexamples are still reported, and the other signals are undecided.
+- A signal whose range has one value is proved, and so is one that the score doesn't use.
+- A file in which no signal has a direction exits with 0 if its divisions are safe.
+- `x^0` is 1 even when x is 0, and `-x^2` is `-(x^2)`. An `else` reaches as far to the right as it can.
+- `clamp` gives its cap if that's below its floor.
+- Brackets and `if`s nest up to 300 deep, and an expression may be up to 10,000 operations deep, counting its `let`s. A deeper one is refused as bad input.
+- Pages and scores print exactly, as a decimal if one ends and otherwise as in 1/3. A long bound is rounded outward to four digits.
+- If a threshold is written in several places, a proof or a doubt names one of them.
+- The same file and options always give the same report.

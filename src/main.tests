@@ -120,3 +120,24 @@ test "bad input exits with 2" with scenarios {
       == CommandResult { stdout: "0 proved, 0 reversed, 0 undecided\n" }
   })
 }
+
+const cliff: [u8] = embed "../examples/cliff.rank"
+const news: [u8] = embed "../examples/news.rank"
+const readme: [u8] = embed "../README.md"
+
+test "the examples do what the README says" with scenarios {
+  files = [("examples/cliff.rank", cliff.utf8_lossy()), ("news", news.utf8_lossy())]
+  scenarios.run(
+    main,
+    autostart: false,
+    files: files.map(((name, text)) => (name, text[..])),
+    () => {
+      result = run_command("examples/cliff.rank")
+      shown = result.stdout.lines()
+        .map(line => if line.is_empty() { "" } else { "    {line}" })
+        .join("\n")
+      expect result.exit_code == 1 and readme.contains(shown)
+      expect run_command("news").stdout.ends_with("\n7 proved, 0 reversed, 0 undecided\n")
+    },
+  )
+}

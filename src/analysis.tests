@@ -113,6 +113,10 @@ test "algebra proves what bounds alone never could" {
 }
 
 test "thresholds that are crossed together can't hide a drop" {
+  // Here, moving either test alone changes nothing.
+  expect verdict("if x < 5 and min(x, 20) < 5 then 1 else 0") == "reversed"
+  expect verdict("if x > 5 and min(x, 20) > 5 then -1 else 0") == "reversed"
+
   expect verdict("if x >= 5 and x^3 >= 125 then -1 else 0") == "reversed"
   expect verdict("if x < 5 and x^3 < 125 then 1 else 0") == "reversed"
   expect verdict("if x < 5 or x^3 < 125 then 1 else 0") == "reversed"

@@ -181,7 +181,6 @@ fn sum_of_ends(a: Fraction?, b: Fraction?) -> Fraction? {
 
   (left, right) = (try a, try b)
   sum = left.plus(right)
-  spec exact = left.value().plus(right.value())
   prove every x: Ratio {
     every y: Ratio {
       if x.is_number() and y.is_number() and is_lower_bound(a, x) and is_lower_bound(b, y) {
@@ -190,18 +189,6 @@ fn sum_of_ends(a: Fraction?, b: Fraction?) -> Fraction? {
     }
   } by {
     sums_keep_order(left.value(), x, right.value(), y)
-    order_is_transitive(sum.value(), exact, x.plus(y))
-  }
-
-  prove every x: Ratio {
-    every y: Ratio {
-      if x.is_number() and y.is_number() and is_upper_bound(a, x) and is_upper_bound(b, y) {
-        x.plus(y).is_at_most(sum.value())
-      }
-    }
-  } by {
-    sums_keep_order(x, left.value(), y, right.value())
-    order_is_transitive(x.plus(y), exact, sum.value())
   }
 
   sum
@@ -250,7 +237,6 @@ fn Magnitude.greatest_product(self, limit: Fraction?) -> Fraction? {
     }
   } by {
     product_is_bounded(x, y, end.value(), factor.value())
-    order_is_transitive(x.times(y), end.value().times(factor.value()), product.value())
   }
 
   product

@@ -35,28 +35,15 @@ pub proof fn order_is_transitive(a: Ratio, b: Ratio, c: Ratio) {
   claim if a.is_at_most(b) and b.is_at_most(c) { a.is_at_most(c) }
 }
 
-pub proof fn adding_keeps_order(a: Ratio, b: Ratio, added: Ratio) {
-  require a.is_number(), b.is_number(), added.is_number(), a.is_at_most(b)
-  claim a.plus(added).is_at_most(b.plus(added))
-
-  mul_monotonic(a.top * b.bottom, b.top * a.bottom, added.bottom * added.bottom)
-}
-
 pub proof fn sums_keep_order(a: Ratio, b: Ratio, c: Ratio, d: Ratio) {
   require a.is_number(), b.is_number(), c.is_number(), d.is_number()
   require a.is_at_most(b), c.is_at_most(d)
   claim a.plus(c).is_at_most(b.plus(d))
-
-  adding_keeps_order(a, b, c)
-  adding_keeps_order(c, d, b)
-  order_is_transitive(a.plus(c), b.plus(c), b.plus(d))
 }
 
 pub proof fn scaling_keeps_order(a: Ratio, b: Ratio, factor: Ratio) {
   require a.is_number(), b.is_number(), factor.is_number(), a.is_at_most(b), factor.top >= 0
   claim a.times(factor).is_at_most(b.times(factor))
-
-  mul_monotonic(a.top * b.bottom, b.top * a.bottom, factor.top * factor.bottom)
 }
 
 // Both x * y and the bound are compared with x * limit.

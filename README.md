@@ -79,7 +79,8 @@ avoids the second. Powers of powers can make the exact numbers so long that a ru
 ## What's proved about this program
 
 - Sums, differences, products, quotients, powers and comparisons of fractions are exact.
-- The bounds on a sum, a product, an inverse, a minimum or a maximum cover every result.
+- Given bounds on its operands, the plain bounds on one sum, product, inverse, minimum or maximum cover
+  every result. Combining and tightening those over a whole formula is only tested.
 - Every counterexample is checked as it's made. That check is proved to accept only two pages that are in
   range, differ in exactly one signal, and whose scores are strictly in the wrong order. Reading the formula,
   working out a score from it and printing the pages are only tested.

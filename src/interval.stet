@@ -1,6 +1,6 @@
 // What's known of a number: its bounds, and whether it can be zero.
 import ./fraction { Fraction, zero }
-import ./ratio { Ratio, order_is_transitive, product_is_bounded, sums_keep_order }
+import ./ratio { Ratio, product_is_bounded, sums_keep_order }
 
 // An end that's none is infinite. `skips_zero` keeps the strictness of a test such as `x > 0`,
 // which closed ends would lose.

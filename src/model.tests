@@ -1,62 +1,17 @@
 // Compares the analysis of random formulas with a search of their pages.
 import random
 import ./analysis { Finding, Outcome }
-import ./formula { Page }
-import ./fraction { Fraction, whole }
 import ./parser
+import ./probes { grid }
 import ./report
-import ./samples { Axis, Model, pick, ratio }
-
-// The ends, and each quarter from -4 to 8 with a value just to either side of each whole number.
-// A wide range also has each tenth whole number.
-fn grid(axis: Axis) -> List<Fraction> {
-  var values: List<Fraction> = [axis.low, axis.high]
-  for n in -4..=8 {
-    for offset in [-1, 0, 1, 100, 200, 300] { values.push(ratio(400 * n + offset, 400)) }
-  }
-
-  for n in 10..=100 by 10 { values.push(whole(n)) }
-  values.retain(value => axis.allows(value))
-  values.sort_with((a, b) => a.is_below(b))
-  values.dedup()
-  values
-}
-
-// A page for each line of the grid along this signal. If there are too many, it takes some at
-// random, and favors those through whole numbers and the ends, where thresholds coincide.
-fn line_starts(edit rng: random.Rng, model: Model, signal: Size) -> List<Page> {
-  var grids = model.axes.map(axis => grid(axis))
-  grids[signal].truncate(1)
-  var pages: List<Page> = [[]]
-  for values in grids {
-    pages = pages.flat_map(page => values.map(value => page + [value]))
-    if pages.size <= max_lines { continue }
-    (low, high) = (values[0], values[values.size - 1])
-    rng.shuffle(edit pages)
-    pages[max_lines / 2..].sort_by(page => {
-      value = page[page.size - 1]
-      not (value.is_whole() or value == low or value == high)
-    })
-
-    pages.truncate(max_lines)
-  }
-
-  pages
-}
-
-const max_lines = 30
+import ./samples { Model, pick }
 
 // Returns true if the score never moves the wrong way along a line of the grid, and its slope is
 // within the proof's bounds.
 fn proof_holds(edit rng: random.Rng, model: Model, signal: Size, findings: [Finding]) -> Bool {
-  moving = grid(model.axes[signal])
-  for start in line_starts(edit rng, model, signal) {
-    scores = moving.filter_map(value => {
-      var page = copy start
-      page[signal] = value
-      model.score_of(page)
-    })
-
+  for line in probes.lines(edit rng, model, signal) {
+    moving = line.map(page => page[signal])
+    scores = line.filter_map(page => model.score_of(page))
     if scores.size != moving.size { return false }
     for i in 1..moving.size {
       slope = scores[i].minus(scores[i - 1]).over(moving[i].minus(moving[i - 1]))
@@ -79,6 +34,16 @@ fn agrees(edit rng: random.Rng, model: Model, outcome: Outcome) -> Bool {
   }
 }
 
+// This also moves the signals that have no direction, or that aren't proved.
+fn has_every_score(edit rng: random.Rng, model: Model) -> Bool {
+  for signal in 0..model.axes.size {
+    pages = probes.lines(edit rng, model, signal).join([])
+    if pages.any(page => model.score_of(page) is none) { return false }
+  }
+
+  true
+}
+
 // Checks one random formula, and returns its verdicts.
 fn check_formula(seed: Int) -> analysis.Analysis {
   var rng = random.new(seed)
@@ -91,7 +56,12 @@ fn check_formula(seed: Int) -> analysis.Analysis {
     panic("a wrong verdict on {text}")
   }
 
-  if found.hazard is some(:by_zero(_, page)) { expect model.score_of(page) is none }
+  match found.hazard {
+    none => if not has_every_score(edit rng, model) { panic("a division by zero in {text}") }
+    some(:by_zero(_, page)) => expect model.score_of(page) is none
+    some(:undecided(_, _)) => {}
+  }
+
   _ = report.render(report.Source { name: "f", text }, parsed, found, is_full: true)
   found
 }

@@ -195,16 +195,26 @@ fn Check.source(self, least_level: Int = 0) -> Text {
 }
 
 // Returns none if the page divides by zero.
-pub fn Model.score_of(self, page: [Fraction]) -> Fraction? {
+pub fn Model.score_of(self, page: [Fraction]) -> Fraction? { @visit(page).score }
+
+// `path` has the sign of each comparison and divisor that was reached. The score can only jump, or
+// stop being defined, where that changes.
+pub data Visit { score: Fraction?, path: List<Int> }
+
+pub fn Model.visit(self, page: [Fraction]) -> Visit {
   var run = Run { model: self, page }
-  run.value(@score)
+  score = run.value(@score)
+  Visit { score, path: run.path }
 }
 
 // Works a formula out on one page.
-type Run { model: read Model, page: [Fraction] }
+type Run { model: read Model, page: [Fraction], path: List<Int> = [] }
 
-// Every comparison goes through here.
-fn Run.side(edit self, left: Fraction, right: Fraction) -> Int { left.minus(right).sign() }
+fn Run.side(edit self, left: Fraction, right: Fraction) -> Int {
+  side = left.minus(right).sign()
+  @path.push(side)
+  side
+}
 
 fn Run.value(edit self, sample: Sample) -> Fraction? {
   match sample {
@@ -218,7 +228,7 @@ fn Run.value(edit self, sample: Sample) -> Fraction? {
         "+" => a.plus(b)
         "-" => a.minus(b)
         "*" => a.times(b)
-        else => if b.is_zero() { none } else { a.over(b) }
+        else => if @side(b, zero) == 0 { none } else { a.over(b) }
       }
     }
     :power(a, exponent) => {

@@ -1,69 +1,176 @@
-// Compares the analysis of random formulas with a search of their pages.
+// Checks all that the printed report says of a random formula, against a search of its pages.
 import random
-import ./analysis { Finding, Outcome }
+import ./analysis
+import ./formula { Page }
+import ./fraction { Fraction, one, whole }
 import ./parser
-import ./probes { grid }
+import ./printed { Bound, Printed, Section, halves, read_bound, read_number, read_page }
+import ./probes { grid, moved }
 import ./report
-import ./samples { Model, pick }
+import ./samples { Axis, Model, pick, ratio }
 
-// Returns true if the score never moves the wrong way along a line of the grid, and its slope is
-// within the proof's bounds.
-fn proof_holds(edit rng: random.Rng, model: Model, signal: Size, findings: [Finding]) -> Bool {
-  for line in probes.lines(edit rng, model, signal) {
-    moving = line.map(page => page[signal])
-    scores = line.filter_map(page => model.score_of(page))
-    if scores.size != moving.size { return false }
-    for i in 1..moving.size {
-      slope = scores[i].minus(scores[i - 1]).over(moving[i].minus(moving[i - 1]))
-      if slope.sign() == -model.axes[signal].direction { return false }
-      if findings.any(finding => finding.measure is :jump(_)) { continue }
-      if findings.all(finding => slope.is_below(finding.range.low else slope)) { return false }
-      if findings.all(finding => (finding.range.high else slope).is_below(slope)) { return false }
+// A formula, and its report.
+type Trial { model: Model, text: Text }
+
+fn Trial.demand(self, is_true: Bool, what: Str, page: [Fraction] = []) {
+  if is_true { return }
+  panic("expected {what} at {page.map(value => "{value}")} in\n{@model.source()}{@text}")
+}
+
+fn Trial.score_of(self, page: [Fraction]) -> Fraction {
+  score = @model.score_of(page)
+  @demand(score is not none, "a score", page)
+  score else panic("it was just checked")
+}
+
+fn Trial.check_is_allowed(self, page: Page) {
+  for i, axis in @model.axes { @demand(axis.allows(page[i]), "a page in the ranges", page) }
+}
+
+// How fast the score changes from one page to another, or none if either has no score.
+fn Trial.rate(self, signal: Size, from: Page, to: Page) -> Fraction? {
+  rise = (try @model.score_of(to)).minus(try @model.score_of(from))
+  rise.over(to[signal].minus(from[signal]))
+}
+
+// The score never moves the wrong way along a line.
+fn Trial.check_direction(self, signal: Size, bounds: [Bound], line: [Page]) {
+  scores = line.map(page => @score_of(page))
+  has_jumps = bounds.any(bound => bound.subject.starts_with("the jump"))
+  for i in 1..line.size {
+    rate = scores[i].minus(scores[i - 1]).over(line[i][signal].minus(line[i - 1][signal]))
+    @demand(rate.sign() != -@model.axes[signal].direction, "no reversal", line[i])
+    if has_jumps { continue }
+    @demand(bounds.any(bound => not rate.is_below(bound.low else rate)), "a lower bound", line[i])
+    @demand(bounds.any(bound => not (bound.high else rate).is_below(rate)), "a top bound", line[i])
+  }
+}
+
+// Every bound on the slope or the step holds just after this page, if its `where` does. Returns
+// false if none of them applies.
+fn Trial.check_rates(self, signal: Size, bounds: [Bound], page: Page) -> Bool {
+  // Between two pages, the score's rate is its slope at some point, so this needs no tolerance.
+  hair = ratio(1, 1_000_000_007)
+  (near, far, next) = (
+    moved(page, signal, page[signal].plus(hair)),
+    moved(page, signal, page[signal].plus(hair).plus(hair)),
+    moved(page, signal, page[signal].plus(one)),
+  )
+
+  is_smooth = @model.visit(near).path == @model.visit(far).path
+  (slope, step) = (@rate(signal, near, far), @rate(signal, page, next))
+  var is_covered = false
+  for bound in bounds {
+    (rate, ends) = match bound.subject {
+      "the slope" => (if is_smooth { slope } else { none }, [near, far])
+      "the change for a step of 1" => (step, [page, page])
+      else => continue
+    }
+
+    if not bound.may_apply(ends[0]) { continue }
+    is_covered = true
+    if rate is some(value) and bound.surely_applies(ends[1]) {
+      @demand(bound.covers(value), "a bound on {bound.subject} that covers {value}", page)
     }
   }
 
-  true
+  is_covered
 }
 
-fn agrees(edit rng: random.Rng, model: Model, outcome: Outcome) -> Bool {
-  match outcome.verdict {
-    :proved(findings) => proof_holds(edit rng, model, outcome.signal, findings)
-    :reversed(found) =>
-      [found.lower, found.higher].all(each => model.score_of(each.page) == each.score)
-    :undecided(_) => true
+fn Trial.check_proof(self, signal: Size, section: Section, lines: [List<Page>]) {
+  axis = @model.axes[signal]
+  @demand((section.lines == ["it has only one value"]) == (axis.low == axis.high), "one value")
+  if axis.low == axis.high { return }
+  bounds = section.lines.map(line => read_bound(@model, line))
+  for bound in bounds {
+    end = if axis.direction > 0 { bound.low } else { bound.high }
+    @demand(end is some(value) and value.sign() != -axis.direction, "bounds of the right sign")
+  }
+
+  for line in lines {
+    @check_direction(signal, bounds, line)
+    for page in line[..line.size - 1] {
+      @demand(@check_rates(signal, bounds, page), "a bound for every page", page)
+    }
   }
 }
 
-// This also moves the signals that have no direction, or that aren't proved.
-fn has_every_score(edit rng: random.Rng, model: Model) -> Bool {
-  for signal in 0..model.axes.size {
-    pages = probes.lines(edit rng, model, signal).join([])
-    if pages.any(page => model.score_of(page) is none) { return false }
-  }
+fn Trial.check_counterexample(self, signal: Size, section: Section) {
+  a = read_page(@model, section.lines[0], "page A")
+  b = read_page(@model, section.lines[1], "page B")
+  for page in [a, b] { @check_is_allowed(page) }
+  @demand(a[signal].is_below(b[signal]) and moved(a, signal, b[signal]) == b, "one difference")
 
-  true
+  Axis { name, direction, .. } = @model.axes[signal]
+  order = if direction > 0 { "lower" } else { "higher" }
+  scores = halves(section.lines[2], "B has more {name}, but scores {order}: A = ").1
+  (of_a, of_b) = halves(scores, ", B = ")
+  @demand(read_number(of_a) == @score_of(a) and read_number(of_b) == @score_of(b), "their scores")
+  @demand(@score_of(b).minus(@score_of(a)).sign() == -direction, "the wrong order")
 }
 
-// Checks one random formula, and returns its verdicts.
-fn check_formula(seed: Int) -> analysis.Analysis {
+// A doubt points into the formula, and what it does say is true.
+fn Trial.check_doubt(self, signal: Size, section: Section, lines: [List<Page>]) {
+  @demand(section.lines.any(line => line.starts_with("f:")), "a place")
+  known = section.lines[0].strip_prefix("all that's known is that ") else return
+  bound = read_bound(@model, known)
+  for line in lines {
+    for page in line[..line.size - 1] { _ = @check_rates(signal, [bound], page) }
+  }
+}
+
+// Each signal that has a direction has one section, and the summary counts them.
+fn Trial.check_report(self, edit rng: random.Rng) -> Tally {
+  var Printed { sections, summary } = printed.read_report(@text)
+  var tally = Tally { has_hazard: sections.first()?.name == "score" }
+  if tally.has_hazard {
+    hazard = sections.remove(0)
+    if hazard.verdict == "DIVIDES BY ZERO" {
+      page = read_page(@model, hazard.lines[0], "page")
+      @check_is_allowed(page)
+      @demand(@model.score_of(page) is none, "a division by zero", page)
+    }
+  }
+
+  for signal, axis in @model.axes {
+    lines = probes.lines(edit rng, @model, signal)
+    if not tally.has_hazard {
+      for page in lines.join([]) { _ = @score_of(page) }
+    }
+
+    if axis.direction == 0 { continue }
+    @demand(sections.first()?.name == axis.name, "a verdict on {axis.name}")
+    section = sections.remove(0)
+    direction = if axis.direction > 0 { "increasing" } else { "decreasing" }
+    if section.verdict == "proved {direction}" {
+      @demand(not tally.has_hazard, "no proof while a division is in doubt")
+      @check_proof(signal, section, lines)
+      tally.proved += 1
+    } else if section.verdict == "NOT {direction}" {
+      @check_counterexample(signal, section)
+      tally.reversed += 1
+    } else {
+      @demand(section.verdict == "UNDECIDED whether {direction}", "a known verdict")
+      @check_doubt(signal, section, lines)
+      tally.undecided += 1
+    }
+  }
+
+  @demand(sections.is_empty(), "no other verdicts")
+  counts = "{tally.proved} proved, {tally.reversed} reversed, {tally.undecided} undecided"
+  @demand(summary == counts, counts)
+  tally
+}
+
+data Tally { has_hazard: Bool, proved: Int = 0, reversed: Int = 0, undecided: Int = 0 }
+
+fn check_formula(seed: Int, effort: Int = 40) -> Tally {
   var rng = random.new(seed)
   model = samples.random_model(edit rng)
-  text = model.source()
-  parsed = parser.parse(text)
-  found = analysis.analyze(parsed, effort: 40)
-  expect found.outcomes.size == model.axes.count(axis => axis.direction != 0)
-  if not found.outcomes.all(outcome => agrees(edit rng, model, outcome)) {
-    panic("a wrong verdict on {text}")
-  }
-
-  match found.hazard {
-    none => if not has_every_score(edit rng, model) { panic("a division by zero in {text}") }
-    some(:by_zero(_, page)) => expect model.score_of(page) is none
-    some(:undecided(_, _)) => {}
-  }
-
-  _ = report.render(report.Source { name: "f", text }, parsed, found, is_full: true)
-  found
+  source = report.Source { name: "f", text: model.source() }
+  parsed = parser.parse(source.text)
+  text = report.render(source, parsed, analysis.analyze(parsed, effort), is_full: true)
+  Trial { model, text }.check_report(edit rng)
 }
 
 test "a formula is read as the model reads it" (seed: u32) {
@@ -77,26 +184,21 @@ test "a formula is read as the model reads it" (seed: u32) {
   }
 }
 
-test "no verdict is contradicted by the grid" (seed: u32) {
+test "nothing in a report is contradicted by a page" (seed: u32) {
   set_time_limit(120s)
   _ = check_formula(seed)
 }
 
-// An analyzer that always gave up would pass the test above.
+test "nor is it when the effort runs out" (seed: u32) {
+  set_time_limit(120s)
+  _ = check_formula(seed, effort: 1)
+}
+
+// An analyzer that always gave up would pass the tests above.
 test "nearly every formula that has a score is decided" {
   set_time_limit(120s)
-  var proved = 0, reversed = 0, undecided = 0
-  for seed in 0..500 {
-    found = check_formula(seed)
-    if found.hazard is not none { continue }
-    for outcome in found.outcomes {
-      match outcome.verdict {
-        :proved(_) => proved += 1
-        :reversed(_) => reversed += 1
-        :undecided(_) => undecided += 1
-      }
-    }
-  }
-
-  expect proved > 400 and reversed > 150 and undecided * 100 < proved + reversed
+  tallies = List.filled_by(500, seed => check_formula(seed)).filter(each => not each.has_hazard)
+  (proved, reversed) = (tallies.sum(each => each.proved), tallies.sum(each => each.reversed))
+  expect proved > 400 and reversed > 150
+  expect tallies.sum(each => each.undecided) * 100 < proved + reversed
 }

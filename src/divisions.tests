@@ -21,6 +21,8 @@ test "a division counts even if its result makes no difference" {
   expect hazard("score = 0 * (1 / x)") == "1 / x at 0, 5"
   expect hazard("score = min(-5, 1 / x - 1 / x)") == "1 / x at 0, 5"
   expect hazard("score = if 1 / x > 0 then 1 else 1") == "1 / x at 0, 5"
+  expect hazard("score = (1 / x)^0") == "1 / x at 0, 5"
+  expect hazard("{each("curve", "steps")} flat = (0, 1) score = flat(1 / x)") == "1 / x at 0, 5"
 }
 
 test "two divisions can't hide each other" {

@@ -58,16 +58,20 @@ fn Parser.read_declaration(edit self) {
       @signals.push(signal)
       :signal(@signals.size - 1)
     }
-    "curve" => {
-      points = @read_rows().map(row => row.point)
-      @curves.push(Curve { points })
-      :curve(@curves.size - 1)
+    "curve" | "steps" => {
+      // One step is a flat curve. As steps, it would drop its argument and any division in that.
+      rows = @read_rows()
+      if keyword == "curve" or rows.size == 1 { @add_curve(rows) } else { :steps(rows) }
     }
-    "steps" => :steps(@read_rows())
     else => :value(@read_amount())
   }
 
   @names[name] = meaning
+}
+
+fn Parser.add_curve(edit self, rows: [Row]) -> Meaning {
+  @curves.push(Curve { points: rows.map(row => row.point) })
+  :curve(@curves.size - 1)
 }
 
 fn Parser.read_new_name(edit self) -> Text {

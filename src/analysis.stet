@@ -71,6 +71,37 @@ fn Verdict.and_also(take self, take other: Verdict) -> Verdict {
   }
 }
 
+// A finding doesn't say which way its threshold is crossed. So if one of these has several jumps,
+// it gets one finding that covers them all, in place of some that would contradict each other.
+fn Verdict.pooled(take self, thresholds: Set<Span>) -> Verdict {
+  match self {
+    :proved(findings) => :proved(pool(findings, thresholds))
+    :undecided(:unsettled(span, finding)) if finding.is_at_one_of(thresholds) =>
+      :undecided(:unsettled(span, Finding { ..finding, range: interval.everything }))
+    else => self
+  }
+}
+
+fn pool(findings: [Finding], thresholds: Set<Span>) -> List<Finding> {
+  var pooled = List<Finding>(), places = Map<Measure, Size>()
+  for finding in findings {
+    if not finding.is_at_one_of(thresholds) {
+      pooled.push(finding)
+    } else if places.get(finding.measure) is some(place) {
+      pooled[place].range = pooled[place].range.union(finding.range)
+    } else {
+      places[finding.measure] = pooled.size
+      pooled.push(Finding { ..finding, conditions: [] })
+    }
+  }
+
+  pooled
+}
+
+fn Finding.is_at_one_of(self, thresholds: Set<Span>) -> Bool {
+  @measure is :jump(threshold) and thresholds.has(threshold)
+}
+
 type Study { formula: read Formula, signal: Size, direction: Direction, effort: Int }
 
 fn Study.decide(self, lowered: Lowered) -> Verdict {
@@ -131,15 +162,19 @@ fn Study.check_slopes_and_jumps(self, given: Lowered) -> Verdict {
   score = lowered.values[@formula.score]
   var verdict = @check_rate(edit lowered, :slope, slopes, Region.declared(lowered.terms))
   crossings = jumps.crossings(edit lowered.terms, score, @signal)
+  var measured = Set<Span>(), mixed = Set<Span>()
   for i, crossing in crossings {
     for move in Move.all {
       if verdict is :reversed(_) { return verdict }
       jump = jumps.jump(lowered.terms, score, @signal, crossings[..=i], move) else continue
-      verdict = verdict.and_also(@check_jump(jump, lowered.threshold_spans[crossing.test]))
+      threshold = lowered.threshold_spans[crossing.test]
+      checked = @check_jump(jump, threshold)
+      if checked is not :proved([]) and not measured.add(threshold) { _ = mixed.add(threshold) }
+      verdict = verdict.and_also(checked)
     }
   }
 
-  verdict
+  verdict.pooled(mixed)
 }
 
 // `rates` has the slope or the step of each expression's term.

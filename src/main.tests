@@ -106,6 +106,32 @@ test "a long proof is cut short unless --full is given" with scenarios {
   })
 }
 
+// The lines of the report that are about a jump.
+fn jump_lines(score: Str, effort: Int = 1000) -> List<Text> {
+  formula = """
+    signal x: 0 to 10, increasing
+    signal y: 0 to 10, any
+    steps tier = (0, 0), (3, 2)
+    score = {score}
+    """
+  run_command("- --full --effort {effort}", input: formula).stdout
+    .lines()
+    .filter(line => line.contains("the jump at"))
+    .map(line => copy line.trim())
+}
+
+test "a threshold with several jumps has one bound that covers them all" with scenarios {
+  with_formula("", () => {
+    expect jump_lines("if x < 5 then 0 else if x == 5 then 1 else 3")
+      == ["the jump at `x == 5` is between 1 and 2"]
+    expect jump_lines("tier(x) + 5 * tier(2 * x)") == ["the jump at `(3, 2)` is between 2 and 10"]
+    expect jump_lines("if x * (y - 1) > 2 then x + y else x")
+      == ["the jump at `x * (y - 1) > 2` is between 0 and 10"]
+    expect jump_lines("if x < 5 then -99999 else if x == 5 then 0 else y^4 - 4 * y^2 + 4", 3)
+      == ["all that's known is that the jump at `x == 5` is unbounded where y <= 2"]
+  })
+}
+
 test "bad input exits with 2" with scenarios {
   with_formula("signal x: 0 to 1, increasing\n\tscore = 2 * y # \u{1b}[2J\n", () => {
     expect run_command("f") == CommandResult {

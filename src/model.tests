@@ -2,12 +2,12 @@
 import random
 import ./analysis
 import ./formula { Page }
-import ./fraction { Fraction, one, whole }
+import ./fraction { Fraction, one, whole, zero }
 import ./parser
 import ./printed { Bound, Printed, Section, halves, read_bound, read_number, read_page }
 import ./probes { grid, moved }
 import ./report
-import ./samples { Axis, Model, pick, ratio }
+import ./samples { Axis, Model, Threshold, pick, ratio }
 
 // A formula, and its report.
 type Trial { model: Model, text: Text }
@@ -77,6 +77,57 @@ fn Trial.check_rates(self, signal: Size, bounds: [Bound], page: Page) -> Bool {
   is_covered
 }
 
+// The bounds on a jump at a threshold on this page: all of those that surely apply, or else any one
+// that may. Returns none if the report has none.
+fn jump_bounds(bounds: [Bound], threshold: Threshold, page: Page) -> Bound? {
+  own = bounds.filter(each => each.subject == "the jump at `{threshold.text}`")
+  sure = own.filter(each => each.surely_applies(page))
+  candidates = if sure.is_empty() { own.filter(each => each.may_apply(page)) } else { sure }
+  var all = copy try candidates.first()
+  for each in candidates {
+    all = if sure.is_empty() { all.either(each) } else { all.both(each) }
+  }
+
+  all
+}
+
+// The score may jump on reaching a page, and on leaving it. Each jump is the sum of one for each
+// threshold that the signal moves on or off there, which is zero or else within its bounds.
+fn Trial.check_jumps(self, signal: Size, bounds: [Bound], thresholds: [Threshold], page: Page) {
+  axis = @model.axes[signal]
+  score = @model.score_of(page) else return
+  hair = ratio(1, 10).power(60)
+  var jumps = List<Fraction>(), met = List<(Threshold, Int)>()
+  for way in [-1, 1] {
+    beside = moved(page, signal, page[signal].plus(hair.times(whole(way))))
+    if beside[signal].is_below(axis.low) or axis.high.is_below(beside[signal]) { continue }
+    limit = @model.limit(@model.score, page, beside) else continue
+    jump = limit.minus(score).times(whole(way))
+
+    var total: Bound? = none
+    for threshold in thresholds {
+      if @model.limit(threshold.gap, page, beside) != zero { continue }
+      side = @model.limit(threshold.gap, beside, beside)?.sign() else continue
+      if side == 0 { continue }
+      met.push((threshold, side))
+      share = jump_bounds(bounds, threshold, page) else continue
+      total = total.map(others => others.either(share).either(others.plus(share))) else share
+    }
+
+    is_covered = jump.is_zero() or total?.covers(jump) == true
+    @demand(is_covered, "a bound that covers a jump of {jump}", page)
+    jumps.push(jump)
+  }
+
+  // If the signal goes right through one threshold alone, a bound that leaves zero out is a
+  // promise.
+  if met is [(threshold, before), (same, after)] and same == threshold and before == -after {
+    bound = jump_bounds(bounds, threshold, page) else return
+    is_shared = thresholds.count(each => each.text == threshold.text) > 1
+    @demand(is_shared or jumps.any(jump => bound.covers(jump)), "a jump within its bounds", page)
+  }
+}
+
 fn Trial.check_proof(self, signal: Size, section: Section, lines: [List<Page>]) {
   axis = @model.axes[signal]
   @demand((section.lines == ["it has only one value"]) == (axis.low == axis.high), "one value")
@@ -87,11 +138,16 @@ fn Trial.check_proof(self, signal: Size, section: Section, lines: [List<Page>]) 
     @demand(end is some(value) and value.sign() != -axis.direction, "bounds of the right sign")
   }
 
+  thresholds = @model.thresholds()
+  has_slopes = bounds.any(bound => bound.subject == "the slope")
   for line in lines {
     @check_direction(signal, bounds, line)
     for page in line[..line.size - 1] {
       @demand(@check_rates(signal, bounds, page), "a bound for every page", page)
     }
+
+    if not has_slopes { continue }
+    for page in probes.edges(@model, line) { @check_jumps(signal, bounds, thresholds, page) }
   }
 }
 
@@ -113,9 +169,12 @@ fn Trial.check_counterexample(self, signal: Size, section: Section) {
 fn Trial.check_doubt(self, signal: Size, section: Section, lines: [List<Page>]) {
   @demand(section.lines.any(line => line.starts_with("f:")), "a place")
   known = section.lines[0].strip_prefix("all that's known is that ") else return
-  bound = read_bound(@model, known)
+  thresholds = @model.thresholds()
+  bounds = [read_bound(@model, known)]
+    + thresholds.map(each => read_bound(@model, "the jump at `{each.text}` is unbounded"))
   for line in lines {
-    for page in line[..line.size - 1] { _ = @check_rates(signal, [bound], page) }
+    for page in line[..line.size - 1] { _ = @check_rates(signal, bounds, page) }
+    for page in probes.edges(@model, line) { @check_jumps(signal, bounds, thresholds, page) }
   }
 }
 

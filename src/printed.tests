@@ -82,3 +82,31 @@ pub fn Bound.surely_applies(self, page: Page) -> Bool {
 pub fn Bound.covers(self, value: Fraction) -> Bool {
   not value.is_below(@low else value) and not (@high else value).is_below(value)
 }
+
+pub fn Bound.both(self, other: Bound) -> Bound {
+  Bound {
+    ..self,
+    low: joined(@low, other.low, (a, b) => a.max(b)) else @low else other.low,
+    high: joined(@high, other.high, (a, b) => a.min(b)) else @high else other.high,
+  }
+}
+
+pub fn Bound.either(self, other: Bound) -> Bound {
+  Bound {
+    ..self,
+    low: joined(@low, other.low, (a, b) => a.min(b)),
+    high: joined(@high, other.high, (a, b) => a.max(b)),
+  }
+}
+
+pub fn Bound.plus(self, other: Bound) -> Bound {
+  Bound {
+    ..self,
+    low: joined(@low, other.low, (a, b) => a.plus(b)),
+    high: joined(@high, other.high, (a, b) => a.plus(b)),
+  }
+}
+
+fn joined(a: Fraction?, b: Fraction?, join: fn(Fraction, Fraction) -> Fraction) -> Fraction? {
+  join(try a, try b)
+}

@@ -67,6 +67,19 @@ pub fn lines(edit rng: random.Rng, model: Model, signal: Size) -> List<List<Page
   })
 }
 
+// The pages of a line where the score may jump, as their path differs from that of one beside them.
+pub fn edges(model: Model, line: [Page]) -> List<Page> {
+  paths = line.map(page => model.visit(page).path)
+  var found = List<Page>()
+  for i, page in line {
+    if paths[max(i - 1, 0)..min(i + 2, line.size)].any(path => path != paths[i]) {
+      found.push(page)
+    }
+  }
+
+  found
+}
+
 // Returns values around a point between the page and `end` where the path changes. One is the
 // point itself if that's a simple fraction.
 fn close_in(model: Model, page: Page, signal: Size, end: Fraction) -> List<Fraction> {

@@ -207,11 +207,68 @@ pub fn Model.visit(self, page: [Fraction]) -> Visit {
   Visit { score, path: run.path }
 }
 
-// Works a formula out on one page.
-type Run { model: read Model, page: [Fraction], path: List<Int> = [] }
+// The limit of a sample on the way from `beside`, which is a hair away, to `page`. That's its value
+// on `page` if every comparison comes out as it does on `beside`.
+pub fn Model.limit(self, sample: Sample, page: [Fraction], beside: [Fraction]) -> Fraction? {
+  var first = Run { model: self, page: beside }
+  _ = try first.value(sample)
+  var second = Run { model: self, page, guide: first.path }
+  second.value(sample)
+}
+
+// A comparison or a step, which a report quotes as `text`. It's met where `gap` is zero.
+pub data Threshold { text: Text, gap: Sample }
+
+// Lists every threshold that's written, whether or not it's reached.
+pub fn Model.thresholds(self) -> List<Threshold> {
+  var found = List<Threshold>()
+  for sample in @lets + [@score] { @add_thresholds(sample, edit found) }
+  found
+}
+
+fn Model.add_thresholds(self, sample: Sample, edit found: List<Threshold>) {
+  operands: List<Sample> = match sample {
+    :signal(_) | :named(_) | :number(_) => []
+    :negate(a) | :power(a, _) | :lookup(_, a) => [a]
+    :apply(_, a, b) => [a, b]
+    :call(_, arguments) => arguments
+    :choose(check, a, b) => check.add_thresholds(edit found) + [a, b]
+  }
+
+  if sample is :lookup(index, a) and not @tables[index].is_curve {
+    for row, (x, _) in @tables[index].rows {
+      _ = found.push_unique(Threshold {
+        text: @row_source(index, row),
+        gap: :apply("-", a, :number(x)),
+      })
+    }
+  }
+
+  for operand in operands { @add_thresholds(operand, edit found) }
+}
+
+// Returns the samples that it compares.
+fn Check.add_thresholds(self, edit found: List<Threshold>) -> List<Sample> {
+  match self {
+    :both(a, b) | :either(a, b) => a.add_thresholds(edit found) + b.add_thresholds(edit found)
+    :opposite(a) => a.add_thresholds(edit found)
+    :chain(operands, symbols) => {
+      for i, symbol in symbols {
+        (left, right) = (operands[i], operands[i + 1])
+        text = "{left.source(1)} {symbol} {right.source(1)}"
+        _ = found.push_unique(Threshold { text, gap: :apply("-", left, right) })
+      }
+
+      operands
+    }
+  }
+}
+
+// Works a formula out on one page. If it has a guide, it takes that path.
+type Run { model: read Model, page: [Fraction], guide: List<Int> = [], path: List<Int> = [] }
 
 fn Run.side(edit self, left: Fraction, right: Fraction) -> Int {
-  side = left.minus(right).sign()
+  side = @guide.get(@path.size) else left.minus(right).sign()
   @path.push(side)
   side
 }
@@ -228,7 +285,7 @@ fn Run.value(edit self, sample: Sample) -> Fraction? {
         "+" => a.plus(b)
         "-" => a.minus(b)
         "*" => a.times(b)
-        else => if @side(b, zero) == 0 { none } else { a.over(b) }
+        else => if @side(b, zero) == 0 or b.is_zero() { none } else { a.over(b) }
       }
     }
     :power(a, exponent) => {

@@ -211,12 +211,21 @@ fn Study.check_jump(self, take jump: jumps.Jump, threshold: Span) -> Verdict {
   }
 
   goal = @toward_goal(edit terms, jump.size)
-  limit.and_also(match @ask(terms, Question { goal, region, moving: @signal }) {
-    :holds(pieces) => :proved(pieces.map(piece => @finding(terms, :jump(threshold), piece, region)))
-    :refuted(found) => :reversed(found)
+  measure: Measure = :jump(threshold)
+  (size, pieces): (Verdict, List<Piece>) = match @ask(terms, Question {
+    goal,
+    region,
+    moving: @signal,
+  }) {
+    :holds(all) => (:proved(all.map(piece => @finding(terms, measure, piece, region))), all)
+    :refuted(found) => return :reversed(found)
     :undecided(piece) =>
-      :undecided(:unsettled(threshold, @finding(terms, :jump(threshold), piece, region)))
-  })
+      (:undecided(:unsettled(threshold, @finding(terms, measure, piece, region))), [piece])
+  }
+
+  // A finding's conditions can't say which side a tie chose.
+  is_mixed = pieces.any(piece => piece.region.narrows_a_tie(terms, region))
+  limit.and_also(if is_mixed { size.pooled(Set.of([threshold])) } else { size })
 }
 
 fn Study.ask(self, terms: Terms, question: Question) -> Answer<Counterexample> {

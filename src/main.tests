@@ -132,6 +132,13 @@ test "a threshold with several jumps has one bound that covers them all" with sc
   })
 }
 
+test "so has one whose jump depends on another that's crossed with it" with scenarios {
+  with_formula("", () => {
+    expect jump_lines("if x >= y or x^3 >= 1 then x else 0")
+      == ["the jump at `x^3 >= 1` is between 0 and 10", "the jump at `x >= y` is between 0 and 10"]
+  })
+}
+
 test "bad input exits with 2" with scenarios {
   with_formula("signal x: 0 to 1, increasing\n\tscore = 2 * y # \u{1b}[2J\n", () => {
     expect run_command("f") == CommandResult {

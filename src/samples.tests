@@ -49,8 +49,45 @@ pub fn random_model(edit rng: random.Rng) -> Model {
     model.lets.push(model.random_sample(edit rng, 1 + rng.below(2)))
   }
 
-  model.score = model.random_sample(edit rng, 2 + rng.below(3))
+  model.score = match rng.below(4) {
+    0 => model.random_staircase(edit rng, 1 + rng.below(3))
+    // The slope is steep enough to hide any drop from a grid.
+    1 => :apply("+", model.random_sample(edit rng, 3), :apply("*", :number(whole(999)), :signal(0)))
+    else => model.random_sample(edit rng, 2 + rng.below(3))
+  }
+
   model
+}
+
+// Mostly jumps, at thresholds that x often crosses together, so that only the jumps decide it.
+fn Model.random_staircase(self, edit rng: random.Rng, depth: Int) -> Sample {
+  if depth <= 0 { return @random_leaf(edit rng) }
+  (a, b) = (@random_staircase(edit rng, depth - 1), @random_staircase(edit rng, depth - 1))
+  match rng.below(8) {
+    0 => :apply(pick(edit rng, operators), a, b)
+    1 => :choose(:both(@random_edge(edit rng), @random_edge(edit rng)), a, b)
+    2 => :choose(@random_edge(edit rng), a, b)
+    3 => :choose(:either(@random_edge(edit rng), @random_edge(edit rng)), :apply("+", a, b), b)
+    4 => :choose(:chain([a, @random_leaf(edit rng)], [pick(edit rng, relations)]), a, b)
+    else => :choose(@random_edge(edit rng), :apply("+", a, b), b)
+  }
+}
+
+// Most of these are met when x is 1, or 1 and y is too.
+fn Model.random_edge(self, edit rng: random.Rng) -> Check {
+  (x, other): (Sample, Sample) = (:signal(0), :signal(rng.below(@axes.size)))
+  from_two: Sample = :apply("-", :number(whole(2)), x)
+  left: Sample = match rng.below(9) {
+    0 => :power(x, 2 + rng.below(2))
+    1 => :apply("*", x, other)
+    2 => :call(if rng.below(2) == 0 { "min" } else { "max" }, [x, other])
+    3 => :call("abs", [from_two])
+    4 => :apply("*", x, from_two)
+    5 => :lookup(rng.below(@tables.size), x)
+    else => x
+  }
+
+  :chain([left, if rng.below(4) == 0 { other } else { :number(one) }], [pick(edit rng, relations)])
 }
 
 fn random_axis(edit rng: random.Rng, name: Str) -> Axis {

@@ -29,6 +29,10 @@ pub type Doubt =
 
 pub type Verdict = proved(List<Finding>) | reversed(Counterexample) | undecided(Doubt)
 
+spec fn Verdict.is_about(self, formula: Formula, signal: Size) -> Bool {
+  self is not :reversed(found) or found.is_about(formula, signal)
+}
+
 pub data Outcome { signal: Size, direction: Direction, verdict: Verdict }
 pub data Analysis { hazard: Hazard?, outcomes: List<Outcome> }
 
@@ -44,6 +48,18 @@ pub fn analyze(formula: Formula, effort: Int) -> Analysis {
     declared.direction is none or any outcome in result.outcomes {
       outcome.signal == signal and outcome.direction == declared.direction
     }
+  }
+
+  // No signal has two verdicts, and they're in the order of the declarations.
+  claim every j in 0..result.outcomes.size {
+    every i in 0..j { result.outcomes[i].signal < result.outcomes[j].signal }
+  }
+
+  // Each verdict is on a declared direction, and a counterexample is for that signal and formula.
+  claim every outcome in result.outcomes {
+    outcome.signal < formula.signals.size
+      and formula.signals[outcome.signal].direction == outcome.direction
+      and outcome.verdict.is_about(formula, outcome.signal)
   }
 
   lowered = lowering.lower(formula)
@@ -105,6 +121,8 @@ fn Finding.is_at_one_of(self, thresholds: Set<Span>) -> Bool {
 type Study { formula: read Formula, signal: Size, direction: Direction, effort: Int }
 
 fn Study.decide(self, lowered: Lowered) -> Verdict {
+  claim result.is_about(@formula, @signal)
+
   declared = @formula.signals[@signal]
   if declared.low == declared.high { return :proved([]) }
   if not declared.is_whole { return @check_slopes_and_jumps(lowered) }
@@ -119,6 +137,8 @@ fn Study.decide(self, lowered: Lowered) -> Verdict {
 }
 
 fn Study.check_whole(self, lowered: Lowered) -> Verdict {
+  claim result.is_about(@formula, @signal)
+
   by_steps = @check_steps(lowered)
   if by_steps is :undecided(_)
       and @check_without_gaps() is some(verdict)
@@ -131,6 +151,8 @@ fn Study.check_whole(self, lowered: Lowered) -> Verdict {
 
 // Compares each value of a whole signal with the next, which covers any thresholds between them.
 fn Study.check_steps(self, given: Lowered) -> Verdict {
+  claim result.is_about(@formula, @signal)
+
   var lowered = copy given
   steps = changes_of(edit lowered.terms, lowered.values, :nothing, :step_up(@signal))
   declared = @formula.signals[@signal]
@@ -146,6 +168,8 @@ fn Study.check_steps(self, given: Lowered) -> Verdict {
 // Treats a whole signal as if it took the values in between too, which is sometimes easier to
 // prove. Returns none if those may have no score.
 fn Study.check_without_gaps(self) -> Verdict? {
+  claim if result is some(verdict) { verdict.is_about(@formula, @signal) }
+
   var relaxed: Formula = copy @formula
   relaxed.signals[@signal].is_whole = false
   lowered = lowering.lower(relaxed)
@@ -157,6 +181,8 @@ fn Study.check_without_gaps(self) -> Verdict? {
 }
 
 fn Study.check_slopes_and_jumps(self, given: Lowered) -> Verdict {
+  claim result.is_about(@formula, @signal)
+
   var lowered = copy given
   slopes = slopes_of(edit lowered.terms, lowered.values, @signal)
   score = lowered.values[@formula.score]
@@ -185,6 +211,8 @@ fn Study.check_rate(
   rates: Image,
   region: Region,
 ) -> Verdict {
+  claim result.is_about(@formula, @signal)
+
   goal = @toward_goal(edit lowered.terms, rates[lowered.values[@formula.score]])
   match @ask(lowered.terms, Question {
     goal,
@@ -202,6 +230,8 @@ fn Study.check_rate(
 }
 
 fn Study.check_jump(self, take jump: jumps.Jump, threshold: Span) -> Verdict {
+  claim result.is_about(@formula, @signal)
+
   var terms = take jump.terms
   region = jump.region
   limit: Verdict = match @ask(terms, Question { goal: jump.risk, region, moving: @signal }) {
@@ -229,6 +259,8 @@ fn Study.check_jump(self, take jump: jumps.Jump, threshold: Span) -> Verdict {
 }
 
 fn Study.ask(self, terms: Terms, question: Question) -> Answer<Counterexample> {
+  claim if result is :refuted(found) { found.is_about(@formula, @signal) }
+
   search(terms, question, @effort, lead => counterexample.near(@formula, @signal, lead))
 }
 

@@ -29,6 +29,10 @@ pub type Counterexample {
     none => false
   }
 
+pub spec fn Counterexample.is_about(self, formula: Formula, signal: Size) -> Bool {
+  identical(@formula, formula) and @signal == signal
+}
+
 spec fn is_less(a: Fraction, b: Fraction) -> Bool { not b.value().is_at_most(a.value()) }
 
 fn is_allowed(formula: Formula, page: [Fraction]) -> Bool {
@@ -44,7 +48,7 @@ pub fn check(
   low: Fraction,
   high: Fraction,
 ) -> Counterexample? {
-  claim if result is some(found) { identical(found.formula, formula) and found.signal == signal }
+  claim if result is some(found) { found.is_about(formula, signal) }
 
   direction: Direction = try formula.signals[signal].direction
   var lower_page: Page = copy page, higher_page: Page = copy page
@@ -78,6 +82,8 @@ const shrinkings = [1, 2, 3, 4, 5, 6, 7, 8, 10, 12, 16, 24, 32, 64, 128, 256, 51
 
 // Looks for a counterexample just beside the place where a search saw trouble.
 pub fn near(formula: Formula, signal: Size, lead: Lead) -> Counterexample? {
+  claim if result is some(found) { found.is_about(formula, signal) }
+
   declared = formula.signals[signal]
   match lead {
     :along(values, range) =>

@@ -1,6 +1,9 @@
 // Exact fractions of any size.
 import big { Integer }
+import ./number { Number }
 import ./ratio { Ratio }
+
+part proofs/fraction
 
 // Two of these can be multiplied, and two such products added, without overflowing an Int.
 const max_small = 2_000_000_000
@@ -22,10 +25,28 @@ pub spec fn Fraction.value(self) -> Ratio {
   }
 }
 
+// `value` as a Number, which is what claims about formulas and terms use.
+pub spec fn Fraction.number(self) -> Number {
+  opaque
+
+  claim result.is_spelled(@value())
+
+  proof number.spell_ratio(@value())
+
+  number.of(@value())
+}
+
 pub const zero = Fraction { parts: :small(0, 1) }
 pub const one = Fraction { parts: :small(1, 1) }
 
-pub fn whole(n: Int) -> Fraction { of_integers(Integer.from_int(n), Integer.from_int(1)) }
+pub fn whole(n: Int) -> Fraction {
+  claim result.number() == number.whole(n) by {
+    number.spell_whole(n)
+    is_worth(result, number.whole(n), Ratio { top: n, bottom: 1 })
+  }
+
+  of_integers(Integer.from_int(n), Integer.from_int(1))
+}
 
 fn of_ints(top: Int, bottom: Int) -> Fraction {
   require top > Int.min_value(), bottom > 0
@@ -84,6 +105,10 @@ pub fn Fraction.bottom(self) -> Integer {
 
 pub fn Fraction.sign(self) -> Int {
   claim result == if @value().top < 0 { -1 } else if @value().top == 0 { 0 } else { 1 }
+  claim (result < 0) == @number().is_below(number.zero()),
+      (result == 0) == (@number() == number.zero()) by {
+    number.signs(@number(), @value())
+  }
 
   match @parts {
     :small(top, _) => top.sign()
@@ -91,25 +116,40 @@ pub fn Fraction.sign(self) -> Int {
   }
 }
 
-pub fn Fraction.is_zero(self) -> Bool { @sign() == 0 }
+pub fn Fraction.is_zero(self) -> Bool {
+  claim result == (@number() == number.zero())
+
+  @sign() == 0
+}
 
 pub fn Fraction.is_below(self, other: Fraction) -> Bool {
   claim result == not other.value().is_at_most(@value())
+  claim result == @number().is_below(other.number()) by {
+    number.compare(other.number(), other.value(), @number(), @value())
+  }
 
   if @parts is :small(a, b) and other.parts is :small(c, d) { return a * d < c * b }
   @top().mul(other.bottom()).compare(other.top().mul(@bottom())) < 0
 }
 
 pub fn Fraction.min(self, other: Fraction) -> Fraction {
+  claim result.number() == @number().min(other.number())
+
   if other.is_below(self) { other } else { self }
 }
 
 pub fn Fraction.max(self, other: Fraction) -> Fraction {
+  claim result.number() == @number().max(other.number())
+
   if @is_below(other) { other } else { self }
 }
 
 pub fn Fraction.negated(self) -> Fraction {
   claim result.value() == @value().negated()
+  claim result.number() == @number().negated() by {
+    number.spell_negation(@number(), @value())
+    is_worth(result, @number().negated(), @value().negated())
+  }
 
   match @parts {
     :small(top, bottom) => Fraction { parts: :small(-top, bottom) }
@@ -123,6 +163,7 @@ pub fn Fraction.negated(self) -> Fraction {
 
 pub fn Fraction.plus(self, other: Fraction) -> Fraction {
   claim result.value().equals(@value().plus(other.value()))
+  claim result.number() == @number().plus(other.number()) by { is_sum(result, self, other) }
 
   if @parts is :small(a, b) and other.parts is :small(c, d) { return of_ints(a * d + c * b, b * d) }
   top = @top().mul(other.bottom()).add(other.top().mul(@bottom()))
@@ -131,12 +172,14 @@ pub fn Fraction.plus(self, other: Fraction) -> Fraction {
 
 pub fn Fraction.minus(self, other: Fraction) -> Fraction {
   claim result.value().equals(@value().plus(other.value().negated()))
+  claim result.number() == @number().minus(other.number())
 
   @plus(other.negated())
 }
 
 pub fn Fraction.times(self, other: Fraction) -> Fraction {
   claim result.value().equals(@value().times(other.value()))
+  claim result.number() == @number().times(other.number()) by { is_product(result, self, other) }
 
   if @parts is :small(a, b) and other.parts is :small(c, d) { return of_ints(a * c, b * d) }
   of_integers(@top().mul(other.top()), @bottom().mul(other.bottom()))
@@ -145,6 +188,10 @@ pub fn Fraction.times(self, other: Fraction) -> Fraction {
 pub fn Fraction.inverse(self) -> Fraction {
   require not @is_zero()
   claim result.value().equals(@value().inverse())
+  claim result.number() == @number().inverse() by {
+    number.spell_inverse(@number(), @value())
+    is_worth(result, @number().inverse(), @value().inverse())
+  }
 
   if @parts is :small(top, bottom) { return of_ints(bottom * top.sign(), top.abs()) }
   of_integers(@bottom().mul_int(@sign()), @top().abs())
@@ -153,6 +200,7 @@ pub fn Fraction.inverse(self) -> Fraction {
 pub fn Fraction.over(self, divisor: Fraction) -> Fraction {
   require not divisor.is_zero()
   claim result.value().equals(@value().times(divisor.value().inverse()))
+  claim result.number() == @number().over(divisor.number())
 
   @times(divisor.inverse())
 }
@@ -162,6 +210,11 @@ pub fn Fraction.power(self, exponent: Size) -> Fraction {
     top: big.power(@value().top, exponent),
     bottom: big.power(@value().bottom, exponent),
   })
+
+  claim result.number() == @number().power(exponent) by {
+    spell_power(@number(), @value(), exponent)
+    is_worth(result, @number().power(exponent), power_of(@value(), exponent))
+  }
 
   of_integers(@top().pow(exponent), @bottom().pow(exponent))
 }

@@ -1,0 +1,312 @@
+// The laws of arithmetic. The first are proved by spelling their numbers as ratios of integers.
+part of number
+
+// This is Euclid's algorithm.
+spec fn lowest(r: Ratio) -> Ratio {
+  opaque
+
+  require r.is_number()
+  decreases r.bottom
+  claim result.is_number() and result.equals(r)
+
+  units = r.top.floor_div(r.bottom)
+  rest = r.top - units * r.bottom
+  if rest == 0 { return Ratio { top: units, bottom: 1 } }
+  tail = lowest(Ratio { top: r.bottom, bottom: rest })
+  Ratio { top: units * tail.top + tail.bottom, bottom: tail.top }
+}
+
+proof fn lowest_is_unique(a: Ratio, b: Ratio) {
+  require a.is_number(), b.is_number(), a.equals(b)
+  decreases a.bottom
+  claim lowest(a) == lowest(b)
+
+  units = a.top.floor_div(a.bottom)
+  (a_rest, b_rest) = (a.top - units * a.bottom, b.top - units * b.bottom)
+  prove a_rest * b.bottom == b_rest * a.bottom
+  prove 0 <= b_rest < b.bottom
+  prove b.top.floor_div(b.bottom) == units
+  if a_rest != 0 {
+    lowest_is_unique(
+      Ratio { top: a.bottom, bottom: a_rest },
+      Ratio { top: b.bottom, bottom: b_rest },
+    )
+  }
+
+  unfold lowest(a)
+  unfold lowest(b)
+}
+
+// The lemmas below carry this through arithmetic.
+pub spec fn Number.is_spelled(self, r: Ratio) -> Bool {
+  opaque
+
+  claim if result { r.is_number() }
+
+  r.is_number() and @ratio.equals(r)
+}
+
+pub proof fn spell(a: Number) { claim a.is_spelled(a.ratio) }
+
+pub proof fn spell_ratio(r: Ratio) {
+  require r.is_number()
+  claim of(r).is_spelled(r)
+
+  unfold of(r)
+}
+
+pub proof fn spell_whole(n: Int) {
+  claim whole(n).is_spelled(Ratio { top: n, bottom: 1 })
+
+  spell_ratio(Ratio { top: n, bottom: 1 })
+}
+
+pub proof fn respell(a: Number, r: Ratio, s: Ratio) {
+  require a.is_spelled(r), s.is_number(), r.equals(s)
+  claim a.is_spelled(s)
+}
+
+pub proof fn compare(a: Number, r: Ratio, b: Number, s: Ratio) {
+  require a.is_spelled(r), b.is_spelled(s)
+  claim (a == b) == r.equals(s), a.is_at_most(b) == r.is_at_most(s)
+
+  if r.equals(s) { lowest_is_unique(a.ratio, b.ratio) }
+}
+
+pub proof fn spell_sum(a: Number, r: Ratio, b: Number, s: Ratio) {
+  require a.is_spelled(r), b.is_spelled(s)
+  claim a.plus(b).is_spelled(r.plus(s))
+
+  spell_ratio(a.ratio.plus(b.ratio))
+  respell(a.plus(b), a.ratio.plus(b.ratio), r.plus(s))
+}
+
+pub proof fn spell_product(a: Number, r: Ratio, b: Number, s: Ratio) {
+  require a.is_spelled(r), b.is_spelled(s)
+  claim a.times(b).is_spelled(r.times(s))
+
+  spell_ratio(a.ratio.times(b.ratio))
+  respell(a.times(b), a.ratio.times(b.ratio), r.times(s))
+}
+
+pub proof fn spell_negation(a: Number, r: Ratio) {
+  require a.is_spelled(r)
+  claim a.negated().is_spelled(r.negated())
+
+  spell_ratio(a.ratio.negated())
+  respell(a.negated(), a.ratio.negated(), r.negated())
+}
+
+pub proof fn spell_inverse(a: Number, r: Ratio) {
+  require a.is_spelled(r), r.top != 0
+  claim a.inverse().is_spelled(r.inverse())
+
+  spell_ratio(a.ratio.inverse())
+  respell(a.inverse(), a.ratio.inverse(), r.inverse())
+}
+
+pub proof fn signs(a: Number, r: Ratio) {
+  require a.is_spelled(r)
+  claim (a == zero()) == (r.top == 0)
+  claim zero().is_at_most(a) == (r.top >= 0), a.is_at_most(zero()) == (r.top <= 0)
+
+  spell_whole(0)
+  compare(a, r, zero(), Ratio { top: 0, bottom: 1 })
+  compare(zero(), Ratio { top: 0, bottom: 1 }, a, r)
+}
+
+// Spells two numbers, their sum and their product.
+proof fn spell_pair(a: Number, b: Number) {
+  claim a.is_spelled(a.ratio), b.is_spelled(b.ratio)
+  claim a.plus(b).is_spelled(a.ratio.plus(b.ratio)), a.times(b).is_spelled(a.ratio.times(b.ratio))
+
+  spell_sum(a, a.ratio, b, b.ratio)
+  spell_product(a, a.ratio, b, b.ratio)
+}
+
+pub proof fn wholes(m: Int, n: Int) {
+  claim (whole(m) == whole(n)) == (m == n), whole(m).is_at_most(whole(n)) == (m <= n)
+  claim whole(m).plus(whole(n)) == whole(m + n)
+
+  (r, s) = (Ratio { top: m, bottom: 1 }, Ratio { top: n, bottom: 1 })
+  spell_whole(m)
+  spell_whole(n)
+  spell_whole(m + n)
+  spell_sum(whole(m), r, whole(n), s)
+  compare(whole(m), r, whole(n), s)
+  compare(whole(m).plus(whole(n)), r.plus(s), whole(m + n), Ratio { top: m + n, bottom: 1 })
+}
+
+pub proof fn negation(a: Number) {
+  claim a.negated().negated() == a, a.minus(a) == zero()
+  claim a.times(one().negated()) == a.negated()
+  claim (a.negated() == zero()) == (a == zero())
+  claim zero().is_at_most(a.negated()) == a.is_at_most(zero())
+
+  (r, unit) = (a.ratio, Ratio { top: 1, bottom: 1 })
+  spell(a)
+  spell_whole(1)
+  spell_negation(a, r)
+  spell_negation(a.negated(), r.negated())
+  spell_negation(one(), unit)
+  spell_sum(a, r, a.negated(), r.negated())
+  spell_product(a, r, one().negated(), unit.negated())
+  signs(a, r)
+  signs(a.negated(), r.negated())
+  signs(a.minus(a), r.plus(r.negated()))
+  compare(a.negated().negated(), r, a, r)
+  compare(a.times(one().negated()), r.times(unit.negated()), a.negated(), r.negated())
+}
+
+pub proof fn inversion(a: Number) {
+  claim if a == zero() { a.inverse() == a } else { a.times(a.inverse()) == one() }
+
+  r = a.ratio
+  spell(a)
+  spell_whole(1)
+  signs(a, r)
+  if a != zero() {
+    spell_inverse(a, r)
+    spell_product(a, r, a.inverse(), r.inverse())
+    compare(a.times(a.inverse()), r.times(r.inverse()), one(), Ratio { top: 1, bottom: 1 })
+  }
+}
+
+pub proof fn sums_regroup(a: Number, b: Number, c: Number) {
+  claim a.plus(b).plus(c) == a.plus(b.plus(c))
+
+  (r, s, t) = (a.ratio, b.ratio, c.ratio)
+  spell_pair(a, b)
+  spell_pair(b, c)
+  spell_sum(a.plus(b), r.plus(s), c, t)
+  spell_sum(a, r, b.plus(c), s.plus(t))
+  compare(a.plus(b).plus(c), r.plus(s).plus(t), a.plus(b.plus(c)), r.plus(s.plus(t)))
+}
+
+pub proof fn products_regroup(a: Number, b: Number, c: Number) {
+  claim a.times(b).times(c) == a.times(b.times(c))
+
+  (r, s, t) = (a.ratio, b.ratio, c.ratio)
+  spell_pair(a, b)
+  spell_pair(b, c)
+  spell_product(a.times(b), r.times(s), c, t)
+  spell_product(a, r, b.times(c), s.times(t))
+  compare(a.times(b).times(c), r.times(s).times(t), a.times(b.times(c)), r.times(s.times(t)))
+}
+
+pub proof fn distributes(a: Number, b: Number, c: Number) {
+  claim a.times(b.plus(c)) == a.times(b).plus(a.times(c))
+
+  (r, s, t) = (a.ratio, b.ratio, c.ratio)
+  spell_pair(a, b)
+  spell_pair(b, c)
+  spell_pair(a, c)
+  spell_product(a, r, b.plus(c), s.plus(t))
+  spell_sum(a.times(b), r.times(s), a.times(c), r.times(t))
+  compare(
+    a.times(b.plus(c)),
+    r.times(s.plus(t)),
+    a.times(b).plus(a.times(c)),
+    r.times(s).plus(r.times(t)),
+  )
+}
+
+pub proof fn in_order(a: Number, b: Number, c: Number) {
+  claim if a.is_at_most(b) and b.is_at_most(c) { a.is_at_most(c) }
+
+  ratio.order_is_transitive(a.ratio, b.ratio, c.ratio)
+}
+
+pub proof fn adding_keeps_order(a: Number, b: Number, c: Number) {
+  claim a.plus(c).is_at_most(b.plus(c)) == a.is_at_most(b)
+
+  spell_pair(a, c)
+  spell_pair(b, c)
+  compare(a.plus(c), a.ratio.plus(c.ratio), b.plus(c), b.ratio.plus(c.ratio))
+}
+
+pub proof fn scaling_keeps_order(a: Number, b: Number, c: Number) {
+  claim if zero().is_below(c) { a.times(c).is_at_most(b.times(c)) == a.is_at_most(b) }
+  claim if c.is_below(zero()) { a.times(c).is_at_most(b.times(c)) == b.is_at_most(a) }
+
+  spell_pair(a, c)
+  spell_pair(b, c)
+  signs(c, c.ratio)
+  compare(a, a.ratio, b, b.ratio)
+  compare(b, b.ratio, a, a.ratio)
+  compare(a.times(c), a.ratio.times(c.ratio), b.times(c), b.ratio.times(c.ratio))
+  scaled_ratios(a.ratio, b.ratio, c.ratio)
+}
+
+proof fn scaled_ratios(a: Ratio, b: Ratio, c: Ratio) {
+  require c.is_number()
+  claim if c.top > 0 { a.times(c).is_at_most(b.times(c)) == a.is_at_most(b) }
+  claim if c.top < 0 { a.times(c).is_at_most(b.times(c)) == b.is_at_most(a) }
+
+  (gap, size) = (b.top * a.bottom - a.top * b.bottom, c.top * c.bottom)
+  prove a.times(c).is_at_most(b.times(c)) == (gap * size >= 0)
+  sign_of_product(c.top, c.bottom)
+  sign_of_product(gap, size)
+}
+
+proof fn sign_of_product(m: Int, n: Int) {
+  claim (m * n > 0) == ((m > 0 and n > 0) or (m < 0 and n < 0)), (m * n == 0) == (m == 0 or n == 0)
+}
+
+// The prover applies these three by itself.
+proof fn sum_basics(a: Number, b: Number) {
+  about a.plus(b)
+  claim a.plus(b) == b.plus(a), b != zero() or a.plus(b) == a
+
+  spell_pair(a, b)
+  spell_pair(b, a)
+  signs(b, b.ratio)
+  compare(a.plus(b), a.ratio.plus(b.ratio), b.plus(a), b.ratio.plus(a.ratio))
+  compare(a.plus(b), a.ratio.plus(b.ratio), a, a.ratio)
+}
+
+proof fn product_basics(a: Number, b: Number) {
+  about a.times(b)
+  claim a.times(b) == b.times(a), b != one() or a.times(b) == a
+  claim (a.times(b) == zero()) == (a == zero() or b == zero())
+
+  product = a.ratio.times(b.ratio)
+  spell_pair(a, b)
+  spell_pair(b, a)
+  spell_whole(1)
+  signs(a, a.ratio)
+  signs(b, b.ratio)
+  signs(a.times(b), product)
+  compare(b, b.ratio, one(), Ratio { top: 1, bottom: 1 })
+  compare(a.times(b), product, b.times(a), b.ratio.times(a.ratio))
+  compare(a.times(b), product, a, a.ratio)
+}
+
+proof fn order_basics(a: Number, b: Number) {
+  about a.is_at_most(b)
+  claim a.is_at_most(b) or b.is_at_most(a), (a.is_at_most(b) and b.is_at_most(a)) == (a == b)
+
+  spell_pair(a, b)
+  compare(a, a.ratio, b, b.ratio)
+}
+
+// Subtracting undoes adding.
+pub proof fn cancels(a: Number, b: Number) {
+  claim a.plus(b).minus(b) == a, a.minus(b).plus(b) == a
+  claim (a.minus(b) == zero()) == (a == b)
+  claim zero().is_at_most(a.minus(b)) == b.is_at_most(a)
+
+  sums_regroup(a, b, b.negated())
+  sums_regroup(a, b.negated(), b)
+  negation(b)
+  adding_keeps_order(b, a, b.negated())
+}
+
+// Dividing undoes multiplying.
+pub proof fn divides(a: Number, b: Number) {
+  claim if b != zero() { a.times(b).over(b) == a and a.over(b).times(b) == a }
+
+  products_regroup(a, b, b.inverse())
+  products_regroup(a, b.inverse(), b)
+  inversion(b)
+}

@@ -17,8 +17,8 @@ pub type Counterexample {
   claim @signal < @formula.signals.size
     and is_allowed(@formula, @lower.page)
     and is_allowed(@formula, @higher.page)
-  claim @formula.score_of(@lower.page) == @lower.score
-    and @formula.score_of(@higher.page) == @higher.score
+  claim @formula.exact_score(@lower.page) == @lower.score.number()
+    and @formula.exact_score(@higher.page) == @higher.score.number()
   // They differ in this signal, and in no other.
   claim is_less(@lower.page[@signal], @higher.page[@signal])
   claim every i in 0..@lower.page.size { i == @signal or @lower.page[i] == @higher.page[i] }

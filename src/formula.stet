@@ -1,5 +1,8 @@
 // A ranking formula, and the score that it gives to a page.
 import ./fraction { Fraction }
+import ./number { Number }
+
+part meaning, proofs/formula
 
 // Byte offsets in the formula's source.
 pub data Span { start: Size, end: Size }
@@ -25,18 +28,41 @@ pub type Page = List<Fraction>
 pub data Point { x: Fraction, y: Fraction }
 
 // Straight lines join the points, whose x's rise. It's flat before the first and after the last.
-pub data Curve { points: List<Point> } where points.size > 0
+pub data Curve { points: List<Point> }
+  where points.size > 0 and every i in 1..points.size { points[i - 1].x.is_below(points[i].x) }
 
 pub fn slope_between(from: Point, to: Point) -> Fraction {
+  claim result.number() == slope_of_line(from, to)
+
   to.y.minus(from.y).over(to.x.minus(from.x))
 }
 
 pub fn Curve.at(self, x: Fraction) -> Fraction {
-  next = @points.partition_point(point => point.x.is_below(x))
+  claim result.number() == @worth(x.number())
+
+  next = @find_piece(x)
+  proof on_piece(self, next, x.number())
   if next == 0 { return @points[0].y }
   from = @points[next - 1]
   to = @points.get(next) else return from.y
   from.y.plus(slope_between(from, to).times(x.minus(from.x)))
+}
+
+// This is `partition_point`, whose claims don't reach a test that may allocate.
+fn Curve.find_piece(self, x: Fraction) -> Int {
+  claim @spans(result, x.number())
+
+  var low = 0, high = @points.size
+  while low < high {
+    invariant 0 <= low <= high <= @points.size
+    invariant low == 0 or @points[low - 1].x.number().is_at_most(x.number())
+    invariant high == @points.size or x.number().is_at_most(@points[high].x.number())
+
+    middle = (low + high) / 2
+    if @points[middle].x.is_below(x) { low = middle + 1 } else { high = middle }
+  }
+
+  low
 }
 
 pub type Operator = add | subtract | multiply | divide | min | max
@@ -52,6 +78,8 @@ pub table Relation | symbol: Str | if_below: Bool | if_equal: Bool | if_above: B
 }
 
 pub fn Relation.holds(self, left: Fraction, right: Fraction) -> Bool {
+  claim result == @is_true(left.number(), right.number())
+
   if left.is_below(right) {
     @if_below
   } else if right.is_below(left) {
@@ -92,12 +120,24 @@ pub data Formula { signals: List<Signal>, curves: List<Curve>, nodes: List<Node>
 // Returns each node's value, which is none if working it out divides by zero. That doesn't spread
 // from a branch that isn't taken.
 pub fn Formula.values(self, page: [Fraction]) -> List<Fraction?> {
+  claim result.size == @nodes.size, @has_worths(page, result)
+
   var values = List<Fraction?>()
-  for node in @nodes { values.push(@evaluate(node.expression, page, values)) }
+  for id, node in @nodes {
+    invariant values.size == id, @has_worths(page, values)
+
+    values.push(@evaluate(node.expression, page, values))
+  }
+
   values
 }
 
-pub fn Formula.score_of(self, page: [Fraction]) -> Fraction? { @values(page)[@score] }
+pub fn Formula.score_of(self, page: [Fraction]) -> Fraction? {
+  // It's the exact score by meaning.stet, and is none just when that divides by zero.
+  claim number_of(result) == @exact_score(page)
+
+  @values(page)[@score]
+}
 
 fn Formula.evaluate(
   self,
@@ -105,6 +145,10 @@ fn Formula.evaluate(
   page: [Fraction],
   values: [Fraction?],
 ) -> Fraction? {
+  claim if @has_worths(page, values) {
+    number_of(result) == @worth_of(expression, values.size, page)
+  }
+
   match expression {
     :number(value) => value
     :signal(index) => page[index]
@@ -121,6 +165,8 @@ pub fn Threshold.holds(self, values: [Fraction?]) -> Bool? {
 }
 
 pub fn Operator.apply(self, left: Fraction, right: Fraction) -> Fraction? {
+  claim number_of(result) == @worth(left.number(), right.number())
+
   match self {
     :add => left.plus(right)
     :subtract => left.minus(right)

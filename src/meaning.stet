@@ -1,0 +1,86 @@
+// What a formula means, in textbook arithmetic. The claims about scores are in these terms, and
+// none of this is built into the program.
+part of formula
+
+// It's none if working the score out divides by zero.
+pub spec fn Formula.exact_score(self, page: [Fraction]) -> Number? { @worth(@score, page) }
+
+pub spec fn Formula.worth(self, id: Int, page: [Fraction]) -> Number? {
+  decreases (id, 2)
+
+  if 0 <= id < @nodes.size { @worth_of(@nodes[id].expression, id, page) } else { none }
+}
+
+// `id` is the expression's own, which its operands have to come before.
+pub spec fn Formula.worth_of(self, expression: Expression, id: Int, page: [Fraction]) -> Number? {
+  decreases (id, 1)
+
+  match expression {
+    :number(value) => value.number()
+    :signal(index) => (try page.get(index)).number()
+    :negate(a) => (try @operand(a, id, page)).negated()
+    :binary(operator, a, b) => operator.worth(try @operand(a, id, page), try @operand(b, id, page))
+    :power(base, exponent) => (try @operand(base, id, page)).power(exponent)
+    :lookup(curve, argument) => (try @curves.get(curve)).worth(try @operand(argument, id, page))
+    :branch(threshold, yes, no) => {
+      left = try @operand(threshold.left, id, page)
+      right = try @operand(threshold.right, id, page)
+      @operand(if threshold.relation.is_true(left, right) { yes } else { no }, id, page)
+    }
+  }
+}
+
+pub spec fn Formula.operand(self, operand: Int, id: Int, page: [Fraction]) -> Number? {
+  decreases (id, 0)
+
+  if 0 <= operand < id { @worth(operand, page) } else { none }
+}
+
+pub spec fn Operator.worth(self, a: Number, b: Number) -> Number? {
+  match self {
+    :add => a.plus(b)
+    :subtract => a.minus(b)
+    :multiply => a.times(b)
+    :divide => if b == number.zero() { none } else { a.over(b) }
+    :min => a.min(b)
+    :max => a.max(b)
+  }
+}
+
+pub spec fn Relation.is_true(self, a: Number, b: Number) -> Bool {
+  match self {
+    :less => a.is_below(b)
+    :at_most => a.is_at_most(b)
+    :equal => a == b
+    :not_equal => a != b
+    :at_least => b.is_at_most(a)
+    :greater => b.is_below(a)
+  }
+}
+
+// It's on the piece that ends at the first point whose input is x or more.
+pub spec fn Curve.worth(self, x: Number) -> Number { @worth_from(0, x) }
+
+spec fn Curve.worth_from(self, next: Int, x: Number) -> Number {
+  decreases @points.size - next
+
+  if 0 <= next < @points.size and @points[next].x.number().is_below(x) {
+    @worth_from(next + 1, x)
+  } else {
+    @piece(next, x)
+  }
+}
+
+// The straight line that ends at the point `next`, or a flat one beyond the first or the last.
+pub spec fn Curve.piece(self, next: Int, x: Number) -> Number {
+  if next <= 0 { return @points[0].y.number() }
+  if next >= @points.size { return @points[@points.size - 1].y.number() }
+  from = @points[next - 1]
+  from.y.number().plus(slope_of_line(from, @points[next]).times(x.minus(from.x.number())))
+}
+
+pub spec fn slope_of_line(from: Point, to: Point) -> Number {
+  to.y.number().minus(from.y.number()).over(to.x.number().minus(from.x.number()))
+}
+
+pub spec fn number_of(value: Fraction?) -> Number? { (try value).number() }

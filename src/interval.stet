@@ -1,55 +1,76 @@
 // What's known of a number: its bounds, and whether it can be zero.
 import ./fraction { Fraction, zero }
-import ./ratio { Ratio, product_is_bounded, sums_keep_order }
+import ./number { Number }
 
 // An end that's none is infinite. `skips_zero` keeps the strictness of a test such as `x > 0`,
 // which closed ends would lose.
 pub data Interval { low: Fraction?, high: Fraction?, skips_zero: Bool = false }
 
-pub spec fn Interval.has(self, x: Ratio) -> Bool {
-  x.is_number()
-    and is_lower_bound(@low, x)
-    and is_upper_bound(@high, x)
-    and not (@skips_zero and x.top == 0)
+pub spec fn Interval.has(self, x: Number) -> Bool {
+  is_lower_bound(@low, x) and is_upper_bound(@high, x) and not (@skips_zero and x == number.zero())
 }
 
-spec fn is_lower_bound(end: Fraction?, x: Ratio) -> Bool {
-  end is not some(low) or low.value().is_at_most(x)
+// It has every number that's between two that it has.
+pub spec fn Interval.has_no_gap(self) -> Bool {
+  not @skips_zero
+    or (@low is some(low) and number.zero().is_at_most(low.number()))
+    or (@high is some(high) and high.number().is_at_most(number.zero()))
 }
 
-spec fn is_upper_bound(end: Fraction?, x: Ratio) -> Bool {
-  end is not some(high) or x.is_at_most(high.value())
+pub proof fn has_between(range: Interval, a: Number, x: Number, b: Number) {
+  require range.has_no_gap(), range.has(a), range.has(b), x.is_between(a, b) or x.is_between(b, a)
+  claim range.has(x)
+}
+
+spec fn is_lower_bound(end: Fraction?, x: Number) -> Bool {
+  end is not some(low) or low.number().is_at_most(x)
+}
+
+spec fn is_upper_bound(end: Fraction?, x: Number) -> Bool {
+  end is not some(high) or x.is_at_most(high.number())
 }
 
 pub const everything = Interval { low: none, high: none }
 
-pub fn exactly(value: Fraction) -> Interval { Interval { low: value, high: value } }
+pub fn exactly(value: Fraction) -> Interval {
+  claim result.has(value.number())
 
-pub fn between(low: Fraction, high: Fraction) -> Interval { Interval { low, high } }
+  Interval { low: value, high: value }
+}
+
+pub fn between(low: Fraction, high: Fraction) -> Interval {
+  claim every x: Number { result.has(x) == x.is_between(low.number(), high.number()) }
+
+  Interval { low, high }
+}
 
 pub fn Interval.only_value(self) -> Fraction? {
+  claim every x: Number {
+    if @has(x) and result is some(value) { x == value.number() }
+  }
+
   if @low == @high { @low } else { none }
 }
 
 pub fn Interval.may_be_negative(self) -> Bool {
-  claim every x: Ratio {
-    if @has(x) and x.top < 0 { result }
+  claim every x: Number {
+    if @has(x) and x.is_below(number.zero()) { result }
   }
 
   @low is not some(low) or low.sign() < 0
 }
 
 pub fn Interval.may_be_positive(self) -> Bool {
-  claim every x: Ratio {
-    if @has(x) and x.top > 0 { result }
+  claim every x: Number {
+    if @has(x) and number.zero().is_below(x) { result }
   }
 
   @high is not some(high) or high.sign() > 0
 }
 
 pub fn Interval.may_be_zero(self) -> Bool {
-  claim every x: Ratio {
-    if @has(x) and x.top == 0 { result }
+  claim every x: Number {
+    if @has(x) and x == number.zero() { result }
   }
 
   not (@skips_zero
@@ -60,7 +81,7 @@ pub fn Interval.may_be_zero(self) -> Bool {
 pub fn Interval.has_both_signs(self) -> Bool { @may_be_negative() and @may_be_positive() }
 
 pub fn Interval.is_empty(self) -> Bool {
-  claim every x: Ratio {
+  claim every x: Number {
     if @has(x) { not result }
   }
 
@@ -83,7 +104,7 @@ fn least_end(a: Fraction?, b: Fraction?) -> Fraction? { (try a).min(try b) }
 fn greatest_end(a: Fraction?, b: Fraction?) -> Fraction? { (try a).max(try b) }
 
 pub fn Interval.intersection(self, other: Interval) -> Interval {
-  claim every x: Ratio {
+  claim every x: Number {
     if @has(x) and other.has(x) { result.has(x) }
   }
 
@@ -96,7 +117,7 @@ pub fn Interval.intersection(self, other: Interval) -> Interval {
 
 // Covers both, and the gap between them apart from zero.
 pub fn Interval.union(self, other: Interval) -> Interval {
-  claim every x: Ratio {
+  claim every x: Number {
     if @has(x) or other.has(x) { result.has(x) }
   }
 
@@ -109,16 +130,20 @@ pub fn Interval.union(self, other: Interval) -> Interval {
 
 // Covers both, and all of the gap between them.
 pub fn Interval.hull(self, other: Interval) -> Interval {
+  claim every x: Number {
+    if @has(x) or other.has(x) { result.has(x) }
+  }
+
+  claim result.has_no_gap()
+
   both = @union(other)
   Interval { ..both, skips_zero: both.skips_zero and not both.has_both_signs() }
 }
 
 pub fn Interval.min(self, other: Interval) -> Interval {
-  claim every x: Ratio {
-    every y: Ratio {
-      if @has(x) and other.has(y) {
-        result.has(if x.is_at_most(y) { x } else { y })
-      }
+  claim every x: Number {
+    every y: Number {
+      if @has(x) and other.has(y) { result.has(x.min(y)) }
     }
   }
 
@@ -126,11 +151,9 @@ pub fn Interval.min(self, other: Interval) -> Interval {
 }
 
 pub fn Interval.max(self, other: Interval) -> Interval {
-  claim every x: Ratio {
-    every y: Ratio {
-      if @has(x) and other.has(y) {
-        result.has(if x.is_at_most(y) { y } else { x })
-      }
+  claim every x: Number {
+    every y: Number {
+      if @has(x) and other.has(y) { result.has(x.max(y)) }
     }
   }
 
@@ -138,18 +161,33 @@ pub fn Interval.max(self, other: Interval) -> Interval {
 }
 
 pub fn Interval.negated(self) -> Interval {
-  claim every x: Ratio { result.has(x.negated()) == @has(x) }
+  claim every x: Number { result.has(x.negated()) == @has(x) } by { number.negation(x) }
 
   Interval { low: negated_end(@high), high: negated_end(@low), skips_zero: @skips_zero }
 }
 
-fn negated_end(end: Fraction?) -> Fraction? { (try end).negated() }
+fn negated_end(end: Fraction?) -> Fraction? {
+  claim every x: Number {
+    is_lower_bound(result, x.negated()) == is_upper_bound(end, x)
+      and is_upper_bound(result, x.negated()) == is_lower_bound(end, x)
+  } by {
+    if end is some(value) {
+      number.negation_spreads(x, value.number())
+      number.negation_spreads(value.number(), x)
+    }
+  }
+
+  (try end).negated()
+}
 
 pub fn Interval.plus(self, other: Interval) -> Interval {
-  claim every x: Ratio {
-    every y: Ratio {
+  claim every x: Number {
+    every y: Number {
       if @has(x) and other.has(y) { result.has(x.plus(y)) }
     }
+  } by {
+    number.sums_keep_order(number.zero(), x, number.zero(), y)
+    number.sums_keep_order(x, number.zero(), y, number.zero())
   }
 
   may_cancel = (@may_be_negative() and other.may_be_positive())
@@ -163,53 +201,62 @@ pub fn Interval.plus(self, other: Interval) -> Interval {
 }
 
 fn sum_of_ends(a: Fraction?, b: Fraction?) -> Fraction? {
-  claim every x: Ratio {
-    every y: Ratio {
-      if x.is_number() and y.is_number() and is_lower_bound(a, x) and is_lower_bound(b, y) {
-        is_lower_bound(result, x.plus(y))
-      }
+  claim every x: Number {
+    every y: Number {
+      if is_lower_bound(a, x) and is_lower_bound(b, y) { is_lower_bound(result, x.plus(y)) }
     }
   }
 
-  claim every x: Ratio {
-    every y: Ratio {
-      if x.is_number() and y.is_number() and is_upper_bound(a, x) and is_upper_bound(b, y) {
-        is_upper_bound(result, x.plus(y))
-      }
+  claim every x: Number {
+    every y: Number {
+      if is_upper_bound(a, x) and is_upper_bound(b, y) { is_upper_bound(result, x.plus(y)) }
     }
   }
 
   (left, right) = (try a, try b)
   sum = left.plus(right)
-  prove every x: Ratio {
-    every y: Ratio {
-      if x.is_number() and y.is_number() and is_lower_bound(a, x) and is_lower_bound(b, y) {
-        sum.value().is_at_most(x.plus(y))
-      }
+  prove every x: Number {
+    every y: Number {
+      if is_upper_bound(a, x) and is_upper_bound(b, y) { x.plus(y).is_at_most(sum.number()) }
     }
   } by {
-    sums_keep_order(left.value(), x, right.value(), y)
+    number.sums_keep_order(x, left.number(), y, right.number())
+  }
+
+  prove every x: Number {
+    every y: Number {
+      if is_lower_bound(a, x) and is_lower_bound(b, y) { sum.number().is_at_most(x.plus(y)) }
+    }
+  } by {
+    number.sums_keep_order(left.number(), x, right.number(), y)
   }
 
   sum
 }
 
-pub fn Interval.minus(self, other: Interval) -> Interval { @plus(other.negated()) }
+pub fn Interval.minus(self, other: Interval) -> Interval {
+  claim every x: Number {
+    every y: Number {
+      if @has(x) and other.has(y) { result.has(x.minus(y)) }
+    }
+  }
+
+  @plus(other.negated())
+}
 
 // The size of the part that's zero or more.
 data Magnitude { least: Fraction, most: Fraction? }
 
-spec fn Magnitude.has(self, x: Ratio) -> Bool {
-  x.is_number()
-    and @least.value().top >= 0
-    and x.top >= 0
-    and @least.value().is_at_most(x)
+spec fn Magnitude.has(self, x: Number) -> Bool {
+  number.zero().is_at_most(@least.number())
+    and number.zero().is_at_most(x)
+    and @least.number().is_at_most(x)
     and is_upper_bound(@most, x)
 }
 
 fn Interval.upper_part(self) -> Magnitude {
-  claim every x: Ratio {
-    if @has(x) and x.top >= 0 { result.has(x) }
+  claim every x: Number {
+    if @has(x) and number.zero().is_at_most(x) { result.has(x) }
   }
 
   Magnitude { least: (@low else zero).max(zero), most: @high }
@@ -217,11 +264,9 @@ fn Interval.upper_part(self) -> Magnitude {
 
 // An upper bound on a product, if the other factor is at most `limit`.
 fn Magnitude.greatest_product(self, limit: Fraction?) -> Fraction? {
-  claim every x: Ratio {
-    every y: Ratio {
-      if @has(x) and y.is_number() and is_upper_bound(limit, y) {
-        is_upper_bound(result, x.times(y))
-      }
+  claim every x: Number {
+    every y: Number {
+      if @has(x) and is_upper_bound(limit, y) { is_upper_bound(result, x.times(y)) }
     }
   }
 
@@ -229,29 +274,30 @@ fn Magnitude.greatest_product(self, limit: Fraction?) -> Fraction? {
   factor = try limit
   end = if factor.sign() > 0 { try @most } else { @least }
   product = end.times(factor)
-  prove every x: Ratio {
-    every y: Ratio {
-      if @has(x) and y.is_number() and is_upper_bound(limit, y) {
-        x.times(y).is_at_most(product.value())
-      }
+  prove every x: Number {
+    every y: Number {
+      if @has(x) and is_upper_bound(limit, y) { x.times(y).is_at_most(product.number()) }
     }
   } by {
-    product_is_bounded(x, y, end.value(), factor.value())
+    number.product_is_bounded(x, y, end.number(), factor.number())
   }
 
   product
 }
 
 fn Magnitude.times(self, other: Interval) -> Interval {
-  claim every x: Ratio {
-    every y: Ratio {
+  claim every x: Number {
+    every y: Number {
       if @has(x) and other.has(y) { result.has(x.times(y)) }
     }
+  } by {
+    number.negation_spreads(y, x)
+    number.negation(x.times(y))
   }
 
   opposite = @greatest_product(negated_end(other.low))
-  prove every x: Ratio {
-    every y: Ratio {
+  prove every x: Number {
+    every y: Number {
       if @has(x) and other.has(y) { is_upper_bound(opposite, x.times(y.negated())) }
     }
   }
@@ -260,10 +306,14 @@ fn Magnitude.times(self, other: Interval) -> Interval {
 }
 
 pub fn Interval.times(self, other: Interval) -> Interval {
-  claim every x: Ratio {
-    every y: Ratio {
+  claim every x: Number {
+    every y: Number {
       if @has(x) and other.has(y) { result.has(x.times(y)) }
     }
+  } by {
+    number.negation(x)
+    number.negation_spreads(x, y)
+    number.negation(x.times(y))
   }
 
   product = @by_sign(part => part.times(other), part => part.times(other).negated())
@@ -282,8 +332,12 @@ inline fn Interval.by_sign(
 }
 
 fn Magnitude.inverse(self) -> Interval {
-  claim every x: Ratio {
-    if @has(x) and x.top != 0 { result.has(x.inverse()) }
+  claim every x: Number {
+    if @has(x) and x != number.zero() { result.has(x.inverse()) }
+  } by {
+    number.inverse_sign(x)
+    if @most is some(most) { number.inverses_swap_order(x, most.number()) }
+    if @least.number() != number.zero() { number.inverses_swap_order(@least.number(), x) }
   }
 
   Interval {
@@ -294,8 +348,12 @@ fn Magnitude.inverse(self) -> Interval {
 
 // Zero has no inverse, and is left out. It's for the caller to show that nothing divides by it.
 pub fn Interval.inverse(self) -> Interval {
-  claim every x: Ratio {
-    if @has(x) and x.top != 0 { result.has(x.inverse()) }
+  claim every x: Number {
+    if @has(x) and x != number.zero() { result.has(x.inverse()) }
+  } by {
+    number.negation(x)
+    number.inverse_sign(x)
+    number.negation(x.inverse())
   }
 
   Interval {
@@ -305,11 +363,25 @@ pub fn Interval.inverse(self) -> Interval {
 }
 
 fn Magnitude.power(self, exponent: Size) -> Interval {
+  claim every x: Number {
+    if @has(x) { result.has(x.power(exponent)) }
+  } by {
+    number.powers_keep_order(@least.number(), x, exponent)
+    if @most is some(most) { number.powers_keep_order(x, most.number(), exponent) }
+  }
+
   Interval { low: @least.power(exponent), high: @most.map(most => most.power(exponent)) }
 }
 
 pub fn Interval.power(self, exponent: Size) -> Interval {
   require exponent > 0
+  claim every x: Number {
+    if @has(x) { result.has(x.power(exponent)) }
+  } by {
+    number.negation(x)
+    number.power_signs(x, exponent)
+    number.negation(x.power(exponent))
+  }
 
   powers = @by_sign(
     part => part.power(exponent),

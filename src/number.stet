@@ -62,6 +62,10 @@ pub spec fn Number.is_at_most(self, other: Number) -> Bool {
 
 pub inline spec fn Number.is_below(self, other: Number) -> Bool { not other.is_at_most(self) }
 
+pub inline spec fn Number.is_between(self, low: Number, high: Number) -> Bool {
+  low.is_at_most(self) and @is_at_most(high)
+}
+
 pub inline spec fn Number.min(self, other: Number) -> Number {
   if @is_at_most(other) { self } else { other }
 }

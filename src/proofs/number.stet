@@ -310,3 +310,113 @@ pub proof fn divides(a: Number, b: Number) {
   products_regroup(a, b.inverse(), b)
   inversion(b)
 }
+
+pub proof fn order_chains(a: Number, b: Number, c: Number) {
+  about a.is_at_most(b), b.is_at_most(c)
+  claim if a.is_at_most(b) and b.is_at_most(c) { a.is_at_most(c) }
+
+  in_order(a, b, c)
+}
+
+pub proof fn negation_spreads(a: Number, b: Number) {
+  claim a.negated().times(b) == a.times(b).negated()
+  claim a.plus(b).negated() == a.negated().plus(b.negated())
+  claim a.negated().is_at_most(b.negated()) == b.is_at_most(a)
+
+  less_one = one().negated()
+  negation(a)
+  negation(b)
+  negation(a.times(b))
+  negation(a.plus(b))
+  negation(one())
+  products_regroup(b, a, less_one)
+  distributes(less_one, a, b)
+  wholes(1, 0)
+  scaling_keeps_order(a, b, less_one)
+}
+
+pub proof fn sums_keep_order(a: Number, b: Number, c: Number, d: Number) {
+  claim if a.is_at_most(b) and c.is_at_most(d) { a.plus(c).is_at_most(b.plus(d)) }
+  claim if a.is_below(b) and c.is_at_most(d) { a.plus(c).is_below(b.plus(d)) }
+
+  adding_keeps_order(a, b, c)
+  adding_keeps_order(b, a, c)
+  adding_keeps_order(c, d, b)
+  in_order(a.plus(c), b.plus(c), b.plus(d))
+  in_order(b.plus(c), b.plus(d), a.plus(c))
+}
+
+// Both x * y and the bound are compared with x * limit.
+pub proof fn product_is_bounded(x: Number, y: Number, end: Number, limit: Number) {
+  require zero().is_at_most(x), y.is_at_most(limit)
+  require if zero().is_below(limit) { x.is_at_most(end) } else { end.is_at_most(x) }
+  claim x.times(y).is_at_most(end.times(limit))
+
+  scaling_keeps_order(y, limit, x)
+  scaling_keeps_order(x, end, limit)
+  in_order(x.times(y), x.times(limit), end.times(limit))
+}
+
+pub proof fn inverse_sign(a: Number) {
+  claim (a.inverse() == zero()) == (a == zero())
+  claim zero().is_at_most(a.inverse()) == zero().is_at_most(a)
+  claim a.negated().inverse() == a.inverse().negated()
+
+  inversion(a)
+  inversion(a.negated())
+  negation(a)
+  wholes(0, 1)
+  wholes(1, 0)
+  scaling_keeps_order(zero(), a.inverse(), a)
+  negation_spreads(a, a.inverse().negated())
+  negation_spreads(a.inverse(), a)
+  negation(one())
+  negation(a.inverse())
+  divides(a.inverse().negated(), a.negated())
+}
+
+pub proof fn inverses_swap_order(a: Number, b: Number) {
+  require zero().is_below(a), a.is_at_most(b)
+  claim b.inverse().is_at_most(a.inverse())
+
+  in_order(a, b, zero())
+  inversion(a)
+  inversion(b)
+  inverse_sign(b)
+  scaling_keeps_order(a, b, b.inverse())
+  scaling_keeps_order(b.inverse(), a.inverse(), a)
+}
+
+pub proof fn powers_keep_order(a: Number, b: Number, exponent: Int) {
+  require zero().is_at_most(a), a.is_at_most(b)
+  claim zero().is_at_most(a.power(exponent)), a.power(exponent).is_at_most(b.power(exponent))
+
+  wholes(0, 1)
+  if exponent > 0 {
+    (p, q) = (a.power(exponent - 1), b.power(exponent - 1))
+    powers_keep_order(a, b, exponent - 1)
+    in_order(zero(), a, b)
+    scaling_keeps_order(zero(), p, a)
+    scaling_keeps_order(p, q, b)
+    scaling_keeps_order(a, b, p)
+    in_order(a.times(p), b.times(p), b.times(q))
+  }
+}
+
+pub proof fn power_signs(a: Number, exponent: Int) {
+  require exponent >= 0
+
+  spec power = a.power(exponent)
+  claim a == zero() or power != zero()
+  claim a.negated().power(exponent) == if exponent % 2 == 0 { power } else { power.negated() }
+
+  wholes(0, 1)
+  if exponent > 0 {
+    less = a.power(exponent - 1)
+    power_signs(a, exponent - 1)
+    negation_spreads(a, less)
+    negation_spreads(a, less.negated())
+    negation_spreads(less, a)
+    negation(power)
+  }
+}

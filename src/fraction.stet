@@ -220,13 +220,61 @@ pub fn Fraction.power(self, exponent: Size) -> Fraction {
 }
 
 pub fn Fraction.floor(self) -> Fraction {
+  claim result.number() == number.whole(@number().floor())
+  claim result.number().is_at_most(@number()) by {
+    number.floor_is_greatest(@number(), @number().floor())
+  }
+
+  claim every x: Number {
+    if x.is_whole() and x.is_at_most(@number()) { x.is_at_most(result.number()) }
+  } by {
+    number.whole_gap(x, @number())
+  }
+
+  claim every x: Number {
+    if x.is_whole() and @number().is_below(x) { result.number().plus(number.one()).is_at_most(x) }
+  } by {
+    number.whole_gap(x, @number())
+  }
+
   division = @top().div_rem_floor(@bottom()) else panic("a denominator isn't zero")
-  of_integers(division.quotient, Integer.from_int(1))
+  floor = of_integers(division.quotient, Integer.from_int(1))
+  proof {
+    n = division.quotient.value()
+    number.floor_is(@number(), @value(), n)
+    number.spell_whole(n)
+    is_worth(floor, number.whole(n), Ratio { top: n, bottom: 1 })
+  }
+
+  floor
 }
 
-pub fn Fraction.ceiling(self) -> Fraction { @negated().floor().negated() }
+pub fn Fraction.ceiling(self) -> Fraction {
+  claim every x: Number {
+    if x.is_whole() and @number().is_at_most(x) { result.number().is_at_most(x) }
+  } by {
+    number.whole_gap_below(x, @number())
+  }
 
-pub fn Fraction.is_whole(self) -> Bool { @bottom().to_int() == 1 }
+  claim every x: Number {
+    if x.is_whole() and x.is_below(@number()) { x.is_at_most(result.number().minus(number.one())) }
+  } by {
+    number.whole_gap_below(x, @number())
+  }
+
+  @negated().floor().negated()
+}
+
+pub fn Fraction.is_whole(self) -> Bool {
+  claim if result { @value().bottom == 1 }
+  claim if result { @number().is_whole() } by {
+    number.spell_whole(@value().top)
+    number.is_whole(@value().top)
+    is_worth(self, number.whole(@value().top), Ratio { top: @value().top, bottom: 1 })
+  }
+
+  @bottom().to_int() == 1
+}
 
 // Reads digits with an optional decimal point, such as 12 or 0.25.
 pub fn parse_decimal(text: Str) -> Fraction? {

@@ -74,7 +74,9 @@ pub inline spec fn Number.max(self, other: Number) -> Number {
   if @is_at_most(other) { other } else { self }
 }
 
-pub spec fn Number.is_whole(self) -> Bool {
+pub spec fn Number.floor(self) -> Int {
   opaque
-  @ratio.top % @ratio.bottom == 0
+  @ratio.top.floor_div(@ratio.bottom)
 }
+
+pub spec fn Number.is_whole(self) -> Bool { self == whole(@floor()) }

@@ -1,6 +1,7 @@
 // A set of pages: a range for each variable, and the signs that some tests are assumed to have.
 import ./fraction { Fraction, one, zero }
 import ./interval { Interval }
+import ./number
 import ./terms { Side, TermId, Terms }
 
 pub data Range { low: Fraction, high: Fraction }
@@ -24,11 +25,29 @@ pub fn Range.middle(self, is_whole: Bool) -> Fraction {
 // Returns the largest power of ten that's no more than `limit`.
 pub fn power_of_ten_within(limit: Fraction) -> Fraction {
   require limit.sign() > 0
+  claim number.zero().is_below(result.number())
 
   ten = fraction.whole(10)
   var power = one
-  while power.is_below(limit) { power = power.times(ten) }
-  while limit.is_below(power) { power = power.over(ten) }
+  proof {
+    number.wholes(1, 0)
+    number.wholes(10, 0)
+  }
+
+  while power.is_below(limit) {
+    invariant number.zero().is_below(power.number())
+
+    proof number.scaling_keeps_order(power.number(), number.zero(), ten.number())
+    power = power.times(ten)
+  }
+
+  while limit.is_below(power) {
+    invariant number.zero().is_below(power.number())
+
+    proof number.quotient_is_positive(power.number(), ten.number())
+    power = power.over(ten)
+  }
+
   power
 }
 

@@ -1,6 +1,7 @@
 // Puts bounds, terms and regions into words.
 import ./fraction { Fraction }
 import ./interval { Interval }
+import ./number { Number }
 import ./region { Range, Region, as_cut, power_of_ten_within }
 import ./terms { TermId, Terms }
 
@@ -11,18 +12,51 @@ const longest_exact_bound = 9
 const deepest_shown = 8
 
 fn rounded_down(value: Fraction) -> Fraction {
+  claim result.number().is_at_most(value.number())
+
   if "{value}".size <= longest_exact_bound { return value }
-  step = power_of_ten_within(value.max(value.negated())).over(fraction.whole(1000))
-  value.over(step).floor().times(step)
+  scale = power_of_ten_within(value.max(value.negated()))
+  step = scale.over(fraction.whole(1000))
+  steps = value.over(step).floor()
+  proof {
+    number.wholes(1000, 0)
+    number.quotient_is_positive(scale.number(), number.whole(1000))
+    number.divides(value.number(), step.number())
+    number.scaling_keeps_order(steps.number(), value.number().over(step.number()), step.number())
+  }
+
+  steps.times(step)
+}
+
+fn rounded_up(value: Fraction) -> Fraction {
+  claim value.number().is_at_most(result.number())
+
+  opposite = rounded_down(value.negated())
+  proof {
+    number.negation(value.number())
+    number.negation_spreads(value.number().negated(), opposite.number())
+  }
+
+  opposite.negated()
+}
+
+fn rounded_outward(range: Interval) -> Interval {
+  // A printed bound is never tighter than the one that was found.
+  claim every x: Number {
+    if range.has(x) { result.has(x) }
+  }
+
+  Interval {
+    low: range.low.map(low => rounded_down(low)),
+    high: range.high.map(high => rounded_up(high)),
+  }
 }
 
 // Returns words such as "between 0 and 2.5".
 pub fn describe_range(range: Interval) -> Text {
   if range.only_value() is some(value) { return "{value}" }
-  match (
-    range.low.map(low => rounded_down(low)),
-    range.high.map(high => rounded_down(high.negated()).negated()),
-  ) {
+  shown = rounded_outward(range)
+  match (shown.low, shown.high) {
     (some(low), some(high)) => "between {low} and {high}"
     (some(low), none) => "at least {low}"
     (none, some(high)) => "at most {high}"

@@ -420,3 +420,71 @@ pub proof fn power_signs(a: Number, exponent: Int) {
     negation(power)
   }
 }
+
+pub proof fn floor_is_greatest(a: Number, n: Int) {
+  claim whole(n).is_at_most(a) == (n <= a.floor())
+
+  spell(a)
+  spell_whole(n)
+  compare(whole(n), Ratio { top: n, bottom: 1 }, a, a.ratio)
+  unfold a.floor()
+}
+
+pub proof fn floor_is(a: Number, r: Ratio, n: Int) {
+  require a.is_spelled(r), n * r.bottom <= r.top < (n + 1) * r.bottom
+  claim a.floor() == n
+
+  spell_whole(n)
+  spell_whole(n + 1)
+  compare(whole(n), Ratio { top: n, bottom: 1 }, a, r)
+  compare(whole(n + 1), Ratio { top: n + 1, bottom: 1 }, a, r)
+  floor_is_greatest(a, n)
+  floor_is_greatest(a, n + 1)
+}
+
+pub proof fn is_whole(n: Int) {
+  claim whole(n).is_whole(), whole(n).floor() == n, whole(n).negated() == whole(-n)
+
+  spell_whole(n)
+  floor_is(whole(n), Ratio { top: n, bottom: 1 }, n)
+  wholes(-n, n)
+  cancels(whole(-n), whole(n))
+}
+
+// No whole number is strictly between `a`'s floor and the next one.
+pub proof fn whole_gap(x: Number, a: Number) {
+  require x.is_whole()
+
+  spec floor = whole(a.floor())
+  claim if x.is_at_most(a) { x.is_at_most(floor) } else { floor.plus(one()).is_at_most(x) }
+
+  floor_is_greatest(a, x.floor())
+  wholes(x.floor(), a.floor())
+  wholes(a.floor(), 1)
+  wholes(a.floor() + 1, x.floor())
+}
+
+pub proof fn whole_gap_below(x: Number, a: Number) {
+  require x.is_whole()
+
+  spec floor = whole(a.negated().floor())
+  spec ceiling = floor.negated()
+  claim if a.is_at_most(x) { ceiling.is_at_most(x) } else { x.is_at_most(ceiling.minus(one())) }
+
+  is_whole(x.floor())
+  is_whole(-x.floor())
+  whole_gap(x.negated(), a.negated())
+  negation(x)
+  negation_spreads(x, a)
+  negation_spreads(floor, one())
+  negation_spreads(floor, x.negated())
+  negation_spreads(x.negated(), floor.plus(one()))
+}
+
+pub proof fn quotient_is_positive(a: Number, b: Number) {
+  require zero().is_below(a), zero().is_below(b)
+  claim zero().is_below(a.over(b))
+
+  inverse_sign(b)
+  scaling_keeps_order(a, zero(), b.inverse())
+}

@@ -2,6 +2,10 @@
 // alone never do.
 import ./fraction { Fraction, one, whole, zero }
 import ./interval { Interval }
+import ./number { Number }
+import ./world { World }
+
+part proofs/polynomial
 
 // Anything that's treated as an unknown.
 pub type Atom = Size
@@ -17,33 +21,131 @@ const max_rewrites = 200
 pub type Polynomial { coefficients: Map<Monomial, Fraction> = Map() }
 
 pub fn constant(value: Fraction) -> Polynomial {
+  claim every w: World { result.is_defined(w) and result.worth(w) == value.number() }
+
   var polynomial = Polynomial {}
   polynomial.add([], value)
   polynomial
 }
 
 pub fn atom(unknown: Atom) -> Polynomial {
+  claim every w: World { result.worth(w) == w.number(unknown) }
+  claim every w: World {
+    if w.defines(unknown) { result.is_defined(w) }
+  }
+
   var polynomial = Polynomial {}
   polynomial.add([unknown], one)
   polynomial
 }
 
 fn Polynomial.add(edit self, monomial: [Atom], coefficient: Fraction) {
-  edit total = @coefficients.get_or_insert(monomial, zero)
-  total = total.plus(coefficient)
-  if total.is_zero() { _ = @coefficients.swap_remove(monomial) }
+  claim every w: World {
+    @worth(w) == (old self).worth(w).plus(coefficient.number().times(product_of(monomial, w)))
+  }
+
+  claim every w: World {
+    if (old self).is_defined(w) and has_values(monomial, w) { @is_defined(w) }
+  }
+
+  spec first = @coefficients.entry_list()
+  at = @coefficients.position_or_insert(monomial, zero)
+  spec found = @coefficients.entry_list()
+  prove every w: World { total(found, found.size, w) == total(first, first.size, w) } by {
+    same_total(first, found, first.size, w)
+  }
+
+  sum = @coefficients.value_at(at).plus(coefficient)
+  is_gone = sum.is_zero()
+  @coefficients.value_at(at) = sum
+  spec raised = @coefficients.entry_list()
+  prove every w: World {
+    total(raised, raised.size, w)
+      == total(found, found.size, w).plus(coefficient.number().times(product_of(monomial, w)))
+  } by {
+    number.distributes(product_of(monomial, w), found[at].value.number(), coefficient.number())
+    raised_total(
+      found,
+      raised,
+      found.size,
+      at,
+      coefficient.number().times(product_of(monomial, w)),
+      w,
+    )
+  }
+
+  if is_gone {
+    _ = @coefficients.swap_remove(monomial)
+    prove every w: World { @worth(w) == total(raised, raised.size, w) } by {
+      shortened_total(raised, @coefficients.entry_list(), at, w)
+    }
+  }
 }
 
 // Adds `other` times `factor` times `monomial`.
 fn Polynomial.add_multiple(edit self, other: Polynomial, factor: Fraction, monomial: [Atom] = []) {
+  claim every w: World {
+    @worth(w) == (old self).worth(w)
+      .plus(other.worth(w).times(factor.number().times(product_of(monomial, w))))
+  }
+
+  claim every w: World {
+    if (old self).is_defined(w) and other.is_defined(w) and has_values(monomial, w) {
+      @is_defined(w)
+    }
+  }
+
   if factor.is_zero() { return }
-  for own, coefficient in other.coefficients {
+  spec entries = other.coefficients.entry_list()
+  for i in 0..other.size() {
+    invariant every w: World {
+      @worth(w) == (old self).worth(w)
+        .plus(total(entries, i, w).times(factor.number().times(product_of(monomial, w))))
+    }
+
+    invariant every w: World {
+      if (old self).is_defined(w) and other.is_defined(w) and has_values(monomial, w) {
+        @is_defined(w)
+      }
+    }
+
+    (own, coefficient) = (other.coefficients.key_at(i), other.coefficients.value_at(i))
+    spec before = self
     if monomial.is_empty() {
       @add(own, coefficient.times(factor))
     } else {
-      @add((own + monomial).sorted(), coefficient.times(factor))
+      @add(joined(own, monomial), coefficient.times(factor))
+    }
+
+    prove every w: World {
+      @worth(w) == (old self).worth(w)
+        .plus(total(entries, i + 1, w).times(factor.number().times(product_of(monomial, w))))
+    } by {
+      one_more_multiple(
+        (old self).worth(w),
+        total(entries, i, w),
+        coefficient.number(),
+        product_of(own, w),
+        factor.number(),
+        product_of(monomial, w),
+      )
     }
   }
+}
+
+fn joined(a: [Atom], b: [Atom]) -> Monomial {
+  claim every w: World {
+    product_of(result, w) == product_of(a, w).times(product_of(b, w))
+  } by {
+    product_in_any_order(result, a + b, w)
+    product_of_both(a, b, w)
+  }
+
+  claim every w: World {
+    if has_values(a, w) and has_values(b, w) { has_values(result, w) }
+  }
+
+  (a + b).sorted()
 }
 
 pub fn Polynomial.size(self) -> Size { @coefficients.size }
@@ -53,20 +155,53 @@ pub fn Polynomial.degree(self) -> Size {
 }
 
 pub fn Polynomial.atoms(self) -> Set<Atom> {
+  claim every w: World {
+    if @is_defined(w) {
+      every each in result { w.defines(each) }
+    }
+  }
+
   var atoms = Set<Atom>()
   for monomial, _ in @coefficients { atoms.extend(monomial) }
   atoms
 }
 
 pub fn Polynomial.plus(take self, other: Polynomial) -> Polynomial {
+  claim every w: World { result.worth(w) == @worth(w).plus(other.worth(w)) }
+  claim every w: World {
+    if @is_defined(w) and other.is_defined(w) { result.is_defined(w) }
+  }
+
   var sum = self
   sum.add_multiple(other, one)
   sum
 }
 
 pub fn Polynomial.times(self, other: Polynomial) -> Polynomial {
+  claim every w: World { result.worth(w) == @worth(w).times(other.worth(w)) }
+  claim every w: World {
+    if @is_defined(w) and other.is_defined(w) { result.is_defined(w) }
+  }
+
   var product = Polynomial {}
-  for monomial, coefficient in @coefficients { product.add_multiple(other, coefficient, monomial) }
+  spec entries = @coefficients.entry_list()
+  for i in 0..@size() {
+    invariant every w: World {
+      product.worth(w) == total(entries, i, w).times(other.worth(w))
+    }
+
+    invariant every w: World {
+      if @is_defined(w) and other.is_defined(w) { product.is_defined(w) }
+    }
+
+    product.add_multiple(other, @coefficients.value_at(i), @coefficients.key_at(i))
+    prove every w: World {
+      product.worth(w) == total(entries, i + 1, w).times(other.worth(w))
+    } by {
+      number.distributes(other.worth(w), total(entries, i, w), share(entries[i], w))
+    }
+  }
+
   product
 }
 
@@ -78,21 +213,35 @@ pub fn Polynomial.rewritten(
   value: Polynomial,
   unwanted: Atom,
 ) -> Polynomial {
+  claim every w: World {
+    if known.worth(w) == value.worth(w) { result.worth(w) == @worth(w) }
+  }
+
   lead = known.coefficients.keys()
       .max_by(monomial => (monomial.count(each => each == unwanted), monomial.size, monomial[..]))
     else panic("`known` has an atom")
-  var difference = copy known, result = copy self
+  var difference = copy known, equal = copy self
   difference.add_multiple(value, one.negated())
+  prove every w: World {
+    if known.worth(w) == value.worth(w) { difference.worth(w) == number.zero() }
+  } by {
+    number.negation(value.worth(w))
+  }
+
   for _ in 0..max_rewrites {
-    multiples = result.coefficients.filter_map(
+    invariant every w: World {
+      if known.worth(w) == value.worth(w) { equal.worth(w) == @worth(w) }
+    }
+
+    multiples = equal.coefficients.filter_map(
       (monomial, coefficient) => (try divided(monomial, lead), coefficient)
     )
     (rest, coefficient) =
       multiples.max_by(((rest, _)) => rest.count(each => each == unwanted)) else break
-    result.add_multiple(difference, coefficient.over(known.coefficients[lead]).negated(), rest)
+    equal.add_multiple(difference, coefficient.over(known.coefficients[lead]).negated(), rest)
   }
 
-  result
+  equal
 }
 
 fn divided(monomial: [Atom], divisor: [Atom]) -> Monomial? {

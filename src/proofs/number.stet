@@ -488,3 +488,17 @@ pub proof fn quotient_is_positive(a: Number, b: Number) {
   inverse_sign(b)
   scaling_keeps_order(a, zero(), b.inverse())
 }
+
+pub proof fn sums_swap(a: Number, b: Number, c: Number) {
+  claim a.plus(b).plus(c) == a.plus(c).plus(b), a.plus(b).plus(c) == a.plus(b.plus(c))
+
+  sums_regroup(a, b, c)
+  sums_regroup(a, c, b)
+}
+
+pub proof fn products_swap(a: Number, b: Number, c: Number) {
+  claim a.times(b).times(c) == a.times(c).times(b), a.times(b).times(c) == a.times(b.times(c))
+
+  products_regroup(a, b, c)
+  products_regroup(a, c, b)
+}

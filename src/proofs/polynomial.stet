@@ -1,0 +1,131 @@
+// What a polynomial is worth in a world, and how each edit changes that.
+part of polynomial
+
+type Addend = MapEntry<Monomial, Fraction>
+
+pub spec fn Polynomial.worth(self, w: World) -> Number {
+  total(@coefficients.entry_list(), @coefficients.size, w)
+}
+
+// Each of its atoms has a value.
+pub spec fn Polynomial.is_defined(self, w: World) -> Bool {
+  every monomial, _ in @coefficients { has_values(monomial, w) }
+}
+
+spec fn has_values(monomial: [Atom], w: World) -> Bool {
+  every each in monomial { w.defines(each) }
+}
+
+spec fn product_of(monomial: [Atom], w: World) -> Number {
+  last = monomial.last() else return number.one()
+  product_of(monomial[..monomial.size - 1], w).times(w.number(last))
+}
+
+spec fn share(entry: Addend, w: World) -> Number {
+  entry.value.number().times(product_of(entry.key, w))
+}
+
+// The sum of the first `count` entries.
+spec fn total(entries: [Addend], count: Int, w: World) -> Number {
+  if 0 < count <= entries.size {
+    total(entries, count - 1, w).plus(share(entries[count - 1], w))
+  } else {
+    number.zero()
+  }
+}
+
+proof fn product_of_both(a: [Atom], b: [Atom], w: World) {
+  claim product_of(a + b, w) == product_of(a, w).times(product_of(b, w))
+
+  if b.last() is some(last) {
+    rest = b[..b.size - 1]
+    product_of_both(a, rest, w)
+    prove (a + b)[..a.size + b.size - 1] == a + rest
+    number.products_regroup(product_of(a, w), product_of(rest, w), w.number(last))
+  }
+}
+
+proof fn product_without(a: [Atom], i: Int, w: World) {
+  require 0 <= i < a.size
+  claim product_of(a, w) == product_of(a.without(i), w).times(w.number(a[i]))
+
+  prove a == a[..i + 1] + a[i + 1..], a[..i + 1][..i] == a[..i], a.without(i) == a[..i] + a[i + 1..]
+
+  product_of_both(a[..i + 1], a[i + 1..], w)
+  product_of_both(a[..i], a[i + 1..], w)
+  number.products_swap(product_of(a[..i], w), w.number(a[i]), product_of(a[i + 1..], w))
+}
+
+proof fn product_in_any_order(a: [Atom], b: [Atom], w: World) {
+  require is_permutation(a, b)
+  decreases a.size
+  claim product_of(a, w) == product_of(b, w)
+
+  permutation_size(a, b)
+  if a.last() is some(last) {
+    prove b.has(last)
+    if b.find_where(each => each == last) is some(i) {
+      product_without(b, i, w)
+      prove is_permutation(a[..a.size - 1], b.without(i))
+      product_in_any_order(a[..a.size - 1], b.without(i), w)
+    }
+  }
+}
+
+proof fn same_total(a: [Addend], b: [Addend], count: Int, w: World) {
+  require count <= a.size, count <= b.size, every i in 0..count { a[i] == b[i] }
+  claim total(a, count, w) == total(b, count, w)
+
+  if count > 0 { same_total(a, b, count - 1, w) }
+}
+
+// `b` is `a` with one entry that's worth `extra` more.
+proof fn raised_total(a: [Addend], b: [Addend], count: Int, at: Int, extra: Number, w: World) {
+  require 0 <= at < count, count <= a.size, count <= b.size
+  require every i in 0..count { i == at or a[i] == b[i] }
+  require share(b[at], w) == share(a[at], w).plus(extra)
+  claim total(b, count, w) == total(a, count, w).plus(extra)
+
+  if at == count - 1 {
+    same_total(a, b, at, w)
+  } else {
+    raised_total(a, b, count - 1, at, extra, w)
+  }
+
+  number.sums_swap(total(a, count - 1, w), share(a[count - 1], w), extra)
+}
+
+// `b` is `a` with its last entry moved over one that's zero.
+proof fn shortened_total(a: [Addend], b: [Addend], at: Int, w: World) {
+  require 0 <= at < a.size, b.size == a.size - 1, a[at].value.number() == number.zero()
+  require every i in 0..b.size {
+    b[i] == a[if i == at { b.size } else { i }]
+  }
+
+  claim total(b, b.size, w) == total(a, a.size, w)
+
+  if at == b.size {
+    same_total(a, b, at, w)
+  } else {
+    raised_total(a, b, b.size, at, share(a[b.size], w), w)
+  }
+}
+
+proof fn one_more_multiple(
+  start: Number,
+  done: Number,
+  c: Number,
+  own: Number,
+  factor: Number,
+  other: Number,
+) {
+  spec scale = factor.times(other)
+  claim start.plus(done.times(scale)).plus(c.times(factor).times(own.times(other)))
+    == start.plus(done.plus(c.times(own)).times(scale))
+
+  number.products_swap(c, factor, own.times(other))
+  number.products_swap(c, own, scale)
+  number.products_swap(own, other, factor)
+  number.distributes(scale, done, c.times(own))
+  number.sums_regroup(start, done.times(scale), c.times(own).times(scale))
+}

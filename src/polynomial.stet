@@ -5,7 +5,7 @@ import ./interval { Interval }
 import ./number { Number }
 import ./world { World }
 
-part proofs/polynomial
+part proofs/polynomial, proofs/bernstein
 
 // Anything that's treated as an unknown.
 pub type Atom = Size
@@ -256,35 +256,104 @@ pub fn Polynomial.bounds(
   ranges: Map<Atom, Interval>,
   corners: Int = max_corners,
 ) -> Interval {
+  claim every w: World {
+    if are_within(ranges, w) { result.has(@worth(w)) }
+  }
+
   plain = @bounds_by_monomial(ranges)
   (unknown, low, high) = @most_shared(ranges) else return plain
   degree = @coefficients.map((monomial, _) => monomial.count(each => each == unknown)).max()
     else panic("it has an atom")
-  if corners <= degree { return plain }
+  if degree == 0 or corners <= degree { return plain }
 
-  parts =
-    @bernstein(unknown, degree, low, high).map(part => part.bounds(ranges, corners / (degree + 1)))
-  var hull = parts[0]
-  for part in parts[1..] { hull = hull.hull(part) }
+  parts = @bernstein(unknown, degree, low, high)
+  var hull = parts[0].bounds(ranges, corners / (degree + 1))
+  for i in 1..parts.size {
+    invariant i == 1 or hull.has_no_gap()
+    invariant every w: World {
+      if are_within(ranges, w) { has_each(hull, parts[..i], w) }
+    }
+
+    hull = hull.hull(parts[i].bounds(ranges, corners / (degree + 1)))
+  }
+
+  prove every w: World {
+    if are_within(ranges, w) { hull.has(@worth(w)) }
+  } by {
+    position_of(w.number(unknown), low.number(), high.number())
+    t = position(w.number(unknown), low.number(), high.number())
+    blend_is_within(hull, parts, degree, 0, t, w)
+  }
+
   hull.intersection(plain)
 }
 
 fn Polynomial.bounds_by_monomial(self, ranges: Map<Atom, Interval>) -> Interval {
+  claim every w: World {
+    if are_within(ranges, w) { result.has(@worth(w)) }
+  }
+
   var sum = interval.exactly(zero)
-  for monomial, coefficient in @coefficients {
-    var product = interval.exactly(coefficient)
-    for run in monomial.chunks_by(each => each) {
-      product = product.times(ranges[run[0]].power(run.size))
+  for i in 0..@size() {
+    invariant every w: World {
+      if are_within(ranges, w) { sum.has(total(@coefficients.entry_list(), i, w)) }
     }
 
-    sum = sum.plus(product)
+    sum = sum.plus(monomial_bounds(@coefficients.value_at(i), @coefficients.key_at(i), ranges))
   }
 
   sum
 }
 
+fn monomial_bounds(
+  coefficient: Fraction,
+  monomial: [Atom],
+  ranges: Map<Atom, Interval>,
+) -> Interval {
+  claim every w: World {
+    if are_within(ranges, w) {
+      result.has(coefficient.number().times(product_of(monomial, w)))
+    }
+  }
+
+  var product = interval.exactly(coefficient), start = 0
+  for end in 1..monomial.size + 1 {
+    invariant 0 <= start < end, start < monomial.size or start == end - 1
+    invariant end <= monomial.size or start == monomial.size
+    invariant every i in start..min(end, monomial.size) { monomial[i] == monomial[start] }
+    invariant every w: World {
+      if are_within(ranges, w) {
+        product.has(coefficient.number().times(product_of(monomial[..start], w)))
+      }
+    }
+
+    if end < monomial.size and monomial[end] == monomial[start] { continue }
+    product = product.times(ranges[monomial[start]].power(end - start))
+    prove every w: World {
+      if are_within(ranges, w) {
+        product.has(coefficient.number().times(product_of(monomial[..end], w)))
+      }
+    } by {
+      product_of_run(monomial, start, end, w)
+      number.products_regroup(
+        coefficient.number(),
+        product_of(monomial[..start], w),
+        w.number(monomial[start]).power(end - start),
+      )
+    }
+
+    start = end
+  }
+
+  product
+}
+
 // The atom with a finite range that's in the most monomials, if that's more than one.
 fn Polynomial.most_shared(self, ranges: Map<Atom, Interval>) -> (Atom, Fraction, Fraction)? {
+  claim if result is some((unknown, low, high)) {
+    ranges.get(unknown) is some(range) and range.low == low and range.high == high
+  }
+
   var uses = Map<Atom, Int>()
   for monomial, _ in @coefficients {
     for run in monomial.chunks_by(each => each) { uses.increment(run[0]) }
@@ -308,23 +377,119 @@ fn Polynomial.bernstein(
   low: Fraction,
   high: Fraction,
 ) -> List<Polynomial> {
-  var by_power = List.filled(degree + 1, Polynomial {})
-  for monomial, coefficient in @coefficients {
-    rest = monomial.filter(each => each != unknown)
-    by_power[monomial.size - rest.size].add(rest, coefficient)
+  claim result.size == degree + 1
+  claim every w: World {
+    every t: Number {
+      if w.number(unknown) == mix(low.number(), high.number(), t) {
+        blend(result, degree, 0, t, w) == @worth(w)
+      }
+    }
   }
+
+  by_power = @by_power_of(unknown, degree)
 
   // This is Horner's rule: multiply by the atom, and add the next lower power's coefficient.
   var parts: List<Polynomial> = [by_power[degree]]
-  for n in 1..=degree {
-    var next = List.filled(n + 1, by_power[degree - n])
-    for i, part in parts {
-      next[i].add_multiple(part, low.times(whole(n - i)).over(whole(n)))
-      next[i + 1].add_multiple(part, high.times(whole(i + 1)).over(whole(n)))
+  for n in 1..degree + 1 {
+    invariant parts.size == n
+    invariant every w: World {
+      every t: Number {
+        if w.number(unknown) == mix(low.number(), high.number(), t) {
+          blend(parts, n - 1, 0, t, w) == horner(by_power, degree + 1 - n, w.number(unknown), w)
+        }
+      }
     }
 
-    parts = next
+    parts = times_atom(parts, low, high, plus: by_power[degree - n])
   }
 
   parts
+}
+
+// Returns the coefficient of each power of an atom.
+fn Polynomial.by_power_of(self, unknown: Atom, degree: Int) -> List<Polynomial> {
+  claim result.size == degree + 1
+  claim every w: World { horner(result, 0, w.number(unknown), w) == @worth(w) }
+
+  var by_power = List.filled(degree + 1, Polynomial {})
+  spec entries = @coefficients.entry_list()
+  prove every w: World { horner(by_power, 0, w.number(unknown), w) == number.zero() } by {
+    empty_horner(by_power, 0, w.number(unknown), w)
+  }
+
+  for i in 0..@size() {
+    invariant by_power.size == degree + 1
+    invariant every w: World {
+      horner(by_power, 0, w.number(unknown), w) == total(entries, i, w)
+    }
+
+    (monomial, coefficient) = (@coefficients.key_at(i), @coefficients.value_at(i))
+    rest = monomial.filter(each => each != unknown)
+    power = monomial.size - rest.size
+    spec before = by_power
+    by_power[power].add(rest, coefficient)
+    prove every w: World {
+      horner(by_power, 0, w.number(unknown), w) == total(entries, i + 1, w)
+    } by {
+      x = w.number(unknown)
+      product_of_rest(monomial, unknown, w)
+      raised_horner(
+        before,
+        by_power,
+        0,
+        power,
+        coefficient.number().times(product_of(rest, w)),
+        x,
+        w,
+      )
+      number.products_regroup(coefficient.number(), product_of(rest, w), x.power(power))
+    }
+  }
+
+  by_power
+}
+
+// Multiplies some Bernstein coefficients by their atom, which takes one more, and adds `plus`.
+fn times_atom(
+  parts: [Polynomial],
+  low: Fraction,
+  high: Fraction,
+  plus: Polynomial,
+) -> List<Polynomial> {
+  require parts.size > 0
+  claim result.size == parts.size + 1
+  claim every w: World {
+    every t: Number {
+      blend(result, parts.size, 0, t, w) == plus.worth(w)
+        .plus(mix(low.number(), high.number(), t).times(blend(parts, parts.size - 1, 0, t, w)))
+    }
+  } by {
+    blend_is_multiplied(parts, result, low.number(), high.number(), plus.worth(w), t, w)
+  }
+
+  n = parts.size
+  var next = List<Polynomial>()
+  for i in 0..n + 1 {
+    invariant next.size == i
+    invariant every w: World {
+      is_raised(parts, next, low.number(), high.number(), plus.worth(w), w)
+    }
+
+    var part = copy plus
+    if i > 0 {
+      part.add_multiple(parts[i - 1], high.times(whole(i)).over(whole(n)))
+    }
+
+    if i < n {
+      part.add_multiple(parts[i], low.times(whole(n - i)).over(whole(n)))
+    }
+
+    prove every w: World {
+      part.worth(w) == raised(parts, i, low.number(), high.number(), plus.worth(w), w)
+    }
+
+    next.push(part)
+  }
+
+  next
 }

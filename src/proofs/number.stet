@@ -502,3 +502,11 @@ pub proof fn products_swap(a: Number, b: Number, c: Number) {
   products_regroup(a, b, c)
   products_regroup(a, c, b)
 }
+
+pub proof fn sums_pair_up(a: Number, b: Number, c: Number, d: Number) {
+  claim a.plus(b).plus(c.plus(d)) == a.plus(c).plus(b.plus(d))
+
+  sums_regroup(a.plus(b), c, d)
+  sums_swap(a, b, c)
+  sums_regroup(a.plus(c), b, d)
+}

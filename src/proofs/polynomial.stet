@@ -129,3 +129,44 @@ proof fn one_more_multiple(
   number.distributes(scale, done, c.times(own))
   number.sums_regroup(start, done.times(scale), c.times(own).times(scale))
 }
+
+// Each atom that has a range is in it.
+pub spec fn are_within(ranges: Map<Atom, Interval>, w: World) -> Bool {
+  every each, range in ranges { range.has(w.number(each)) }
+}
+
+proof fn product_of_run(monomial: [Atom], start: Int, end: Int, w: World) {
+  require 0 <= start <= end <= monomial.size, start < monomial.size
+  require every i in start..end { monomial[i] == monomial[start] }
+  decreases end
+
+  spec x = w.number(monomial[start])
+  claim product_of(monomial[..end], w)
+    == product_of(monomial[..start], w).times(x.power(end - start))
+
+  if start < end {
+    product_of_run(monomial, start, end - 1, w)
+    prove monomial[..end][..end - 1] == monomial[..end - 1]
+    number.products_regroup(product_of(monomial[..start], w), x.power(end - 1 - start), x)
+  }
+}
+
+proof fn product_of_rest(monomial: [Atom], unknown: Atom, w: World) {
+  spec rest = monomial.filter(each => each != unknown)
+  claim product_of(monomial, w)
+    == product_of(rest, w).times(w.number(unknown).power(monomial.size - rest.size))
+
+  if monomial.last() is some(last) {
+    front = monomial[..monomial.size - 1]
+    kept = front.filter(each => each != unknown)
+    product_of_rest(front, unknown, w)
+    prove monomial == front + [last]
+    prove rest == if last == unknown { kept } else { kept + [last] }
+    product_of_both(kept, [last], w)
+    number.products_swap(
+      product_of(kept, w),
+      w.number(unknown).power(front.size - kept.size),
+      w.number(last),
+    )
+  }
+}

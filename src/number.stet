@@ -66,6 +66,11 @@ pub inline spec fn Number.is_between(self, low: Number, high: Number) -> Bool {
   low.is_at_most(self) and @is_at_most(high)
 }
 
+// It's between these two, whichever is the smaller.
+pub inline spec fn Number.is_among(self, a: Number, b: Number) -> Bool {
+  @is_between(a, b) or @is_between(b, a)
+}
+
 pub inline spec fn Number.min(self, other: Number) -> Number {
   if @is_at_most(other) { self } else { other }
 }

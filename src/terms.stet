@@ -2,6 +2,10 @@
 // Equal terms share an id, and each term comes after its operands.
 import ./formula { Signal }
 import ./fraction { Fraction }
+import ./number { Number }
+import ./world { World }
+
+part term_meaning, proofs/terms
 
 pub type TermId = Size
 
@@ -54,6 +58,17 @@ pub fn Term.operands(self) -> List<TermId> {
   }
 }
 
+// The highest id that it uses, or -1.
+fn Term.last_operand(self) -> Int {
+  match self {
+    :constant(_) | :variable(_) => -1
+    :power(base, _) => base
+    :sum(a, b) | :product(a, b) | :quotient(a, b) | :curve(a, b, _, _) => max(a, b)
+    :branch(test, arms) => max(max(test, arms.below), max(arms.at, arms.above))
+    :bend(_, a, b, c) | :between(a, b, c) => max(a, max(b, c))
+  }
+}
+
 // The first variables are the formula's signals, and any others are ties.
 pub type Terms {
   pub readonly all: List<Term>,
@@ -61,14 +76,28 @@ pub type Terms {
   pub readonly signal_count: Size,
   pub readonly variables: List<Signal>,
 }
+  claim is_interned(@all, @ids)
 
 pub fn Terms.new(take signals: List<Signal>) -> Terms {
-  var terms = Terms { all: [], ids: Map(), signal_count: signals.size, variables: signals }
-  _ = terms.constant(fraction.zero)
-  terms
+  claim result.variables == signals, result.signal_count == signals.size
+  claim every w: World {
+    every v: World { result.has_true_curves(w, v) }
+  }
+
+  first: Term = :constant(fraction.zero)
+  var ids = Map<Term, TermId>()
+  ids[first] = zero
+  Terms { all: [first], ids, signal_count: signals.size, variables: signals }
 }
 
 fn Terms.intern(edit self, take term: Term) -> TermId {
+  require term.last_operand() < @all.size
+  claim @includes(old self), term is :curve(_, _, _, _) or @extends(old self)
+  claim result < @all.size, @all[result] == term, @all == old @all or @all == old @all + [term]
+  claim every w: World {
+    if @fits(w) { w.of(result) == term.worth(w) }
+  }
+
   if @ids.get(term) is some(id) { return id }
   @ids[term] = @all.size
   @all.push(term)
@@ -91,16 +120,40 @@ pub fn Terms.variables_in(self, roots: [TermId]) -> List<Size> {
   @parts_of(roots).filter_map(id => if @all[id] is :variable(index) { index } else { none })
 }
 
-pub fn Terms.constant(edit self, value: Fraction) -> TermId { @intern(:constant(value)) }
+pub fn Terms.constant(edit self, value: Fraction) -> TermId {
+  claim @extends(old self)
+  claim every w: World {
+    if @fits(w) { w.of(result) == value.number() }
+  }
 
-pub fn Terms.variable(edit self, index: Size) -> TermId { @intern(:variable(index)) }
+  @intern(:constant(value))
+}
+
+pub fn Terms.variable(edit self, index: Size) -> TermId {
+  claim @extends(old self)
+  claim every w: World {
+    if @fits(w) { w.of(result) == w.at(index) }
+  }
+
+  @intern(:variable(index))
+}
 
 fn Terms.value_of(self, id: TermId) -> Fraction? {
+  claim every w: World {
+    if @fits(w) and result is some(value) { w.of(id) == value.number() }
+  }
+
   if @all[id] is :constant(value) { value } else { none }
 }
 
 // Splits 3 * x into 3 and x. A constant factor is always written first.
 fn Terms.split_factor(self, id: TermId) -> (Fraction, TermId) {
+  claim every w: World {
+    if @fits(w) and w.of(id) is some(x) {
+      w.of(result.1) is some(rest) and x == result.0.number().times(rest)
+    }
+  }
+
   if @all[id] is :product(first, rest) and @value_of(first) is some(factor) {
     return (factor, rest)
   }
@@ -110,44 +163,128 @@ fn Terms.split_factor(self, id: TermId) -> (Fraction, TermId) {
 
 // Splits x + 3 into x and 3. A constant that's added is always written last.
 pub fn Terms.split_offset(self, id: TermId) -> (TermId, Fraction) {
+  claim every w: World {
+    if @fits(w) and w.of(id) is some(x) {
+      w.of(result.0) is some(rest) and x == rest.plus(result.1.number())
+    }
+  }
+
   if @value_of(id) is some(value) { return (zero, value) }
   if @all[id] is :sum(rest, last) and @value_of(last) is some(offset) { return (rest, offset) }
   (id, fraction.zero)
 }
 
 pub fn Terms.scaled(edit self, factor: Fraction, id: TermId) -> TermId {
+  claim @extends(old self)
+  claim every w: World {
+    if @fits(w) and w.of(id) is some(x) { w.of(result) == factor.number().times(x) }
+  }
+
   if @value_of(id) is some(value) { return @constant(factor.times(value)) }
   (own_factor, rest) = @split_factor(id)
   total = factor.times(own_factor)
+  prove every x: Number {
+    total.number().times(x) == factor.number().times(own_factor.number().times(x))
+  } by {
+    number.products_regroup(factor.number(), own_factor.number(), x)
+  }
+
   if total.is_zero() { return zero }
   if total == fraction.one { rest } else { @intern(:product(@constant(total), rest)) }
 }
 
-pub fn Terms.negated(edit self, id: TermId) -> TermId { @scaled(fraction.one.negated(), id) }
+pub fn Terms.negated(edit self, id: TermId) -> TermId {
+  claim @extends(old self)
+  claim every w: World {
+    if @fits(w) and w.of(id) is some(x) { w.of(result) == x.negated() }
+  } by {
+    number.negation(w.number(id))
+  }
+
+  @scaled(fraction.one.negated(), id)
+}
 
 pub fn Terms.shifted(edit self, id: TermId, offset: Fraction) -> TermId {
+  claim @extends(old self)
+  claim every w: World {
+    if @fits(w) and w.of(id) is some(x) { w.of(result) == x.plus(offset.number()) }
+  }
+
   (rest, own_offset) = @split_offset(id)
   total = @constant(own_offset.plus(offset))
+  prove every w: World {
+    if @fits(w) and w.of(id) is some(x) {
+      w.defines(rest)
+        and w.defines(total)
+        and x.plus(offset.number()) == w.number(rest).plus(w.number(total))
+    }
+  } by {
+    number.sums_regroup(w.number(rest), own_offset.number(), offset.number())
+  }
+
   if rest == zero { total } else if total == zero { rest } else { @intern(:sum(rest, total)) }
 }
 
 pub fn Terms.sum(edit self, a: TermId, b: TermId) -> TermId {
+  claim @extends(old self)
+  claim every w: World {
+    if @fits(w) and w.of(a) is some(x) and w.of(b) is some(y) { w.of(result) == x.plus(y) }
+  }
+
   if @value_of(a) is some(offset) { return @shifted(b, offset) }
   if @value_of(b) is some(offset) { return @shifted(a, offset) }
   ((a_factor, a_rest), (b_factor, b_rest)) = (@split_factor(a), @split_factor(b))
-  if a_rest == b_rest { return @scaled(a_factor.plus(b_factor), a_rest) }
+  if a_rest == b_rest {
+    factor = a_factor.plus(b_factor)
+    prove every x: Number {
+      factor.number().times(x) == a_factor.number().times(x).plus(b_factor.number().times(x))
+    } by {
+      number.distributes(x, a_factor.number(), b_factor.number())
+    }
+
+    return @scaled(factor, a_rest)
+  }
+
   @intern(:sum(min(a, b), max(a, b)))
 }
 
 pub fn Terms.total(edit self, parts: [TermId]) -> TermId {
+  claim @extends(old self)
+  claim every w: World {
+    if @fits(w) and every id in parts { w.defines(id) } { w.of(result) == total_of(parts, w) }
+  }
+
   var total = zero
-  for id in parts { total = @sum(total, id) }
+  for done, id in parts {
+    invariant @extends(old self)
+    invariant every w: World {
+      if @fits(w) and every each in parts { w.defines(each) } {
+        w.of(total) == total_of(parts[..done], w)
+      }
+    }
+
+    prove parts[..done + 1][..done] == parts[..done]
+    total = @sum(total, id)
+  }
+
   total
 }
 
-pub fn Terms.difference(edit self, a: TermId, b: TermId) -> TermId { @sum(a, @negated(b)) }
+pub fn Terms.difference(edit self, a: TermId, b: TermId) -> TermId {
+  claim @extends(old self)
+  claim every w: World {
+    if @fits(w) and w.of(a) is some(x) and w.of(b) is some(y) { w.of(result) == x.minus(y) }
+  }
+
+  @sum(a, @negated(b))
+}
 
 pub fn Terms.product(edit self, a: TermId, b: TermId) -> TermId {
+  claim @extends(old self)
+  claim every w: World {
+    if @fits(w) and w.of(a) is some(x) and w.of(b) is some(y) { w.of(result) == x.times(y) }
+  }
+
   if @value_of(a) is some(factor) { return @scaled(factor, b) }
   if @value_of(b) is some(factor) { return @scaled(factor, a) }
   ((a_factor, a_rest), (b_factor, b_rest)) = (@split_factor(a), @split_factor(b))
@@ -157,20 +294,56 @@ pub fn Terms.product(edit self, a: TermId, b: TermId) -> TermId {
     @intern(:product(min(a_rest, b_rest), max(a_rest, b_rest)))
   }
 
-  @scaled(a_factor.times(b_factor), rest)
+  factor = a_factor.times(b_factor)
+  prove every w: World {
+    if @fits(w) and w.of(a) is some(x) and w.of(b) is some(y) {
+      w.of(rest) is some(z) and factor.number().times(z) == x.times(y)
+    }
+  } by {
+    number.square(w.number(a_rest))
+    number.products_pair_up(
+      a_factor.number(),
+      b_factor.number(),
+      w.number(a_rest),
+      w.number(b_rest),
+    )
+  }
+
+  @scaled(factor, rest)
 }
 
 pub fn Terms.quotient(edit self, a: TermId, b: TermId) -> TermId {
+  claim @extends(old self)
+  claim every w: World {
+    if @fits(w) and w.of(a) is some(x) and w.of(b) is some(y) and w.quotient(x, y) is some(z) {
+      w.of(result) == z
+    }
+  }
+
   if @value_of(b) is some(divisor) and not divisor.is_zero() {
     return @scaled(divisor.inverse(), a)
   }
 
   if a == zero { return zero }
   (factor, rest) = @split_factor(a)
-  @scaled(factor, @intern(:quotient(rest, b)))
+  quotient = @intern(:quotient(rest, b))
+  prove every w: World {
+    if @fits(w) and w.of(a) is some(x) and w.of(b) is some(y) and w.quotient(x, y) is some(z) {
+      w.defines(quotient) and z == factor.number().times(w.number(quotient))
+    }
+  } by {
+    number.products_regroup(factor.number(), w.number(rest), w.number(b).inverse())
+  }
+
+  @scaled(factor, quotient)
 }
 
 pub fn Terms.power(edit self, base: TermId, exponent: Size) -> TermId {
+  claim @extends(old self)
+  claim every w: World {
+    if @fits(w) and w.of(base) is some(x) { w.of(result) == x.power(exponent) }
+  }
+
   if @value_of(base) is some(value) { return @constant(value.power(exponent)) }
   match exponent {
     0 => @constant(fraction.one)
@@ -180,6 +353,11 @@ pub fn Terms.power(edit self, base: TermId, exponent: Size) -> TermId {
 }
 
 pub fn Terms.branch(edit self, test: TermId, arms: Arms) -> TermId {
+  claim @extends(old self)
+  claim every w: World {
+    if @fits(w) and branch_worth(test, arms, w) is some(x) { w.of(result) == x }
+  }
+
   if @value_of(test) is some(value) {
     return if value.sign() < 0 {
       arms.below
@@ -190,15 +368,19 @@ pub fn Terms.branch(edit self, test: TermId, arms: Arms) -> TermId {
     }
   }
 
-  [below, at, above] = Side.all.map(side => {
-    if @all[arms.on(side)] is :branch(inner_test, inner) and inner_test == test {
-      inner.on(side)
-    } else {
-      arms.on(side)
-    }
-  }) else panic("there are three sides")
-
+  below = @arm_given(test, :below, arms.below)
+  at = @arm_given(test, :at, arms.at)
+  above = @arm_given(test, :above, arms.above)
   if below == at and at == above { at } else { @intern(:branch(test, Arms { below, at, above })) }
+}
+
+// An arm that branches on the same test is already decided.
+fn Terms.arm_given(self, test: TermId, side: Side, arm: TermId) -> TermId {
+  claim every w: World {
+    if @fits(w) and w.of(test) is some(x) and side_of(x) == side { w.of(result) == w.of(arm) }
+  }
+
+  if @all[arm] is :branch(inner_test, inner) and inner_test == test { inner.on(side) } else { arm }
 }
 
 // Adds a variable that's -1, 0 or 1. It stands for a side that can't be told from a test's value.
@@ -211,10 +393,17 @@ pub fn Terms.new_tie(edit self, may_be_below: Bool = true, may_be_above: Bool = 
 
 // A branch in which `tie` picks the arm wherever the test is zero.
 pub fn Terms.tied_branch(edit self, test: TermId, tie: TermId, arms: Arms) -> TermId {
+  claim @extends(old self)
+
   @branch(test, Arms { ..arms, at: @branch(tie, arms) })
 }
 
 pub fn Terms.bend(edit self, pick: Pick, test: TermId, below: TermId, above: TermId) -> TermId {
+  claim @extends(old self)
+  claim every w: World {
+    if @fits(w) and bend_worth(pick, test, below, above, w) is some(x) { w.of(result) == x }
+  }
+
   if @value_of(test) is some(value) {
     return if value.sign() < 0 { below } else { above }
   }
@@ -229,6 +418,12 @@ pub fn Terms.curve(
   least_slope: Fraction,
   greatest_slope: Fraction,
 ) -> TermId {
+  claim @includes(old self)
+  claim @all == old @all or @all == old @all + [:curve(argument, body, least_slope, greatest_slope)]
+  claim every w: World {
+    if @fits(w) and w.defines(argument) { w.of(result) == w.of(body) }
+  }
+
   if @value_of(body) is none {
     @intern(:curve(argument, body, least_slope, greatest_slope))
   } else {
@@ -237,6 +432,11 @@ pub fn Terms.curve(
 }
 
 pub fn Terms.between(edit self, exact: TermId, a: TermId, b: TermId) -> TermId {
+  claim @extends(old self)
+  claim every w: World {
+    if @fits(w) and between_worth(exact, a, b, w) is some(x) { w.of(result) == x }
+  }
+
   if @value_of(exact) is not none {
     exact
   } else if a == b {
@@ -251,35 +451,226 @@ pub data Comparison { test: TermId, is_reversed: Bool }
 
 // Different spellings of one threshold, such as `x < 5` and `10 <= 2 * x`, get the same test.
 pub fn Terms.compare(edit self, left: TermId, right: TermId) -> Comparison {
-  (parts, offset) = @flatten(@difference(left, right))
-  (_, lead) = parts.last() else return Comparison { test: @constant(offset), is_reversed: false }
-  var test = zero
-  for (id, weight) in reverse parts { test = @sum(test, @scaled(weight.over(lead), id)) }
-  Comparison { test: @shifted(test, offset.over(lead)), is_reversed: lead.sign() < 0 }
+  claim @extends(old self)
+  claim every w: World {
+    if @fits(w) and w.of(left) is some(x) and w.of(right) is some(y) {
+      w.of(result.test) is some(gap)
+        and side_of(gap) == if result.is_reversed { side_from(y, x) } else { side_from(x, y) }
+    }
+  }
+
+  difference = @difference(left, right)
+  (parts, offset) = @flatten(difference)
+  (_, lead) = parts.last() else {
+    test = @constant(offset)
+    prove every w: World {
+      if @fits(w) and w.of(left) is some(x) and w.of(right) is some(y) {
+        w.of(test) is some(gap) and side_of(gap) == side_from(x, y)
+      }
+    } by {
+      number.cancels(w.number(left), w.number(right))
+    }
+
+    return Comparison { test, is_reversed: false }
+  }
+
+  test = @weighted_sum(parts, offset, divisor: lead)
+  is_reversed = lead.sign() < 0
+  prove every w: World {
+    if @fits(w) and w.of(left) is some(x) and w.of(right) is some(y) {
+      w.of(test) is some(gap)
+        and side_of(gap) == if is_reversed { side_from(y, x) } else { side_from(x, y) }
+    }
+  } by {
+    side_of_scaled_gap(w.number(left), w.number(right), lead.number())
+  }
+
+  Comparison { test, is_reversed }
+}
+
+fn Terms.weighted_sum(
+  edit self,
+  parts: [(TermId, Fraction)],
+  offset: Fraction,
+  divisor: Fraction,
+) -> TermId {
+  require not divisor.is_zero()
+  claim @extends(old self)
+  claim every w: World {
+    if @fits(w) and are_defined(parts, w) {
+      w.of(result) == weighted(parts, w).plus(offset.number()).over(divisor.number())
+    }
+  } by {
+    number.distributes(divisor.number().inverse(), weighted(parts, w), offset.number())
+  }
+
+  var sum = zero
+  for i, (id, weight) in reverse parts {
+    invariant @extends(old self)
+    invariant every w: World {
+      if @fits(w) and are_defined(parts, w) {
+        w.of(sum) == weighted(parts[i..], w).over(divisor.number())
+      }
+    }
+
+    sum = @sum(sum, @scaled(weight.over(divisor), id))
+    prove parts[i..][1..] == parts[i + 1..]
+    prove every w: World {
+      if @fits(w) and are_defined(parts, w) {
+        w.of(sum) == weighted(parts[i..], w).over(divisor.number())
+      }
+    } by {
+      number.products_swap(weight.number(), divisor.number().inverse(), w.number(id))
+      number.distributes(
+        divisor.number().inverse(),
+        weight.number().times(w.number(id)),
+        weighted(parts[i + 1..], w),
+      )
+    }
+  }
+
+  @shifted(sum, offset.over(divisor))
 }
 
 // Writes a term as a weighted sum of terms that aren't sums, latest first, plus a constant.
 fn Terms.flatten(self, root: TermId) -> (List<(TermId, Fraction)>, Fraction) {
-  var weights = Map.of_pairs([(root, fraction.one)])
-  var parts = List<(TermId, Fraction)>()
-  var offset = fraction.zero
-  for id in reverse @parts_of([root]) {
-    weight = copy weights.get(id) else continue
-    (factor, rest) = @split_factor(id)
-    if @value_of(id) is some(value) {
-      offset = offset.plus(weight.times(value))
-    } else if @all[id] is :sum(a, b) {
-      for operand in [a, b] { add_weight(edit weights, operand, weight) }
-    } else if rest != id {
-      add_weight(edit weights, rest, weight.times(factor))
-    } else if not weight.is_zero() {
-      parts.push((id, weight))
+  claim every w: World {
+    if @fits(w) and w.of(root) is some(x) {
+      are_defined(result.0, w) and x == weighted(result.0, w).plus(result.1.number())
     }
   }
 
-  (parts, offset)
+  var sum = Flattening {}
+  prove every w: World { sum.is_defined(w) and sum.worth(w) == number.zero() } by {
+    nothing_waits(sum.waiting, w.values.size, w)
+  }
+
+  sum.add(root, fraction.one)
+  for id in reverse @parts_of([root]) {
+    invariant every w: World {
+      if @fits(w) and w.of(root) is some(x) { sum.is_defined(w) and sum.worth(w) == x }
+    }
+
+    sum.expand(self, id)
+  }
+
+  if not sum.waiting.is_empty() { panic("a term is expanded after all that use it") }
+  prove every w: World {
+    weighted_below(sum.waiting, w.values.size, w) == number.zero()
+  } by {
+    nothing_waits(sum.waiting, w.values.size, w)
+  }
+
+  (sum.parts, sum.offset)
 }
 
-fn add_weight(edit weights: Map<TermId, Fraction>, id: TermId, weight: Fraction) {
-  weights[id] = weight.plus(weights.get(id) else fraction.zero)
+// A weighted sum, some of whose terms have yet to be expanded.
+type Flattening {
+  waiting: Map<TermId, Fraction> = Map(),
+  parts: List<(TermId, Fraction)> = [],
+  offset: Fraction = fraction.zero,
+}
+
+fn Flattening.add(edit self, id: TermId, weight: Fraction) {
+  claim every w: World {
+    if (old self).is_defined(w) and w.of(id) is some(x) {
+      @is_defined(w) and @worth(w) == (old self).worth(w).plus(weight.number().times(x))
+    }
+  } by {
+    extra = weight.number().times(w.number(id))
+    number.distributes(w.number(id), weight_of(old @waiting, id), weight.number())
+    one_weight_differs(old @waiting, @waiting, w.values.size, id, extra, w)
+    number.sums_regroup(
+      weighted(@parts, w).plus(@offset.number()),
+      weighted_below(old @waiting, w.values.size, w),
+      extra,
+    )
+  }
+
+  @waiting[id] = weight.plus(@waiting.get(id) else fraction.zero)
+}
+
+// Takes a term out of those that are waiting, and returns its weight.
+fn Flattening.remove(edit self, id: TermId) -> Fraction? {
+  claim result is not none or identical(self, old self)
+  claim every w: World {
+    if (old self).is_defined(w) and result is some(weight) {
+      @is_defined(w)
+        and w.of(id) is some(x)
+        and (old self).worth(w) == @worth(w).plus(weight.number().times(x))
+    }
+  } by {
+    extra = weight_of(old @waiting, id).times(w.number(id))
+    one_weight_differs(@waiting, old @waiting, w.values.size, id, extra, w)
+    number.sums_regroup(
+      weighted(@parts, w).plus(@offset.number()),
+      weighted_below(@waiting, w.values.size, w),
+      extra,
+    )
+  }
+
+  @waiting.swap_remove(id)
+}
+
+fn Flattening.expand(edit self, terms: Terms, id: TermId) {
+  claim every w: World {
+    if terms.fits(w) and (old self).is_defined(w) {
+      @is_defined(w) and @worth(w) == (old self).worth(w)
+    }
+  }
+
+  weight = @remove(id) else return
+  spec before = self
+  (factor, rest) = terms.split_factor(id)
+  if terms.value_of(id) is some(value) {
+    extra = weight.times(value)
+    @offset = @offset.plus(extra)
+    prove every w: World { @worth(w) == before.worth(w).plus(extra.number()) } by {
+      number.sums_regroup(weighted(@parts, w), before.offset.number(), extra.number())
+      number.sums_swap(
+        weighted(@parts, w).plus(before.offset.number()),
+        extra.number(),
+        weighted_below(@waiting, w.values.size, w),
+      )
+    }
+  } else if terms.all[id] is :sum(a, b) {
+    @add(a, weight)
+    @add(b, weight)
+    prove every w: World {
+      if terms.fits(w) and (old self).is_defined(w) {
+        @is_defined(w) and @worth(w) == (old self).worth(w)
+      }
+    } by {
+      number.distributes(weight.number(), w.number(a), w.number(b))
+      number.sums_regroup(
+        before.worth(w),
+        weight.number().times(w.number(a)),
+        weight.number().times(w.number(b)),
+      )
+    }
+  } else if rest != id {
+    @add(rest, weight.times(factor))
+    prove every w: World {
+      if terms.fits(w) and (old self).is_defined(w) {
+        @is_defined(w) and @worth(w) == (old self).worth(w)
+      }
+    } by {
+      number.products_regroup(weight.number(), factor.number(), w.number(rest))
+    }
+  } else if not weight.is_zero() {
+    spec part = (id, weight)
+    @parts.push((id, weight))
+    prove every w: World {
+      @worth(w) == before.worth(w).plus(part.1.number().times(w.number(id)))
+    } by {
+      share = part.1.number().times(w.number(id))
+      one_more_part(before.parts, part, w)
+      number.sums_swap(weighted(before.parts, w), share, @offset.number())
+      number.sums_swap(
+        weighted(before.parts, w).plus(@offset.number()),
+        share,
+        weighted_below(@waiting, w.values.size, w),
+      )
+    }
+  }
 }

@@ -3,7 +3,11 @@ import ./number { Number }
 
 // A number for each variable, and for each term its value, or none if it's undefined. `Terms.fits`
 // says that the values are the right ones.
-pub spec data World { point: List<Number>, values: List<Number?> }
+pub spec data World {
+  point: List<Number>,
+  values: List<Number?>,
+  is_total: Bool,  // Dividing by zero gives zero, as it does while the divisions are checked.
+}
 
 pub spec fn World.at(self, variable: Int) -> Number {
   opaque
@@ -23,14 +27,18 @@ pub inline spec fn World.number(self, id: Int) -> Number { @of(id) else number.z
 
 pub inline spec fn World.defines(self, id: Int) -> Bool { @of(id) is not none }
 
+pub inline spec fn World.quotient(self, a: Number, b: Number) -> Number? {
+  if b == number.zero() and not @is_total { none } else { a.over(b) }
+}
+
 // Adds a value for one more term.
 pub spec fn World.with_next(self, value: Number?) -> World {
   opaque
 
-  claim result.point == @point, result.values.size == @values.size + 1
+  claim result.point == @point, result.is_total == @is_total, result.values.size == @values.size + 1
   claim result.of(@values.size) == value
   claim every id: Size { id == @values.size or result.of(id) == @of(id) }
   claim every variable: Size { result.at(variable) == @at(variable) }
 
-  World { point: @point, values: @values + [value] }
+  World { ..self, values: @values + [value] }
 }

@@ -510,3 +510,13 @@ pub proof fn sums_pair_up(a: Number, b: Number, c: Number, d: Number) {
   sums_swap(a, b, c)
   sums_regroup(a.plus(c), b, d)
 }
+
+pub proof fn products_pair_up(a: Number, b: Number, c: Number, d: Number) {
+  claim a.times(b).times(c.times(d)) == a.times(c).times(b.times(d))
+
+  products_regroup(a.times(b), c, d)
+  products_swap(a, b, c)
+  products_regroup(a.times(c), b, d)
+}
+
+pub proof fn square(a: Number) { claim a.power(2) == a.times(a) }

@@ -1,7 +1,13 @@
 // Turns a formula's expressions into terms.
-import ./formula { Curve, Expression, Formula, Operator, Point, Span, Threshold, slope_between }
-import ./fraction
-import ./terms { Arms, Pick, TermId, Terms }
+import ./formula {
+  Curve, Expression, Formula, Operator, Page, Point, Span, Threshold, slope_between, slope_of_line,
+}
+import ./fraction { Fraction }
+import ./number { Number }
+import ./terms { Arms, Pick, Term, TermId, Terms }
+import ./world { World }
+
+part proofs/lowering
 
 pub data Lowered {
   terms: Terms,
@@ -9,31 +15,84 @@ pub data Lowered {
   threshold_spans: Map<TermId, Span> = Map(),  // Where each branch's test is first written.
 }
 
+// Each node's term has the node's value, on every page where it has one.
+pub spec fn Lowered.is_true_to(self, formula: Formula) -> Bool {
+  formula.is_formed()
+    and @values.size == formula.nodes.size
+    and @terms.variables == formula.signals
+    and has_only_true_curves(@terms)
+    and every w: World {
+      if @terms.fits(w) { follows(@values, formula, w) }
+    }
+}
+
 pub fn lower(formula: Formula) -> Lowered {
+  require formula.score < formula.nodes.size
+  claim result.is_true_to(formula)
+
   var lowered = Lowered { terms: Terms(formula.signals) }
-  for node in formula.nodes {
-    value = lowered.lower_expression(node.expression, formula.curves)
+  for id, node in formula.nodes {
+    invariant lowered.values.size == id, lowered.terms.variables == formula.signals
+    invariant has_only_true_curves(lowered.terms)
+    invariant every earlier in 0..id {
+      formula.has_parts_of(formula.nodes[earlier].expression, earlier)
+    }
+
+    invariant every w: World {
+      if lowered.terms.fits(w) { follows(lowered.values, formula, w) }
+    }
+
+    value = lowered.lower_expression(node.expression, formula)
+    prove every w: World {
+      if lowered.terms.fits(w) { follows(lowered.values + [value], formula, w) }
+    } by {
+      one_more_node(lowered.values, value, formula, w)
+    }
+
     lowered.values.push(value)
   }
 
   lowered
 }
 
-fn Lowered.lower_expression(edit self, expression: Expression, curves: [Curve]) -> TermId {
+fn Lowered.lower_expression(edit self, expression: Expression, formula: Formula) -> TermId {
+  claim @values == old @values,
+    @terms.includes(old @terms),
+    formula.has_parts_of(expression, @values.size)
+  claim if has_only_true_curves(old @terms) { has_only_true_curves(@terms) }
+  claim every w: World {
+    if @terms.fits(w) and worth_in(expression, @values, formula, w) is some(x) { w.of(result) == x }
+  }
+
   match expression {
     :number(value) => @terms.constant(value)
-    :signal(index) => @terms.variable(index)
+    :signal(index) => if index < formula.signals.size {
+      @terms.variable(index)
+    } else {
+      panic("it's declared")
+    }
     :negate(operand) => @terms.negated(@values[operand])
     :binary(operator, left, right) =>
       lower_operator(edit @terms, operator, @values[left], @values[right])
     :power(base, exponent) => @terms.power(@values[base], exponent)
-    :lookup(curve, argument) => lower_curve(edit @terms, curves[curve], @values[argument])
+    :lookup(curve, argument) => lower_curve(edit @terms, formula.curves[curve], @values[argument])
     :branch(threshold, yes, no) => @choose(threshold, @values[yes], @values[no])
   }
 }
 
 // Returns a term that's `yes` where the threshold's relation holds, and `no` elsewhere.
 pub fn Lowered.choose(edit self, threshold: Threshold, yes: TermId, no: TermId) -> TermId {
+  claim @values == old @values, @terms.extends(old @terms)
+  claim threshold.left < @values.size, threshold.right < @values.size
+  claim every w: World {
+    if @terms.fits(w)
+        and w.of(@values[threshold.left]) is some(x)
+        and w.of(@values[threshold.right]) is some(y)
+        and w.of(if threshold.relation.is_true(x, y) { yes } else { no }) is some(z) {
+      w.of(result) == z
+    }
+  }
+
   comparison = @terms.compare(@values[threshold.left], @values[threshold.right])
   _ = @threshold_spans.get_or_insert(comparison.test, threshold.span)
   relation = threshold.relation
@@ -50,6 +109,16 @@ pub fn Lowered.choose(edit self, threshold: Threshold, yes: TermId, no: TermId) 
 }
 
 fn lower_operator(edit terms: Terms, operator: Operator, left: TermId, right: TermId) -> TermId {
+  claim terms.extends(old terms)
+  claim every w: World {
+    if terms.fits(w)
+        and w.of(left) is some(x)
+        and w.of(right) is some(y)
+        and applied(operator, x, y, w) is some(z) {
+      w.of(result) == z
+    }
+  }
+
   match operator {
     :add => terms.sum(left, right)
     :subtract => terms.difference(left, right)
@@ -68,31 +137,127 @@ fn bend_at(
   if_less: TermId,
   if_more: TermId,
 ) -> TermId {
+  claim terms.extends(old terms)
+  claim every w: World {
+    if terms.fits(w)
+        and w.of(left) is some(x)
+        and w.of(right) is some(y)
+        and picked(pick, x, y, if_less, if_more, w) is some(z) {
+      w.of(result) == z
+    }
+  }
+
   comparison = terms.compare(left, right)
   (below, above) = if comparison.is_reversed { (if_more, if_less) } else { (if_less, if_more) }
   terms.bend(pick, comparison.test, below, above)
 }
 
 fn lower_curve(edit terms: Terms, curve: Curve, argument: TermId) -> TermId {
-  points = curve.points
-  var pieces: List<TermId> = [terms.constant(points[0].y)]
-  var least_slope = fraction.zero, greatest_slope = fraction.zero
-  for i in 1..points.size {
-    (from, to) = (points[i - 1], points[i])
-    slope = slope_between(from, to)
-    least_slope = least_slope.min(slope)
-    greatest_slope = greatest_slope.max(slope)
-    line = terms.shifted(terms.scaled(slope, argument), from.y.minus(slope.times(from.x)))
-    pieces.push(terms.between(line, terms.constant(from.y), terms.constant(to.y)))
+  claim terms.includes(old terms)
+  claim if has_only_true_curves(old terms) { has_only_true_curves(terms) }
+  claim every w: World {
+    if terms.fits(w) and w.of(argument) is some(x) { w.of(result) == curve.worth(x) }
   }
 
-  pieces.push(terms.constant(points[points.size - 1].y))
-  body = join_pieces(edit terms, argument, pieces, points)
-  terms.curve(argument, body, least_slope, greatest_slope)
+  pieces = lower_pieces(edit terms, curve, argument)
+  body = join_pieces(edit terms, argument, pieces, curve.points)
+  prove every w: World {
+    if terms.fits(w) and w.of(argument) is some(x) { w.of(body) == curve.worth(x) }
+  } by {
+    prove are_all_worth(
+      pieces,
+      curve.points,
+      w.number(argument),
+      curve.worth(w.number(argument)),
+      w,
+    )
+  }
+
+  (least, greatest) = slope_limits(curve)
+  spec before = terms
+  id = terms.curve(argument, body, least, greatest)
+  proof if has_only_true_curves(before) {
+    one_more_curve(before, terms, curve, argument, body, least, greatest)
+  }
+
+  id
+}
+
+fn slope_limits(curve: Curve) -> (Fraction, Fraction) {
+  claim curve.has_slopes_within(result.0.number(), result.1.number())
+
+  points = curve.points
+  var least = fraction.zero, greatest = fraction.zero
+  for i in 1..points.size {
+    invariant number.zero().is_between(least.number(), greatest.number())
+    invariant every j in 1..i {
+      slope_of_line(points[j - 1], points[j]).is_between(least.number(), greatest.number())
+    }
+
+    slope = slope_between(points[i - 1], points[i])
+    (least, greatest) = (least.min(slope), greatest.max(slope))
+  }
+
+  (least, greatest)
+}
+
+// Returns a term for each line of the curve, and for its two flat ends.
+fn lower_pieces(edit terms: Terms, curve: Curve, argument: TermId) -> List<TermId> {
+  claim terms.extends(old terms), result.size == curve.points.size + 1
+  claim every w: World {
+    if terms.fits(w) and w.of(argument) is some(x) { are_on_curve(result, curve, x, w) }
+  }
+
+  points = curve.points
+  var pieces = List<TermId>()
+  for i in 0..points.size + 1 {
+    invariant terms.extends(old terms), pieces.size == i
+    invariant every w: World {
+      if terms.fits(w) and w.of(argument) is some(x) { are_on_curve(pieces, curve, x, w) }
+    }
+
+    pieces.push(lower_piece(edit terms, curve, i, argument))
+  }
+
+  pieces
+}
+
+fn lower_piece(edit terms: Terms, curve: Curve, next: Size, argument: TermId) -> TermId {
+  claim terms.extends(old terms)
+  claim every w: World {
+    if terms.fits(w) and w.of(argument) is some(x) and curve.spans(next, x) {
+      w.of(result) == curve.worth(x)
+    }
+  } by {
+    formula.on_piece(curve, next, w.number(argument))
+    if 0 < next < curve.points.size { formula.on_line(curve, next, w.number(argument)) }
+  }
+
+  points = curve.points
+  if next == 0 { return terms.constant(points[0].y) }
+  from = points[next - 1]
+  to = points.get(next) else return terms.constant(from.y)
+  slope = slope_between(from, to)
+  line = terms.shifted(terms.scaled(slope, argument), from.y.minus(slope.times(from.x)))
+  terms.between(line, terms.constant(from.y), terms.constant(to.y))
 }
 
 // Makes a binary search among pieces, which have a point between each two.
 fn join_pieces(edit terms: Terms, argument: TermId, pieces: [TermId], points: [Point]) -> TermId {
+  require pieces.size == points.size + 1
+  claim terms.extends(old terms)
+  claim every w: World {
+    every y: Number {
+      if terms.fits(w) and w.of(argument) is some(x) and are_all_worth(pieces, points, x, y, w) {
+        w.of(result) == y
+      }
+    }
+  } by {
+    if points.size > 0 {
+      halves_are_worth(pieces, points, points.size / 2, w.number(argument), y, w)
+    }
+  }
+
   if points.is_empty() { return pieces[0] }
   middle = points.size / 2
   if_less = join_pieces(edit terms, argument, pieces[..=middle], points[..middle])

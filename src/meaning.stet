@@ -36,6 +36,23 @@ pub spec fn Formula.operand(self, operand: Int, id: Int, page: [Fraction]) -> Nu
   if 0 <= operand < id { @worth(operand, page) } else { none }
 }
 
+// It only refers to what there is, so a division by zero is the only way to have no score.
+pub spec fn Formula.is_formed(self) -> Bool {
+  @score < @nodes.size and every id, node in @nodes { @has_parts_of(node.expression, id) }
+}
+
+pub spec fn Formula.has_parts_of(self, expression: Expression, id: Int) -> Bool {
+  match expression {
+    :number(_) => true
+    :signal(index) => index < @signals.size
+    :negate(a) | :power(a, _) => a < id
+    :binary(_, a, b) => a < id and b < id
+    :lookup(curve, argument) => curve < @curves.size and argument < id
+    :branch(threshold, yes, no) =>
+      threshold.left < id and threshold.right < id and yes < id and no < id
+  }
+}
+
 pub spec fn Operator.worth(self, a: Number, b: Number) -> Number? {
   match self {
     :add => a.plus(b)

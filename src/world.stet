@@ -1,4 +1,5 @@
 // One page, as the claims about terms see it. None of this is built into the program.
+import ./fraction { Fraction }
 import ./number { Number }
 
 // A number for each variable, and for each term its value, or none if it's undefined. `Terms.fits`
@@ -12,6 +13,11 @@ pub spec data World {
 pub spec fn World.at(self, variable: Int) -> Number {
   opaque
   if 0 <= variable < @point.size { @point[variable] } else { number.zero() }
+}
+
+// Its first variables are this page's signals.
+pub spec fn World.is_at(self, page: [Fraction]) -> Bool {
+  every i in 0..page.size { @at(i) == page[i].number() }
 }
 
 pub spec fn World.of(self, id: Int) -> Number? {

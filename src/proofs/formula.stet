@@ -62,3 +62,155 @@ proof fn on_piece_from(curve: Curve, next: Int, x: Number, first: Int) {
     pieces_meet(curve, first)
   }
 }
+
+// No line of the curve is steeper than these, and nor are its flat ends.
+pub spec fn Curve.has_slopes_within(self, least: Number, greatest: Number) -> Bool {
+  number.zero().is_between(least, greatest) and every i in 1..@points.size {
+    slope_of_line(@points[i - 1], @points[i]).is_between(least, greatest)
+  }
+}
+
+spec fn Curve.rises_within(self, x: Number, y: Number, least: Number, greatest: Number) -> Bool {
+  @worth(y).minus(@worth(x)).is_between(least.times(y.minus(x)), greatest.times(y.minus(x)))
+}
+
+spec fn Curve.piece_of(self, x: Number, next: Int) -> Int {
+  require 0 <= next <= @points.size, next == 0 or @points[next - 1].x.number().is_at_most(x)
+  decreases @points.size - next
+  claim @spans(result, x)
+
+  if next < @points.size and @points[next].x.number().is_below(x) {
+    @piece_of(x, next + 1)
+  } else {
+    next
+  }
+}
+
+proof fn rise_on_piece(
+  curve: Curve,
+  i: Int,
+  x: Number,
+  y: Number,
+  least: Number,
+  greatest: Number,
+) {
+  require curve.has_slopes_within(least, greatest),
+    curve.spans(i, x),
+    curve.spans(i, y),
+    x.is_at_most(y)
+  claim curve.rises_within(x, y, least, greatest)
+
+  is_flat = i == 0 or i == curve.points.size
+  slope = if is_flat { number.zero() } else { slope_of_line(curve.points[i - 1], curve.points[i]) }
+  prove curve.worth(y).minus(curve.worth(x)) == slope.times(y.minus(x)) by {
+    on_piece(curve, i, x)
+    on_piece(curve, i, y)
+    number.negation(curve.worth(x))
+    if not is_flat {
+      (start, base) = (curve.points[i - 1].x.number(), curve.points[i - 1].y.number())
+      number.offsets_cancel(slope.times(y.minus(start)), slope.times(x.minus(start)), base)
+      number.distributes_over_minus(slope, y.minus(start), x.minus(start))
+      number.offsets_cancel(y, x, start.negated())
+    }
+  }
+
+  number.cancels(y, x)
+  number.scaling_keeps_order(least, slope, y.minus(x))
+  number.scaling_keeps_order(slope, greatest, y.minus(x))
+}
+
+proof fn rises_add_up(
+  curve: Curve,
+  x: Number,
+  y: Number,
+  z: Number,
+  least: Number,
+  greatest: Number,
+) {
+  require curve.rises_within(x, y, least, greatest), curve.rises_within(y, z, least, greatest)
+  claim curve.rises_within(x, z, least, greatest)
+
+  (first, second) = (curve.worth(y).minus(curve.worth(x)), curve.worth(z).minus(curve.worth(y)))
+  number.gaps_add_up(x, y, z)
+  number.gaps_add_up(curve.worth(x), curve.worth(y), curve.worth(z))
+  number.distributes(least, y.minus(x), z.minus(y))
+  number.distributes(greatest, y.minus(x), z.minus(y))
+  number.sums_keep_order(least.times(y.minus(x)), first, least.times(z.minus(y)), second)
+  number.sums_keep_order(first, greatest.times(y.minus(x)), second, greatest.times(z.minus(y)))
+}
+
+proof fn rise_over_pieces(
+  curve: Curve,
+  i: Int,
+  x: Number,
+  j: Int,
+  y: Number,
+  least: Number,
+  greatest: Number,
+) {
+  require curve.has_slopes_within(least, greatest),
+    curve.spans(i, x),
+    curve.spans(j, y),
+    x.is_at_most(y)
+  decreases curve.points.size - i
+  claim curve.rises_within(x, y, least, greatest)
+
+  if curve.spans(i, y) {
+    rise_on_piece(curve, i, x, y, least, greatest)
+  } else {
+    edge = curve.points[i].x.number()
+    if i + 1 < curve.points.size { inputs_rise(curve, i, i + 1) }
+    rise_on_piece(curve, i, x, edge, least, greatest)
+    rise_over_pieces(curve, i + 1, edge, j, y, least, greatest)
+    rises_add_up(curve, x, edge, y, least, greatest)
+  }
+}
+
+pub proof fn curve_is_no_steeper(
+  curve: Curve,
+  x: Number,
+  y: Number,
+  least: Number,
+  greatest: Number,
+) {
+  require curve.has_slopes_within(least, greatest)
+
+  spec run = y.minus(x)
+  spec rise = curve.worth(y).minus(curve.worth(x))
+  claim rise.is_among(least.times(run), greatest.times(run))
+
+  (i, j) = (curve.piece_of(x, 0), curve.piece_of(y, 0))
+  if x.is_at_most(y) {
+    rise_over_pieces(curve, i, x, j, y, least, greatest)
+  } else {
+    rise_over_pieces(curve, j, y, i, x, least, greatest)
+    number.gap_reverses(y, x)
+    number.gap_reverses(curve.worth(y), curve.worth(x))
+    number.negation_spreads(run, least)
+    number.negation_spreads(run, greatest)
+    number.negation_spreads(least.times(run), rise)
+    number.negation_spreads(rise, greatest.times(run))
+  }
+}
+
+// On one piece, the curve is on a line, and between the outputs at its ends.
+pub proof fn on_line(curve: Curve, i: Int, x: Number) {
+  require 0 < i < curve.points.size, curve.spans(i, x)
+
+  spec from = curve.points[i - 1]
+  spec to = curve.points[i]
+  spec slope = slope_of_line(from, to)
+  claim curve.worth(x) == slope.times(x).plus(from.y.number().minus(slope.times(from.x.number())))
+  claim curve.worth(x).is_among(from.y.number(), to.y.number())
+
+  (start, base) = (from.x.number(), from.y.number())
+  (part, width) = (x.minus(start), to.x.number().minus(start))
+  on_piece(curve, i, x)
+  pieces_meet(curve, i)
+  number.distributes_over_minus(slope, x, start)
+  number.sums_swap(slope.times(x), slope.times(start).negated(), base)
+  number.cancels(x, start)
+  number.adding_keeps_order(x, to.x.number(), start.negated())
+  number.scaling_keeps_between(part, number.zero(), width, slope)
+  number.adding_keeps_between(slope.times(part), number.zero(), slope.times(width), base)
+}

@@ -520,3 +520,50 @@ pub proof fn products_pair_up(a: Number, b: Number, c: Number, d: Number) {
 }
 
 pub proof fn square(a: Number) { claim a.power(2) == a.times(a) }
+
+pub proof fn distributes_over_minus(a: Number, b: Number, c: Number) {
+  claim a.times(b.minus(c)) == a.times(b).minus(a.times(c))
+
+  distributes(a, b, c.negated())
+  negation_spreads(c, a)
+}
+
+pub proof fn offsets_cancel(a: Number, b: Number, offset: Number) {
+  claim a.plus(offset).minus(b.plus(offset)) == a.minus(b)
+
+  negation_spreads(b, offset)
+  sums_pair_up(a, offset, b.negated(), offset.negated())
+  negation(offset)
+}
+
+pub proof fn gaps_add_up(a: Number, b: Number, c: Number) {
+  claim b.minus(a).plus(c.minus(b)) == c.minus(a)
+
+  sums_regroup(c.minus(b), b, a.negated())
+  cancels(c, b)
+}
+
+pub proof fn gap_reverses(a: Number, b: Number) {
+  claim a.minus(b).negated() == b.minus(a)
+
+  negation_spreads(a, b.negated())
+  negation(b)
+}
+
+pub proof fn scaling_keeps_between(x: Number, a: Number, b: Number, factor: Number) {
+  claim if x.is_between(a, b) { x.times(factor).is_among(a.times(factor), b.times(factor)) }
+
+  scaling_keeps_order(a, x, factor)
+  scaling_keeps_order(x, b, factor)
+  scaling_keeps_order(x, a, factor)
+  scaling_keeps_order(b, x, factor)
+}
+
+pub proof fn adding_keeps_between(x: Number, a: Number, b: Number, offset: Number) {
+  claim if x.is_among(a, b) { x.plus(offset).is_among(a.plus(offset), b.plus(offset)) }
+
+  adding_keeps_order(a, x, offset)
+  adding_keeps_order(x, b, offset)
+  adding_keeps_order(x, a, offset)
+  adding_keeps_order(b, x, offset)
+}

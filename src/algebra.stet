@@ -14,6 +14,12 @@ data Form { top: Polynomial, bottom: Polynomial, bottom_range: Interval }
 data Fact { known: Polynomial, atoms: Set<Atom>, range: Interval }
 
 fn Form.new(take top: Polynomial) -> Form {
+  claim every w: World {
+    if top.is_defined(w) { result.is_worth(top.worth(w), w) }
+  } by {
+    number.wholes(0, 1)
+  }
+
   Form {
     top,
     bottom: polynomial.constant(fraction.one),
@@ -29,6 +35,19 @@ fn Form.can_multiply(self, other: Form) -> Bool {
 }
 
 fn Form.plus(self, other: Form) -> Form? {
+  claim every w: World {
+    every x: Number {
+      every y: Number {
+        if @is_worth(x, w) and other.is_worth(y, w) and result is some(form) {
+          form.is_worth(x.plus(y), w)
+        }
+      }
+    }
+  } by {
+    polynomial.equals_have_one_worth(@bottom, other.bottom, w)
+    fractions_add(x, @bottom.worth(w), y, other.bottom.worth(w))
+  }
+
   if @bottom == other.bottom {
     if @top.size() + other.top.size() > max_monomials { return none }
     return Form { top: @top.plus(other.top), bottom: @bottom, bottom_range: @bottom_range }
@@ -43,6 +62,18 @@ fn Form.plus(self, other: Form) -> Form? {
 }
 
 fn Form.times(self, other: Form) -> Form? {
+  claim every w: World {
+    every x: Number {
+      every y: Number {
+        if @is_worth(x, w) and other.is_worth(y, w) and result is some(form) {
+          form.is_worth(x.times(y), w)
+        }
+      }
+    }
+  } by {
+    number.products_pair_up(x, y, @bottom.worth(w), other.bottom.worth(w))
+  }
+
   if not @can_multiply(other) { return none }
   Form {
     top: @top.times(other.top),
@@ -53,16 +84,45 @@ fn Form.times(self, other: Form) -> Form? {
 
 // `range` bounds the form's own value.
 fn Form.inverse(self, range: Interval) -> Form {
+  claim every w: World {
+    every x: Number {
+      if @is_worth(x, w) and range.has(x) and x != number.zero() { result.is_worth(x.inverse(), w) }
+    }
+  } by {
+    number.divides(@bottom.worth(w), x)
+  }
+
   Form { top: @bottom, bottom: @top, bottom_range: range.times(@bottom_range) }
 }
 
 fn Form.power(self, exponent: Size) -> Form? {
+  require exponent > 0
+  claim every w: World {
+    every x: Number {
+      if @is_worth(x, w) and result is some(form) { form.is_worth(x.power(exponent), w) }
+    }
+  }
+
   var product = copy self
-  for _ in 1..exponent { product = try product.times(self) }
+  for done in 1..exponent {
+    invariant every w: World {
+      every x: Number {
+        if @is_worth(x, w) { product.is_worth(x.power(done), w) }
+      }
+    }
+
+    product = try product.times(self)
+  }
+
   product
 }
 
 fn Bounds.form_of(edit self, id: TermId) -> Form {
+  claim @keeps(old self)
+  claim every w: World {
+    if (old self).covers(w) and w.of(id) is some(x) { result.is_worth(x, w) }
+  }
+
   if @forms.get(id) is some(form) { return form }
   form = @multiply_out(id)
   @forms[id] = form
@@ -70,42 +130,82 @@ fn Bounds.form_of(edit self, id: TermId) -> Form {
 }
 
 fn Bounds.unexpanded(edit self, id: TermId) -> Form {
+  claim @keeps(old self)
+  claim every w: World {
+    if (old self).covers(w) and w.of(id) is some(x) { result.is_worth(x, w) }
+  }
+
   Form(if @of(id).only_value() is some(value) { polynomial.constant(value) } else { atom(id) })
 }
 
 fn Bounds.multiply_out(edit self, id: TermId) -> Form {
+  claim @keeps(old self)
+  claim every w: World {
+    if (old self).covers(w) and w.of(id) is some(x) { result.is_worth(x, w) }
+  }
+
   term = copy @terms.all[id]
   match term {
-    :sum(a, b) => @join_forms(a, b, (left, right) => left.plus(right))
-    :product(a, b) => @join_forms(a, b, (left, right) => left.times(right))
-    :quotient(a, b) => {
-      divisor = @of(b)
-      @join_forms(a, b, (left, right) => left.times(right.inverse(divisor)))
-    }
+    :sum(a, b) => @join_forms(a, :sum, b)
+    :product(a, b) => @join_forms(a, :product, b)
+    :quotient(a, b) => @join_forms(a, :quotient(@of(b)), b)
     :power(base, exponent) =>
       @form_of(base).power(exponent) else @unexpanded(base).power(exponent) else @unexpanded(id)
     else => if @possible_arms(term) is [arm] { @form_of(arm) } else { @unexpanded(id) }
   }
 }
 
-inline fn Bounds.join_forms(
-  edit self,
-  a: TermId,
-  b: TermId,
-  join: fn(Form, Form) -> Form?,
-) -> Form {
-  (left, right) = (@form_of(a), @form_of(b))
-  if join(left, right) is some(form) { return form }
-  partly = if left.size() < right.size() {
-    join(left, @unexpanded(b))
-  } else {
-    join(@unexpanded(a), right)
+type Join = sum | product | quotient(divisor: Interval)
+
+fn Join.of(self, left: Form, right: Form) -> Form? {
+  claim every w: World {
+    every x: Number {
+      every y: Number {
+        if left.is_worth(x, w)
+            and right.is_worth(y, w)
+            and @worth(x, y) is some(z)
+            and result is some(form) {
+          form.is_worth(z, w)
+        }
+      }
+    }
   }
 
-  partly else join(@unexpanded(a), @unexpanded(b)) else panic("two atoms are small enough")
+  match self {
+    :sum => left.plus(right)
+    :product => left.times(right)
+    :quotient(divisor) => left.times(right.inverse(divisor))
+  }
+}
+
+fn Bounds.join_forms(edit self, a: TermId, join: Join, b: TermId) -> Form {
+  claim @keeps(old self)
+  claim every w: World {
+    if (old self).covers(w)
+        and w.of(a) is some(x)
+        and w.of(b) is some(y)
+        and join.worth(x, y) is some(z) {
+      result.is_worth(z, w)
+    }
+  }
+
+  (left, right) = (@form_of(a), @form_of(b))
+  if join.of(left, right) is some(form) { return form }
+  partly = if left.size() < right.size() {
+    join.of(left, @unexpanded(b))
+  } else {
+    join.of(@unexpanded(a), right)
+  }
+
+  partly else join.of(@unexpanded(a), @unexpanded(b)) else panic("two atoms are small enough")
 }
 
 fn Bounds.add_fact(edit self, test: TermId) {
+  claim identical(@terms, old @terms)
+  claim every w: World {
+    if (old self).covers(w) and w.defines(test) { @covers(w) }
+  }
+
   form = @multiply_out(test)
   range = @of(test).times(form.bottom_range)
   if form.top.size() > 1 {
@@ -120,28 +220,99 @@ fn Bounds.is_worth_tightening(self, range: Interval) -> Bool {
 }
 
 fn Bounds.tightened(edit self, id: TermId, loose: Interval) -> Interval {
+  claim @keeps(old self)
+  claim every w: World {
+    if (old self).covers(w) and w.of(id) is some(x) and loose.has(x) { result.has(x) }
+  }
+
   form = @multiply_out(id)
   atoms = form.top.atoms()
-  var ranges = Map<Atom, Interval>()
-  for each in atoms { ranges[each] = @of(each) }
+  var ranges = @ranges_of(atoms)
   var top = form.top.bounds(ranges)
 
   // This atom stands for a fact's polynomial. No term has its id.
   stand_in = @terms.all.size
   for fact in @facts {
-    if not atoms.has_all(fact.atoms) { continue }
-    ranges[stand_in] = fact.range
-    value = if fact.range.only_value() is some(only) {
-      polynomial.constant(only)
-    } else {
-      atom(stand_in)
+    invariant every w: World {
+      if @covers(w) and w.defines(id) and (old self).covers(w) {
+        top.has(form.top.worth(w)) and are_others_within(ranges, stand_in, w)
+      }
     }
 
-    for unwanted in fact.atoms {
-      if not top.may_be_zero() or top.only_value() is not none { break }
-      top = top.intersection(form.top.rewritten(fact.known, value, unwanted).bounds(ranges))
+    if not atoms.has_all(fact.atoms) { continue }
+    ranges[stand_in] = fact.range
+    top = fact.tightened(form.top, top, ranges, stand_in)
+  }
+
+  tight = top.times(form.bottom_range.inverse())
+  prove every w: World {
+    if (old self).covers(w) and w.of(id) is some(x) { tight.has(x) }
+  } by {
+    number.divides(w.number(id), form.bottom.worth(w))
+  }
+
+  loose.intersection(tight)
+}
+
+fn Bounds.ranges_of(edit self, atoms: Set<Atom>) -> Map<Atom, Interval> {
+  claim @keeps(old self)
+  claim every w: World {
+    if (old self).covers(w) and every each in atoms { w.defines(each) } {
+      polynomial.are_within(result, w)
     }
   }
 
-  loose.intersection(top.times(form.bottom_range.inverse()))
+  var ranges = Map<Atom, Interval>()
+  for each in atoms {
+    invariant @keeps(old self)
+    invariant every w: World {
+      if (old self).covers(w) and every other in atoms { w.defines(other) } {
+        polynomial.are_within(ranges, w)
+      }
+    }
+
+    ranges[each] = @of(each)
+  }
+
+  ranges
+}
+
+// Tightens the bounds on `top`, by writing it in terms of this fact's polynomial.
+fn Fact.tightened(
+  self,
+  top: Polynomial,
+  loose: Interval,
+  ranges: Map<Atom, Interval>,
+  stand_in: Atom,
+) -> Interval {
+  claim every w: World {
+    if @can_tighten(top, ranges, stand_in, w) and loose.has(top.worth(w)) {
+      result.has(top.worth(w))
+    }
+  }
+
+  value = if @range.only_value() is some(only) { polynomial.constant(only) } else { atom(stand_in) }
+  var range = copy loose
+  for unwanted in @atoms {
+    invariant every w: World {
+      if @can_tighten(top, ranges, stand_in, w) and loose.has(top.worth(w)) {
+        range.has(top.worth(w))
+      }
+    }
+
+    if not range.may_be_zero() or range.only_value() is not none { break }
+    tight = top.rewritten(@known, value, unwanted).bounds(ranges)
+    prove every w: World {
+      if @can_tighten(top, ranges, stand_in, w) { tight.has(top.worth(w)) }
+    } by {
+      v = w.with_next(@known.worth(w))
+      polynomial.ignores_next(top, w, @known.worth(w))
+      polynomial.ignores_next(@known, w, @known.worth(w))
+      prove polynomial.are_within(ranges, v), @known.worth(v) == value.worth(v)
+    }
+
+    range = range.intersection(tight)
+  }
+
+  range
 }

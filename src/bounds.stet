@@ -2,11 +2,13 @@
 // defined.
 import ./fraction
 import ./interval { Interval }
+import ./number { Number }
 import ./polynomial { Atom, Polynomial, atom }
-import ./region { Range, Region, as_cut }
-import ./terms { Side, Term, TermId, Terms }
+import ./region { Range, Region, are_in, are_met, as_cut }
+import ./terms { Side, Term, TermId, Terms, side_of }
+import ./world { World }
 
-part algebra
+part algebra, proofs/bounds
 
 // Narrowing could creep on forever, so it stops after this many passes.
 const narrowing_passes = 2
@@ -21,21 +23,56 @@ pub type Bounds {
   facts: List<Fact> = [],
 }
 
+// All that it holds is true of this page.
+pub spec fn Bounds.covers(self, w: World) -> Bool {
+  opaque
+
+  claim if result { @terms.is_page(w) and are_in(@ranges, w) }
+
+  @terms.is_page(w)
+    and are_in(@ranges, w)
+    and are_met(@limits, w)
+    and are_known(@known, w)
+    and are_forms(@forms, w)
+    and are_facts(@facts, w)
+}
+
+// It has the same terms as `earlier`, and still covers every page that that did.
+pub spec fn Bounds.keeps(self, earlier: Bounds) -> Bool {
+  identical(@terms, earlier.terms) and every w: World {
+    if earlier.covers(w) { @covers(w) }
+  }
+}
+
+pub spec fn Bounds.is_of(self, terms: Terms) -> Bool { identical(@terms, terms) }
+
 // Returns none if the region is found to have no pages.
 pub fn Bounds.within(terms: Terms, region: Region) -> Bounds? {
-  if region.ranges.any(range => range.high.is_below(range.low)) { return none }
+  claim if result is some(bounds) { bounds.is_of(terms) }
+  claim every w: World {
+    if terms.is_page(w) and region.has(w) { result is some(bounds) and bounds.covers(w) }
+  }
+
+  for range in region.ranges {
+    if range.high.is_below(range.low) { return none }
+  }
+
   var bounds = Bounds { terms, ranges: region.ranges, limits: region.assumptions }
   tests = region.assumptions.keys().sorted()
+  prove every w: World {
+    if region.has(w) {
+      every test in tests { w.defines(test) }
+    }
+  }
+
   slanted = tests.filter(test => as_cut(terms, test) is none)
   for pass in 0..=narrowing_passes {
-    bounds.known.clear()
-    bounds.forms.clear()
-    bounds.facts.clear()
-    for test in tests {
-      if bounds.of(test).is_empty() { return none }
-      bounds.add_fact(test)
+    invariant bounds.is_of(terms)
+    invariant every w: World {
+      if terms.is_page(w) and region.has(w) { bounds.covers(w) }
     }
 
+    if not bounds.start_from(tests) { return none }
     if pass == narrowing_passes or slanted.is_empty() { break }
     if not bounds.narrow(slanted) { return none }
   }
@@ -43,16 +80,59 @@ pub fn Bounds.within(terms: Terms, region: Region) -> Bounds? {
   bounds
 }
 
+// Forgets all that it has worked out, and notes these tests' facts. Returns false if one of them
+// can have no value.
+fn Bounds.start_from(edit self, tests: [TermId]) -> Bool {
+  claim identical(@terms, old @terms)
+  claim every w: World {
+    if (old self).covers(w) and every test in tests { w.defines(test) } { result and @covers(w) }
+  }
+
+  @known.clear()
+  @forms.clear()
+  @facts.clear()
+  for test in tests {
+    invariant identical(@terms, old @terms)
+    invariant every w: World {
+      if (old self).covers(w) and every each in tests { w.defines(each) } { @covers(w) }
+    }
+
+    if @of(test).is_empty() { return false }
+    @add_fact(test)
+  }
+
+  true
+}
+
 pub fn Bounds.of(edit self, id: TermId) -> Interval {
+  claim @keeps(old self)
+  claim every w: World {
+    if (old self).covers(w) and w.of(id) is some(x) { result.has(x) }
+  }
+
   if @known.get(id) is some(range) { return range }
   var range = @combine(copy @terms.all[id])
   if @terms.all[id] is :sum(_, _) and @is_worth_tightening(range) { range = @tightened(id, range) }
   if @limits.get(id) is some(limit) { range = range.intersection(limit) }
-  @known[id] = range
+  @remember(id, range)
   range
 }
 
+fn Bounds.remember(edit self, id: TermId, take range: Interval) {
+  claim identical(@terms, old @terms)
+  claim every w: World {
+    if (old self).covers(w) and (w.of(id) is not some(x) or range.has(x)) { @covers(w) }
+  }
+
+  @known[id] = range
+}
+
 fn Bounds.combine(edit self, term: Term) -> Interval {
+  claim @keeps(old self)
+  claim every w: World {
+    if (old self).covers(w) and term.worth(w) is some(x) { result.has(x) }
+  }
+
   match term {
     :constant(value) => interval.exactly(value)
     :variable(index) => interval.between(@ranges[index].low, @ranges[index].high)
@@ -61,14 +141,41 @@ fn Bounds.combine(edit self, term: Term) -> Interval {
     :quotient(a, b) => @of_quotient(a, b)
     :power(base, exponent) => @of(base).power(exponent)
     :curve(_, body, _, _) => @of(body)
-    :between(exact, a, b) => @of(exact).intersection(@of(a).hull(@of(b)))
-    :bend(:least, _, _, _) => @join_arms(term, (a, b) => a.min(b))
-    :bend(:greatest, _, _, _) => @join_arms(term, (a, b) => a.max(b))
-    :bend(:either, _, _, _) | :branch(_, _) => @join_arms(term, (a, b) => a.union(b))
+    :between(exact, a, b) => @of(exact).intersection(@of_span(a, b))
+    :bend(_, _, _, _) | :branch(_, _) => @of_arms(term)
   }
 }
 
+// Covers all that's between two terms.
+fn Bounds.of_span(edit self, a: TermId, b: TermId) -> Interval {
+  claim @keeps(old self)
+  claim every w: World {
+    every x: Number {
+      if (old self).covers(w)
+          and x.is_among(w.number(a), w.number(b))
+          and w.defines(a)
+          and w.defines(b) {
+        result.has(x)
+      }
+    }
+  } by {
+    interval.has_between(result, w.number(a), x, w.number(b))
+  }
+
+  @of(a).hull(@of(b))
+}
+
 fn Bounds.of_quotient(edit self, top: TermId, bottom: TermId) -> Interval {
+  claim @keeps(old self)
+  claim every w: World {
+    if (old self).covers(w)
+        and w.of(top) is some(x)
+        and w.of(bottom) is some(y)
+        and y != number.zero() {
+      result.has(x.over(y))
+    }
+  }
+
   inverse = @of(bottom).inverse()
   plain = @of(top).times(inverse)
 
@@ -76,22 +183,52 @@ fn Bounds.of_quotient(edit self, top: TermId, bottom: TermId) -> Interval {
   // below 1.
   :sum(a, b) = copy @terms.all[bottom] else return plain
   rest = if a == top { b } else if b == top { a } else { return plain }
-  plain.intersection(interval.exactly(fraction.one).minus(@of(rest).times(inverse)))
+  saturated = interval.exactly(fraction.one).minus(@of(rest).times(inverse))
+  prove every w: World {
+    if (old self).covers(w)
+        and w.of(top) is some(x)
+        and w.of(bottom) is some(y)
+        and y != number.zero() {
+      saturated.has(x.over(y))
+    }
+  } by {
+    shares_make_one(w.number(top), w.number(rest))
+  }
+
+  plain.intersection(saturated)
 }
 
-inline fn Bounds.join_arms(
-  edit self,
-  term: Term,
-  join: fn(Interval, Interval) -> Interval,
-) -> Interval {
+fn Bounds.of_arms(edit self, term: Term) -> Interval {
+  claim @keeps(old self)
+  claim every w: World {
+    if (old self).covers(w) and term.worth(w) is some(x) { result.has(x) }
+  }
+
   arms = @possible_arms(term)
   var range = @of(arms[0])
-  for arm in arms[1..] { range = join(range, @of(arm)) }
+  if arms.size == 2 and term is :bend(:least, _, _, _) { return range.min(@of(arms[1])) }
+  if arms.size == 2 and term is :bend(:greatest, _, _, _) { return range.max(@of(arms[1])) }
+  for i in 1..arms.size {
+    invariant @keeps(old self)
+    invariant every w: World {
+      if (old self).covers(w) {
+        every arm in arms[..i] { w.of(arm) is not some(x) or range.has(x) }
+      }
+    }
+
+    range = range.union(@of(arms[i]))
+  }
+
   range
 }
 
 // The sides of zero that a test may be on. If it can have no value at all, any side will do.
 pub fn Bounds.possible_sides(edit self, test: TermId) -> List<Side> {
+  claim @keeps(old self)
+  claim every w: World {
+    if (old self).covers(w) and w.of(test) is some(x) { result.has(side_of(x)) }
+  }
+
   range = @of(test)
   var sides = List<Side>()
   if range.may_be_negative() { sides.push(:below) }
@@ -102,6 +239,14 @@ pub fn Bounds.possible_sides(edit self, test: TermId) -> List<Side> {
 
 // The different terms that this one may pass on as its value. It's empty for arithmetic.
 pub fn Bounds.possible_arms(edit self, term: Term) -> List<TermId> {
+  claim @keeps(old self)
+  claim if term is :bend(_, _, below, above) and result.size > 1 { result == [below, above] }
+  claim every w: World {
+    if (old self).covers(w) and term.worth(w) is some(x) {
+      result.is_empty() or any arm in result { w.of(arm) == x }
+    }
+  }
+
   match term {
     :branch(test, arms) => Set.of(@possible_sides(test).map(side => arms.on(side))).keys()
     :bend(_, test, below, above) => {
@@ -123,38 +268,123 @@ pub fn Bounds.possible_arms(edit self, term: Term) -> List<TermId> {
 // Passes what's assumed of these tests down to their operands, and so to the variables. Returns
 // false if that leaves no pages. It never enters an arm that may not be taken.
 fn Bounds.narrow(edit self, tests: [TermId]) -> Bool {
+  claim @keeps(old self)
+  claim every w: World {
+    if (old self).covers(w) { result }
+  }
+
   for id in reverse @terms.parts_of(tests) {
-    if not @limits.has(id) { continue }
-    range = @of(id).intersection(@limits[id])
-    if range.is_empty() { return false }
-    term = copy @terms.all[id]
-    match term {
-      :variable(index) => if not @narrow_variable(index, range) { return false }
-      :sum(a, b) => {
-        @limit(a, range.minus(@of(b)))
-        @limit(b, range.minus(@of(a)))
-      }
-      :product(a, b) => for (factor, other) in [(a, b), (b, a)] {
-        if not (range.may_be_zero() and @of(other).may_be_zero()) {
-          @limit(factor, range.times(@of(other).inverse()))
-        }
-      }
-      :quotient(a, b) => {
-        @limit(a, range.times(@of(b)))
-        if not range.may_be_zero() { @limit(b, @of(a).times(range.inverse())) }
-      }
-      else => if @possible_arms(term) is [arm] { @limit(arm, range) }
-    }
+    invariant @keeps(old self)
+
+    if @limits.has(id) and not @narrow_operands(id) { return false }
   }
 
   true
 }
 
+fn Bounds.narrow_operands(edit self, id: TermId) -> Bool {
+  require @limits.has(id)
+  claim @keeps(old self)
+  claim every w: World {
+    if (old self).covers(w) { result }
+  }
+
+  prove every w: World {
+    if @covers(w) { w.defines(id) }
+  }
+
+  range = @of(id).intersection(@limits[id])
+  prove every w: World {
+    if (old self).covers(w) { w.of(id) is some(x) and range.has(x) }
+  }
+
+  if range.is_empty() { return false }
+  term = copy @terms.all[id]
+  match term {
+    :variable(index) => return @narrow_variable(index, range)
+    :sum(a, b) => {
+      @narrow_addend(a, b, range)
+      @narrow_addend(b, a, range)
+    }
+    :product(a, b) => {
+      @narrow_factor(a, b, range)
+      @narrow_factor(b, a, range)
+    }
+    :quotient(a, b) => @narrow_quotient(a, b, range)
+    else => if @possible_arms(term) is [arm] { @limit(arm, range) }
+  }
+
+  true
+}
+
+fn Bounds.narrow_addend(edit self, id: TermId, other: TermId, sum: Interval) {
+  claim identical(@terms, old @terms)
+  claim every w: World {
+    if (old self).covers(w)
+        and w.of(id) is some(x)
+        and w.of(other) is some(y)
+        and sum.has(x.plus(y)) {
+      @covers(w)
+    }
+  } by {
+    number.cancels(w.number(id), w.number(other))
+  }
+
+  @limit(id, sum.minus(@of(other)))
+}
+
+fn Bounds.narrow_factor(edit self, id: TermId, other: TermId, product: Interval) {
+  claim identical(@terms, old @terms)
+  claim every w: World {
+    if (old self).covers(w)
+        and w.of(id) is some(x)
+        and w.of(other) is some(y)
+        and product.has(x.times(y)) {
+      @covers(w)
+    }
+  } by {
+    number.divides(w.number(id), w.number(other))
+  }
+
+  if not (product.may_be_zero() and @of(other).may_be_zero()) {
+    @limit(id, product.times(@of(other).inverse()))
+  }
+}
+
+fn Bounds.narrow_quotient(edit self, top: TermId, bottom: TermId, quotient: Interval) {
+  claim identical(@terms, old @terms)
+  claim every w: World {
+    if (old self).covers(w)
+        and w.of(top) is some(x)
+        and w.of(bottom) is some(y)
+        and y != number.zero()
+        and quotient.has(x.over(y)) {
+      @covers(w)
+    }
+  } by {
+    number.divides(w.number(top), w.number(bottom))
+    number.divides(w.number(bottom), w.number(top).over(w.number(bottom)))
+  }
+
+  @limit(top, quotient.times(@of(bottom)))
+  if not quotient.may_be_zero() { @limit(bottom, @of(top).times(quotient.inverse())) }
+}
+
 fn Bounds.limit(edit self, id: TermId, range: Interval) {
+  claim identical(@terms, old @terms)
+  claim every w: World {
+    if (old self).covers(w) and w.of(id) is some(x) and range.has(x) { @covers(w) }
+  }
+
   @limits[id] = range.intersection(@limits.get(id) else range)
 }
 
 fn Bounds.narrow_variable(edit self, index: Size, range: Interval) -> Bool {
+  claim identical(@terms, old @terms)
+  claim every w: World {
+    if (old self).covers(w) and range.has(w.at(index)) { result and @covers(w) }
+  }
+
   (some(low), some(high)) = (range.low, range.high) else panic("a variable's range is finite")
   @ranges[index] = if @terms.variables[index].is_whole {
     Range { low: low.ceiling(), high: high.floor() }

@@ -57,6 +57,19 @@ pub spec fn Terms.fits(self, w: World) -> Bool {
   every id in 0..@all.size { w.of(id) == @all[id].worth(w) }
 }
 
+// The world is a real page, with whole values where they're declared, and has just these terms.
+pub spec fn Terms.is_page(self, w: World) -> Bool {
+  opaque
+
+  claim if result { @fits(w) and not w.is_total and w.values.size == @all.size }
+
+  @fits(w) and not w.is_total and w.values.size == @all.size and are_whole(@variables, w)
+}
+
+pub spec fn are_whole(variables: [Signal], w: World) -> Bool {
+  every i, variable in variables { not variable.is_whole or w.at(i).is_whole() }
+}
+
 // Between two worlds, each curve changes no more slowly or quickly than its slopes allow.
 pub spec fn Terms.has_true_curves(self, w: World, v: World) -> Bool {
   opaque

@@ -4,11 +4,13 @@ part of polynomial
 type Addend = MapEntry<Monomial, Fraction>
 
 pub spec fn Polynomial.worth(self, w: World) -> Number {
+  opaque
   total(@coefficients.entry_list(), @coefficients.size, w)
 }
 
 // Each of its atoms has a value.
 pub spec fn Polynomial.is_defined(self, w: World) -> Bool {
+  opaque
   every monomial, _ in @coefficients { has_values(monomial, w) }
 }
 
@@ -169,4 +171,67 @@ proof fn product_of_rest(monomial: [Atom], unknown: Atom, w: World) {
       w.number(last),
     )
   }
+}
+
+proof fn total_without(a: [Addend], count: Int, i: Int, w: World) {
+  require 0 <= i < count <= a.size
+  claim total(a, count, w) == total(a.without(i), count - 1, w).plus(share(a[i], w))
+
+  if i == count - 1 {
+    same_total(a, a.without(i), i, w)
+  } else {
+    total_without(a, count - 1, i, w)
+    number.sums_swap(total(a.without(i), count - 2, w), share(a[i], w), share(a[count - 1], w))
+  }
+}
+
+proof fn total_in_any_order(a: [Addend], b: [Addend], w: World) {
+  require is_permutation(a, b)
+  decreases a.size
+  claim total(a, a.size, w) == total(b, b.size, w)
+
+  permutation_size(a, b)
+  if a.last() is some(last) {
+    front = a[..a.size - 1]
+    prove b.count_of(last) > 0
+    if b.find_where(each => identical(each, last)) is some(i) {
+      total_without(b, b.size, i, w)
+      same_total(a, front, front.size, w)
+      prove is_permutation(front, b.without(i))
+      total_in_any_order(front, b.without(i), w)
+    }
+  }
+}
+
+pub proof fn equals_have_one_worth(a: Polynomial, b: Polynomial, w: World) {
+  claim if a == b { a.worth(w) == b.worth(w) }
+
+  if a == b {
+    permutation_of_equal_maps(a.coefficients, b.coefficients)
+    total_in_any_order(a.coefficients.entry_list(), b.coefficients.entry_list(), w)
+  }
+}
+
+proof fn product_ignores_next(monomial: [Atom], w: World, next: Number) {
+  require has_values(monomial, w)
+  claim product_of(monomial, w.with_next(next)) == product_of(monomial, w)
+
+  if monomial.size > 0 { product_ignores_next(monomial[..monomial.size - 1], w, next) }
+}
+
+proof fn total_ignores_next(entries: [Addend], count: Int, w: World, next: Number) {
+  require every entry in entries { has_values(entry.key, w) }
+  claim total(entries, count, w.with_next(next)) == total(entries, count, w)
+
+  if 0 < count <= entries.size {
+    total_ignores_next(entries, count - 1, w, next)
+    product_ignores_next(entries[count - 1].key, w, next)
+  }
+}
+
+pub proof fn ignores_next(polynomial: Polynomial, w: World, next: Number) {
+  require polynomial.is_defined(w)
+  claim polynomial.worth(w.with_next(next)) == polynomial.worth(w)
+
+  total_ignores_next(polynomial.coefficients.entry_list(), polynomial.coefficients.size, w, next)
 }

@@ -19,6 +19,13 @@ proof fn has_its_worth(terms: Terms, w: World, id: Int) {
   claim if terms.fits(w) and 0 <= id < terms.all.size { w.of(id) == terms.all[id].worth(w) }
 }
 
+proof fn is_whole_on_a_page(terms: Terms, w: World, i: Int) {
+  about terms.is_page(w), terms.variables[i]
+  claim if terms.is_page(w) and 0 <= i < terms.variables.size and terms.variables[i].is_whole {
+    w.at(i).is_whole()
+  }
+}
+
 proof fn fits_earlier(later: Terms, earlier: Terms, w: World) {
   about later.includes(earlier), later.fits(w)
   claim if later.includes(earlier) and later.fits(w) { earlier.fits(w) }

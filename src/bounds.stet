@@ -239,6 +239,13 @@ pub fn Bounds.possible_sides(edit self, test: TermId) -> List<Side> {
 
 // The different terms that this one may pass on as its value. It's empty for arithmetic.
 pub fn Bounds.possible_arms(edit self, term: Term) -> List<TermId> {
+  claim result.size <= 1 or term is :branch(_, _) | :bend(_, _, _, _)
+  claim every w: World {
+    if (old self).covers(w) and term.worth(w) is not none and result.is_empty() {
+      term.is_arithmetic()
+    }
+  }
+
   claim @keeps(old self)
   claim if term is :bend(_, _, below, above) and result.size > 1 { result == [below, above] }
   claim every w: World {

@@ -3,9 +3,13 @@ import ./bounds { Bounds }
 import ./formula { Page }
 import ./fraction { Fraction }
 import ./interval { Interval }
+import ./number { Number }
 import ./region { Range, Region, as_cut }
 import ./splitting
 import ./terms { TermId, Terms }
+import ./world { World }
+
+part proofs/search
 
 // Is `goal` zero or more on every page of `region` where it's defined?
 pub data Question {
@@ -15,8 +19,37 @@ pub data Question {
   skips_lone_values: Bool = false,  // As for a slope, lone values of the moving signal do no harm.
 }
 
+// The answer is yes. If it skips lone values, there may be a finite list of exceptions.
+pub spec fn Question.is_true(self, terms: Terms) -> Bool {
+  opaque
+  any lone: LoneValues { @is_true_except(lone, terms) }
+}
+
+spec data LoneValues { all: List<Number> }
+
+spec fn Question.is_true_except(self, lone: LoneValues, terms: Terms) -> Bool {
+  every w: World {
+    if @asks_of(w, terms) and not @skips(w, lone) { number.zero().is_at_most(w.number(@goal)) }
+  }
+}
+
+pub spec fn Question.asks_of(self, w: World, terms: Terms) -> Bool {
+  terms.is_page(w) and @region.has(w) and w.defines(@goal)
+}
+
+spec fn Question.skips(self, w: World, lone: LoneValues) -> Bool {
+  @skips_lone_values and @moving is some(index) and lone.all.has(w.at(index))
+}
+
 // A part of a question's region, and the goal's bounds there.
 pub data Piece { region: Region, range: Interval }
+
+spec fn Piece.is_true(self, goal: TermId, terms: Terms) -> Bool {
+  opaque
+  every w: World {
+    if terms.is_page(w) and @region.has(w) and w.of(goal) is some(x) { @range.has(x) }
+  }
+}
 
 pub type Answer<T> = holds(List<Piece>) | refuted(T) | undecided(Piece)
 
@@ -27,6 +60,10 @@ pub type Lead =
   // range.
   | along(Page, Range)
 
+pub spec fn is_settled(range: Interval) -> Bool {
+  range.low is some(low) and number.zero().is_at_most(low.number())
+}
+
 // Examines at most `effort` regions. Only `confirm` can refute the question, so a false lead is
 // harmless.
 pub fn search<T: Owned>(
@@ -35,9 +72,27 @@ pub fn search<T: Owned>(
   effort: Int,
   confirm: fn(Lead) -> T?,
 ) -> Answer<T> {
+  // It never gives up and calls that a proof.
+  claim if result is :holds(_) { question.is_true(terms) }
+
+  // Each piece's bounds hold throughout its region, and a proof's are never negative.
+  claim if result is :holds(pieces) {
+    every piece in pieces {
+      piece.is_true(question.goal, terms) and is_settled(piece.range)
+    }
+  }
+
+  claim if result is :undecided(piece) { piece.is_true(question.goal, terms) }
+
   var frontier = Frontier {}, stuck: Piece? = none
   frontier.add(terms, question, question.region)
   for examined in 1..=effort {
+    invariant frontier.is_true(question.goal, terms)
+    invariant if stuck is some(piece) { piece.is_true(question.goal, terms) }
+    invariant every w: World {
+      if stuck is none and question.asks_of(w, terms) { frontier.has(w, question) }
+    }
+
     // Taking the worst finds a violation soonest, and taking the oldest keeps that from starving
     // the rest.
     piece = frontier.take_open(wants_worst: examined % 2 == 1) else break
@@ -56,7 +111,7 @@ pub fn search<T: Owned>(
     var within =
       Bounds.within(terms, piece.region) else panic("an open region isn't known to be empty")
     match splitting.split(terms, question.goal, piece.region, edit within) {
-      some(parts) => for each in parts { frontier.add(terms, question, each) }
+      some(parts) => frontier.add_all(terms, question, parts)
       none => stuck = stuck else piece
     }
   }
@@ -64,17 +119,31 @@ pub fn search<T: Owned>(
   if (stuck else frontier.take_open(wants_worst: true)) is some(piece) {
     :undecided(piece)
   } else {
+    proof is_finished(frontier, question, terms)
     :holds(frontier.settled)
   }
 }
 
-type Frontier { settled: List<Piece> = [], open: List<Piece> = [] }
+type Frontier {
+  settled: List<Piece> = [],
+  open: List<Piece> = [],
+  lone: ProofOnly<LoneValues> = proof_only(LoneValues { all: [] }),
+}
 
 fn Frontier.add(edit self, terms: Terms, question: Question, region: Region) {
+  claim if (old self).is_true(question.goal, terms) { @is_true(question.goal, terms) }
+  claim every w: World {
+    if (old self).has(w, question) or (question.asks_of(w, terms) and region.has(w)) {
+      @has(w, question)
+    }
+  }
+
   var within = Bounds.within(terms, region) else return
   if question.skips_lone_values
       and question.moving is some(index)
       and within.ranges[index].width().is_zero() {
+    proof number.cancels(within.ranges[index].high.number(), within.ranges[index].low.number())
+    @lone = proof_only(LoneValues { all: @lone.all + [within.ranges[index].low.number()] })
     return
   }
 
@@ -87,7 +156,37 @@ fn Frontier.add(edit self, terms: Terms, question: Question, region: Region) {
   }
 }
 
+fn Frontier.add_all(edit self, terms: Terms, question: Question, regions: [Region]) {
+  claim if (old self).is_true(question.goal, terms) { @is_true(question.goal, terms) }
+  claim every w: World {
+    if (old self).has(w, question)
+        or (question.asks_of(w, terms) and splitting.is_in_one(regions, w)) {
+      @has(w, question)
+    }
+  }
+
+  for done, each in regions {
+    invariant if (old self).is_true(question.goal, terms) { @is_true(question.goal, terms) }
+    invariant every w: World {
+      if (old self).has(w, question)
+          or (question.asks_of(w, terms) and splitting.is_in_one(regions[..done], w)) {
+        @has(w, question)
+      }
+    }
+
+    @add(terms, question, each)
+  }
+}
+
 fn Frontier.take_open(edit self, wants_worst: Bool) -> Piece? {
+  claim identical(@settled, old @settled), @lone == old @lone
+  claim if result is none { @open.is_empty() and (old @open).is_empty() }
+  claim if result is some(piece) {
+    any i in 0..old @open.size {
+      identical(piece, (old @open)[i]) and identical(@open, (old @open).without(i))
+    }
+  }
+
   if @open.is_empty() { return none }
   var chosen: Size = 0
   if wants_worst {

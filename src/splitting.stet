@@ -4,16 +4,44 @@
 // the ones worth splitting. Any choice is sound, as long as the parts cover the region.
 import ./bounds { Bounds }
 import ./fraction { Fraction }
+import ./number
 import ./region { Range, Region, as_cut, signs_of }
-import ./terms { Side, TermId, Terms }
+import ./terms { Arms, Side, Term, TermId, Terms, side_of }
+import ./world { World }
 
 // A range isn't split again once it has shrunk by this many powers of ten.
 const finest_digits = 30
 
+pub spec fn is_in_one(regions: [Region], w: World) -> Bool {
+  any each in regions { each.has(w) }
+}
+
+spec fn are_defined(ids: [TermId], w: World) -> Bool {
+  every id in ids { w.defines(id) }
+}
+
 // Returns parts that cover the region, or none if there's nothing left to split.
 pub fn split(terms: Terms, goal: TermId, region: Region, edit bounds: Bounds) -> List<Region>? {
+  claim every w: World {
+    if (old bounds).is_of(terms)
+        and (old bounds).covers(w)
+        and region.has(w)
+        and w.defines(goal)
+        and result is some(parts) {
+      is_in_one(parts, w)
+    }
+  }
+
   var survey = Survey {}
-  for id in sources_of_doubt(terms, goal, edit bounds) {
+  sources = sources_of_doubt(terms, goal, edit bounds)
+  for id in sources {
+    invariant bounds.keeps(old bounds)
+    invariant every w: World {
+      if (old bounds).is_of(terms) and (old bounds).covers(w) and w.defines(goal) {
+        survey.is_defined(w)
+      }
+    }
+
     if bounds.possible_arms(terms.all[id]).size > 1 {
       return split_cases(terms, id, region, edit bounds)
     }
@@ -23,8 +51,19 @@ pub fn split(terms: Terms, goal: TermId, region: Region, edit bounds: Bounds) ->
 
   // An assumption ties its variables together, which is as good as using them twice.
   for test, _ in region.assumptions {
+    invariant bounds.keeps(old bounds)
+    invariant every w: World {
+      if (old bounds).is_of(terms)
+          and (old bounds).covers(w)
+          and region.has(w)
+          and w.defines(goal) {
+        survey.is_defined(w)
+      }
+    }
+
     if as_cut(terms, test) is not none { continue }
-    for _ in 0..2 { survey.visit(terms, test, edit bounds) }
+    survey.visit(terms, test, edit bounds)
+    survey.visit(terms, test, edit bounds)
   }
 
   for least_uses in [2, 1] {
@@ -49,20 +88,51 @@ pub fn split(terms: Terms, goal: TermId, region: Region, edit bounds: Bounds) ->
 
 // The goal's factors that may have either sign. The size of the others makes no difference.
 fn sources_of_doubt(terms: Terms, goal: TermId, edit bounds: Bounds) -> List<TermId> {
+  claim bounds.keeps(old bounds)
+  claim every w: World {
+    if (old bounds).is_of(terms) and (old bounds).covers(w) and w.defines(goal) {
+      are_defined(result, w)
+    }
+  }
+
   var sources = List<TermId>(), waiting: List<TermId> = [goal], seen = Set<TermId>()
   while waiting.pop() is some(id) {
-    if not seen.add(id) { continue }
-    term = terms.all[id]
-    factors = match term {
-      :product(_, _) | :quotient(_, _) | :power(_, _) =>
-        term.operands().filter(each => bounds.of(each).has_both_signs())
-      else => if bounds.possible_arms(term) is [arm] { [arm] } else { [] }
+    invariant bounds.keeps(old bounds)
+    invariant every w: World {
+      if (old bounds).is_of(terms) and (old bounds).covers(w) and w.defines(goal) {
+        are_defined(sources, w) and are_defined(waiting, w)
+      }
     }
 
+    if not seen.add(id) { continue }
+    factors = doubtful_factors(terms.all[id], edit bounds)
     if factors.is_empty() { sources.push(id) } else { waiting.extend(factors) }
   }
 
   sources
+}
+
+fn doubtful_factors(term: Term, edit bounds: Bounds) -> List<TermId> {
+  claim bounds.keeps(old bounds)
+  claim every w: World {
+    if (old bounds).covers(w) and term.worth(w) is not none { are_defined(result, w) }
+  }
+
+  if term is not :product(_, _) | :quotient(_, _) | :power(_, _) {
+    return if bounds.possible_arms(term) is [arm] { [arm] } else { [] }
+  }
+
+  var factors = List<TermId>()
+  for each in term.operands() {
+    invariant bounds.keeps(old bounds)
+    invariant every w: World {
+      if term.worth(w) is not none { are_defined(factors, w) }
+    }
+
+    if bounds.of(each).has_both_signs() { factors.push(each) }
+  }
+
+  factors
 }
 
 type Survey {
@@ -70,11 +140,42 @@ type Survey {
   cases: Set<TermId> = Set(),  // Undecided branches and bends that are worked out on every page.
 }
 
+spec fn Survey.is_defined(self, w: World) -> Bool {
+  every id in @cases { w.defines(id) }
+}
+
+// A term to visit, and whether it's worked out on every page.
+type Use = (TermId, Bool)
+
+spec fn are_true(uses: [Use], w: World) -> Bool {
+  every use in uses { not use.1 or w.defines(use.0) }
+}
+
 // A case inside an arm that may not be taken isn't listed, since its test may be undefined on some
 // pages, and those would be in none of the parts.
 fn Survey.visit(edit self, terms: Terms, root: TermId, edit bounds: Bounds) {
-  var waiting: List<(TermId, Bool)> = [(root, true)]
+  claim bounds.keeps(old bounds)
+  claim every w: World {
+    if (old bounds).is_of(terms)
+        and (old bounds).covers(w)
+        and (old self).is_defined(w)
+        and w.defines(root) {
+      @is_defined(w)
+    }
+  }
+
+  var waiting: List<Use> = [(root, true)]
   while waiting.pop() is some((id, is_always_used)) {
+    invariant bounds.keeps(old bounds)
+    invariant every w: World {
+      if (old bounds).is_of(terms)
+          and (old bounds).covers(w)
+          and (old self).is_defined(w)
+          and w.defines(root) {
+        @is_defined(w) and are_true(waiting, w)
+      }
+    }
+
     edit uses = @uses.get_or_insert(id, 0)
     if uses == 2 { continue }
     uses += 1
@@ -82,12 +183,11 @@ fn Survey.visit(edit self, terms: Terms, root: TermId, edit bounds: Bounds) {
     arms = bounds.possible_arms(term)
     if arms.size > 1 and term is :branch(test, _) | :bend(_, test, _, _) {
       if is_always_used { _ = @cases.add(id) }
-      for arm in arms { waiting.push((arm, false)) }
+      waiting.append(arms.map(arm => (arm, false)))
       waiting.push((test, is_always_used))
     } else {
-      for operand in if arms.is_empty() { term.operands() } else { arms } {
-        waiting.push((operand, is_always_used))
-      }
+      operands = if arms.is_empty() { term.operands() } else { arms }
+      waiting.append(operands.map(operand => (operand, is_always_used)))
     }
   }
 }
@@ -114,27 +214,63 @@ fn can_halve(terms: Terms, index: Size, bounds: Bounds) -> Bool {
 
 // `narrowed` guides where to cut. The parts keep the region's own ends, which are rounder numbers.
 fn halve(terms: Terms, index: Size, region: Region, narrowed: Range) -> List<Region> {
+  claim every w: World {
+    if terms.is_page(w) and region.has(w) { is_in_one(result, w) }
+  }
+
   is_whole = terms.variables[index].is_whole
   middle = narrowed.middle(is_whole)
   Range { low, high } = region.ranges[index]
-  [
+  next = if is_whole { middle.floor().plus(fraction.one) } else { middle }
+  parts: List<Region> = [
     region.with_range(index, Range { low, high: middle }),
-    region.with_range(index, Range {
-      low: if is_whole { middle.plus(fraction.one) } else { middle },
-      high,
-    }),
+    region.with_range(index, Range { low: next, high }),
   ]
+
+  prove every w: World {
+    if terms.is_page(w) and region.has(w) { parts[0].has(w) or parts[1].has(w) }
+  }
+
+  parts
 }
 
 fn split_cases(terms: Terms, id: TermId, region: Region, edit bounds: Bounds) -> List<Region> {
-  match terms.all[id] {
-    :bend(_, test, _, _) => {
-      [Side.below, Side.above].map(side => region.assuming(terms, test, signs_of([side, :at])))
+  claim every w: World {
+    if (old bounds).is_of(terms) and (old bounds).covers(w) and region.has(w) and w.defines(id) {
+      is_in_one(result, w)
     }
-    :branch(test, arms) => {
-      sides = bounds.possible_sides(test)
-      sides.chunks_by(side => arms.on(side)).map(run => region.assuming(terms, test, signs_of(run)))
-    }
+  }
+
+  (test, cases): (TermId, List<List<Side>>) = match terms.all[id] {
+    :bend(_, test, _, _) => (test, [[:below, :at], [:above, :at]])
+    :branch(test, arms) => (test, group_by_arm(bounds.possible_sides(test), arms))
     else => panic("only a branch or a bend has cases")
   }
+
+  var parts = List<Region>()
+  for done, sides in cases {
+    invariant every w: World {
+      if terms.is_page(w)
+          and region.has(w)
+          and w.of(test) is some(x)
+          and has_side(cases[..done], side_of(x)) {
+        is_in_one(parts, w)
+      }
+    }
+
+    parts.push(region.assuming(terms, test, signs_of(sides)))
+  }
+
+  parts
+}
+
+spec fn has_side(cases: [List<Side>], side: Side) -> Bool {
+  any sides in cases { sides.has(side) }
+}
+
+// Puts neighboring sides together if they take the same arm.
+fn group_by_arm(sides: [Side], arms: Arms) -> List<List<Side>> {
+  claim every side in sides { has_side(result, side) }
+
+  sides.chunks_by(side => arms.on(side)).map(run => copy run)
 }

@@ -24,6 +24,11 @@ pub spec fn Term.worth(self, w: World) -> Number? {
   }
 }
 
+// It uses all of its operands on every page.
+pub spec fn Term.is_arithmetic(self) -> Bool {
+  self is :constant(_) | :variable(_) | :sum(_, _) | :product(_, _) | :quotient(_, _) | :power(_, _)
+}
+
 pub spec fn branch_worth(test: TermId, arms: Arms, w: World) -> Number? {
   w.of(arms.on(side_of(try w.of(test))))
 }

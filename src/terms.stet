@@ -49,6 +49,12 @@ pub type Term =
   | between(exact: TermId, TermId, TermId)
 
 pub fn Term.operands(self) -> List<TermId> {
+  claim every w: World {
+    if @is_arithmetic() and @worth(w) is not none {
+      every id in result { w.defines(id) }
+    }
+  }
+
   match self {
     :constant(_) | :variable(_) => []
     :power(base, _) => [base]

@@ -3,7 +3,7 @@ import ./bounds { Bounds }
 import ./changes { Image, changes_of }
 import ./counterexample { Counterexample }
 import ./divisions { Hazard }
-import ./formula { Direction, Formula, Span }
+import ./formula { Direction, Formula, Span, exact }
 import ./fraction
 import ./interval { Interval }
 import ./jumps { Move }
@@ -42,6 +42,10 @@ pub fn analyze(formula: Formula, effort: Int) -> Analysis {
   claim if result.hazard is not none {
     every outcome in result.outcomes { outcome.verdict is not :proved(_) }
   }
+
+  // If no division is in doubt, no page divides by zero. A page that's said to really does.
+  claim if result.hazard is none { formula.always_has_a_score() }
+  claim if result.hazard is some(:by_zero(_, page)) { formula.exact_score(exact(page)) is none }
 
   // No signal that has a direction is left out.
   claim every signal, declared in formula.signals {

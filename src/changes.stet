@@ -1,6 +1,8 @@
 // Rewrites terms, and works out how much each one differs between two rewritings.
 import ./fraction { one }
+import ./number { Number }
 import ./terms { Arms, Side, Term, TermId, Terms, zero }
+import ./world { World }
 
 // Maps each of some terms, and all that they're made of, to another.
 pub type Image = Map<TermId, TermId>
@@ -13,31 +15,138 @@ pub type Rewrite =
   | loosen(Map<TermId, TermId>)
   | make_total  // Lets a division by zero give zero.
 
+// The rewritten terms are worth in `w` what the originals are in `original`. This doesn't cover the
+// rewrites that measure a jump.
+pub spec fn Rewrite.relates(self, original: World, w: World) -> Bool {
+  match self {
+    :nothing => not original.is_total and every i: Size { original.at(i) == w.at(i) }
+    :step_up(variable) => not original.is_total and every i: Size {
+      original.at(i) == if i == variable { w.at(i).plus(number.one()) } else { w.at(i) }
+    }
+    :make_total => every i: Size { original.at(i) == w.at(i) }
+    :force(_, _) | :loosen(_) => false
+  }
+}
+
+pub spec fn is_image(image: Image, original: World, w: World) -> Bool {
+  every from, to in image { original.of(from) is not some(x) or w.of(to) == x }
+}
+
 pub fn rewrite(edit terms: Terms, roots: [TermId], how: Rewrite) -> Image {
-  var image = Image()
-  for id in terms.parts_of(roots) {
-    term = copy terms.all[id]
-    image[id] = match (how, term) {
-      (:step_up(variable), :variable(index)) if index == variable => terms.shifted(id, one)
-      (:force(forced, side), :branch(test, arms)) if test == forced => image[arms.on(side)]
-      (:loosen(ties), :branch(test, arms)) if ties.has(test) =>
-        terms.tied_branch(image[test], ties[test], arms.map(arm => image[arm]))
-      (:make_total, :quotient(a, b)) => {
-        quotient = terms.quotient(image[a], image[b])
-        terms.branch(image[b], Arms { below: quotient, at: zero, above: quotient })
-      }
-      else => if term.operands().all(operand => image[operand] == operand) {
-        id
-      } else {
-        rebuild(edit terms, term, image)
+  claim terms.includes(old terms), every id, _ in result { id < old terms.all.size }
+  claim every w: World {
+    every original: World {
+      if terms.fits(w) and terms.fits(original) and how.relates(original, w) {
+        is_image(result, original, w)
       }
     }
+  }
+
+  var image = Image()
+  ids = terms.parts_of(roots)
+  for id in ids {
+    invariant terms.includes(old terms), every each, _ in image { each < old terms.all.size }
+    invariant every w: World {
+      every original: World {
+        if terms.fits(w) and terms.fits(original) and how.relates(original, w) {
+          is_image(image, original, w)
+        }
+      }
+    }
+
+    image[id] = rewrite_term(edit terms, id, how, image)
   }
 
   image
 }
 
+fn rewrite_term(edit terms: Terms, id: TermId, how: Rewrite, image: Image) -> TermId {
+  claim terms.includes(old terms)
+  claim every w: World {
+    every original: World {
+      if terms.fits(w)
+          and terms.fits(original)
+          and how.relates(original, w)
+          and is_image(image, original, w)
+          and original.of(id) is some(x) {
+        w.of(result) == x
+      }
+    }
+  }
+
+  term = copy terms.all[id]
+  match (how, term) {
+    (:step_up(variable), :variable(index)) if index == variable => terms.shifted(id, one)
+    (:force(forced, side), :branch(test, arms)) if test == forced => image[arms.on(side)]
+    (:loosen(ties), :branch(test, arms)) if ties.has(test) =>
+      terms.tied_branch(image[test], ties[test], arms.map(arm => image[arm]))
+    (:make_total, :quotient(a, b)) => total_quotient(edit terms, image[a], image[b])
+    else => if is_unchanged(term, image) { id } else { rebuild(edit terms, term, image) }
+  }
+}
+
+fn total_quotient(edit terms: Terms, a: TermId, b: TermId) -> TermId {
+  claim terms.includes(old terms)
+  claim every w: World {
+    if terms.fits(w) and w.of(a) is some(x) and w.of(b) is some(y) { w.of(result) == x.over(y) }
+  } by {
+    number.inversion(w.number(b))
+  }
+
+  quotient = terms.quotient(a, b)
+  terms.branch(b, Arms { below: quotient, at: zero, above: quotient })
+}
+
+// The two worlds agree on what a term means, apart from its operands.
+spec fn read_alike(term: Term, original: World, w: World) -> Bool {
+  match term {
+    :variable(index) => original.at(index) == w.at(index)
+    :quotient(_, _) => not original.is_total
+    else => true
+  }
+}
+
+fn is_unchanged(term: Term, image: Image) -> Bool {
+  claim every w: World {
+    every original: World {
+      if result
+          and is_image(image, original, w)
+          and read_alike(term, original, w)
+          and term.worth(original) is some(x) {
+        term.worth(w) == x
+      }
+    }
+  } by {
+    cases term
+  }
+
+  operands = term.operands()
+  for done, operand in operands {
+    invariant every each in operands[..done] { image.get(each) == each }
+
+    if image[operand] != operand { return false }
+  }
+
+  prove every id: TermId {
+    if term.has_operand(id) { image.get(id) == id }
+  }
+
+  true
+}
+
 fn rebuild(edit terms: Terms, term: Term, image: Image) -> TermId {
+  claim terms.includes(old terms)
+  claim every w: World {
+    every original: World {
+      if terms.fits(w)
+          and is_image(image, original, w)
+          and read_alike(term, original, w)
+          and term.worth(original) is some(x) {
+        w.of(result) == x
+      }
+    }
+  }
+
   match term {
     :constant(value) => terms.constant(value)
     :variable(index) => terms.variable(index)

@@ -1,5 +1,5 @@
 // Two pages that a formula ranks the wrong way. Whatever proposes them, they're checked here.
-import ./formula { Direction, Formula, Page }
+import ./formula { Direction, Formula, Page, exact }
 import ./fraction { Fraction, one }
 import ./region { power_of_ten_within }
 import ./search { Lead }
@@ -15,10 +15,10 @@ pub type Counterexample {
 }
   // Both pages are in the declared ranges, and have the scores that are shown.
   claim @signal < @formula.signals.size
-    and is_allowed(@formula, @lower.page)
-    and is_allowed(@formula, @higher.page)
-  claim @formula.exact_score(@lower.page) == @lower.score.number()
-    and @formula.exact_score(@higher.page) == @higher.score.number()
+    and @formula.admits(exact(@lower.page))
+    and @formula.admits(exact(@higher.page))
+  claim @formula.exact_score(exact(@lower.page)) == @lower.score.number()
+    and @formula.exact_score(exact(@higher.page)) == @higher.score.number()
   // They differ in this signal, and in no other.
   claim is_less(@lower.page[@signal], @higher.page[@signal])
   claim every i in 0..@lower.page.size { i == @signal or @lower.page[i] == @higher.page[i] }
@@ -33,9 +33,11 @@ pub spec fn Counterexample.is_about(self, formula: Formula, signal: Size) -> Boo
   identical(@formula, formula) and @signal == signal
 }
 
-spec fn is_less(a: Fraction, b: Fraction) -> Bool { not b.value().is_at_most(a.value()) }
+spec fn is_less(a: Fraction, b: Fraction) -> Bool { a.number().is_below(b.number()) }
 
 fn is_allowed(formula: Formula, page: [Fraction]) -> Bool {
+  claim if result { formula.admits(exact(page)) }
+
   page.size == formula.signals.size
     and every i in 0..page.size { formula.signals[i].allows(page[i]) }
 }

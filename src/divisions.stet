@@ -1,13 +1,18 @@
 // Checks that a formula never divides by zero.
 import ./bounds { Bounds }
-import ./changes { rewrite }
-import ./formula { Formula, NodeId, Page, Span }
-import ./fraction { one }
-import ./lowering { Lowered }
+import ./changes { is_image, rewrite }
+import ./formula { ExactPage, Formula, NodeId, Page, Span, exact }
+import ./fraction { Fraction, one }
+import ./interval { Interval }
+import ./lowering { Lowered, has_worths, world_of }
+import ./number { Number }
 import ./region { Region }
 import ./search { Lead, Question, search }
 import ./terms { Arms, Side, TermId, Terms, zero }
 import ./wording
+import ./world { World }
+
+part proofs/divisions
 
 pub type Hazard = by_zero(division: Span, Page) | undecided(division: Span, conditions: List<Text>)
 
@@ -19,59 +24,202 @@ pub fn Hazard.division(self) -> Span {
 
 // Returns none if every page in the declared ranges has a score.
 pub fn find_hazard(formula: Formula, lowered: Lowered, effort: Int) -> Hazard? {
+  claim if lowered.is_true_to(formula) and result is none { formula.always_has_a_score() }
+  claim if result is some(:by_zero(_, page)) { formula.exact_score(exact(page)) is none }
+
   declared = Region.declared(lowered.terms)
   var everywhere = Bounds.within(lowered.terms, declared) else panic("no declared range is empty")
   var doubt: Hazard? = none
   for id, node in formula.nodes {
-    :binary(:divide, _, divisor) = node.expression else continue
-    if not everywhere.of(lowered.values[divisor]).may_be_zero() { continue }
-
-    var scratch = copy lowered
-    question = Question { goal: risk_of_division(formula, edit scratch, id), region: copy declared }
-    match search(scratch.terms, question, effort, lead => division_by_zero(formula, lead)) {
-      :holds(_) => {}
-      :refuted(hazard) => return hazard
-      :undecided(piece) => doubt =
-        doubt else :undecided(node.span, wording.conditions(scratch.terms, piece.region, declared))
+    invariant doubt is not some(:by_zero(_, _))
+    invariant every w: World {
+      if lowered.terms.is_page(w) and declared.has(w) { everywhere.covers(w) }
     }
+
+    invariant if lowered.is_true_to(formula) and doubt is none {
+      every earlier in 0..id { is_safe(formula, earlier) }
+    }
+
+    :binary(:divide, _, divisor) = node.expression else {
+      proof if lowered.is_true_to(formula) { only_divisions_fail(formula, id) }
+      continue
+    }
+
+    range = everywhere.of(lowered.values[divisor])
+    if not range.may_be_zero() {
+      proof if lowered.is_true_to(formula) { is_safe_by_bounds(formula, lowered, id, range) }
+      continue
+    }
+
+    hazard = check_division(formula, lowered, id, effort)
+    if hazard is some(:by_zero(_, _)) { return hazard }
+    doubt = doubt else hazard
   }
 
+  proof if lowered.is_true_to(formula) and doubt is none { all_are_safe(formula) }
   doubt
+}
+
+fn check_division(formula: Formula, lowered: Lowered, division: NodeId, effort: Int) -> Hazard? {
+  claim if lowered.is_true_to(formula) and result is none { is_safe(formula, division) }
+  claim if result is some(:by_zero(_, page)) { formula.exact_score(exact(page)) is none }
+
+  declared = Region.declared(lowered.terms)
+  var scratch = copy lowered
+  risk = risk_of_division(formula, edit scratch, division)
+  question = Question { goal: made_total(edit scratch.terms, risk), region: copy declared }
+  match search(scratch.terms, question, effort, lead => division_by_zero(formula, lead)) {
+    :holds(_) => {
+      prove every page: ExactPage {
+        if lowered.is_true_to(formula) and formula.admits(page) {
+          not fails_at(formula, formula.score, division, page)
+        }
+      } by {
+        w = world_of(formula, lowered, scratch.terms, page, false)
+        total = world_of(formula, lowered, scratch.terms, page, true)
+        prove every i: Size { total.at(i) == w.at(i) } by {
+          world.is_at_its_point(w, page.values)
+          world.is_at_its_point(total, page.values)
+        }
+
+        prove is_risk(formula, formula.score, division, risk, page, total)
+        prove w.of(question.goal) == total.of(risk)
+        search.answer_on(question, scratch.terms, w)
+      }
+
+      none
+    }
+    :refuted(hazard) => hazard
+    :undecided(piece) => :undecided(
+      formula.nodes[division].span,
+      wording.conditions(scratch.terms, piece.region, declared),
+    )
+  }
 }
 
 // A *risk* is a term that's negative on the pages where a divisor is reached and is zero, and is
 // zero on the rest.
 fn risk_of_divisor(edit terms: Terms, divisor: TermId) -> TermId {
+  claim terms.includes(old terms)
+  claim every w: World {
+    if terms.fits(w) and w.of(divisor) is some(x) {
+      w.of(result) is some(risk)
+        and risk.is_at_most(number.zero())
+        and (x != number.zero() or risk.is_below(number.zero()))
+    }
+  } by {
+    number.wholes(1, 0)
+    number.negation(number.one())
+  }
+
   terms.branch(divisor, Arms { below: zero, at: terms.constant(one.negated()), above: zero })
 }
 
 // A search only covers the pages where its goal is defined, so a risk mustn't divide by zero
 // itself.
 fn made_total(edit terms: Terms, risk: TermId) -> TermId {
+  claim terms.includes(old terms)
+  claim every w: World {
+    every total: World {
+      if terms.fits(w)
+          and terms.fits(total)
+          and (every i: Size { total.at(i) == w.at(i) })
+          and total.of(risk) is some(x) {
+        w.of(result) == x
+      }
+    }
+  }
+
   rewrite(edit terms, [risk], :make_total)[risk]
 }
 
 // This follows the expressions, because their terms have been simplified and may have lost a
 // division.
 fn risk_of_division(formula: Formula, edit lowered: Lowered, division: NodeId) -> TermId {
-  var risks = List<TermId>()
-  for id, node in formula.nodes {
-    parts: List<TermId> = match node.expression {
-      :branch(threshold, yes, no) => [
-        risks[threshold.left],
-        risks[threshold.right],
-        lowered.choose(threshold, risks[yes], risks[no]),
-      ]
-      :binary(:divide, _, divisor) if id == division => [
-        risk_of_divisor(edit lowered.terms, lowered.values[divisor]),
-      ]
-      else => node.expression.operands().map(operand => risks[operand])
+  claim lowered.terms.includes(old lowered.terms)
+  claim every w: World {
+    every page: ExactPage {
+      if lowered.terms.fits(w) and is_total_on(formula, old lowered.values, page, w) {
+        is_risk(formula, formula.score, division, result, page, w)
+      }
     }
-
-    risks.push(lowered.terms.total(parts))
   }
 
-  made_total(edit lowered.terms, risks[formula.score])
+  var risks = List<TermId>()
+  for id in 0..formula.nodes.size {
+    invariant lowered.terms.includes(old lowered.terms),
+      lowered.values == old lowered.values,
+      risks.size == id
+    invariant every w: World {
+      every page: ExactPage {
+        if lowered.terms.fits(w) and is_total_on(formula, lowered.values, page, w) {
+          are_risks(formula, division, risks, page, w)
+        }
+      }
+    }
+
+    risks.push(risk_of_next(formula, edit lowered, division, risks))
+  }
+
+  risks[formula.score]
+}
+
+// The risk in the first node that `risks` doesn't have.
+fn risk_of_next(
+  formula: Formula,
+  edit lowered: Lowered,
+  division: NodeId,
+  risks: [TermId],
+) -> TermId {
+  claim lowered.terms.includes(old lowered.terms), lowered.values == old lowered.values
+  claim every w: World {
+    every page: ExactPage {
+      if lowered.terms.fits(w)
+          and is_total_on(formula, lowered.values, page, w)
+          and are_risks(formula, division, risks, page, w) {
+        is_risk(formula, risks.size, division, result, page, w)
+      }
+    }
+  }
+
+  expression = formula.nodes[risks.size].expression
+  parts: List<TermId> = match expression {
+    :branch(threshold, yes, no) => [
+      risks[threshold.left],
+      risks[threshold.right],
+      lowered.choose(threshold, risks[yes], risks[no]),
+    ]
+    :binary(:divide, _, divisor) if risks.size == division => [
+      risk_of_divisor(edit lowered.terms, lowered.values[divisor]),
+    ]
+    :binary(_, left, right) => [risks[left], risks[right]]
+    :negate(operand) | :power(operand, _) | :lookup(_, operand) => [risks[operand]]
+    :number(_) | :signal(_) => []
+  }
+
+  prove every w: World {
+    every page: ExactPage {
+      if lowered.terms.fits(w)
+          and is_total_on(formula, lowered.values, page, w)
+          and are_risks(formula, division, risks, page, w) {
+        are_not_positive(parts, w)
+          and (not fails_at(formula, risks.size, division, page) or has_a_negative(parts, w))
+      }
+    }
+  } by {
+    unfold fails_at(formula, risks.size, division, page)
+  }
+
+  prove every w: World {
+    if are_not_positive(parts, w) {
+      terms.total_of(parts, w).is_at_most(number.zero())
+        and (not has_a_negative(parts, w) or terms.total_of(parts, w).is_below(number.zero()))
+    }
+  } by {
+    risks_add_up(parts, w)
+  }
+
+  lowered.terms.total(parts)
 }
 
 // The risk in working out `root` with each branch on `held` taking the arm on this side.
@@ -94,6 +242,8 @@ pub fn risk_of_limit(edit terms: Terms, root: TermId, held: TermId, side: Side) 
 }
 
 fn division_by_zero(formula: Formula, lead: Lead) -> Hazard? {
+  claim if result is some(:by_zero(_, page)) { formula.exact_score(exact(page)) is none }
+
   :at(page) = lead else return none
   values = formula.values(page)
   var id = formula.score

@@ -13,11 +13,7 @@ pub type Direction = increasing | decreasing
 pub data Signal { name: Text, low: Fraction, high: Fraction, is_whole: Bool, direction: Direction? }
 
 pub fn Signal.allows(self, value: Fraction) -> Bool {
-  claim if result {
-    @low.value().is_at_most(value.value()) and value.value().is_at_most(@high.value())
-  }
-
-  claim if result and @is_whole { value.value().bottom == 1 }
+  claim if result { @admits(value.number()) }
 
   not value.is_below(@low) and not @high.is_below(value) and (value.is_whole() or not @is_whole)
 }
@@ -134,7 +130,7 @@ pub fn Formula.values(self, page: [Fraction]) -> List<Fraction?> {
 
 pub fn Formula.score_of(self, page: [Fraction]) -> Fraction? {
   // It's the exact score by meaning.stet, and is none just when that divides by zero.
-  claim number_of(result) == @exact_score(page)
+  claim number_of(result) == @exact_score(exact(page))
 
   @values(page)[@score]
 }
@@ -146,7 +142,7 @@ fn Formula.evaluate(
   values: [Fraction?],
 ) -> Fraction? {
   claim if @has_worths(page, values) {
-    number_of(result) == @worth_of(expression, values.size, page)
+    number_of(result) == @worth_of(expression, values.size, exact(page))
   }
 
   match expression {

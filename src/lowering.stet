@@ -1,6 +1,7 @@
 // Turns a formula's expressions into terms.
 import ./formula {
-  Curve, Expression, Formula, Operator, Page, Point, Span, Threshold, slope_between, slope_of_line,
+  Curve, Expression, Formula, Operator, ExactPage, Point, Span, Threshold, slope_between,
+  slope_of_line,
 }
 import ./fraction { Fraction }
 import ./number { Number }

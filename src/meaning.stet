@@ -2,22 +2,46 @@
 // none of this is built into the program.
 part of formula
 
-// It's none if working the score out divides by zero.
-pub spec fn Formula.exact_score(self, page: [Fraction]) -> Number? { @worth(@score, page) }
+// A page whose values may be any rational numbers, however long.
+pub spec data ExactPage { values: List<Number> }
 
-pub spec fn Formula.worth(self, id: Int, page: [Fraction]) -> Number? {
+pub spec fn exact(page: [Fraction]) -> ExactPage {
+  ExactPage { values: page.map(value => value.number()) }
+}
+
+// It's none if working the score out divides by zero.
+pub spec fn Formula.exact_score(self, page: ExactPage) -> Number? { @worth(@score, page) }
+
+// The page has a value for each signal, which is in its declared range.
+pub spec fn Formula.admits(self, page: ExactPage) -> Bool {
+  page.values.size == @signals.size
+    and every i, signal in @signals { signal.admits(page.values[i]) }
+}
+
+pub spec fn Signal.admits(self, x: Number) -> Bool {
+  x.is_between(@low.number(), @high.number()) and (not @is_whole or x.is_whole())
+}
+
+pub spec fn Formula.always_has_a_score(self) -> Bool {
+  opaque
+  every page: ExactPage {
+    if @admits(page) { @exact_score(page) is not none }
+  }
+}
+
+pub spec fn Formula.worth(self, id: Int, page: ExactPage) -> Number? {
   decreases (id, 2)
 
   if 0 <= id < @nodes.size { @worth_of(@nodes[id].expression, id, page) } else { none }
 }
 
 // `id` is the expression's own, which its operands have to come before.
-pub spec fn Formula.worth_of(self, expression: Expression, id: Int, page: [Fraction]) -> Number? {
+pub spec fn Formula.worth_of(self, expression: Expression, id: Int, page: ExactPage) -> Number? {
   decreases (id, 1)
 
   match expression {
     :number(value) => value.number()
-    :signal(index) => (try page.get(index)).number()
+    :signal(index) => page.values.get(index)
     :negate(a) => (try @operand(a, id, page)).negated()
     :binary(operator, a, b) => operator.worth(try @operand(a, id, page), try @operand(b, id, page))
     :power(base, exponent) => (try @operand(base, id, page)).power(exponent)
@@ -30,7 +54,7 @@ pub spec fn Formula.worth_of(self, expression: Expression, id: Int, page: [Fract
   }
 }
 
-pub spec fn Formula.operand(self, operand: Int, id: Int, page: [Fraction]) -> Number? {
+pub spec fn Formula.operand(self, operand: Int, id: Int, page: ExactPage) -> Number? {
   decreases (id, 0)
 
   if 0 <= operand < id { @worth(operand, page) } else { none }

@@ -24,6 +24,16 @@ pub spec fn Term.worth(self, w: World) -> Number? {
   }
 }
 
+pub spec fn Term.has_operand(self, id: TermId) -> Bool {
+  match self {
+    :constant(_) | :variable(_) => false
+    :power(base, _) => id == base
+    :sum(a, b) | :product(a, b) | :quotient(a, b) | :curve(a, b, _, _) => id == a or id == b
+    :branch(test, arms) => id == test or id == arms.below or id == arms.at or id == arms.above
+    :bend(_, a, b, c) | :between(a, b, c) => id == a or id == b or id == c
+  }
+}
+
 // It uses all of its operands on every page.
 pub spec fn Term.is_arithmetic(self) -> Bool {
   self is :constant(_) | :variable(_) | :sum(_, _) | :product(_, _) | :quotient(_, _) | :power(_, _)

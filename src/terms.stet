@@ -49,6 +49,8 @@ pub type Term =
   | between(exact: TermId, TermId, TermId)
 
 pub fn Term.operands(self) -> List<TermId> {
+  claim every id: TermId { result.has(id) == @has_operand(id) }
+
   claim every w: World {
     if @is_arithmetic() and @worth(w) is not none {
       every id in result { w.defines(id) }
@@ -112,14 +114,33 @@ fn Terms.intern(edit self, take term: Term) -> TermId {
 
 // Lists these terms and all that they're made of, with operands first.
 pub fn Terms.parts_of(self, roots: [TermId]) -> List<TermId> {
-  var seen = Set.of(roots), waiting = seen.keys()
-  while waiting.pop() is some(id) {
-    for operand in @all[id].operands() {
-      if seen.add(operand) { waiting.push(operand) }
+  claim every root in roots { result.has(root) }
+  claim every id in result {
+    id < @all.size and every operand: TermId {
+      if @all[id].has_operand(operand) { result.has(operand) }
     }
   }
 
+  var seen = Set.of(roots), waiting = seen.keys()
+  while waiting.pop() is some(id) {
+    invariant every root in roots { seen.has(root) }
+    invariant every each in seen { waiting.has(each) or @is_explored(each, seen) }
+
+    add_unseen(@all[id].operands(), edit seen, edit waiting)
+  }
+
   seen.keys().sorted()
+}
+
+fn add_unseen(ids: [TermId], edit seen: Set<TermId>, edit waiting: List<TermId>) {
+  claim every id: TermId { seen.has(id) == ((old seen).has(id) or ids.has(id)) }
+  claim every id: TermId {
+    waiting.has(id) == ((old waiting).has(id) or (ids.has(id) and not (old seen).has(id)))
+  }
+
+  for id in ids {
+    if seen.add(id) { waiting.push(id) }
+  }
 }
 
 pub fn Terms.variables_in(self, roots: [TermId]) -> List<Size> {

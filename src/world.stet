@@ -1,5 +1,4 @@
 // One page, as the claims about terms see it. None of this is built into the program.
-import ./fraction { Fraction }
 import ./number { Number }
 
 // A number for each variable, and for each term its value, or none if it's undefined. `Terms.fits`
@@ -15,9 +14,9 @@ pub spec fn World.at(self, variable: Int) -> Number {
   if 0 <= variable < @point.size { @point[variable] } else { number.zero() }
 }
 
-// Its first variables are this page's signals.
-pub spec fn World.is_at(self, page: [Fraction]) -> Bool {
-  every i in 0..page.size { @at(i) == page[i].number() }
+// Its first variables have these values.
+pub spec fn World.is_at(self, page: [Number]) -> Bool {
+  every i in 0..page.size { @at(i) == page[i] }
 }
 
 pub spec fn World.of(self, id: Int) -> Number? {
@@ -47,4 +46,10 @@ pub spec fn World.with_next(self, value: Number?) -> World {
   claim every variable: Size { result.at(variable) == @at(variable) }
 
   World { ..self, values: @values + [value] }
+}
+
+pub proof fn is_at_its_point(w: World, page: [Number]) {
+  require w.point == page
+  claim w.is_at(page)
+  claim every i: Size { i < page.size or w.at(i) == number.zero() }
 }

@@ -26,19 +26,19 @@ spec fn applied(operator: Operator, a: Number, b: Number, w: World) -> Number? {
 // These terms have the values of the first nodes. If a division by zero gives zero, all have one.
 pub spec fn follows(values: [TermId], given: Formula, w: World) -> Bool {
   opaque
-  (not w.is_total or every id in values { w.defines(id) }) and every page: Page {
-    if w.is_at(page) { has_worths(values, given, page, w) }
+  (not w.is_total or every id in values { w.defines(id) }) and every page: ExactPage {
+    if w.is_at(page.values) { has_worths(values, given, page, w) }
   }
 }
 
-pub spec fn has_worths(values: [TermId], given: Formula, page: [Fraction], w: World) -> Bool {
+pub spec fn has_worths(values: [TermId], given: Formula, page: ExactPage, w: World) -> Bool {
   every id in 0..values.size {
     given.worth(id, page) is not some(x) or w.of(values[id]) == x
   }
 }
 
-pub proof fn follows_on(values: [TermId], given: Formula, page: Page, w: World) {
-  require follows(values, given, w), w.is_at(page)
+pub proof fn follows_on(values: [TermId], given: Formula, page: ExactPage, w: World) {
+  require follows(values, given, w), w.is_at(page.values)
   claim has_worths(values, given, page, w)
   claim not w.is_total or every id in values { w.defines(id) }
 }
@@ -55,8 +55,8 @@ proof fn one_more_node(values: [TermId], value: TermId, given: Formula, w: World
 
   unfold follows(values, given, w)
   prove not w.is_total or w.defines(value) by { cases expression }
-  prove every page: Page {
-    if w.is_at(page) { has_worths(values + [value], given, page, w) }
+  prove every page: ExactPage {
+    if w.is_at(page.values) { has_worths(values + [value], given, page, w) }
   } by {
     prove has_worths(values, given, page, w)
     prove given.worth_of(expression, values.size, page) is not some(x)
@@ -163,4 +163,32 @@ proof fn halves_are_worth(
   claim if edge.is_at_most(x) {
     are_all_worth(pieces[middle + 1..], points[middle + 1..], x, y, w)
   }
+}
+
+// The world of a page, for terms that were added to a formula's.
+pub spec fn world_of(
+  given: Formula,
+  lowered: Lowered,
+  later: Terms,
+  page: ExactPage,
+  is_total: Bool,
+) -> World {
+  opaque
+
+  require lowered.is_true_to(given), later.includes(lowered.terms), given.admits(page)
+  claim later.fits(result),
+    result.point == page.values,
+    result.is_at(page.values),
+    result.is_total == is_total
+  claim is_total or later.is_page(result)
+  claim has_worths(lowered.values, given, page, result)
+  claim not is_total or every id in lowered.values { result.defines(id) }
+
+  w = later.world_at(page.values, is_total)
+  proof {
+    world.is_at_its_point(w, page.values)
+    follows_on(lowered.values, given, page, w)
+  }
+
+  w
 }

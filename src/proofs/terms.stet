@@ -56,6 +56,46 @@ proof fn curves_stay_true(later: Terms, earlier: Terms, w: World, v: World) {
   claim if later.extends(earlier) and earlier.has_true_curves(w, v) { later.has_true_curves(w, v) }
 }
 
+spec fn Terms.is_explored(self, id: TermId, seen: Set<TermId>) -> Bool {
+  id < @all.size and every operand: TermId {
+    if @all[id].has_operand(operand) { seen.has(operand) }
+  }
+}
+
+// The world that has this point, and works out each term in turn.
+pub spec fn Terms.world_at(self, point: [Number], is_total: Bool) -> World {
+  opaque
+
+  claim @fits(result),
+    result.point == point,
+    result.is_total == is_total,
+    result.values.size == @all.size
+
+  @first_values(World { point, values: [], is_total }, @all.size)
+}
+
+spec fn Terms.first_values(self, start: World, count: Int) -> World {
+  require 0 <= count <= @all.size, start.values.size == 0
+  claim result.point == start.point, result.is_total == start.is_total, result.values.size == count
+  claim every id in 0..count { result.of(id) == @all[id].worth(result) }
+
+  if count == 0 { return start }
+  earlier = @first_values(start, count - 1)
+  next = @all[count - 1].worth(earlier)
+  prove every id in 0..count {
+    @all[id].worth(earlier.with_next(next)) == @all[id].worth(earlier)
+  } by {
+    ignores_later(@all[id], earlier, next)
+  }
+
+  earlier.with_next(next)
+}
+
+proof fn ignores_later(term: Term, w: World, next: Number?) {
+  require term.last_operand() < w.values.size
+  claim term.worth(w.with_next(next)) == term.worth(w) by { cases term }
+}
+
 proof fn side_of_scaled_gap(x: Number, y: Number, divisor: Number) {
   require divisor != number.zero()
   claim side_of(x.minus(y).over(divisor))

@@ -1,8 +1,10 @@
 // Rewrites terms, and works out how much each one differs between two rewritings.
 import ./fraction { one }
 import ./number { Number }
-import ./terms { Arms, Side, Term, TermId, Terms, zero }
+import ./terms { Arms, Side, Term, TermId, Terms, branch_worth, is_an_earlier_curve, zero }
 import ./world { World }
+
+part proofs/changes
 
 // Maps each of some terms, and all that they're made of, to another.
 pub type Image = Map<TermId, TermId>
@@ -162,37 +164,135 @@ fn rebuild(edit terms: Terms, term: Term, image: Image) -> TermId {
   }
 }
 
+// These two pages are what the two rewrites make of the first.
+pub spec fn are_compared(
+  terms: Terms,
+  before: Rewrite,
+  w: World,
+  after: Rewrite,
+  next: World,
+) -> Bool {
+  terms.fits(w)
+    and terms.fits(next)
+    and not w.is_total
+    and not next.is_total
+    and before.relates(w, w)
+    and after.relates(next, w)
+}
+
 // Returns each term's value after, less its value before. A plain subtraction would have the same
 // value, but these keep the formula's structure, so that a change's sign follows from its operands'
 // changes.
 pub fn changes_of(edit terms: Terms, roots: [TermId], before: Rewrite, after: Rewrite) -> Image {
+  claim terms.includes(old terms)
+
+  // For a step, each is the term's value on the next page less its value on this one.
+  claim every w: World {
+    every next: World {
+      if are_compared(terms, before, w, after, next) and (old terms).has_true_curves(w, next) {
+        are_changes(result, w, next)
+      }
+    }
+  }
+
   var pair = Pair {
     before: rewrite(edit terms, roots, before),
     after: rewrite(edit terms, roots, after),
   }
 
-  forced = [before, after].filter_map(how => if how is :force(test, _) { test } else { none })
-  for id in terms.parts_of(roots) {
+  ids = terms.parts_of(roots)
+  for id in ids {
+    invariant terms.includes(old terms), every each, _ in pair.before { each < old terms.all.size }
+    invariant every w: World {
+      every next: World {
+        if are_compared(terms, before, w, after, next) and (old terms).has_true_curves(w, next) {
+          pair.is_true(w, next)
+        }
+      }
+    }
+
     term = copy terms.all[id]
-    pair.changes[id] = if pair.before[id] == pair.after[id] {
+    is_same = pair.before[id] == pair.after[id]
+    prove every w: World {
+      every next: World {
+        if (old terms).has_true_curves(w, next) { term.is_true_curve(w, next) }
+      }
+    } by {
+      is_an_earlier_curve(old terms, terms, id, w, next)
+    }
+
+    change = if is_same {
       zero
-    } else if term is :branch(test, _) and forced.has(test) {
+    } else if term is :branch(test, _) and (before.forces(test) or after.forces(test)) {
       pair.subtracted(edit terms, id, id)
     } else {
       pair.change_of(edit terms, id, term)
     }
+
+    prove every w: World {
+      every next: World {
+        if terms.fits(w)
+            and terms.fits(next)
+            and pair.is_true(w, next)
+            and (old terms).has_true_curves(w, next) {
+          is_change(change, id, id, w, next)
+        }
+      }
+    } by {
+      number.negation(w.number(id))
+    }
+
+    pair.changes[id] = change
   }
 
   pair.changes
 }
 
+fn Rewrite.forces(self, test: TermId) -> Bool { self is :force(forced, _) and forced == test }
+
 type Pair { before: Image, after: Image, changes: Image = Map() }
 
 fn Pair.subtracted(self, edit terms: Terms, from: TermId, to: TermId) -> TermId {
+  claim terms.includes(old terms)
+  claim every w: World {
+    every next: World {
+      if terms.fits(w) and @is_true(w, next) { is_change(result, from, to, w, next) }
+    }
+  }
+
   terms.difference(@after[to], @before[from])
 }
 
 fn Pair.change_of(self, edit terms: Terms, id: TermId, term: Term) -> TermId {
+  claim terms.includes(old terms)
+  claim every w: World {
+    every next: World {
+      if terms.fits(w)
+          and @is_true(w, next)
+          and w.of(id) == term.worth(w)
+          and next.of(id) == term.worth(next)
+          and term.is_true_curve(w, next) {
+        is_change(result, id, id, w, next)
+      }
+    }
+  } by {
+    if term is :sum(a, b) {
+      sum_change(w.number(a), w.number(b), next.number(a), next.number(b))
+    }
+
+    if term is :product(a, b) {
+      product_change(w.number(a), w.number(b), next.number(a), next.number(b))
+    }
+
+    if term is :quotient(a, b) {
+      quotient_change(w.number(a), w.number(b), next.number(a), next.number(b))
+    }
+
+    if term is :bend(_, _, a, b) {
+      extreme_change(w.number(a), w.number(b), next.number(a), next.number(b))
+    }
+  }
+
   match term {
     :constant(_) | :variable(_) | :bend(:either, _, _, _) => @subtracted(edit terms, id, id)
     :sum(a, b) => terms.sum(@changes[a], @changes[b])
@@ -207,7 +307,7 @@ fn Pair.change_of(self, edit terms: Terms, id: TermId, term: Term) -> TermId {
       terms.quotient(top, terms.product(@before[b], @after[b]))
     }
     :power(base, exponent) =>
-      terms.product(@changes[base], @power_slope(edit terms, base, exponent))
+      terms.product(@changes[base], power_slope(edit terms, @before[base], @after[base], exponent))
     :branch(test, arms) => @branch_change(edit terms, test, arms)
     :bend(:least | :greatest, _, a, b) =>
       terms.between(@subtracted(edit terms, id, id), @changes[a], @changes[b])
@@ -221,13 +321,34 @@ fn Pair.change_of(self, edit terms: Terms, id: TermId, term: Term) -> TermId {
 }
 
 // This is (b^n - a^n) / (b - a).
-fn Pair.power_slope(self, edit terms: Terms, base: TermId, exponent: Size) -> TermId {
+fn power_slope(edit terms: Terms, a: TermId, b: TermId, exponent: Size) -> TermId {
+  claim terms.includes(old terms)
+  claim every w: World {
+    if terms.fits(w) and w.of(a) is some(x) and w.of(b) is some(y) {
+      w.of(result) is some(slope)
+        and y.minus(x).times(slope) == y.power(exponent).minus(x.power(exponent))
+    }
+  }
+
   var total = zero
+  prove every x: Number { x.minus(x) == number.zero() } by { number.negation(x) }
   for i in 0..exponent {
-    total = terms.sum(
-      total,
-      terms.product(terms.power(@before[base], i), terms.power(@after[base], exponent - 1 - i)),
-    )
+    invariant terms.includes(old terms)
+    invariant every w: World {
+      if terms.fits(w) and w.of(a) is some(x) and w.of(b) is some(y) {
+        w.of(total) is some(slope) and is_part_of_slope(slope, x, y, i, exponent)
+      }
+    }
+
+    spec before = total
+    total = terms.sum(total, terms.product(terms.power(a, i), terms.power(b, exponent - 1 - i)))
+    prove every w: World {
+      if terms.fits(w) and w.of(a) is some(x) and w.of(b) is some(y) {
+        w.of(total) is some(slope) and is_part_of_slope(slope, x, y, i + 1, exponent)
+      }
+    } by {
+      one_more_power(w.number(before), w.number(a), w.number(b), i, exponent)
+    }
   }
 
   total
@@ -235,13 +356,56 @@ fn Pair.power_slope(self, edit terms: Terms, base: TermId, exponent: Size) -> Te
 
 // The arm that's taken before needn't be the one that's taken after.
 fn Pair.branch_change(self, edit terms: Terms, test: TermId, arms: Arms) -> TermId {
-  outcomes = arms.map(from => {
-    terms.branch(@after[test], arms.map(to => if to == from {
-      @changes[to]
-    } else {
-      @subtracted(edit terms, from, to)
-    }))
-  })
+  claim terms.includes(old terms)
+  claim every w: World {
+    every next: World {
+      if terms.fits(w)
+          and @is_true(w, next)
+          and branch_worth(test, arms, w) is some(x)
+          and branch_worth(test, arms, next) is some(y) {
+        w.of(result) == y.minus(x)
+      }
+    }
+  }
+
+  outcomes = Arms {
+    below: @change_from(edit terms, arms.below, test, arms),
+    at: @change_from(edit terms, arms.at, test, arms),
+    above: @change_from(edit terms, arms.above, test, arms),
+  }
 
   terms.branch(@before[test], outcomes)
+}
+
+fn Pair.change_from(self, edit terms: Terms, from: TermId, test: TermId, arms: Arms) -> TermId {
+  claim terms.includes(old terms)
+  claim every w: World {
+    every next: World {
+      if terms.fits(w)
+          and @is_true(w, next)
+          and w.of(from) is some(x)
+          and branch_worth(test, arms, next) is some(y) {
+        w.of(result) == y.minus(x)
+      }
+    }
+  }
+
+  outcomes = Arms {
+    below: @change_between(edit terms, from, arms.below),
+    at: @change_between(edit terms, from, arms.at),
+    above: @change_between(edit terms, from, arms.above),
+  }
+
+  terms.branch(@after[test], outcomes)
+}
+
+fn Pair.change_between(self, edit terms: Terms, from: TermId, to: TermId) -> TermId {
+  claim terms.includes(old terms)
+  claim every w: World {
+    every next: World {
+      if terms.fits(w) and @is_true(w, next) { is_change(result, from, to, w, next) }
+    }
+  }
+
+  if to == from { @changes[to] } else { @subtracted(edit terms, from, to) }
 }

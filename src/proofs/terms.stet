@@ -56,6 +56,11 @@ proof fn curves_stay_true(later: Terms, earlier: Terms, w: World, v: World) {
   claim if later.extends(earlier) and earlier.has_true_curves(w, v) { later.has_true_curves(w, v) }
 }
 
+pub proof fn is_an_earlier_curve(earlier: Terms, later: Terms, id: Int, w: World, v: World) {
+  require later.includes(earlier), earlier.has_true_curves(w, v), 0 <= id < earlier.all.size
+  claim id < later.all.size and later.all[id].is_true_curve(w, v)
+}
+
 spec fn Terms.is_explored(self, id: TermId, seen: Set<TermId>) -> Bool {
   id < @all.size and every operand: TermId {
     if @all[id].has_operand(operand) { seen.has(operand) }

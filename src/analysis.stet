@@ -1,18 +1,22 @@
 // Decides whether the score moves in each signal's declared direction.
 import ./bounds { Bounds }
-import ./changes { Image, changes_of }
+import ./changes { Image, are_changes, are_compared, changes_of }
 import ./counterexample { Counterexample }
 import ./divisions { Hazard }
-import ./formula { Direction, Formula, Span, exact }
+import ./formula { Direction, ExactPage, Formula, Span, exact }
 import ./fraction
 import ./interval { Interval }
-import ./jumps { Move }
-import ./lowering { Lowered }
+import ./jumps { Crossing, Jump, Move }
+import ./lowering { Lowered, world_of }
+import ./number { Number }
 import ./region { Range, Region }
-import ./search { Answer, Piece, Question, search }
+import ./search { Answer, LoneValues, Piece, Question, search }
 import ./slopes { slopes_of }
 import ./terms { TermId, Terms }
 import ./wording
+import ./world { World }
+
+part proofs/analysis
 
 const short_effort = 25
 
@@ -33,11 +37,32 @@ spec fn Verdict.is_about(self, formula: Formula, signal: Size) -> Bool {
   self is not :reversed(found) or found.is_about(formula, signal)
 }
 
+// The report gives this proof as "the change for a step of 1".
+spec fn Verdict.is_proved_by_steps(self) -> Bool {
+  self is :proved(findings) and any finding in findings { finding.measure == :step }
+}
+
 pub data Outcome { signal: Size, direction: Direction, verdict: Verdict }
 pub data Analysis { hazard: Hazard?, outcomes: List<Outcome> }
 
 // `effort` is how many regions may be examined for each slope, jump or division.
 pub fn analyze(formula: Formula, effort: Int) -> Analysis {
+  // A signal that's proved step by step never moves any page's score the wrong way. For a proof by
+  // slopes and jumps, `Study.decide` has the part that's proved.
+  claim every outcome in result.outcomes {
+    if outcome.verdict.is_proved_by_steps() {
+      formula.keeps_direction(outcome.signal, outcome.direction)
+    }
+  }
+
+  // A signal is only called proved if `Study.decide` proved it.
+  claim every outcome in result.outcomes {
+    outcome.verdict is not :proved(_)
+      or any Study.decide(study, _) returned :proved(_) {
+        study.signal == outcome.signal and study.direction == outcome.direction
+      }
+  }
+
   // Nothing is called proved while a division is in doubt.
   claim if result.hazard is not none {
     every outcome in result.outcomes { outcome.verdict is not :proved(_) }
@@ -70,12 +95,19 @@ pub fn analyze(formula: Formula, effort: Int) -> Analysis {
   hazard = divisions.find_hazard(formula, lowered, effort)
   var outcomes = List<Outcome>()
   for signal, declared in formula.signals {
+    invariant every outcome in outcomes {
+      if outcome.verdict.is_proved_by_steps() {
+        formula.keeps_direction(outcome.signal, outcome.direction)
+      }
+    }
+
     direction = declared.direction else continue
     var verdict = Study { formula, signal, direction, effort }.decide(lowered)
     if verdict is :proved(_) and hazard is some(found) {
       verdict = :undecided(:no_score(found.division()))
     }
 
+    proof if verdict.is_proved_by_steps() { steps_add_up(formula, signal, direction) }
     outcomes.push(Outcome { signal, direction, verdict })
   }
 
@@ -84,6 +116,11 @@ pub fn analyze(formula: Formula, effort: Int) -> Analysis {
 
 // Both have to be proved. A counterexample outranks a doubt.
 fn Verdict.and_also(take self, take other: Verdict) -> Verdict {
+  claim if result is :reversed(_) { identical(result, self) or identical(result, other) }
+
+  claim (result is :proved(_)) == (self is :proved(_) and other is :proved(_))
+  claim if result.is_proved_by_steps() { @is_proved_by_steps() or other.is_proved_by_steps() }
+
   match (self, other) {
     (:proved(first), :proved(second)) => :proved(first + second)
     (:proved(_), _) | (:undecided(_), :reversed(_)) => other
@@ -94,6 +131,11 @@ fn Verdict.and_also(take self, take other: Verdict) -> Verdict {
 // A finding doesn't say which way its threshold is crossed. So if one of these has several jumps,
 // it gets one finding that covers them all, in place of some that would contradict each other.
 fn Verdict.pooled(take self, thresholds: Set<Span>) -> Verdict {
+  claim if result is :reversed(_) { identical(result, self) }
+
+  claim (result is :proved(_)) == (self is :proved(_))
+  claim if result.is_proved_by_steps() { @is_proved_by_steps() }
+
   match self {
     :proved(findings) => :proved(pool(findings, thresholds))
     :undecided(:unsettled(span, finding)) if finding.is_at_one_of(thresholds) =>
@@ -103,6 +145,10 @@ fn Verdict.pooled(take self, thresholds: Set<Span>) -> Verdict {
 }
 
 fn pool(findings: [Finding], thresholds: Set<Span>) -> List<Finding> {
+  claim every each in result {
+    any finding in findings { finding.measure == each.measure }
+  }
+
   var pooled = List<Finding>(), places = Map<Measure, Size>()
   for finding in findings {
     if not finding.is_at_one_of(thresholds) {
@@ -124,7 +170,66 @@ fn Finding.is_at_one_of(self, thresholds: Set<Span>) -> Bool {
 
 type Study { formula: read Formula, signal: Size, direction: Direction, effort: Int }
 
+// On every page of the region where it's defined, this change in the score has the right sign,
+// unless the signal has one of the lone values.
+spec fn Study.is_right(
+  self,
+  terms: Terms,
+  change: TermId,
+  region: Region,
+  lone: LoneValues,
+) -> Bool {
+  every w: World {
+    if terms.is_page(w)
+        and region.has(w)
+        and not lone.all.has(w.at(@signal))
+        and w.of(change) is some(x) {
+      @direction.permits(number.zero(), x)
+    }
+  }
+}
+
+spec fn Study.is_nearly_right(self, terms: Terms, change: TermId, region: Region) -> Bool {
+  opaque
+  any lone: LoneValues { @is_right(terms, change, region, lone) }
+}
+
+spec fn no_values() -> LoneValues { LoneValues { all: [] } }
+
+// The jump's limit never divides by zero, and its size has the right sign.
+spec fn Study.is_harmless(self, jump: Jump) -> Bool {
+  opaque
+  Question { goal: jump.risk, region: jump.region, moving: @signal }.is_true(jump.terms)
+    and @is_right(jump.terms, jump.size, jump.region, no_values())
+}
+
+// So is the jump for each of these moves over the last of these crossings.
+spec fn Study.crosses_harmlessly(
+  self,
+  lowered: Lowered,
+  crossings: [Crossing],
+  moves: [Move],
+) -> Bool {
+  every move in moves {
+    lowered.values.get(@formula.score) is some(score)
+      and jumps.jump(lowered.terms, score, @signal, crossings, move) returns _
+      and (jumps.jump(lowered.terms, score, @signal, crossings, move) is not some(jump)
+        or @is_harmless(jump))
+  }
+}
+
 fn Study.decide(self, lowered: Lowered) -> Verdict {
+  claim if lowered.is_true_to(@formula) and result.is_proved_by_steps() {
+    @formula.signals[@signal].is_whole and has_right_steps(@formula, @signal, @direction)
+  }
+
+  // Slopes alone never make a proof.
+  claim if result is :proved(_)
+      and @formula.signals[@signal].low != @formula.signals[@signal].high {
+    (@formula.signals[@signal].is_whole and Study.check_steps returned :proved(_))
+      or (Study.check_rate returned :proved(_) and Study.check_jumps returned :proved(_))
+  }
+
   claim result.is_about(@formula, @signal)
 
   declared = @formula.signals[@signal]
@@ -141,6 +246,10 @@ fn Study.decide(self, lowered: Lowered) -> Verdict {
 }
 
 fn Study.check_whole(self, lowered: Lowered) -> Verdict {
+  claim if lowered.is_true_to(@formula) and result.is_proved_by_steps() {
+    has_right_steps(@formula, @signal, @direction)
+  }
+
   claim result.is_about(@formula, @signal)
 
   by_steps = @check_steps(lowered)
@@ -155,23 +264,31 @@ fn Study.check_whole(self, lowered: Lowered) -> Verdict {
 
 // Compares each value of a whole signal with the next, which covers any thresholds between them.
 fn Study.check_steps(self, given: Lowered) -> Verdict {
+  claim if given.is_true_to(@formula) and result is :proved(_) {
+    has_right_steps(@formula, @signal, @direction)
+  }
+
   claim result.is_about(@formula, @signal)
 
   var lowered = copy given
   steps = changes_of(edit lowered.terms, lowered.values, :nothing, :step_up(@signal))
   declared = @formula.signals[@signal]
   starts = Range { low: declared.low, high: declared.high.minus(fraction.one) }
-  @check_rate(
-    edit lowered,
-    :step,
-    steps,
-    Region.declared(lowered.terms).with_range(@signal, starts),
-  )
+  region = Region.declared(lowered.terms).with_range(@signal, starts)
+  spec stepped = lowered.terms
+  verdict = @check_rate(edit lowered, :step, steps, region)
+  proof if given.is_true_to(@formula) and verdict is :proved(_) {
+    steps_are_right(self, given, stepped, steps, region)
+  }
+
+  verdict
 }
 
 // Treats a whole signal as if it took the values in between too, which is sometimes easier to
 // prove. Returns none if those may have no score.
 fn Study.check_without_gaps(self) -> Verdict? {
+  claim if result is some(verdict) { not verdict.is_proved_by_steps() }
+
   claim if result is some(verdict) { verdict.is_about(@formula, @signal) }
 
   var relaxed: Formula = copy @formula
@@ -185,18 +302,58 @@ fn Study.check_without_gaps(self) -> Verdict? {
 }
 
 fn Study.check_slopes_and_jumps(self, given: Lowered) -> Verdict {
-  claim result.is_about(@formula, @signal)
+  claim result.is_about(@formula, @signal), not result.is_proved_by_steps()
+  claim before Study.check_jumps(_, _, all, _) { jumps.crossings returned all }
 
   var lowered = copy given
   slopes = slopes_of(edit lowered.terms, lowered.values, @signal)
-  score = lowered.values[@formula.score]
-  var verdict = @check_rate(edit lowered, :slope, slopes, Region.declared(lowered.terms))
-  crossings = jumps.crossings(edit lowered.terms, score, @signal)
-  var measured = Set<Span>(), mixed = Set<Span>()
+  verdict = @check_rate(edit lowered, :slope, slopes, Region.declared(lowered.terms))
+  crossings = jumps.crossings(edit lowered.terms, lowered.values[@formula.score], @signal)
+  @check_jumps(lowered, crossings, verdict)
+}
+
+// Adds to the verdict on the slopes.
+fn Study.check_jumps(
+  self,
+  lowered: Lowered,
+  crossings: [Crossing],
+  take slopes: Verdict,
+) -> Verdict {
+  claim if slopes.is_about(@formula, @signal) { result.is_about(@formula, @signal) }
+  claim if result.is_proved_by_steps() { slopes.is_proved_by_steps() }
+
+  // There's no proof unless every way to cross every threshold is harmless.
+  claim if result is :proved(_) {
+    slopes is :proved(_)
+      and every i in 0..crossings.size { @crosses_harmlessly(lowered, crossings[..=i], Move.all) }
+  }
+
+  spec is_relevant = slopes.is_about(@formula, @signal)
+  spec has_right_slopes = slopes is :proved(_)
+  var verdict = slopes, measured = Set<Span>(), mixed = Set<Span>()
   for i, crossing in crossings {
-    for move in Move.all {
+    invariant if is_relevant { verdict.is_about(@formula, @signal) }
+    invariant if verdict is :proved(_) {
+      has_right_slopes
+        and every j in 0..i { @crosses_harmlessly(lowered, crossings[..=j], Move.all) }
+    }
+
+    for done, move in Move.all {
+      invariant if is_relevant { verdict.is_about(@formula, @signal) }
+      invariant if verdict is :proved(_) {
+        has_right_slopes
+          and @crosses_harmlessly(lowered, crossings[..=i], Move.all[..done])
+          and every j in 0..i { @crosses_harmlessly(lowered, crossings[..=j], Move.all) }
+      }
+
       if verdict is :reversed(_) { return verdict }
-      jump = jumps.jump(lowered.terms, score, @signal, crossings[..=i], move) else continue
+      jump = jumps.jump(
+        lowered.terms,
+        lowered.values[@formula.score],
+        @signal,
+        crossings[..=i],
+        move,
+      ) else continue
       threshold = lowered.threshold_spans[crossing.test]
       checked = @check_jump(jump, threshold)
       if checked is not :proved([]) and not measured.add(threshold) { _ = mixed.add(threshold) }
@@ -215,16 +372,30 @@ fn Study.check_rate(
   rates: Image,
   region: Region,
 ) -> Verdict {
+  claim measure == :step or not result.is_proved_by_steps()
+
+  // The score's rate has the right sign throughout the region. A slope may skip some lone values.
+  claim if result is :proved(_) {
+    @formula.score < old lowered.values.size
+      and rates.get((old lowered.values)[@formula.score]) is some(rate)
+      and if measure == :slope {
+        @is_nearly_right(old lowered.terms, rate, region)
+      } else {
+        @is_right(old lowered.terms, rate, region, no_values())
+      }
+  }
+
   claim result.is_about(@formula, @signal)
 
-  goal = @toward_goal(edit lowered.terms, rates[lowered.values[@formula.score]])
-  match @ask(lowered.terms, Question {
-    goal,
-    region,
-    moving: @signal,
-    skips_lone_values: measure == :slope,
-  }) {
-    :holds(pieces) => :proved(pieces.map(piece => @finding(lowered.terms, measure, piece, region)))
+  rate = rates[lowered.values[@formula.score]]
+  spec before = lowered.terms
+  goal = @toward_goal(edit lowered.terms, rate)
+  question = Question { goal, region, moving: @signal, skips_lone_values: measure == :slope }
+  match @ask(lowered.terms, question) {
+    :holds(pieces) => {
+      proof goal_is_met(self, before, rate, lowered.terms, question)
+      :proved(@findings(lowered.terms, measure, pieces, region))
+    }
     :refuted(found) => :reversed(found)
     :undecided(piece) => {
       expression = doubtful_expression(@formula, lowered, rates, piece.region)
@@ -233,25 +404,28 @@ fn Study.check_rate(
   }
 }
 
-fn Study.check_jump(self, take jump: jumps.Jump, threshold: Span) -> Verdict {
+fn Study.check_jump(self, take jump: Jump, threshold: Span) -> Verdict {
+  claim not result.is_proved_by_steps()
+  claim if result is :proved(_) { @is_harmless(jump) }
+
   claim result.is_about(@formula, @signal)
 
-  var terms = take jump.terms
-  region = jump.region
-  limit: Verdict = match @ask(terms, Question { goal: jump.risk, region, moving: @signal }) {
+  var Jump { terms, region, size, risk } = take jump
+  limit: Verdict = match @ask(terms, Question { goal: risk, region, moving: @signal }) {
     :holds(_) => :proved([])
     :refuted(found) => return :reversed(found)
     :undecided(_) => :undecided(:no_limit(threshold))
   }
 
-  goal = @toward_goal(edit terms, jump.size)
+  spec before = terms
+  goal = @toward_goal(edit terms, size)
+  question = Question { goal, region, moving: @signal }
   measure: Measure = :jump(threshold)
-  (size, pieces): (Verdict, List<Piece>) = match @ask(terms, Question {
-    goal,
-    region,
-    moving: @signal,
-  }) {
-    :holds(all) => (:proved(all.map(piece => @finding(terms, measure, piece, region))), all)
+  (verdict, pieces): (Verdict, List<Piece>) = match @ask(terms, question) {
+    :holds(all) => {
+      proof goal_is_met(self, before, size, terms, question)
+      (:proved(@findings(terms, measure, all, region)), all)
+    }
     :refuted(found) => return :reversed(found)
     :undecided(piece) =>
       (:undecided(:unsettled(threshold, @finding(terms, measure, piece, region))), [piece])
@@ -259,10 +433,12 @@ fn Study.check_jump(self, take jump: jumps.Jump, threshold: Span) -> Verdict {
 
   // A finding's conditions can't say which side a tie chose.
   is_mixed = pieces.any(piece => piece.region.narrows_a_tie(terms, region))
-  limit.and_also(if is_mixed { size.pooled(Set.of([threshold])) } else { size })
+  limit.and_also(if is_mixed { verdict.pooled(Set.of([threshold])) } else { verdict })
 }
 
 fn Study.ask(self, terms: Terms, question: Question) -> Answer<Counterexample> {
+  claim if result is :holds(_) { question.is_true(terms) }
+
   claim if result is :refuted(found) { found.is_about(@formula, @signal) }
 
   search(terms, question, @effort, lead => counterexample.near(@formula, @signal, lead))
@@ -270,7 +446,21 @@ fn Study.ask(self, terms: Terms, question: Question) -> Answer<Counterexample> {
 
 // Turns a change in the score into a term that mustn't be negative.
 fn Study.toward_goal(self, edit terms: Terms, change: TermId) -> TermId {
+  claim terms.includes(old terms), @is_goal(result, change, terms)
+
   if @direction == :increasing { change } else { terms.negated(change) }
+}
+
+fn Study.findings(
+  self,
+  terms: Terms,
+  measure: Measure,
+  pieces: [Piece],
+  whole_region: Region,
+) -> List<Finding> {
+  claim every each in result { each.measure == measure }
+
+  pieces.map(piece => @finding(terms, measure, piece, whole_region))
 }
 
 fn Study.finding(

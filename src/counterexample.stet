@@ -30,6 +30,7 @@ pub type Counterexample {
   }
 
 pub spec fn Counterexample.is_about(self, formula: Formula, signal: Size) -> Bool {
+  opaque
   identical(@formula, formula) and @signal == signal
 }
 

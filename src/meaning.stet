@@ -29,6 +29,39 @@ pub spec fn Formula.always_has_a_score(self) -> Bool {
   }
 }
 
+// Raising this signal never moves a page's score against this direction.
+pub spec fn Formula.keeps_direction(self, signal: Size, direction: Direction) -> Bool {
+  opaque
+  every page: ExactPage {
+    every value: Number {
+      raised = page.with_value(signal, value)
+      if signal < page.values.size
+          and page.values[signal].is_at_most(value)
+          and @admits(page)
+          and @admits(raised) {
+        @exact_score(page) is some(from)
+          and @exact_score(raised) is some(to)
+          and direction.permits(from, to)
+      }
+    }
+  }
+}
+
+pub spec fn ExactPage.with_value(self, signal: Size, value: Number) -> ExactPage {
+  if signal < @values.size {
+    ExactPage { values: @values.with_item_at(signal, value) }
+  } else {
+    self
+  }
+}
+
+pub spec fn Direction.permits(self, from: Number, to: Number) -> Bool {
+  match self {
+    :increasing => from.is_at_most(to)
+    :decreasing => to.is_at_most(from)
+  }
+}
+
 pub spec fn Formula.worth(self, id: Int, page: ExactPage) -> Number? {
   decreases (id, 2)
 

@@ -25,9 +25,9 @@ pub spec fn Question.is_true(self, terms: Terms) -> Bool {
   any lone: LoneValues { @is_true_except(lone, terms) }
 }
 
-spec data LoneValues { all: List<Number> }
+pub spec data LoneValues { all: List<Number> }
 
-spec fn Question.is_true_except(self, lone: LoneValues, terms: Terms) -> Bool {
+pub spec fn Question.is_true_except(self, lone: LoneValues, terms: Terms) -> Bool {
   every w: World {
     if @asks_of(w, terms) and not @skips(w, lone) { number.zero().is_at_most(w.number(@goal)) }
   }

@@ -96,6 +96,34 @@ spec fn Terms.first_values(self, start: World, count: Int) -> World {
   earlier.with_next(next)
 }
 
+// The same page, with values for some later terms too.
+pub spec fn Terms.extended(self, earlier: Terms, w: World) -> World {
+  opaque
+
+  require @includes(earlier), earlier.is_page(w)
+  claim @is_page(result)
+  claim every i: Size { result.at(i) == w.at(i) }
+  claim every id: TermId { not w.defines(id) or result.of(id) == w.of(id) }
+
+  v = @world_at(w.point, false)
+  prove every i: Size { v.at(i) == w.at(i) }
+  proof worlds_agree(earlier, w, v, earlier.all.size)
+  v
+}
+
+proof fn worlds_agree(terms: Terms, w: World, v: World, count: Int) {
+  require terms.fits(w), terms.fits(v), w.is_total == v.is_total, 0 <= count <= terms.all.size
+  require every i: Size { v.at(i) == w.at(i) }
+  claim every id in 0..count { v.of(id) == w.of(id) }
+
+  if count > 0 {
+    term = terms.all[count - 1]
+    worlds_agree(terms, w, v, count - 1)
+    prove term.last_operand() < count - 1
+    prove term.worth(v) == term.worth(w) by { cases term }
+  }
+}
+
 proof fn ignores_later(term: Term, w: World, next: Number?) {
   require term.last_operand() < w.values.size
   claim term.worth(w.with_next(next)) == term.worth(w) by { cases term }

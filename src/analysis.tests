@@ -9,9 +9,9 @@ const declarations = """
   """
 
 // The verdict on x.
-fn verdict(expression: Str, x: Str = "0 to 10, increasing") -> Text {
+fn verdict(expression: Str, x: Str = "0 to 10, increasing", effort: Int = 300) -> Text {
   source = "signal x: {x} {declarations} score = {expression}"
-  match analyze(parser.parse(source), effort: 300).outcomes[0].verdict {
+  match analyze(parser.parse(source), effort).outcomes[0].verdict {
     :proved(_) => "proved"
     :reversed(_) => "reversed"
     :undecided(:unsettled(span, _)) => "unsettled: {source[span.start..span.end]}"
@@ -121,6 +121,22 @@ test "thresholds that are crossed together can't hide a drop" {
   expect verdict("if x < 5 and x^3 < 125 then 1 else 0") == "reversed"
   expect verdict("if x < 5 or x^3 < 125 then 1 else 0") == "reversed"
   expect verdict("if x > 5 and x^3 > 125 then -1 else 0") == "reversed"
+}
+
+test "a test that turns may cross zero at a bend, or with no slope" {
+  test = each("(x - 5)^3 * (11 - x)", "(5 - x)^3 * (11 - x)", "min(x - 5, 11 - x) * max(5 - x, 1)")
+  sign = if test.starts_with("(5") { "<" } else { ">" }
+  expect verdict("if {test} {sign}{each("", "=")} 0 then 0 else 1") == "reversed"
+}
+
+test "a dip that's too narrow to find isn't ruled out" {
+  expect verdict("if (x^2 - 2)^2 < 0.1^90 then 0 else 1") != "proved"
+}
+
+test "a pole between two whole values isn't taken for a rise" {
+  pole = "-1 / (2 * x - 1235)"
+  expect verdict(pole, x: count) == "reversed"
+  expect verdict(pole, x: count, effort: 1) == "unsettled: {pole}"
 }
 
 test "a pole at a threshold isn't taken for a jump" {

@@ -46,3 +46,15 @@ test "there's no jump at a threshold that the signal can't cross" {
 test "a limit that divides by zero is noticed" {
   expect jumps("if x > 0 then 0 - 1 / x else 0") == ["to_above no limit"]
 }
+
+test "it's noticed wherever the division is" {
+  arm = each(
+    "(1 / x) / y",
+    "y / (1 + 1 / x)",
+    "if 1 / x > y then 1 else 2",
+    "if y < 2 then 1 / x else 5",
+    "if y > 1 then 1 / x else 5",
+  )
+
+  expect jumps("if x > 0 then ({arm}) else 0").has("to_above no limit")
+}

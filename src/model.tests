@@ -225,7 +225,10 @@ data Tally { has_hazard: Bool, proved: Int = 0, reversed: Int = 0, undecided: In
 
 fn check_formula(seed: Int, effort: Int = 40) -> Tally {
   var rng = random.new(seed)
-  model = samples.random_model(edit rng)
+  check_model(edit rng, samples.random_model(edit rng), effort)
+}
+
+fn check_model(edit rng: random.Rng, take model: Model, effort: Int) -> Tally {
   source = report.Source { name: "f", text: model.source() }
   parsed = parser.parse(source.text)
   text = report.render(source, parsed, analysis.analyze(parsed, effort), is_full: true)
@@ -251,6 +254,13 @@ test "nothing in a report is contradicted by a page" (seed: u32) {
 test "nor is it when the effort runs out" (seed: u32) {
   set_time_limit(120s)
   _ = check_formula(seed, effort: 1)
+}
+
+test "two thresholds that meet never hide a drop, however they're crossed" {
+  set_time_limit(120s)
+  var rng = random.new(0)
+  tallies = List.filled_by(300, _ => check_model(edit rng, samples.random_junction(edit rng), 40))
+  expect tallies.sum(each => each.proved) > 30 and tallies.sum(each => each.reversed) > 100
 }
 
 // An analyzer that always gave up would pass the tests above.

@@ -70,6 +70,7 @@ fn Parser.read_declaration(edit self) {
 }
 
 fn Parser.add_curve(edit self, rows: [Row]) -> Meaning {
+  // allow(slow-guard): a curve's order is checked once, as it's read.
   @curves.push(Curve { points: rows.map(row => row.point) })
   :curve(@curves.size - 1)
 }

@@ -32,3 +32,14 @@ test "a threshold on one variable narrows its range" {
 
   expect narrowed == ["0-5 0-5 5-5 5-9", "0-4 0-5 5-5 6-9"]
 }
+
+test "a tie is narrowed by its range, or by a test that uses it" {
+  var terms =
+    Terms([Signal { name: "x", low: zero, high: whole(9), is_whole: false, direction: none }])
+  (x, tie) = (terms.variable(0), terms.new_tie())
+  tests = [x, terms.product(x, x), tie, terms.sum(x, tie)]
+  all = Region.declared(terms)
+  expect tests.map(test => all.assuming(terms, test, signs_of([:above])).narrows_a_tie(terms, all))
+    == [false, false, true, true]
+  expect all.with_range(1, Range { low: zero, high: one }).narrows_a_tie(terms, all)
+}

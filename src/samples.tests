@@ -166,6 +166,57 @@ fn Model.random_check(self, edit rng: random.Rng, depth: Int) -> Check {
   }
 }
 
+// A table of scores by the sides of two thresholds that are both met when x is 1. Their tests may
+// rise, fall, touch zero, rest there, or have a bend or no slope there.
+pub fn random_junction(edit rng: random.Rng) -> Model {
+  axes = ["x", "y"].map(name => Axis {
+    name,
+    low: zero,
+    high: whole(2),
+    is_whole: false,
+    direction: if name == "x" { 1 } else { 0 },
+  })
+
+  (first, second) = (random_gap(edit rng), random_gap(edit rng))
+  (odd_one, odd_value) = (rng.below(9), pick(edit rng, [0, 2]))
+  is_random = rng.below(2) == 0
+  cells: List<Sample> = List.filled_by(
+    9,
+    i => :number(
+      whole(if is_random { rng.below(3) } else if i == odd_one { odd_value } else { 1 })
+    ),
+  )
+  rows = List.filled_by(3, row => by_side(second, cells[3 * row..3 * row + 3]))
+  Model { axes, tables: [], lets: [], score: by_side(first, rows) }
+}
+
+fn by_side(gap: Sample, arms: [Sample]) -> Sample {
+  sides: List<Sample> = [gap, :number(zero)]
+  :choose(:chain(sides, ["<"]), arms[0], :choose(:chain(sides, ["=="]), arms[1], arms[2]))
+}
+
+fn random_gap(edit rng: random.Rng) -> Sample {
+  gap: Sample = :apply("-", :signal(0), :number(one))
+  shapes: List<Sample> = [
+    gap,
+    :power(gap, 2),
+    :power(gap, 3),
+    :call("abs", [gap]),
+    :call("min", [gap, :number(zero)]),
+    :call("max", [gap, :number(zero)]),
+  ]
+
+  factors: List<Sample> = [
+    :number(one),
+    :negate(:number(one)),
+    :apply("-", :signal(1), :number(one)),
+    :apply("-", :number(ratio(5, 2)), :signal(0)),
+    :apply("+", :signal(0), :number(ratio(1, 2))),
+  ]
+
+  :apply("*", pick(edit rng, shapes), pick(edit rng, factors))
+}
+
 pub fn Model.source(self) -> Text {
   var text = ""
   for axis in @axes {

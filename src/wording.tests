@@ -25,6 +25,7 @@ test "a region's conditions keep their strictness" {
   expect describe("x < 2", [[:at]]) == "x = 2"
   expect describe("x < 1 + 3 * y", [[:below, :at]]) == "x - 3 * y <= 1"
   expect describe("min(x, 2) / (x * y) < 1", [[:above]]) == "min(x, 2) / (x * y) > 1"
+  expect describe("x / (y / (x + 1)) < 1", [[:above]]) == "x / (y / (x + 1)) > 1"
 }
 
 test "a long bound is rounded outward" {
@@ -34,4 +35,5 @@ test "a long bound is rounded outward" {
     == "between -66.67 and -33.33"
   expect describe_range(interval.exactly(low)) == "1000000/30001"
   expect describe_range(Interval { low: whole(1).over(whole(3)), high: none }) == "at least 1/3"
+  expect describe_range(Interval { low: none, high }) == "at most 66.67"
 }

@@ -26,6 +26,16 @@ printf 'signal x: 0 to 10, increasing\nscore = if x < 5 then x else x - 2\n' > d
 expect_exit 1 "$PROGRAM" - < dropping
 expect_text out 'A = 4, B = 3'
 
+printf 'signal x: 0 to 2, increasing\nscore = x + 1 / (x^2 - 2)^2 * 0\n' > doubtful
+expect_exit 3 "$PROGRAM" doubtful
+expect_text out 'score: UNDECIDED whether it divides by zero'
+
+# A proof that nobody could read mustn't pass for a success.
+if [ -w /dev/full ]; then
+  expect_exit 4 sh -c '"$PROGRAM" rising > /dev/full'
+  expect_text err 'the report is incomplete'
+fi
+
 expect_exit 2 "$PROGRAM" missing
 expect_text err 'no such file or folder'
 

@@ -117,7 +117,6 @@ pub fn analyze(formula: Formula, effort: Int) -> Analysis {
 // Both have to be proved. A counterexample outranks a doubt.
 fn Verdict.and_also(take self, take other: Verdict) -> Verdict {
   claim if result is :reversed(_) { identical(result, self) or identical(result, other) }
-
   claim (result is :proved(_)) == (self is :proved(_) and other is :proved(_))
   claim if result.is_proved_by_steps() { @is_proved_by_steps() or other.is_proved_by_steps() }
 
@@ -132,7 +131,6 @@ fn Verdict.and_also(take self, take other: Verdict) -> Verdict {
 // it gets one finding that covers them all, in place of some that would contradict each other.
 fn Verdict.pooled(take self, thresholds: Set<Span>) -> Verdict {
   claim if result is :reversed(_) { identical(result, self) }
-
   claim (result is :proved(_)) == (self is :proved(_))
   claim if result.is_proved_by_steps() { @is_proved_by_steps() }
 
@@ -288,7 +286,6 @@ fn Study.check_steps(self, given: Lowered) -> Verdict {
 // prove. Returns none if those may have no score.
 fn Study.check_without_gaps(self) -> Verdict? {
   claim if result is some(verdict) { not verdict.is_proved_by_steps() }
-
   claim if result is some(verdict) { verdict.is_about(@formula, @signal) }
 
   var relaxed: Formula = copy @formula
@@ -407,7 +404,6 @@ fn Study.check_rate(
 fn Study.check_jump(self, take jump: Jump, threshold: Span) -> Verdict {
   claim not result.is_proved_by_steps()
   claim if result is :proved(_) { @is_harmless(jump) }
-
   claim result.is_about(@formula, @signal)
 
   var Jump { terms, region, size, risk } = take jump
@@ -438,7 +434,6 @@ fn Study.check_jump(self, take jump: Jump, threshold: Span) -> Verdict {
 
 fn Study.ask(self, terms: Terms, question: Question) -> Answer<Counterexample> {
   claim if result is :holds(_) { question.is_true(terms) }
-
   claim if result is :refuted(found) { found.is_about(@formula, @signal) }
 
   search(terms, question, @effort, lead => counterexample.near(@formula, @signal, lead))

@@ -1,3 +1,4 @@
+// Facts about curves: their pieces meet, and they're no steeper than their steepest line.
 part of formula
 
 // These are the worths of the first nodes.

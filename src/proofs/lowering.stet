@@ -1,3 +1,4 @@
+// Why each expression's term has the expression's value.
 part of lowering
 
 // An expression's value, if its operands have those of their terms.

@@ -1,3 +1,4 @@
+// What a search knows partway through.
 part of search
 
 spec fn Frontier.is_true(self, goal: TermId, terms: Terms) -> Bool {

@@ -1,3 +1,4 @@
+// Facts about growing lists of terms, the worlds that fit them, and weighted sums of them.
 part of terms
 
 spec fn is_interned(all: [Term], ids: Map<Term, TermId>) -> Bool {

@@ -15,7 +15,7 @@
 
 ## Other rules
 - A division only counts on pages that reach it. `and` and `or` stop once they're settled, and a `let` is only worked out where it's used.
-- A division that's reached counts even if its result makes no difference, as in `0 * (1 / x)`.
+- A division that's reached counts even if its result makes no difference, as in `0 * (1 / x)`, or in the argument of a table that has one row.
 - While a division is in doubt, counterexamples are still reported, and the other signals are undecided.
 - A signal whose range has one value is proved, and so is one that the score doesn't use.
 - A file in which no signal has a direction exits with 0 if its divisions are safe.
@@ -24,4 +24,6 @@
 - Brackets and `if`s nest up to 300 deep, and an expression may be up to 10,000 operations deep, counting its `let`s. A deeper one is refused as bad input.
 - Pages and scores print exactly, as a decimal if one ends and otherwise as in 1/3. A long bound is rounded outward to four digits.
 - If a threshold is written in several places, a proof or a doubt names one of them.
+- A threshold gets one bound for all of its jumps, with no `where`, if it has several (`x == 5` has two, and so has a step that's used twice), or if they depend on which way another is crossed with it. A doubt about such a jump calls it unbounded.
+- A step is named by its row, so rows that are written alike in two tables have the same name in a proof.
 - The same file and options always give the same report.

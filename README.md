@@ -69,7 +69,8 @@ a point, you can also write `-2` or `1/3`.
 4. Wherever a slope or a jump has the wrong sign, it tries pairs of pages, and compares their exact scores.
 
 A whole signal is compared with its next value instead, and with slopes and jumps if that doesn't settle it.
-A proof lists the bounds that were found. They may be loose, but they all have the right sign.
+A proof lists the bounds that were found. They may be loose, but they all have the right sign. A jump is the
+change on reaching a threshold, or on leaving it. Where several thresholds are crossed together, their jumps add up.
 
 More effort helps when a signal is undecided because its slope comes close to zero. It doesn't help if the
 slope only touches zero at an irrational point, or if a divisor nears zero at a threshold that the signal
@@ -78,16 +79,44 @@ avoids the second. Powers of powers can make the exact numbers so long that a ru
 
 ## What's proved about this program
 
-- Sums, differences, products, quotients, powers and comparisons of fractions are exact.
-- Given bounds on its operands, the plain bounds on one sum, product, inverse, minimum or maximum cover
-  every result. Combining and tightening those over a whole formula is only tested.
-- Every counterexample is checked as it's made. That check is proved to accept only two pages that are in
-  range, differ in exactly one signal, and whose scores are strictly in the wrong order. Reading the formula,
-  working out a score from it and printing the pages are only tested.
-- Every signal that has a direction gets a verdict, and none is called proved once a division is found to be
-  in doubt. Finding such divisions is only tested.
-- The status that exits with 0 is chosen just when every verdict is a proof and no division is in doubt.
+These are proved for every formula, and every page of fractions in its ranges. They start from the formula as it was
+parsed, whose meaning is in src/meaning.stet, and stop at the verdicts, before they're printed. They don't say that
+a run finishes, or that it ever finds a proof or a counterexample.
 
-**That a signal called proved really moves the right way is only tested.** The tests have hand-written
-traps, and compare the verdicts on random formulas with a separate evaluator on a grid of pages. The bounds on
-powers and polynomials, and the choice of which expression to blame, are only tested too.
+- **A whole signal whose proof lists "the change for a step of 1" never moves the score the wrong way,** between any
+  two of its values, whatever thresholds lie between them.
+- **If the report has no doubt about a division, no page divides by zero.** If it has one, nothing is called proved.
+  A page that's said to divide by zero does.
+- **A counterexample is real.** Its two pages are in range, differ only in the signal of the verdict that carries
+  it, have the formula's exact scores, and are strictly in the wrong order. That's checked as each one is made, and
+  the check and the scores are proved.
+- Each signal that has a direction gets exactly one verdict, and no other signal gets one.
+- The code chosen for a report is 1 just when a signal is reversed or a page divides by zero, 0 just when every
+  verdict is a proof and no division is in doubt, and 3 otherwise.
+- Arithmetic on fractions is exact, and rounding a long bound only widens it.
+
+**A proof that lists slopes is only partly proved.** That's how a signal that isn't whole is decided, and sometimes
+a whole one. The program works out an expression for the slope, lists the thresholds that the signal may cross, and
+works out an expression for each jump.
+
+- Proved: there's no such proof unless the slope's expression has the right sign wherever it's defined, apart from
+  finitely many values of the signal, and so has the expression for every jump that was listed. The simplifying,
+  bounding and splitting behind that are proved sound, so a search that runs out of effort never counts as a proof.
+- Only tested: that those expressions are the true slope and jumps, that no threshold, way of crossing one or pole is
+  missed (src/slopes.stet, src/jumps.stet and what it uses to hold a test on one side), and the calculus that takes
+  slopes and jumps to the score's direction. The proofs also say nothing of irrational values of a signal.
+
+**Also only tested:**
+
+- Reading a formula, which includes rewriting `and`, `or`, `not`, chains, `abs`, `clamp` and steps in simpler terms.
+- The printed report, which includes that each bound holds on the pages that its `where` names, and the exit codes
+  that `main` returns.
+- That a page that divides by zero is in range, that a signal with one value is proved, the choice of which
+  expression to blame, and that most formulas are decided.
+
+The tests have hand-written traps, and check printed reports on random formulas against a separate evaluator
+(src/model.tests). The formulas use the whole language, with up to four signals, and the pages are aimed at their
+thresholds. The check covers each verdict, page and score, and each bound on a slope, a step or a jump. A `where`
+that the report abbreviates, as in `(if ...)`, is only partly checked.
+
+The claims on `analyze` in src/analysis.stet are the place to start reading. The lemmas are in src/proofs/.

@@ -16,8 +16,6 @@ data Fact { known: Polynomial, atoms: Set<Atom>, range: Interval }
 fn Form.new(take top: Polynomial) -> Form {
   claim every w: World {
     if top.is_defined(w) { result.is_worth(top.worth(w), w) }
-  } by {
-    number.wholes(0, 1)
   }
 
   Form {
@@ -263,16 +261,7 @@ fn Bounds.ranges_of(edit self, atoms: Set<Atom>) -> Map<Atom, Interval> {
   }
 
   var ranges = Map<Atom, Interval>()
-  for each in atoms {
-    invariant @keeps(old self)
-    invariant every w: World {
-      if (old self).covers(w) and every other in atoms { w.defines(other) } {
-        polynomial.are_within(ranges, w)
-      }
-    }
-
-    ranges[each] = @of(each)
-  }
+  for each in atoms { ranges[each] = @of(each) }
 
   ranges
 }
@@ -294,12 +283,6 @@ fn Fact.tightened(
   value = if @range.only_value() is some(only) { polynomial.constant(only) } else { atom(stand_in) }
   var range = copy loose
   for unwanted in @atoms {
-    invariant every w: World {
-      if @can_tighten(top, ranges, stand_in, w) and loose.has(top.worth(w)) {
-        range.has(top.worth(w))
-      }
-    }
-
     if not range.may_be_zero() or range.only_value() is not none { break }
     tight = top.rewritten(@known, value, unwanted).bounds(ranges)
     prove every w: World {
@@ -307,7 +290,6 @@ fn Fact.tightened(
     } by {
       v = w.with_next(@known.worth(w))
       polynomial.ignores_next(top, w, @known.worth(w))
-      polynomial.ignores_next(@known, w, @known.worth(w))
       prove polynomial.are_within(ranges, v), @known.worth(v) == value.worth(v)
     }
 

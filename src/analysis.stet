@@ -95,12 +95,6 @@ pub fn analyze(formula: Formula, effort: Int) -> Analysis {
   hazard = divisions.find_hazard(formula, lowered, effort)
   var outcomes = List<Outcome>()
   for signal, declared in formula.signals {
-    invariant every outcome in outcomes {
-      if outcome.verdict.is_proved_by_steps() {
-        formula.keeps_direction(outcome.signal, outcome.direction)
-      }
-    }
-
     direction = declared.direction else continue
     var verdict = Study { formula, signal, direction, effort }.decide(lowered)
     if verdict is :proved(_) and hazard is some(found) {
@@ -325,18 +319,15 @@ fn Study.check_jumps(
       and every i in 0..crossings.size { @crosses_harmlessly(lowered, crossings[..=i], Move.all) }
   }
 
-  spec is_relevant = slopes.is_about(@formula, @signal)
   spec has_right_slopes = slopes is :proved(_)
   var verdict = slopes, measured = Set<Span>(), mixed = Set<Span>()
   for i, crossing in crossings {
-    invariant if is_relevant { verdict.is_about(@formula, @signal) }
     invariant if verdict is :proved(_) {
       has_right_slopes
         and every j in 0..i { @crosses_harmlessly(lowered, crossings[..=j], Move.all) }
     }
 
     for done, move in Move.all {
-      invariant if is_relevant { verdict.is_about(@formula, @signal) }
       invariant if verdict is :proved(_) {
         has_right_slopes
           and @crosses_harmlessly(lowered, crossings[..=i], Move.all[..done])

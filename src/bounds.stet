@@ -67,11 +67,6 @@ pub fn Bounds.within(terms: Terms, region: Region) -> Bounds? {
 
   slanted = tests.filter(test => as_cut(terms, test) is none)
   for pass in 0..=narrowing_passes {
-    invariant bounds.is_of(terms)
-    invariant every w: World {
-      if terms.is_page(w) and region.has(w) { bounds.covers(w) }
-    }
-
     if not bounds.start_from(tests) { return none }
     if pass == narrowing_passes or slanted.is_empty() { break }
     if not bounds.narrow(slanted) { return none }
@@ -92,7 +87,6 @@ fn Bounds.start_from(edit self, tests: [TermId]) -> Bool {
   @forms.clear()
   @facts.clear()
   for test in tests {
-    invariant identical(@terms, old @terms)
     invariant every w: World {
       if (old self).covers(w) and every each in tests { w.defines(each) } { @covers(w) }
     }
@@ -158,8 +152,6 @@ fn Bounds.of_span(edit self, a: TermId, b: TermId) -> Interval {
         result.has(x)
       }
     }
-  } by {
-    interval.has_between(result, w.number(a), x, w.number(b))
   }
 
   @of(a).hull(@of(b))
@@ -281,8 +273,6 @@ fn Bounds.narrow(edit self, tests: [TermId]) -> Bool {
   }
 
   for id in reverse @terms.parts_of(tests) {
-    invariant @keeps(old self)
-
     if @limits.has(id) and not @narrow_operands(id) { return false }
   }
 
@@ -294,10 +284,6 @@ fn Bounds.narrow_operands(edit self, id: TermId) -> Bool {
   claim @keeps(old self)
   claim every w: World {
     if (old self).covers(w) { result }
-  }
-
-  prove every w: World {
-    if @covers(w) { w.defines(id) }
   }
 
   range = @of(id).intersection(@limits[id])

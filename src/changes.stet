@@ -46,18 +46,7 @@ pub fn rewrite(edit terms: Terms, roots: [TermId], how: Rewrite) -> Image {
 
   var image = Image()
   ids = terms.parts_of(roots)
-  for id in ids {
-    invariant terms.includes(old terms), every each, _ in image { each < old terms.all.size }
-    invariant every w: World {
-      every original: World {
-        if terms.fits(w) and terms.fits(original) and how.relates(original, w) {
-          is_image(image, original, w)
-        }
-      }
-    }
-
-    image[id] = rewrite_term(edit terms, id, how, image)
-  }
+  for id in ids { image[id] = rewrite_term(edit terms, id, how, image) }
 
   image
 }
@@ -333,7 +322,6 @@ fn power_slope(edit terms: Terms, a: TermId, b: TermId, exponent: Size) -> TermI
   var total = zero
   prove every x: Number { x.minus(x) == number.zero() } by { number.negation(x) }
   for i in 0..exponent {
-    invariant terms.includes(old terms)
     invariant every w: World {
       if terms.fits(w) and w.of(a) is some(x) and w.of(b) is some(y) {
         w.of(total) is some(slope) and is_part_of_slope(slope, x, y, i, exponent)

@@ -61,7 +61,6 @@ fn Terms.weighted_sum(
 
   var sum = zero
   for i, (id, weight) in reverse parts {
-    invariant @extends(old self)
     invariant every w: World {
       if @fits(w) and are_defined(parts, w) {
         w.of(sum) == weighted(parts[i..], w).over(divisor.number())
@@ -112,8 +111,6 @@ fn Terms.flatten(self, root: TermId) -> (List<(TermId, Fraction)>, Fraction) {
   if not sum.waiting.is_empty() { panic("a term is expanded after all that use it") }
   prove every w: World {
     weighted_below(sum.waiting, w.values.size, w) == number.zero()
-  } by {
-    nothing_waits(sum.waiting, w.values.size, w)
   }
 
   (sum.parts, sum.offset)

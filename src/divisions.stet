@@ -31,7 +31,6 @@ pub fn find_hazard(formula: Formula, lowered: Lowered, effort: Int) -> Hazard? {
   var everywhere = Bounds.within(lowered.terms, declared) else panic("no declared range is empty")
   var doubt: Hazard? = none
   for id, node in formula.nodes {
-    invariant doubt is not some(:by_zero(_, _))
     invariant every w: World {
       if lowered.terms.is_page(w) and declared.has(w) { everywhere.covers(w) }
     }
@@ -109,7 +108,6 @@ fn risk_of_divisor(edit terms: Terms, divisor: TermId) -> TermId {
     }
   } by {
     number.wholes(1, 0)
-    number.negation(number.one())
   }
 
   terms.branch(divisor, Arms { below: zero, at: terms.constant(one.negated()), above: zero })
@@ -195,19 +193,6 @@ fn risk_of_next(
     :binary(_, left, right) => [risks[left], risks[right]]
     :negate(operand) | :power(operand, _) | :lookup(_, operand) => [risks[operand]]
     :number(_) | :signal(_) => []
-  }
-
-  prove every w: World {
-    every page: ExactPage {
-      if lowered.terms.fits(w)
-          and is_total_on(formula, lowered.values, page, w)
-          and are_risks(formula, division, risks, page, w) {
-        are_not_positive(parts, w)
-          and (not fails_at(formula, risks.size, division, page) or has_a_negative(parts, w))
-      }
-    }
-  } by {
-    unfold fails_at(formula, risks.size, division, page)
   }
 
   prove every w: World {

@@ -50,7 +50,6 @@ fn Curve.find_piece(self, x: Fraction) -> Int {
 
   var low = 0, high = @points.size
   while low < high {
-    invariant 0 <= low <= high <= @points.size
     invariant low == 0 or @points[low - 1].x.number().is_at_most(x.number())
     invariant high == @points.size or x.number().is_at_most(@points[high].x.number())
 
@@ -119,11 +118,7 @@ pub fn Formula.values(self, page: [Fraction]) -> List<Fraction?> {
   claim result.size == @nodes.size, @has_worths(page, result)
 
   var values = List<Fraction?>()
-  for id, node in @nodes {
-    invariant values.size == id, @has_worths(page, values)
-
-    values.push(@evaluate(node.expression, page, values))
-  }
+  for node in @nodes { values.push(@evaluate(node.expression, page, values)) }
 
   values
 }

@@ -41,7 +41,6 @@ pub const one = Fraction { parts: :small(1, 1) }
 
 pub fn whole(n: Int) -> Fraction {
   claim result.number() == number.whole(n) by {
-    number.spell_whole(n)
     is_worth(result, number.whole(n), Ratio { top: n, bottom: 1 })
   }
 
@@ -124,9 +123,7 @@ pub fn Fraction.is_zero(self) -> Bool {
 
 pub fn Fraction.is_below(self, other: Fraction) -> Bool {
   claim result == not other.value().is_at_most(@value())
-  claim result == @number().is_below(other.number()) by {
-    number.compare(other.number(), other.value(), @number(), @value())
-  }
+  claim result == @number().is_below(other.number())
 
   if @parts is :small(a, b) and other.parts is :small(c, d) { return a * d < c * b }
   @top().mul(other.bottom()).compare(other.top().mul(@bottom())) < 0
@@ -242,7 +239,6 @@ pub fn Fraction.floor(self) -> Fraction {
   proof {
     n = division.quotient.value()
     number.floor_is(@number(), @value(), n)
-    number.spell_whole(n)
     is_worth(floor, number.whole(n), Ratio { top: n, bottom: 1 })
   }
 
@@ -267,11 +263,7 @@ pub fn Fraction.ceiling(self) -> Fraction {
 
 pub fn Fraction.is_whole(self) -> Bool {
   claim if result { @value().bottom == 1 }
-  claim if result { @number().is_whole() } by {
-    number.spell_whole(@value().top)
-    number.is_whole(@value().top)
-    is_worth(self, number.whole(@value().top), Ratio { top: @value().top, bottom: 1 })
-  }
+  claim if result { @number().is_whole() } by { number.is_whole(@value().top) }
 
   @bottom().to_int() == 1
 }

@@ -17,11 +17,6 @@ pub spec fn Interval.has_no_gap(self) -> Bool {
     or (@high is some(high) and high.number().is_at_most(number.zero()))
 }
 
-pub proof fn has_between(range: Interval, a: Number, x: Number, b: Number) {
-  require range.has_no_gap(), range.has(a), range.has(b), x.is_between(a, b) or x.is_between(b, a)
-  claim range.has(x)
-}
-
 spec fn is_lower_bound(end: Fraction?, x: Number) -> Bool {
   end is not some(low) or low.number().is_at_most(x)
 }
@@ -187,7 +182,6 @@ pub fn Interval.plus(self, other: Interval) -> Interval {
     }
   } by {
     number.sums_keep_order(number.zero(), x, number.zero(), y)
-    number.sums_keep_order(x, number.zero(), y, number.zero())
   }
 
   may_cancel = (@may_be_negative() and other.may_be_positive())
@@ -221,14 +215,6 @@ fn sum_of_ends(a: Fraction?, b: Fraction?) -> Fraction? {
     }
   } by {
     number.sums_keep_order(x, left.number(), y, right.number())
-  }
-
-  prove every x: Number {
-    every y: Number {
-      if is_lower_bound(a, x) and is_lower_bound(b, y) { sum.number().is_at_most(x.plus(y)) }
-    }
-  } by {
-    number.sums_keep_order(left.number(), x, right.number(), y)
   }
 
   sum
@@ -337,7 +323,6 @@ fn Magnitude.inverse(self) -> Interval {
   } by {
     number.inverse_sign(x)
     if @most is some(most) { number.inverses_swap_order(x, most.number()) }
-    if @least.number() != number.zero() { number.inverses_swap_order(@least.number(), x) }
   }
 
   Interval {

@@ -34,10 +34,6 @@ pub fn lower(formula: Formula) -> Lowered {
   var lowered = Lowered { terms: Terms(formula.signals) }
   for id, node in formula.nodes {
     invariant lowered.values.size == id, lowered.terms.variables == formula.signals
-    invariant has_only_true_curves(lowered.terms)
-    invariant every earlier in 0..id {
-      formula.has_parts_of(formula.nodes[earlier].expression, earlier)
-    }
 
     invariant every w: World {
       if lowered.terms.fits(w) { follows(lowered.values, formula, w) }
@@ -164,14 +160,6 @@ fn lower_curve(edit terms: Terms, curve: Curve, argument: TermId) -> TermId {
   body = join_pieces(edit terms, argument, pieces, curve.points)
   prove every w: World {
     if terms.fits(w) and w.of(argument) is some(x) { w.of(body) == curve.worth(x) }
-  } by {
-    prove are_all_worth(
-      pieces,
-      curve.points,
-      w.number(argument),
-      curve.worth(w.number(argument)),
-      w,
-    )
   }
 
   (least, greatest) = slope_limits(curve)
@@ -213,9 +201,6 @@ fn lower_pieces(edit terms: Terms, curve: Curve, argument: TermId) -> List<TermI
   var pieces = List<TermId>()
   for i in 0..points.size + 1 {
     invariant terms.extends(old terms), pieces.size == i
-    invariant every w: World {
-      if terms.fits(w) and w.of(argument) is some(x) { are_on_curve(pieces, curve, x, w) }
-    }
 
     pieces.push(lower_piece(edit terms, curve, i, argument))
   }
@@ -252,10 +237,6 @@ fn join_pieces(edit terms: Terms, argument: TermId, pieces: [TermId], points: [P
       if terms.fits(w) and w.of(argument) is some(x) and are_all_worth(pieces, points, x, y, w) {
         w.of(result) == y
       }
-    }
-  } by {
-    if points.size > 0 {
-      halves_are_worth(pieces, points, points.size / 2, w.number(argument), y, w)
     }
   }
 

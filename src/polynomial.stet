@@ -103,12 +103,6 @@ fn Polynomial.add_multiple(edit self, other: Polynomial, factor: Fraction, monom
         .plus(total(entries, i, w).times(factor.number().times(product_of(monomial, w))))
     }
 
-    invariant every w: World {
-      if (old self).is_defined(w) and other.is_defined(w) and has_values(monomial, w) {
-        @is_defined(w)
-      }
-    }
-
     (own, coefficient) = (other.coefficients.key_at(i), other.coefficients.value_at(i))
     spec before = self
     if monomial.is_empty() {
@@ -190,10 +184,6 @@ pub fn Polynomial.times(self, other: Polynomial) -> Polynomial {
       product.worth(w) == total(entries, i, w).times(other.worth(w))
     }
 
-    invariant every w: World {
-      if @is_defined(w) and other.is_defined(w) { product.is_defined(w) }
-    }
-
     product.add_multiple(other, @coefficients.value_at(i), @coefficients.key_at(i))
     prove every w: World {
       product.worth(w) == total(entries, i + 1, w).times(other.worth(w))
@@ -229,10 +219,6 @@ pub fn Polynomial.rewritten(
   }
 
   for _ in 0..max_rewrites {
-    invariant every w: World {
-      if known.worth(w) == value.worth(w) { equal.worth(w) == @worth(w) }
-    }
-
     multiples = equal.coefficients.filter_map(
       (monomial, coefficient) => (try divided(monomial, lead), coefficient)
     )
@@ -318,9 +304,7 @@ fn monomial_bounds(
 
   var product = interval.exactly(coefficient), start = 0
   for end in 1..monomial.size + 1 {
-    invariant 0 <= start < end, start < monomial.size or start == end - 1
     invariant end <= monomial.size or start == monomial.size
-    invariant every i in start..min(end, monomial.size) { monomial[i] == monomial[start] }
     invariant every w: World {
       if are_within(ranges, w) {
         product.has(coefficient.number().times(product_of(monomial[..start], w)))

@@ -32,21 +32,14 @@ pub fn power_of_ten_within(limit: Fraction) -> Fraction {
 
   ten = fraction.whole(10)
   var power = one
-  proof {
-    number.wholes(1, 0)
-    number.wholes(10, 0)
-  }
+  proof { number.wholes(10, 0) }
 
   while power.is_below(limit) {
-    invariant number.zero().is_below(power.number())
-
     proof number.scaling_keeps_order(power.number(), number.zero(), ten.number())
     power = power.times(ten)
   }
 
   while limit.is_below(power) {
-    invariant number.zero().is_below(power.number())
-
     proof number.quotient_is_positive(power.number(), ten.number())
     power = power.over(ten)
   }

@@ -165,17 +165,7 @@ fn Frontier.add_all(edit self, terms: Terms, question: Question, regions: [Regio
     }
   }
 
-  for done, each in regions {
-    invariant if (old self).is_true(question.goal, terms) { @is_true(question.goal, terms) }
-    invariant every w: World {
-      if (old self).has(w, question)
-          or (question.asks_of(w, terms) and splitting.is_in_one(regions[..done], w)) {
-        @has(w, question)
-      }
-    }
-
-    @add(terms, question, each)
-  }
+  for each in regions { @add(terms, question, each) }
 }
 
 fn Frontier.take_open(edit self, wants_worst: Bool) -> Piece? {

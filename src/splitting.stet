@@ -35,13 +35,6 @@ pub fn split(terms: Terms, goal: TermId, region: Region, edit bounds: Bounds) ->
   var survey = Survey {}
   sources = sources_of_doubt(terms, goal, edit bounds)
   for id in sources {
-    invariant bounds.keeps(old bounds)
-    invariant every w: World {
-      if (old bounds).is_of(terms) and (old bounds).covers(w) and w.defines(goal) {
-        survey.is_defined(w)
-      }
-    }
-
     if bounds.possible_arms(terms.all[id]).size > 1 {
       return split_cases(terms, id, region, edit bounds)
     }
@@ -124,11 +117,6 @@ fn doubtful_factors(term: Term, edit bounds: Bounds) -> List<TermId> {
 
   var factors = List<TermId>()
   for each in term.operands() {
-    invariant bounds.keeps(old bounds)
-    invariant every w: World {
-      if term.worth(w) is not none { are_defined(factors, w) }
-    }
-
     if bounds.of(each).has_both_signs() { factors.push(each) }
   }
 

@@ -282,17 +282,7 @@ pub fn Terms.total(edit self, parts: [TermId]) -> TermId {
   }
 
   var total = zero
-  for done, id in parts {
-    invariant @extends(old self)
-    invariant every w: World {
-      if @fits(w) and every each in parts { w.defines(each) } {
-        w.of(total) == total_of(parts[..done], w)
-      }
-    }
-
-    prove parts[..done + 1][..done] == parts[..done]
-    total = @sum(total, id)
-  }
+  for id in parts { total = @sum(total, id) }
 
   total
 }
@@ -327,7 +317,6 @@ pub fn Terms.product(edit self, a: TermId, b: TermId) -> TermId {
       w.of(rest) is some(z) and factor.number().times(z) == x.times(y)
     }
   } by {
-    number.square(w.number(a_rest))
     number.products_pair_up(
       a_factor.number(),
       b_factor.number(),

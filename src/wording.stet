@@ -19,7 +19,6 @@ fn rounded_down(value: Fraction) -> Fraction {
   step = scale.over(fraction.whole(1000))
   steps = value.over(step).floor()
   proof {
-    number.wholes(1000, 0)
     number.quotient_is_positive(scale.number(), number.whole(1000))
     number.divides(value.number(), step.number())
     number.scaling_keeps_order(steps.number(), value.number().over(step.number()), step.number())

@@ -21,7 +21,6 @@ proof fn goal_is_met(
   claim study.is_nearly_right(earlier, change, question.region)
   claim question.skips_lone_values or study.is_right(earlier, change, question.region, no_values())
 
-  unfold question.is_true(later)
   prove every lone: LoneValues {
     if question.is_true_except(lone, later) {
       study.is_right(
@@ -128,8 +127,6 @@ proof fn steps_are_right(
         world_of(given, lowered, stepped, raised, false),
       )
       (score, x) = (lowered.values[given.score], page.values[study.signal])
-      world.is_at_its_point(w, page.values)
-      world.is_at_its_point(next, raised.values)
       prove are_compared(stepped, :nothing, w, :step_up(study.signal), next),
         lowered.terms.has_true_curves(w, next)
       prove region.has(w) by {
@@ -164,7 +161,6 @@ proof fn steps_add_up(given: Formula, signal: Size, direction: Direction) {
       }
     }
   } by {
-    prove given.signals[signal].admits(page.with_value(signal, value).values[signal])
     walk_up(given, signal, direction, page, value)
   }
 }
@@ -188,16 +184,12 @@ proof fn walk_up(
 
   (start, next) = (page.values[signal], step_up(page, signal))
   prove given.signals[signal].admits(start)
-  if start == value {
-    prove page.with_value(signal, value) == page
-  } else {
+  if start == value {} else {
     n = start.floor()
-    number.wholes(n, value.floor())
     number.wholes(n, 1)
     number.wholes(n, n + 1)
     number.wholes(n + 1, value.floor())
     number.is_whole(n + 1)
-    prove given.signals[signal].admits(next.values[signal]), given.admits(next)
     prove is_right_step(given, signal, direction, page)
     prove next.with_value(signal, value) == page.with_value(signal, value)
     walk_up(given, signal, direction, next, value)

@@ -92,7 +92,6 @@ proof fn mix_scales(k: Number, a: Number, b: Number, t: Number) {
 
   s = number.one().minus(t)
   number.products_regroup(k, a, s)
-  number.products_regroup(k, b, t)
   number.distributes(k, a.times(s), b.times(t))
 }
 
@@ -102,7 +101,6 @@ proof fn mix_is_offset(a: Number, b: Number, t: Number) {
   number.distributes(a, number.one().minus(t), t)
   number.cancels(number.one(), t)
   number.cancels(b, a)
-  prove mix(a, a, t) == a
   mix_adds(a, a, number.zero(), b.minus(a), t)
 }
 
@@ -113,10 +111,8 @@ proof fn position_of(x: Number, low: Number, high: Number) {
   claim mix(low, high, t) == x, t.is_between(number.zero(), number.one())
 
   (offset, width) = (x.minus(low), high.minus(low))
-  unfold position(x, low, high)
   mix_is_offset(low, high, t)
   number.cancels(x, low)
-  number.cancels(high, low)
   number.divides(offset, width)
   number.adding_keeps_order(x, high, low.negated())
   number.wholes(0, 1)
@@ -135,7 +131,6 @@ proof fn mix_is_between(a: Number, b: Number, t: Number) {
   number.scaling_keeps_order(t, number.one(), gap)
   if a.is_at_most(b) {
     number.adding_keeps_order(number.zero(), gap.times(t), a)
-    number.adding_keeps_order(gap.times(t), gap, a)
   } else {
     number.adding_keeps_order(gap.times(t), number.zero(), a)
     number.adding_keeps_order(gap, gap.times(t), a)
@@ -159,7 +154,6 @@ proof fn blend_is_within(
     blend_is_within(range, parts, rounds - 1, first, t, w)
     blend_is_within(range, parts, rounds - 1, first + 1, t, w)
     mix_is_between(a, b, t)
-    interval.has_between(range, a, mix(a, b, t), b)
   }
 }
 
@@ -215,7 +209,6 @@ proof fn mix_of_rising(k: Number, count: Int, a: Number, b: Number, t: Number) {
   number.distributes(b, n, number.one())
   mix_adds(n.times(a), n.times(b), number.zero(), b, t)
   mix_scales(n, a, b, t)
-  prove mix(number.zero(), b, t) == t.times(b)
   mix_scales(k, n.times(a), number.whole(count + 1).times(b), t)
   number.distributes(k, n.times(mix(a, b, t)), t.times(b))
   number.products_regroup(k, t, b)
@@ -231,7 +224,6 @@ proof fn mix_of_falling(k: Number, count: Int, a: Number, b: Number, t: Number) 
   number.distributes(a, n, number.one())
   mix_adds(n.times(a), n.times(b), a, number.zero(), t)
   mix_scales(n, a, b, t)
-  prove mix(a, number.zero(), t) == s.times(a)
   mix_scales(k, number.whole(count + 1).times(a), n.times(b), t)
   number.distributes(k, n.times(mix(a, b, t)), s.times(a))
   number.products_regroup(k, s, a)
@@ -255,7 +247,6 @@ proof fn shares_move(
     == a.plus(b).plus(x.times(number.whole(count + 1).times(middle)))
 
   (upper, lower, n) = (high.times(t), low.times(number.one().minus(t)), number.whole(count))
-  unfold mix(low, high, t)
   number.sums_pair_up(a, upper.times(middle), b, lower.times(middle))
   number.distributes(middle, upper, lower)
   number.sums_regroup(a.plus(b), x.times(middle), x.times(n.times(middle)))
@@ -293,8 +284,11 @@ proof fn next_round(
     high.times(number.whole(i).times(mix(before, middle, t))),
     low.times(number.whole(left).times(mix(middle, after, t))),
   )
+
+  // The two that are mixed each have a share at the top, one at the bottom and one at the value.
   prove partway(parts, rounds, i, low, high, t, w) == a0.plus(b0).plus(c0)
   prove partway(parts, rounds, i + 1, low, high, t, w) == a1.plus(b1).plus(c1)
+
   prove partway(parts, rounds + 1, i, low, high, t, w)
     == a.plus(b).plus(x.times(number.whole(rounds + 1).times(middle)))
   prove mix(c0, c1, t) == x.times(m.times(middle)) by {
@@ -325,11 +319,7 @@ proof fn first_round(
   (a, b) = (worth_at(parts, i - 1, w), worth_at(parts, i, w))
   (j, k) = (number.whole(i), number.whole(parts.size - i))
   (upper, lower) = (high.times(j.times(a)), low.times(k.times(b)))
-  prove partway(parts, 0, i, low, high, t, w) == upper.plus(lower)
-  number.products_regroup(high, j, a)
-  number.products_regroup(a, high.times(j), share)
   number.products_regroup(low, k, b)
-  number.products_regroup(b, low.times(k), share)
   number.distributes(share, upper, lower)
   number.sums_regroup(plus, share.times(upper), share.times(lower))
 }
@@ -384,7 +374,6 @@ proof fn blend_is_multiplied(
 
   n = number.whole(parts.size)
   blend_partway(parts, next, parts.size, 0, low, high, plus, t, w)
-  prove partway(parts, parts.size, 0, low, high, t, w) == x.times(value.times(n))
   number.wholes(parts.size, 0)
   number.products_regroup(x, value, n)
   number.divides(x.times(value), n)

@@ -69,5 +69,4 @@ proof fn fractions_add(x: Number, a: Number, y: Number, b: Number) {
   number.distributes(a, x, y)
   number.distributes(a.times(b), x, y)
   number.products_regroup(x, a, b)
-  number.products_regroup(y, b, a)
 }

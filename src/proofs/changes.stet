@@ -73,9 +73,6 @@ proof fn extreme_change(a: Number, b: Number, c: Number, d: Number) {
   claim c.max(d).minus(a.max(b)).is_among(c.minus(a), d.minus(b))
 
   changes_compare(a, a, c, d)
-  changes_compare(a, a, d, c)
-  changes_compare(b, b, c, d)
-  changes_compare(b, b, d, c)
   changes_compare(a, b, c, c)
   changes_compare(b, a, c, c)
   changes_compare(a, b, d, d)
@@ -97,6 +94,5 @@ proof fn one_more_power(slope: Number, x: Number, y: Number, count: Int, n: Int)
   number.distributes(y.minus(x), slope, product)
   number.distributes_over_minus(product, y, x)
   number.products_regroup(p, q, y)
-  number.products_regroup(x, p, q)
   number.gaps_add_up(product.times(x), product.times(y), y.power(n))
 }

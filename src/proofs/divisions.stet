@@ -48,7 +48,6 @@ proof fn failure_is_a_division(given: Formula, id: Int, division: Int, page: Exa
     and b < division
     and given.worth(b, page) == number.zero()
 
-  unfold fails_at(given, id, division, page)
   prove every a in 0..id {
     if fails_at(given, a, division, page) {
       0 <= division < given.nodes.size
@@ -110,9 +109,7 @@ proof fn has_a_worth(given: Formula, id: Int, page: ExactPage) {
     has_a_worth(given, a, page)
   }
 
-  expression = given.nodes[id].expression
   prove not fails_at(given, id, id, page)
-  prove given.worth_of(expression, id, page) is not none by { cases expression }
 }
 
 proof fn all_are_safe(given: Formula) {
@@ -175,6 +172,5 @@ proof fn risks_add_up(parts: [TermId], w: World) {
     front = parts[..parts.size - 1]
     risks_add_up(front, w)
     number.sums_keep_order(terms.total_of(front, w), number.zero(), w.number(last), number.zero())
-    number.sums_keep_order(w.number(last), number.zero(), terms.total_of(front, w), number.zero())
   }
 }

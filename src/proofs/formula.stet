@@ -19,11 +19,6 @@ pub proof fn inputs_rise(curve: Curve, i: Int, j: Int) {
   claim curve.points[i].x.number().is_below(curve.points[j].x.number())
 
   if i < j - 1 { inputs_rise(curve, i, j - 1) }
-  number.in_order(
-    curve.points[j].x.number(),
-    curve.points[i].x.number(),
-    curve.points[j - 1].x.number(),
-  )
 }
 
 // Two pieces meet at each point.
@@ -59,7 +54,6 @@ proof fn on_piece_from(curve: Curve, next: Int, x: Number, first: Int) {
   if first < next {
     on_piece_from(curve, next, x, first + 1)
     if first < next - 1 { inputs_rise(curve, first, next - 1) }
-    number.in_order(curve.points[next - 1].x.number(), x, curve.points[first].x.number())
     pieces_meet(curve, first)
   }
 }

@@ -34,7 +34,6 @@ proof fn spell_power(x: Number, r: Ratio, exponent: Int) {
   require x.is_spelled(r)
   claim x.power(exponent).is_spelled(power_of(r, exponent))
 
-  number.spell_whole(1)
   if exponent > 0 {
     spell_power(x, r, exponent - 1)
     number.spell_product(x, r, x.power(exponent - 1), power_of(r, exponent - 1))

@@ -54,19 +54,12 @@ proof fn one_more_node(values: [TermId], value: TermId, given: Formula, w: World
 
   claim follows(values + [value], given, w)
 
-  unfold follows(values, given, w)
-  prove not w.is_total or w.defines(value) by { cases expression }
   prove every page: ExactPage {
     if w.is_at(page.values) { has_worths(values + [value], given, page, w) }
   } by {
-    prove has_worths(values, given, page, w)
     prove given.worth_of(expression, values.size, page) is not some(x)
-        or worth_in(expression, values, given, w) == x by {
-      cases expression
-    }
+      or worth_in(expression, values, given, w) == x
   }
-
-  unfold follows(values + [value], given, w)
 }
 
 // What `bend_at` is worth, when its two sides are x and y.
@@ -131,7 +124,6 @@ proof fn one_more_curve(
     )
     prove before.has_true_curves(w, v), term.is_true_curve(w, v)
     unfold before.has_true_curves(w, v)
-    unfold after.has_true_curves(w, v)
   }
 }
 
@@ -146,23 +138,6 @@ spec fn are_all_worth(pieces: [TermId], points: [Point], x: Number, y: Number, w
         and (i == points.size or x.is_at_most(points[i].x.number())) {
       w.of(pieces[i]) == y
     }
-  }
-}
-
-proof fn halves_are_worth(
-  pieces: [TermId],
-  points: [Point],
-  middle: Int,
-  x: Number,
-  y: Number,
-  w: World,
-) {
-  require are_all_worth(pieces, points, x, y, w), 0 <= middle < points.size
-
-  spec edge = points[middle].x.number()
-  claim if x.is_at_most(edge) { are_all_worth(pieces[..=middle], points[..middle], x, y, w) }
-  claim if edge.is_at_most(x) {
-    are_all_worth(pieces[middle + 1..], points[middle + 1..], x, y, w)
   }
 }
 

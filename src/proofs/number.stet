@@ -32,9 +32,6 @@ proof fn lowest_is_unique(a: Ratio, b: Ratio) {
       Ratio { top: b.bottom, bottom: b_rest },
     )
   }
-
-  unfold lowest(a)
-  unfold lowest(b)
 }
 
 // The lemmas below carry this through arithmetic.
@@ -93,7 +90,6 @@ pub proof fn spell_negation(a: Number, r: Ratio) {
   require a.is_spelled(r)
   claim a.negated().is_spelled(r.negated())
 
-  spell_ratio(a.ratio.negated())
   respell(a.negated(), a.ratio.negated(), r.negated())
 }
 
@@ -101,7 +97,6 @@ pub proof fn spell_inverse(a: Number, r: Ratio) {
   require a.is_spelled(r), r.top != 0
   claim a.inverse().is_spelled(r.inverse())
 
-  spell_ratio(a.ratio.inverse())
   respell(a.inverse(), a.ratio.inverse(), r.inverse())
 }
 
@@ -129,12 +124,8 @@ pub proof fn wholes(m: Int, n: Int) {
   claim whole(m).plus(whole(n)) == whole(m + n)
 
   (r, s) = (Ratio { top: m, bottom: 1 }, Ratio { top: n, bottom: 1 })
-  spell_whole(m)
-  spell_whole(n)
-  spell_whole(m + n)
   spell_sum(whole(m), r, whole(n), s)
   compare(whole(m), r, whole(n), s)
-  compare(whole(m).plus(whole(n)), r.plus(s), whole(m + n), Ratio { top: m + n, bottom: 1 })
 }
 
 pub proof fn negation(a: Number) {
@@ -144,11 +135,7 @@ pub proof fn negation(a: Number) {
   claim zero().is_at_most(a.negated()) == a.is_at_most(zero())
 
   (r, unit) = (a.ratio, Ratio { top: 1, bottom: 1 })
-  spell(a)
-  spell_whole(1)
-  spell_negation(a, r)
   spell_negation(a.negated(), r.negated())
-  spell_negation(one(), unit)
   spell_sum(a, r, a.negated(), r.negated())
   spell_product(a, r, one().negated(), unit.negated())
   signs(a, r)
@@ -177,9 +164,7 @@ pub proof fn sums_regroup(a: Number, b: Number, c: Number) {
 
   (r, s, t) = (a.ratio, b.ratio, c.ratio)
   spell_pair(a, b)
-  spell_pair(b, c)
   spell_sum(a.plus(b), r.plus(s), c, t)
-  spell_sum(a, r, b.plus(c), s.plus(t))
   compare(a.plus(b).plus(c), r.plus(s).plus(t), a.plus(b.plus(c)), r.plus(s.plus(t)))
 }
 
@@ -188,9 +173,7 @@ pub proof fn products_regroup(a: Number, b: Number, c: Number) {
 
   (r, s, t) = (a.ratio, b.ratio, c.ratio)
   spell_pair(a, b)
-  spell_pair(b, c)
   spell_product(a.times(b), r.times(s), c, t)
-  spell_product(a, r, b.times(c), s.times(t))
   compare(a.times(b).times(c), r.times(s).times(t), a.times(b.times(c)), r.times(s.times(t)))
 }
 
@@ -199,8 +182,6 @@ pub proof fn distributes(a: Number, b: Number, c: Number) {
 
   (r, s, t) = (a.ratio, b.ratio, c.ratio)
   spell_pair(a, b)
-  spell_pair(b, c)
-  spell_pair(a, c)
   spell_product(a, r, b.plus(c), s.plus(t))
   spell_sum(a.times(b), r.times(s), a.times(c), r.times(t))
   compare(
@@ -221,7 +202,6 @@ pub proof fn adding_keeps_order(a: Number, b: Number, c: Number) {
   claim a.plus(c).is_at_most(b.plus(c)) == a.is_at_most(b)
 
   spell_pair(a, c)
-  spell_pair(b, c)
   compare(a.plus(c), a.ratio.plus(c.ratio), b.plus(c), b.ratio.plus(c.ratio))
 }
 
@@ -245,12 +225,6 @@ proof fn scaled_ratios(a: Ratio, b: Ratio, c: Ratio) {
 
   (gap, size) = (b.top * a.bottom - a.top * b.bottom, c.top * c.bottom)
   prove a.times(c).is_at_most(b.times(c)) == (gap * size >= 0)
-  sign_of_product(c.top, c.bottom)
-  sign_of_product(gap, size)
-}
-
-proof fn sign_of_product(m: Int, n: Int) {
-  claim (m * n > 0) == ((m > 0 and n > 0) or (m < 0 and n < 0)), (m * n == 0) == (m == 0 or n == 0)
 }
 
 // The prover applies these three by itself.
@@ -297,7 +271,6 @@ pub proof fn cancels(a: Number, b: Number) {
   claim zero().is_at_most(a.minus(b)) == b.is_at_most(a)
 
   sums_regroup(a, b, b.negated())
-  sums_regroup(a, b.negated(), b)
   negation(b)
   adding_keeps_order(b, a, b.negated())
 }
@@ -307,7 +280,6 @@ pub proof fn divides(a: Number, b: Number) {
   claim if b != zero() { a.times(b).over(b) == a and a.over(b).times(b) == a }
 
   products_regroup(a, b, b.inverse())
-  products_regroup(a, b.inverse(), b)
   inversion(b)
 }
 
@@ -328,10 +300,8 @@ pub proof fn negation_spreads(a: Number, b: Number) {
   negation(b)
   negation(a.times(b))
   negation(a.plus(b))
-  negation(one())
   products_regroup(b, a, less_one)
   distributes(less_one, a, b)
-  wholes(1, 0)
   scaling_keeps_order(a, b, less_one)
 }
 
@@ -340,10 +310,7 @@ pub proof fn sums_keep_order(a: Number, b: Number, c: Number, d: Number) {
   claim if a.is_below(b) and c.is_at_most(d) { a.plus(c).is_below(b.plus(d)) }
 
   adding_keeps_order(a, b, c)
-  adding_keeps_order(b, a, c)
   adding_keeps_order(c, d, b)
-  in_order(a.plus(c), b.plus(c), b.plus(d))
-  in_order(b.plus(c), b.plus(d), a.plus(c))
 }
 
 // Both x * y and the bound are compared with x * limit.
@@ -354,7 +321,6 @@ pub proof fn product_is_bounded(x: Number, y: Number, end: Number, limit: Number
 
   scaling_keeps_order(y, limit, x)
   scaling_keeps_order(x, end, limit)
-  in_order(x.times(y), x.times(limit), end.times(limit))
 }
 
 pub proof fn inverse_sign(a: Number) {
@@ -363,15 +329,10 @@ pub proof fn inverse_sign(a: Number) {
   claim a.negated().inverse() == a.inverse().negated()
 
   inversion(a)
-  inversion(a.negated())
-  negation(a)
-  wholes(0, 1)
-  wholes(1, 0)
   scaling_keeps_order(zero(), a.inverse(), a)
   negation_spreads(a, a.inverse().negated())
   negation_spreads(a.inverse(), a)
   negation(one())
-  negation(a.inverse())
   divides(a.inverse().negated(), a.negated())
 }
 
@@ -379,9 +340,7 @@ pub proof fn inverses_swap_order(a: Number, b: Number) {
   require zero().is_below(a), a.is_at_most(b)
   claim b.inverse().is_at_most(a.inverse())
 
-  in_order(a, b, zero())
   inversion(a)
-  inversion(b)
   inverse_sign(b)
   scaling_keeps_order(a, b, b.inverse())
   scaling_keeps_order(b.inverse(), a.inverse(), a)
@@ -395,11 +354,9 @@ pub proof fn powers_keep_order(a: Number, b: Number, exponent: Int) {
   if exponent > 0 {
     (p, q) = (a.power(exponent - 1), b.power(exponent - 1))
     powers_keep_order(a, b, exponent - 1)
-    in_order(zero(), a, b)
     scaling_keeps_order(zero(), p, a)
     scaling_keeps_order(p, q, b)
     scaling_keeps_order(a, b, p)
-    in_order(a.times(p), b.times(p), b.times(q))
   }
 }
 
@@ -410,7 +367,6 @@ pub proof fn power_signs(a: Number, exponent: Int) {
   claim a == zero() or power != zero()
   claim a.negated().power(exponent) == if exponent % 2 == 0 { power } else { power.negated() }
 
-  wholes(0, 1)
   if exponent > 0 {
     less = a.power(exponent - 1)
     power_signs(a, exponent - 1)
@@ -424,8 +380,6 @@ pub proof fn power_signs(a: Number, exponent: Int) {
 pub proof fn floor_is_greatest(a: Number, n: Int) {
   claim whole(n).is_at_most(a) == (n <= a.floor())
 
-  spell(a)
-  spell_whole(n)
   compare(whole(n), Ratio { top: n, bottom: 1 }, a, a.ratio)
   unfold a.floor()
 }
@@ -435,20 +389,14 @@ pub proof fn floor_is(a: Number, r: Ratio, n: Int) {
   claim a.floor() == n
 
   spell_whole(n)
-  spell_whole(n + 1)
-  compare(whole(n), Ratio { top: n, bottom: 1 }, a, r)
   compare(whole(n + 1), Ratio { top: n + 1, bottom: 1 }, a, r)
   floor_is_greatest(a, n)
-  floor_is_greatest(a, n + 1)
 }
 
 pub proof fn is_whole(n: Int) {
   claim whole(n).is_whole(), whole(n).floor() == n, whole(n).negated() == whole(-n)
 
-  spell_whole(n)
   floor_is(whole(n), Ratio { top: n, bottom: 1 }, n)
-  wholes(-n, n)
-  cancels(whole(-n), whole(n))
 }
 
 // No whole number is strictly between `a`'s floor and the next one.
@@ -459,7 +407,6 @@ pub proof fn whole_gap(x: Number, a: Number) {
   claim if x.is_at_most(a) { x.is_at_most(floor) } else { floor.plus(one()).is_at_most(x) }
 
   floor_is_greatest(a, x.floor())
-  wholes(x.floor(), a.floor())
   wholes(a.floor(), 1)
   wholes(a.floor() + 1, x.floor())
 }
@@ -493,22 +440,18 @@ pub proof fn sums_swap(a: Number, b: Number, c: Number) {
   claim a.plus(b).plus(c) == a.plus(c).plus(b), a.plus(b).plus(c) == a.plus(b.plus(c))
 
   sums_regroup(a, b, c)
-  sums_regroup(a, c, b)
 }
 
 pub proof fn products_swap(a: Number, b: Number, c: Number) {
   claim a.times(b).times(c) == a.times(c).times(b), a.times(b).times(c) == a.times(b.times(c))
 
   products_regroup(a, b, c)
-  products_regroup(a, c, b)
 }
 
 pub proof fn sums_pair_up(a: Number, b: Number, c: Number, d: Number) {
   claim a.plus(b).plus(c.plus(d)) == a.plus(c).plus(b.plus(d))
 
   sums_regroup(a.plus(b), c, d)
-  sums_swap(a, b, c)
-  sums_regroup(a.plus(c), b, d)
 }
 
 pub proof fn products_pair_up(a: Number, b: Number, c: Number, d: Number) {
@@ -516,10 +459,7 @@ pub proof fn products_pair_up(a: Number, b: Number, c: Number, d: Number) {
 
   products_regroup(a.times(b), c, d)
   products_swap(a, b, c)
-  products_regroup(a.times(c), b, d)
 }
-
-pub proof fn square(a: Number) { claim a.power(2) == a.times(a) }
 
 pub proof fn distributes_over_minus(a: Number, b: Number, c: Number) {
   claim a.times(b.minus(c)) == a.times(b).minus(a.times(c))
@@ -555,15 +495,10 @@ pub proof fn scaling_keeps_between(x: Number, a: Number, b: Number, factor: Numb
 
   scaling_keeps_order(a, x, factor)
   scaling_keeps_order(x, b, factor)
-  scaling_keeps_order(x, a, factor)
-  scaling_keeps_order(b, x, factor)
 }
 
 pub proof fn adding_keeps_between(x: Number, a: Number, b: Number, offset: Number) {
   claim if x.is_among(a, b) { x.plus(offset).is_among(a.plus(offset), b.plus(offset)) }
 
   adding_keeps_order(a, x, offset)
-  adding_keeps_order(x, b, offset)
-  adding_keeps_order(x, a, offset)
-  adding_keeps_order(b, x, offset)
 }

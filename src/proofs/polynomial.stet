@@ -42,7 +42,6 @@ proof fn product_of_both(a: [Atom], b: [Atom], w: World) {
   if b.last() is some(last) {
     rest = b[..b.size - 1]
     product_of_both(a, rest, w)
-    prove (a + b)[..a.size + b.size - 1] == a + rest
     number.products_regroup(product_of(a, w), product_of(rest, w), w.number(last))
   }
 }
@@ -50,8 +49,6 @@ proof fn product_of_both(a: [Atom], b: [Atom], w: World) {
 proof fn product_without(a: [Atom], i: Int, w: World) {
   require 0 <= i < a.size
   claim product_of(a, w) == product_of(a.without(i), w).times(w.number(a[i]))
-
-  prove a == a[..i + 1] + a[i + 1..], a[..i + 1][..i] == a[..i], a.without(i) == a[..i] + a[i + 1..]
 
   product_of_both(a[..i + 1], a[i + 1..], w)
   product_of_both(a[..i], a[i + 1..], w)
@@ -63,12 +60,9 @@ proof fn product_in_any_order(a: [Atom], b: [Atom], w: World) {
   decreases a.size
   claim product_of(a, w) == product_of(b, w)
 
-  permutation_size(a, b)
   if a.last() is some(last) {
-    prove b.has(last)
     if b.find_where(each => each == last) is some(i) {
       product_without(b, i, w)
-      prove is_permutation(a[..a.size - 1], b.without(i))
       product_in_any_order(a[..a.size - 1], b.without(i), w)
     }
   }
@@ -125,8 +119,6 @@ proof fn one_more_multiple(
   claim start.plus(done.times(scale)).plus(c.times(factor).times(own.times(other)))
     == start.plus(done.plus(c.times(own)).times(scale))
 
-  number.products_swap(c, factor, own.times(other))
-  number.products_swap(c, own, scale)
   number.products_swap(own, other, factor)
   number.distributes(scale, done, c.times(own))
   number.sums_regroup(start, done.times(scale), c.times(own).times(scale))
@@ -148,7 +140,6 @@ proof fn product_of_run(monomial: [Atom], start: Int, end: Int, w: World) {
 
   if start < end {
     product_of_run(monomial, start, end - 1, w)
-    prove monomial[..end][..end - 1] == monomial[..end - 1]
     number.products_regroup(product_of(monomial[..start], w), x.power(end - 1 - start), x)
   }
 }
@@ -162,9 +153,7 @@ proof fn product_of_rest(monomial: [Atom], unknown: Atom, w: World) {
     front = monomial[..monomial.size - 1]
     kept = front.filter(each => each != unknown)
     product_of_rest(front, unknown, w)
-    prove monomial == front + [last]
     prove rest == if last == unknown { kept } else { kept + [last] }
-    product_of_both(kept, [last], w)
     number.products_swap(
       product_of(kept, w),
       w.number(unknown).power(front.size - kept.size),
@@ -177,9 +166,7 @@ proof fn total_without(a: [Addend], count: Int, i: Int, w: World) {
   require 0 <= i < count <= a.size
   claim total(a, count, w) == total(a.without(i), count - 1, w).plus(share(a[i], w))
 
-  if i == count - 1 {
-    same_total(a, a.without(i), i, w)
-  } else {
+  if i == count - 1 {} else {
     total_without(a, count - 1, i, w)
     number.sums_swap(total(a.without(i), count - 2, w), share(a[i], w), share(a[count - 1], w))
   }
@@ -193,11 +180,8 @@ proof fn total_in_any_order(a: [Addend], b: [Addend], w: World) {
   permutation_size(a, b)
   if a.last() is some(last) {
     front = a[..a.size - 1]
-    prove b.count_of(last) > 0
     if b.find_where(each => identical(each, last)) is some(i) {
       total_without(b, b.size, i, w)
-      same_total(a, front, front.size, w)
-      prove is_permutation(front, b.without(i))
       total_in_any_order(front, b.without(i), w)
     }
   }

@@ -121,13 +121,12 @@ proof fn worlds_agree(terms: Terms, w: World, v: World, count: Int) {
     term = terms.all[count - 1]
     worlds_agree(terms, w, v, count - 1)
     prove term.last_operand() < count - 1
-    prove term.worth(v) == term.worth(w) by { cases term }
   }
 }
 
 proof fn ignores_later(term: Term, w: World, next: Number?) {
   require term.last_operand() < w.values.size
-  claim term.worth(w.with_next(next)) == term.worth(w) by { cases term }
+  claim term.worth(w.with_next(next)) == term.worth(w)
 }
 
 proof fn side_of_scaled_gap(x: Number, y: Number, divisor: Number) {
@@ -155,7 +154,6 @@ proof fn one_more_part(parts: [(TermId, Fraction)], part: (TermId, Fraction), w:
 
   if parts.first() is some((id, weight)) {
     one_more_part(parts[1..], part, w)
-    prove (parts + [part])[1..] == parts[1..] + [part]
     number.sums_regroup(weight.number().times(w.number(id)), weighted(parts[1..], w), share)
   }
 }

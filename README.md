@@ -100,11 +100,12 @@ a whole one. The program works out an expression for the slope, lists the thresh
 works out an expression for each jump.
 
 - Proved: there's no such proof unless the slope's expression has the right sign wherever it's defined, apart from
-  finitely many values of the signal, and so has the expression for every jump that was listed. The simplifying,
+  finitely many values of the signal, and so has the expression for every jump that it worked out. The simplifying,
   bounding and splitting behind that are proved sound, so a search that runs out of effort never counts as a proof.
 - Only tested: that those expressions are the true slope and jumps, that no threshold, way of crossing one or pole is
   missed (src/slopes.stet, src/jumps.stet and what it uses to hold a test on one side), and the calculus that takes
-  slopes and jumps to the score's direction. The proofs also say nothing of irrational values of a signal.
+  slopes and jumps to the score's direction. So is treating a whole signal as if it took the values in between. The
+  proofs say nothing of irrational values of a signal.
 
 **Also only tested:**
 

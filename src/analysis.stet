@@ -294,6 +294,12 @@ fn Study.check_without_gaps(self) -> Verdict? {
 
 fn Study.check_slopes_and_jumps(self, given: Lowered) -> Verdict {
   claim result.is_about(@formula, @signal), not result.is_proved_by_steps()
+
+  // The slope is checked on all of the declared ranges, and no crossing is dropped.
+  claim before Study.check_rate(_, _, _, _, region) {
+    any Region.declared(_) returned all { identical(all, region) }
+  }
+
   claim before Study.check_jumps(_, _, all, _) { jumps.crossings returned all }
 
   var lowered = copy given

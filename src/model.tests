@@ -216,8 +216,7 @@ fn Trial.check_report(self, edit rng: random.Rng) -> Tally {
   }
 
   @demand(sections.is_empty(), "no other verdicts")
-  counts = "{tally.proved} proved, {tally.reversed} reversed, {tally.undecided} undecided"
-  @demand(summary == counts, counts)
+  expect summary == "{tally.proved} proved, {tally.reversed} reversed, {tally.undecided} undecided"
   tally
 }
 

@@ -154,6 +154,19 @@ test "bad input exits with 2" with scenarios {
   })
 }
 
+test "a comment ends at a carriage return" with scenarios {
+  with_formula("signal x: 0 to 1, increasing\rscore = x  # reward\r  - 2 * x  # penalty\r", () => {
+    expect run_command("f").stdout.starts_with("x: NOT increasing\n")
+  })
+}
+
+test "a byte-order mark isn't counted or quoted" with scenarios {
+  with_formula("\u{feff}score = y", () => {
+    expect run_command("f").stderr
+      == "f:1:9: `y` isn't declared above this\n  score = y\n          ^\n"
+  })
+}
+
 const cliff: [u8] = embed "../examples/cliff.rank"
 const news: [u8] = embed "../examples/news.rank"
 const readme: [u8] = embed "../README.md"

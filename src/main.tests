@@ -1,5 +1,7 @@
 // These tests run the real main on a simulated machine.
+import random
 import server/scenarios { CommandResult, run_command }
+import ./samples
 
 fn with_formula(text: Str, scene: fn()) {
   scenarios.run(main, autostart: false, files: [("f", text)], scene)
@@ -164,6 +166,21 @@ test "a byte-order mark isn't counted or quoted" with scenarios {
   with_formula("\u{feff}score = y", () => {
     expect run_command("f").stderr
       == "f:1:9: `y` isn't declared above this\n  score = y\n          ^\n"
+  })
+}
+
+test "a report doesn't depend on how its file was saved" (seed: u32) with scenarios {
+  var rng = random.new(seed), text = ""
+  for word in samples.random_model(edit rng).source().words() {
+    text.add(word + samples.pick(edit rng, [" ", " ", " ", "\n", "\n\n", "  # a note\n"]))
+  }
+
+  with_formula("", () => {
+    expected = run_command("- --effort 3", input: text)
+    expect expected.stderr == ""
+    for (mark, ending) in [("", "\r\n"), ("", "\r"), ("\u{feff}", "\n")] {
+      expect run_command("- --effort 3", input: mark + text.replace("\n", ending)) == expected
+    }
   })
 }
 

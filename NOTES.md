@@ -20,6 +20,7 @@
 - A signal whose range has one value is proved, and so is one that the score doesn't use.
 - A file in which no signal has a direction exits with 0 if its divisions are safe.
 - `x^0` is 1 even when x is 0, and `-x^2` is `-(x^2)`. An `else` reaches as far to the right as it can.
+- A line, and so a comment, ends with LF, CR LF or CR. A byte-order mark is ignored.
 - `clamp` gives its cap if that's below its floor.
 - Brackets and `if`s nest up to 300 deep, and an expression may be up to 10,000 operations deep, counting its `let`s. A deeper one is refused as bad input.
 - Pages and scores print exactly, as a decimal if one ends and otherwise as in 1/3. A long bound is rounded outward to four digits.

@@ -50,14 +50,20 @@ fn status_of(found: Analysis) -> Status {
   :all_proved
 }
 
+// From here on, a file's lines end with LF, and it has no byte-order mark.
+fn as_plain_text(saved: Str) -> Text {
+  saved.trim_prefix("\u{feff}").replace("\r\n", "\n").replace("\r", "\n")
+}
+
 fn main() -> u8 {
   options = cli.read<Options>("rankproof") catch e { return cli.report(e) }
   bytes = io.reader_or_stdin(options.file.path()).read_all() catch e {
     return io.report(Status.bad_input.exit_code, "rankproof: {e}")
   }
 
-  text = bytes.utf8()
+  saved = bytes.utf8()
     else return io.report(Status.bad_input.exit_code, "rankproof: the formula isn't UTF-8")
+  text = as_plain_text(saved)
   source = Source { name: options.file.text(), text }
   parsed = parser.parse(text) catch e {
     io.print_error("{source.locate(e.span)}: {e.message}\n  {source.quote(e.span).join("\n  ")}")

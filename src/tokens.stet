@@ -48,7 +48,6 @@ pub type Tokens { all: List<Token>, position: Size = 0 }
 
 pub fn Tokens.new(source: Str) -> Tokens {
   var input = scan.new(source, scan.Comments { line: "#" }), all = List<Token>()
-  _ = input.eat("\u{feff}")
   while all.last()?.kind != :end { all.push(read_token(edit input)) }
   Tokens { all }
 }

@@ -114,6 +114,7 @@ fn jump_lines(score: Str, effort: Int = 1000) -> List<Text> {
     signal x: 0 to 10, increasing
     signal y: 0 to 10, any
     steps tier = (0, 0), (3, 2)
+    steps twin = (0, 0), (3, 2)
     score = {score}
     """
   run_command("- --full --effort {effort}", input: formula).stdout
@@ -138,6 +139,13 @@ test "so has one whose jump depends on another that's crossed with it" with scen
   with_formula("", () => {
     expect jump_lines("if x >= y or x^3 >= 1 then x else 0")
       == ["the jump at `x^3 >= 1` is between 0 and 10", "the jump at `x >= y` is between 0 and 10"]
+  })
+}
+
+test "a step is named with its table" with scenarios {
+  with_formula("", () => {
+    expect jump_lines("tier(x) + 5 * twin(2 * x)")
+      == ["the jump at `(3, 2)` in tier is 2", "the jump at `(3, 2)` in twin is 10"]
   })
 }
 

@@ -136,6 +136,8 @@ fn Trial.check_proof(self, signal: Size, section: Section, lines: [List<Page>]) 
   for bound in bounds {
     end = if axis.direction > 0 { bound.low } else { bound.high }
     @demand(end is some(value) and value.sign() != -axis.direction, "bounds of the right sign")
+    alike = bounds.count(each => each.subject == bound.subject and each.conditions.is_empty())
+    @demand(alike <= 1, "{bound.subject} to name one thing")
   }
 
   thresholds = @model.thresholds()
@@ -260,6 +262,13 @@ test "two thresholds that meet never hide a drop, however they're crossed" {
   var rng = random.new(0)
   tallies = List.filled_by(300, _ => check_model(edit rng, samples.random_junction(edit rng), 40))
   expect tallies.sum(each => each.proved) > 30 and tallies.sum(each => each.reversed) > 100
+}
+
+test "tables that look alike aren't confused" {
+  set_time_limit(120s)
+  var rng = random.new(0)
+  tallies = List.filled_by(60, _ => check_model(edit rng, samples.random_lookalikes(edit rng), 40))
+  expect tallies.sum(each => each.proved) > 30
 }
 
 // An analyzer that always gave up would pass the tests above.

@@ -166,6 +166,20 @@ fn Model.random_check(self, edit rng: random.Rng, depth: Int) -> Check {
   }
 }
 
+// Its tables have the same rows, so that a report has to tell them apart in some other way.
+pub fn random_lookalikes(edit rng: random.Rng) -> Model {
+  var model = random_model(edit rng)
+  model.tables = List.filled(3, random_table(edit rng))
+  model.score = :number(zero)
+  for table in 0..3 {
+    argument: Sample = :apply(pick(edit rng, ["+", "*"]), :signal(0), model.random_leaf(edit rng))
+    share: Sample = :apply("*", model.random_leaf(edit rng), :lookup(Size(table), argument))
+    model.score = :apply("+", model.score, share)
+  }
+
+  model
+}
+
 // A table of scores by the sides of two thresholds that are both met when x is 1. Their tests may
 // rise, fall, touch zero, rest there, or have a bend or no slope there.
 pub fn random_junction(edit rng: random.Rng) -> Model {
@@ -234,10 +248,9 @@ pub fn Model.source(self) -> Text {
   text + "score = {@score.source()}\n"
 }
 
-// Each table spaces its rows in its own way, so a row that's quoted says which table it's from.
 pub fn Model.row_source(self, table: Size, row: Size) -> Text {
   (x, y) = @tables[table].rows[row]
-  "({x}{[", ", ",", " , "][table]}{y})"
+  "({x}, {y})"
 }
 
 // How tightly it binds, from 0 for an `if` to 5 for a name or a call.

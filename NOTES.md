@@ -26,5 +26,5 @@
 - Pages and scores print exactly, as a decimal if one ends and otherwise as in 1/3. A long bound is rounded outward to four digits.
 - If a threshold is written in several places, a proof or a doubt names one of them.
 - A threshold gets one bound for all of its jumps, with no `where`, if it has several (`x == 5` has two, and so has a step that's used twice), or if they depend on which way another is crossed with it. A doubt about such a jump calls it unbounded.
-- A step is named by its row, so rows that are written alike in two tables have the same name in a proof.
+- A proof names a step by its row and its table.
 - The same file and options always give the same report.

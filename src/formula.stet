@@ -110,7 +110,13 @@ pub fn Expression.operands(self) -> List<NodeId> {
 pub data Node { expression: Expression, span: Span }
 
 // Each node comes after its operands. All the uses of a `let` share its node.
-pub data Formula { signals: List<Signal>, curves: List<Curve>, nodes: List<Node>, score: NodeId }
+pub data Formula {
+  signals: List<Signal>,
+  curves: List<Curve>,
+  nodes: List<Node>,
+  score: NodeId,
+  table_names: Map<Span, Text> = Map(),  // For each row of a `steps` table.
+}
 
 // Returns each node's value, which is none if working it out divides by zero. That doesn't spread
 // from a branch that isn't taken.

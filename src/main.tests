@@ -25,7 +25,7 @@ test "a proof lists its slopes and jumps" with scenarios {
 
     spam: proved decreasing
       the slope is between -2 and 0
-      the jump at `(0.9, 0.25)` is between -15/19 and 0
+      the jump at `(0.9, 0.25)` in trust is between -15/19 and 0
 
     2 proved, 0 reversed, 0 undecided
 
@@ -127,7 +127,8 @@ test "a threshold with several jumps has one bound that covers them all" with sc
   with_formula("", () => {
     expect jump_lines("if x < 5 then 0 else if x == 5 then 1 else 3")
       == ["the jump at `x == 5` is between 1 and 2"]
-    expect jump_lines("tier(x) + 5 * tier(2 * x)") == ["the jump at `(3, 2)` is between 2 and 10"]
+    expect jump_lines("tier(x) + 5 * tier(2 * x)")
+      == ["the jump at `(3, 2)` in tier is between 2 and 10"]
     expect jump_lines("if x * (y - 1) > 2 then x + y else x")
       == ["the jump at `x * (y - 1) > 2` is between 0 and 10"]
     expect jump_lines("if x < 5 then -99999 else if x == 5 then 0 else y^4 - 4 * y^2 + 4", 3)

@@ -80,7 +80,7 @@ fn Trial.check_rates(self, signal: Size, bounds: [Bound], page: Page) -> Bool {
 // The bounds on a jump at a threshold on this page: all of those that surely apply, or else any one
 // that may. Returns none if the report has none.
 fn jump_bounds(bounds: [Bound], threshold: Threshold, page: Page) -> Bound? {
-  own = bounds.filter(each => each.subject == "the jump at `{threshold.text}`")
+  own = bounds.filter(each => each.subject == "the jump at {threshold.text}")
   sure = own.filter(each => each.surely_applies(page))
   candidates = if sure.is_empty() { own.filter(each => each.may_apply(page)) } else { sure }
   var all = copy try candidates.first()
@@ -173,7 +173,7 @@ fn Trial.check_doubt(self, signal: Size, section: Section, lines: [List<Page>]) 
   known = section.lines[0].strip_prefix("all that's known is that ") else return
   thresholds = @model.thresholds()
   bounds = [read_bound(@model, known)]
-    + thresholds.map(each => read_bound(@model, "the jump at `{each.text}` is unbounded"))
+    + thresholds.map(each => read_bound(@model, "the jump at {each.text} is unbounded"))
   for line in lines {
     for page in line[..line.size - 1] { _ = @check_rates(signal, bounds, page) }
     for page in probes.edges(@model, line) { @check_jumps(signal, bounds, thresholds, page) }

@@ -26,6 +26,7 @@ type Parser {
   curves: List<Curve> = [],
   nodes: List<Node> = [],
   depths: List<Int> = [],  // One for each node.
+  table_names: Map<Span, Text> = Map(),
 }
 
 pub fn parse(source: Str) -> Formula fails SourceError {
@@ -40,7 +41,7 @@ fn Parser.read_file(edit self) -> Formula {
   @tokens.demand("=")
   score = @read_amount()
   if @tokens.peek().kind != :end { fail @tokens.unexpected("the file to end after the score") }
-  Formula { signals: @signals, curves: @curves, nodes: @nodes, score }
+  Formula { signals: @signals, curves: @curves, nodes: @nodes, score, table_names: @table_names }
 }
 
 fn Parser.read_declaration(edit self) {
@@ -61,7 +62,12 @@ fn Parser.read_declaration(edit self) {
     "curve" | "steps" => {
       // One step is a flat curve. As steps, it would drop its argument and any division in that.
       rows = @read_rows()
-      if keyword == "curve" or rows.size == 1 { @add_curve(rows) } else { :steps(rows) }
+      if keyword == "curve" or rows.size == 1 {
+        @add_curve(rows)
+      } else {
+        for row in rows { @table_names[row.span] = name }
+        :steps(rows)
+      }
     }
     else => :value(@read_amount())
   }

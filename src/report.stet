@@ -123,10 +123,15 @@ fn Report.describe_finding(self, finding: Finding) -> Text {
   subject = match finding.measure {
     :slope => "the slope"
     :step => "the change for a step of 1"
-    :jump(threshold) => "the jump at `{@source.excerpt(threshold)}`"
+    :jump(threshold) => "the jump at {@describe_threshold(threshold)}"
   }
 
   "{subject} is {describe_range(finding.range)}{describe_conditions(finding.conditions)}"
+}
+
+fn Report.describe_threshold(self, threshold: Span) -> Text {
+  quoted = "`{@source.excerpt(threshold)}`"
+  if @formula.table_names.get(threshold) is some(table) { "{quoted} in {table}" } else { quoted }
 }
 
 fn describe_conditions(conditions: [Text]) -> Text {

@@ -240,17 +240,12 @@ pub fn Model.source(self) -> Text {
   }
 
   for i, table in @tables {
-    rows = List.filled_by(table.rows.size, row => @row_source(i, row))
+    rows = table.rows.map(((x, y)) => "({x}, {y})")
     text.add("{if table.is_curve { "curve" } else { "steps" }} t{i} = {rows.join(", ")}\n")
   }
 
   for i, sample in @lets { text.add("let v{i} = {sample.source()}\n") }
   text + "score = {@score.source()}\n"
-}
-
-pub fn Model.row_source(self, table: Size, row: Size) -> Text {
-  (x, y) = @tables[table].rows[row]
-  "({x}, {y})"
 }
 
 // How tightly it binds, from 0 for an `if` to 5 for a name or a call.
@@ -317,7 +312,7 @@ pub fn Model.limit(self, sample: Sample, page: [Fraction], beside: [Fraction]) -
   second.value(sample)
 }
 
-// A comparison or a step, which a report quotes as `text`. It's met where `gap` is zero.
+// A comparison or a step, which a report calls `text`. It's met where `gap` is zero.
 pub data Threshold { text: Text, gap: Sample }
 
 // Lists every threshold that's written, whether or not it's reached.
@@ -337,9 +332,9 @@ fn Model.add_thresholds(self, sample: Sample, edit found: List<Threshold>) {
   }
 
   if sample is :lookup(index, a) and not @tables[index].is_curve {
-    for row, (x, _) in @tables[index].rows {
+    for (x, y) in @tables[index].rows {
       _ = found.push_unique(Threshold {
-        text: @row_source(index, row),
+        text: "`({x}, {y})` in t{index}",
         gap: :apply("-", a, :number(x)),
       })
     }
@@ -356,7 +351,7 @@ fn Check.add_thresholds(self, edit found: List<Threshold>) -> List<Sample> {
     :chain(operands, symbols) => {
       for i, symbol in symbols {
         (left, right) = (operands[i], operands[i + 1])
-        text = "{left.source(1)} {symbol} {right.source(1)}"
+        text = "`{left.source(1)} {symbol} {right.source(1)}`"
         _ = found.push_unique(Threshold { text, gap: :apply("-", left, right) })
       }
 

@@ -150,6 +150,26 @@ test "a step is named with its table" with scenarios {
   })
 }
 
+test "a `where` says which curve or `if` it means" with scenarios {
+  declarations = """
+    signal x: 0 to 10, increasing
+    signal y: 0 to 10, any
+    curve up = (0, 0), (10, 10)
+    curve down = (0, 10), (10, 0)
+    let low = if y < 5 then y else 0
+    let high = if y < 5 then 0 else y
+
+    """
+  by_curves = "score = x * (if up(y) > 8 then 1 else -1) * (if down(y) < 2 then 2 else -3)"
+  by_ifs = "score = x * (if low > 0 then 1 else -1) * (if high > 0 or y <= 0 then -2 else 3)"
+  with_formula("", () => {
+    expect run_command("-", input: declarations + by_curves).stdout.lines()[1]
+      == "  the slope is 2 where down(y) < 2"
+    expect run_command("-", input: declarations + by_ifs).stdout.lines()[3]
+      == "  the slope is 2 where (if y < 5 then 0 else y) > 0 and (if y < 5 then y else 0) = 0"
+  })
+}
+
 test "bad input exits with 2" with scenarios {
   with_formula("signal x: 0 to 1, increasing\n\tscore = 2 * y # \u{1b}[2J\n", () => {
     expect run_command("f") == CommandResult {

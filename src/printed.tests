@@ -57,14 +57,7 @@ pub fn read_bound(model: Model, line: Str) -> Bound {
 }
 
 fn read_condition(model: Model, text: Str) -> Formula? {
-  if text.contains("...") { return none }
-  var condition = text.replace(" = ", " == ").replace("--", "")
-  if condition.contains("curve(") {
-    // The report doesn't name a curve.
-    if model.tables.count(table => table.is_curve) > 1 { return none }
-    condition = condition.replace("curve(", "t{try model.tables.find_where(t => t.is_curve)}(")
-  }
-
+  condition = text.replace(" = ", " == ")
   declarations = halves(model.source(), "score = ").0
   parser.parse("{declarations} score = if {condition} then 1 else 0") catch e {
     panic("can't read `{text}`: {e.message}")

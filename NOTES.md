@@ -27,4 +27,5 @@
 - If a threshold is written in several places, a proof or a doubt names one of them.
 - A threshold gets one bound for all of its jumps, with no `where`, if it has several (`x == 5` has two, and so has a step that's used twice), or if they depend on which way another is crossed with it. A doubt about such a jump calls it unbounded.
 - A proof names a step by its row and its table.
+- A `where` is written in the formula's language, with its `let`s and steps written out. An expression of more than 200 parts is shown as `(long expression #N)`, and the number only tells it from the others.
 - The same file and options always give the same report.

@@ -118,6 +118,6 @@ works out an expression for each jump.
 The tests have hand-written traps, and check printed reports on random formulas against a separate evaluator
 (src/model.tests). The formulas use the whole language, with up to four signals, and the pages are aimed at their
 thresholds. The check covers each verdict, page and score, and each bound on a slope, a step or a jump. A `where`
-that the report abbreviates, as in `(if ...)`, is only partly checked.
+that's too long to print is only partly checked.
 
 The claims on `analyze` in src/analysis.stet are the place to start reading. The lemmas are in src/proofs/.

@@ -134,7 +134,7 @@ fn Bounds.combine(edit self, term: Term) -> Interval {
     :product(a, b) => @of(a).times(@of(b))
     :quotient(a, b) => @of_quotient(a, b)
     :power(base, exponent) => @of(base).power(exponent)
-    :curve(_, body, _, _) => @of(body)
+    :curve(_, _, body, _, _) => @of(body)
     :between(exact, a, b) => @of(exact).intersection(@of_span(a, b))
     :bend(_, _, _, _) | :branch(_, _) => @of_arms(term)
   }
@@ -258,7 +258,7 @@ pub fn Bounds.possible_arms(edit self, term: Term) -> List<TermId> {
         [above]
       }
     }
-    :curve(_, body, _, _) => [body]
+    :curve(_, _, body, _, _) => [body]
     :between(exact, _, _) => [exact]
     :constant(_) | :variable(_) | :sum(_, _) | :product(_, _) | :quotient(_, _) | :power(_, _) => []
   }

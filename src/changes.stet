@@ -147,8 +147,8 @@ fn rebuild(edit terms: Terms, term: Term, image: Image) -> TermId {
     :power(base, exponent) => terms.power(image[base], exponent)
     :branch(test, arms) => terms.branch(image[test], arms.map(arm => image[arm]))
     :bend(pick, test, below, above) => terms.bend(pick, image[test], image[below], image[above])
-    :curve(argument, body, least, greatest) =>
-      terms.curve(image[argument], image[body], least, greatest)
+    :curve(name, argument, body, least, greatest) =>
+      terms.curve(name, image[argument], image[body], least, greatest)
     :between(exact, a, b) => terms.between(image[exact], image[a], image[b])
   }
 }
@@ -300,7 +300,7 @@ fn Pair.change_of(self, edit terms: Terms, id: TermId, term: Term) -> TermId {
     :branch(test, arms) => @branch_change(edit terms, test, arms)
     :bend(:least | :greatest, _, a, b) =>
       terms.between(@subtracted(edit terms, id, id), @changes[a], @changes[b])
-    :curve(argument, _, least, greatest) => {
+    :curve(_, argument, _, least, greatest) => {
       (slowest, fastest) =
         (terms.scaled(least, @changes[argument]), terms.scaled(greatest, @changes[argument]))
       terms.between(@subtracted(edit terms, id, id), slowest, fastest)

@@ -24,7 +24,7 @@ pub type Page = List<Fraction>
 pub data Point { x: Fraction, y: Fraction }
 
 // Straight lines join the points, whose x's rise. It's flat before the first and after the last.
-pub data Curve { points: List<Point> }
+pub data Curve { name: Text, points: List<Point> }
   where points.size > 0 and every i in 1..points.size { points[i - 1].x.is_below(points[i].x) }
 
 pub fn slope_between(from: Point, to: Point) -> Fraction {

@@ -3,7 +3,7 @@ import ./fraction { whole }
 fn point(x: Int, y: Int) -> Point { Point { x: whole(x), y: whole(y) } }
 
 test "a curve joins its points, and is flat beyond them" {
-  curve = Curve { points: [point(0, 10), point(4, 12), point(5, 0)] }
+  curve = Curve { name: "c", points: [point(0, 10), point(4, 12), point(5, 0)] }
   expect [-1, 0, 1, 4, 5, 9].map(x => "{curve.at(whole(x))}")
     == ["10", "10", "10.5", "12", "0", "0"]
 }

@@ -164,7 +164,7 @@ fn lower_curve(edit terms: Terms, curve: Curve, argument: TermId) -> TermId {
 
   (least, greatest) = slope_limits(curve)
   spec before = terms
-  id = terms.curve(argument, body, least, greatest)
+  id = terms.curve(curve.name, argument, body, least, greatest)
   proof if has_only_true_curves(before) {
     one_more_curve(before, terms, curve, argument, body, least, greatest)
   }

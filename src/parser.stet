@@ -63,7 +63,7 @@ fn Parser.read_declaration(edit self) {
       // One step is a flat curve. As steps, it would drop its argument and any division in that.
       rows = @read_rows()
       if keyword == "curve" or rows.size == 1 {
-        @add_curve(rows)
+        @add_curve(name, rows)
       } else {
         for row in rows { @table_names[row.span] = name }
         :steps(rows)
@@ -75,9 +75,9 @@ fn Parser.read_declaration(edit self) {
   @names[name] = meaning
 }
 
-fn Parser.add_curve(edit self, rows: [Row]) -> Meaning {
+fn Parser.add_curve(edit self, name: Str, rows: [Row]) -> Meaning {
   // allow(slow-guard): a curve's order is checked once, as it's read.
-  @curves.push(Curve { points: rows.map(row => row.point) })
+  @curves.push(Curve { name, points: rows.map(row => row.point) })
   :curve(@curves.size - 1)
 }
 

@@ -38,7 +38,7 @@ pub fn read_page(model: Model, line: Str, label: Str) -> Page {
 }
 
 // A line such as "the slope is between 0 and 2 where x < 5". A condition is a formula whose score
-// is 1 where it holds, or none if the report left a part of it out.
+// is 1 where it holds, or none if it was too long to print.
 pub data Bound { subject: Text, low: Fraction?, high: Fraction?, conditions: List<Formula?> }
 
 pub fn read_bound(model: Model, line: Str) -> Bound {
@@ -57,6 +57,7 @@ pub fn read_bound(model: Model, line: Str) -> Bound {
 }
 
 fn read_condition(model: Model, text: Str) -> Formula? {
+  if text.contains("(long expression #") { return none }
   condition = text.replace(" = ", " == ")
   declarations = halves(model.source(), "score = ").0
   parser.parse("{declarations} score = if {condition} then 1 else 0") catch e {

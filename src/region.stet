@@ -100,8 +100,7 @@ pub fn Region.with_range(self, variable: Size, range: Range) -> Region {
 // Whether it says anything about a tie that `outer` doesn't.
 pub fn Region.narrows_a_tie(self, terms: Terms, outer: Region) -> Bool {
   added = @assumptions.keys().filter(test => outer.assumptions.get(test) != @assumptions[test])
-  @ranges[terms.signal_count..] != outer.ranges[terms.signal_count..]
-    or terms.variables_in(added).any(index => index >= terms.signal_count)
+  @ranges[terms.signal_count..] != outer.ranges[terms.signal_count..] or terms.has_a_tie_in(added)
 }
 
 // A test that compares a variable with a constant.

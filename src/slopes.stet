@@ -52,6 +52,6 @@ fn slope_of(edit terms: Terms, term: Term, slopes: Map<TermId, TermId>, at_bend:
         above: slopes[above],
       })
     }
-    :curve(_, inner, _, _) | :between(inner, _, _) => slopes[inner]
+    :curve(_, _, inner, _, _) | :between(inner, _, _) => slopes[inner]
   }
 }

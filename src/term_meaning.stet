@@ -19,7 +19,7 @@ pub spec fn Term.worth(self, w: World) -> Number? {
     :power(base, exponent) => (try w.of(base)).power(exponent)
     :branch(test, arms) => branch_worth(test, arms, w)
     :bend(pick, test, below, above) => bend_worth(pick, test, below, above, w)
-    :curve(argument, body, _, _) => if w.defines(argument) { w.of(body) } else { none }
+    :curve(_, argument, body, _, _) => if w.defines(argument) { w.of(body) } else { none }
     :between(exact, a, b) => between_worth(exact, a, b, w)
   }
 }
@@ -28,7 +28,7 @@ pub spec fn Term.has_operand(self, id: TermId) -> Bool {
   match self {
     :constant(_) | :variable(_) => false
     :power(base, _) => id == base
-    :sum(a, b) | :product(a, b) | :quotient(a, b) | :curve(a, b, _, _) => id == a or id == b
+    :sum(a, b) | :product(a, b) | :quotient(a, b) | :curve(_, a, b, _, _) => id == a or id == b
     :branch(test, arms) => id == test or id == arms.below or id == arms.at or id == arms.above
     :bend(_, a, b, c) | :between(a, b, c) => id == a or id == b or id == c
   }
@@ -92,7 +92,7 @@ pub spec fn Terms.has_true_curves(self, w: World, v: World) -> Bool {
 }
 
 pub spec fn Term.is_true_curve(self, w: World, v: World) -> Bool {
-  :curve(argument, body, least, greatest) = self else return true
+  :curve(_, argument, body, least, greatest) = self else return true
   if not (w.defines(argument) and v.defines(argument) and w.defines(body) and v.defines(body)) {
     return true
   }
@@ -123,7 +123,7 @@ pub spec fn Terms.extends(self, earlier: Terms) -> Bool {
   claim if result { @includes(earlier) }
 
   @includes(earlier)
-    and every id in earlier.all.size..@all.size { @all[id] is not :curve(_, _, _, _) }
+    and every id in earlier.all.size..@all.size { @all[id] is not :curve(_, _, _, _, _) }
 }
 
 pub spec fn total_of(parts: [TermId], w: World) -> Number {

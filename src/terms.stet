@@ -44,7 +44,13 @@ pub type Term =
   | bend(Pick, test: TermId, below: TermId, above: TermId)
   // This equals `body`, a function of `argument` that has no jumps and whose slope has these
   // limits.
-  | curve(argument: TermId, body: TermId, least_slope: Fraction, greatest_slope: Fraction)
+  | curve(
+    name: Text,
+    argument: TermId,
+    body: TermId,
+    least_slope: Fraction,
+    greatest_slope: Fraction,
+  )
   // This equals `exact`, and wherever it's used, it's also known to lie between the other two.
   | between(exact: TermId, TermId, TermId)
 
@@ -60,7 +66,7 @@ pub fn Term.operands(self) -> List<TermId> {
   match self {
     :constant(_) | :variable(_) => []
     :power(base, _) => [base]
-    :sum(a, b) | :product(a, b) | :quotient(a, b) | :curve(a, b, _, _) => [a, b]
+    :sum(a, b) | :product(a, b) | :quotient(a, b) | :curve(_, a, b, _, _) => [a, b]
     :branch(test, arms) => [test, arms.below, arms.at, arms.above]
     :bend(_, a, b, c) | :between(a, b, c) => [a, b, c]
   }
@@ -71,7 +77,7 @@ fn Term.last_operand(self) -> Int {
   match self {
     :constant(_) | :variable(_) => -1
     :power(base, _) => base
-    :sum(a, b) | :product(a, b) | :quotient(a, b) | :curve(a, b, _, _) => max(a, b)
+    :sum(a, b) | :product(a, b) | :quotient(a, b) | :curve(_, a, b, _, _) => max(a, b)
     :branch(test, arms) => max(max(test, arms.below), max(arms.at, arms.above))
     :bend(_, a, b, c) | :between(a, b, c) => max(a, max(b, c))
   }
@@ -100,7 +106,7 @@ pub fn Terms.new(take signals: List<Signal>) -> Terms {
 
 fn Terms.intern(edit self, take term: Term) -> TermId {
   require term.last_operand() < @all.size
-  claim @includes(old self), term is :curve(_, _, _, _) or @extends(old self)
+  claim @includes(old self), term is :curve(_, _, _, _, _) or @extends(old self)
   claim result < @all.size, @all[result] == term, @all == old @all or @all == old @all + [term]
   claim every w: World {
     if @fits(w) { w.of(result) == term.worth(w) }
@@ -145,6 +151,10 @@ fn add_unseen(ids: [TermId], edit seen: Set<TermId>, edit waiting: List<TermId>)
 
 pub fn Terms.variables_in(self, roots: [TermId]) -> List<Size> {
   @parts_of(roots).filter_map(id => if @all[id] is :variable(index) { index } else { none })
+}
+
+pub fn Terms.has_a_tie_in(self, roots: [TermId]) -> Bool {
+  @variables_in(roots).any(index => index >= @signal_count)
 }
 
 pub fn Terms.constant(edit self, value: Fraction) -> TermId {
@@ -429,19 +439,21 @@ pub fn Terms.bend(edit self, pick: Pick, test: TermId, below: TermId, above: Ter
 
 pub fn Terms.curve(
   edit self,
+  name: Text,
   argument: TermId,
   body: TermId,
   least_slope: Fraction,
   greatest_slope: Fraction,
 ) -> TermId {
   claim @includes(old self)
-  claim @all == old @all or @all == old @all + [:curve(argument, body, least_slope, greatest_slope)]
+  claim @all == old @all
+    or @all == old @all + [:curve(name, argument, body, least_slope, greatest_slope)]
   claim every w: World {
     if @fits(w) and w.defines(argument) { w.of(result) == w.of(body) }
   }
 
   if @value_of(body) is none {
-    @intern(:curve(argument, body, least_slope, greatest_slope))
+    @intern(:curve(name, argument, body, least_slope, greatest_slope))
   } else {
     body
   }

@@ -3,13 +3,13 @@ import ./fraction { Fraction }
 import ./interval { Interval }
 import ./number { Number }
 import ./region { Range, Region, as_cut, power_of_ten_within }
-import ./terms { TermId, Terms }
+import ./terms { Arms, TermId, Terms }
 
 // A bound that's longer than this is rounded outward, to four digits.
 const longest_exact_bound = 9
 
-// Deeper parts of a term are left out.
-const deepest_shown = 8
+// A term with more parts than this isn't written out.
+const most_parts_shown = 200
 
 fn rounded_down(value: Fraction) -> Fraction {
   claim result.number().is_at_most(value.number())
@@ -70,7 +70,7 @@ pub fn conditions(terms: Terms, region: Region, outer: Region) -> List<Text> {
     if outer.assumptions.get(test) == signs { continue }
     if as_cut(terms, test) is some(cut) {
       if signs.skips_zero { _ = excluded.add((cut.variable, cut.position)) }
-    } else {
+    } else if not terms.has_a_tie_in([test]) {
       (rest, offset) = terms.split_offset(test)
       slanted.push("{describe_term(terms, rest)} {relation_to_zero(signs)} {offset.negated()}")
     }
@@ -106,40 +106,66 @@ fn relation_to_zero(signs: Interval) -> Str {
   }
 }
 
-fn describe_term(terms: Terms, id: TermId, depth: Int = 0) -> Text {
-  if depth > deepest_shown { return "..." }
-  match terms.all[id] {
+// Writes a term as it could be written in the formula. A shared part is written each time, so the
+// text could be far longer than the formula, and one that's too long gets a number instead.
+fn describe_term(terms: Terms, id: TermId) -> Text {
+  var writer = Writer { terms }
+  writer.term(id) else "(long expression #{id})"
+}
+
+// Each method returns none once there's no room for another part.
+type Writer { terms: read Terms, room: Int = most_parts_shown }
+
+fn Writer.term(edit self, id: TermId) -> Text? {
+  if @room == 0 { return none }
+  @room -= 1
+  match copy @terms.all[id] {
     :constant(value) => "{value}"
-    :variable(index) => terms.variables[index].name
+    :variable(index) => @terms.variables[index].name
     :sum(a, b) => {
-      (left, right) = (describe_term(terms, a, depth + 1), describe_term(terms, b, depth + 1))
+      (left, right) = (try @term(a), try @term(b))
       if right.strip_prefix("-") is some(rest) { "{left} - {rest}" } else { "{left} + {right}" }
     }
     :product(a, b) => {
-      (left, right) = (describe_factor(terms, a, depth + 1), describe_factor(terms, b, depth + 1))
-      if left == "-1" { "-{right}" } else { "{left} * {right}" }
+      (left, right) = (try @factor(a), try @factor(b))
+      if left != "-1" { return "{left} * {right}" }
+      if right.strip_prefix("-") is some(rest) { rest } else { "-{right}" }
     }
-    :quotient(a, b) =>
-      "{describe_factor(terms, a, depth + 1)} / {describe_atom(terms, b, depth + 1)}"
-    :power(base, exponent) => "{describe_atom(terms, base, depth + 1)}^{exponent}"
-    :bend(:least, _, a, b) =>
-      "min({describe_term(terms, a, depth + 1)}, {describe_term(terms, b, depth + 1)})"
-    :bend(:greatest, _, a, b) =>
-      "max({describe_term(terms, a, depth + 1)}, {describe_term(terms, b, depth + 1)})"
-    :curve(argument, _, _, _) => "curve({describe_term(terms, argument, depth + 1)})"
-    :between(exact, _, _) => "({describe_term(terms, exact, depth + 1)})"
-    :bend(:either, _, _, _) | :branch(_, _) => "(if ...)"
+    :quotient(a, b) => "{try @factor(a)} / {try @atom(b)}"
+    :power(base, exponent) => "{try @atom(base)}^{exponent}"
+    :bend(:least, _, a, b) => "min({try @term(a)}, {try @term(b)})"
+    :bend(:greatest, _, a, b) => "max({try @term(a)}, {try @term(b)})"
+    :bend(:either, test, below, above) => @branch(test, Arms { below, at: above, above })
+    :branch(test, arms) => @branch(test, arms)
+    :curve(name, argument, _, _, _) => "{name}({try @term(argument)})"
+    :between(exact, _, _) => "({try @term(exact)})"
   }
 }
 
-fn describe_factor(terms: Terms, id: TermId, depth: Int) -> Text {
-  text = describe_term(terms, id, depth)
-  if terms.all[id] is :sum(_, _) { "({text})" } else { text }
+fn Writer.branch(edit self, test: TermId, arms: Arms) -> Text? {
+  (rest, offset) = @terms.split_offset(test)
+  right = offset.negated()
+  var text = "("
+  if arms.below != arms.above {
+    symbol = if arms.below == arms.at { "<=" } else { "<" }
+    text.add("if {try @term(rest)} {symbol} {right} then {try @term(arms.below)} else ")
+  }
+
+  if arms.at != arms.below and arms.at != arms.above {
+    text.add("if {try @term(rest)} == {right} then {try @term(arms.at)} else ")
+  }
+
+  "{text}{try @term(arms.above)})"
 }
 
-fn describe_atom(terms: Terms, id: TermId, depth: Int) -> Text {
-  text = describe_term(terms, id, depth)
-  if terms.all[id] is :sum(_, _) | :product(_, _) | :quotient(_, _) | :power(_, _) {
+fn Writer.factor(edit self, id: TermId) -> Text? {
+  text = try @term(id)
+  if @terms.all[id] is :sum(_, _) { "({text})" } else { text }
+}
+
+fn Writer.atom(edit self, id: TermId) -> Text? {
+  text = try @term(id)
+  if @terms.all[id] is :sum(_, _) | :product(_, _) | :quotient(_, _) | :power(_, _) {
     "({text})"
   } else {
     text

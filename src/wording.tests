@@ -12,7 +12,7 @@ fn describe(comparisons: Str, sides: [List<Side>]) -> Text {
   lowered = lowering.lower(parsed)
   all = Region.declared(lowered.terms)
   var narrower = copy all
-  for i, test in lowered.threshold_spans.keys().reversed() {
+  for i, test in lowered.threshold_spans.keys().reversed().first_items(sides.size) {
     narrower = narrower.assuming(lowered.terms, test, signs_of(sides[i]))
   }
 
@@ -26,6 +26,25 @@ test "a region's conditions keep their strictness" {
   expect describe("x < 1 + 3 * y", [[:below, :at]]) == "x - 3 * y <= 1"
   expect describe("min(x, 2) / (x * y) < 1", [[:above]]) == "min(x, 2) / (x * y) > 1"
   expect describe("x / (y / (x + 1)) < 1", [[:above]]) == "x / (y / (x + 1)) > 1"
+}
+
+test "a condition is written as it could be in the formula" {
+  terms = List.filled_by(12, i => "y^{i + 2}").join(" + ")
+  written = each(
+    "(if y <= 2 then x else 1)",
+    "(if y == 2 then x else 1)",
+    "(if y < 2 then x else if y == 2 then 3 else 1)",
+    terms,
+  )
+
+  expect describe("{written} < 7", [[:above]]).contains("{written} > 7")
+}
+
+test "a condition that's too long to print gets a number of its own" {
+  terms = List.filled_by(99, i => "y^{i + 2}").join(" + ")
+  text = describe("{terms} < 7 and {terms} + x < 7", [[:above], [:above]])
+  (first, some(second)) = text.cut_text(" and ") else panic("there are two")
+  expect first.starts_with("(long expression #") and first != second
 }
 
 test "a long bound is rounded outward" {

@@ -98,7 +98,7 @@ proof fn one_more_curve(
   least: Fraction,
   greatest: Fraction,
 ) {
-  spec term = Term.curve(argument, body, least, greatest)
+  spec term = Term.curve(curve.name, argument, body, least, greatest)
 
   require has_only_true_curves(before),
     after.includes(before),

@@ -30,6 +30,13 @@ expect_summary 'one dip in a thousand points' '0 proved, 2 reversed, 0 undecided
 { echo "$signals score = x"; repeat 4999 '+ x * n - x\n'; } > formula
 expect_summary 'the deepest sum' '1 proved, 1 reversed, 0 undecided'
 
+{
+  echo "$signals score = x * (if 0"
+  for group in $(seq 100); do echo '+ (0'; repeat 1000 "+ min(n, $group.%d1)\n"; echo ')'; done
+  echo '> 5 then 2 else 1)'
+} > formula
+expect_summary 'a wide sum in a condition' '2 proved, 0 reversed, 0 undecided'
+
 { echo "$signals score = x"; repeat 10000 '+ n\n'; } > formula
 "$PROGRAM" formula 2> out && exit 1
 grep -q 'more than 10000 operations deep' out

@@ -1,3 +1,4 @@
+import random
 import ./formula { Signal }
 import ./fraction { whole }
 import ./region { signs_of }
@@ -52,4 +53,27 @@ test "a saturating ratio stays below 1" {
   x = terms.variable(0)
   ratio = terms.quotient(terms.scaled(whole(3), x), terms.shifted(x, whole(5)))
   expect bound(terms, Region.declared(terms), ratio) == "0 2"
+}
+
+test "a term of any depth and shape has bounds" {
+  set_time_limit(120s)
+  var terms = new_terms(), rng = random.new(0)
+  (x, y) = (terms.variable(0), terms.variable(1))
+  y_is_one = Region.declared(terms).with_range(1, Range { low: whole(1), high: whole(1) })
+
+  // None of these changes the value.
+  var deep = x
+  for _ in 0..100_000 {
+    deep = match rng.below(5) {
+      0 => terms.sum(deep, terms.shifted(y, whole(-1)))
+      1 => terms.product(deep, y)
+      2 => terms.quotient(deep, y)
+      3 => terms.bend(:least, terms.shifted(deep, whole(-20)), deep, terms.constant(whole(20)))
+      else => terms.branch(terms.shifted(deep, whole(1)), Arms { below: y, at: y, above: deep })
+    }
+  }
+
+  gap = terms.difference(deep, x)
+  expect bound(terms, y_is_one, deep) == "0 10"
+  expect bound(terms, y_is_one, gap) == "0 0"
 }

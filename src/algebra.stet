@@ -122,7 +122,9 @@ fn Bounds.form_of(edit self, id: TermId) -> Form {
   }
 
   if @forms.get(id) is some(form) { return form }
+  @descend_into(id)
   form = @multiply_out(id)
+  @ascend()
   @forms[id] = form
   form
 }

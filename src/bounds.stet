@@ -13,6 +13,9 @@ part algebra, proofs/bounds
 // Narrowing could creep on forever, so it stops after this many passes.
 const narrowing_passes = 2
 
+// A term may be far deeper than its formula, and the stack only has room for a few times this.
+const deepest_recursion = 10_000
+
 pub type Bounds {
   terms: read Terms,
   // The region's ranges, less some values that its assumptions rule out.
@@ -21,6 +24,7 @@ pub type Bounds {
   known: Map<TermId, Interval> = Map(),
   forms: Map<TermId, Form> = Map(),
   facts: List<Fact> = [],
+  depth: Int = 0,  // How many terms are being worked on.
 }
 
 // All that it holds is true of this page.
@@ -105,11 +109,34 @@ pub fn Bounds.of(edit self, id: TermId) -> Interval {
   }
 
   if @known.get(id) is some(range) { return range }
+  @descend_into(id)
   var range = @combine(copy @terms.all[id])
   if @terms.all[id] is :sum(_, _) and @is_worth_tightening(range) { range = @tightened(id, range) }
   if @limits.get(id) is some(limit) { range = range.intersection(limit) }
   @remember(id, range)
+  @ascend()
   range
+}
+
+// At the deepest level, it works out the term's parts from the bottom up, so that each finds its
+// operands already known.
+fn Bounds.descend_into(edit self, id: TermId) {
+  claim @keeps(old self)
+
+  @depth += 1
+  if @depth != deepest_recursion { return }
+  for each in @terms.parts_of(@terms.all[id].operands()) {
+    invariant @keeps(old self)
+
+    _ = @of(each)
+    _ = @form_of(each)
+  }
+}
+
+fn Bounds.ascend(edit self) {
+  claim @keeps(old self)
+
+  @depth -= 1
 }
 
 fn Bounds.remember(edit self, id: TermId, take range: Interval) {

@@ -5,7 +5,7 @@ part of parser
 // The digits of an exact power grow with its exponent.
 const max_exponent = 100
 
-// The analysis recurses through an expression, and a deeper one could overflow the stack.
+// The time that the analysis takes can grow with the square of an expression's depth.
 const max_levels = 10_000
 
 type Exponent = Int where 0 <= it <= max_exponent

@@ -81,3 +81,8 @@ test "a mistake is explained and located" {
     == "(1, 2): each point needs a larger input than the one before it"
   expect complaint("score = {"(".repeat(600)}") == "(: this is nested too deeply"
 }
+
+test "a formula may be just as deep as NOTES.md says" {
+  expect complaint("score = {"(".repeat(300)}1{")".repeat(300)}") == "accepted"
+  expect complaint("score = 1{" + 1".repeat(10_000)}") == "accepted"
+}

@@ -86,3 +86,19 @@ test "a formula may be just as deep as NOTES.md says" {
   expect complaint("score = {"(".repeat(300)}1{")".repeat(300)}") == "accepted"
   expect complaint("score = 1{" + 1".repeat(10_000)}") == "accepted"
 }
+
+test "every way to nest or to chain is refused only past its limit" {
+  (open, close, limit) = each(
+    ("(", ")", 300),
+    ("ramp(", ")", 300),
+    ("min(1, ", ")", 300),
+    ("if x > 0 then ", " else 1", 300),
+    ("if x > 0 then 1 else ", "", 300),
+    ("", " * x", 10_000),
+    ("1 - ", "", 10_000),
+  )
+
+  depth = each(limit, limit + 1)
+  source = "{declarations}score = {open.repeat(depth)}x{close.repeat(depth)}"
+  expect (complaint(source) == "accepted") == (depth == limit)
+}

@@ -37,7 +37,7 @@ fn Phrase.condition(self) -> Condition {
 }
 
 fn Parser.add(edit self, take expression: Expression, span: Span) -> NodeId {
-  depth = 1 + (expression.operands().map(operand => @depths[operand]).max() else 0)
+  depth = expression.operands().map(operand => @depths[operand] + 1).max() else 0
   if depth > max_levels {
     fail SourceError { message: "this is more than {max_levels} operations deep", span }
   }
@@ -59,7 +59,7 @@ fn Parser.condition_since(self, start: Size, take condition: Condition) -> Phras
 fn Parser.read_amount(edit self) -> NodeId { @read_or().amount() }
 
 fn Parser.read_or(edit self) -> Phrase {
-  max_depth 300
+  max_depth 301  // The whole expression, and 300 inside it.
 
   first = @read_and()
   if @tokens.peek().text != "or" { return first }

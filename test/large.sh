@@ -37,6 +37,6 @@ expect_summary 'the deepest sum' '1 proved, 1 reversed, 0 undecided'
 } > formula
 expect_summary 'a wide sum in a condition' '2 proved, 0 reversed, 0 undecided'
 
-{ echo "$signals score = x"; repeat 10000 '+ n\n'; } > formula
+{ echo "$signals score = x"; repeat 10001 '+ n\n'; } > formula
 "$PROGRAM" formula 2> out && exit 1
 grep -q 'more than 10000 operations deep' out

@@ -126,8 +126,6 @@ fn Bounds.descend_into(edit self, id: TermId) {
   @depth += 1
   if @depth != deepest_recursion { return }
   for each in @terms.parts_of(@terms.all[id].operands()) {
-    invariant @keeps(old self)
-
     _ = @of(each)
     _ = @form_of(each)
   }

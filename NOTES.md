@@ -4,6 +4,7 @@
 - **Does "increasing" allow a tie?** Here it does. The spec asks that a better signal never lower a score, and any cap makes ties.
 - **Are logarithms, roots and exponentials wanted?** They're left out, since their results aren't fractions and so can't be compared exactly. A lookup curve can stand in for one.
 - **What about a ranker that computes in floats?** A verdict is about exact arithmetic. Rounding in the real ranker isn't modeled.
+- **Should a run have a limit on its time?** It has none. `--effort` limits the regions, but not the length of the exact numbers, so `(((x^100)^100)^100)^100` doesn't finish. A limit on time would make a report depend on the machine, and one on digits would give up on some formulas that are decided now.
 
 ## Rules that must always hold
 1. If a signal is called proved, improving it never lowers the score of any page in the declared ranges.
@@ -24,7 +25,8 @@
 - `clamp` gives its cap if that's below its floor.
 - Brackets and `if`s nest up to 300 deep, and an expression may be up to 10,000 operations deep, counting its `let`s. A deeper one is refused as bad input.
 - Pages and scores print exactly, as a decimal if one ends and otherwise as in 1/3. A long bound is rounded outward to four digits.
-- If a threshold is written in several places, a proof or a doubt names one of them.
+- Exactly on a threshold, "the slope" is that of the branch that's taken there, even if the signal leaves that branch at once.
+- If a threshold is written in several places, a proof or a doubt names one of them, which may be one that has no effect on the score.
 - A threshold gets one bound for all of its jumps, with no `where`, if it has several (`x == 5` has two, and so has a step that's used twice), or if they depend on which way another is crossed with it. A doubt about such a jump calls it unbounded.
 - A proof names a step by its row and its table.
 - A `where` is written in the formula's language, with its `let`s and steps written out. An expression of more than 200 parts is shown as `(long expression #N)`, and the number only tells it from the others.

@@ -75,7 +75,11 @@ change on reaching a threshold, or on leaving it. Where several thresholds are c
 More effort helps when a signal is undecided because its slope comes close to zero. It doesn't help if the
 slope only touches zero at an irrational point, or if a divisor nears zero at a threshold that the signal
 crosses, as in `if x > 0 then x / (x + y) else 0`. Declaring `x` whole, or adding a little to the divisor,
-avoids the second. Powers of powers can make the exact numbers so long that a run doesn't finish.
+avoids the second.
+
+A run has no time limit. High powers make the exact numbers long, so a cubic that's applied to itself four times can
+take half a minute, and powers of powers may never finish. Less effort helps with the first. The time also grows with
+the square of the number of thresholds that a signal crosses, such as the rows of a `steps` table.
 
 ## What's proved about this program
 

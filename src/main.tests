@@ -150,6 +150,54 @@ test "a step is named with its table" with scenarios {
   })
 }
 
+test "a doubt marks the copy of a threshold that has the divisor" with scenarios {
+  (first, condition, score) = each(
+    ("badge = if up > 0 then 0.1 else 0", "up > 0", "badge + share"),
+    ("badge = if up > 0 then 0.1 else 0", "0 < up", "badge + share"),
+    ("spare = if up > 0 then 1 else 0", "up > 0", "share"),
+  )
+
+  formula = """
+    signal up: 0 to 100, increasing
+    signal down: 0 to 100, any
+    let {first}
+    let share = if {condition} then up / (up + down) else 0
+    score = {score}
+    """
+  expected = """
+    up: UNDECIDED whether increasing
+      f:4:16: couldn't measure the jump, since a divisor may near zero at this threshold
+        let share = if {condition} then up / (up + down) else 0
+                       ^^^^^^
+
+    0 proved, 0 reversed, 1 undecided
+
+    """
+  with_formula(formula, () => {
+    expect run_command("f") == CommandResult { exit_code: 3, stdout: expected }
+  })
+}
+
+test "a proof doesn't quote a `let` that the score never uses" with scenarios {
+  formula = """
+    signal links: 0 to 100, increasing
+    let spare = if links >= 10 then 7 else 0
+    let bonus = if 10 <= links then 1 else 0
+    score = links + bonus
+    """
+  expected = """
+    links: proved increasing
+      the slope is 1
+      the jump at `10 <= links` is 1
+
+    1 proved, 0 reversed, 0 undecided
+
+    """
+  with_formula(formula, () => {
+    expect run_command("f") == CommandResult { stdout: expected }
+  })
+}
+
 test "a `where` says which curve or `if` it means" with scenarios {
   declarations = """
     signal x: 0 to 10, increasing

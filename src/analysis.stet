@@ -3,7 +3,7 @@ import ./bounds { Bounds }
 import ./changes { Image, are_changes, are_compared, changes_of }
 import ./counterexample { Counterexample }
 import ./divisions { Hazard }
-import ./formula { Direction, ExactPage, Formula, Span, exact }
+import ./formula { Direction, ExactPage, Formula, Span, Threshold, exact }
 import ./fraction
 import ./interval { Interval }
 import ./jumps { Crossing, Jump, Move }
@@ -13,6 +13,7 @@ import ./region { Range, Region }
 import ./search { Answer, LoneValues, Piece, Question, search }
 import ./slopes { slopes_of }
 import ./terms { TermId, Terms }
+import ./thresholds
 import ./wording
 import ./world { World }
 
@@ -28,7 +29,8 @@ pub data Finding { measure: Measure, range: Interval, conditions: List<Text> }
 
 pub type Doubt =
   | unsettled(expression: Span, Finding)
-  | no_limit(threshold: Span)  // Something divides by a number that nears zero at this threshold.
+  | unsettled_jump(Threshold, Finding)
+  | no_limit(Threshold)  // Something divides by a number that nears zero at this threshold.
   | no_score(division: Span)
 
 pub type Verdict = proved(List<Finding>) | reversed(Counterexample) | undecided(Doubt)
@@ -96,8 +98,11 @@ pub fn analyze(formula: Formula, effort: Int) -> Analysis {
   var outcomes = List<Outcome>()
   for signal, declared in formula.signals {
     direction = declared.direction else continue
-    var verdict = Study { formula, signal, direction, effort }.decide(lowered)
-    if verdict is :proved(_) and hazard is some(found) {
+    study = Study { formula, signal, direction, effort }
+    var verdict = study.decide(lowered)
+    if verdict is :undecided(doubt) {
+      verdict = :undecided(study.at_its_cause(lowered, doubt))
+    } else if verdict is :proved(_) and hazard is some(found) {
       verdict = :undecided(:no_score(found.division()))
     }
 
@@ -123,27 +128,27 @@ fn Verdict.and_also(take self, take other: Verdict) -> Verdict {
 
 // A finding doesn't say which way its threshold is crossed. So if one of these has several jumps,
 // it gets one finding that covers them all, in place of some that would contradict each other.
-fn Verdict.pooled(take self, thresholds: Set<Span>) -> Verdict {
+fn Verdict.pooled(take self, spans: Set<Span>) -> Verdict {
   claim if result is :reversed(_) { identical(result, self) }
   claim (result is :proved(_)) == (self is :proved(_))
   claim if result.is_proved_by_steps() { @is_proved_by_steps() }
 
   match self {
-    :proved(findings) => :proved(pool(findings, thresholds))
-    :undecided(:unsettled(span, finding)) if finding.is_at_one_of(thresholds) =>
-      :undecided(:unsettled(span, Finding { ..finding, range: interval.everything }))
+    :proved(findings) => :proved(pool(findings, spans))
+    :undecided(:unsettled_jump(threshold, finding)) if finding.is_at_one_of(spans) =>
+      :undecided(:unsettled_jump(threshold, Finding { ..finding, range: interval.everything }))
     else => self
   }
 }
 
-fn pool(findings: [Finding], thresholds: Set<Span>) -> List<Finding> {
+fn pool(findings: [Finding], spans: Set<Span>) -> List<Finding> {
   claim every each in result {
     any finding in findings { finding.measure == each.measure }
   }
 
   var pooled = List<Finding>(), places = Map<Measure, Size>()
   for finding in findings {
-    if not finding.is_at_one_of(thresholds) {
+    if not finding.is_at_one_of(spans) {
       pooled.push(finding)
     } else if places.get(finding.measure) is some(place) {
       pooled[place].range = pooled[place].range.union(finding.range)
@@ -156,8 +161,8 @@ fn pool(findings: [Finding], thresholds: Set<Span>) -> List<Finding> {
   pooled
 }
 
-fn Finding.is_at_one_of(self, thresholds: Set<Span>) -> Bool {
-  @measure is :jump(threshold) and thresholds.has(threshold)
+fn Finding.is_at_one_of(self, spans: Set<Span>) -> Bool {
+  @measure is :jump(threshold) and spans.has(threshold)
 }
 
 type Study { formula: read Formula, signal: Size, direction: Direction, effort: Int }
@@ -326,6 +331,7 @@ fn Study.check_jumps(
   }
 
   spec has_right_slopes = slopes is :proved(_)
+  copies = thresholds.used_copies(@formula, lowered)
   var verdict = slopes, measured = Set<Span>(), mixed = Set<Span>()
   for i, crossing in crossings {
     invariant if verdict is :proved(_) {
@@ -348,9 +354,12 @@ fn Study.check_jumps(
         crossings[..=i],
         move,
       ) else continue
-      threshold = lowered.threshold_spans[crossing.test]
+      threshold = copies[crossing.test][0].threshold
       checked = @check_jump(jump, threshold)
-      if checked is not :proved([]) and not measured.add(threshold) { _ = mixed.add(threshold) }
+      if checked is not :proved([]) and not measured.add(threshold.span) {
+        _ = mixed.add(threshold.span)
+      }
+
       verdict = verdict.and_also(checked)
     }
   }
@@ -398,7 +407,7 @@ fn Study.check_rate(
   }
 }
 
-fn Study.check_jump(self, take jump: Jump, threshold: Span) -> Verdict {
+fn Study.check_jump(self, take jump: Jump, threshold: Threshold) -> Verdict {
   claim not result.is_proved_by_steps()
   claim if result is :proved(_) { @is_harmless(jump) }
   claim result.is_about(@formula, @signal)
@@ -413,7 +422,7 @@ fn Study.check_jump(self, take jump: Jump, threshold: Span) -> Verdict {
   spec before = terms
   goal = @toward_goal(edit terms, size)
   question = Question { goal, region, moving: @signal }
-  measure: Measure = :jump(threshold)
+  measure: Measure = :jump(threshold.span)
   (verdict, pieces): (Verdict, List<Piece>) = match @ask(terms, question) {
     :holds(all) => {
       proof goal_is_met(self, before, size, terms, question)
@@ -421,12 +430,45 @@ fn Study.check_jump(self, take jump: Jump, threshold: Span) -> Verdict {
     }
     :refuted(found) => return :reversed(found)
     :undecided(piece) =>
-      (:undecided(:unsettled(threshold, @finding(terms, measure, piece, region))), [piece])
+      (:undecided(:unsettled_jump(threshold, @finding(terms, measure, piece, region))), [piece])
   }
 
   // A finding's conditions can't say which side a tie chose.
   is_mixed = pieces.any(piece => piece.region.narrows_a_tie(terms, region))
-  limit.and_also(if is_mixed { verdict.pooled(Set.of([threshold])) } else { verdict })
+  limit.and_also(if is_mixed { verdict.pooled(Set.of([threshold.span])) } else { verdict })
+}
+
+// Moves a doubt about a jump to the copy of its threshold that causes it.
+fn Study.at_its_cause(self, lowered: Lowered, take doubt: Doubt) -> Doubt {
+  :no_limit(first) | :unsettled_jump(first, _) = doubt else return doubt
+  cause = thresholds.first_cause(
+    @formula,
+    thresholds.used_copies(@formula, lowered)[lowered.tests[first]],
+    trimmed => @has_doubtful_jump(trimmed, first, is_about_limit: doubt is :no_limit(_)),
+  )
+
+  :unsettled_jump(_, finding) = doubt else return :no_limit(cause)
+  :unsettled_jump(cause, Finding { ..finding, measure: :jump(cause.span) })
+}
+
+// Whether some way to cross a threshold of another formula leaves its limit in doubt, or else its
+// size.
+fn Study.has_doubtful_jump(
+  self,
+  formula: Formula,
+  threshold: Threshold,
+  is_about_limit: Bool,
+) -> Bool {
+  var lowered = lowering.lower(formula)
+  score = lowered.values[formula.score]
+  crossings = jumps.crossings(edit lowered.terms, score, @signal)
+  at = crossings.find_where(each => each.test == lowered.tests[threshold]) else return false
+  Move.all.any(move => {
+    var Jump { terms, region, size, risk } =
+      jumps.jump(lowered.terms, score, @signal, crossings[..=at], move) else return false
+    goal = if is_about_limit { risk } else { @toward_goal(edit terms, size) }
+    not search.holds(terms, Question { goal, region, moving: @signal }, @effort)
+  })
 }
 
 fn Study.ask(self, terms: Terms, question: Question) -> Answer<Counterexample> {

@@ -14,8 +14,9 @@ fn verdict(expression: Str, x: Str = "0 to 10, increasing", effort: Int = 300) -
   match analyze(parser.parse(source), effort).outcomes[0].verdict {
     :proved(_) => "proved"
     :reversed(_) => "reversed"
-    :undecided(:unsettled(span, _)) => "unsettled: {source[span.start..span.end]}"
-    :undecided(:no_limit(span)) => "no limit: {source[span.start..span.end]}"
+    :undecided(:unsettled(span, _) | :unsettled_jump(Threshold { span, .. }, _)) =>
+      "unsettled: {source[span.start..span.end]}"
+    :undecided(:no_limit(Threshold { span, .. })) => "no limit: {source[span.start..span.end]}"
     :undecided(:no_score(span)) => "no score: {source[span.start..span.end]}"
   }
 }

@@ -41,7 +41,7 @@ test "forcing a test changes every branch on it at once" {
     parser.parse("{declarations} score = (if x < 2 then 1 else 3) * (if 4 <= 2 * x then y else 10)")
   var lowered = lowering.lower(parsed)
   score = lowered.values[parsed.score]
-  [test] = lowered.threshold_spans.keys() else panic("both thresholds have one test")
+  [test] = Set.of(lowered.tests.values()).keys() else panic("both thresholds have one test")
   change = changes_of(edit lowered.terms, [score], :force(test, :below), :force(test, :at))[score]
   expect value_at(lowered.terms, change, 2, 3) == whole(3 * 3 - 1 * 10)
 }

@@ -12,7 +12,7 @@
 import ./changes { Rewrite, changes_of, rewrite }
 import ./divisions
 import ./region { Region, signs_of }
-import ./search { Question, search }
+import ./search { Question }
 import ./slopes { slopes_of }
 import ./terms { Arms, Side, TermId, Terms, zero }
 
@@ -59,8 +59,7 @@ fn possible_signs(edit terms: Terms, id: TermId, signal: Size) -> List<Side> {
       skips_lone_values: true,
     }
 
-    search(terms, question, effort_for_moves, lead => if lead is :at(_) { true } else { none })
-      is not :holds(_)
+    not search.holds(terms, question, effort_for_moves)
   })
 }
 

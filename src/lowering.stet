@@ -1,7 +1,6 @@
 // Turns a formula's expressions into terms.
 import ./formula {
-  Curve, Expression, Formula, Operator, ExactPage, Point, Span, Threshold, slope_between,
-  slope_of_line,
+  Curve, Expression, Formula, Operator, ExactPage, Point, Threshold, slope_between, slope_of_line,
 }
 import ./fraction { Fraction }
 import ./number { Number }
@@ -12,8 +11,8 @@ part proofs/lowering
 
 pub data Lowered {
   terms: Terms,
-  values: List<TermId> = [],                   // One for each of the formula's nodes.
-  threshold_spans: Map<TermId, Span> = Map(),  // Where each branch's test is first written.
+  values: List<TermId> = [],  // One for each of the formula's nodes.
+  tests: Map<Threshold, TermId> = Map(),
 }
 
 // Each node's term has the node's value, on every page where it has one.
@@ -91,7 +90,7 @@ pub fn Lowered.choose(edit self, threshold: Threshold, yes: TermId, no: TermId) 
   }
 
   comparison = @terms.compare(@values[threshold.left], @values[threshold.right])
-  _ = @threshold_spans.get_or_insert(comparison.test, threshold.span)
+  @tests[threshold] = comparison.test
   relation = threshold.relation
   below = if relation.if_below { yes } else { no }
   at = if relation.if_equal { yes } else { no }

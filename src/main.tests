@@ -126,7 +126,7 @@ fn jump_lines(score: Str, effort: Int = 1000) -> List<Text> {
 test "a threshold with several jumps has one bound that covers them all" with scenarios {
   with_formula("", () => {
     expect jump_lines("if x < 5 then 0 else if x == 5 then 1 else 3")
-      == ["the jump at `x == 5` is between 1 and 2"]
+      == ["the jump at `x < 5` is between 1 and 2"]
     expect jump_lines("tier(x) + 5 * tier(2 * x)")
       == ["the jump at `(3, 2)` in tier is between 2 and 10"]
     expect jump_lines("if x * (y - 1) > 2 then x + y else x")

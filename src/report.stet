@@ -160,14 +160,17 @@ fn Report.describe_page(self, page: Page) -> Text {
 
 fn Report.add_doubt(edit self, doubt: Doubt) {
   match doubt {
-    :unsettled(expression, finding) => {
-      @add("  all that's known is that {@describe_finding(finding)}")
-      @add_located(expression, "couldn't decide which way this moves the score")
-    }
+    :unsettled(expression, finding) => @add_unsettled(expression, finding)
+    :unsettled_jump(threshold, finding) => @add_unsettled(threshold.span, finding)
     :no_limit(threshold) => @add_located(
-      threshold,
+      threshold.span,
       "couldn't measure the jump, since a divisor may near zero at this threshold",
     )
     :no_score(division) => @add_located(division, "there's no proof while this may divide by zero")
   }
+}
+
+fn Report.add_unsettled(edit self, span: Span, finding: Finding) {
+  @add("  all that's known is that {@describe_finding(finding)}")
+  @add_located(span, "couldn't decide which way this moves the score")
 }

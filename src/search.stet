@@ -124,6 +124,11 @@ pub fn search<T: Owned>(
   }
 }
 
+// For a question that needs no counterexample.
+pub fn holds(terms: Terms, question: Question, effort: Int) -> Bool {
+  search(terms, question, effort, lead => if lead is :at(_) { true } else { none }) is :holds(_)
+}
+
 type Frontier {
   settled: List<Piece> = [],
   open: List<Piece> = [],

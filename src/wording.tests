@@ -12,7 +12,7 @@ fn describe(comparisons: Str, sides: [List<Side>]) -> Text {
   lowered = lowering.lower(parsed)
   all = Region.declared(lowered.terms)
   var narrower = copy all
-  for i, test in lowered.threshold_spans.keys().reversed().first_items(sides.size) {
+  for i, test in Set.of(lowered.tests.values()).keys().reversed().first_items(sides.size) {
     narrower = narrower.assuming(lowered.terms, test, signs_of(sides[i]))
   }
 

@@ -2,9 +2,9 @@
 # Runs the built program on formulas that are as deep as it allows, or far larger than real ones.
 set -eu
 
-# Checks the last line of the report on the file `formula`.
+# Checks the last line of the report on the file `formula`. A run that never ends is stopped.
 expect_summary() {
-  "$PROGRAM" formula > out 2>&1 || true
+  timeout 90 "$PROGRAM" formula > out 2>&1 || true
   [ "$(tail -n 1 out)" = "$2" ] || { echo "$1: expected '$2', but got: $(tail -n 5 out)"; exit 1; }
 }
 
@@ -36,6 +36,10 @@ expect_summary 'the deepest sum' '1 proved, 1 reversed, 0 undecided'
   echo '> 5 then 2 else 1)'
 } > formula
 expect_summary 'a wide sum in a condition' '2 proved, 0 reversed, 0 undecided'
+
+printf 'signal x: 2 to 3, decreasing\nsignal flag: whole 0 to 1, increasing\n' > formula
+echo 'score = flag + (((x^100)^100)^100)^100' >> formula
+expect_summary 'a tower of powers' '1 proved, 0 reversed, 1 undecided'
 
 { echo "$signals score = x"; repeat 10001 '+ n\n'; } > formula
 "$PROGRAM" formula 2> out && exit 1

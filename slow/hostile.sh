@@ -1,0 +1,73 @@
+#!/bin/sh
+# Runs the built program, $PROGRAM, on files of up to 2,000 characters that each make one kind of
+# work grow as fast as it can. Every one has to get a report within about ten seconds.
+set -eu
+formula=$(mktemp)
+trap 'rm -f "$formula" "$formula.out"' EXIT
+failures=0
+
+# Takes a name and a formula. If it has a signal `flag`, that has to be proved.
+try() {
+  printf '%s' "$2" > "$formula"
+  [ "$(wc -c < "$formula")" -le 2000 ] || { echo "$1: the file is too long"; exit 1; }
+  start=$(date +%s)
+  timeout 12 "$PROGRAM" --full "$formula" > "$formula.out" || true
+  summary=$(tail -n 1 "$formula.out" | grep 'proved, .* reversed, .* undecided$') || summary=FAILED
+  if grep -q '^flag: [^p]' "$formula.out"; then summary=FAILED; fi
+  [ "$summary" != FAILED ] || failures=$((failures + 1))
+  echo "$1: $summary in $(($(date +%s) - start)) s"
+}
+
+# Prints a text once for each number from 1 to a count, with the number for @ and one less for ~.
+repeat() {
+  awk -v count="$1" -v text="$2" 'BEGIN {
+    for (i = 1; i <= count; i++) { s = text; gsub(/@/, i, s); gsub(/~/, i - 1, s); printf "%s", s }
+  }'
+}
+
+# Takes a count, what goes before, the middle, and what goes after.
+nest() { echo "$(repeat "$1" "$2")$3$(repeat "$1" "$4")"; }
+
+tower() { nest "$1" '(' "$2" ')^100'; }
+
+flag='signal flag:whole 0 to 1,increasing'
+x="signal x:2 to 3,decreasing $flag"
+n="signal x:whole 2 to 30,decreasing $flag"
+xy='signal x:0 to 9,increasing signal y:0 to 9,increasing'
+xn='signal x:0 to 99,increasing signal n:whole 0 to 99,increasing'
+unit="signal a0:0 to 1,increasing $flag"
+rows="(0,1)$(repeat 109 ',(@,@.5)')"
+
+# Long numbers: in bounds, in constants, in divisors and thresholds, and in the report itself.
+try 'three powers' "$x score=flag+$(tower 3 x)"
+try 'the tallest tower' "$x score=flag*$(tower 290 x)"
+try 'a tower of a whole signal' "$n score=flag+$(tower 290 x)"
+try 'a constant tower' "$x score=flag+x*$(tower 9 7/9)"
+try 'a tower that is not used' "$x let big=$(tower 9 x) score=flag+x"
+try 'towers in a divisor' "$xy score=y+1/($(tower 4 x)-$(tower 4 2.5))"
+try 'towers in a threshold' "$x score=flag+if $(tower 4 x)>$(tower 4 2.5) then 1 else 0"
+try 'squares' "$x let a0=x $(repeat 110 'let a@=a~*a~ ') score=flag+a110"
+try 'constant squares' "$x let a0=7/9 $(repeat 100 'let a@=a~*a~+1 ') score=flag+x*a100"
+try 'reciprocals' "$x let a0=x $(repeat 100 'let a@=a~+1/a~ ') score=flag+a100"
+try 'cubics' "$unit $(repeat 75 'let a@=a~^2*(3-2*a~) ') score=flag+a75"
+try 'chaos' "$unit $(repeat 80 'let a@=4*a~*(1-a~) ') score=flag+a80"
+try 'a long range' "signal x:0 to $(repeat 1800 7),increasing score=x^100-x^99+x^50"
+try 'long coefficients' "$xy let p=0$(repeat 100 '+x^@/(@^100)^9') score=p*p-p*x-p*p*y"
+try 'long weights' "$xy let a0=x $(repeat 65 'let a@=(a~+y)*(7/9)^99 ') score=if a65>y then 1 else 0"
+try 'a long way to blame' "$x let a=((x/7)^100)^40 score=flag+a$(repeat 900 '*1')"
+
+# Many terms, thresholds, divisions or signals.
+try 'steps of steps' "$xn steps t=$rows score=$(nest 200 't(' 'x+n' ')')"
+try 'a sum of steps' "$xn steps t=$rows score=0$(repeat 75 '+t(x*n+@)')"
+try 'curves of curves' "$xn curve t=$rows,(110,0) score=$(nest 200 't(' 'x+n' ')')"
+try 'a long condition' "$xy score=if x>0$(repeat 100 ' and x^@+y>@') then 1 else 0"
+try 'copies of a threshold' "$xy score=0$(repeat 55 '+(if x>1 then y^4-4*y^2+4 else 0)')"
+try 'divisions' "$xy score=x+y$(repeat 100 '+1/(x^24-y^2-@)')"
+
+many=$(repeat 55 'signal s@:0 to 2,increasing ')
+try 'hard signals' "$many $flag let s=(0$(repeat 55 '+s@'))/30 score=flag+s^5/5-4*s^3/3+4*s"
+try 'towers of signals' "$many $flag score=flag-$(tower 4 "1$(repeat 55 '+s@')")"
+try 'steps of signals' "$(repeat 25 'signal s@:whole 0 to 9,increasing ')
+  steps t=(0,1)$(repeat 55 ',(@,@.5)') score=$(nest 160 't(' "0$(repeat 25 '+s@')" ')')"
+
+[ "$failures" = 0 ] || { echo "$failures failed"; exit 1; }

@@ -1,10 +1,7 @@
 # Notes
 
 ## Open questions about the spec
-- **Does "increasing" allow a tie?** Here it does. The spec asks that a better signal never lower a score, and any cap makes ties.
-- **Are logarithms, roots and exponentials wanted?** They're left out, since their results aren't fractions and so can't be compared exactly. A lookup curve can stand in for one.
-- **What about a ranker that computes in floats?** A verdict is about exact arithmetic. Rounding in the real ranker isn't modeled.
-- **Should a run have a limit on its time?** It has none. `--effort` limits the regions, but not the length of the exact numbers, so `(((x^100)^100)^100)^100` doesn't finish. A limit on time would make a report depend on the machine, and one on digits would give up on some formulas that are decided now.
+None.
 
 ## Rules that must always hold
 1. If a signal is called proved, improving it never lowers the score of any page in the declared ranges.
@@ -13,6 +10,7 @@
 4. Numbers are exact fractions. Nothing is rounded before it's compared, and a printed bound is never tighter than the true one.
 5. A formula that can divide by zero never gets a proof.
 6. Every signal with a direction gets one answer: a proof, two pages, or the expression that couldn't be decided. Giving up is never reported as either of the others.
+7. Every run ends with a report, and the same file and options always give the same one. So work is counted (src/work.stet), and never timed.
 
 ## Other rules
 - A division only counts on pages that reach it. `and` and `or` stop once they're settled, and a `let` is only worked out where it's used.
@@ -31,4 +29,5 @@
 - A threshold gets one bound for all of its jumps, with no `where`, if it has several (`x == 5` has two, and so has a step that's used twice), or if they depend on which way another is crossed with it. A doubt about such a jump calls it unbounded.
 - A proof names a step by its row and its table.
 - A `where` is written in the formula's language, with its `let`s and steps written out. An expression of more than 200 parts is shown as `(long expression #N)`, and the number only tells it from the others.
-- The same file and options always give the same report.
+- The work that's allowed grows with the effort plus 1000, so `--effort 1` has half of the default's. In a file of more than 2,000 tokens it also grows with their number.
+- The divisions, and then each signal in turn, may take three quarters of the work that's left. A signal always gets at least its equal share of a quarter of the total. So a hard signal may get less work if it's declared after other hard ones.

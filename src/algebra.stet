@@ -122,8 +122,10 @@ fn Bounds.form_of(edit self, id: TermId) -> Form {
   }
 
   if @forms.get(id) is some(form) { return form }
+  if work.is_spent() { return @unexpanded(id) }
   @descend_into(id)
   form = @multiply_out(id)
+  Work.spend(300 + 150 * form.size())
   @ascend()
   @forms[id] = form
   form
@@ -239,6 +241,8 @@ fn Bounds.tightened(edit self, id: TermId, loose: Interval) -> Interval {
       }
     }
 
+    Work.spend(20)
+    if work.is_spent() { break }
     if not atoms.has_all(fact.atoms) { continue }
     ranges[stand_in] = fact.range
     top = fact.tightened(form.top, top, ranges, stand_in)
@@ -285,7 +289,7 @@ fn Fact.tightened(
   value = if @range.only_value() is some(only) { polynomial.constant(only) } else { atom(stand_in) }
   var range = copy loose
   for unwanted in @atoms {
-    if not range.may_be_zero() or range.only_value() is not none { break }
+    if not range.may_be_zero() or range.only_value() is not none or work.is_spent() { break }
     tight = top.rewritten(@known, value, unwanted).bounds(ranges)
     prove every w: World {
       if @can_tighten(top, ranges, stand_in, w) { tight.has(top.worth(w)) }

@@ -15,11 +15,15 @@ import ./slopes { slopes_of }
 import ./terms { TermId, Terms }
 import ./thresholds
 import ./wording
+import ./work { Meter, Work }
 import ./world { World }
 
 part proofs/analysis
 
 const short_effort = 25
+
+// For each of a formula's terms.
+const steps_to_begin = 1000
 
 // A step is the change in the score when a whole signal goes up by one.
 pub type Measure = slope | step | jump(threshold: Span)
@@ -47,8 +51,13 @@ spec fn Verdict.is_proved_by_steps(self) -> Bool {
 pub data Outcome { signal: Size, direction: Direction, verdict: Verdict }
 pub data Analysis { hazard: Hazard?, outcomes: List<Outcome> }
 
-// `effort` is how many regions may be examined for each slope, jump or division.
+// `effort` is how many regions may be examined for each slope, jump or division, and it sets how
+// many steps of work there are for all of them.
 pub fn analyze(formula: Formula, effort: Int) -> Analysis {
+  analyze_within(formula, effort, work.steps_for(effort, formula.token_count))
+}
+
+pub fn analyze_within(formula: Formula, effort: Int, steps: Int) -> Analysis {
   // A signal that's proved step by step never moves any page's score the wrong way. For a proof by
   // slopes and jumps, `Study.decide` has the part that's proved.
   claim every outcome in result.outcomes {
@@ -93,24 +102,27 @@ pub fn analyze(formula: Formula, effort: Int) -> Analysis {
       and outcome.verdict.is_about(formula, outcome.signal)
   }
 
-  lowered = lowering.lower(formula)
-  hazard = divisions.find_hazard(formula, lowered, effort)
-  var outcomes = List<Outcome>()
-  for signal, declared in formula.signals {
-    direction = declared.direction else continue
-    study = Study { formula, signal, direction, effort }
-    var verdict = study.decide(lowered)
-    if verdict is :undecided(doubt) {
-      verdict = :undecided(study.at_its_cause(lowered, doubt))
-    } else if verdict is :proved(_) and hazard is some(found) {
-      verdict = :undecided(:no_score(found.division()))
+  with Work = Meter(steps) {
+    lowered = work.within(work.most(), () => lowering.lower(formula))
+    hazard = work.within(work.most(), () => divisions.find_hazard(formula, lowered, effort))
+
+    // However much the others have taken, each signal gets its share of a quarter more.
+    share = steps / (4 * max(formula.signals.count(each => each.direction is not none), 1))
+    var outcomes = List<Outcome>()
+    for signal, declared in formula.signals {
+      direction = declared.direction else continue
+      study = Study { formula, signal, direction, effort }
+      var verdict = work.within(max(work.most(), share), () => study.answer(lowered))
+      if verdict is :proved(_) and hazard is some(found) {
+        verdict = :undecided(:no_score(found.division()))
+      }
+
+      proof if verdict.is_proved_by_steps() { steps_add_up(formula, signal, direction) }
+      outcomes.push(Outcome { signal, direction, verdict })
     }
 
-    proof if verdict.is_proved_by_steps() { steps_add_up(formula, signal, direction) }
-    outcomes.push(Outcome { signal, direction, verdict })
+    Analysis { hazard, outcomes }
   }
-
-  Analysis { hazard, outcomes }
 }
 
 // Both have to be proved. A counterexample outranks a doubt.
@@ -208,11 +220,31 @@ spec fn Study.crosses_harmlessly(
   moves: [Move],
 ) -> Bool {
   every move in moves {
-    lowered.values.get(@formula.score) is some(score)
-      and jumps.jump(lowered.terms, score, @signal, crossings, move) returns _
-      and (jumps.jump(lowered.terms, score, @signal, crossings, move) is not some(jump)
-        or @is_harmless(jump))
+    any jumps.jump(terms, score, signal, crossed, made) returned found {
+      identical(terms, lowered.terms)
+        and lowered.values.get(@formula.score) == score
+        and signal == @signal
+        and crossed == crossings
+        and made == move
+        and (found is not some(jump) or @is_harmless(jump))
+    }
   }
+}
+
+fn Study.answer(self, lowered: Lowered) -> Verdict {
+  verdict = @decide(lowered)
+  if verdict is :undecided(doubt) { :undecided(@at_its_cause(lowered, doubt)) } else { verdict }
+}
+
+// Once it has begun, working out the terms for a slope, a step or a jump can't stop.
+fn has_work_for(lowered: Lowered) -> Bool { Work.left() > steps_to_begin * lowered.terms.all.size }
+
+fn unbounded(measure: Measure) -> Finding {
+  Finding { measure, range: interval.everything, conditions: [] }
+}
+
+fn Study.out_of_work(self, measure: Measure) -> Verdict {
+  :undecided(:unsettled(@formula.nodes[@formula.score].span, unbounded(measure)))
 }
 
 fn Study.decide(self, lowered: Lowered) -> Verdict {
@@ -251,6 +283,7 @@ fn Study.check_whole(self, lowered: Lowered) -> Verdict {
 
   by_steps = @check_steps(lowered)
   if by_steps is :undecided(_)
+      and has_work_for(lowered)
       and @check_without_gaps() is some(verdict)
       and verdict is not :undecided(_) {
     return verdict
@@ -267,6 +300,8 @@ fn Study.check_steps(self, given: Lowered) -> Verdict {
 
   claim result.is_about(@formula, @signal)
 
+  if not has_work_for(given) { return @out_of_work(:step) }
+  Work.spend(40 * given.terms.all.size)
   var lowered = copy given
   steps = changes_of(edit lowered.terms, lowered.values, :nothing, :step_up(@signal))
   declared = @formula.signals[@signal]
@@ -307,6 +342,8 @@ fn Study.check_slopes_and_jumps(self, given: Lowered) -> Verdict {
 
   claim before Study.check_jumps(_, _, all, _) { jumps.crossings returned all }
 
+  if not has_work_for(given) { return @out_of_work(:slope) }
+  Work.spend(40 * given.terms.all.size)
   var lowered = copy given
   slopes = slopes_of(edit lowered.terms, lowered.values, @signal)
   verdict = @check_rate(edit lowered, :slope, slopes, Region.declared(lowered.terms))
@@ -347,6 +384,12 @@ fn Study.check_jumps(
       }
 
       if verdict is :reversed(_) { return verdict }
+      threshold = copies[crossing.test][0].threshold
+      if not has_work_for(lowered) {
+        doubt: Doubt = :unsettled_jump(threshold, unbounded(:jump(threshold.span)))
+        return verdict.and_also(:undecided(doubt)).pooled(mixed)
+      }
+
       jump = jumps.jump(
         lowered.terms,
         lowered.values[@formula.score],
@@ -354,7 +397,6 @@ fn Study.check_jumps(
         crossings[..=i],
         move,
       ) else continue
-      threshold = copies[crossing.test][0].threshold
       checked = @check_jump(jump, threshold)
       if checked is not :proved([]) and not measured.add(threshold.span) {
         _ = mixed.add(threshold.span)
@@ -464,6 +506,7 @@ fn Study.has_doubtful_jump(
   crossings = jumps.crossings(edit lowered.terms, score, @signal)
   at = crossings.find_where(each => each.test == lowered.tests[threshold]) else return false
   Move.all.any(move => {
+    if not has_work_for(lowered) { return true }
     var Jump { terms, region, size, risk } =
       jumps.jump(lowered.terms, score, @signal, crossings[..=at], move) else return false
     goal = if is_about_limit { risk } else { @toward_goal(edit terms, size) }
@@ -510,9 +553,8 @@ fn Study.finding(
 
 // The innermost expression on a path from the score whose rate may have either sign.
 fn doubtful_expression(formula: Formula, lowered: Lowered, rates: Image, region: Region) -> Span {
-  var within =
-    Bounds.within(lowered.terms, region) else panic("an open region isn't known to be empty")
   var id = formula.score
+  var within = Bounds.within(lowered.terms, region) else return formula.nodes[id].span
   loop {
     expression = formula.nodes[id].expression
     var operands = expression.operands()
@@ -523,7 +565,9 @@ fn doubtful_expression(formula: Formula, lowered: Lowered, rates: Image, region:
       )
     }
 
-    id = operands.first_where(operand => within.of(rates[lowered.values[operand]]).has_both_signs())
-      else return formula.nodes[id].span
+    inner =
+      operands.first_where(operand => within.of(rates[lowered.values[operand]]).has_both_signs())
+    if work.is_spent() { return formula.nodes[id].span }
+    id = inner else return formula.nodes[id].span
   }
 }

@@ -6,6 +6,7 @@ import ./number { Number }
 import ./polynomial { Atom, Polynomial, atom }
 import ./region { Range, Region, are_in, are_met, as_cut }
 import ./terms { Side, Term, TermId, Terms, side_of }
+import ./work { Work }
 import ./world { World }
 
 part algebra, proofs/bounds
@@ -57,6 +58,7 @@ pub fn Bounds.within(terms: Terms, region: Region) -> Bounds? {
     if terms.is_page(w) and region.has(w) { result is some(bounds) and bounds.covers(w) }
   }
 
+  Work.spend(200 + 10 * region.ranges.size + 100 * region.assumptions.size)
   for range in region.ranges {
     if range.high.is_below(range.low) { return none }
   }
@@ -109,6 +111,8 @@ pub fn Bounds.of(edit self, id: TermId) -> Interval {
   }
 
   if @known.get(id) is some(range) { return range }
+  if work.is_spent() { return interval.everything }
+  Work.spend(150 + @facts.size)
   @descend_into(id)
   var range = @combine(copy @terms.all[id])
   if @terms.all[id] is :sum(_, _) and @is_worth_tightening(range) { range = @tightened(id, range) }
@@ -403,7 +407,7 @@ fn Bounds.narrow_variable(edit self, index: Size, range: Interval) -> Bool {
     if (old self).covers(w) and range.has(w.at(index)) { result and @covers(w) }
   }
 
-  (some(low), some(high)) = (range.low, range.high) else panic("a variable's range is finite")
+  (some(low), some(high)) = (range.low, range.high) else return true
   @ranges[index] = if @terms.variables[index].is_whole {
     Range { low: low.ceiling(), high: high.floor() }
   } else {

@@ -2,6 +2,7 @@
 import ./fraction { one }
 import ./number { Number }
 import ./terms { Arms, Side, Term, TermId, Terms, branch_worth, is_an_earlier_curve, zero }
+import ./work { Work }
 import ./world { World }
 
 part proofs/changes
@@ -46,6 +47,7 @@ pub fn rewrite(edit terms: Terms, roots: [TermId], how: Rewrite) -> Image {
 
   var image = Image()
   ids = terms.parts_of(roots)
+  Work.spend(60 * ids.size)
   for id in ids { image[id] = rewrite_term(edit terms, id, how, image) }
 
   image

@@ -100,7 +100,7 @@ fn Terms.flatten(self, root: TermId) -> (List<(TermId, Fraction)>, Fraction) {
   }
 
   sum.add(root, fraction.one)
-  for id in reverse @parts_of([root]) {
+  for id in reverse @linear_parts_of(root) {
     invariant every w: World {
       if @fits(w) and w.of(root) is some(x) { sum.is_defined(w) and sum.worth(w) == x }
     }
@@ -114,6 +114,21 @@ fn Terms.flatten(self, root: TermId) -> (List<(TermId, Fraction)>, Fraction) {
   }
 
   (sum.parts, sum.offset)
+}
+
+// Lists the terms that expanding a sum reaches, with operands first.
+fn Terms.linear_parts_of(self, root: TermId) -> List<TermId> {
+  var seen = Set.of([root]), waiting: List<TermId> = [root]
+  while waiting.pop() is some(id) {
+    if @all[id] is :sum(a, b) {
+      add_unseen([a, b], edit seen, edit waiting)
+    } else if @all[id] is :product(first, rest) and @all[first] is :constant(_) {
+      add_unseen([rest], edit seen, edit waiting)
+    }
+  }
+
+  Work.spend(200 + 150 * seen.size)
+  seen.keys().sorted()
 }
 
 // A weighted sum, some of whose terms have yet to be expanded.

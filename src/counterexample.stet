@@ -3,6 +3,7 @@ import ./formula { Direction, Formula, Page, exact }
 import ./fraction { Fraction, one }
 import ./region { power_of_ten_within }
 import ./search { Lead }
+import ./work
 
 pub data Scored { page: Page, score: Fraction }
 
@@ -101,6 +102,7 @@ pub fn near(formula: Formula, signal: Size, lead: Lead) -> Counterexample? {
 
       scale = power_of_ten_within(declared.high.minus(declared.low))
       for digits in shrinkings {
+        if work.is_spent() { break }
         step = scale.over(fraction.whole(10).power(Size(digits)))
         found = check(formula, signal, page, value, value.plus(step))
           else check(formula, signal, page, value.minus(step), value)

@@ -10,6 +10,7 @@ import ./region { Region }
 import ./search { Lead, Question, search }
 import ./terms { Arms, Side, TermId, Terms, zero }
 import ./wording
+import ./work { Work }
 import ./world { World }
 
 part proofs/divisions
@@ -63,6 +64,8 @@ fn check_division(formula: Formula, lowered: Lowered, division: NodeId, effort: 
   claim if lowered.is_true_to(formula) and result is none { is_safe(formula, division) }
   claim if result is some(:by_zero(_, page)) { formula.exact_score(exact(page)) is none }
 
+  if work.is_spent() { return :undecided(formula.nodes[division].span, []) }
+  Work.spend(40 * lowered.terms.all.size + 50 * formula.nodes.size)
   declared = Region.declared(lowered.terms)
   var scratch = copy lowered
   risk = risk_of_division(formula, edit scratch, division)

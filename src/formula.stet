@@ -1,6 +1,7 @@
 // A ranking formula, and the score that it gives to a page.
 import ./fraction { Fraction }
 import ./number { Number }
+import ./work { Work }
 
 part meaning, proofs/formula
 
@@ -25,7 +26,8 @@ pub data Point { x: Fraction, y: Fraction }
 
 // Straight lines join the points, whose x's rise. It's flat before the first and after the last.
 pub data Curve { name: Text, points: List<Point> }
-  where points.size > 0 and every i in 1..points.size { points[i - 1].x.is_below(points[i].x) }
+  where points.size > 0
+    and every i in 1..points.size { points[i - 1].x.is_below_for_free(points[i].x) }
 
 pub fn slope_between(from: Point, to: Point) -> Fraction {
   claim result.number() == slope_of_line(from, to)
@@ -115,6 +117,7 @@ pub data Formula {
   curves: List<Curve>,
   nodes: List<Node>,
   score: NodeId,
+  token_count: Size = 0,
   table_names: Map<Span, Text> = Map(),  // For each row of a `steps` table.
 }
 
@@ -123,6 +126,7 @@ pub data Formula {
 pub fn Formula.values(self, page: [Fraction]) -> List<Fraction?> {
   claim result.size == @nodes.size, @has_worths(page, result)
 
+  Work.spend(20 * @nodes.size)
   var values = List<Fraction?>()
   for node in @nodes { values.push(@evaluate(node.expression, page, values)) }
 

@@ -2,8 +2,9 @@
 import big { Integer }
 import ./number { Number }
 import ./ratio { Ratio }
+import ./work { Work }
 
-part proofs/fraction
+part length, proofs/fraction
 
 // Two of these can be multiplied, and two such products added, without overflowing an Int.
 const max_small = 2_000_000_000
@@ -51,6 +52,7 @@ fn of_ints(top: Int, bottom: Int) -> Fraction {
   require top > Int.min_value(), bottom > 0
   claim result.value().equals(Ratio { top, bottom })
 
+  Work.spend(35)
   common = top.gcd(bottom)
   (lowest_top, lowest_bottom) = (top / common, bottom / common)
   if Small.of(lowest_top) is some(small_top) and Small.of(lowest_bottom) is some(small_bottom) {
@@ -66,6 +68,7 @@ pub fn of_integers(top: Integer, bottom: Integer) -> Fraction {
   claim result.value().equals(Ratio { top: top.value(), bottom: bottom.value() })
 
   common = top.magnitude.gcd(bottom.magnitude).to_integer()
+  Work.spend(length_of(top, bottom).steps_to_reduce(limbs_in(common)))
   parts = LargeParts { top: divide_exactly(top, common), bottom: divide_exactly(bottom, common) }
   if to_small(parts.top) is some(small_top) and to_small(parts.bottom) is some(small_bottom) {
     return Fraction { parts: :small(small_top, small_bottom) }
@@ -125,6 +128,18 @@ pub fn Fraction.is_below(self, other: Fraction) -> Bool {
   claim result == not other.value().is_at_most(@value())
   claim result == @number().is_below(other.number())
 
+  if @parts is :large(_) or other.parts is :large(_) {
+    Work.spend(@length().steps_to_cross(other.length()))
+  }
+
+  @is_below_for_free(other)
+}
+
+// For a `where`, which can't count its work.
+pub fn Fraction.is_below_for_free(self, other: Fraction) -> Bool {
+  claim result == not other.value().is_at_most(@value())
+  claim result == @number().is_below(other.number())
+
   if @parts is :small(a, b) and other.parts is :small(c, d) { return a * d < c * b }
   @top().mul(other.bottom()).compare(other.top().mul(@bottom())) < 0
 }
@@ -163,6 +178,7 @@ pub fn Fraction.plus(self, other: Fraction) -> Fraction {
   claim result.number() == @number().plus(other.number()) by { is_sum(result, self, other) }
 
   if @parts is :small(a, b) and other.parts is :small(c, d) { return of_ints(a * d + c * b, b * d) }
+  Work.spend(@length().steps_to_cross(other.length()))
   top = @top().mul(other.bottom()).add(other.top().mul(@bottom()))
   of_integers(top, @bottom().mul(other.bottom()))
 }
@@ -179,6 +195,7 @@ pub fn Fraction.times(self, other: Fraction) -> Fraction {
   claim result.number() == @number().times(other.number()) by { is_product(result, self, other) }
 
   if @parts is :small(a, b) and other.parts is :small(c, d) { return of_ints(a * c, b * d) }
+  Work.spend(@length().steps_to_multiply(other.length()))
   of_integers(@top().mul(other.top()), @bottom().mul(other.bottom()))
 }
 
@@ -213,6 +230,8 @@ pub fn Fraction.power(self, exponent: Size) -> Fraction {
     is_worth(result, @number().power(exponent), power_of(@value(), exponent))
   }
 
+  half = @length_of_power(exponent / 2)
+  Work.spend(2 * half.steps_to_multiply(half))
   of_integers(@top().pow(exponent), @bottom().pow(exponent))
 }
 
@@ -282,10 +301,11 @@ pub Fraction is Shown {
   fn text(self) -> Text {
     // A denominator that divides any power of ten divides this one.
     places = Size(@bottom().magnitude.bit_length())
-    scaled = @times(whole(10).power(places))
-    if not scaled.is_whole() { return "{@top()}/{@bottom()}" }
+    scaled = @top().mul(Integer.from_int(10).pow(places)).div_rem_truncated(@bottom())
+      else panic("a denominator isn't zero")
+    if not scaled.remainder.is_zero() { return "{@top()}/{@bottom()}" }
 
-    digits = scaled.top().abs().decimal().pad_start(places + 1, fill: '0')
+    digits = scaled.quotient.abs().decimal().pad_start(places + 1, fill: '0')
     point = digits.size - places
     sign = if @sign() < 0 { "-" } else { "" }
     var text = "{sign}{digits[..point]}.{digits[point..]}"

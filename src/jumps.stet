@@ -15,6 +15,7 @@ import ./region { Region, signs_of }
 import ./search { Question }
 import ./slopes { slopes_of }
 import ./terms { Arms, Side, TermId, Terms, zero }
+import ./work { Work }
 
 // Ruling out a move saves a false alarm but isn't needed, so it gets only a little effort.
 const effort_for_moves = 30
@@ -74,11 +75,14 @@ pub data Jump {
 // Returns the jump when the last of these crossings makes this move, or none if there can't be one.
 pub fn jump(given: Terms, score: TermId, signal: Size, crossings: [Crossing], move: Move) -> Jump? {
   crossing = crossings[crossings.size - 1]
+  if not crossing.moves.has(move) { return none }
+  Work.spend(3 * score)
   changes_arm = given.all[..=score].any(
     term => term is :branch(test, arms) and test == crossing.test and arms.on(move.side) != arms.at
   )
-  if not crossing.moves.has(move) or not changes_arm { return none }
+  if not changes_arm { return none }
 
+  Work.spend(40 * given.all.size + 20 * crossings.size)
   var terms = copy given
   ties = add_ties(edit terms, crossings[..crossings.size - 1], crossing.test, move)
   loosened = rewrite(edit terms, [score], :loosen(ties))

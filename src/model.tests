@@ -224,15 +224,20 @@ fn Trial.check_report(self, edit rng: random.Rng) -> Tally {
 
 data Tally { has_hazard: Bool, proved: Int = 0, reversed: Int = 0, undecided: Int = 0 }
 
-fn check_formula(seed: Int, effort: Int = 40) -> Tally {
+fn check_formula(seed: Int, effort: Int = 40, steps: Int? = none) -> Tally {
   var rng = random.new(seed)
-  check_model(edit rng, samples.random_model(edit rng), effort)
+  check_model(edit rng, samples.random_model(edit rng), effort, steps)
 }
 
-fn check_model(edit rng: random.Rng, take model: Model, effort: Int) -> Tally {
+fn check_model(edit rng: random.Rng, take model: Model, effort: Int, steps: Int? = none) -> Tally {
   source = report.Source { name: "f", text: model.source() }
   parsed = parser.parse(source.text)
-  text = report.render(source, parsed, analysis.analyze(parsed, effort), is_full: true)
+  found = match steps {
+    some(limit) => analysis.analyze_within(parsed, effort, limit)
+    none => analysis.analyze(parsed, effort)
+  }
+
+  text = report.render(source, parsed, found, is_full: true)
   Trial { model, text }.check_report(edit rng)
 }
 
@@ -257,8 +262,13 @@ test "nor is it when the effort runs out" (seed: u32) {
   _ = check_formula(seed, effort: 1)
 }
 
-test "two thresholds that meet never hide a drop, however they're crossed" {
+test "nor when the work runs out, at whatever point" (seed: u32, size: u8) {
   set_time_limit(120s)
+  _ = check_formula(seed, steps: Int(size) * size * size / 16)
+}
+
+test "two thresholds that meet never hide a drop, however they're crossed" {
+  set_time_limit(480s)
   var rng = random.new(0)
   tallies = List.filled_by(300, _ => check_model(edit rng, samples.random_junction(edit rng), 40))
   expect tallies.sum(each => each.proved) > 30 and tallies.sum(each => each.reversed) > 100
@@ -273,7 +283,7 @@ test "tables that look alike aren't confused" {
 
 // An analyzer that always gave up would pass the tests above.
 test "nearly every formula that has a score is decided" {
-  set_time_limit(120s)
+  set_time_limit(480s)
   tallies = List.filled_by(500, seed => check_formula(seed)).filter(each => not each.has_hazard)
   (proved, reversed) = (tallies.sum(each => each.proved), tallies.sum(each => each.reversed))
   expect proved > 400 and reversed > 150

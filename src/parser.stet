@@ -41,7 +41,14 @@ fn Parser.read_file(edit self) -> Formula {
   @tokens.demand("=")
   score = @read_amount()
   if @tokens.peek().kind != :end { fail @tokens.unexpected("the file to end after the score") }
-  Formula { signals: @signals, curves: @curves, nodes: @nodes, score, table_names: @table_names }
+  Formula {
+    signals: @signals,
+    curves: @curves,
+    nodes: @nodes,
+    score,
+    token_count: @tokens.count(),
+    table_names: @table_names,
+  }
 }
 
 fn Parser.read_declaration(edit self) {

@@ -3,6 +3,7 @@
 import ./fraction { Fraction, one, whole, zero }
 import ./interval { Interval }
 import ./number { Number }
+import ./work { Work }
 import ./world { World }
 
 part proofs/polynomial, proofs/bernstein
@@ -48,6 +49,7 @@ fn Polynomial.add(edit self, monomial: [Atom], coefficient: Fraction) {
     if (old self).is_defined(w) and has_values(monomial, w) { @is_defined(w) }
   }
 
+  Work.spend(70 + 5 * monomial.size)
   spec first = @coefficients.entry_list()
   at = @coefficients.position_or_insert(monomial, zero)
   spec found = @coefficients.entry_list()
@@ -219,6 +221,8 @@ pub fn Polynomial.rewritten(
   }
 
   for _ in 0..max_rewrites {
+    Work.spend(40 * equal.size())
+    if work.is_spent() { break }
     multiples = equal.coefficients.filter_map(
       (monomial, coefficient) => (try divided(monomial, lead), coefficient)
     )
@@ -246,6 +250,8 @@ pub fn Polynomial.bounds(
     if are_within(ranges, w) { result.has(@worth(w)) }
   }
 
+  if work.is_spent() { return interval.everything }
+  Work.spend(100 + 150 * @size())
   plain = @bounds_by_monomial(ranges)
   (unknown, low, high) = @most_shared(ranges) else return plain
   degree = @coefficients.map((monomial, _) => monomial.count(each => each == unknown)).max()

@@ -7,6 +7,7 @@ import ./number { Number }
 import ./region { Range, Region, as_cut }
 import ./splitting
 import ./terms { TermId, Terms }
+import ./work { Work }
 import ./world { World }
 
 part proofs/search
@@ -64,8 +65,8 @@ pub spec fn is_settled(range: Interval) -> Bool {
   range.low is some(low) and number.zero().is_at_most(low.number())
 }
 
-// Examines at most `effort` regions. Only `confirm` can refute the question, so a false lead is
-// harmless.
+// Examines at most `effort` regions, and leaves some work for what comes next. Only `confirm` can
+// refute the question, so a false lead is harmless.
 pub fn search<T: Owned>(
   terms: Terms,
   question: Question,
@@ -84,6 +85,15 @@ pub fn search<T: Owned>(
 
   claim if result is :undecided(piece) { piece.is_true(question.goal, terms) }
 
+  work.within(work.most(), () => explore(terms, question, effort, confirm))
+}
+
+fn explore<T: Owned>(
+  terms: Terms,
+  question: Question,
+  effort: Int,
+  confirm: fn(Lead) -> T?,
+) -> Answer<T> {
   var frontier = Frontier {}, stuck: Piece? = none
   frontier.add(terms, question, question.region)
   for examined in 1..=effort {
@@ -108,12 +118,13 @@ pub fn search<T: Owned>(
       return :refuted(found)
     }
 
-    var within =
-      Bounds.within(terms, piece.region) else panic("an open region isn't known to be empty")
-    match splitting.split(terms, question.goal, piece.region, edit within) {
-      some(parts) => frontier.add_all(terms, question, parts)
-      none => stuck = stuck else piece
-    }
+    var within = Bounds.within(terms, piece.region) else continue
+    parts = splitting.split(terms, question.goal, piece.region, edit within)
+    if parts is some(regions) { frontier.add_all(terms, question, regions) }
+
+    // If the work ran out, the parts' bounds may say less than the piece's do.
+    if parts is none or work.is_spent() { stuck = stuck else piece }
+    if work.is_spent() { break }
   }
 
   if (stuck else frontier.take_open(wants_worst: true)) is some(piece) {
@@ -183,6 +194,7 @@ fn Frontier.take_open(edit self, wants_worst: Bool) -> Piece? {
   }
 
   if @open.is_empty() { return none }
+  Work.spend(10 * @open.size)
   var chosen: Size = 0
   if wants_worst {
     for index, piece in @open {
@@ -207,6 +219,7 @@ fn sample(terms: Terms, question: Question, region: Region, is_greedy: Bool) -> 
   var order = List.filled_by(ranges.size, index => Size(index))
   order.sort_by(index => index == question.moving)
   for index in order {
+    if work.is_spent() { return none }
     range = ranges[index]
     middle = range.middle(terms.variables[index].is_whole)
     if not delicate.has(index) {

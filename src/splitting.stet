@@ -7,6 +7,7 @@ import ./fraction { Fraction }
 import ./number
 import ./region { Range, Region, as_cut, signs_of }
 import ./terms { Arms, Side, Term, TermId, Terms, side_of }
+import ./work { Work }
 import ./world { World }
 
 // A range isn't split again once it has shrunk by this many powers of ten.
@@ -64,7 +65,7 @@ pub fn split(terms: Terms, goal: TermId, region: Region, edit bounds: Bounds) ->
       survey.variables_used(terms, least_uses).filter(index => can_halve(terms, index, bounds))
     wanted = Set.of(variables)
     case = survey.cases.keys().first_where(id => {
-      least_uses == 1 or terms.variables_in([id]).any(index => wanted.has(index))
+      least_uses == 1 or work.is_spent() or terms.variables_in([id]).any(index => wanted.has(index))
     })
 
     if case is some(id) { return split_cases(terms, id, region, edit bounds) }
@@ -167,6 +168,7 @@ fn Survey.visit(edit self, terms: Terms, root: TermId, edit bounds: Bounds) {
     edit uses = @uses.get_or_insert(id, 0)
     if uses == 2 { continue }
     uses += 1
+    Work.spend(150)
     term = terms.all[id]
     arms = bounds.possible_arms(term)
     if arms.size > 1 and term is :branch(test, _) | :bend(_, test, _, _) {

@@ -3,6 +3,7 @@
 import ./formula { Signal }
 import ./fraction { Fraction }
 import ./number { Number }
+import ./work { Work }
 import ./world { World }
 
 part comparisons, term_meaning, proofs/terms
@@ -112,6 +113,7 @@ fn Terms.intern(edit self, take term: Term) -> TermId {
     if @fits(w) { w.of(result) == term.worth(w) }
   }
 
+  Work.spend(80)
   if @ids.get(term) is some(id) { return id }
   @ids[term] = @all.size
   @all.push(term)
@@ -135,6 +137,7 @@ pub fn Terms.parts_of(self, roots: [TermId]) -> List<TermId> {
     add_unseen(@all[id].operands(), edit seen, edit waiting)
   }
 
+  Work.spend(150 + 100 * seen.size)
   seen.keys().sorted()
 }
 

@@ -3,6 +3,7 @@
 import ./formula { Formula, NodeId, Threshold }
 import ./lowering { Lowered }
 import ./terms { TermId }
+import ./work { Work }
 
 // A branch, and the threshold that it's on.
 pub data Written { node: NodeId, threshold: Threshold }
@@ -11,6 +12,7 @@ pub data Written { node: NodeId, threshold: Threshold }
 pub fn used_copies(formula: Formula, lowered: Lowered) -> Map<TermId, List<Written>> {
   var is_used = List.filled(formula.nodes.size, false), copies = Map<TermId, List<Written>>()
   is_used[formula.score] = true
+  Work.spend(60 * formula.nodes.size)
   for id, node in reverse formula.nodes {
     if not is_used[id] or lowered.terms.all[lowered.values[id]] is :constant(_) { continue }
     if node.expression is :branch(threshold, yes, no) {
@@ -41,9 +43,13 @@ pub fn first_cause(
 ) -> Threshold {
   var trimmed: Formula = copy formula, cause: Threshold? = none
   for i, written in reverse copies {
-    if i == 0 and cause is none { break }
+    if (i == 0 and cause is none) or work.is_spent() { break }
     fewer = without_jump(trimmed, written.node)
-    if is_in_doubt(fewer) { trimmed = fewer } else { cause = written.threshold }
+    if work.within(Work.left() / (i + 1), () => is_in_doubt(fewer)) {
+      trimmed = fewer
+    } else {
+      cause = written.threshold
+    }
   }
 
   cause else copies[0].threshold

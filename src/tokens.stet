@@ -52,6 +52,8 @@ pub fn Tokens.new(source: Str) -> Tokens {
   Tokens { all }
 }
 
+pub fn Tokens.count(self) -> Size { @all.size - 1 }
+
 pub fn Tokens.peek(self) -> read Token { @all[@position] }
 
 pub fn Tokens.advance(edit self) -> Token {

@@ -29,7 +29,15 @@ fn Form.size(self) -> Int { @top.size() + @bottom.size() - 1 }
 
 fn Form.can_multiply(self, other: Form) -> Bool {
   degree = max(@top.degree(), @bottom.degree()) + max(other.top.degree(), other.bottom.degree())
-  @size() * other.size() <= max_monomials and degree <= max_degree
+  @size() * other.size() <= max_monomials and degree <= max_degree and @can_join(other)
+}
+
+fn Form.length(self) -> Length {
+  @top.length().max(@bottom.length()).max(@bottom_range.length())
+}
+
+fn Form.can_join(self, other: Form) -> Bool {
+  @length().joined(other.length()).is_affordable(count: @size() + other.size())
 }
 
 fn Form.plus(self, other: Form) -> Form? {
@@ -47,14 +55,14 @@ fn Form.plus(self, other: Form) -> Form? {
   }
 
   if @bottom == other.bottom {
-    if @top.size() + other.top.size() > max_monomials { return none }
+    if @top.size() + other.top.size() > max_monomials or not @can_join(other) { return none }
     return Form { top: @top.plus(other.top), bottom: @bottom, bottom_range: @bottom_range }
   }
 
   if not @can_multiply(other) { return none }
   Form {
-    top: @top.times(other.bottom).plus(other.top.times(@bottom)),
-    bottom: @bottom.times(other.bottom),
+    top: (try @top.times(other.bottom)).plus(try other.top.times(@bottom)),
+    bottom: try @bottom.times(other.bottom),
     bottom_range: @bottom_range.times(other.bottom_range),
   }
 }
@@ -74,8 +82,8 @@ fn Form.times(self, other: Form) -> Form? {
 
   if not @can_multiply(other) { return none }
   Form {
-    top: @top.times(other.top),
-    bottom: @bottom.times(other.bottom),
+    top: try @top.times(other.top),
+    bottom: try @bottom.times(other.bottom),
     bottom_range: @bottom_range.times(other.bottom_range),
   }
 }
@@ -148,9 +156,9 @@ fn Bounds.multiply_out(edit self, id: TermId) -> Form {
 
   term = copy @terms.all[id]
   match term {
-    :sum(a, b) => @join_forms(a, :sum, b)
-    :product(a, b) => @join_forms(a, :product, b)
-    :quotient(a, b) => @join_forms(a, :quotient(@of(b)), b)
+    :sum(a, b) => @join_forms(a, :sum, b) else @unexpanded(id)
+    :product(a, b) => @join_forms(a, :product, b) else @unexpanded(id)
+    :quotient(a, b) => @join_forms(a, :quotient(@of(b)), b) else @unexpanded(id)
     :power(base, exponent) =>
       @form_of(base).power(exponent) else @unexpanded(base).power(exponent) else @unexpanded(id)
     else => if @possible_arms(term) is [arm] { @form_of(arm) } else { @unexpanded(id) }
@@ -180,14 +188,15 @@ fn Join.of(self, left: Form, right: Form) -> Form? {
   }
 }
 
-fn Bounds.join_forms(edit self, a: TermId, join: Join, b: TermId) -> Form {
+fn Bounds.join_forms(edit self, a: TermId, join: Join, b: TermId) -> Form? {
   claim @keeps(old self)
   claim every w: World {
     if (old self).covers(w)
         and w.of(a) is some(x)
         and w.of(b) is some(y)
-        and join.worth(x, y) is some(z) {
-      result.is_worth(z, w)
+        and join.worth(x, y) is some(z)
+        and result is some(form) {
+      form.is_worth(z, w)
     }
   }
 
@@ -199,7 +208,7 @@ fn Bounds.join_forms(edit self, a: TermId, join: Join, b: TermId) -> Form {
     join.of(@unexpanded(a), right)
   }
 
-  partly else join.of(@unexpanded(a), @unexpanded(b)) else panic("two atoms are small enough")
+  partly else join.of(@unexpanded(a), @unexpanded(b))
 }
 
 fn Bounds.add_fact(edit self, test: TermId) {
@@ -230,6 +239,7 @@ fn Bounds.tightened(edit self, id: TermId, loose: Interval) -> Interval {
   form = @multiply_out(id)
   atoms = form.top.atoms()
   var ranges = @ranges_of(atoms)
+  if not form.top.can_bound(ranges) { return loose }
   var top = form.top.bounds(ranges)
 
   // This atom stands for a fact's polynomial. No term has its id.
@@ -290,7 +300,9 @@ fn Fact.tightened(
   var range = copy loose
   for unwanted in @atoms {
     if not range.may_be_zero() or range.only_value() is not none or work.is_spent() { break }
-    tight = top.rewritten(@known, value, unwanted).bounds(ranges)
+    equal = top.rewritten(@known, value, unwanted)
+    if not equal.can_bound(ranges) { continue }
+    tight = equal.bounds(ranges)
     prove every w: World {
       if @can_tighten(top, ranges, stand_in, w) { tight.has(top.worth(w)) }
     } by {

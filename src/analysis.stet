@@ -36,6 +36,7 @@ pub type Doubt =
   | unsettled_jump(Threshold, Finding)
   | no_limit(Threshold)  // Something divides by a number that nears zero at this threshold.
   | no_score(division: Span)
+  | too_long
 
 pub type Verdict = proved(List<Finding>) | reversed(Counterexample) | undecided(Doubt)
 
@@ -442,6 +443,7 @@ fn Study.check_rate(
       :proved(@findings(lowered.terms, measure, pieces, region))
     }
     :refuted(found) => :reversed(found)
+    :too_long => :undecided(:too_long)
     :undecided(piece) => {
       expression = doubtful_expression(@formula, lowered, rates, piece.region)
       :undecided(:unsettled(expression, @finding(lowered.terms, measure, piece, region)))
@@ -459,6 +461,7 @@ fn Study.check_jump(self, take jump: Jump, threshold: Threshold) -> Verdict {
     :holds(_) => :proved([])
     :refuted(found) => return :reversed(found)
     :undecided(_) => :undecided(:no_limit(threshold))
+    :too_long => :undecided(:too_long)
   }
 
   spec before = terms
@@ -471,6 +474,7 @@ fn Study.check_jump(self, take jump: Jump, threshold: Threshold) -> Verdict {
       (:proved(@findings(terms, measure, all, region)), all)
     }
     :refuted(found) => return :reversed(found)
+    :too_long => (:undecided(:too_long), [])
     :undecided(piece) =>
       (:undecided(:unsettled_jump(threshold, @finding(terms, measure, piece, region))), [piece])
   }

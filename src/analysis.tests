@@ -9,15 +9,23 @@ const declarations = """
   """
 
 // The verdict on x.
-fn verdict(expression: Str, x: Str = "0 to 10, increasing", effort: Int = 300) -> Text {
+fn verdict(
+  expression: Str,
+  x: Str = "0 to 10, increasing",
+  effort: Int = 300,
+  steps: Int? = none,
+) -> Text {
   source = "signal x: {x} {declarations} score = {expression}"
-  match analyze(parser.parse(source), effort).outcomes[0].verdict {
+  parsed = parser.parse(source)
+  limit = steps else work.steps_for(effort, parsed.token_count)
+  match analyze_within(parsed, effort, limit).outcomes[0].verdict {
     :proved(_) => "proved"
     :reversed(_) => "reversed"
     :undecided(:unsettled(span, _) | :unsettled_jump(Threshold { span, .. }, _)) =>
       "unsettled: {source[span.start..span.end]}"
     :undecided(:no_limit(Threshold { span, .. })) => "no limit: {source[span.start..span.end]}"
     :undecided(:no_score(span)) => "no score: {source[span.start..span.end]}"
+    :undecided(:too_long) => "too long"
   }
 }
 
@@ -158,6 +166,36 @@ test "the expression that couldn't be decided is named" {
 
 test "a signal with one value can't lower anything" {
   expect verdict("-x", x: "3 to 3, increasing") == "proved"
+}
+
+fn tower(base: Str) -> Text { "((({base}^100)^100)^100)^100" }
+
+const few_steps = 20_000_000
+
+test "numbers that are too long decide nothing" {
+  expression = each(
+    "-{tower("(x + 2)")}",
+    "{tower("3")} - x",
+    "x * ({tower("3")} - {tower("3.1")})",
+    "if {tower("x")} > {tower("2.5")} then 0 else 1",
+  )
+
+  expect verdict(expression, steps: few_steps) == "too long"
+}
+
+test "they do no harm if only their sign matters, or the score doesn't reach them" {
+  expect verdict("x * {tower("(y + 2)")} + 1 / ({tower("3")} - 7)", steps: few_steps) == "proved"
+  expect verdict("if y < 20 then -x else {tower("y")}", steps: few_steps) == "reversed"
+}
+
+test "more work allows longer numbers" {
+  expect verdict("-((x + 0.1)^100)^100", steps: 1_000_000) == "too long"
+  expect verdict("-((x + 0.1)^100)^100", steps: 1_000_000_000) == "reversed"
+}
+
+test "a divisor that's too long to check isn't taken to be safe" {
+  division = "1 / ({tower("y")} - {tower("2.5")})"
+  expect verdict("x + {division}", steps: few_steps) == "no score: {division}"
 }
 
 const count = "whole 0 to 1000, increasing"

@@ -1,18 +1,20 @@
 // Finds the part of a formula that's behind a wrong ranking.
-import ./formula { Expression, Formula, NodeId, Page, Span }
+import ./formula { Expression, Formula, NodeId, Page, Span, Value }
 import ./fraction { Fraction }
 
 // What the expression or the threshold's branch is worth on the two pages.
 pub data Culprit { span: Span, is_threshold: Bool, from: Fraction, to: Fraction }
 
 // The values of each node on two pages.
-data Values { before: List<Fraction?>, after: List<Fraction?> }
+data Values { before: List<Value>, after: List<Value> }
 
-fn Values.change(self, id: NodeId) -> Fraction? { (try @after[id]).minus(try @before[id]) }
+fn Values.change(self, id: NodeId) -> Fraction? {
+  (try @after[id].fraction()).minus(try @before[id].fraction())
+}
 
 // Only for a node that the score depends on, on both pages.
 fn Values.ends(self, id: NodeId) -> (Fraction, Fraction) {
-  (some(from), some(to)) = (@before[id], @after[id]) else panic("both pages have a score")
+  (:exact(from), :exact(to)) = (@before[id], @after[id]) else panic("both pages have a score")
   (from, to)
 }
 

@@ -1,6 +1,6 @@
 // Bounds the values that terms take in a region. A bound covers each page where its term is
 // defined.
-import ./fraction
+import ./fraction { Length }
 import ./interval { Interval }
 import ./number { Number }
 import ./polynomial { Atom, Polynomial, atom }
@@ -114,9 +114,10 @@ pub fn Bounds.of(edit self, id: TermId) -> Interval {
   if work.is_spent() { return interval.everything }
   Work.spend(150 + @facts.size)
   @descend_into(id)
-  var range = @combine(copy @terms.all[id])
+  var range = @combine(copy @terms.all[id]).affordable()
   if @terms.all[id] is :sum(_, _) and @is_worth_tightening(range) { range = @tightened(id, range) }
   if @limits.get(id) is some(limit) { range = range.intersection(limit) }
+  range = range.affordable()
   @remember(id, range)
   @ascend()
   range
@@ -162,7 +163,7 @@ fn Bounds.combine(edit self, term: Term) -> Interval {
     :sum(a, b) => @of(a).plus(@of(b))
     :product(a, b) => @of(a).times(@of(b))
     :quotient(a, b) => @of_quotient(a, b)
-    :power(base, exponent) => @of(base).power(exponent)
+    :power(base, exponent) => @of(base).affordable_power(exponent)
     :curve(_, _, body, _, _) => @of(body)
     :between(exact, a, b) => @of(exact).intersection(@of_span(a, b))
     :bend(_, _, _, _) | :branch(_, _) => @of_arms(term)
@@ -315,7 +316,7 @@ fn Bounds.narrow_operands(edit self, id: TermId) -> Bool {
     if (old self).covers(w) { result }
   }
 
-  range = @of(id).intersection(@limits[id])
+  range = @of(id).intersection(@limits[id]).affordable()
   prove every w: World {
     if (old self).covers(w) { w.of(id) is some(x) and range.has(x) }
   }
@@ -407,7 +408,10 @@ fn Bounds.narrow_variable(edit self, index: Size, range: Interval) -> Bool {
     if (old self).covers(w) and range.has(w.at(index)) { result and @covers(w) }
   }
 
-  (some(low), some(high)) = (range.low, range.high) else return true
+  // Splitting and sampling take many operations on these ends.
+  if not range.length().repeated(2).is_affordable(count: 50) { return true }
+  own = @ranges[index]
+  (low, high) = (own.low.max(range.low else own.low), own.high.min(range.high else own.high))
   @ranges[index] = if @terms.variables[index].is_whole {
     Range { low: low.ceiling(), high: high.floor() }
   } else {

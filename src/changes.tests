@@ -27,7 +27,7 @@ test "the change over a step is the difference of the two scores" {
   change = changes_of(edit lowered.terms, [score], :nothing, :step_up(0))[score]
   for x in -3..=3 {
     for y in -3..=3 {
-      (some(before), some(after)) = (
+      (:exact(before), :exact(after)) = (
         parsed.score_of([whole(x), whole(y)]),
         parsed.score_of([whole(x + 1), whole(y)]),
       ) else panic("it's defined")

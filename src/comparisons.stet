@@ -29,18 +29,25 @@ pub fn Terms.compare(edit self, left: TermId, right: TermId) -> Comparison {
     return Comparison { test, is_reversed: false }
   }
 
-  test = @weighted_sum(parts, offset, divisor: lead)
-  is_reversed = lead.sign() < 0
+  divisor = if can_divide(parts, offset, lead) { lead } else { fraction.one }
+  test = @weighted_sum(parts, offset, divisor)
+  is_reversed = divisor.sign() < 0
   prove every w: World {
     if @fits(w) and w.of(left) is some(x) and w.of(right) is some(y) {
       w.of(test) is some(gap)
         and side_of(gap) == if is_reversed { side_from(y, x) } else { side_from(x, y) }
     }
   } by {
-    side_of_scaled_gap(w.number(left), w.number(right), lead.number())
+    side_of_scaled_gap(w.number(left), w.number(right), divisor.number())
   }
 
   Comparison { test, is_reversed }
+}
+
+fn can_divide(parts: [(TermId, Fraction)], offset: Fraction, divisor: Fraction) -> Bool {
+  var longest = offset.length()
+  for (_, weight) in parts { longest = longest.max(weight.length()) }
+  longest.joined(divisor.length().inverse()).is_affordable(count: parts.size)
 }
 
 fn Terms.weighted_sum(
@@ -118,6 +125,7 @@ fn Terms.flatten(self, root: TermId) -> (List<(TermId, Fraction)>, Fraction) {
 
 // Lists the terms that expanding a sum reaches, with operands first.
 fn Terms.linear_parts_of(self, root: TermId) -> List<TermId> {
+  if work.is_spent() { return [root] }
   var seen = Set.of([root]), waiting: List<TermId> = [root]
   while waiting.pop() is some(id) {
     if @all[id] is :sum(a, b) {
@@ -189,7 +197,9 @@ fn Flattening.expand(edit self, terms: Terms, id: TermId) {
   weight = @remove(id) else return
   spec before = self
   (factor, rest) = terms.split_factor(id)
-  if terms.value_of(id) is some(value) {
+  may_expand =
+    not work.is_spent() and weight.length().max(@offset.length()).repeated(2).is_affordable()
+  if may_expand and terms.value_of(id) is some(value) {
     extra = weight.times(value)
     @offset = @offset.plus(extra)
     prove every w: World { @worth(w) == before.worth(w).plus(extra.number()) } by {
@@ -200,7 +210,7 @@ fn Flattening.expand(edit self, terms: Terms, id: TermId) {
         weighted_below(@waiting, w.values.size, w),
       )
     }
-  } else if terms.all[id] is :sum(a, b) {
+  } else if may_expand and terms.all[id] is :sum(a, b) {
     @add(a, weight)
     @add(b, weight)
     prove every w: World {
@@ -215,7 +225,7 @@ fn Flattening.expand(edit self, terms: Terms, id: TermId) {
         weight.number().times(w.number(b)),
       )
     }
-  } else if rest != id {
+  } else if may_expand and rest != id {
     @add(rest, weight.times(factor))
     prove every w: World {
       if terms.fits(w) and (old self).is_defined(w) {

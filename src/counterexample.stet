@@ -64,8 +64,8 @@ pub fn check(
     return none
   }
 
-  lower_score = try formula.score_of(lower_page)
-  higher_score = try formula.score_of(higher_page)
+  lower_score = try formula.score_of(lower_page).fraction()
+  higher_score = try formula.score_of(higher_page).fraction()
   is_reversed = match direction {
     :increasing => higher_score.is_below(lower_score)
     :decreasing => lower_score.is_below(higher_score)

@@ -15,11 +15,14 @@ import ./world { World }
 
 part proofs/divisions
 
-pub type Hazard = by_zero(division: Span, Page) | undecided(division: Span, conditions: List<Text>)
+pub type Hazard =
+  | by_zero(division: Span, Page)
+  | undecided(division: Span, conditions: List<Text>)
+  | too_long(division: Span)
 
 pub fn Hazard.division(self) -> Span {
   match self {
-    :by_zero(span, _) | :undecided(span, _) => span
+    :by_zero(span, _) | :undecided(span, _) | :too_long(span) => span
   }
 }
 
@@ -92,6 +95,7 @@ fn check_division(formula: Formula, lowered: Lowered, division: NodeId, effort: 
       none
     }
     :refuted(hazard) => hazard
+    :too_long => :too_long(formula.nodes[division].span)
     :undecided(piece) => :undecided(
       formula.nodes[division].span,
       wording.conditions(scratch.terms, piece.region, declared),
@@ -235,7 +239,7 @@ fn division_by_zero(formula: Formula, lead: Lead) -> Hazard? {
   :at(page) = lead else return none
   values = formula.values(page)
   var id = formula.score
-  if values[id] is not none { return none }
+  if values[id] is not :undefined { return none }
   loop {
     expression = formula.nodes[id].expression
     used: List<NodeId> = match expression {
@@ -245,7 +249,7 @@ fn division_by_zero(formula: Formula, lead: Lead) -> Hazard? {
       else => expression.operands()
     }
 
-    id = used.first_where(operand => values[operand] is none)
+    id = used.first_where(operand => values[operand] is :undefined)
       else return :by_zero(formula.nodes[id].span, page)
   }
 }

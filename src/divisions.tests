@@ -8,6 +8,7 @@ fn hazard(rest: Str) -> Text {
   match found {
     :by_zero(_, page) => "{division} at {page.map(value => "{value}").join(", ")}"
     :undecided(_, _) => "{division} undecided"
+    :too_long(_) => "{division} too long"
   }
 }
 

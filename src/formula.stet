@@ -121,48 +121,80 @@ pub data Formula {
   table_names: Map<Span, Text> = Map(),  // For each row of a `steps` table.
 }
 
-// Returns each node's value, which is none if working it out divides by zero. That doesn't spread
-// from a branch that isn't taken.
-pub fn Formula.values(self, page: [Fraction]) -> List<Fraction?> {
+// What a node is worth on a page. It's undefined if working it out divides by zero.
+pub type Value = exact(Fraction) | undefined | too_long
+
+pub fn Value.fraction(self) -> Fraction? {
+  if self is :exact(value) { value } else { none }
+}
+
+// Returns each node's value. One that isn't exact doesn't spread from a branch that isn't taken.
+pub fn Formula.values(self, page: [Fraction]) -> List<Value> {
   claim result.size == @nodes.size, @has_worths(page, result)
 
-  Work.spend(20 * @nodes.size)
-  var values = List<Fraction?>()
+  Work.spend(40 * @nodes.size)
+  var values = List<Value>()
   for node in @nodes { values.push(@evaluate(node.expression, page, values)) }
 
   values
 }
 
-pub fn Formula.score_of(self, page: [Fraction]) -> Fraction? {
-  // It's the exact score by meaning.stet, and is none just when that divides by zero.
-  claim number_of(result) == @exact_score(exact(page))
+pub fn Formula.score_of(self, page: [Fraction]) -> Value {
+  // Unless it's too long to work out, it's the exact score by meaning.stet, and is undefined just
+  // when that divides by zero.
+  claim result.agrees_with(@exact_score(exact(page)))
 
   @values(page)[@score]
 }
 
-fn Formula.evaluate(
-  self,
-  expression: Expression,
-  page: [Fraction],
-  values: [Fraction?],
-) -> Fraction? {
+fn Formula.evaluate(self, expression: Expression, page: [Fraction], values: [Value]) -> Value {
   claim if @has_worths(page, values) {
-    number_of(result) == @worth_of(expression, values.size, exact(page))
+    result.agrees_with(@worth_of(expression, values.size, exact(page)))
   }
 
   match expression {
-    :number(value) => value
-    :signal(index) => page[index]
-    :negate(operand) => (try values[operand]).negated()
-    :binary(operator, left, right) => operator.apply(try values[left], try values[right])
-    :power(base, exponent) => (try values[base]).power(exponent)
-    :lookup(curve, argument) => @curves[curve].at(try values[argument])
-    :branch(threshold, yes, no) => values[if try threshold.holds(values) { yes } else { no }]
+    :number(value) => :exact(value)
+    :signal(index) => :exact(page[index])
+    :negate(operand) => {
+      :exact(x) = values[operand] else return values[operand]
+      if x.length().is_affordable() { :exact(x.negated()) } else { :too_long }
+    }
+    :binary(operator, left, right) => match (values[left], values[right]) {
+      (:undefined, _) | (_, :undefined) => :undefined
+      (_, :exact(y)) if operator == :divide and y.is_zero() => :undefined
+      (:exact(x), :exact(y)) if operator.can_apply(x, y) =>
+        :exact(operator.apply(x, y) else panic("the divisor isn't zero"))
+      else => :too_long
+    }
+    :power(base, exponent) => {
+      :exact(x) = values[base] else return values[base]
+      if x.length_of_power(exponent).is_affordable() {
+        :exact(x.power(exponent))
+      } else {
+        :too_long
+      }
+    }
+    :lookup(curve, argument) => {
+      :exact(x) = values[argument] else return values[argument]
+      if x.length().is_affordable(count: 3) { :exact(@curves[curve].at(x)) } else { :too_long }
+    }
+    :branch(threshold, yes, no) => match (values[threshold.left], values[threshold.right]) {
+      (:undefined, _) | (_, :undefined) => :undefined
+      (:exact(x), :exact(y)) if Operator.subtract.can_apply(x, y) =>
+        values[if threshold.relation.holds(x, y) { yes } else { no }]
+      else => :too_long
+    }
   }
 }
 
-pub fn Threshold.holds(self, values: [Fraction?]) -> Bool? {
-  @relation.holds(try values[@left], try values[@right])
+pub fn Threshold.holds(self, values: [Value]) -> Bool? {
+  @relation.holds(try values[@left].fraction(), try values[@right].fraction())
+}
+
+fn Operator.can_apply(self, left: Fraction, right: Fraction) -> Bool {
+  left.length()
+    .joined(if self == :divide { right.length().inverse() } else { right.length() })
+    .is_affordable()
 }
 
 pub fn Operator.apply(self, left: Fraction, right: Fraction) -> Fraction? {

@@ -19,6 +19,7 @@ test "dividing by zero only matters in the branch that's taken" {
 
   nodes = expressions.map(expression => Node { expression, span })
   formula = Formula { signals: [], curves: [], nodes, score: 3 }
-  expect formula.values([whole(0)])[2] is none
-  expect formula.score_of([whole(0)]) == whole(0) and formula.score_of([whole(7)]) == whole(1)
+  expect formula.values([whole(0)])[2] is :undefined
+  expect formula.score_of([whole(0)]) == :exact(whole(0))
+    and formula.score_of([whole(7)]) == :exact(whole(1))
 }

@@ -1,5 +1,5 @@
 // What's known of a number: its bounds, and whether it can be zero.
-import ./fraction { Fraction, zero }
+import ./fraction { Fraction, Length, one, zero }
 import ./number { Number }
 
 // An end that's none is infinite. `skips_zero` keeps the strictness of a test such as `x > 0`,
@@ -82,6 +82,43 @@ pub fn Interval.is_empty(self) -> Bool {
 
   if @low is some(low) and @high is some(high) and high.is_below(low) { return true }
   not (@may_be_negative() or @may_be_zero() or @may_be_positive())
+}
+
+pub fn Interval.length(self) -> Length { (@low else zero).length().max((@high else zero).length()) }
+
+// Has short ends, but keeps the sign, and which side of 1 it's on.
+pub fn Interval.coarse(self) -> Interval {
+  claim every x: Number {
+    if @has(x) { result.has(x) }
+  }
+
+  Interval {
+    low: short_end_below(@low),
+    high: negated_end(short_end_below(negated_end(@high))),
+    skips_zero: not @may_be_zero(),
+  }
+}
+
+fn short_end_below(end: Fraction?) -> Fraction? {
+  claim every x: Number {
+    if is_lower_bound(end, x) { is_lower_bound(result, x) }
+  }
+
+  (value, large) = (try end, fraction.whole(1_000_000_000))
+  for short in [large, one, zero, one.negated(), large.negated()] {
+    if not value.is_below(short) { return short }
+  }
+
+  none
+}
+
+// It's coarse if it would take too long to add or multiply two like it.
+pub fn Interval.affordable(take self) -> Interval {
+  claim every x: Number {
+    if @has(x) { result.has(x) }
+  }
+
+  if @length().repeated(2).is_affordable() { self } else { @coarse() }
 }
 
 // In these two, none stands for the infinity that loses.
@@ -374,4 +411,16 @@ pub fn Interval.power(self, exponent: Size) -> Interval {
   )
 
   Interval { ..powers, skips_zero: not @may_be_zero() }
+}
+
+// The same, but coarse if its exact ends would take too long to work out.
+pub fn Interval.affordable_power(self, exponent: Size) -> Interval {
+  require exponent > 0
+  claim every x: Number {
+    if @has(x) { result.has(x.power(exponent)) }
+  }
+
+  length =
+    (@low else zero).length_of_power(exponent).max((@high else zero).length_of_power(exponent))
+  if length.is_affordable() { @power(exponent) } else { @coarse().power(exponent) }
 }

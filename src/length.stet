@@ -3,6 +3,12 @@ part of fraction
 
 import arrays
 
+// Arithmetic on this many limbs is quick enough to finish after the work has run out.
+const short_limbs = 8
+
+// That's about 5,000 digits. If a shorter number is refused, it's only for want of work.
+const long_limbs = 256
+
 // These count limbs, which are digits in base 2^64.
 pub data Length { top: Int, bottom: Int }
 
@@ -26,6 +32,38 @@ pub fn Fraction.length_of_power(self, exponent: Size) -> Length {
   })
 
   Length { top, bottom }
+}
+
+pub fn Length.max(self, other: Length) -> Length {
+  Length { top: max(@top, other.top), bottom: max(@bottom, other.bottom) }
+}
+
+// The longest that a sum or a product of two such fractions can be.
+pub fn Length.joined(self, other: Length) -> Length {
+  Length {
+    top: max(@top + max(other.top, other.bottom), @bottom + other.top),
+    bottom: @bottom + other.bottom,
+  }
+}
+
+// The same for this many that are as long as each other.
+pub fn Length.repeated(self, count: Int) -> Length {
+  Length { top: max(@top, @bottom) * count, bottom: @bottom * count }
+}
+
+pub fn Length.inverse(self) -> Length { Length { top: @bottom, bottom: @top } }
+
+// Whether there's work left to make this many fractions that are this long. An operation can't be
+// stopped once it has begun, so this has to be asked wherever numbers may grow.
+pub fn Length.is_affordable(self, count: Int = 1) -> Bool {
+  @top + @bottom <= short_limbs
+    or @allows((@steps_to_reduce(1) + @steps_to_multiply(self) / 2).saturating_mul(count))
+}
+
+fn Length.allows(self, steps: Int) -> Bool {
+  if steps <= Work.left() / 4 { return true }
+  if @top + @bottom > long_limbs and not work.is_spent() { Work.refuse() }
+  false
 }
 
 // Long multiplication gives way to a method whose time grows about as the length does.

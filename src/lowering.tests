@@ -27,7 +27,8 @@ test "a term has the same value as its expression" {
       page: formula.Page = [whole(x), whole(y)]
       only_page = Region { ranges: page.map(value => Range { low: value, high: value }) }
       var at_page = Bounds.within(lowered.terms, only_page) else panic("it has a page")
-      expect at_page.of(lowered.values[parsed.score]).only_value() == parsed.score_of(page)
+      expect at_page.of(lowered.values[parsed.score]).only_value()
+        == parsed.score_of(page).fraction()
     }
   }
 }

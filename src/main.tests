@@ -100,6 +100,30 @@ test "a division by zero is shown, and blocks the proofs" with scenarios {
   })
 }
 
+test "long numbers leave one signal undecided, and the other is still proved" with scenarios {
+  set_time_limit(480s)
+  formula = """
+    signal x: 2 to 3, decreasing
+    signal flag: whole 0 to 1, increasing
+    score = flag + (((x^100)^100)^100)^100
+    """
+  expected = """
+    x: UNDECIDED whether decreasing
+      f:3:9: the exact numbers here grew too long
+        score = flag + (((x^100)^100)^100)^100
+                ^^^^^^^^^^^^^^^^^^^^^^^^^^^^^^
+
+    flag: proved increasing
+      the change for a step of 1 is 1
+
+    1 proved, 0 reversed, 1 undecided
+
+    """
+  with_formula(formula, () => {
+    expect run_command("f") == CommandResult { exit_code: 3, stdout: expected }
+  })
+}
+
 test "a long proof is cut short unless --full is given" with scenarios {
   points = List.filled_by(12, i => "({i}, {i})").join(", ")
   with_formula("signal x: 0 to 20, increasing steps tier = {points} score = tier(x)", () => {

@@ -158,3 +158,12 @@ pub spec fn slope_of_line(from: Point, to: Point) -> Number {
 }
 
 pub spec fn number_of(value: Fraction?) -> Number? { (try value).number() }
+
+// A value that's too long to work out says nothing.
+pub spec fn Value.agrees_with(self, worth: Number?) -> Bool {
+  match self {
+    :exact(value) => worth == value.number()
+    :undefined => worth is none
+    :too_long => true
+  }
+}

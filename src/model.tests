@@ -248,7 +248,8 @@ test "a formula is read as the model reads it" (seed: u32) {
   grids = model.axes.map(axis => grid(axis))
   for _ in 0..20 {
     page = grids.map(values => pick(edit rng, values))
-    expect parsed.score_of(page) == model.score_of(page)
+    expect parsed.score_of(page)
+      == if model.score_of(page) is some(score) { :exact(score) } else { :undefined }
   }
 }
 

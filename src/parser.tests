@@ -10,7 +10,7 @@ const declarations = """
 fn scores(expression: Str) -> Text {
   parsed = parse("{declarations}score = {expression}")
   [-1, 0, 1, 3]
-    .map(x => parsed.score_of([fraction.whole(x)]).map(score => "{score}") else "?")
+    .map(x => parsed.score_of([fraction.whole(x)]).fraction().map(score => "{score}") else "?")
     .join(" ")
 }
 

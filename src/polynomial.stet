@@ -1,6 +1,6 @@
 // Polynomials with exact coefficients. Multiplying a term out lets its parts cancel, which bounds
 // alone never do.
-import ./fraction { Fraction, one, whole, zero }
+import ./fraction { Fraction, Length, one, whole, zero }
 import ./interval { Interval }
 import ./number { Number }
 import ./work { Work }
@@ -150,6 +150,13 @@ pub fn Polynomial.degree(self) -> Size {
   @coefficients.map((monomial, _) => monomial.size).max() else 0
 }
 
+// The length of its longest coefficient.
+pub fn Polynomial.length(self) -> Length {
+  var longest = one.length()
+  for _, coefficient in @coefficients { longest = longest.max(coefficient.length()) }
+  longest
+}
+
 pub fn Polynomial.atoms(self) -> Set<Atom> {
   claim every w: World {
     if @is_defined(w) {
@@ -173,10 +180,14 @@ pub fn Polynomial.plus(take self, other: Polynomial) -> Polynomial {
   sum
 }
 
-pub fn Polynomial.times(self, other: Polynomial) -> Polynomial {
-  claim every w: World { result.worth(w) == @worth(w).times(other.worth(w)) }
+// Returns none if the work runs out.
+pub fn Polynomial.times(self, other: Polynomial) -> Polynomial? {
   claim every w: World {
-    if @is_defined(w) and other.is_defined(w) { result.is_defined(w) }
+    if result is some(product) { product.worth(w) == @worth(w).times(other.worth(w)) }
+  }
+
+  claim every w: World {
+    if @is_defined(w) and other.is_defined(w) and result is some(product) { product.is_defined(w) }
   }
 
   var product = Polynomial {}
@@ -186,6 +197,7 @@ pub fn Polynomial.times(self, other: Polynomial) -> Polynomial {
       product.worth(w) == total(entries, i, w).times(other.worth(w))
     }
 
+    if work.is_spent() { return none }
     product.add_multiple(other, @coefficients.value_at(i), @coefficients.key_at(i))
     prove every w: World {
       product.worth(w) == total(entries, i + 1, w).times(other.worth(w))
@@ -240,6 +252,13 @@ fn divided(monomial: [Atom], divisor: [Atom]) -> Monomial? {
   rest
 }
 
+// Whether its numbers and its atoms' bounds are short enough for `bounds`.
+pub fn Polynomial.can_bound(self, ranges: Map<Atom, Interval>) -> Bool {
+  var longest = one.length()
+  for _, range in ranges { longest = longest.max(range.length()) }
+  @length().joined(longest.repeated(@degree())).is_affordable(count: @size())
+}
+
 // Bounds the polynomial, given bounds on each of its atoms.
 pub fn Polynomial.bounds(
   self,
@@ -250,7 +269,6 @@ pub fn Polynomial.bounds(
     if are_within(ranges, w) { result.has(@worth(w)) }
   }
 
-  if work.is_spent() { return interval.everything }
   Work.spend(100 + 150 * @size())
   plain = @bounds_by_monomial(ranges)
   (unknown, low, high) = @most_shared(ranges) else return plain
@@ -258,7 +276,7 @@ pub fn Polynomial.bounds(
     else panic("it has an atom")
   if degree == 0 or corners <= degree { return plain }
 
-  parts = @bernstein(unknown, degree, low, high)
+  parts = @bernstein(unknown, degree, low, high) else return plain
   var hull = parts[0].bounds(ranges, corners / (degree + 1))
   for i in 1..parts.size {
     invariant i == 1 or hull.has_no_gap()
@@ -291,6 +309,7 @@ fn Polynomial.bounds_by_monomial(self, ranges: Map<Atom, Interval>) -> Interval 
       if are_within(ranges, w) { sum.has(total(@coefficients.entry_list(), i, w)) }
     }
 
+    if work.is_spent() { return interval.everything }
     sum = sum.plus(monomial_bounds(@coefficients.value_at(i), @coefficients.key_at(i), ranges))
   }
 
@@ -359,19 +378,20 @@ fn Polynomial.most_shared(self, ranges: Map<Atom, Interval>) -> (Atom, Fraction,
 }
 
 // Returns the Bernstein coefficients in one atom, which are polynomials in the others. While the
-// atom is from `low` to `high`, this polynomial is a weighted average of them.
+// atom is from `low` to `high`, this polynomial is a weighted average of them. Returns none if the
+// work runs out.
 fn Polynomial.bernstein(
   self,
   unknown: Atom,
   degree: Int,
   low: Fraction,
   high: Fraction,
-) -> List<Polynomial> {
-  claim result.size == degree + 1
+) -> List<Polynomial>? {
+  claim if result is some(parts) { parts.size == degree + 1 }
   claim every w: World {
     every t: Number {
-      if w.number(unknown) == mix(low.number(), high.number(), t) {
-        blend(result, degree, 0, t, w) == @worth(w)
+      if result is some(parts) and w.number(unknown) == mix(low.number(), high.number(), t) {
+        blend(parts, degree, 0, t, w) == @worth(w)
       }
     }
   }
@@ -390,6 +410,7 @@ fn Polynomial.bernstein(
       }
     }
 
+    if work.is_spent() { return none }
     parts = times_atom(parts, low, high, plus: by_power[degree - n])
   }
 

@@ -27,7 +27,7 @@ fn Polynomial.at(self, values: [Fraction]) -> Fraction {
 test "sums and products have the right values" (a: List<Entry>, b: List<Entry>, x: Tiny, y: Tiny) {
   (p, q, values) = (of_entries(a), of_entries(b), [whole(x), whole(y)])
   expect p.plus(q).at(values) == p.at(values).plus(q.at(values))
-  expect p.times(q).at(values) == p.at(values).times(q.at(values))
+  expect p.times(q)?.at(values) == p.at(values).times(q.at(values))
 }
 
 test "bounds cover every value" (entries: List<Entry>, x: Tiny, y: Tiny) {
@@ -58,10 +58,10 @@ test "a bound that touches zero is exact" {
   minus_one = constant(whole(-1))
   p = atom(0).plus(minus_one).times(atom(1).plus(minus_one))
   unit = interval.between(zero, one)
-  expect p.bounds(Map.of_pairs([(Atom(0), unit), (Atom(1), unit)])) == unit
+  expect p?.bounds(Map.of_pairs([(Atom(0), unit), (Atom(1), unit)])) == unit
 }
 
 test "a known difference is found inside its square" {
-  gap = atom(0).plus(atom(1).times(constant(whole(-1))))
-  expect gap.times(gap).rewritten(gap, atom(2), 0) == atom(2).times(atom(2))
+  gap = atom(0).plus(of_entries([Entry { coefficient: -1, x: 0, y: 1 }]))
+  expect gap.times(gap)?.rewritten(gap, atom(2), 0) == atom(2).times(atom(2))
 }

@@ -66,7 +66,7 @@ fn read_condition(model: Model, text: Str) -> Formula? {
 }
 
 pub fn Bound.may_apply(self, page: Page) -> Bool {
-  @conditions.all(each => each is not some(test) or test.score_of(page) == fraction.one)
+  @conditions.all(each => each is not some(test) or test.score_of(page) == :exact(fraction.one))
 }
 
 pub fn Bound.surely_applies(self, page: Page) -> Bool {

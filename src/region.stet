@@ -31,8 +31,18 @@ pub fn power_of_ten_within(limit: Fraction) -> Fraction {
   claim number.zero().is_below(result.number())
 
   ten = fraction.whole(10)
-  var power = one
-  proof { number.wholes(10, 0) }
+
+  // A bit is about 0.30103 digits, so the loops only have a little way to go from here.
+  digits =
+    (limit.top().magnitude.bit_length() - limit.bottom().magnitude.bit_length()) * 30_103 / 100_000
+  var power = (if digits < 0 { ten.inverse() } else { ten }).power(digits.abs())
+  proof {
+    number.wholes(10, 0)
+    number.inverse_sign(ten.number())
+    base = if digits < 0 { ten.number().inverse() } else { ten.number() }
+    number.powers_keep_order(base, base, digits.abs())
+    number.power_signs(base, digits.abs())
+  }
 
   while power.is_below(limit) {
     proof number.scaling_keeps_order(power.number(), number.zero(), ten.number())

@@ -85,6 +85,10 @@ fn Report.add_hazard(edit self, hazard: Hazard) {
       @add("score: UNDECIDED whether it divides by zero")
       @add_located(division, "this divisor may be zero{describe_conditions(conditions)}")
     }
+    :too_long(_) => {
+      @add("score: UNDECIDED whether it divides by zero")
+      @add_too_long()
+    }
   }
 
   @add("")
@@ -167,7 +171,12 @@ fn Report.add_doubt(edit self, doubt: Doubt) {
       "couldn't measure the jump, since a divisor may near zero at this threshold",
     )
     :no_score(division) => @add_located(division, "there's no proof while this may divide by zero")
+    :too_long => @add_too_long()
   }
+}
+
+fn Report.add_too_long(edit self) {
+  @add_located(@formula.nodes[@formula.score].span, "the exact numbers here grew too long")
 }
 
 fn Report.add_unsettled(edit self, span: Span, finding: Finding) {

@@ -52,7 +52,11 @@ spec fn Piece.is_true(self, goal: TermId, terms: Terms) -> Bool {
   }
 }
 
-pub type Answer<T> = holds(List<Piece>) | refuted(T) | undecided(Piece)
+pub type Answer<T> =
+  | holds(List<Piece>)
+  | refuted(T)
+  | undecided(Piece)
+  | too_long  // It's undecided, and some numbers were too long to work out.
 
 // Where the goal seems to be negative. A page has a value for every variable.
 pub type Lead =
@@ -85,7 +89,9 @@ pub fn search<T: Owned>(
 
   claim if result is :undecided(piece) { piece.is_true(question.goal, terms) }
 
-  work.within(work.most(), () => explore(terms, question, effort, confirm))
+  refusals = Work.refusals()
+  answer = work.within(work.most(), () => explore(terms, question, effort, confirm))
+  if answer is :undecided(_) and Work.refusals() > refusals { :too_long } else { answer }
 }
 
 fn explore<T: Owned>(

@@ -10,6 +10,7 @@ fn ask(expression: Str, effort: Int = 200) -> Text {
     :holds(pieces) => "holds in {pieces.size}"
     :refuted(page) => "negative at {page.map(value => "{value}").join(", ")}"
     :undecided(_) => "undecided"
+    :too_long => "too long"
   }
 }
 

@@ -178,12 +178,14 @@ pub fn Terms.variable(edit self, index: Size) -> TermId {
   @intern(:variable(index))
 }
 
+// A constant that's too long to add or multiply is treated like any other term.
 fn Terms.value_of(self, id: TermId) -> Fraction? {
   claim every w: World {
     if @fits(w) and result is some(value) { w.of(id) == value.number() }
   }
 
-  if @all[id] is :constant(value) { value } else { none }
+  :constant(value) = @all[id] else return none
+  if value.length().repeated(2).is_affordable() { value } else { none }
 }
 
 // Splits 3 * x into 3 and x. A constant factor is always written first.
@@ -373,7 +375,10 @@ pub fn Terms.power(edit self, base: TermId, exponent: Size) -> TermId {
     if @fits(w) and w.of(base) is some(x) { w.of(result) == x.power(exponent) }
   }
 
-  if @value_of(base) is some(value) { return @constant(value.power(exponent)) }
+  if @value_of(base) is some(value) and value.length_of_power(exponent).is_affordable() {
+    return @constant(value.power(exponent))
+  }
+
   match exponent {
     0 => @constant(fraction.one)
     1 => base
@@ -387,7 +392,7 @@ pub fn Terms.branch(edit self, test: TermId, arms: Arms) -> TermId {
     if @fits(w) and branch_worth(test, arms, w) is some(x) { w.of(result) == x }
   }
 
-  if @value_of(test) is some(value) {
+  if @all[test] is :constant(value) {
     return if value.sign() < 0 {
       arms.below
     } else if value.is_zero() {

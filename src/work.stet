@@ -15,13 +15,17 @@ const unlimited = 1 << 60
 pub port Work {
   spend(steps: Int)
   left() readonly -> Int
+  refuse()  // Notes that something wasn't worked out, because its numbers were too long.
+  refusals() readonly -> Int
 }
 
-pub type Meter { steps: Int }
+pub type Meter { steps: Int, refused: Int = 0 }
 
 pub Meter is Work {
   fn spend(edit self, steps: Int) { @steps -= steps }
   fn left(self) -> Int { @steps }
+  fn refuse(edit self) { @refused += 1 }
+  fn refusals(self) -> Int { @refused }
 }
 
 // Reading a formula and printing a report aren't limited here.

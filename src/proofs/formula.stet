@@ -2,8 +2,8 @@
 part of formula
 
 // These are the worths of the first nodes.
-spec fn Formula.has_worths(self, page: [Fraction], values: [Fraction?]) -> Bool {
-  every id in 0..values.size { number_of(values[id]) == @worth(id, exact(page)) }
+spec fn Formula.has_worths(self, page: [Fraction], values: [Value]) -> Bool {
+  every id in 0..values.size { values[id].agrees_with(@worth(id, exact(page))) }
 }
 
 // Whether x is between the ends of the piece that ends at the point `next`.

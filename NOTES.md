@@ -29,5 +29,7 @@ None.
 - A threshold gets one bound for all of its jumps, with no `where`, if it has several (`x == 5` has two, and so has a step that's used twice), or if they depend on which way another is crossed with it. A doubt about such a jump calls it unbounded.
 - A proof names a step by its row and its table.
 - A `where` is written in the formula's language, with its `let`s and steps written out. An expression of more than 200 parts is shown as `(long expression #N)`, and the number only tells it from the others.
+- If long numbers stop a division's check, that doubt also marks the score's whole expression. If the score is just a name, its whole expression is that `let`'s.
+- Where the exact answer would take too much work, a proof's bounds are coarser or fewer, and a counterexample blames the whole score. Two pages aren't shown unless their exact scores can be.
 - The work that's allowed grows with the effort plus 1000, so `--effort 1` has half of the default's. In a file of more than 2,000 tokens it also grows with their number.
 - The divisions, and then each signal in turn, may take three quarters of the work that's left. A signal always gets at least its equal share of a quarter of the total. So a hard signal may get less work if it's declared after other hard ones.

@@ -541,7 +541,18 @@ fn Study.findings(
 ) -> List<Finding> {
   claim every each in result { each.measure == measure }
 
-  pieces.map(piece => @finding(terms, measure, piece, whole_region))
+  var listed = List<Finding>()
+  for piece in pieces {
+    // With no work left to describe the pieces, one bound has to do for them all.
+    if work.is_spent() {
+      everywhere = Piece { region: whole_region, range: region.signs_of([:at, :above]) }
+      return [@finding(terms, measure, everywhere, whole_region)]
+    }
+
+    listed.push(@finding(terms, measure, piece, whole_region))
+  }
+
+  listed
 }
 
 fn Study.finding(
@@ -552,7 +563,11 @@ fn Study.finding(
   whole_region: Region,
 ) -> Finding {
   range = if @direction == :increasing { piece.range } else { piece.range.negated() }
-  Finding { measure, range, conditions: wording.conditions(terms, piece.region, whole_region) }
+  Finding {
+    measure,
+    range: wording.printable(range),
+    conditions: wording.conditions(terms, piece.region, whole_region),
+  }
 }
 
 // The innermost expression on a path from the score whose rate may have either sign.

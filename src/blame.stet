@@ -12,6 +12,25 @@ fn Values.change(self, id: NodeId) -> Fraction? {
   (try @after[id].fraction()).minus(try @before[id].fraction())
 }
 
+fn Values.has_ends(self, id: NodeId) -> Bool {
+  @before[id] is :exact(_) and @after[id] is :exact(_)
+}
+
+fn Values.can_compare(self, ids: [NodeId]) -> Bool {
+  var longest = fraction.one.length()
+  for value in ids.flat_map(id => [@before[id], @after[id]]) {
+    if value is :exact(x) { longest = longest.max(x.length()) }
+  }
+
+  longest.repeated(2).is_affordable(count: 2)
+}
+
+fn Values.culprit(self, id: NodeId, span: Span, is_threshold: Bool) -> Culprit? {
+  (from, to) = @ends(id)
+  if not (from.length().pay_to_print() and to.length().pay_to_print()) { return none }
+  Culprit { span, is_threshold, from, to }
+}
+
 // Only for a node that the score depends on, on both pages.
 fn Values.ends(self, id: NodeId) -> (Fraction, Fraction) {
   (:exact(from), :exact(to)) = (@before[id], @after[id]) else panic("both pages have a score")
@@ -23,16 +42,18 @@ data Cause { operand: NodeId, is_contested: Bool = false }
 
 // Follows the change in the score down to the signal, or to a threshold that the pages are on
 // either side of. A formula may turn a signal around on purpose, as in 1 / age, so if the signal
-// pulls both ways at some point on that path, only a turn from there down is blamed.
-pub fn find_culprit(formula: Formula, lower: Page, higher: Page) -> Culprit {
+// pulls both ways at some point on that path, only a turn from there down is blamed. Returns none
+// if the numbers on the way are too long.
+pub fn find_culprit(formula: Formula, lower: Page, higher: Page) -> Culprit? {
   values = Values { before: formula.values(lower), after: formula.values(higher) }
+  if not values.has_ends(formula.score) { return none }
   var id = formula.score, last = id, contested: NodeId? = none, first_turn: NodeId? = none
   while formula.nodes[id].expression is not :signal(_) {
     expression = formula.nodes[id].expression
+    if not values.can_compare(expression.operands() + [id]) { return none }
     cause = cause_of(formula, values, id, expression) else {
       :branch(threshold, _, _) = expression else panic("only a branch can change by itself")
-      (from, to) = values.ends(id)
-      return Culprit { span: threshold.span, is_threshold: true, from, to }
+      return values.culprit(id, threshold.span, is_threshold: true)
     }
 
     if cause.is_contested { (contested, first_turn) = (id, none) }
@@ -47,12 +68,11 @@ pub fn find_culprit(formula: Formula, lower: Page, higher: Page) -> Culprit {
 
   // The nodes that stand for one `abs` or `clamp` share a span, and the last has its value.
   while formula.nodes.get(blamed + 1)?.span == formula.nodes[blamed].span
-      and values.change(blamed + 1) is not none {
+      and values.has_ends(blamed + 1) {
     blamed += 1
   }
 
-  (from, to) = values.ends(blamed)
-  Culprit { span: formula.nodes[blamed].span, is_threshold: false, from, to }
+  values.culprit(blamed, formula.nodes[blamed].span, is_threshold: false)
 }
 
 fn cause_of(formula: Formula, values: Values, id: NodeId, expression: Expression) -> Cause? {

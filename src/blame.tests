@@ -1,5 +1,6 @@
 import ./fraction { whole }
 import ./parser
+import ./work { Meter, Work }
 
 // The culprit when x goes from 6 to 7.
 fn culprit(expression: Str) -> Text {
@@ -9,7 +10,7 @@ fn culprit(expression: Str) -> Text {
     steps tier = (0, 1), (3, 4), (7, 2), (9, 8)
     score = {expression}
     """
-  found = find_culprit(parser.parse(source), [whole(6)], [whole(7)])
+  found = find_culprit(parser.parse(source), [whole(6)], [whole(7)]) else return "too long"
   "{source[found.span.start..found.span.end]}: {found.from} to {found.to}"
 }
 
@@ -36,4 +37,8 @@ test "a threshold is blamed only if its jump did the harm" {
   expect culprit("if x > 1 and x < 7 then x else 0") == "x < 7: 6 to 0"
   expect culprit("2 * tier(x)") == "(7, 2): 4 to 2"
   expect culprit("if x < 7 then 10 - x else 3") == "10 - x: 4 to 3"
+}
+
+test "it gives up if the numbers on the way are too long" with Work = Meter(1_000_000) {
+  expect culprit("0 * ((x / 9)^100)^100 - x") == "too long"
 }

@@ -1,4 +1,5 @@
 // Two pages that a formula ranks the wrong way. Whatever proposes them, they're checked here.
+import ./blame { Culprit }
 import ./formula { Direction, Formula, Page, exact }
 import ./fraction { Fraction, one }
 import ./region { power_of_ten_within }
@@ -13,6 +14,7 @@ pub type Counterexample {
   pub readonly signal: Size,
   pub readonly lower: Scored,
   pub readonly higher: Scored,
+  pub readonly culprit: Culprit,
 }
   // Both pages are in the declared ranges, and have the scores that are shown.
   claim @signal < @formula.signals.size
@@ -71,12 +73,25 @@ pub fn check(
     :decreasing => lower_score.is_below(higher_score)
   }
 
-  if not is_reversed { return none }
+  if not (is_reversed
+      and lower_score.length().pay_to_print()
+      and higher_score.length().pay_to_print()) {
+    return none
+  }
+
+  culprit = blame.find_culprit(formula, lower_page, higher_page) else Culprit {
+    span: formula.nodes[formula.score].span,
+    is_threshold: false,
+    from: lower_score,
+    to: higher_score,
+  }
+
   Counterexample {
     formula: proof_only(formula),
     signal,
     lower: Scored { page: lower_page, score: lower_score },
     higher: Scored { page: higher_page, score: higher_score },
+    culprit,
   }
 }
 

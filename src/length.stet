@@ -53,11 +53,26 @@ pub fn Length.repeated(self, count: Int) -> Length {
 
 pub fn Length.inverse(self) -> Length { Length { top: @bottom, bottom: @top } }
 
+// What an operation takes if its result is this long.
+pub fn Length.steps(self) -> Int { @steps_to_reduce(1) + @steps_to_multiply(self) / 2 }
+
 // Whether there's work left to make this many fractions that are this long. An operation can't be
 // stopped once it has begun, so this has to be asked wherever numbers may grow.
 pub fn Length.is_affordable(self, count: Int = 1) -> Bool {
-  @top + @bottom <= short_limbs
-    or @allows((@steps_to_reduce(1) + @steps_to_multiply(self) / 2).saturating_mul(count))
+  @top + @bottom <= short_limbs or @allows(@steps().saturating_mul(count))
+}
+
+pub fn Length.steps_to_print(self) -> Int {
+  // A decimal that ends may have three times the digits of its denominator.
+  limbs = @top + 3 * @bottom
+  500 + limbs * min(50 + 2 * limbs, 2500)
+}
+
+// Spends what it will take to print a fraction this long, or returns false if that's too much.
+pub fn Length.pay_to_print(self) -> Bool {
+  if @top + @bottom > short_limbs and not @allows(@steps_to_print()) { return false }
+  Work.spend(@steps_to_print())
+  true
 }
 
 fn Length.allows(self, steps: Int) -> Bool {
@@ -67,7 +82,7 @@ fn Length.allows(self, steps: Int) -> Bool {
 }
 
 // Long multiplication gives way to a method whose time grows about as the length does.
-fn steps_for_product(a: Int, b: Int) -> Int { 30 + max(a, b) * min(min(a, b) / 2 + 2, 200) }
+fn steps_for_product(a: Int, b: Int) -> Int { 20 + max(a, b) * min(min(a, b) / 2 + 2, 400) }
 
 fn Length.steps_to_multiply(self, other: Length) -> Int {
   steps_for_product(@top, other.top) + steps_for_product(@bottom, other.bottom)
@@ -82,5 +97,5 @@ fn Length.steps_to_cross(self, other: Length) -> Int {
 fn Length.steps_to_reduce(self, common: Int) -> Int {
   (shorter, longer) = (min(@top, @bottom), max(@top, @bottom))
   euclid = max(shorter - common, 0) * (300 + 3 * (shorter + common))
-  250 + euclid + longer * min(8 + 2 * shorter, 1500)
+  150 + euclid + longer * min(8 + 2 * shorter, 1500)
 }

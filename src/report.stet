@@ -1,7 +1,6 @@
 // Writes an analysis for a person to read.
 import scan
 import ./analysis { Analysis, Doubt, Finding, Outcome }
-import ./blame
 import ./counterexample { Counterexample }
 import ./divisions { Hazard }
 import ./formula { Formula, Page, Span }
@@ -148,7 +147,7 @@ fn Report.add_counterexample(edit self, name: Str, found: Counterexample) {
   @add("  page B: {@describe_page(higher.page)}")
   order = if higher.score.is_below(lower.score) { "lower" } else { "higher" }
   @add("  B has more {name}, but scores {order}: A = {lower.score}, B = {higher.score}")
-  culprit = blame.find_culprit(@formula, lower.page, higher.page)
+  culprit = found.culprit
   subject = if culprit.is_threshold {
     "crossing this threshold takes its branch"
   } else {

@@ -109,6 +109,8 @@ fn explore<T: Owned>(
       if stuck is none and question.asks_of(w, terms) { frontier.has(w, question) }
     }
 
+    if work.is_spent() { break }
+
     // Taking the worst finds a violation soonest, and taking the oldest keeps that from starving
     // the rest.
     piece = frontier.take_open(wants_worst: examined % 2 == 1) else break
@@ -130,7 +132,6 @@ fn explore<T: Owned>(
 
     // If the work ran out, the parts' bounds may say less than the piece's do.
     if parts is none or work.is_spent() { stuck = stuck else piece }
-    if work.is_spent() { break }
   }
 
   if (stuck else frontier.take_open(wants_worst: true)) is some(piece) {

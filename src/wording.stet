@@ -4,6 +4,7 @@ import ./interval { Interval }
 import ./number { Number }
 import ./region { Range, Region, as_cut, power_of_ten_within }
 import ./terms { Arms, TermId, Terms }
+import ./work { Work }
 
 // A bound that's longer than this is rounded outward, to four digits.
 const longest_exact_bound = 9
@@ -51,6 +52,18 @@ fn rounded_outward(range: Interval) -> Interval {
   }
 }
 
+// Spends what `describe_range` will take, and makes the range coarse if that's too much.
+pub fn printable(take range: Interval) -> Interval {
+  claim every x: Number {
+    if range.has(x) { result.has(x) }
+  }
+
+  ends = range.length().repeated(2)
+  if not (ends.is_affordable() and ends.pay_to_print()) { return range.coarse() }
+  Work.spend(ends.steps())
+  range
+}
+
 // Returns words such as "between 0 and 2.5".
 pub fn describe_range(range: Interval) -> Text {
   if range.only_value() is some(value) { return "{value}" }
@@ -68,6 +81,7 @@ pub fn conditions(terms: Terms, region: Region, outer: Region) -> List<Text> {
   var excluded = Set<(Size, Fraction)>(), slanted = List<Text>()
   for test, signs in region.assumptions {
     if outer.assumptions.get(test) == signs { continue }
+    Work.spend(terms.split_offset(test).1.length().steps_to_print())
     if as_cut(terms, test) is some(cut) {
       if signs.skips_zero { _ = excluded.add((cut.variable, cut.position)) }
     } else if not terms.has_a_tie_in([test]) {
@@ -119,8 +133,9 @@ type Writer { terms: read Terms, room: Int = most_parts_shown }
 fn Writer.term(edit self, id: TermId) -> Text? {
   if @room == 0 { return none }
   @room -= 1
+  Work.spend(200)
   match copy @terms.all[id] {
-    :constant(value) => "{value}"
+    :constant(value) => if value.length().pay_to_print() { "{value}" } else { none }
     :variable(index) => @terms.variables[index].name
     :sum(a, b) => {
       (left, right) = (try @term(a), try @term(b))
@@ -145,6 +160,7 @@ fn Writer.term(edit self, id: TermId) -> Text? {
 fn Writer.branch(edit self, test: TermId, arms: Arms) -> Text? {
   (rest, offset) = @terms.split_offset(test)
   right = offset.negated()
+  if not right.length().pay_to_print() { return none }
   var text = "("
   if arms.below != arms.above {
     symbol = if arms.below == arms.at { "<=" } else { "<" }

@@ -3,6 +3,7 @@ import ./lowering
 import ./parser
 import ./region { signs_of }
 import ./terms { Side }
+import ./work { Meter, Work }
 
 // Describes the pages where these comparisons' tests are on these sides of zero.
 fn describe(comparisons: Str, sides: [List<Side>]) -> Text {
@@ -55,4 +56,9 @@ test "a long bound is rounded outward" {
   expect describe_range(interval.exactly(low)) == "1000000/30001"
   expect describe_range(Interval { low: whole(1).over(whole(3)), high: none }) == "at least 1/3"
   expect describe_range(Interval { low: none, high }) == "at most 66.67"
+}
+
+test "a bound that would take too long to print keeps its sign" {
+  long = interval.exactly(whole(1).over(whole(3)).power(100_000))
+  with Work = Meter(1_000_000) { expect describe_range(printable(long)) == "between 0 and 1" }
 }

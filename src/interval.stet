@@ -92,9 +92,16 @@ pub fn Interval.coarse(self) -> Interval {
     if @has(x) { result.has(x) }
   }
 
+  opposite = short_end_below(negated_end(@high))
+  prove every x: Number {
+    if @has(x) { is_lower_bound(opposite, x.negated()) and x.negated().negated() == x }
+  } by {
+    number.negation(x)
+  }
+
   Interval {
     low: short_end_below(@low),
-    high: negated_end(short_end_below(negated_end(@high))),
+    high: negated_end(opposite),
     skips_zero: not @may_be_zero(),
   }
 }

@@ -94,7 +94,9 @@ pub fn Interval.coarse(self) -> Interval {
 
   opposite = short_end_below(negated_end(@high))
   prove every x: Number {
-    if @has(x) { is_lower_bound(opposite, x.negated()) and x.negated().negated() == x }
+    if @has(x) {
+      is_lower_bound(opposite, x.negated()) and x.negated().negated() == x
+    }
   } by {
     number.negation(x)
   }

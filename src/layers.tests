@@ -1,0 +1,77 @@
+// Draws formulas in the way that rankers write them. Each signal is squeezed into 0 to 1, and those
+// values are then blended and reshaped, layer upon layer.
+import random
+import ./analysis
+import ./parser
+import ./samples { pick }
+
+// In these, A and B are inputs. Each rises with A, and stays between 0 and 1.
+const squeezes: List<(Text, Text)> = [
+  ("0 to 1, increasing", "A^2 * (3 - 2 * A)"),
+  ("0 to 1, increasing", "A^2 / (A^2 + (1 - A)^2)"),
+  ("0 to 1, increasing", "if A < 0.8 then 0.5 * A else 3 * A - 2"),
+  ("0 to 3650, decreasing", "1 / (1 + A / 7)^2"),
+  ("0 to 500, increasing", "fit(A)"),
+  ("whole 0 to 10000, increasing", "(A + 2) / (A + other + 5)"),
+  ("whole 0 to 10000, increasing", "A^2 / (A^2 + 50)"),
+  ("whole 0 to 100, increasing", "min(A / 30, 1)"),
+  ("whole 0 to 100, decreasing", "1 - tier(A)"),
+]
+
+const blends: List<Text> = [
+  "2 * A * B / (A + B + 0.01)",
+  "A + B - A * B",
+  "1 - (1 - A) * (1 - B)",
+  "A * (0.5 + 0.5 * B)",
+  "0.7 * A + 0.3 * B",
+  "(A + B) / (1 + A * B)",
+  "min(A, B)",
+  "A^2 * (3 - 2 * A) * B",
+  "A * B * (2 - A * B)",
+]
+
+type Draft { signals: Text = "", lets: Text = "", count: Int = 0 }
+
+fn Draft.add(edit self, template: Str, a: Str, b: Str = "") -> Text {
+  @count += 1
+  @lets.add("let v{@count} = {template.replace("A", a).replace("B", b)}\n")
+  "v{@count}"
+}
+
+// If there's a twist, the first signal goes through it before its other layers.
+fn random_layers(edit rng: random.Rng, twist: Str? = none) -> Text {
+  var draft = Draft {}, unused = List<Text>()
+  for i in 0..3 + rng.below(4) {
+    (range, template) = pick(edit rng, squeezes)
+    draft.signals.add("signal s{i}: {range}\nsignal t{i}: whole 0 to 10000, any\n")
+    value = draft.add(template.replace("other", "t{i}"), "s{i}")
+    unused.push(if i == 0 and twist is some(turn) { draft.add(turn, value) } else { value })
+  }
+
+  while unused.size > 1 {
+    rng.shuffle(edit unused)
+    (a, b) = (unused.remove(0), unused.remove(0))
+    unused.push(draft.add(pick(edit rng, blends), a, b))
+  }
+
+  tables = "curve fit = (0, 0), (10, 0.5), (100, 1)\nsteps tier = (0, 0), (10, 0.5), (50, 0.9)\n"
+  "{draft.signals}{tables}{draft.lets}score = {unused[0]}"
+}
+
+fn verdicts(source: Str) -> List<Text> {
+  analysis.analyze(parser.parse(source), 1000).outcomes.map(each => copy each.verdict.name)
+}
+
+test "every signal is proved if every layer rises" (seed: u32) {
+  set_time_limit(480s)
+  var rng = random.new(seed)
+  source = random_layers(edit rng)
+  if verdicts(source).any(name => name != "proved") { panic("expected proofs of\n{source}") }
+}
+
+test "a signal isn't proved if one of its layers falls, however many come after" (seed: u32) {
+  set_time_limit(480s)
+  var rng = random.new(seed)
+  source = random_layers(edit rng, twist: "3.9 * A * (1 - A)")
+  if verdicts(source)[0] == "proved" { panic("expected no proof for s0 in\n{source}") }
+}

@@ -4,7 +4,7 @@
 None.
 
 ## Rules that must always hold
-1. If a signal is called proved, improving it never lowers the score of any page in the declared ranges.
+1. If a signal is called proved, improving it never lowers the score of any page in the declared ranges, however many layers lie between them.
 2. A formula is never called increasing just because each of its branches is. The jumps between them count.
 3. The two pages of a counterexample are in the declared ranges, differ in exactly one signal, and really are ranked the wrong way.
 4. Numbers are exact fractions. Nothing is rounded before it's compared, and a printed bound is never tighter than the true one.
@@ -32,4 +32,4 @@ None.
 - If long numbers stop a division's check, that doubt also marks the score's whole expression. If the score is just a name, its whole expression is that `let`'s.
 - Where the exact answer would take too much work, a proof's bounds are coarser or fewer, and a counterexample blames the whole score. Two pages aren't shown unless their exact scores can be.
 - The work that's allowed grows with the effort plus 1000, so `--effort 1` has half of the default's. In a file of more than 2,000 tokens it also grows with their number.
-- The divisions, and then each signal in turn, may take three quarters of the work that's left. A signal always gets at least its equal share of a quarter of the total. So a hard signal may get less work if it's declared after other hard ones.
+- The divisions, and then each signal in turn, may take three quarters of the work that's left. Each always gets at least its equal share of a quarter of the total. Taking a formula in layers has its own work, which is shared in the same way. So a hard signal may get less work if it's declared after other hard ones.

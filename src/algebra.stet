@@ -6,6 +6,9 @@ part of bounds
 const max_monomials = 200
 const max_degree = 24
 
+// A layer isn't tried at the corners of its inputs' ranges if it has more inputs than this.
+const max_inputs = 6
+
 // A term as a ratio of polynomials, whose atoms are terms. The bottom isn't zero where the term is
 // defined.
 data Form { top: Polynomial, bottom: Polynomial, bottom_range: Interval }
@@ -161,6 +164,7 @@ fn Bounds.multiply_out(edit self, id: TermId) -> Form {
     :quotient(a, b) => @join_forms(a, :quotient(@of(b)), b) else @unexpanded(id)
     :power(base, exponent) =>
       @form_of(base).power(exponent) else @unexpanded(base).power(exponent) else @unexpanded(id)
+    :layer(_) => @unexpanded(id)
     else => if @possible_arms(term) is [arm] { @form_of(arm) } else { @unexpanded(id) }
   }
 }
@@ -266,6 +270,66 @@ fn Bounds.tightened(edit self, id: TermId, loose: Interval) -> Interval {
   }
 
   loose.intersection(tight)
+}
+
+// What comes after a layer often rests on its exact range, as 1 - x does on x being at most 1. A
+// ratio's bounds are loose, but those of its distance from its greatest or least value tend to be
+// exact on that side. The corners give a guess at those values, and any guess is sound.
+fn Bounds.of_layer(edit self, body: TermId) -> Interval {
+  claim @keeps(old self)
+  claim every w: World {
+    if (old self).covers(w) and w.of(body) is some(x) { result.has(x) }
+  }
+
+  loose = @of(body)
+  if loose.only_value() is not none { return loose }
+  form = @form_of(body)
+  ranges = @ranges_of(form.top.atoms().union(form.bottom.atoms()))
+  (least, greatest) = form.guess_extremes(ranges) else (fraction.zero, fraction.zero)
+  range = loose.intersection(form.bounds_around(least, ranges))
+  if least == greatest { range } else { range.intersection(form.bounds_around(greatest, ranges)) }
+}
+
+// Whether a term only adds up multiples of variables and layers.
+pub fn Bounds.is_weighted_sum(edit self, id: TermId) -> Bool {
+  claim @keeps(old self)
+
+  form = @form_of(id)
+  form.bottom.degree() == 0
+    and form.top.degree() <= 1
+    and form.top.atoms().all(each => @terms.all[each] is :variable(_) | :layer(_))
+}
+
+fn Form.guess_extremes(self, ranges: Map<Atom, Interval>) -> (Fraction, Fraction)? {
+  if @bottom.degree() == 0 or ranges.size > max_inputs { return none }
+  if not (@top.can_bound(ranges) and @bottom.can_bound(ranges)) { return none }
+  var found: (Fraction, Fraction)? = none
+  for corner in 0..1 << ranges.size {
+    if work.is_spent() { break }
+    var point = Map<Atom, Fraction>()
+    for each, range in ranges {
+      point[each] = try if ((corner >> point.size) & 1) == 0 { range.low } else { range.high }
+    }
+
+    value = Operator.divide.apply(@top.value_at(point), @bottom.value_at(point)) else continue
+    (least, greatest) = found else (value, value)
+    found = (least.min(value), greatest.max(value))
+  }
+
+  found
+}
+
+// Bounds the form by way of its distance from a number.
+fn Form.bounds_around(self, center: Fraction, ranges: Map<Atom, Interval>) -> Interval {
+  claim every w: World {
+    every x: Number {
+      if @is_worth(x, w) and polynomial.are_within(ranges, w) { result.has(x) }
+    }
+  }
+
+  distance = @plus(Form(polynomial.constant(center.negated()))) else return interval.everything
+  if not distance.top.can_bound(ranges) { return interval.everything }
+  distance.top.bounds(ranges).times(distance.bottom_range.inverse()).plus(interval.exactly(center))
 }
 
 fn Bounds.ranges_of(edit self, atoms: Set<Atom>) -> Map<Atom, Interval> {

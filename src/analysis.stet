@@ -3,10 +3,11 @@ import ./bounds { Bounds }
 import ./changes { Image, are_changes, are_compared, changes_of }
 import ./counterexample { Counterexample }
 import ./divisions { Hazard }
-import ./formula { Direction, ExactPage, Formula, Span, Threshold, exact }
+import ./formula { Direction, ExactPage, Formula, NodeId, Span, Threshold, exact }
 import ./fraction
 import ./interval { Interval }
 import ./jumps { Crossing, Jump, Move }
+import ./layers
 import ./lowering { Lowered, world_of }
 import ./number { Number }
 import ./region { Range, Region }
@@ -15,7 +16,7 @@ import ./slopes { slopes_of }
 import ./terms { TermId, Terms }
 import ./thresholds
 import ./wording
-import ./work { Meter, Work }
+import ./work { Pool, Work }
 import ./world { World }
 
 part proofs/analysis
@@ -55,10 +56,11 @@ pub data Analysis { hazard: Hazard?, outcomes: List<Outcome> }
 // `effort` is how many regions may be examined for each slope, jump or division, and it sets how
 // many steps of work there are for all of them.
 pub fn analyze(formula: Formula, effort: Int) -> Analysis {
-  analyze_within(formula, effort, work.steps_for(effort, formula.token_count))
+  steps = work.steps_for(effort, formula.token_count)
+  analyze_within(formula, effort, steps, layer_steps: steps / 8 * 3)
 }
 
-pub fn analyze_within(formula: Formula, effort: Int, steps: Int) -> Analysis {
+pub fn analyze_within(formula: Formula, effort: Int, steps: Int, layer_steps: Int) -> Analysis {
   // A signal that's proved step by step never moves any page's score the wrong way. For a proof by
   // slopes and jumps, `Study.decide` has the part that's proved.
   claim every outcome in result.outcomes {
@@ -103,28 +105,50 @@ pub fn analyze_within(formula: Formula, effort: Int, steps: Int) -> Analysis {
       and outcome.verdict.is_about(formula, outcome.signal)
   }
 
-  with Work = Meter(steps) {
-    lowered = work.within(work.most(), () => lowering.lower(formula))
-    hazard = work.within(work.most(), () => divisions.find_hazard(formula, lowered, effort))
-
-    // However much the others have taken, each signal gets its share of a quarter more.
-    share = steps / (4 * max(formula.signals.count(each => each.direction is not none), 1))
-    var outcomes = List<Outcome>()
-    for signal, declared in formula.signals {
-      direction = declared.direction else continue
-      study = Study { formula, signal, direction, effort }
-      var verdict = work.within(max(work.most(), share), () => study.answer(lowered))
-      if verdict is :proved(_) and hazard is some(found) {
-        verdict = :undecided(:no_score(found.division()))
-      }
-
-      proof if verdict.is_proved_by_steps() { steps_add_up(formula, signal, direction) }
-      outcomes.push(Outcome { signal, direction, verdict })
+  jobs = 1 + formula.signals.count(each => each.direction is not none)
+  var plain = Pool(steps, jobs), layered = Pool(layer_steps, jobs)
+  lowered = plain.run(() => lowering.lower(formula))
+  hazard = check_divisions(formula, lowered, effort, edit plain, edit layered)
+  var outcomes = List<Outcome>()
+  for signal, declared in formula.signals {
+    direction = declared.direction else continue
+    var verdict =
+      Study { formula, signal, direction, effort }.answer(lowered, edit plain, edit layered)
+    if verdict is :proved(_) and hazard is some(found) {
+      verdict = :undecided(:no_score(found.division()))
     }
 
-    Analysis { hazard, outcomes }
+    proof if verdict.is_proved_by_steps() { steps_add_up(formula, signal, direction) }
+    outcomes.push(Outcome { signal, direction, verdict })
+  }
+
+  Analysis { hazard, outcomes }
+}
+
+fn check_divisions(
+  formula: Formula,
+  lowered: Lowered,
+  effort: Int,
+  edit plain: Pool,
+  edit layered: Pool,
+) -> Hazard? {
+  quick = plain.run(() => briefly(() => divisions.find_hazard(formula, lowered, effort)))
+  if quick is none or quick is some(:by_zero(_, _)) { return quick }
+  is_safe = layered.run(() => layers.choices(formula, lowered).any(chosen => {
+    work.within(
+      work.most(),
+      () => divisions.find_hazard(formula, lowering.lower(formula, chosen), effort),
+    ) is none
+  }))
+
+  if is_safe {
+    none
+  } else {
+    plain.run(() => divisions.find_hazard(formula, lowered, effort))
   }
 }
+
+inline fn briefly<T>(job: fn() -> T) -> T { work.within(Work.left() / 32, job) }
 
 // Both have to be proved. A counterexample outranks a doubt.
 fn Verdict.and_also(take self, take other: Verdict) -> Verdict {
@@ -232,9 +256,33 @@ spec fn Study.crosses_harmlessly(
   }
 }
 
-fn Study.answer(self, lowered: Lowered) -> Verdict {
-  verdict = @decide(lowered)
-  if verdict is :undecided(doubt) { :undecided(@at_its_cause(lowered, doubt)) } else { verdict }
+fn Study.answer(self, lowered: Lowered, edit plain: Pool, edit layered: Pool) -> Verdict {
+  quick = plain.run(() => briefly(() => @decide(lowered)))
+  if quick is not :undecided(_) { return quick }
+  by_layers = layered.run(() => @decide_by_layers(lowered))
+  if by_layers is some(verdict) { return verdict }
+  plain.run(() => {
+    verdict = @decide(lowered)
+    if verdict is :undecided(doubt) { :undecided(@at_its_cause(lowered, doubt)) } else { verdict }
+  })
+}
+
+// A choice of layers that works tends to need few regions, so each gets short tries first.
+fn Study.decide_by_layers(self, lowered: Lowered) -> Verdict? {
+  if not has_work_for(lowered) { return none }
+  choices = layers.choices(@formula, lowered)
+  for effort in [1, short_effort].filter(each => each < @effort) + [@effort] {
+    for chosen in choices {
+      if not has_work_for(lowered) { return none }
+      verdict = work.within(Work.left() / max(choices.size, 2), () => {
+        Study { ..self, effort }.decide(lowering.lower(@formula, chosen))
+      })
+
+      if verdict is not :undecided(_) { return verdict }
+    }
+  }
+
+  none
 }
 
 // Once it has begun, working out the terms for a slope, a step or a jump can't stop.
@@ -285,7 +333,7 @@ fn Study.check_whole(self, lowered: Lowered) -> Verdict {
   by_steps = @check_steps(lowered)
   if by_steps is :undecided(_)
       and has_work_for(lowered)
-      and @check_without_gaps() is some(verdict)
+      and @check_without_gaps(lowered.layers) is some(verdict)
       and verdict is not :undecided(_) {
     return verdict
   }
@@ -319,13 +367,13 @@ fn Study.check_steps(self, given: Lowered) -> Verdict {
 
 // Treats a whole signal as if it took the values in between too, which is sometimes easier to
 // prove. Returns none if those may have no score.
-fn Study.check_without_gaps(self) -> Verdict? {
+fn Study.check_without_gaps(self, chosen: Set<NodeId>) -> Verdict? {
   claim if result is some(verdict) { not verdict.is_proved_by_steps() }
   claim if result is some(verdict) { verdict.is_about(@formula, @signal) }
 
   var relaxed: Formula = copy @formula
   relaxed.signals[@signal].is_whole = false
-  lowered = lowering.lower(relaxed)
+  lowered = lowering.lower(relaxed, chosen)
   if divisions.find_hazard(relaxed, lowered, @effort) is none {
     @check_slopes_and_jumps(lowered)
   } else {

@@ -18,7 +18,7 @@ fn verdict(
   source = "signal x: {x} {declarations} score = {expression}"
   parsed = parser.parse(source)
   limit = steps else work.steps_for(effort, parsed.token_count)
-  match analyze_within(parsed, effort, limit).outcomes[0].verdict {
+  match analyze_within(parsed, effort, limit, limit).outcomes[0].verdict {
     :proved(_) => "proved"
     :reversed(_) => "reversed"
     :undecided(:unsettled(span, _) | :unsettled_jump(Threshold { span, .. }, _)) =>

@@ -1,10 +1,12 @@
 // Bounds the values that terms take in a region. A bound covers each page where its term is
 // defined.
-import ./fraction { Length }
+import ./formula { Operator }
+import ./fraction { Fraction, Length }
 import ./interval { Interval }
 import ./number { Number }
 import ./polynomial { Atom, Polynomial, atom }
 import ./region { Range, Region, are_in, are_met, as_cut }
+import ./rounding
 import ./terms { Side, Term, TermId, Terms, side_of }
 import ./work { Work }
 import ./world { World }
@@ -13,6 +15,9 @@ part algebra, proofs/bounds
 
 // Narrowing could creep on forever, so it stops after this many passes.
 const narrowing_passes = 2
+
+// Exact bounds would grow several times longer with each layer.
+const layer_digits = 9
 
 // A term may be far deeper than its formula, and the stack only has room for a few times this.
 const deepest_recursion = 10_000
@@ -167,6 +172,8 @@ fn Bounds.combine(edit self, term: Term) -> Interval {
     :curve(_, _, body, _, _) => @of(body)
     :between(exact, a, b) => @of(exact).intersection(@of_span(a, b))
     :bend(_, _, _, _) | :branch(_, _) => @of_arms(term)
+    :layer(body) =>
+      rounding.outward(@of_layer(body).affordable(), layer_digits, is_short: end => end.is_small())
   }
 }
 
@@ -288,7 +295,7 @@ pub fn Bounds.possible_arms(edit self, term: Term) -> List<TermId> {
         [above]
       }
     }
-    :curve(_, _, body, _, _) => [body]
+    :curve(_, _, body, _, _) | :layer(body) => [body]
     :between(exact, _, _) => [exact]
     :constant(_) | :variable(_) | :sum(_, _) | :product(_, _) | :quotient(_, _) | :power(_, _) => []
   }

@@ -152,6 +152,7 @@ fn rebuild(edit terms: Terms, term: Term, image: Image) -> TermId {
     :curve(name, argument, body, least, greatest) =>
       terms.curve(name, image[argument], image[body], least, greatest)
     :between(exact, a, b) => terms.between(image[exact], image[a], image[b])
+    :layer(body) => terms.layer(image[body])
   }
 }
 
@@ -308,6 +309,7 @@ fn Pair.change_of(self, edit terms: Terms, id: TermId, term: Term) -> TermId {
       terms.between(@subtracted(edit terms, id, id), slowest, fastest)
     }
     :between(exact, _, _) => @changes[exact]
+    :layer(body) => terms.layer(@changes[body])
   }
 }
 

@@ -87,6 +87,8 @@ fn divide_exactly(n: Integer, divisor: Integer) -> Integer {
   division.quotient
 }
 
+pub fn Fraction.is_small(self) -> Bool { @parts is :small(_, _) }
+
 pub fn Fraction.top(self) -> Integer {
   claim result.value() == @value().top
 

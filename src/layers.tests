@@ -2,6 +2,7 @@
 // values are then blended and reshaped, layer upon layer.
 import random
 import ./analysis
+import ./lowering
 import ./parser
 import ./samples { pick }
 
@@ -58,20 +59,43 @@ fn random_layers(edit rng: random.Rng, twist: Str? = none) -> Text {
   "{draft.signals}{tables}{draft.lets}score = {unused[0]}"
 }
 
-fn verdicts(source: Str) -> List<Text> {
-  analysis.analyze(parser.parse(source), 1000).outcomes.map(each => copy each.verdict.name)
+// The plain way gets little work, since it would spend it all in vain.
+fn verdicts(source: Str, layer_steps: Int) -> List<Text> {
+  found = analysis.analyze_within(parser.parse(source), 1000, steps: 5_000_000, layer_steps)
+  found.outcomes.map(each => copy each.verdict.name)
 }
 
 test "every signal is proved if every layer rises" (seed: u32) {
   set_time_limit(480s)
   var rng = random.new(seed)
   source = random_layers(edit rng)
-  if verdicts(source).any(name => name != "proved") { panic("expected proofs of\n{source}") }
+  if verdicts(source, 1_000_000_000).any(name => name != "proved") {
+    panic("expected proofs of\n{source}")
+  }
 }
 
 test "a signal isn't proved if one of its layers falls, however many come after" (seed: u32) {
   set_time_limit(480s)
   var rng = random.new(seed)
   source = random_layers(edit rng, twist: "3.9 * A * (1 - A)")
-  if verdicts(source)[0] == "proved" { panic("expected no proof for s0 in\n{source}") }
+  if verdicts(source, 50_000_000)[0] == "proved" { panic("expected no proof for s0 in\n{source}") }
+}
+
+// The expressions in each choice of layers.
+fn chosen(rest: Str) -> List<List<Text>> {
+  source = "signal x: 0 to 1, any signal y: 0 to 1, any signal z: 0 to 1, any {rest}"
+  parsed = parser.parse(source)
+  choices(parsed, lowering.lower(parsed)).map(ids => {
+    ids.keys().map(id => copy source[parsed.nodes[id].span.start..parsed.nodes[id].span.end])
+  })
+}
+
+test "a part is a layer if nothing else uses its inputs, whether or not it has a name" {
+  expect chosen("score = x * (2 - x) + y / (y + z)") == [["x * (2 - x)", "y / (y + z)"]]
+  expect chosen("score = x * (2 - x) + x").is_empty()
+}
+
+test "a part that shares an input is only a layer in some choices" {
+  expect chosen("let a = x + y - x * y let b = x * z score = a * b / (a + b + 1)")
+    == [["x + y - x * y"], ["x + y - x * y", "x * z"]]
 }

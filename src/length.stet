@@ -96,6 +96,6 @@ fn Length.steps_to_cross(self, other: Length) -> Int {
 // To find a common divisor of this many limbs, and divide by it. This is most of the work.
 fn Length.steps_to_reduce(self, common: Int) -> Int {
   (shorter, longer) = (min(@top, @bottom), max(@top, @bottom))
-  euclid = max(shorter - common, 0) * (300 + 3 * (shorter + common))
+  euclid = if shorter <= 1 { 0 } else { (shorter - common + 1) * (350 + 3 * (shorter + common)) }
   150 + euclid + longer * min(8 + 2 * shorter, 1500)
 }

@@ -1,6 +1,7 @@
 // Turns a formula's expressions into terms.
 import ./formula {
-  Curve, Expression, Formula, Operator, ExactPage, Point, Threshold, slope_between, slope_of_line,
+  Curve, Expression, Formula, NodeId, Operator, ExactPage, Point, Threshold, slope_between,
+  slope_of_line,
 }
 import ./fraction { Fraction }
 import ./number { Number }
@@ -13,6 +14,7 @@ pub data Lowered {
   terms: Terms,
   values: List<TermId> = [],  // One for each of the formula's nodes.
   tests: Map<Threshold, TermId> = Map(),
+  layers: Set<NodeId> = Set(),
 }
 
 // Each node's term has the node's value, on every page where it has one.
@@ -26,11 +28,12 @@ pub spec fn Lowered.is_true_to(self, formula: Formula) -> Bool {
     }
 }
 
-pub fn lower(formula: Formula) -> Lowered {
+// The term of each node in `layers` is a layer.
+pub fn lower(formula: Formula, layers: Set<NodeId> = Set()) -> Lowered {
   require formula.score < formula.nodes.size
   claim result.is_true_to(formula)
 
-  var lowered = Lowered { terms: Terms(formula.signals) }
+  var lowered = Lowered { terms: Terms(formula.signals), layers }
   for id, node in formula.nodes {
     invariant lowered.values.size == id, lowered.terms.variables == formula.signals
 
@@ -38,7 +41,8 @@ pub fn lower(formula: Formula) -> Lowered {
       if lowered.terms.fits(w) { follows(lowered.values, formula, w) }
     }
 
-    value = lowered.lower_expression(node.expression, formula)
+    var value = lowered.lower_expression(node.expression, formula)
+    if layers.has(id) { value = lowered.terms.layer(value) }
     prove every w: World {
       if lowered.terms.fits(w) { follows(lowered.values + [value], formula, w) }
     } by {

@@ -224,16 +224,21 @@ fn Trial.check_report(self, edit rng: random.Rng) -> Tally {
 
 data Tally { has_hazard: Bool, proved: Int = 0, reversed: Int = 0, undecided: Int = 0 }
 
-fn check_formula(seed: Int, effort: Int = 40, steps: Int? = none) -> Tally {
+fn check_formula(seed: Int, effort: Int = 40, steps: (Int, Int)? = none) -> Tally {
   var rng = random.new(seed)
   check_model(edit rng, samples.random_model(edit rng), effort, steps)
 }
 
-fn check_model(edit rng: random.Rng, take model: Model, effort: Int, steps: Int? = none) -> Tally {
+fn check_model(
+  edit rng: random.Rng,
+  take model: Model,
+  effort: Int,
+  steps: (Int, Int)? = none,
+) -> Tally {
   source = report.Source { name: "f", text: model.source() }
   parsed = parser.parse(source.text)
   found = match steps {
-    some(limit) => analysis.analyze_within(parsed, effort, limit)
+    some((plain, layered)) => analysis.analyze_within(parsed, effort, plain, layered)
     none => analysis.analyze(parsed, effort)
   }
 
@@ -265,7 +270,15 @@ test "nor is it when the effort runs out" (seed: u32) {
 
 test "nor when the work runs out, at whatever point" (seed: u32, size: u8) {
   set_time_limit(120s)
-  _ = check_formula(seed, steps: Int(size) * size * size / 16)
+  steps = Int(size) * size * size / 16
+  _ = check_formula(seed, steps: (steps, steps))
+}
+
+// A formula is only taken in layers if it's hard, so this leaves no work for the plain way.
+test "nor when a formula is taken in layers" {
+  set_time_limit(480s)
+  tallies = List.filled_by(300, seed => check_formula(1000 + seed, steps: (0, 1_000_000_000)))
+  expect tallies.sum(each => each.proved) > 150 and tallies.sum(each => each.reversed) > 50
 }
 
 test "two thresholds that meet never hide a drop, however they're crossed" {

@@ -169,6 +169,17 @@ pub fn Polynomial.atoms(self) -> Set<Atom> {
   atoms
 }
 
+pub fn Polynomial.value_at(self, point: Map<Atom, Fraction>) -> Fraction {
+  var sum = zero
+  for monomial, coefficient in @coefficients {
+    var product = copy coefficient
+    for each in monomial { product = product.times(point[each]) }
+    sum = sum.plus(product)
+  }
+
+  sum
+}
+
 pub fn Polynomial.plus(take self, other: Polynomial) -> Polynomial {
   claim every w: World { result.worth(w) == @worth(w).plus(other.worth(w)) }
   claim every w: World {

@@ -53,5 +53,6 @@ fn slope_of(edit terms: Terms, term: Term, slopes: Map<TermId, TermId>, at_bend:
       })
     }
     :curve(_, _, inner, _, _) | :between(inner, _, _) => slopes[inner]
+    :layer(body) => terms.layer(slopes[body])
   }
 }

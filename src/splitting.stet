@@ -13,6 +13,10 @@ import ./world { World }
 // A range isn't split again once it has shrunk by this many powers of ten.
 const finest_digits = 30
 
+// A layer may really have both signs, so its variables only come first while they have more than
+// one of this many parts of their ranges.
+const focus_parts = 16
+
 pub spec fn is_in_one(regions: [Region], w: World) -> Bool {
   any each in regions { each.has(w) }
 }
@@ -60,6 +64,18 @@ pub fn split(terms: Terms, goal: TermId, region: Region, edit bounds: Bounds) ->
     survey.visit(terms, test, edit bounds)
   }
 
+  if loosest_layer(terms, survey, edit bounds) is some(layer) {
+    parts = Set.of(terms.parts_of([layer]))
+    if survey.cases.keys().first_where(id => parts.has(id)) is some(id) {
+      return split_cases(terms, id, region, edit bounds)
+    }
+
+    if widest(terms, terms.variables_in([layer]), bounds) is some(index)
+        and fraction.one.is_below(share(terms, index, bounds).times(fraction.whole(focus_parts))) {
+      return halve(terms, index, region, bounds.ranges[index])
+    }
+  }
+
   for least_uses in [2, 1] {
     variables =
       survey.variables_used(terms, least_uses).filter(index => can_halve(terms, index, bounds))
@@ -69,15 +85,37 @@ pub fn split(terms: Terms, goal: TermId, region: Region, edit bounds: Bounds) ->
     })
 
     if case is some(id) { return split_cases(terms, id, region, edit bounds) }
-    var widest = variables.first() else continue
-    for index in variables {
-      if share(terms, widest, bounds).is_below(share(terms, index, bounds)) { widest = index }
-    }
-
-    return halve(terms, widest, region, bounds.ranges[widest])
+    index = widest(terms, variables, bounds) else continue
+    return halve(terms, index, region, bounds.ranges[index])
   }
 
   none
+}
+
+// The innermost layer whose bounds don't show its sign or its size. That spoils the bounds on all
+// that come after it, and splitting their other inputs wouldn't help. A weighted sum is no looser
+// than its inputs are.
+fn loosest_layer(terms: Terms, survey: Survey, edit bounds: Bounds) -> TermId? {
+  claim bounds.keeps(old bounds)
+
+  for id in survey.uses.keys().filter(each => terms.all[each] is :layer(_)).sorted() {
+    if terms.all[id] is :layer(body) and bounds.is_weighted_sum(body) { continue }
+    range = bounds.of(id)
+    if range.has_both_signs() or range.low is none or range.high is none { return id }
+  }
+
+  none
+}
+
+// The variable that has the most of its range left, if any can be halved.
+fn widest(terms: Terms, variables: [Size], bounds: Bounds) -> Size? {
+  candidates = variables.filter(index => can_halve(terms, index, bounds))
+  var found = try candidates.first()
+  for index in candidates {
+    if share(terms, found, bounds).is_below(share(terms, index, bounds)) { found = index }
+  }
+
+  found
 }
 
 // The goal's factors that may have either sign. The size of the others makes no difference.

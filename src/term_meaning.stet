@@ -21,13 +21,14 @@ pub spec fn Term.worth(self, w: World) -> Number? {
     :bend(pick, test, below, above) => bend_worth(pick, test, below, above, w)
     :curve(_, argument, body, _, _) => if w.defines(argument) { w.of(body) } else { none }
     :between(exact, a, b) => between_worth(exact, a, b, w)
+    :layer(body) => w.of(body)
   }
 }
 
 pub spec fn Term.has_operand(self, id: TermId) -> Bool {
   match self {
     :constant(_) | :variable(_) => false
-    :power(base, _) => id == base
+    :power(base, _) | :layer(base) => id == base
     :sum(a, b) | :product(a, b) | :quotient(a, b) | :curve(_, a, b, _, _) => id == a or id == b
     :branch(test, arms) => id == test or id == arms.below or id == arms.at or id == arms.above
     :bend(_, a, b, c) | :between(a, b, c) => id == a or id == b or id == c

@@ -54,6 +54,8 @@ pub type Term =
   )
   // This equals `exact`, and wherever it's used, it's also known to lie between the other two.
   | between(exact: TermId, TermId, TermId)
+  // This equals its body, but algebra treats it as one unknown, whose bounds get more care.
+  | layer(body: TermId)
 
 pub fn Term.operands(self) -> List<TermId> {
   claim every id: TermId { result.has(id) == @has_operand(id) }
@@ -66,7 +68,7 @@ pub fn Term.operands(self) -> List<TermId> {
 
   match self {
     :constant(_) | :variable(_) => []
-    :power(base, _) => [base]
+    :power(base, _) | :layer(base) => [base]
     :sum(a, b) | :product(a, b) | :quotient(a, b) | :curve(_, a, b, _, _) => [a, b]
     :branch(test, arms) => [test, arms.below, arms.at, arms.above]
     :bend(_, a, b, c) | :between(a, b, c) => [a, b, c]
@@ -77,7 +79,7 @@ pub fn Term.operands(self) -> List<TermId> {
 fn Term.last_operand(self) -> Int {
   match self {
     :constant(_) | :variable(_) => -1
-    :power(base, _) => base
+    :power(base, _) | :layer(base) => base
     :sum(a, b) | :product(a, b) | :quotient(a, b) | :curve(_, a, b, _, _) => max(a, b)
     :branch(test, arms) => max(max(test, arms.below), max(arms.at, arms.above))
     :bend(_, a, b, c) | :between(a, b, c) => max(a, max(b, c))
@@ -480,4 +482,13 @@ pub fn Terms.between(edit self, exact: TermId, a: TermId, b: TermId) -> TermId {
   } else {
     @intern(:between(exact, a, b))
   }
+}
+
+pub fn Terms.layer(edit self, body: TermId) -> TermId {
+  claim @extends(old self)
+  claim every w: World {
+    if @fits(w) { w.of(result) == w.of(body) }
+  }
+
+  if @all[body] is :constant(_) | :variable(_) | :layer(_) { body } else { @intern(:layer(body)) }
 }

@@ -18,7 +18,9 @@ pub fn used_copies(formula: Formula, lowered: Lowered) -> Map<TermId, List<Writt
     if node.expression is :branch(threshold, yes, no) {
       test = lowered.tests[threshold]
       if lowered.values[yes] == lowered.values[no] or lowered.terms.all[test] is :constant(_) {
-        is_used[if lowered.values[id] == lowered.values[yes] { yes } else { no }] = true
+        (own, if_yes) = (lowered.values[id], lowered.values[yes])
+        is_used[if own == if_yes or lowered.terms.all[own] == :layer(if_yes) { yes } else { no }] =
+          true
         continue
       }
 

@@ -2,7 +2,8 @@
 import ./fraction { Fraction }
 import ./interval { Interval }
 import ./number { Number }
-import ./region { Range, Region, as_cut, power_of_ten_within }
+import ./region { Range, Region, as_cut }
+import ./rounding
 import ./terms { Arms, TermId, Terms }
 import ./work { Work }
 
@@ -11,46 +12,6 @@ const longest_exact_bound = 9
 
 // A term with more parts than this isn't written out.
 const most_parts_shown = 200
-
-fn rounded_down(value: Fraction) -> Fraction {
-  claim result.number().is_at_most(value.number())
-
-  if "{value}".size <= longest_exact_bound { return value }
-  scale = power_of_ten_within(value.max(value.negated()))
-  step = scale.over(fraction.whole(1000))
-  steps = value.over(step).floor()
-  proof {
-    number.quotient_is_positive(scale.number(), number.whole(1000))
-    number.divides(value.number(), step.number())
-    number.scaling_keeps_order(steps.number(), value.number().over(step.number()), step.number())
-  }
-
-  steps.times(step)
-}
-
-fn rounded_up(value: Fraction) -> Fraction {
-  claim value.number().is_at_most(result.number())
-
-  opposite = rounded_down(value.negated())
-  proof {
-    number.negation(value.number())
-    number.negation_spreads(value.number().negated(), opposite.number())
-  }
-
-  opposite.negated()
-}
-
-fn rounded_outward(range: Interval) -> Interval {
-  // A printed bound is never tighter than the one that was found.
-  claim every x: Number {
-    if range.has(x) { result.has(x) }
-  }
-
-  Interval {
-    low: range.low.map(low => rounded_down(low)),
-    high: range.high.map(high => rounded_up(high)),
-  }
-}
 
 // Spends what `describe_range` will take, and makes the range coarse if that's too much.
 pub fn printable(take range: Interval) -> Interval {
@@ -67,7 +28,7 @@ pub fn printable(take range: Interval) -> Interval {
 // Returns words such as "between 0 and 2.5".
 pub fn describe_range(range: Interval) -> Text {
   if range.only_value() is some(value) { return "{value}" }
-  shown = rounded_outward(range)
+  shown = rounding.outward(range, digits: 4, is_short: end => "{end}".size <= longest_exact_bound)
   match (shown.low, shown.high) {
     (some(low), some(high)) => "between {low} and {high}"
     (some(low), none) => "at least {low}"
@@ -153,7 +114,7 @@ fn Writer.term(edit self, id: TermId) -> Text? {
     :bend(:either, test, below, above) => @branch(test, Arms { below, at: above, above })
     :branch(test, arms) => @branch(test, arms)
     :curve(name, argument, _, _, _) => "{name}({try @term(argument)})"
-    :between(exact, _, _) => "({try @term(exact)})"
+    :between(exact, _, _) | :layer(exact) => "({try @term(exact)})"
   }
 }
 

@@ -46,6 +46,21 @@ pub fn is_spent() -> Bool { Work.left() <= 0 }
 // What one job may take, so that the next still gets some.
 pub fn most() -> Int { Work.left() - Work.left() / 4 }
 
+// Work that some jobs share. Each may take most of what's left, and however much the others have
+// taken, it gets its share of a quarter more.
+pub type Pool { left: Int, share: Int }
+
+pub fn Pool.new(steps: Int, jobs: Int) -> Pool { Pool { left: steps, share: steps / (4 * jobs) } }
+
+pub inline fn Pool.run<T>(edit self, job: fn() -> T) -> T {
+  before = Work.left()
+  result = within(max(@left - @left / 4, @share), job)
+  taken = before - Work.left()
+  Work.spend(-taken)
+  @left -= taken
+  result
+}
+
 // Runs a job as if just this many steps were left. What it takes comes out of what really is.
 pub inline fn within<T>(steps: Int, job: fn() -> T) -> T {
   held_back = Work.left() - steps

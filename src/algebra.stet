@@ -329,7 +329,20 @@ fn Form.bounds_around(self, center: Fraction, ranges: Map<Atom, Interval>) -> In
 
   distance = @plus(Form(polynomial.constant(center.negated()))) else return interval.everything
   if not distance.top.can_bound(ranges) { return interval.everything }
-  distance.top.bounds(ranges).times(distance.bottom_range.inverse()).plus(interval.exactly(center))
+  gap = distance.top.bounds(ranges).times(distance.bottom_range.inverse())
+  prove every w: World {
+    every x: Number {
+      if @is_worth(x, w) and polynomial.are_within(ranges, w) {
+        gap.has(x.minus(center.number())) and x.minus(center.number()).plus(center.number()) == x
+      }
+    }
+  } by {
+    prove distance.is_worth(x.minus(center.number()), w)
+    number.divides(x.minus(center.number()), distance.bottom.worth(w))
+    number.cancels(x, center.number())
+  }
+
+  gap.plus(interval.exactly(center))
 }
 
 fn Bounds.ranges_of(edit self, atoms: Set<Atom>) -> Map<Atom, Interval> {

@@ -19,11 +19,11 @@ import ./wording
 import ./work { Pool, Work }
 import ./world { World }
 
-part proofs/analysis
+part attempts, proofs/analysis
 
 const short_effort = 25
 
-// For each of a formula's terms.
+// About what it takes to work out a slope, a step or a jump, for each of a formula's terms.
 const steps_to_begin = 1000
 
 // A step is the change in the score when a whole signal goes up by one.
@@ -60,6 +60,7 @@ pub fn analyze(formula: Formula, effort: Int) -> Analysis {
   analyze_within(formula, effort, steps, layer_steps: steps / 8 * 3)
 }
 
+// `layer_steps` are for taking the formula in layers, so that trying that costs no other verdict.
 pub fn analyze_within(formula: Formula, effort: Int, steps: Int, layer_steps: Int) -> Analysis {
   // A signal that's proved step by step never moves any page's score the wrong way. For a proof by
   // slopes and jumps, `Study.decide` has the part that's proved.
@@ -124,31 +125,6 @@ pub fn analyze_within(formula: Formula, effort: Int, steps: Int, layer_steps: In
 
   Analysis { hazard, outcomes }
 }
-
-fn check_divisions(
-  formula: Formula,
-  lowered: Lowered,
-  effort: Int,
-  edit plain: Pool,
-  edit layered: Pool,
-) -> Hazard? {
-  quick = plain.run(() => briefly(() => divisions.find_hazard(formula, lowered, effort)))
-  if quick is none or quick is some(:by_zero(_, _)) { return quick }
-  is_safe = layered.run(() => layers.choices(formula, lowered).any(chosen => {
-    work.within(
-      work.most(),
-      () => divisions.find_hazard(formula, lowering.lower(formula, chosen), effort),
-    ) is none
-  }))
-
-  if is_safe {
-    none
-  } else {
-    plain.run(() => divisions.find_hazard(formula, lowered, effort))
-  }
-}
-
-inline fn briefly<T>(job: fn() -> T) -> T { work.within(Work.left() / 32, job) }
 
 // Both have to be proved. A counterexample outranks a doubt.
 fn Verdict.and_also(take self, take other: Verdict) -> Verdict {
@@ -254,35 +230,6 @@ spec fn Study.crosses_harmlessly(
         and (found is not some(jump) or @is_harmless(jump))
     }
   }
-}
-
-fn Study.answer(self, lowered: Lowered, edit plain: Pool, edit layered: Pool) -> Verdict {
-  quick = plain.run(() => briefly(() => @decide(lowered)))
-  if quick is not :undecided(_) { return quick }
-  by_layers = layered.run(() => @decide_by_layers(lowered))
-  if by_layers is some(verdict) { return verdict }
-  plain.run(() => {
-    verdict = @decide(lowered)
-    if verdict is :undecided(doubt) { :undecided(@at_its_cause(lowered, doubt)) } else { verdict }
-  })
-}
-
-// A choice of layers that works tends to need few regions, so each gets short tries first.
-fn Study.decide_by_layers(self, lowered: Lowered) -> Verdict? {
-  if not has_work_for(lowered) { return none }
-  choices = layers.choices(@formula, lowered)
-  for effort in [1, short_effort].filter(each => each < @effort) + [@effort] {
-    for chosen in choices {
-      if not has_work_for(lowered) { return none }
-      verdict = work.within(Work.left() / max(choices.size, 2), () => {
-        Study { ..self, effort }.decide(lowering.lower(@formula, chosen))
-      })
-
-      if verdict is not :undecided(_) { return verdict }
-    }
-  }
-
-  none
 }
 
 // Once it has begun, working out the terms for a slope, a step or a jump can't stop.

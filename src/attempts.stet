@@ -1,0 +1,75 @@
+// Tries each question briefly as the formula stands, which settles most. It then takes the formula
+// in layers, and last gives the plain way all of its work. A doubt always comes from that last try.
+part of analysis
+
+inline fn briefly<T>(job: fn() -> T) -> T { work.within(Work.left() / 32, job) }
+
+fn check_divisions(
+  formula: Formula,
+  lowered: Lowered,
+  effort: Int,
+  edit plain: Pool,
+  edit layered: Pool,
+) -> Hazard? {
+  claim if lowered.is_true_to(formula) and result is none { formula.always_has_a_score() }
+  claim if result is some(:by_zero(_, page)) { formula.exact_score(exact(page)) is none }
+
+  quick = plain.run(() => briefly(() => divisions.find_hazard(formula, lowered, effort)))
+  if quick is none or quick is some(:by_zero(_, _)) { return quick }
+  if layered.run(() => is_safe_by_layers(formula, lowered, effort)) { return none }
+  plain.run(() => divisions.find_hazard(formula, lowered, effort))
+}
+
+fn is_safe_by_layers(formula: Formula, lowered: Lowered, effort: Int) -> Bool {
+  claim if result { formula.always_has_a_score() }
+
+  for chosen in layers.choices(formula, lowered) {
+    if not has_work_for(lowered) { break }
+    hazard = work.within(work.most(), () => {
+      divisions.find_hazard(formula, lowering.lower(formula, chosen), effort)
+    })
+
+    if hazard is none { return true }
+  }
+
+  false
+}
+
+// What `Study.decide` claims of its verdict.
+spec fn Study.accepts(self, verdict: Verdict) -> Bool {
+  verdict.is_about(@formula, @signal)
+    and (not verdict.is_proved_by_steps()
+      or (@formula.signals[@signal].is_whole and has_right_steps(@formula, @signal, @direction)))
+}
+
+fn Study.answer(self, lowered: Lowered, edit plain: Pool, edit layered: Pool) -> Verdict {
+  claim if lowered.is_true_to(@formula) and @signal < @formula.signals.size { @accepts(result) }
+
+  quick = plain.run(() => briefly(() => @decide(lowered)))
+  if quick is not :undecided(_) { return quick }
+  if layered.run(() => @decide_by_layers(lowered)) is some(verdict) { return verdict }
+  plain.run(() => {
+    verdict = @decide(lowered)
+    if verdict is :undecided(doubt) { :undecided(@at_its_cause(lowered, doubt)) } else { verdict }
+  })
+}
+
+// A choice of layers that works tends to need few regions, so each gets short tries first.
+fn Study.decide_by_layers(self, lowered: Lowered) -> Verdict? {
+  claim if result is some(verdict) { @accepts(verdict) }
+
+  if not has_work_for(lowered) { return none }
+  choices = layers.choices(@formula, lowered)
+  for effort in [1, short_effort].filter(each => each < @effort) + [@effort] {
+    for chosen in choices {
+      if not has_work_for(lowered) { return none }
+      verdict = work.within(Work.left() / max(choices.size, 2), () => {
+        Study { ..self, effort }.decide(lowering.lower(@formula, chosen))
+      })
+
+      if verdict is not :undecided(_) { return verdict }
+    }
+  }
+
+  none
+}

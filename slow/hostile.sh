@@ -46,6 +46,9 @@ try 'a constant tower' "$x score=flag+x*$(tower 9 7/9)"
 try 'a tower that is not used' "$x let big=$(tower 9 x) score=flag+x"
 try 'towers in a divisor' "$xy score=y+1/($(tower 4 x)-$(tower 4 2.5))"
 try 'towers in a threshold' "$x score=flag+if $(tower 4 x)>$(tower 4 2.5) then 1 else 0"
+try 'a ratio of long integers' "$n score=flag+((x^100)^100)^60/(((x+1)^100)^100)^60"
+try 'a ratio of long constants' "$x score=flag+x*$(tower 3 7)/($(tower 3 5)+1)"
+try 'long integers to round' "$n let a=((x^100)^100)^30 score=flag+a*a-a"
 try 'squares' "$x let a0=x $(repeat 110 'let a@=a~*a~ ') score=flag+a110"
 try 'constant squares' "$x let a0=7/9 $(repeat 100 'let a@=a~*a~+1 ') score=flag+x*a100"
 try 'reciprocals' "$x let a0=x $(repeat 100 'let a@=a~+1/a~ ') score=flag+a100"
@@ -63,6 +66,8 @@ try 'curves of curves' "$xn curve t=$rows,(110,0) score=$(nest 200 't(' 'x+n' ')
 try 'a long condition' "$xy score=if x>0$(repeat 100 ' and x^@+y>@') then 1 else 0"
 try 'copies of a threshold' "$xy score=0$(repeat 55 '+(if x>1 then y^4-4*y^2+4 else 0)')"
 try 'divisions' "$xy score=x+y$(repeat 100 '+1/(x^24-y^2-@)')"
+
+try 'layers' "$unit $(repeat 55 'let a@=2*a~*a0/(a~+a0+0.01) ') score=flag+a55*(1.9-a55)"
 
 many=$(repeat 55 'signal s@:0 to 2,increasing ')
 try 'hard signals' "$many $flag let s=(0$(repeat 55 '+s@'))/30 score=flag+s^5/5-4*s^3/3+4*s"

@@ -305,13 +305,14 @@ fn Form.guess_extremes(self, ranges: Map<Atom, Interval>) -> (Fraction, Fraction
   if not (@top.can_bound(ranges) and @bottom.can_bound(ranges)) { return none }
   var found: (Fraction, Fraction)? = none
   for corner in 0..1 << ranges.size {
-    if work.is_spent() { break }
     var point = Map<Atom, Fraction>()
     for each, range in ranges {
       point[each] = try if ((corner >> point.size) & 1) == 0 { range.low } else { range.high }
     }
 
-    value = Operator.divide.apply(@top.value_at(point), @bottom.value_at(point)) else continue
+    (top, bottom) = (try @top.value_at(point), try @bottom.value_at(point))
+    if not Operator.divide.can_apply(top, bottom) { return none }
+    value = Operator.divide.apply(top, bottom) else continue
     (least, greatest) = found else (value, value)
     found = (least.min(value), greatest.max(value))
   }

@@ -193,6 +193,18 @@ test "more work allows longer numbers" {
   expect verdict("-((x + 0.1)^100)^100", steps: 1_000_000_000) == "reversed"
 }
 
+test "long integers aren't divided just because they could be multiplied" {
+  long = "((7^100)^100)^30"
+  expression = each("{long} / ((5^100)^100)^30", "({long} + y) / (((5^100)^100)^30 + y)")
+  parsed = parser.parse("signal x: 0 to 1, increasing {declarations} score = -x * ({expression})")
+  with Work = work.Meter(0) {
+    lowered = work.within(few_steps * 10, () => lowering.lower(parsed))
+    study = Study { formula: parsed, signal: 0, direction: :increasing, effort: 10 }
+    _ = work.within(few_steps * 10, () => study.decide(lowered))
+    expect Work.left() > -few_steps * 20
+  }
+}
+
 test "a divisor that's too long to check isn't taken to be safe" {
   division = "1 / ({tower("y")} - {tower("2.5")})"
   expect verdict("x + {division}", steps: few_steps) == "no score: {division}"

@@ -172,9 +172,17 @@ fn Bounds.combine(edit self, term: Term) -> Interval {
     :curve(_, _, body, _, _) => @of(body)
     :between(exact, a, b) => @of(exact).intersection(@of_span(a, b))
     :bend(_, _, _, _) | :branch(_, _) => @of_arms(term)
-    :layer(body) =>
-      rounding.outward(@of_layer(body).affordable(), layer_digits, is_short: end => end.is_small())
+    :layer(body) => shortened(@of_layer(body))
   }
+}
+
+fn shortened(range: Interval) -> Interval {
+  claim every x: Number {
+    if range.has(x) { result.has(x) }
+  }
+
+  if not rounding.length_for(range).is_affordable(count: 2) { return range.coarse() }
+  rounding.outward(range, layer_digits, is_short: end => end.is_small())
 }
 
 // Covers all that's between two terms.

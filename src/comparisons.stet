@@ -47,7 +47,7 @@ pub fn Terms.compare(edit self, left: TermId, right: TermId) -> Comparison {
 fn can_divide(parts: [(TermId, Fraction)], offset: Fraction, divisor: Fraction) -> Bool {
   var longest = offset.length()
   for (_, weight) in parts { longest = longest.max(weight.length()) }
-  longest.joined(divisor.length().inverse()).is_affordable(count: parts.size)
+  longest.divided(divisor.length()).is_affordable(count: parts.size)
 }
 
 fn Terms.weighted_sum(

@@ -191,10 +191,9 @@ pub fn Threshold.holds(self, values: [Value]) -> Bool? {
   @relation.holds(try values[@left].fraction(), try values[@right].fraction())
 }
 
-fn Operator.can_apply(self, left: Fraction, right: Fraction) -> Bool {
-  left.length()
-    .joined(if self == :divide { right.length().inverse() } else { right.length() })
-    .is_affordable()
+pub fn Operator.can_apply(self, left: Fraction, right: Fraction) -> Bool {
+  (a, b) = (left.length(), right.length())
+  (if self == :divide { a.divided(b) } else { a.joined(b) }).is_affordable()
 }
 
 pub fn Operator.apply(self, left: Fraction, right: Fraction) -> Fraction? {

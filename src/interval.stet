@@ -390,7 +390,7 @@ pub fn Interval.inverse(self) -> Interval {
   Interval {
     ..@by_sign(part => part.inverse(), part => part.inverse().negated()),
     skips_zero: true,
-  }
+  }.affordable()
 }
 
 fn Magnitude.power(self, exponent: Size) -> Interval {

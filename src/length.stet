@@ -51,10 +51,16 @@ pub fn Length.repeated(self, count: Int) -> Length {
   Length { top: max(@top, @bottom) * count, bottom: @bottom * count }
 }
 
-pub fn Length.inverse(self) -> Length { Length { top: @bottom, bottom: @top } }
+fn Length.inverse(self) -> Length { Length { top: @bottom, bottom: @top } }
 
-// What an operation takes if its result is this long.
-pub fn Length.steps(self) -> Int { @steps_to_reduce(1) + @steps_to_multiply(self) / 2 }
+// The longest that a quotient can be. Two long integers are quick to multiply, but slow to divide.
+pub fn Length.divided(self, divisor: Length) -> Length { @joined(divisor.inverse()) }
+
+// The most that an operation takes if its result is this long.
+pub fn Length.steps(self) -> Int {
+  (shorter, longer) = (min(@top, @bottom), max(@top, @bottom))
+  shorter * (350 + 3 * shorter) + longer * min(20 + 2 * longer, 1700)
+}
 
 // Whether there's work left to make this many fractions that are this long. An operation can't be
 // stopped once it has begun, so this has to be asked wherever numbers may grow.

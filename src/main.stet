@@ -12,7 +12,7 @@ import ./report { Source }
 data Options {
   file: cli.FileOrDash,   // the formula, or - for standard input
   full: Bool,             // list every part of each proof
-  effort: Effort = 1000,  // examine up to N regions for each slope, jump or division
+  effort: Effort = 1000,  // how much work to do before giving up
 }
 
 Options is cli.Cli { file as "FILE" }

@@ -124,6 +124,18 @@ test "long numbers leave one signal undecided, and the other is still proved" wi
   })
 }
 
+test "long numbers leave a division undecided" with scenarios {
+  tower = "(((7^100)^100)^100)^100"
+  with_formula("score = 1 + 1 / ({tower} - (((5^100)^100)^100)^100)", () => {
+    result = run_command("f --effort 1")
+    expect result.exit_code == 3
+    expect result.stdout.lines()[..2] == [
+      "score: UNDECIDED whether it divides by zero",
+      "  f:1:9: the exact numbers here grew too long",
+    ]
+  })
+}
+
 const layered = """
   signal match: 0 to 1, increasing
   signal up: whole 0 to 10000, increasing

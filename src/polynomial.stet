@@ -169,9 +169,11 @@ pub fn Polynomial.atoms(self) -> Set<Atom> {
   atoms
 }
 
-pub fn Polynomial.value_at(self, point: Map<Atom, Fraction>) -> Fraction {
+// Returns none if the work runs out.
+pub fn Polynomial.value_at(self, point: Map<Atom, Fraction>) -> Fraction? {
   var sum = zero
   for monomial, coefficient in @coefficients {
+    if work.is_spent() { return none }
     var product = copy coefficient
     for each in monomial { product = product.times(point[each]) }
     sum = sum.plus(product)
@@ -251,6 +253,8 @@ pub fn Polynomial.rewritten(
     )
     (rest, coefficient) =
       multiples.max_by(((rest, _)) => rest.count(each => each == unwanted)) else break
+    growth = known.length().divided(known.length())
+    if not equal.length().joined(growth).is_affordable(count: known.size()) { break }
     equal.add_multiple(difference, coefficient.over(known.coefficients[lead]).negated(), rest)
   }
 

@@ -1,5 +1,5 @@
 // Shortens bounds, and only ever widens them.
-import ./fraction { Fraction }
+import ./fraction { Fraction, Length }
 import ./interval { Interval }
 import ./number { Number }
 import ./region { power_of_ten_within }
@@ -32,6 +32,9 @@ fn up(value: Fraction, digits: Size, is_short: fn(Fraction) -> Bool) -> Fraction
 
   opposite.negated()
 }
+
+// How long the numbers get while a range is rounded.
+pub fn length_for(range: Interval) -> Length { range.length().divided(range.length()) }
 
 // Rounds each end to this many digits, unless it's short already.
 pub fn outward(range: Interval, digits: Size, is_short: fn(Fraction) -> Bool) -> Interval {

@@ -353,7 +353,9 @@ pub fn Terms.quotient(edit self, a: TermId, b: TermId) -> TermId {
     }
   }
 
-  if @value_of(b) is some(divisor) and not divisor.is_zero() {
+  if @value_of(b) is some(divisor)
+      and not divisor.is_zero()
+      and divisor.length().divided(divisor.length()).is_affordable() {
     return @scaled(divisor.inverse(), a)
   }
 

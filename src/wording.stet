@@ -19,9 +19,10 @@ pub fn printable(take range: Interval) -> Interval {
     if range.has(x) { result.has(x) }
   }
 
-  ends = range.length().repeated(2)
-  if not (ends.is_affordable() and ends.pay_to_print()) { return range.coarse() }
-  Work.spend(ends.steps())
+  if not range.length().repeated(2).pay_to_print() { return range.coarse() }
+  if range.only_value() is not none { return range }
+  if not rounding.length_for(range).is_affordable() { return range.coarse() }
+  Work.spend(rounding.length_for(range).steps())
   range
 }
 

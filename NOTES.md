@@ -7,7 +7,7 @@ None.
 1. If a signal is called proved, improving it never lowers the score of any page in the declared ranges, however many layers lie between them.
 2. A formula is never called increasing just because each of its branches is. The jumps between them count.
 3. The two pages of a counterexample are in the declared ranges, differ in exactly one signal, and really are ranked the wrong way.
-4. Numbers are exact fractions. Nothing is rounded before it's compared, and a printed bound is never tighter than the true one.
+4. Numbers are exact fractions. No score or side of a threshold is rounded before it's compared. A bound is only ever rounded outward, so one that's printed is never tighter than the true one.
 5. A formula that can divide by zero never gets a proof.
 6. Every signal with a direction gets one answer: a proof, two pages, or the expression that couldn't be decided. Giving up is never reported as either of the others.
 7. Every run ends with a report, and the same file and options always give the same one. So work is counted (src/work.stet), and never timed.
@@ -16,7 +16,7 @@ None.
 - A division only counts on pages that reach it. `and` and `or` stop once they're settled, and a `let` is only worked out where it's used.
 - A division that's reached counts even if its result makes no difference, as in `0 * (1 / x)`, or in the argument of a table that has one row.
 - While a division is in doubt, counterexamples are still reported, and the other signals are undecided.
-- A signal whose range has one value is proved, and so is one that the score doesn't use.
+- A signal whose range has one value is proved, and so is one that the score doesn't use, unless the work has run out.
 - A file in which no signal has a direction exits with 0 if its divisions are safe.
 - `x^0` is 1 even when x is 0, and `-x^2` is `-(x^2)`. An `else` reaches as far to the right as it can.
 - A line, and so a comment, ends with LF, CR LF or CR. A byte-order mark is ignored.
@@ -31,5 +31,5 @@ None.
 - A `where` is written in the formula's language, with its `let`s and steps written out. An expression of more than 200 parts is shown as `(long expression #N)`, and the number only tells it from the others.
 - If long numbers stop a division's check, that doubt also marks the score's whole expression. If the score is just a name, its whole expression is that `let`'s.
 - Where the exact answer would take too much work, a proof's bounds are coarser or fewer, and a counterexample blames the whole score. Two pages aren't shown unless their exact scores can be.
-- The work that's allowed grows with the effort plus 1000, so `--effort 1` has half of the default's. In a file of more than 2,000 tokens it also grows with their number.
+- The work that's allowed is in proportion to the effort plus 1000. In a file of more than 2,000 tokens it's in proportion to their number too, so comments make no difference.
 - The divisions, and then each signal in turn, may take three quarters of the work that's left. Each always gets at least its equal share of a quarter of the total. Taking a formula in layers has its own work, which is shared in the same way. So a hard signal may get less work if it's declared after other hard ones.

@@ -29,8 +29,8 @@ Build it with `stet build -o tmp/rankproof`. Here is examples/cliff.rank, whose 
     1 proved, 1 reversed, 0 undecided
 
 examples/news.rank is a larger formula in which every signal is proved. Pass `-` to read standard
-input, `--full` to list all of a long proof, and `--effort N` to examine up to N regions for each
-slope, jump or division (1000 by default).
+input, `--full` to list all of a long proof, and `--effort N` to allow more or less work (1000 by
+default).
 
 | Exit code | Meaning |
 |-|-|
@@ -68,22 +68,39 @@ a point, you can also write `-2` or `1/3`.
    thresholds on several signals, such as `x + y > 1`, and thresholds that are crossed together.
 4. Wherever a slope or a jump has the wrong sign, it tries pairs of pages, and compares their exact scores.
 
+If that isn't quickly settled, it takes the formula in layers. A part such as `let votes = (up + 2) / (up + down + 5)`
+then counts as one unknown, with its own range and slope, and isn't multiplied out. A layer needn't have a name.
+
 A whole signal is compared with its next value instead, and with slopes and jumps if that doesn't settle it.
 A proof lists the bounds that were found. They may be loose, but they all have the right sign. A jump is the
 change on reaching a threshold, or on leaving it. Where several thresholds are crossed together, their jumps add up.
+If a threshold is written in several places, a proof names the first that the score uses, and a doubt names the first
+that causes it.
 
 More effort helps when a signal is undecided because its slope comes close to zero. It doesn't help if the
 slope only touches zero at an irrational point, or if a divisor nears zero at a threshold that the signal
 crosses, as in `if x > 0 then x / (x + y) else 0`. Declaring `x` whole, or adding a little to the divisor,
 avoids the second.
 
-A run has no time limit. High powers make the exact numbers long, so a cubic that's applied to itself four times can
-take half a minute, and powers of powers may never finish. Less effort helps with the first. The time also grows with
-the square of the number of thresholds that a signal crosses, such as the rows of a `steps` table.
+## What effort limits
+
+A run is never limited by the clock, so the same file and options give the same report on any machine. `--effort N`
+limits all of the work instead, and a higher effort allows more of each kind:
+
+- **Regions.** Up to N are examined in each try at a slope, a jump or a division.
+- **Work in all.** Arithmetic, algebra, thresholds and printing are counted together. At the default of 1000, a file of
+  up to 2,000 characters gets its report within about ten seconds, whatever it holds. Twice that time takes an effort
+  of 3000, and the least effort still allows half of it. A longer file is allowed more.
+- **The length of exact numbers.** One isn't worked out if that would take much of the work that's left.
+
+Where the work runs out, that signal or division is undecided, and the other signals still get their own answers. If
+long numbers stopped it, as they do for `(((x^100)^100)^100)^100`, the doubt marks the score's whole expression with
+"the exact numbers here grew too long".
 
 ## What's proved about this program
 
-These are proved for every formula, and every page of fractions in its ranges. They start from the formula as it was
+These are proved for every formula, and every page of fractions in its ranges, whether or not it's taken in layers
+and wherever the work runs out. They start from the formula as it was
 parsed, whose meaning is in src/meaning.stet, and stop at the verdicts, before they're printed. They don't say that
 a run finishes, or that it ever finds a proof or a counterexample.
 
@@ -105,7 +122,7 @@ works out an expression for each jump.
 
 - Proved: there's no such proof unless the slope's expression has the right sign wherever it's defined, apart from
   finitely many values of the signal, and so has the expression for every jump that it worked out. The simplifying,
-  bounding and splitting behind that are proved sound, so a search that runs out of effort never counts as a proof.
+  bounding and splitting behind that are proved sound, so a search that runs out of regions or work never counts as a proof.
 - Only tested: that those expressions are the true slope and jumps, that no threshold, way of crossing one or pole is
   missed (src/slopes.stet, src/jumps.stet and what it uses to hold a test on one side), and the calculus that takes
   slopes and jumps to the score's direction. So is treating a whole signal as if it took the values in between. The
@@ -117,11 +134,13 @@ works out an expression for each jump.
 - The printed report, which includes that each bound holds on the pages that its `where` names, and the exit codes
   that `main` returns.
 - That a page that divides by zero is in range, that a signal with one value is proved, the choice of which
-  expression to blame, and that most formulas are decided.
+  expression or copy of a threshold to name, and that most formulas are decided, including those in layers.
+- That a run ends, and how soon. slow/hostile.sh times the worst short files that are known, and isn't run by
+  `stet test`. Run it as `PROGRAM=tmp/rankproof slow/hostile.sh` after any change to how work is counted.
 
 The tests have hand-written traps, and check printed reports on random formulas against a separate evaluator
 (src/model.tests). The formulas use the whole language, with up to four signals, and the pages are aimed at their
 thresholds. The check covers each verdict, page and score, and each bound on a slope, a step or a jump. A `where`
 that's too long to print is only partly checked.
 
-The claims on `analyze` in src/analysis.stet are the place to start reading. The lemmas are in src/proofs/.
+The claims on `analyze_within` in src/analysis.stet are the place to start reading. The lemmas are in src/proofs/.

@@ -2,7 +2,10 @@
 // in layers, and last gives the plain way all of its work. A doubt always comes from that last try.
 part of analysis
 
-inline fn briefly<T>(job: fn() -> T) -> T { work.within(Work.left() / 32, job) }
+// A higher effort doesn't make this longer, since that would only put the layers off.
+inline fn briefly<T>(formula: Formula, job: fn() -> T) -> T {
+  work.within(min(Work.left(), work.steps_for(work.usual_effort, formula.token_count)) / 32, job)
+}
 
 fn check_divisions(
   formula: Formula,
@@ -14,7 +17,7 @@ fn check_divisions(
   claim if lowered.is_true_to(formula) and result is none { formula.always_has_a_score() }
   claim if result is some(:by_zero(_, page)) { formula.exact_score(exact(page)) is none }
 
-  quick = plain.run(() => briefly(() => divisions.find_hazard(formula, lowered, effort)))
+  quick = plain.run(() => briefly(formula, () => divisions.find_hazard(formula, lowered, effort)))
   if quick is none or quick is some(:by_zero(_, _)) { return quick }
   if layered.run(() => is_safe_by_layers(formula, lowered, effort)) { return none }
   plain.run(() => divisions.find_hazard(formula, lowered, effort))
@@ -45,7 +48,7 @@ spec fn Study.accepts(self, verdict: Verdict) -> Bool {
 fn Study.answer(self, lowered: Lowered, edit plain: Pool, edit layered: Pool) -> Verdict {
   claim if lowered.is_true_to(@formula) and @signal < @formula.signals.size { @accepts(result) }
 
-  quick = plain.run(() => briefly(() => @decide(lowered)))
+  quick = plain.run(() => briefly(@formula, () => @decide(lowered)))
   if quick is not :undecided(_) { return quick }
   if layered.run(() => @decide_by_layers(lowered)) is some(verdict) { return verdict }
   plain.run(() => {

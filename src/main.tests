@@ -152,8 +152,9 @@ const layered = """
 
 test "a formula that's written in layers is proved" with scenarios {
   set_time_limit(480s)
+  command = each("f", "f --effort {Int.max_value()}")
   with_formula(layered, () => {
-    result = run_command("f")
+    result = run_command(command)
     expect result.exit_code == 0
     expect result.stdout.ends_with("\n4 proved, 0 reversed, 0 undecided\n")
   })

@@ -6,7 +6,7 @@
 
 // What the default effort allows, if a formula has no more than `usual_tokens`.
 const usual_steps = 4_000_000_000
-const usual_effort = 1000
+pub const usual_effort = 1000
 const usual_tokens = 2000
 
 // No run could take this many, and there's room to add to it.

@@ -143,4 +143,4 @@ The tests have hand-written traps, and check printed reports on random formulas 
 thresholds. The check covers each verdict, page and score, and each bound on a slope, a step or a jump. A `where`
 that's too long to print is only partly checked.
 
-The claims on `analyze_within` in src/analysis.stet are the place to start reading. The lemmas are in src/proofs/.
+The claims on `analyze` in src/analysis.stet are the place to start reading. The lemmas are in src/proofs/.

@@ -53,15 +53,17 @@ spec fn Verdict.is_proved_by_steps(self) -> Bool {
 pub data Outcome { signal: Size, direction: Direction, verdict: Verdict }
 pub data Analysis { hazard: Hazard?, outcomes: List<Outcome> }
 
-// `effort` is how many regions may be examined for each slope, jump or division, and it sets how
-// many steps of work there are for all of them.
-pub fn analyze(formula: Formula, effort: Int) -> Analysis {
-  steps = work.steps_for(effort, formula.token_count)
-  analyze_within(formula, effort, steps, layer_steps: steps / 8 * 3)
+// Steps of work. Taking the formula in layers has its own, so that trying that costs no verdict.
+pub data Budget { plain: Int, layered: Int }
+
+fn Budget.of(formula: Formula, effort: Int) -> Budget {
+  plain = work.steps_for(effort, formula.token_count)
+  Budget { plain, layered: plain / 8 * 3 }
 }
 
-// `layer_steps` are for taking the formula in layers, so that trying that costs no other verdict.
-pub fn analyze_within(formula: Formula, effort: Int, steps: Int, layer_steps: Int) -> Analysis {
+// `effort` is how many regions may be examined for each slope, jump or division. It also sets the
+// budget for all of them, unless one is given.
+pub fn analyze(formula: Formula, effort: Int, given: Budget? = none) -> Analysis {
   // A signal that's proved step by step never moves any page's score the wrong way. For a proof by
   // slopes and jumps, `Study.decide` has the part that's proved.
   claim every outcome in result.outcomes {
@@ -107,7 +109,8 @@ pub fn analyze_within(formula: Formula, effort: Int, steps: Int, layer_steps: In
   }
 
   jobs = 1 + formula.signals.count(each => each.direction is not none)
-  var plain = Pool(steps, jobs), layered = Pool(layer_steps, jobs)
+  budget = given else Budget.of(formula, effort)
+  var plain = Pool(budget.plain, jobs), layered = Pool(budget.layered, jobs)
   lowered = plain.run(() => lowering.lower(formula))
   hazard = check_divisions(formula, lowered, effort, edit plain, edit layered)
   var outcomes = List<Outcome>()

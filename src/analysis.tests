@@ -16,9 +16,8 @@ fn verdict(
   steps: Int? = none,
 ) -> Text {
   source = "signal x: {x} {declarations} score = {expression}"
-  parsed = parser.parse(source)
-  limit = steps else work.steps_for(effort, parsed.token_count)
-  match analyze_within(parsed, effort, limit, limit).outcomes[0].verdict {
+  budget = steps.map(each => Budget { plain: each, layered: each })
+  match analyze(parser.parse(source), effort, budget).outcomes[0].verdict {
     :proved(_) => "proved"
     :reversed(_) => "reversed"
     :undecided(:unsettled(span, _) | :unsettled_jump(Threshold { span, .. }, _)) =>

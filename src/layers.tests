@@ -61,7 +61,8 @@ fn random_layers(edit rng: random.Rng, twist: Str? = none) -> Text {
 
 // The plain way gets little work, since it would spend it all in vain.
 fn verdicts(source: Str, layer_steps: Int) -> List<Text> {
-  found = analysis.analyze_within(parser.parse(source), 1000, steps: 5_000_000, layer_steps)
+  budget = analysis.Budget { plain: 5_000_000, layered: layer_steps }
+  found = analysis.analyze(parser.parse(source), 1000, budget)
   found.outcomes.map(each => copy each.verdict.name)
 }
 

@@ -1,8 +1,6 @@
 // How long a fraction is, and so how many steps it takes to work with. The weights were measured.
 part of fraction
 
-import arrays
-
 // Arithmetic on this many limbs is quick enough to finish after the work has run out.
 const short_limbs = 8
 
@@ -26,12 +24,12 @@ pub fn Fraction.length(self) -> Length {
 }
 
 pub fn Fraction.length_of_power(self, exponent: Size) -> Length {
-  [top, bottom] = arrays.map([@top(), @bottom()], part => {
-    bits = part.magnitude.bit_length()
-    if bits <= 1 { 1 } else { bits * exponent / 64 + 1 }
-  })
+  Length { top: limbs_in_power(@top(), exponent), bottom: limbs_in_power(@bottom(), exponent) }
+}
 
-  Length { top, bottom }
+fn limbs_in_power(base: Integer, exponent: Size) -> Int {
+  bits = base.magnitude.bit_length()
+  if bits <= 1 { 1 } else { bits * exponent / 64 + 1 }
 }
 
 pub fn Length.max(self, other: Length) -> Length {

@@ -1,6 +1,6 @@
 // Checks all that the printed report says of a random formula, against a search of its pages.
 import random
-import ./analysis
+import ./analysis { Budget }
 import ./formula { Page }
 import ./fraction { Fraction, one, whole, zero }
 import ./parser
@@ -224,25 +224,20 @@ fn Trial.check_report(self, edit rng: random.Rng) -> Tally {
 
 data Tally { has_hazard: Bool, proved: Int = 0, reversed: Int = 0, undecided: Int = 0 }
 
-fn check_formula(seed: Int, effort: Int = 40, steps: (Int, Int)? = none) -> Tally {
+fn check_formula(seed: Int, effort: Int = 40, budget: Budget? = none) -> Tally {
   var rng = random.new(seed)
-  check_model(edit rng, samples.random_model(edit rng), effort, steps)
+  check_model(edit rng, samples.random_model(edit rng), effort, budget)
 }
 
 fn check_model(
   edit rng: random.Rng,
   take model: Model,
   effort: Int,
-  steps: (Int, Int)? = none,
+  budget: Budget? = none,
 ) -> Tally {
   source = report.Source { name: "f", text: model.source() }
   parsed = parser.parse(source.text)
-  found = match steps {
-    some((plain, layered)) => analysis.analyze_within(parsed, effort, plain, layered)
-    none => analysis.analyze(parsed, effort)
-  }
-
-  text = report.render(source, parsed, found, is_full: true)
+  text = report.render(source, parsed, analysis.analyze(parsed, effort, budget), is_full: true)
   Trial { model, text }.check_report(edit rng)
 }
 
@@ -271,13 +266,14 @@ test "nor is it when the effort runs out" (seed: u32) {
 test "nor when the work runs out, at whatever point" (seed: u32, size: u8) {
   set_time_limit(120s)
   steps = Int(size) * size * size / 16
-  _ = check_formula(seed, steps: (steps, steps))
+  _ = check_formula(seed, budget: Budget { plain: steps, layered: steps })
 }
 
 // A formula is only taken in layers if it's hard, so this leaves no work for the plain way.
 test "nor when a formula is taken in layers" {
   set_time_limit(480s)
-  tallies = List.filled_by(300, seed => check_formula(1000 + seed, steps: (0, 1_000_000_000)))
+  budget = Budget { plain: 0, layered: 1_000_000_000 }
+  tallies = List.filled_by(300, seed => check_formula(1000 + seed, budget: budget))
   expect tallies.sum(each => each.proved) > 150 and tallies.sum(each => each.reversed) > 50
 }
 

@@ -1,34 +1,36 @@
 # Notes
 
 ## Open questions about the spec
-None.
+- If a file calls `ln` above its own declaration of `ln`, as in `let ln = ln(x)`, which does it mean? The ticket says that such a file keeps its own meaning, so the call is refused as it was before, with "isn't declared above this". The same goes for `log10`, `exp` and `sqrt`.
 
 ## Rules that must always hold
 1. If a signal is called proved, improving it never lowers the score of any page in the declared ranges, however many layers lie between them.
 2. A formula is never called increasing just because each of its branches is. The jumps between them count.
 3. The two pages of a counterexample are in the declared ranges, differ in exactly one signal, and really are ranked the wrong way.
-4. Numbers are exact fractions. No score or side of a threshold is rounded before it's compared. A bound is only ever rounded outward, so one that's printed is never tighter than the true one.
-5. A formula that can divide by zero never gets a proof.
+4. No verdict rests on an approximation. A number is an exact fraction, or else a range that holds the true logarithm, root or exponential. Two numbers are only put in order if their exact ends are. A bound is only ever rounded outward, so one that's printed is never tighter than the true one.
+5. A formula that has no value on some page never gets a proof, whether it divides by zero or takes a logarithm or a root that doesn't exist.
 6. Every signal with a direction gets one answer: a proof, two pages, or the expression that couldn't be decided. Giving up is never reported as either of the others.
 7. Every run ends with a report, and the same file and options always give the same one. So work is counted (src/work.stet), and never timed.
+8. What's done for logarithms, roots and exponentials changes nothing in the report on a file that has none, so it mustn't count any work there.
 
 ## Other rules
+- These rules on divisions hold for logarithms and roots too. A report shows one page that has no value, of either kind.
 - A division only counts on pages that reach it. `and` and `or` stop once they're settled, and a `let` is only worked out where it's used.
 - A division that's reached counts even if its result makes no difference, as in `0 * (1 / x)`, or in the argument of a table that has one row.
 - While a division is in doubt, counterexamples are still reported, and the other signals are undecided.
 - A signal whose range has one value is proved, and so is one that the score doesn't use, unless the work has run out.
 - A file in which no signal has a direction exits with 0 if its divisions are safe.
-- `x^0` is 1 even when x is 0, and `-x^2` is `-(x^2)`. An `else` reaches as far to the right as it can.
+- `x^0` is 1 even when x is 0, `0^0.5` is 0, `x^2.0` is `x^2`, and `-x^2` is `-(x^2)`. An `else` reaches as far to the right as it can.
 - A line, and so a comment, ends with LF, CR LF or CR. A byte-order mark is ignored.
 - `clamp` gives its cap if that's below its floor.
 - Brackets and `if`s nest up to 300 deep, and an expression may be up to 10,000 operations deep, counting its `let`s. A deeper one is refused as bad input.
-- Pages and scores print exactly, as a decimal if one ends and otherwise as in 1/3. A long bound is rounded outward to four digits.
+- Pages and scores print exactly, as a decimal if one ends and otherwise as in 1/3. A long bound is rounded outward to four digits. The end of a range drops its trailing zeros, as in `1.099..1.1`.
 - Exactly on a threshold, "the slope" is that of the branch that's taken there, even if the signal leaves that branch at once.
 - If a threshold is written in several places, a proof names the first in the file that the score uses. A copy isn't used if its two arms are the same, or if it's only in a part that's plainly constant, as in `0 * badge`. A step is written where its row is.
 - A doubt about a jump names the first copy that causes it. Copies may do that together, as when one is inside another.
 - A threshold gets one bound for all of its jumps, with no `where`, if it has several (`x == 5` has two, and so has a step that's used twice), or if they depend on which way another is crossed with it. A doubt about such a jump calls it unbounded.
 - A proof names a step by its row and its table.
-- A `where` is written in the formula's language, with its `let`s and steps written out. An expression of more than 200 parts is shown as `(long expression #N)`, and the number only tells it from the others.
+- A `where` is written in the formula's language, with its `let`s and steps written out, and `sqrt(x)` as `x^0.5`. An expression of more than 200 parts is shown as `(long expression #N)`, and the number only tells it from the others.
 - If long numbers stop a division's check, that doubt also marks the score's whole expression. If the score is just a name, its whole expression is that `let`'s.
 - Where the exact answer would take too much work, a proof's bounds are coarser or fewer, and a counterexample blames the whole score. Two pages aren't shown unless their exact scores can be.
 - The work that's allowed is in proportion to the effort plus 1000. In a file of more than 2,000 tokens it's in proportion to their number too, so comments make no difference.

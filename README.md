@@ -30,7 +30,8 @@ Build it with `stet build -o tmp/rankproof`. Here is examples/cliff.rank, whose 
 
 examples/news.rank is a larger formula in which every signal is proved. Pass `-` to read standard
 input, `--full` to list all of a long proof, and `--effort N` to allow more or less work (1000 by
-default).
+default). For scripts, `--brief` prints only the first line of each answer and then the summary, with no
+blank lines. It overrides `--full`, and changes no verdict or exit code.
 
 | Exit code | Meaning |
 |-|-|

@@ -5,17 +5,22 @@ import cli
 import io
 import ./analysis { Analysis }
 import ./parser
-import ./report { Source }
+import ./report { Detail, Source }
 
 // Proves that a ranking formula rises or falls with each signal, or shows two pages that it ranks
 // the wrong way.
 data Options {
   file: cli.FileOrDash,   // the formula, or - for standard input
   full: Bool,             // list every part of each proof
+  brief: Bool,            // print only the first line of each answer, and the summary
   effort: Effort = 1000,  // how much work to do before giving up
 }
 
 Options is cli.Cli { file as "FILE" }
+
+fn Options.detail(self) -> Detail {
+  if @brief { :brief } else if @full { :full } else { :usual }
+}
 
 type Effort = Int where it >= 1
 
@@ -71,7 +76,7 @@ fn main() -> u8 {
   }
 
   found = analysis.analyze(parsed, options.effort)
-  io.with_stdout(add => add(report.render(source, parsed, found, options.full))) catch e {
+  io.with_stdout(add => add(report.render(source, parsed, found, options.detail()))) catch e {
     return io.report(Status.lost_output.exit_code, "rankproof: the report is incomplete: {e}")
   }
 

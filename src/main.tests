@@ -188,6 +188,27 @@ test "a long proof is cut short unless --full is given" with scenarios {
   })
 }
 
+test "--brief prints the first line of each answer, and the summary" with scenarios {
+  formula = """
+    signal x: 0 to 9, increasing
+    signal y: 0 to 9, increasing
+    score = x - y + 0 * (1 / x)
+    """
+  expected = """
+    score: DIVIDES BY ZERO
+    x: UNDECIDED whether increasing
+    y: NOT increasing
+    0 proved, 1 reversed, 1 undecided
+
+    """
+  command = each("--brief f", "f --brief --full", "--full --brief f")
+  with_formula(formula, () => {
+    expect run_command(command) == CommandResult { exit_code: 1, stdout: expected }
+    expect run_command("- --brief", input: sound).stdout
+      == "fresh: proved increasing\nspam: proved decreasing\n2 proved, 0 reversed, 0 undecided\n"
+  })
+}
+
 // The lines of the report that are about a jump.
 fn jump_lines(score: Str, effort: Int = 1000) -> List<Text> {
   formula = """

@@ -237,7 +237,7 @@ fn check_model(
 ) -> Tally {
   source = report.Source { name: "f", text: model.source() }
   parsed = parser.parse(source.text)
-  text = report.render(source, parsed, analysis.analyze(parsed, effort, budget), is_full: true)
+  text = report.render(source, parsed, analysis.analyze(parsed, effort, budget), :full)
   Trial { model, text }.check_report(edit rng)
 }
 

@@ -52,21 +52,27 @@ fn Source.excerpt(self, span: Span) -> Text {
     .join(" ")
 }
 
-pub fn render(source: Source, formula: Formula, analysis: Analysis, is_full: Bool) -> Text {
-  var report = Report { source, formula, is_full }
+pub type Detail = brief | usual | full
+
+pub fn render(source: Source, formula: Formula, analysis: Analysis, detail: Detail) -> Text {
+  var report = Report { source, formula, detail }
   if analysis.hazard is some(hazard) { report.add_hazard(hazard) }
   for outcome in analysis.outcomes { report.add_outcome(outcome) }
   proved = analysis.outcomes.count(outcome => outcome.verdict is :proved(_))
   reversed = analysis.outcomes.count(outcome => outcome.verdict is :reversed(_))
-  report.add(
+  report.add_heading(
     "{proved} proved, {reversed} reversed, {analysis.outcomes.size - proved - reversed} undecided"
   )
   report.text
 }
 
-type Report { source: Source, formula: read Formula, is_full: Bool, text: Text = "" }
+type Report { source: Source, formula: read Formula, detail: Detail, text: Text = "" }
 
-fn Report.add(edit self, line: Str) { @text.add("{line}\n") }
+fn Report.add_heading(edit self, line: Str) { @text.add("{line}\n") }
+
+fn Report.add(edit self, line: Str) {
+  if @detail != :brief { @text.add("{line}\n") }
+}
 
 fn Report.add_located(edit self, span: Span, message: Str) {
   @add("  {@source.locate(span)}: {message}")
@@ -76,16 +82,16 @@ fn Report.add_located(edit self, span: Span, message: Str) {
 fn Report.add_hazard(edit self, hazard: Hazard) {
   match hazard {
     :by_zero(division, page) => {
-      @add("score: DIVIDES BY ZERO")
+      @add_heading("score: DIVIDES BY ZERO")
       @add("  page: {@describe_page(page)}")
       @add_located(division, "this divisor is zero")
     }
     :undecided(division, conditions) => {
-      @add("score: UNDECIDED whether it divides by zero")
+      @add_heading("score: UNDECIDED whether it divides by zero")
       @add_located(division, "this divisor may be zero{describe_conditions(conditions)}")
     }
     :too_long(_) => {
-      @add("score: UNDECIDED whether it divides by zero")
+      @add_heading("score: UNDECIDED whether it divides by zero")
       @add_too_long()
     }
   }
@@ -97,15 +103,15 @@ fn Report.add_outcome(edit self, outcome: Outcome) {
   (name, direction) = (copy @formula.signals[outcome.signal].name, outcome.direction.name)
   match outcome.verdict {
     :proved(findings) => {
-      @add("{name}: proved {direction}")
+      @add_heading("{name}: proved {direction}")
       @add_proof(findings)
     }
     :reversed(found) => {
-      @add("{name}: NOT {direction}")
+      @add_heading("{name}: NOT {direction}")
       @add_counterexample(name, found)
     }
     :undecided(doubt) => {
-      @add("{name}: UNDECIDED whether {direction}")
+      @add_heading("{name}: UNDECIDED whether {direction}")
       @add_doubt(doubt)
     }
   }
@@ -115,7 +121,7 @@ fn Report.add_outcome(edit self, outcome: Outcome) {
 
 fn Report.add_proof(edit self, findings: [Finding]) {
   if findings.is_empty() { @add("  it has only one value") }
-  shown = if @is_full { findings } else { findings.first_items(findings_shown) }
+  shown = if @detail == :full { findings } else { findings.first_items(findings_shown) }
   for finding in shown { @add("  {@describe_finding(finding)}") }
   if shown.size < findings.size {
     @add("  and {findings.size - shown.size} more, which --full lists")

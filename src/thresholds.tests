@@ -39,7 +39,7 @@ fn check_names(edit rng: random.Rng, roles: [Role]) {
   rng.shuffle(edit parts)
   source = report.Source { name: "f", text: text + "score = {parts.join(" + ")}" }
   parsed = parser.parse(source.text)
-  printed = report.render(source, parsed, analysis.analyze(parsed, 20), is_full: true)
+  printed = report.render(source, parsed, analysis.analyze(parsed, 20), :full)
   if (roles.find(:pole) else roles.find(:unclear)) is some(at) {
     expect printed.contains("\n  f:{4 + at}:13: couldn't ")
     expect roles[at] == :pole or printed.contains("the jump at `{conditions[at]}` is")

@@ -88,6 +88,10 @@ fn Length.allows(self, steps: Int) -> Bool {
 // Long multiplication gives way to a method whose time grows about as the length does.
 fn steps_for_product(a: Int, b: Int) -> Int { 20 + max(a, b) * min(min(a, b) / 2 + 2, 400) }
 
+pub fn steps_to_multiply(a: Integer, b: Integer) -> Int {
+  steps_for_product(limbs_in(a), limbs_in(b))
+}
+
 fn Length.steps_to_multiply(self, other: Length) -> Int {
   steps_for_product(@top, other.top) + steps_for_product(@bottom, other.bottom)
 }

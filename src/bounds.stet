@@ -2,6 +2,7 @@
 // defined.
 import ./formula { Operator }
 import ./fraction { Fraction, Length }
+import ./functions { Function, usual_digits }
 import ./interval { Interval }
 import ./number { Number }
 import ./polynomial { Atom, Polynomial, atom }
@@ -169,6 +170,7 @@ fn Bounds.combine(edit self, term: Term) -> Interval {
     :product(a, b) => @of(a).times(@of(b))
     :quotient(a, b) => @of_quotient(a, b)
     :power(base, exponent) => @of(base).affordable_power(exponent)
+    :call(function, argument) => function.image(@of(argument), usual_digits)
     :curve(_, _, body, _, _) => @of(body)
     :between(exact, a, b) => @of(exact).intersection(@of_span(a, b))
     :bend(_, _, _, _) | :branch(_, _) => @of_arms(term)
@@ -211,6 +213,12 @@ fn Bounds.of_quotient(edit self, top: TermId, bottom: TermId) -> Interval {
         and y != number.zero() {
       result.has(x.over(y))
     }
+  }
+
+  // A root's slope has x^r / x in it, whose two parts may both near zero.
+  if @terms.all[top] is :call(:power(exponent), base) and base == bottom {
+    lower: Function = :power(exponent.minus(fraction.one))
+    return lower.image(@of(bottom), usual_digits)
   }
 
   inverse = @of(bottom).inverse()
@@ -306,6 +314,7 @@ pub fn Bounds.possible_arms(edit self, term: Term) -> List<TermId> {
     :curve(_, _, body, _, _) | :layer(body) => [body]
     :between(exact, _, _) => [exact]
     :constant(_) | :variable(_) | :sum(_, _) | :product(_, _) | :quotient(_, _) | :power(_, _) => []
+    :call(_, _) => []
   }
 }
 
@@ -349,6 +358,7 @@ fn Bounds.narrow_operands(edit self, id: TermId) -> Bool {
       @narrow_factor(b, a, range)
     }
     :quotient(a, b) => @narrow_quotient(a, b, range)
+    :call(function, argument) => @limit(argument, function.preimage(range, usual_digits))
     else => if @possible_arms(term) is [arm] { @limit(arm, range) }
   }
 

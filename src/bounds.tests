@@ -77,3 +77,15 @@ test "a term of any depth and shape has bounds" {
   expect bound(terms, y_is_one, deep) == "0 10"
   expect bound(terms, y_is_one, gap) == "0 0"
 }
+
+test "a call is bounded by its argument, and narrows it" {
+  var terms = new_terms()
+  x = terms.variable(0)
+  digits = terms.call(:log10, terms.scaled(whole(100), x))
+  root = terms.call(:power(whole(1).over(whole(2))), x)
+  (digits_test, root_test) = (terms.shifted(digits, whole(-2)), terms.shifted(root, whole(-3)))
+  all = Region.declared(terms)
+  expect bound(terms, all, digits) == "-inf 3" and bound(terms, all, root) == "0 3.16227766017"
+  expect bound(terms, all.assuming(terms, digits_test, signs_of([:above])), x) == "1 10"
+  expect bound(terms, all.assuming(terms, root_test, signs_of([:at])), x) == "9 9"
+}

@@ -1,6 +1,8 @@
 // Rewrites terms, and works out how much each one differs between two rewritings.
 import ./fraction { one }
+import ./functions { Function }
 import ./number { Number }
+import ./slopes { slope_toward }
 import ./terms { Arms, Side, Term, TermId, Terms, branch_worth, is_an_earlier_curve, zero }
 import ./work { Work }
 import ./world { World }
@@ -147,6 +149,7 @@ fn rebuild(edit terms: Terms, term: Term, image: Image) -> TermId {
     :product(a, b) => terms.product(image[a], image[b])
     :quotient(a, b) => terms.quotient(image[a], image[b])
     :power(base, exponent) => terms.power(image[base], exponent)
+    :call(function, argument) => terms.call(function, image[argument])
     :branch(test, arms) => terms.branch(image[test], arms.map(arm => image[arm]))
     :bend(pick, test, below, above) => terms.bend(pick, image[test], image[below], image[above])
     :curve(name, argument, body, least, greatest) =>
@@ -300,6 +303,7 @@ fn Pair.change_of(self, edit terms: Terms, id: TermId, term: Term) -> TermId {
     }
     :power(base, exponent) =>
       terms.product(@changes[base], power_slope(edit terms, @before[base], @after[base], exponent))
+    :call(function, argument) => @call_change(edit terms, id, function, argument)
     :branch(test, arms) => @branch_change(edit terms, test, arms)
     :bend(:least | :greatest, _, a, b) =>
       terms.between(@subtracted(edit terms, id, id), @changes[a], @changes[b])
@@ -344,6 +348,21 @@ fn power_slope(edit terms: Terms, a: TermId, b: TermId, exponent: Size) -> TermI
   }
 
   total
+}
+
+fn Pair.call_change(
+  self,
+  edit terms: Terms,
+  id: TermId,
+  function: Function,
+  argument: TermId,
+) -> TermId {
+  claim terms.includes(old terms)
+
+  (from, to, run) = (@before[argument], @after[argument], @changes[argument])
+  first = terms.product(run, slope_toward(edit terms, function, from, to))
+  last = terms.product(run, slope_toward(edit terms, function, to, from))
+  terms.between(@subtracted(edit terms, id, id), first, last)
 }
 
 // The arm that's taken before needn't be the one that's taken after.

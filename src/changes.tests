@@ -45,3 +45,12 @@ test "forcing a test changes every branch on it at once" {
   change = changes_of(edit lowered.terms, [score], :force(test, :below), :force(test, :at))[score]
   expect value_at(lowered.terms, change, 2, 3) == whole(3 * 3 - 1 * 10)
 }
+
+test "a root's change over a step is exact, even from zero or to it" {
+  parsed = parser.parse("{declarations} score = (x * y)^2")
+  var lowered = lowering.lower(parsed)
+  root = lowered.terms.call(:power(whole(2).inverse()), lowered.values[parsed.score])
+  change = changes_of(edit lowered.terms, [root], :nothing, :step_up(0))[root]
+  (x, y) = (each(-3..=3), each(-3..=3))
+  expect value_at(lowered.terms, change, x, y) == whole(((x + 1) * y).abs() - (x * y).abs())
+}

@@ -8,7 +8,9 @@ pub inline spec fn side_from(x: Number, y: Number) -> Side {
   if x.is_below(y) { :below } else if x == y { :at } else { :above }
 }
 
-// A term is undefined where it divides by zero, or where what Term says of it isn't so.
+// A term is undefined where it divides by zero, or where what Term says of it isn't so. A call's
+// value is seldom a fraction, so it has none here, and no claim says anything about a term that
+// needs it.
 pub spec fn Term.worth(self, w: World) -> Number? {
   match self {
     :constant(value) => value.number()
@@ -17,6 +19,7 @@ pub spec fn Term.worth(self, w: World) -> Number? {
     :product(a, b) => (try w.of(a)).times(try w.of(b))
     :quotient(a, b) => w.quotient(try w.of(a), try w.of(b))
     :power(base, exponent) => (try w.of(base)).power(exponent)
+    :call(_, _) => none
     :branch(test, arms) => branch_worth(test, arms, w)
     :bend(pick, test, below, above) => bend_worth(pick, test, below, above, w)
     :curve(_, argument, body, _, _) => if w.defines(argument) { w.of(body) } else { none }
@@ -28,7 +31,7 @@ pub spec fn Term.worth(self, w: World) -> Number? {
 pub spec fn Term.has_operand(self, id: TermId) -> Bool {
   match self {
     :constant(_) | :variable(_) => false
-    :power(base, _) | :layer(base) => id == base
+    :power(base, _) | :call(_, base) | :layer(base) => id == base
     :sum(a, b) | :product(a, b) | :quotient(a, b) | :curve(_, a, b, _, _) => id == a or id == b
     :branch(test, arms) => id == test or id == arms.below or id == arms.at or id == arms.above
     :bend(_, a, b, c) | :between(a, b, c) => id == a or id == b or id == c

@@ -2,6 +2,7 @@
 // Equal terms share an id, and each term comes after its operands.
 import ./formula { Signal }
 import ./fraction { Fraction }
+import ./functions { Function }
 import ./number { Number }
 import ./work { Work }
 import ./world { World }
@@ -39,6 +40,7 @@ pub type Term =
   | product(TermId, TermId)
   | quotient(TermId, TermId)
   | power(base: TermId, exponent: Size)
+  | call(Function, argument: TermId)
   // This may jump where its test is zero. Only the arm that's taken has to be defined.
   | branch(test: TermId, Arms)
   // The arms of this meet where its test is zero, so either will do there.
@@ -68,7 +70,7 @@ pub fn Term.operands(self) -> List<TermId> {
 
   match self {
     :constant(_) | :variable(_) => []
-    :power(base, _) | :layer(base) => [base]
+    :power(base, _) | :call(_, base) | :layer(base) => [base]
     :sum(a, b) | :product(a, b) | :quotient(a, b) | :curve(_, a, b, _, _) => [a, b]
     :branch(test, arms) => [test, arms.below, arms.at, arms.above]
     :bend(_, a, b, c) | :between(a, b, c) => [a, b, c]
@@ -79,7 +81,7 @@ pub fn Term.operands(self) -> List<TermId> {
 fn Term.last_operand(self) -> Int {
   match self {
     :constant(_) | :variable(_) => -1
-    :power(base, _) | :layer(base) => base
+    :power(base, _) | :call(_, base) | :layer(base) => base
     :sum(a, b) | :product(a, b) | :quotient(a, b) | :curve(_, a, b, _, _) => max(a, b)
     :branch(test, arms) => max(max(test, arms.below), max(arms.at, arms.above))
     :bend(_, a, b, c) | :between(a, b, c) => max(a, max(b, c))
@@ -92,6 +94,7 @@ pub type Terms {
   ids: Map<Term, TermId>,
   pub readonly signal_count: Size,
   pub readonly variables: List<Signal>,
+  pub readonly has_calls: Bool = false,
 }
   claim is_interned(@all, @ids)
 
@@ -388,6 +391,14 @@ pub fn Terms.power(edit self, base: TermId, exponent: Size) -> TermId {
     1 => base
     else => @intern(:power(base, exponent))
   }
+}
+
+pub fn Terms.call(edit self, function: Function, argument: TermId) -> TermId {
+  claim @extends(old self)
+
+  if @value_of(argument) is some(x) and function.exact(x) is some(value) { return @constant(value) }
+  @has_calls = true
+  @intern(:call(function, argument))
 }
 
 pub fn Terms.branch(edit self, test: TermId, arms: Arms) -> TermId {

@@ -110,6 +110,12 @@ fn Writer.term(edit self, id: TermId) -> Text? {
     }
     :quotient(a, b) => "{try @factor(a)} / {try @atom(b)}"
     :power(base, exponent) => "{try @atom(base)}^{exponent}"
+    :call(:ln, argument) => "ln({try @term(argument)})"
+    :call(:log10, argument) => "log10({try @term(argument)})"
+    :call(:exp, argument) => "exp({try @term(argument)})"
+    :call(:power(exponent), base) if @terms.all[base] is :constant(_) =>
+      "({try @term(base)})^{exponent}"
+    :call(:power(exponent), base) => "{try @atom(base)}^{exponent}"
     :bend(:least, _, a, b) => "min({try @term(a)}, {try @term(b)})"
     :bend(:greatest, _, a, b) => "max({try @term(a)}, {try @term(b)})"
     :bend(:either, test, below, above) => @branch(test, Arms { below, at: above, above })
@@ -143,7 +149,8 @@ fn Writer.factor(edit self, id: TermId) -> Text? {
 
 fn Writer.atom(edit self, id: TermId) -> Text? {
   text = try @term(id)
-  if @terms.all[id] is :sum(_, _) | :product(_, _) | :quotient(_, _) | :power(_, _) {
+  if @terms.all[id] is :sum(_, _) | :product(_, _) | :quotient(_, _) | :power(_, _)
+      or @terms.all[id] is :call(:power(_), _) {
     "({text})"
   } else {
     text

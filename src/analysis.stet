@@ -2,7 +2,7 @@
 import ./bounds { Bounds }
 import ./changes { Image, are_changes, are_compared, changes_of }
 import ./counterexample { Counterexample }
-import ./divisions { Hazard }
+import ./divisions { Hazard, Site }
 import ./formula { Direction, ExactPage, Formula, NodeId, Span, Threshold, exact }
 import ./fraction
 import ./interval { Interval }
@@ -35,8 +35,8 @@ pub data Finding { measure: Measure, range: Interval, conditions: List<Text> }
 pub type Doubt =
   | unsettled(expression: Span, Finding)
   | unsettled_jump(Threshold, Finding)
-  | no_limit(Threshold)  // Something divides by a number that nears zero at this threshold.
-  | no_score(division: Span)
+  | no_limit(Threshold)  // A branch may have no value at this threshold, which it nears.
+  | no_score(Site)
   | too_long
 
 pub type Verdict = proved(List<Finding>) | reversed(Counterexample) | undecided(Doubt)
@@ -87,7 +87,7 @@ pub fn analyze(formula: Formula, effort: Int, given: Budget? = none) -> Analysis
 
   // If no division is in doubt, no page divides by zero. A page that's said to really does.
   claim if result.hazard is none { formula.always_has_a_score() }
-  claim if result.hazard is some(:by_zero(_, page)) { formula.exact_score(exact(page)) is none }
+  claim if result.hazard is some(:no_value(_, page)) { formula.exact_score(exact(page)) is none }
 
   // No signal that has a direction is left out.
   claim every signal, declared in formula.signals {
@@ -119,7 +119,7 @@ pub fn analyze(formula: Formula, effort: Int, given: Budget? = none) -> Analysis
     var verdict =
       Study { formula, signal, direction, effort }.answer(lowered, edit plain, edit layered)
     if verdict is :proved(_) and hazard is some(found) {
-      verdict = :undecided(:no_score(found.division()))
+      verdict = :undecided(:no_score(found.site()))
     }
 
     proof if verdict.is_proved_by_steps() { steps_add_up(formula, signal, direction) }

@@ -23,7 +23,7 @@ fn verdict(
     :undecided(:unsettled(span, _) | :unsettled_jump(Threshold { span, .. }, _)) =>
       "unsettled: {source[span.start..span.end]}"
     :undecided(:no_limit(Threshold { span, .. })) => "no limit: {source[span.start..span.end]}"
-    :undecided(:no_score(span)) => "no score: {source[span.start..span.end]}"
+    :undecided(:no_score(Site { span, .. })) => "no score: {source[span.start..span.end]}"
     :undecided(:too_long) => "too long"
   }
 }
@@ -234,4 +234,51 @@ test "one bad step of a whole signal is found" {
     "if x * y > 5 then x else x + 2",
   )
   expect verdict(expression, x: count) == "reversed"
+}
+
+test "logarithms, roots and decay are proved" {
+  expression = each(
+    "sqrt(x)",
+    "sqrt(x * y) + x^1.8 / (y + 2)^0.8",
+    "x^0.8 / (x^0.8 + 5^0.8)",
+    "ln(1 + x) / (1 + ln(1 + x)) * log10(2 + k)",
+    "x - ln(1 + x)",
+    "x / sqrt(1 + x^2)",
+    "sqrt(x) - 0.1 * x",
+    "-exp(-x / 30) - exp(-(x / 2)^2)",
+    "exp(x - y) / (1 + exp(x - y))",
+    "(exp(x) - exp(-x)) / (exp(x) + exp(-x))",
+    "exp(exp(exp(x)))",
+    "ln(1 + saturating(x) * tier(x))",
+    "if ln(1 + x) < 1 then ln(1 + x) else 1",
+    "if x > 5 then sqrt(x - 5) else 0",
+  )
+
+  range = each("0 to 10", "whole 0 to 20")
+  expect verdict(expression, x: "{range}, increasing") == "proved"
+  expect verdict("-({expression})", x: "{range}, decreasing") == "proved"
+}
+
+test "a threshold on one is exact where it can be" {
+  expect verdict("if sqrt(x) < 3 then x else 9") == "proved"
+  expect verdict("if log10(100 * x + 1) >= 2 then 0.99 else x") == "proved"
+}
+
+test "a root that rests at zero doesn't hide the rest of the slope" {
+  expression = each("99 * sqrt(x * k) - x", "99 * max(x - 5, 0)^1.5 + max(-x, -1)")
+  expect verdict(expression, x: "{each("", "whole ")}0 to 10, increasing") != "proved"
+}
+
+test "nor does one with no slope hide a jump" {
+  expect verdict("if sqrt(x) * (y - 1) > 0 then 0 else 1") != "proved"
+  expect verdict("if x - sqrt(x) < 0 then 0 else 1", x: "0 to 0.5, increasing") != "proved"
+}
+
+test "a logarithm's pole at a threshold isn't taken for a jump" {
+  expect verdict("if x > 0 then max(ln(x), -5) else -5") == "no limit: x > 0"
+}
+
+test "a formula that may have no value isn't proved" {
+  call = each("ln(y)", "log10(k)", "sqrt(y - 0.001)", "(k - 1)^2.5", "ln(0)")
+  expect verdict("x + 0 * {call}") == "no score: {call}"
 }

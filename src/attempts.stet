@@ -15,10 +15,10 @@ fn check_divisions(
   edit layered: Pool,
 ) -> Hazard? {
   claim if lowered.is_true_to(formula) and result is none { formula.always_has_a_score() }
-  claim if result is some(:by_zero(_, page)) { formula.exact_score(exact(page)) is none }
+  claim if result is some(:no_value(_, page)) { formula.exact_score(exact(page)) is none }
 
   quick = plain.run(() => briefly(formula, () => divisions.find_hazard(formula, lowered, effort)))
-  if quick is none or quick is some(:by_zero(_, _)) { return quick }
+  if quick is none or quick is some(:no_value(_, _)) { return quick }
   if layered.run(() => is_safe_by_layers(formula, lowered, effort)) { return none }
   plain.run(() => divisions.find_hazard(formula, lowered, effort))
 }

@@ -80,7 +80,7 @@ fn cause_of(formula: Formula, values: Values, id: NodeId, expression: Expression
   total = to.minus(from)
   match expression {
     :number(_) | :signal(_) => none
-    :negate(operand) | :power(operand, _) => Cause { operand }
+    :negate(operand) | :power(operand, _) | :call(_, operand) => Cause { operand }
     :lookup(curve, operand) => {
       points = formula.curves[curve].points
       rises = any i in 1..points.size { points[i - 1].y.is_below(points[i].y) }

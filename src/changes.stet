@@ -18,7 +18,7 @@ pub type Rewrite =
   | force(test: TermId, Side)  // Takes this arm of each branch on the test.
   // Gives each of these tests a tie, which picks the arm where it's zero.
   | loosen(Map<TermId, TermId>)
-  | make_total  // Lets a division by zero give zero.
+  | make_total  // Lets a division by zero, or a call that has no value, give zero.
 
 // The rewritten terms are worth in `w` what the originals are in `original`. This doesn't cover the
 // rewrites that measure a jump.
@@ -76,6 +76,10 @@ fn rewrite_term(edit terms: Terms, id: TermId, how: Rewrite, image: Image) -> Te
     (:loosen(ties), :branch(test, arms)) if ties.has(test) =>
       terms.tied_branch(image[test], ties[test], arms.map(arm => image[arm]))
     (:make_total, :quotient(a, b)) => total_quotient(edit terms, image[a], image[b])
+    (:make_total, :call(function, argument)) if function.fault() is not none => {
+      call = terms.call(function, image[argument])
+      terms.branch(image[argument], Arms { below: zero, at: zero, above: call })
+    }
     else => if is_unchanged(term, image) { id } else { rebuild(edit terms, term, image) }
   }
 }

@@ -1,8 +1,11 @@
-// Checks that a formula never divides by zero.
+// Checks that a formula always has a value. It never divides by zero, and never takes a logarithm
+// or a root that doesn't exist. Those are checked just as a division is, and count as divisions
+// here.
 import ./bounds { Bounds }
 import ./changes { is_image, rewrite }
 import ./formula { ExactPage, Formula, NodeId, Page, Span, exact }
 import ./fraction { Fraction, one }
+import ./functions { Fault }
 import ./interval { Interval }
 import ./lowering { Lowered, has_worths, world_of }
 import ./number { Number }
@@ -15,21 +18,26 @@ import ./world { World }
 
 part proofs/divisions
 
-pub type Hazard =
-  | by_zero(division: Span, Page)
-  | undecided(division: Span, conditions: List<Text>)
-  | too_long(division: Span)
+// A division, a logarithm or a root.
+pub data Site { span: Span, fault: Fault }
 
-pub fn Hazard.division(self) -> Span {
+pub type Hazard = no_value(Site, Page) | undecided(Site, conditions: List<Text>) | too_long(Site)
+
+pub fn Hazard.site(self) -> Site {
   match self {
-    :by_zero(span, _) | :undecided(span, _) | :too_long(span) => span
+    :no_value(site, _) | :undecided(site, _) | :too_long(site) => site
   }
+}
+
+fn site_of(formula: Formula, id: NodeId) -> Site {
+  (fault, _) = formula.nodes[id].expression.fault() else panic("nothing else loses its value")
+  Site { span: formula.nodes[id].span, fault }
 }
 
 // Returns none if every page in the declared ranges has a score.
 pub fn find_hazard(formula: Formula, lowered: Lowered, effort: Int) -> Hazard? {
   claim if lowered.is_true_to(formula) and result is none { formula.always_has_a_score() }
-  claim if result is some(:by_zero(_, page)) { formula.exact_score(exact(page)) is none }
+  claim if result is some(:no_value(_, page)) { formula.exact_score(exact(page)) is none }
 
   declared = Region.declared(lowered.terms)
   var everywhere = Bounds.within(lowered.terms, declared) else panic("no declared range is empty")
@@ -43,19 +51,19 @@ pub fn find_hazard(formula: Formula, lowered: Lowered, effort: Int) -> Hazard? {
       every earlier in 0..id { is_safe(formula, earlier) }
     }
 
-    :binary(:divide, _, divisor) = node.expression else {
+    (fault, input) = node.expression.fault() else {
       proof if lowered.is_true_to(formula) { only_divisions_fail(formula, id) }
       continue
     }
 
-    range = everywhere.of(lowered.values[divisor])
-    if not range.may_be_zero() {
+    range = everywhere.of(lowered.values[input])
+    if not fault.may_occur(range) {
       proof if lowered.is_true_to(formula) { is_safe_by_bounds(formula, lowered, id, range) }
       continue
     }
 
     hazard = check_division(formula, lowered, id, effort)
-    if hazard is some(:by_zero(_, _)) { return hazard }
+    if hazard is some(:no_value(_, _)) { return hazard }
     doubt = doubt else hazard
   }
 
@@ -65,15 +73,15 @@ pub fn find_hazard(formula: Formula, lowered: Lowered, effort: Int) -> Hazard? {
 
 fn check_division(formula: Formula, lowered: Lowered, division: NodeId, effort: Int) -> Hazard? {
   claim if lowered.is_true_to(formula) and result is none { is_safe(formula, division) }
-  claim if result is some(:by_zero(_, page)) { formula.exact_score(exact(page)) is none }
+  claim if result is some(:no_value(_, page)) { formula.exact_score(exact(page)) is none }
 
-  if work.is_spent() { return :undecided(formula.nodes[division].span, []) }
+  if work.is_spent() { return :undecided(site_of(formula, division), []) }
   Work.spend(40 * lowered.terms.all.size + 50 * formula.nodes.size)
   declared = Region.declared(lowered.terms)
   var scratch = copy lowered
   risk = risk_of_division(formula, edit scratch, division)
   question = Question { goal: made_total(edit scratch.terms, risk), region: copy declared }
-  match search(scratch.terms, question, effort, lead => division_by_zero(formula, lead)) {
+  match search(scratch.terms, question, effort, lead => missing_value(formula, lead)) {
     :holds(_) => {
       prove every page: ExactPage {
         if lowered.is_true_to(formula) and formula.admits(page) {
@@ -95,34 +103,39 @@ fn check_division(formula: Formula, lowered: Lowered, division: NodeId, effort: 
       none
     }
     :refuted(hazard) => hazard
-    :too_long => :too_long(formula.nodes[division].span)
+    :too_long => :too_long(site_of(formula, division))
     :undecided(piece) => :undecided(
-      formula.nodes[division].span,
+      site_of(formula, division),
       wording.conditions(scratch.terms, piece.region, declared),
     )
   }
 }
 
-// A *risk* is a term that's negative on the pages where a divisor is reached and is zero, and is
-// zero on the rest.
-fn risk_of_divisor(edit terms: Terms, divisor: TermId) -> TermId {
+// A *risk* is a term that's negative on the pages where a fault is reached and occurs, and is zero
+// on the rest.
+fn risk_of_fault(edit terms: Terms, fault: Fault, input: TermId) -> TermId {
   claim terms.includes(old terms)
   claim every w: World {
-    if terms.fits(w) and w.of(divisor) is some(x) {
+    if terms.fits(w) and w.of(input) is some(x) {
       w.of(result) is some(risk)
         and risk.is_at_most(number.zero())
-        and (x != number.zero() or risk.is_below(number.zero()))
+        and (x != number.zero() or not fault.if_zero or risk.is_below(number.zero()))
     }
   } by {
     number.wholes(1, 0)
   }
 
-  terms.branch(divisor, Arms { below: zero, at: terms.constant(one.negated()), above: zero })
+  occurs = terms.constant(one.negated())
+  terms.branch(input, Arms {
+    below: if fault.if_negative { occurs } else { zero },
+    at: if fault.if_zero { occurs } else { zero },
+    above: zero,
+  })
 }
 
 // A search only covers the pages where its goal is defined, so a risk mustn't divide by zero
 // itself.
-fn made_total(edit terms: Terms, risk: TermId) -> TermId {
+pub fn made_total(edit terms: Terms, risk: TermId) -> TermId {
   claim terms.includes(old terms)
   claim every w: World {
     every total: World {
@@ -194,11 +207,13 @@ fn risk_of_next(
       risks[threshold.right],
       lowered.choose(threshold, risks[yes], risks[no]),
     ]
-    :binary(:divide, _, divisor) if risks.size == division => [
-      risk_of_divisor(edit lowered.terms, lowered.values[divisor]),
+    _ if risks.size == division and expression.fault() is some((fault, input)) => [
+      risk_of_fault(edit lowered.terms, fault, lowered.values[input]),
     ]
     :binary(_, left, right) => [risks[left], risks[right]]
-    :negate(operand) | :power(operand, _) | :lookup(_, operand) => [risks[operand]]
+    :negate(operand) | :power(operand, _) | :call(_, operand) | :lookup(_, operand) => [
+      risks[operand],
+    ]
     :number(_) | :signal(_) => []
   }
 
@@ -223,7 +238,11 @@ pub fn risk_of_limit(edit terms: Terms, root: TermId, held: TermId, side: Side) 
     parts: List<TermId> = match term {
       :branch(test, arms) if test == held => [risks[test], risks[arms.on(side)]]
       :branch(test, arms) => [risks[test], terms.branch(values[test], arms.map(arm => risks[arm]))]
-      :quotient(a, b) => [risks[a], risks[b], risk_of_divisor(edit terms, values[b])]
+      :quotient(a, b) => [risks[a], risks[b], risk_of_fault(edit terms, :division, values[b])]
+      :call(function, a) if function.fault() is some(fault) => [
+        risks[a],
+        risk_of_fault(edit terms, fault, values[a]),
+      ]
       else => term.operands().map(operand => risks[operand])
     }
 
@@ -233,8 +252,8 @@ pub fn risk_of_limit(edit terms: Terms, root: TermId, held: TermId, side: Side) 
   made_total(edit terms, risks[root])
 }
 
-fn division_by_zero(formula: Formula, lead: Lead) -> Hazard? {
-  claim if result is some(:by_zero(_, page)) { formula.exact_score(exact(page)) is none }
+fn missing_value(formula: Formula, lead: Lead) -> Hazard? {
+  claim if result is some(:no_value(_, page)) { formula.exact_score(exact(page)) is none }
 
   :at(page) = lead else return none
   values = formula.values(page)
@@ -250,6 +269,6 @@ fn division_by_zero(formula: Formula, lead: Lead) -> Hazard? {
     }
 
     id = used.first_where(operand => values[operand] is :undefined)
-      else return :by_zero(formula.nodes[id].span, page)
+      else return :no_value(site_of(formula, id), page)
   }
 }

@@ -4,9 +4,9 @@ fn hazard(rest: Str) -> Text {
   source = "signal x: 0 to 10, any signal n: whole 0 to 10, any {rest}"
   parsed = parser.parse(source)
   found = find_hazard(parsed, lowering.lower(parsed), 200) else return "safe"
-  division = source[found.division().start..found.division().end]
+  division = source[found.site().span.start..found.site().span.end]
   match found {
-    :by_zero(_, page) => "{division} at {page.map(value => "{value}").join(", ")}"
+    :no_value(_, page) => "{division} at {page.map(value => "{value}").join(", ")}"
     :undecided(_, _) => "{division} undecided"
     :too_long(_) => "{division} too long"
   }
@@ -42,4 +42,18 @@ test "a guarded or unused division is safe" {
 
 test "an irrational zero is left undecided" {
   expect hazard("score = 1 / (x^2 - 2)") == "1 / (x^2 - 2) undecided"
+}
+
+test "a logarithm or a root is safe if its input is, or if it's guarded or unused" {
+  expect hazard("score = ln(1 + x) + log10(0.5 + n) + sqrt(x * n) + (10 - x)^1.5") == "safe"
+  expect hazard("score = 1 / exp(-x^9) + 1 / (ln(1 + n) - 1)") == "safe"
+  expect hazard("score = if x > 0 then ln(x) / sqrt(x) else 0") == "safe"
+  expect hazard("score = if x >= n and sqrt(x - n) > 1 then ln(x - n) else 0") == "safe"
+  expect hazard("score = if n > 0 and ln(n) > 1 then sqrt(ln(n) - 1) else 0") == "safe"
+  expect hazard("let unused = ln(x) score = x") == "safe"
+}
+
+test "one that has no value at an irrational point is left undecided" {
+  expect hazard("score = ln((x^2 - 2)^2)") == "ln((x^2 - 2)^2) undecided"
+  expect hazard("score = 1 / (exp(x) - 2)") == "1 / (exp(x) - 2) undecided"
 }

@@ -8,8 +8,6 @@ const max_exponent = 100
 // The time that the analysis takes can grow with the square of an expression's depth.
 const max_levels = 10_000
 
-type Exponent = Int where 0 <= it <= max_exponent
-
 type Condition =
   | compare(Threshold)
   | all(List<Condition>)
@@ -127,16 +125,36 @@ fn Parser.read_negation(edit self) -> Phrase {
   @amount_since(start, :negate(operand))
 }
 
-fn parse_exponent(text: Str) -> Exponent? { Exponent.of(try text.to_int()) }
+fn exponent_in(token: Token) -> Fraction? {
+  :number(value) = token.kind else return none
+  if fraction.whole(max_exponent).is_below(value) { none } else { value }
+}
 
 fn Parser.read_power(edit self) -> Phrase {
   base = @read_operand()
   if not @tokens.eat("^") { return base }
-  exponent = parse_exponent(@tokens.peek().text)
-    else fail @tokens.unexpected("a whole exponent from 0 to {max_exponent}")
+  exponent =
+    exponent_in(@tokens.peek()) else fail @tokens.unexpected("an exponent from 0 to {max_exponent}")
 
   _ = @tokens.advance()
-  @amount_since(base.span.start, :power(base.amount(), exponent))
+  power: Expression = if exponent.is_whole() and exponent.top().to_int() is some(times) {
+    :power(base.amount(), Size(times))
+  } else {
+    :call(:power(exponent), base.amount())
+  }
+
+  @amount_since(base.span.start, power)
+}
+
+// These names aren't reserved, so a file may have its own meaning for them.
+fn function_named(name: Str) -> Function? {
+  match name {
+    "ln" => :ln
+    "log10" => :log10
+    "exp" => :exp
+    "sqrt" => :power(fraction.whole(2).inverse())
+    else => none
+  }
 }
 
 fn Parser.read_operand(edit self) -> Phrase {
@@ -155,6 +173,10 @@ fn Parser.read_operand(edit self) -> Phrase {
     @read_branch(start)
   } else if text is "min" | "max" | "abs" | "clamp" {
     @read_built_in()
+  } else if function_named(text) is some(function) and not @own_names.has(text) {
+    _ = @tokens.advance()
+    argument = @read_argument()
+    @add(:call(function, argument), @tokens.since(start))
   } else if kind == :word and not keywords.has(text) {
     @read_name()
   } else {

@@ -1,5 +1,6 @@
 // A ranking formula, and the score that it gives to a page.
 import ./fraction { Fraction }
+import ./functions { Fault, Function }
 import ./number { Number }
 import ./work { Work }
 
@@ -97,15 +98,25 @@ pub type Expression =
   | negate(NodeId)
   | binary(Operator, left: NodeId, right: NodeId)
   | power(base: NodeId, exponent: Size)
+  | call(Function, argument: NodeId)
   | lookup(curve: Size, argument: NodeId)
   | branch(Threshold, yes: NodeId, no: NodeId)
 
 pub fn Expression.operands(self) -> List<NodeId> {
   match self {
     :number(_) | :signal(_) => []
-    :negate(operand) | :power(operand, _) | :lookup(_, operand) => [operand]
+    :negate(operand) | :power(operand, _) | :call(_, operand) | :lookup(_, operand) => [operand]
     :binary(_, left, right) => [left, right]
     :branch(threshold, yes, no) => [threshold.left, threshold.right, yes, no]
+  }
+}
+
+// How it may have no value though its operands do, and which operand would cause that.
+pub fn Expression.fault(self) -> (Fault, NodeId)? {
+  match self {
+    :binary(:divide, _, divisor) => (Fault.division, divisor)
+    :call(function, argument) => (try function.fault(), argument)
+    else => none
   }
 }
 
@@ -119,6 +130,13 @@ pub data Formula {
   score: NodeId,
   token_count: Size = 0,
   table_names: Map<Span, Text> = Map(),  // For each row of a `steps` table.
+}
+
+// Whether it has a logarithm, a root or an exponential.
+pub fn Formula.has_calls(self) -> Bool {
+  claim result == not @is_rational()
+
+  @nodes.any(node => node.expression is :call(_, _))
 }
 
 // What a node is worth on a page. It's undefined if working it out divides by zero.
@@ -174,6 +192,7 @@ fn Formula.evaluate(self, expression: Expression, page: [Fraction], values: [Val
         :too_long
       }
     }
+    :call(_, _) => :too_long
     :lookup(curve, argument) => {
       :exact(x) = values[argument] else return values[argument]
       if x.length().is_affordable(count: 3) { :exact(@curves[curve].at(x)) } else { :too_long }

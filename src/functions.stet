@@ -23,8 +23,27 @@ const positive = Interval { low: zero, high: none, skips_zero: true }
 const not_negative = Interval { low: zero, high: none }
 const nothing = Interval { low: zero, high: zero, skips_zero: true }
 
+// An operation that has no value if its input, or its divisor, is on these sides of zero.
+pub table Fault | if_negative: Bool | if_zero: Bool {
+  division      | false             | true
+  logarithm     | true              | true
+  root          | true              | false
+}
+
+pub fn Fault.may_occur(self, inputs: Interval) -> Bool {
+  (@if_negative and inputs.may_be_negative()) or (@if_zero and inputs.may_be_zero())
+}
+
+pub fn Function.fault(self) -> Fault? {
+  match self {
+    :ln | :log10 => :logarithm
+    :exp => none
+    :power(_) => :root
+  }
+}
+
 // The inputs for which it has a value.
-pub fn Function.domain(self) -> Interval {
+fn Function.domain(self) -> Interval {
   match self {
     :ln | :log10 => positive
     :exp => interval.everything

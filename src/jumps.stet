@@ -68,8 +68,8 @@ fn possible_signs(edit terms: Terms, id: TermId, signal: Size) -> List<Side> {
 pub data Jump {
   terms: Terms,
   region: Region,  // Where the move can happen.
-  size: TermId,  // How much it raises the score.
-  risk: TermId,  // This is negative where the limit divides by zero, and `size` then means nothing.
+  size: TermId,    // How much it raises the score.
+  risk: TermId,    // This is negative where the limit has no value, and `size` then means nothing.
 }
 
 // Returns the jump when the last of these crossings makes this move, or none if there can't be one.
@@ -93,7 +93,7 @@ pub fn jump(given: Terms, score: TermId, signal: Size, crossings: [Crossing], mo
   (before, after) = if move.is_arriving { (beside, at) } else { (at, beside) }
   var size = changes_of(edit terms, [root], before, after)[root]
   if crossing.may_turn {
-    slope = slopes_of(edit terms, [test], signal, :both)[test]
+    slope = slope_on_threshold(edit terms, test, signal)
     size = terms.branch(
       slope,
       if move.is_rising {
@@ -119,6 +119,22 @@ pub fn jump(given: Terms, score: TermId, signal: Size, crossings: [Crossing], mo
     .assuming(terms, test, signs_of([:at]))
     .assuming(terms, from_end, signs_of([inward]))
   Jump { terms, region, size, risk }
+}
+
+// A test's slope, which shows the way that it's crossed. That's needed on every page, even one
+// where a root's argument is zero and it has no slope. So it's zero there, which rules out neither
+// way.
+fn slope_on_threshold(edit terms: Terms, test: TermId, signal: Size) -> TermId {
+  slopes = slopes_of(edit terms, [test], signal, :both)
+  var slope = slopes[test]
+  for id, _ in slopes {
+    if terms.all[id] is :call(:power(_), argument) and slopes[argument] != zero {
+      input = divisions.made_total(edit terms, argument)
+      slope = terms.branch(input, Arms { below: slope, at: zero, above: slope })
+    }
+  }
+
+  slope
 }
 
 fn add_ties(

@@ -75,6 +75,7 @@ fn Lowered.lower_expression(edit self, expression: Expression, formula: Formula)
     :binary(operator, left, right) =>
       lower_operator(edit @terms, operator, @values[left], @values[right])
     :power(base, exponent) => @terms.power(@values[base], exponent)
+    :call(function, argument) => @terms.call(function, @values[argument])
     :lookup(curve, argument) => lower_curve(edit @terms, formula.curves[curve], @values[argument])
     :branch(threshold, yes, no) => @choose(threshold, @values[yes], @values[no])
   }

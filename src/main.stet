@@ -35,7 +35,7 @@ table Status  | exit_code: u8 {
 fn status_of(found: Analysis) -> Status {
   spec is_clean = found.hazard is none
     and every each in found.outcomes { each.verdict is :proved(_) }
-  spec is_refuted = found.hazard is some(:by_zero(_, _))
+  spec is_refuted = found.hazard is some(:no_value(_, _))
     or any each in found.outcomes { each.verdict is :reversed(_) }
 
   // These are README.md's exit codes.
@@ -43,7 +43,7 @@ fn status_of(found: Analysis) -> Status {
   claim (result.exit_code == 1) == is_refuted
   claim (result.exit_code == 3) == (not is_clean and not is_refuted)
 
-  if found.hazard is some(:by_zero(_, _))
+  if found.hazard is some(:no_value(_, _))
       or found.outcomes.any(each => each.verdict is :reversed(_)) {
     return :refuted
   }

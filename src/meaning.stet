@@ -9,6 +9,12 @@ pub spec fn exact(page: [Fraction]) -> ExactPage {
   ExactPage { values: page.map(value => value.number()) }
 }
 
+// It has no logarithm, root or exponential. Those are seldom rational, so they have no worth here,
+// and a claim about a score only covers formulas that have none.
+pub spec fn Formula.is_rational(self) -> Bool {
+  every node in @nodes { node.expression is not :call(_, _) }
+}
+
 // It's none if working the score out divides by zero.
 pub spec fn Formula.exact_score(self, page: ExactPage) -> Number? { @worth(@score, page) }
 
@@ -78,6 +84,7 @@ pub spec fn Formula.worth_of(self, expression: Expression, id: Int, page: ExactP
     :negate(a) => (try @operand(a, id, page)).negated()
     :binary(operator, a, b) => operator.worth(try @operand(a, id, page), try @operand(b, id, page))
     :power(base, exponent) => (try @operand(base, id, page)).power(exponent)
+    :call(_, _) => none
     :lookup(curve, argument) => (try @curves.get(curve)).worth(try @operand(argument, id, page))
     :branch(threshold, yes, no) => {
       left = try @operand(threshold.left, id, page)
@@ -102,7 +109,7 @@ pub spec fn Formula.has_parts_of(self, expression: Expression, id: Int) -> Bool 
   match expression {
     :number(_) => true
     :signal(index) => index < @signals.size
-    :negate(a) | :power(a, _) => a < id
+    :negate(a) | :power(a, _) | :call(_, a) => a < id
     :binary(_, a, b) => a < id and b < id
     :lookup(curve, argument) => curve < @curves.size and argument < id
     :branch(threshold, yes, no) =>

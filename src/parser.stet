@@ -4,6 +4,7 @@ import ./formula {
   Threshold,
 }
 import ./fraction { Fraction }
+import ./functions { Function }
 import ./tokens { SourceError, Token, Tokens }
 
 part expressions
@@ -13,6 +14,8 @@ const keywords: List<Text> = [
   "max", "abs", "clamp",
 ]
 
+const declaring_words: List<Text> = ["signal", "curve", "steps", "let"]
+
 // What a name stands for.
 type Meaning = signal(Size) | curve(Size) | steps(List<Row>) | value(NodeId)
 
@@ -21,6 +24,7 @@ data Row { point: Point, span: Span }
 
 type Parser {
   tokens: Tokens,
+  own_names: Set<Text>,  // All that the file declares, even further down.
   names: Map<Text, Meaning> = Map(),
   signals: List<Signal> = [],
   curves: List<Curve> = [],
@@ -30,7 +34,8 @@ type Parser {
 }
 
 pub fn parse(source: Str) -> Formula fails SourceError {
-  var parser = Parser { tokens: Tokens(source) }
+  tokens = Tokens(source)
+  var parser = Parser { own_names: tokens.following(declaring_words), tokens }
   parser.read_file() catch TooDeep(_) {
     fail SourceError { message: "this is nested too deeply", span: parser.tokens.peek().span }
   }
@@ -53,7 +58,7 @@ fn Parser.read_file(edit self) -> Formula {
 
 fn Parser.read_declaration(edit self) {
   keyword = copy @tokens.peek().text
-  if keyword is not "signal" | "curve" | "steps" | "let" {
+  if not declaring_words.has(keyword) {
     fail @tokens.unexpected("`signal`, `curve`, `steps`, `let` or `score`")
   }
 

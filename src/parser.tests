@@ -55,6 +55,27 @@ test "conditions combine, and stop as soon as they're settled" {
   expect scores("if x == 0 or 1 / x < 1 then 1 else 0") == "1 1 0 1"
 }
 
+test "an exponent may be any decimal, and one that's whole takes a negative base" {
+  expect scores("x^2.0 + x^0.0") == "2 1 2 10"
+  expect complaint("score = 2^0.001 + 2^99.5 + 2^100.0") == "accepted"
+}
+
+test "a file that declares a function's name keeps its own meaning for it" {
+  name = each("ln", "log10", "exp", "sqrt")
+  expect parse("score = {name}(3)").has_calls()
+  for source in [
+    "let {name} = 3 score = {name}",
+    "signal {name}: 0 to 9, any score = {name}",
+    "curve {name} = (0, 0), (2, 6) score = {name}(1)",
+    "steps {name} = (0, 0), (1, 3) score = {name}(1)",
+  ] {
+    expect parse(source).score_of([fraction.whole(3)]) == :exact(fraction.whole(3))
+  }
+
+  expect complaint("let {name} = {name}(3) score = 1")
+    == "{name}: `{name}` isn't declared above this"
+}
+
 test "a mistake is explained and located" {
   expect complaint("")
     == ": expected `signal`, `curve`, `steps`, `let` or `score`, but found the end of the file"
@@ -66,10 +87,11 @@ test "a mistake is explained and located" {
   expect complaint("score = 1 < 2") == "1 < 2: expected a number, but this is a condition"
   expect complaint("score = if 1 then 2 else 3")
     == "1: expected a condition such as `x > 0`, but this is a number"
-  expect complaint("score = 2^101")
-    == "101: expected a whole exponent from 0 to 100, but found `101`"
-  expect complaint("score = 2^0.5")
-    == "0.5: expected a whole exponent from 0 to 100, but found `0.5`"
+  expect complaint("score = 2^101") == "101: expected an exponent from 0 to 100, but found `101`"
+  expect complaint("score = 2^100.5")
+    == "100.5: expected an exponent from 0 to 100, but found `100.5`"
+  expect complaint("score = 2^-0.5") == "-: expected an exponent from 0 to 100, but found `-`"
+  expect complaint("score = ln 2") == "2: expected `(`, but found `2`"
   expect complaint("score = min(1)") == "min(1): `min` takes two values or more"
   expect complaint("signal a: 2 to 1, any") == "2 to 1: this range is empty"
   expect complaint("signal a: 0 to 1/0, any") == "1/0: this divides by zero"
@@ -91,6 +113,7 @@ test "every way to nest or to chain is refused only past its limit" {
   (open, close, limit) = each(
     ("(", ")", 300),
     ("ramp(", ")", 300),
+    ("exp(", ")", 300),
     ("min(1, ", ")", 300),
     ("if x > 0 then ", " else 1", 300),
     ("if x > 0 then 1 else ", "", 300),

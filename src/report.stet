@@ -2,7 +2,7 @@
 import scan
 import ./analysis { Analysis, Doubt, Finding, Outcome }
 import ./counterexample { Counterexample }
-import ./divisions { Hazard }
+import ./divisions { Hazard, Site }
 import ./formula { Formula, Page, Span }
 import ./wording { describe_range }
 
@@ -79,19 +79,42 @@ fn Report.add_located(edit self, span: Span, message: Str) {
   for line in @source.quote(span) { @add("    {line}") }
 }
 
-fn Report.add_hazard(edit self, hazard: Hazard) {
-  match hazard {
-    :by_zero(division, page) => {
-      @add_heading("score: DIVIDES BY ZERO")
-      @add("  page: {@describe_page(page)}")
-      @add_located(division, "this divisor is zero")
+// How a report speaks of a site.
+data Words { found: Text, question: Text, sure: Text, unsure: Text, risk: Text }
+
+fn words_for(site: Site) -> Words {
+  match site.fault {
+    :division => Words {
+      found: "DIVIDES BY ZERO",
+      question: "whether it divides by zero",
+      sure: "this divisor is zero",
+      unsure: "this divisor may be zero",
+      risk: "while this may divide by zero",
     }
-    :undecided(division, conditions) => {
-      @add_heading("score: UNDECIDED whether it divides by zero")
-      @add_located(division, "this divisor may be zero{describe_conditions(conditions)}")
+    :logarithm | :root => Words {
+      found: "HAS NO VALUE",
+      question: "whether it has a value",
+      sure: "this has no value",
+      unsure: "this may have no value",
+      risk: "while this may have no value",
+    }
+  }
+}
+
+fn Report.add_hazard(edit self, hazard: Hazard) {
+  words = words_for(hazard.site())
+  match hazard {
+    :no_value(site, page) => {
+      @add_heading("score: {words.found}")
+      @add("  page: {@describe_page(page)}")
+      @add_located(site.span, words.sure)
+    }
+    :undecided(site, conditions) => {
+      @add_heading("score: UNDECIDED {words.question}")
+      @add_located(site.span, "{words.unsure}{describe_conditions(conditions)}")
     }
     :too_long(_) => {
-      @add_heading("score: UNDECIDED whether it divides by zero")
+      @add_heading("score: UNDECIDED {words.question}")
       @add_too_long()
     }
   }
@@ -171,13 +194,19 @@ fn Report.add_doubt(edit self, doubt: Doubt) {
   match doubt {
     :unsettled(expression, finding) => @add_unsettled(expression, finding)
     :unsettled_jump(threshold, finding) => @add_unsettled(threshold.span, finding)
-    :no_limit(threshold) => @add_located(
-      threshold.span,
-      "couldn't measure the jump, since a divisor may near zero at this threshold",
-    )
-    :no_score(division) => @add_located(division, "there's no proof while this may divide by zero")
+    :no_limit(threshold) => @add_no_limit(threshold.span)
+    :no_score(site) => @add_located(site.span, "there's no proof {words_for(site).risk}")
     :too_long => @add_too_long()
   }
+}
+
+fn Report.add_no_limit(edit self, threshold: Span) {
+  var message = "couldn't measure the jump, since a divisor may near zero at this threshold"
+  if @formula.nodes.any(node => node.expression.fault() is some((:logarithm | :root, _))) {
+    message.add(", or the input of a logarithm or a root may")
+  }
+
+  @add_located(threshold, message)
 }
 
 fn Report.add_too_long(edit self) {

@@ -54,6 +54,16 @@ pub fn Tokens.new(source: Str) -> Tokens {
 
 pub fn Tokens.count(self) -> Size { @all.size - 1 }
 
+// Each token's text that comes right after one of these, anywhere in the source.
+pub fn Tokens.following(self, words: [Text]) -> Set<Text> {
+  var found = Set<Text>()
+  for i in 1..@all.size {
+    if words.has(@all[i - 1].text) { _ = found.add(@all[i].text) }
+  }
+
+  found
+}
+
 pub fn Tokens.peek(self) -> read Token { @all[@position] }
 
 pub fn Tokens.advance(edit self) -> Token {

@@ -15,7 +15,7 @@ spec fn fails_at(given: Formula, id: Int, division: Int, page: ExactPage) -> Boo
 
   match given.nodes[id].expression {
     :number(_) | :signal(_) => false
-    :negate(a) | :power(a, _) | :lookup(_, a) => fails_at(given, a, division, page)
+    :negate(a) | :power(a, _) | :call(_, a) | :lookup(_, a) => fails_at(given, a, division, page)
     :binary(operator, a, b) => (id == division
         and operator == :divide
         and given.worth(b, page) == number.zero())

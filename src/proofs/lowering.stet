@@ -10,6 +10,7 @@ spec fn worth_in(expression: Expression, values: [TermId], given: Formula, w: Wo
     :binary(operator, a, b) =>
       applied(operator, try w.of(try values.get(a)), try w.of(try values.get(b)), w)
     :power(base, exponent) => (try w.of(try values.get(base))).power(exponent)
+    :call(_, _) => none
     :lookup(curve, argument) =>
       (try given.curves.get(curve)).worth(try w.of(try values.get(argument)))
     :branch(threshold, yes, no) => {

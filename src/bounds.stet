@@ -2,7 +2,7 @@
 // defined.
 import ./formula { Operator }
 import ./fraction { Fraction, Length }
-import ./functions { Function, usual_digits }
+import ./functions { Function }
 import ./interval { Interval }
 import ./number { Number }
 import ./polynomial { Atom, Polynomial, atom }
@@ -28,6 +28,7 @@ pub type Bounds {
   // The region's ranges, less some values that its assumptions rule out.
   pub readonly ranges: List<Range>,
   limits: Map<TermId, Interval>,  // What's assumed of terms, or follows from that.
+  digits: Size,
   known: Map<TermId, Interval> = Map(),
   forms: Map<TermId, Form> = Map(),
   facts: List<Fact> = [],
@@ -69,7 +70,13 @@ pub fn Bounds.within(terms: Terms, region: Region) -> Bounds? {
     if range.high.is_below(range.low) { return none }
   }
 
-  var bounds = Bounds { terms, ranges: region.ranges, limits: region.assumptions }
+  var bounds = Bounds {
+    terms,
+    ranges: region.ranges,
+    limits: region.assumptions,
+    digits: region.digits,
+  }
+
   tests = region.assumptions.keys().sorted()
   prove every w: World {
     if region.has(w) {
@@ -170,7 +177,7 @@ fn Bounds.combine(edit self, term: Term) -> Interval {
     :product(a, b) => @of(a).times(@of(b))
     :quotient(a, b) => @of_quotient(a, b)
     :power(base, exponent) => @of(base).affordable_power(exponent)
-    :call(function, argument) => function.image(@of(argument), usual_digits)
+    :call(function, argument) => function.image(@of(argument), @digits)
     :curve(_, _, body, _, _) => @of(body)
     :between(exact, a, b) => @of(exact).intersection(@of_span(a, b))
     :bend(_, _, _, _) | :branch(_, _) => @of_arms(term)
@@ -218,9 +225,10 @@ fn Bounds.of_quotient(edit self, top: TermId, bottom: TermId) -> Interval {
   // A root's slope has x^r / x in it, whose two parts may both near zero.
   if @terms.all[top] is :call(:power(exponent), base) and base == bottom {
     lower: Function = :power(exponent.minus(fraction.one))
-    return lower.image(@of(bottom), usual_digits)
+    return lower.image(@of(bottom), @digits)
   }
 
+  if top == bottom and @terms.all[top] is :call(_, _) { return interval.exactly(fraction.one) }
   inverse = @of(bottom).inverse()
   plain = @of(top).times(inverse)
 
@@ -358,7 +366,7 @@ fn Bounds.narrow_operands(edit self, id: TermId) -> Bool {
       @narrow_factor(b, a, range)
     }
     :quotient(a, b) => @narrow_quotient(a, b, range)
-    :call(function, argument) => @limit(argument, function.preimage(range, usual_digits))
+    :call(function, argument) => @limit(argument, function.preimage(range, @digits))
     else => if @possible_arms(term) is [arm] { @limit(arm, range) }
   }
 

@@ -3,6 +3,7 @@
 // here.
 import ./bounds { Bounds }
 import ./changes { is_image, rewrite }
+import ./estimates
 import ./formula { ExactPage, Formula, NodeId, Page, Span, exact }
 import ./fraction { Fraction, one }
 import ./functions { Fault }
@@ -81,7 +82,7 @@ fn check_division(formula: Formula, lowered: Lowered, division: NodeId, effort: 
   var scratch = copy lowered
   risk = risk_of_division(formula, edit scratch, division)
   question = Question { goal: made_total(edit scratch.terms, risk), region: copy declared }
-  match search(scratch.terms, question, effort, lead => missing_value(formula, lead)) {
+  match search(scratch.terms, question, effort, lead => missing_value(formula, lead, effort)) {
     :holds(_) => {
       prove every page: ExactPage {
         if lowered.is_true_to(formula) and formula.admits(page) {
@@ -252,17 +253,18 @@ pub fn risk_of_limit(edit terms: Terms, root: TermId, held: TermId, side: Side) 
   made_total(edit terms, risks[root])
 }
 
-fn missing_value(formula: Formula, lead: Lead) -> Hazard? {
+fn missing_value(formula: Formula, lead: Lead, effort: Int) -> Hazard? {
   claim if result is some(:no_value(_, page)) { formula.exact_score(exact(page)) is none }
 
   :at(page) = lead else return none
-  values = formula.values(page)
+  reading = estimates.read_page(formula, page, functions.most_digits(effort))
+  values = reading.values
   var id = formula.score
   if values[id] is not :undefined { return none }
   loop {
     expression = formula.nodes[id].expression
     used: List<NodeId> = match expression {
-      :branch(threshold, yes, no) if threshold.holds(values) is some(holds) => [
+      :branch(threshold, yes, no) if reading.holds(threshold) is some(holds) => [
         if holds { yes } else { no },
       ]
       else => expression.operands()

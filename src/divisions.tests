@@ -57,3 +57,18 @@ test "one that has no value at an irrational point is left undecided" {
   expect hazard("score = ln((x^2 - 2)^2)") == "ln((x^2 - 2)^2) undecided"
   expect hazard("score = 1 / (exp(x) - 2)") == "1 / (exp(x) - 2) undecided"
 }
+
+test "a logarithm or a root that doesn't exist is found, with its page" {
+  expect hazard("score = 1 + log10(n)") == "log10(n) at 5, 0"
+  expect hazard("score = 0 * ln(3 * x)") == "ln(3 * x) at 0, 5"
+  expect hazard("score = (n - 1)^0.8") == "(n - 1)^0.8 at 5, 0"
+  expect hazard("score = if n > 0 then sqrt(ln(n) - 0.1) else 0") == "sqrt(ln(n) - 0.1) at 5, 1"
+  expect hazard("score = if exp(x) > 9 then 0 else sqrt(-1)").starts_with("sqrt(-1) at ")
+}
+
+test "the innermost place that has no value is the one that's named" {
+  expect hazard("score = 1 / ln(n)") == "ln(n) at 5, 0"
+  expect hazard("score = 1 / ln(n + 1)") == "1 / ln(n + 1) at 5, 0"
+  expect hazard("score = ln(1 + 1 / n)") == "1 / n at 5, 0"
+  expect hazard("score = 1 / (sqrt(x) - 1.5)") == "1 / (sqrt(x) - 1.5) at 2.25, 5"
+}

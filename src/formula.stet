@@ -1,6 +1,7 @@
 // A ranking formula, and the score that it gives to a page.
 import ./fraction { Fraction }
 import ./functions { Fault, Function }
+import ./interval { Interval }
 import ./number { Number }
 import ./work { Work }
 
@@ -139,8 +140,20 @@ pub fn Formula.has_calls(self) -> Bool {
   @nodes.any(node => node.expression is :call(_, _))
 }
 
-// What a node is worth on a page. It's undefined if working it out divides by zero.
-pub type Value = exact(Fraction) | undefined | too_long
+// What a node is worth on a page.
+pub type Value =
+  | exact(Fraction)
+  | within(Interval)  // It isn't known to be a fraction.
+  | undefined  // Working it out divides by zero, or takes a logarithm or a root that doesn't exist.
+  | too_long  // It would take too much work, or too many digits, to say.
+
+pub fn Value.range(self) -> Interval? {
+  match self {
+    :exact(value) => interval.exactly(value)
+    :within(range) => range
+    :undefined | :too_long => none
+  }
+}
 
 pub fn Value.fraction(self) -> Fraction? {
   if self is :exact(value) { value } else { none }
@@ -192,7 +205,7 @@ fn Formula.evaluate(self, expression: Expression, page: [Fraction], values: [Val
         :too_long
       }
     }
-    :call(_, _) => :too_long
+    :call(_, _) => :too_long  // It takes estimates.stet to say more.
     :lookup(curve, argument) => {
       :exact(x) = values[argument] else return values[argument]
       if x.length().is_affordable(count: 3) { :exact(@curves[curve].at(x)) } else { :too_long }

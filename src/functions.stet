@@ -10,6 +10,11 @@ import ./work { Work }
 // That's enough to settle most signs, and few enough to be quick.
 pub const usual_digits = 12
 
+// How many digits may go to telling two numbers apart. If they're equal, no number is enough.
+pub fn most_digits(effort: Int) -> Size {
+  Size(4 * usual_digits + min(effort / 2, Size.max_items()))
+}
+
 // A formula's own exponents are far less. Undoing x^0.0001 would take a greater one.
 const max_exact_exponent = 1000
 
@@ -32,6 +37,12 @@ pub table Fault | if_negative: Bool | if_zero: Bool {
 
 pub fn Fault.may_occur(self, inputs: Interval) -> Bool {
   (@if_negative and inputs.may_be_negative()) or (@if_zero and inputs.may_be_zero())
+}
+
+pub fn Fault.must_occur(self, inputs: Interval) -> Bool {
+  not inputs.may_be_positive()
+    and (@if_negative or not inputs.may_be_negative())
+    and (@if_zero or not inputs.may_be_zero())
 }
 
 pub fn Function.fault(self) -> Fault? {

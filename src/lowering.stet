@@ -55,6 +55,20 @@ pub fn lower(formula: Formula, layers: Set<NodeId> = Set()) -> Lowered {
   lowered
 }
 
+// Gives each node the term that it has on one page, with that page's values for the signals.
+pub fn Lowered.move_to(edit self, formula: Formula, page: [Fraction]) {
+  @values.clear()
+  for node in formula.nodes {
+    value = if node.expression is :signal(index) {
+      @terms.constant(page[index])
+    } else {
+      @lower_expression(node.expression, formula)
+    }
+
+    @values.push(value)
+  }
+}
+
 fn Lowered.lower_expression(edit self, expression: Expression, formula: Formula) -> TermId {
   claim @values == old @values,
     @terms.includes(old @terms),

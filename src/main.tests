@@ -100,6 +100,50 @@ test "a division by zero is shown, and blocks the proofs" with scenarios {
   })
 }
 
+test "so is a logarithm that has no value" with scenarios {
+  expected = """
+    score: HAS NO VALUE
+      page: links = 0
+      f:2:13: this has no value
+        score = 1 + log10(links)
+                    ^^^^^^^^^^^^
+
+    links: UNDECIDED whether increasing
+      f:2:13: there's no proof while this may have no value
+        score = 1 + log10(links)
+                    ^^^^^^^^^^^^
+
+    0 proved, 0 reversed, 1 undecided
+
+    """
+  with_formula("signal links: whole 0 to 1000, increasing\nscore = 1 + log10(links)\n", () => {
+    expect run_command("f") == CommandResult { exit_code: 1, stdout: expected }
+  })
+}
+
+test "a logarithm that may have no value leaves the score undecided" with scenarios {
+  with_formula("signal x: 0 to 2, any\nscore = ln((x^2 - 2)^2)", () => {
+    result = run_command("f --effort 20")
+    expect result.exit_code == 3
+    expect result.stdout.starts_with(
+      "score: UNDECIDED whether it has a value\n  f:2:9: this may have no value where "
+    )
+  })
+}
+
+test "a file's own `ln` and `exp` keep their meaning" with scenarios {
+  formula = """
+    signal links: 0 to 100, increasing
+    curve ln = (0, 0), (100, 5)
+    let exp = 2
+    score = exp * ln(links)
+    """
+  expected = "links: proved increasing\n  the slope is 0.1\n\n1 proved, 0 reversed, 0 undecided\n"
+  with_formula(formula, () => {
+    expect run_command("f") == CommandResult { stdout: expected }
+  })
+}
+
 test "long numbers leave one signal undecided, and the other is still proved" with scenarios {
   set_time_limit(480s)
   formula = """

@@ -171,6 +171,7 @@ pub spec fn Value.agrees_with(self, worth: Number?) -> Bool {
   match self {
     :exact(value) => worth == value.number()
     :undefined => worth is none
+    :within(_) => false
     :too_long => true
   }
 }

@@ -1,5 +1,6 @@
 // A set of pages: a range for each variable, and the signs that some tests are assumed to have.
 import ./fraction { Fraction, one, zero }
+import ./functions { usual_digits }
 import ./interval { Interval }
 import ./number { Number }
 import ./terms { Side, TermId, Terms, side_of }
@@ -71,7 +72,11 @@ pub fn signs_of(sides: [Side]) -> Interval {
 }
 
 // A test is only assumed to have a sign if it's defined on all the pages that matter.
-pub data Region { ranges: List<Range>, assumptions: Map<TermId, Interval> = Map() }
+pub data Region {
+  ranges: List<Range>,
+  assumptions: Map<TermId, Interval> = Map(),
+  digits: Size = usual_digits,  // How closely calls are bounded here.
+}
 
 pub spec fn Region.has(self, w: World) -> Bool { are_in(@ranges, w) and are_met(@assumptions, w) }
 

@@ -259,6 +259,22 @@ test "logarithms, roots and decay are proved" {
   expect verdict("-({expression})", x: "{range}, decreasing") == "proved"
 }
 
+test "one that turns the score around is refuted" {
+  expression = each(
+    "x * exp(-x / 9)",
+    "exp(-(x - 9)^2)",
+    "sqrt(x) - 0.2 * x",
+    "x^1.8 - 1.1 * x",
+    "x * ln(y + 0.999)",
+    "if ln(1 + x) < 2 then x else x - 1.001",
+    "if log10(100 * x + 100) == 3 then 0 else x",
+  )
+
+  range = each("0 to 10", "whole 0 to 20")
+  expect verdict(expression, x: "{range}, increasing") == "reversed"
+  expect verdict("-({expression})", x: "{range}, decreasing") == "reversed"
+}
+
 test "a threshold on one is exact where it can be" {
   expect verdict("if sqrt(x) < 3 then x else 9") == "proved"
   expect verdict("if log10(100 * x + 1) >= 2 then 0.99 else x") == "proved"
@@ -266,15 +282,16 @@ test "a threshold on one is exact where it can be" {
 
 test "a root that rests at zero doesn't hide the rest of the slope" {
   expression = each("99 * sqrt(x * k) - x", "99 * max(x - 5, 0)^1.5 + max(-x, -1)")
-  expect verdict(expression, x: "{each("", "whole ")}0 to 10, increasing") != "proved"
+  expect verdict(expression, x: "{each("", "whole ")}0 to 10, increasing") == "reversed"
 }
 
 test "nor does one with no slope hide a jump" {
-  expect verdict("if sqrt(x) * (y - 1) > 0 then 0 else 1") != "proved"
-  expect verdict("if x - sqrt(x) < 0 then 0 else 1", x: "0 to 0.5, increasing") != "proved"
+  expect verdict("if sqrt(x) * (y - 1) > 0 then 0 else 1") == "reversed"
+  expect verdict("if x - sqrt(x) < 0 then 0 else 1", x: "0 to 0.5, increasing") == "reversed"
 }
 
 test "a logarithm's pole at a threshold isn't taken for a jump" {
+  expect verdict("if x > 0 then ln(x) else -20") == "reversed"
   expect verdict("if x > 0 then max(ln(x), -5) else -5") == "no limit: x > 0"
 }
 

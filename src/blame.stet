@@ -1,40 +1,43 @@
 // Finds the part of a formula that's behind a wrong ranking.
-import ./formula { Expression, Formula, NodeId, Page, Span, Value }
+import ./amounts { Pair }
+import ./estimates { Reading }
+import ./formula { Expression, Formula, NodeId, Span, Value }
 import ./fraction { Fraction }
 
 // What the expression or the threshold's branch is worth on the two pages.
-pub data Culprit { span: Span, is_threshold: Bool, from: Fraction, to: Fraction }
+pub data Culprit { span: Span, is_threshold: Bool, values: Pair }
 
 // The values of each node on two pages.
-data Values { before: List<Value>, after: List<Value> }
+data Values { before: read Reading, after: read Reading }
+
+// One end of a range is close enough to choose by, and is never printed.
+fn roughly(value: Value) -> Fraction? {
+  range = try value.range()
+  range.low else range.high
+}
+
+fn Values.ends(self, id: NodeId) -> (Fraction, Fraction)? {
+  (try roughly(@before.values[id]), try roughly(@after.values[id]))
+}
 
 fn Values.change(self, id: NodeId) -> Fraction? {
-  (try @after[id].fraction()).minus(try @before[id].fraction())
+  (from, to) = try @ends(id)
+  to.minus(from)
 }
 
-fn Values.has_ends(self, id: NodeId) -> Bool {
-  @before[id] is :exact(_) and @after[id] is :exact(_)
-}
+fn Values.is_same(self, id: NodeId) -> Bool { @before.values[id] == @after.values[id] }
 
 fn Values.can_compare(self, ids: [NodeId]) -> Bool {
   var longest = fraction.one.length()
-  for value in ids.flat_map(id => [@before[id], @after[id]]) {
-    if value is :exact(x) { longest = longest.max(x.length()) }
+  for value in ids.flat_map(id => [@before.values[id], @after.values[id]]) {
+    if roughly(value) is some(x) { longest = longest.max(x.length()) }
   }
 
   longest.repeated(2).is_affordable(count: 2)
 }
 
 fn Values.culprit(self, id: NodeId, span: Span, is_threshold: Bool) -> Culprit? {
-  (from, to) = @ends(id)
-  if not (from.length().pay_to_print() and to.length().pay_to_print()) { return none }
-  Culprit { span, is_threshold, from, to }
-}
-
-// Only for a node that the score depends on, on both pages.
-fn Values.ends(self, id: NodeId) -> (Fraction, Fraction) {
-  (:exact(from), :exact(to)) = (@before[id], @after[id]) else panic("both pages have a score")
-  (from, to)
+  Culprit { span, is_threshold, values: try amounts.pair(@before.values[id], @after.values[id]) }
 }
 
 // The operand that moved a node. It's contested if something else pulled the other way.
@@ -43,16 +46,16 @@ data Cause { operand: NodeId, is_contested: Bool = false }
 // Follows the change in the score down to the signal, or to a threshold that the pages are on
 // either side of. A formula may turn a signal around on purpose, as in 1 / age, so if the signal
 // pulls both ways at some point on that path, only a turn from there down is blamed. Returns none
-// if the numbers on the way are too long.
-pub fn find_culprit(formula: Formula, lower: Page, higher: Page) -> Culprit? {
-  values = Values { before: formula.values(lower), after: formula.values(higher) }
-  if not values.has_ends(formula.score) { return none }
+// if the numbers on the way are too long, or their ranges too wide.
+pub fn find_culprit(formula: Formula, before: Reading, after: Reading) -> Culprit? {
+  values = Values { before, after }
+  if values.ends(formula.score) is none { return none }
   var id = formula.score, last = id, contested: NodeId? = none, first_turn: NodeId? = none
   while formula.nodes[id].expression is not :signal(_) {
     expression = formula.nodes[id].expression
     if not values.can_compare(expression.operands() + [id]) { return none }
     cause = cause_of(formula, values, id, expression) else {
-      :branch(threshold, _, _) = expression else panic("only a branch can change by itself")
+      :branch(threshold, _, _) = expression else return none
       return values.culprit(id, threshold.span, is_threshold: true)
     }
 
@@ -68,7 +71,7 @@ pub fn find_culprit(formula: Formula, lower: Page, higher: Page) -> Culprit? {
 
   // The nodes that stand for one `abs` or `clamp` share a span, and the last has its value.
   while formula.nodes.get(blamed + 1)?.span == formula.nodes[blamed].span
-      and values.has_ends(blamed + 1) {
+      and values.ends(blamed + 1) is not none {
     blamed += 1
   }
 
@@ -76,7 +79,7 @@ pub fn find_culprit(formula: Formula, lower: Page, higher: Page) -> Culprit? {
 }
 
 fn cause_of(formula: Formula, values: Values, id: NodeId, expression: Expression) -> Cause? {
-  (from, to) = values.ends(id)
+  (from, to) = try values.ends(id)
   total = to.minus(from)
   match expression {
     :number(_) | :signal(_) => none
@@ -88,9 +91,12 @@ fn cause_of(formula: Formula, values: Values, id: NodeId, expression: Expression
       Cause { operand, is_contested: rises and falls }
     }
     :binary(operator, left, right) => {
-      halfway = operator.apply(values.ends(left).1, values.ends(right).0)
-        else panic("the divisor is the first page's")
+      halfway = try operator.apply((try values.ends(left)).1, (try values.ends(right)).0)
       (by_left, by_right) = (halfway.minus(from).sign(), to.minus(halfway).sign())
+
+      // Rough values may leave a little of the change to an operand that has none.
+      if values.is_same(left) { return Cause { operand: right } }
+      if values.is_same(right) { return Cause { operand: left } }
       Cause {
         operand: if by_left == total.sign() { left } else { right },
         is_contested: by_left * by_right < 0,
@@ -98,7 +104,7 @@ fn cause_of(formula: Formula, values: Values, id: NodeId, expression: Expression
     }
     :branch(threshold, yes, no) => {
       // An arm is to blame if it would have moved at least as far, had both pages taken it.
-      taken = [values.before, values.after].map(each => if threshold.holds(each) == true {
+      taken = [values.before, values.after].map(each => if each.holds(threshold) == true {
         yes
       } else {
         no

@@ -10,8 +10,10 @@ fn culprit(expression: Str) -> Text {
     steps tier = (0, 1), (3, 4), (7, 2), (9, 8)
     score = {expression}
     """
-  found = find_culprit(parser.parse(source), [whole(6)], [whole(7)]) else return "too long"
-  "{source[found.span.start..found.span.end]}: {found.from} to {found.to}"
+  parsed = parser.parse(source)
+  readings = [6, 7].map(x => estimates.read_page(parsed, [whole(x)], 50))
+  found = find_culprit(parsed, readings[0], readings[1]) else return "too long"
+  "{source[found.span.start..found.span.end]}: {found.values.from} to {found.values.to}"
 }
 
 test "the place where the signal is turned around is blamed" {
@@ -37,6 +39,13 @@ test "a threshold is blamed only if its jump did the harm" {
   expect culprit("if x > 1 and x < 7 then x else 0") == "x < 7: 6 to 0"
   expect culprit("2 * tier(x)") == "(7, 2): 4 to 2"
   expect culprit("if x < 7 then 10 - x else 3") == "10 - x: 4 to 3"
+}
+
+test "a value that isn't a fraction is followed too, and shown as a range" {
+  expect culprit("ln(2) * sqrt(10 - x) + exp(1)") == "10 - x: 4 to 3"
+  expect culprit("1 + -ln(2) * x") == "-ln(2) * x: -4.159..-4.158 to -4.853..-4.852"
+  expect culprit("ln(3) + 1 / ln(x)") == "1 / ln(x): 0.5581..0.5582 to 0.5138..0.5139"
+  expect culprit("if ln(x) < ln(7) then sqrt(x) else 1") == "ln(x) < ln(7): 2.449..2.45 to 1"
 }
 
 test "it gives up if the numbers on the way are too long" with Work = Meter(1_000_000) {

@@ -1,12 +1,23 @@
 // Two pages that a formula ranks the wrong way. Whatever proposes them, they're checked here.
+import ./amounts { Amount, Pair }
 import ./blame { Culprit }
-import ./formula { Direction, Formula, Page, exact }
+import ./estimates { Estimator, Reading }
+import ./formula { Direction, Formula, Page, Signal, exact }
 import ./fraction { Fraction, one }
+import ./functions { usual_digits }
 import ./region { power_of_ten_within }
 import ./search { Lead }
 import ./work
 
-pub data Scored { page: Page, score: Fraction }
+// A search may try many pairs, so it passes over those that take more digits than this.
+const quick_digits = 4 * usual_digits
+const most_close_calls = 4
+
+// A value may be exactly on a decimal, so finding the nearest ones only gets this many times the
+// digits that it took to part the scores.
+const extra_digits = 16
+
+pub data Scored { page: Page, score: Amount }
 
 // `lower` is the page with the lower value of the signal.
 pub type Counterexample {
@@ -20,15 +31,15 @@ pub type Counterexample {
   claim @signal < @formula.signals.size
     and @formula.admits(exact(@lower.page))
     and @formula.admits(exact(@higher.page))
-  claim @formula.exact_score(exact(@lower.page)) == @lower.score.number()
-    and @formula.exact_score(exact(@higher.page)) == @higher.score.number()
+  claim if @formula.is_rational() { @lower.is_exact(@formula) and @higher.is_exact(@formula) }
   // They differ in this signal, and in no other.
   claim is_less(@lower.page[@signal], @higher.page[@signal])
   claim every i in 0..@lower.page.size { i == @signal or @lower.page[i] == @higher.page[i] }
-  // The page that's better by the signal's declared direction has the strictly lower score.
+  // The page that's better by the signal's declared direction has the strictly lower score. If
+  // those are ranges, all of one is below all of the other.
   claim match @formula.signals[@signal].direction {
-    some(:increasing) => is_less(@higher.score, @lower.score)
-    some(:decreasing) => is_less(@lower.score, @higher.score)
+    some(:increasing) => is_under(@higher.score, @lower.score)
+    some(:decreasing) => is_under(@lower.score, @higher.score)
     none => false
   }
 
@@ -39,6 +50,16 @@ pub spec fn Counterexample.is_about(self, formula: Formula, signal: Size) -> Boo
 
 spec fn is_less(a: Fraction, b: Fraction) -> Bool { a.number().is_below(b.number()) }
 
+spec fn is_under(a: Amount, b: Amount) -> Bool { is_less(a.high, b.low) }
+
+spec fn is_against(direction: Direction, from: Amount, to: Amount) -> Bool {
+  if direction == :increasing { is_under(to, from) } else { is_under(from, to) }
+}
+
+spec fn Scored.is_exact(self, formula: Formula) -> Bool {
+  @score.low == @score.high and formula.exact_score(exact(@page)) == @score.low.number()
+}
+
 fn is_allowed(formula: Formula, page: [Fraction]) -> Bool {
   claim if result { formula.admits(exact(page)) }
 
@@ -46,53 +67,90 @@ fn is_allowed(formula: Formula, page: [Fraction]) -> Bool {
     and every i in 0..page.size { formula.signals[i].allows(page[i]) }
 }
 
-// Checks the two pages that are `page` with each of these values of the signal.
-pub fn check(
-  formula: Formula,
+// Checks pairs of pages that differ in one signal.
+type Checker {
+  formula: read Formula,
   signal: Size,
-  page: [Fraction],
-  low: Fraction,
-  high: Fraction,
-) -> Counterexample? {
-  claim if result is some(found) { found.is_about(formula, signal) }
+  most_digits: Size,
+  close_calls: Int = 0,  // How many pairs that wasn't enough to put in order.
+}
 
-  direction: Direction = try formula.signals[signal].direction
-  var lower_page: Page = copy page, higher_page: Page = copy page
-  lower_page[signal] = low
-  higher_page[signal] = high
-  if not (low.is_below(high)
-      and is_allowed(formula, lower_page)
-      and is_allowed(formula, higher_page)) {
+// Checks the two pages that are `page` with each of these values of the signal.
+fn Checker.check(edit self, page: [Fraction], low: Fraction, high: Fraction) -> Counterexample? {
+  claim identical(@formula, old @formula), @signal == old @signal
+  claim if result is some(found) { found.is_about(@formula, @signal) }
+
+  direction: Direction = try @formula.signals[@signal].direction
+  var lower: Page = copy page, higher: Page = copy page
+  lower[@signal] = low
+  higher[@signal] = high
+  if not (low.is_below(high) and is_allowed(@formula, lower) and is_allowed(@formula, higher)) {
     return none
   }
 
-  lower_score = try formula.score_of(lower_page).fraction()
-  higher_score = try formula.score_of(higher_page).fraction()
-  is_reversed = match direction {
-    :increasing => higher_score.is_below(lower_score)
-    :decreasing => lower_score.is_below(higher_score)
-  }
-
-  if not (is_reversed
-      and lower_score.length().pay_to_print()
-      and higher_score.length().pay_to_print()) {
-    return none
-  }
-
-  culprit = blame.find_culprit(formula, lower_page, higher_page) else Culprit {
-    span: formula.nodes[formula.score].span,
-    is_threshold: false,
-    from: lower_score,
-    to: higher_score,
+  Ranking { scores, culprit } = try if @formula.has_calls() {
+    @estimate(direction, lower, higher)
+  } else {
+    rank_exactly(@formula, direction, lower, higher)
   }
 
   Counterexample {
-    formula: proof_only(formula),
-    signal,
-    lower: Scored { page: lower_page, score: lower_score },
-    higher: Scored { page: higher_page, score: higher_score },
-    culprit,
+    formula: proof_only(@formula),
+    signal: @signal,
+    lower: Scored { page: lower, score: scores.from },
+    higher: Scored { page: higher, score: scores.to },
+    culprit: culprit else Culprit {
+      span: @formula.nodes[@formula.score].span,
+      is_threshold: false,
+      values: scores,
+    },
   }
+}
+
+// Two scores that are in the wrong order, and the cause if one was found.
+data Ranking { scores: Pair, culprit: Culprit? }
+
+fn is_reversed(direction: Direction, from: Amount, to: Amount) -> Bool {
+  claim result == is_against(direction, from, to)
+
+  if direction == :increasing { to.is_below(from) } else { from.is_below(to) }
+}
+
+fn rank_exactly(formula: Formula, direction: Direction, lower: Page, higher: Page) -> Ranking? {
+  from = try formula.score_of(lower).fraction()
+  to = try formula.score_of(higher).fraction()
+  if not is_reversed(direction, amounts.exactly(from), amounts.exactly(to)) { return none }
+  scores = try amounts.pair(:exact(from), :exact(to))
+  before = Reading { values: formula.values(lower) }
+  after = Reading { values: formula.values(higher) }
+  Ranking { scores, culprit: blame.find_culprit(formula, before, after) }
+}
+
+// Doubles the digits until the scores are apart, and a few more times if that doesn't show the
+// nearest decimals. It's the ends that will be printed that have to be in the wrong order.
+fn Checker.estimate(edit self, direction: Direction, lower: Page, higher: Page) -> Ranking? {
+  claim identical(@formula, old @formula), @signal == old @signal
+  claim if result is some(found) { is_against(direction, found.scores.from, found.scores.to) }
+
+  (estimator, score) = (Estimator(@formula, [lower, higher]), @formula.score)
+  var found: Ranking? = none, digits: Size = usual_digits, most = @most_digits
+  while digits <= most and not work.is_spent() {
+    if found is none and not estimator.may_reverse(direction, digits) { return none }
+    (before, after) = (estimator.read(0, digits), estimator.read(1, digits))
+    if before.values[score] is :undefined or after.values[score] is :undefined { return none }
+    if amounts.pair(before.values[score], after.values[score]) is some(scores)
+        and is_reversed(direction, scores.from, scores.to) {
+      if found is none { most = digits * extra_digits }
+      culprit = blame.find_culprit(@formula, before, after)
+      found = Ranking { scores, culprit }
+      if scores.is_nearest and culprit?.values.is_nearest == true { break }
+    }
+
+    digits *= 2
+  }
+
+  if found is none { @close_calls += 1 }
+  found
 }
 
 // A step is shrunk by each of these powers of ten in turn. A large one is easier to read, but only
@@ -100,31 +158,50 @@ pub fn check(
 const shrinkings = [1, 2, 3, 4, 5, 6, 7, 8, 10, 12, 16, 24, 32, 64, 128, 256, 512]
 
 // Looks for a counterexample just beside the place where a search saw trouble.
-pub fn near(formula: Formula, signal: Size, lead: Lead) -> Counterexample? {
+pub fn near(
+  formula: Formula,
+  signal: Size,
+  lead: Lead,
+  most_digits: Size = quick_digits,
+) -> Counterexample? {
   claim if result is some(found) { found.is_about(formula, signal) }
 
-  declared = formula.signals[signal]
+  var checker = Checker { formula, signal, most_digits }
   match lead {
-    :along(values, range) =>
-      check(formula, signal, values[..formula.signals.size], range.low, range.high)
-    :at(values) => {
+    :at(values) => checker.around(values[..formula.signals.size], values[signal])
+    :along(values, range) => {
       page = values[..formula.signals.size]
-      value = page[signal]
-      if declared.is_whole {
-        return check(formula, signal, page, value.floor(), value.floor().plus(one))
-          else check(formula, signal, page, value.minus(one), value)
-      }
-
-      scale = power_of_ten_within(declared.high.minus(declared.low))
-      for digits in shrinkings {
-        if work.is_spent() { break }
-        step = scale.over(fraction.whole(10).power(Size(digits)))
-        found = check(formula, signal, page, value, value.plus(step))
-          else check(formula, signal, page, value.minus(step), value)
-        if found is not none { return found }
-      }
-
-      none
+      rounder = if formula.has_calls() { checker.around(page, range.low) } else { none }
+      rounder else checker.check(page, range.low, range.high)
     }
   }
+}
+
+fn Checker.around(edit self, page: [Fraction], value: Fraction) -> Counterexample? {
+  claim identical(@formula, old @formula), @signal == old @signal
+  claim if result is some(found) { found.is_about(@formula, @signal) }
+
+  Signal { low, high, is_whole, .. } = copy @formula.signals[@signal]
+  if is_whole {
+    return @check(page, value.floor(), value.floor().plus(one))
+      else @check(page, value.minus(one), value)
+  }
+
+  scale = power_of_ten_within(high.minus(low))
+  for digits in shrinkings {
+    // Smaller steps would only be closer still.
+    if work.is_spent() or @close_calls >= most_close_calls { break }
+    step = scale.over(fraction.whole(10).power(Size(digits)))
+
+    // A threshold on a call is seldom at a round number, but the pages on each side of it can be.
+    if @formula.has_calls() and not value.over(step).is_whole() {
+      start = value.over(step).floor().times(step)
+      if @check(page, start, start.plus(step)) is some(found) { return found }
+    }
+
+    found = @check(page, value, value.plus(step)) else @check(page, value.minus(step), value)
+    if found is not none { return found }
+  }
+
+  none
 }

@@ -7,6 +7,17 @@ fn parse(expression: Str) -> Formula {
   )
 }
 
+fn check(
+  formula: Formula,
+  signal: Size,
+  page: Page,
+  low: Fraction,
+  high: Fraction,
+) -> Counterexample? {
+  var checker = Checker { formula, signal, most_digits: quick_digits }
+  checker.check(page, low, high)
+}
+
 test "a pair is accepted only if it's allowed and strictly reversed" {
   falling = parse("n - x")
   page: Page = [whole(5), whole(5)]
@@ -24,4 +35,18 @@ test "a drop too small for a float is still shown" {
   tiny = parse("if x < 5 then x else x - 0.1^40")
   found = near(tiny, 0, :at([whole(5), whole(0)])) else panic("the score drops at 5")
   expect found.higher.page[0] == whole(5) and found.higher.score.is_below(found.lower.score)
+}
+
+test "scores that aren't fractions have to be apart, and in the wrong order" {
+  page: Page = [whole(5), whole(4)]
+  expect check(parse("-ln(x)"), 0, page, whole(1), whole(2)) is not none
+  expect check(parse("ln(x)"), 0, page, whole(1), whole(2)) is none
+  expression = each("ln(n)", "ln(x - 1)", "if x < 2 then ln(n) else 2 * ln(2)")
+  expect check(parse("{each("", "-")}({expression})"), 0, page, whole(1), whole(2)) is none
+}
+
+test "the pages around an irrational threshold are round numbers" {
+  lead: Lead = :at([whole(2_718_281_828).over(whole(1_000_000_000)), whole(0)])
+  found = near(parse("if ln(x) < 1 then x else x - 0.5"), 0, lead) else panic("it drops at e")
+  expect "{found.lower.page[0]} {found.higher.page[0]}" == "2.7 2.8"
 }

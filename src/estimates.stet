@@ -1,7 +1,7 @@
 // Works out a formula that has logarithms, roots or exponentials on some pages. Each value is a
 // term with no variables, so equal inputs share one, and its bounds hold the true number.
 import ./bounds { Bounds }
-import ./formula { Expression, Formula, NodeId, Page, Threshold, Value, exact }
+import ./formula { Direction, Expression, Formula, NodeId, Page, Threshold, Value, exact }
 import ./fraction { one }
 import ./functions { usual_digits }
 import ./lowering { Lowered }
@@ -42,7 +42,12 @@ pub fn read_page(formula: Formula, page: Page, most_digits: Size) -> Reading {
 // A term for each node, and for each threshold one that's 1 if it holds and 0 if it doesn't.
 data PageTerms { values: List<TermId>, truths: Map<Threshold, TermId> }
 
-pub type Estimator { formula: read Formula, terms: Terms, pages: List<PageTerms> }
+pub type Estimator {
+  formula: read Formula,
+  terms: Terms,
+  pages: List<PageTerms>,
+  change: TermId,  // The last page's score, less the first's.
+}
 
 pub fn Estimator.new(formula: Formula, pages: [Page]) -> Estimator {
   var lowered = Lowered { terms: Terms([]) }, all = List<PageTerms>()
@@ -57,7 +62,17 @@ pub fn Estimator.new(formula: Formula, pages: [Page]) -> Estimator {
     all.push(PageTerms { values: lowered.values, truths })
   }
 
-  Estimator { formula, terms: lowered.terms, pages: all }
+  scores = all.map(each => each.values[formula.score])
+  change = lowered.terms.difference(scores[scores.size - 1], scores[0])
+  Estimator { formula, terms: lowered.terms, pages: all, change }
+}
+
+// Whether the score may move against this direction. Ranges alone can't show that two are equal.
+pub fn Estimator.may_reverse(self, direction: Direction, digits: Size) -> Bool {
+  region = Region { ranges: [], digits }
+  var bounds = Bounds.within(@terms, region) else panic("it assumes nothing")
+  range = bounds.of(@change)
+  if direction == :increasing { range.may_be_negative() } else { range.may_be_positive() }
 }
 
 pub fn Estimator.read(self, page: Size, digits: Size) -> Reading {

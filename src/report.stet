@@ -183,7 +183,7 @@ fn Report.add_counterexample(edit self, name: Str, found: Counterexample) {
     "this goes"
   }
 
-  @add_located(culprit.span, "{subject} from {culprit.from} to {culprit.to}")
+  @add_located(culprit.span, "{subject} from {culprit.values.from} to {culprit.values.to}")
 }
 
 fn Report.describe_page(self, page: Page) -> Text {

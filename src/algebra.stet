@@ -262,6 +262,7 @@ fn Bounds.tightened(edit self, id: TermId, loose: Interval) -> Interval {
     top = fact.tightened(form.top, top, ranges, stand_in)
   }
 
+  if @terms.has_calls and top.has_both_signs() { top = top.intersection(@by_calls(form.top)) }
   tight = top.times(form.bottom_range.inverse())
   prove every w: World {
     if (old self).covers(w) and w.of(id) is some(x) { tight.has(x) }

@@ -280,6 +280,51 @@ test "a threshold on one is exact where it can be" {
   expect verdict("if log10(100 * x + 1) >= 2 then 0.99 else x") == "proved"
 }
 
+test "equal inputs give equal results, so branches that meet are proved" {
+  expression = each(
+    "if x < 5 then ln(1 + x) else ln(6)",
+    "if x <= 5 then y * sqrt(ln(1 + x)) + x^0.8 else y * sqrt(ln(6)) + 5^0.8",
+    "if x < 5 then ln(1 + x) / ln(6) else 1",
+    "if x < 3 then -exp(-x / 3) else -exp(-1) * exp((3 - x) / 9)",
+    "if x < y then ln(1 + x) else ln(1 + y)",
+    "if x + y < 8 then sqrt(1 + x + y) else 3",
+    "if x < y then ln((1 + x) / (1 + y)) else 0",
+  )
+
+  expect verdict(expression, x: "{each("", "whole ")}0 to 10, increasing") == "proved"
+}
+
+test "branches that nearly meet aren't" {
+  expression = each(
+    "if x < 5 then ln(1 + x) else ln(5.999999999999999)",
+    "if x < 5 then ln(1 + x) else log10(6)",
+    "if x < 5 then x^0.8 else 5^0.79999999999999999",
+    "if x < y then ln(1.000000000000001 + x) else ln(1 + y)",
+  )
+
+  expect verdict(expression) == "reversed"
+}
+
+test "calls keep the order of their inputs, right up to where those are equal" {
+  weight = each(
+    "ln(11) - ln(1 + y)",
+    "2 - ln(1 + y) / ln(11) - sqrt(k) / sqrt(10)",
+    "sqrt(exp(-y / 10) - exp(-1))",
+    "if y > k then ln(1 + y) - ln(1 + k) else 0",
+    "if y > 2 then 1 / (ln(y) - ln(2)) else 0",
+    "if y > k then 1 / ln((1 + y) / (1 + k)) else 0",
+  )
+
+  expect verdict("x * ({weight})") == "proved"
+  expect verdict("x * (({weight}) - 0.1^15)") == "reversed"
+}
+
+test "a subtler tie is never called reversed" {
+  (first, second) = each(("ln(4)", "2 * ln(2)"), ("sqrt(2)^2", "2"), ("exp(ln(3))", "3"))
+  expect verdict("if x < 5 then {first} else {second}") == "unsettled: x < 5"
+  expect verdict("if x < 5 then {second} else {first}") == "unsettled: x < 5"
+}
+
 test "a root that rests at zero doesn't hide the rest of the slope" {
   expression = each("99 * sqrt(x * k) - x", "99 * max(x - 5, 0)^1.5 + max(-x, -1)")
   expect verdict(expression, x: "{each("", "whole ")}0 to 10, increasing") == "reversed"

@@ -12,7 +12,7 @@ import ./terms { Side, Term, TermId, Terms, side_of }
 import ./work { Work }
 import ./world { World }
 
-part algebra, proofs/bounds
+part algebra, calls, proofs/bounds
 
 // Narrowing could creep on forever, so it stops after this many passes.
 const narrowing_passes = 2
@@ -23,6 +23,9 @@ const layer_digits = 9
 // A term may be far deeper than its formula, and the stack only has room for a few times this.
 const deepest_recursion = 10_000
 
+// Comparing two calls' inputs takes about as much stack as this many terms do.
+const depth_of_a_gap = 10
+
 pub type Bounds {
   terms: read Terms,
   // The region's ranges, less some values that its assumptions rule out.
@@ -32,7 +35,8 @@ pub type Bounds {
   known: Map<TermId, Interval> = Map(),
   forms: Map<TermId, Form> = Map(),
   facts: List<Fact> = [],
-  depth: Int = 0,  // How many terms are being worked on.
+  gaps: Map<(TermId, TermId), Interval> = Map(),  // Between the inputs of two calls.
+  depth: Int = 0,                                 // How many terms are being worked on.
 }
 
 // All that it holds is true of this page.
@@ -105,6 +109,7 @@ fn Bounds.start_from(edit self, tests: [TermId]) -> Bool {
   @known.clear()
   @forms.clear()
   @facts.clear()
+  @gaps.clear()
   for test in tests {
     invariant every w: World {
       if (old self).covers(w) and every each in tests { w.defines(each) } { @covers(w) }
@@ -177,7 +182,7 @@ fn Bounds.combine(edit self, term: Term) -> Interval {
     :product(a, b) => @of(a).times(@of(b))
     :quotient(a, b) => @of_quotient(a, b)
     :power(base, exponent) => @of(base).affordable_power(exponent)
-    :call(function, argument) => function.image(@of(argument), @digits)
+    :call(function, argument) => @of_call(function, argument)
     :curve(_, _, body, _, _) => @of(body)
     :between(exact, a, b) => @of(exact).intersection(@of_span(a, b))
     :bend(_, _, _, _) | :branch(_, _) => @of_arms(term)

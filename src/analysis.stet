@@ -520,7 +520,12 @@ fn Study.ask(self, terms: Terms, question: Question) -> Answer<Counterexample> {
   claim if result is :holds(_) { question.is_true(terms) }
   claim if result is :refuted(found) { found.is_about(@formula, @signal) }
 
-  search(terms, question, @effort, lead => counterexample.near(@formula, @signal, lead))
+  search(
+    terms,
+    question,
+    @effort,
+    (lead, digits) => counterexample.near(@formula, @signal, lead, digits),
+  )
 }
 
 // Turns a change in the score into a term that mustn't be negative.

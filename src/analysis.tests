@@ -319,6 +319,23 @@ test "calls keep the order of their inputs, right up to where those are equal" {
   expect verdict("x * (({weight}) - 0.1^15)") == "reversed"
 }
 
+test "a close call gets the digits that settle it" {
+  places =
+    each("0.6931471805599453", "0.69314718055994530941723212145817656807550013436025525412068")
+  score = each("if x < 2 then C else ln(x)", "if x < 2 then y * C else y * ln(x)")
+  expect verdict(score.replace("C", places)) == "proved"
+  expect verdict(score.replace("C", "{places}1")) == "reversed"
+  expect verdict("x + ln(ln(2) - {places})") == "proved"
+}
+
+test "a drop is found however far it is beyond a float" {
+  expect verdict("if ln(1 + x) > 2 then x - 0.1^25 else x") == "reversed"
+  expect verdict("x - 0.5 * x^0.99") == "reversed"
+  expect verdict("1 + exp(-x)", x: "1000 to 2000, increasing") == "reversed"
+  expect verdict("1 + exp(-(x / 2)^2)", x: "0 to 20000, increasing") == "reversed"
+  expect verdict("exp(exp(exp(x)))", x: "0 to 1000, decreasing") == "reversed"
+}
+
 test "a subtler tie is never called reversed" {
   (first, second) = each(("ln(4)", "2 * ln(2)"), ("sqrt(2)^2", "2"), ("exp(ln(3))", "3"))
   expect verdict("if x < 5 then {first} else {second}") == "unsettled: x < 5"

@@ -4,13 +4,12 @@ import ./blame { Culprit }
 import ./estimates { Estimator, Reading }
 import ./formula { Direction, Formula, Page, Signal, exact }
 import ./fraction { Fraction, one }
-import ./functions { usual_digits }
+import ./precision { digits_to_confirm, usual_digits }
 import ./region { power_of_ten_within }
 import ./search { Lead }
 import ./work
 
-// A search may try many pairs, so it passes over those that take more digits than this.
-const quick_digits = 4 * usual_digits
+// It gives up on a place once this many pairs there have been too close to put in order.
 const most_close_calls = 4
 
 // A value may be exactly on a decimal, so finding the nearest ones only gets this many times the
@@ -158,17 +157,24 @@ fn Checker.estimate(edit self, direction: Direction, lower: Page, higher: Page) 
 const shrinkings = [1, 2, 3, 4, 5, 6, 7, 8, 10, 12, 16, 24, 32, 64, 128, 256, 512]
 
 // Looks for a counterexample just beside the place where a search saw trouble.
-pub fn near(
-  formula: Formula,
-  signal: Size,
-  lead: Lead,
-  most_digits: Size = quick_digits,
-) -> Counterexample? {
+pub fn near(formula: Formula, signal: Size, lead: Lead, most_digits: Size) -> Counterexample? {
   claim if result is some(found) { found.is_about(formula, signal) }
 
   var checker = Checker { formula, signal, most_digits }
   match lead {
-    :at(values) => checker.around(values[..formula.signals.size], values[signal])
+    :at(values) => {
+      page = values[..formula.signals.size]
+      found = checker.around(page, values[signal])
+      if found is not none
+          or checker.close_calls == 0
+          or most_digits <= digits_to_confirm(usual_digits) {
+        return found
+      }
+
+      // A score that's too vast or too flat to read there may not be at the ends of the range.
+      declared = formula.signals[signal]
+      checker.around(page, declared.low) else checker.around(page, declared.high)
+    }
     :along(values, range) => {
       page = values[..formula.signals.size]
       rounder = if formula.has_calls() { checker.around(page, range.low) } else { none }
@@ -181,6 +187,7 @@ fn Checker.around(edit self, page: [Fraction], value: Fraction) -> Counterexampl
   claim identical(@formula, old @formula), @signal == old @signal
   claim if result is some(found) { found.is_about(@formula, @signal) }
 
+  @close_calls = 0
   Signal { low, high, is_whole, .. } = copy @formula.signals[@signal]
   if is_whole {
     return @check(page, value.floor(), value.floor().plus(one))

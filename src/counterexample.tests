@@ -14,7 +14,7 @@ fn check(
   low: Fraction,
   high: Fraction,
 ) -> Counterexample? {
-  var checker = Checker { formula, signal, most_digits: quick_digits }
+  var checker = Checker { formula, signal, most_digits: 50 }
   checker.check(page, low, high)
 }
 
@@ -33,7 +33,7 @@ test "a pair is accepted only if it's allowed and strictly reversed" {
 
 test "a drop too small for a float is still shown" {
   tiny = parse("if x < 5 then x else x - 0.1^40")
-  found = near(tiny, 0, :at([whole(5), whole(0)])) else panic("the score drops at 5")
+  found = near(tiny, 0, :at([whole(5), whole(0)]), 50) else panic("the score drops at 5")
   expect found.higher.page[0] == whole(5) and found.higher.score.is_below(found.lower.score)
 }
 
@@ -47,6 +47,6 @@ test "scores that aren't fractions have to be apart, and in the wrong order" {
 
 test "the pages around an irrational threshold are round numbers" {
   lead: Lead = :at([whole(2_718_281_828).over(whole(1_000_000_000)), whole(0)])
-  found = near(parse("if ln(x) < 1 then x else x - 0.5"), 0, lead) else panic("it drops at e")
+  found = near(parse("if ln(x) < 1 then x else x - 0.5"), 0, lead, 50) else panic("it drops at e")
   expect "{found.lower.page[0]} {found.higher.page[0]}" == "2.7 2.8"
 }

@@ -82,7 +82,12 @@ fn check_division(formula: Formula, lowered: Lowered, division: NodeId, effort: 
   var scratch = copy lowered
   risk = risk_of_division(formula, edit scratch, division)
   question = Question { goal: made_total(edit scratch.terms, risk), region: copy declared }
-  match search(scratch.terms, question, effort, lead => missing_value(formula, lead, effort)) {
+  match search(
+    scratch.terms,
+    question,
+    effort,
+    (lead, digits) => missing_value(formula, lead, digits),
+  ) {
     :holds(_) => {
       prove every page: ExactPage {
         if lowered.is_true_to(formula) and formula.admits(page) {
@@ -253,11 +258,11 @@ pub fn risk_of_limit(edit terms: Terms, root: TermId, held: TermId, side: Side) 
   made_total(edit terms, risks[root])
 }
 
-fn missing_value(formula: Formula, lead: Lead, effort: Int) -> Hazard? {
+fn missing_value(formula: Formula, lead: Lead, most_digits: Size) -> Hazard? {
   claim if result is some(:no_value(_, page)) { formula.exact_score(exact(page)) is none }
 
   :at(page) = lead else return none
-  reading = estimates.read_page(formula, page, functions.most_digits(effort))
+  reading = estimates.read_page(formula, page, most_digits)
   values = reading.values
   var id = formula.score
   if values[id] is not :undefined { return none }

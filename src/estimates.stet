@@ -3,8 +3,8 @@
 import ./bounds { Bounds }
 import ./formula { Direction, Expression, Formula, NodeId, Page, Threshold, Value, exact }
 import ./fraction { one }
-import ./functions { usual_digits }
 import ./lowering { Lowered }
+import ./precision { usual_digits }
 import ./region { Region }
 import ./terms { TermId, Terms, zero }
 import ./work { Work }

@@ -7,14 +7,6 @@ import ./rounding
 import ./series { Way }
 import ./work { Work }
 
-// That's enough to settle most signs, and few enough to be quick.
-pub const usual_digits = 12
-
-// How many digits may go to telling two numbers apart. If they're equal, no number is enough.
-pub fn most_digits(effort: Int) -> Size {
-  Size(4 * usual_digits + min(effort / 2, Size.max_items()))
-}
-
 // A formula's own exponents are far less. Undoing x^0.0001 would take a greater one.
 const max_exact_exponent = 1000
 

@@ -1,8 +1,8 @@
 // A set of pages: a range for each variable, and the signs that some tests are assumed to have.
 import ./fraction { Fraction, one, zero }
-import ./functions { usual_digits }
 import ./interval { Interval }
 import ./number { Number }
+import ./precision { usual_digits }
 import ./terms { Side, TermId, Terms, side_of }
 import ./world { World }
 

@@ -4,6 +4,7 @@ import ./formula { Page }
 import ./fraction { Fraction }
 import ./interval { Interval }
 import ./number { Number }
+import ./precision
 import ./region { Range, Region, as_cut }
 import ./splitting
 import ./terms { TermId, Terms }
@@ -70,12 +71,12 @@ pub spec fn is_settled(range: Interval) -> Bool {
 }
 
 // Examines at most `effort` regions, and leaves some work for what comes next. Only `confirm` can
-// refute the question, so a false lead is harmless.
+// refute the question, so a false lead is harmless. It's told how many digits the lead is worth.
 pub fn search<T: Owned>(
   terms: Terms,
   question: Question,
   effort: Int,
-  confirm: fn(Lead) -> T?,
+  confirm: fn(Lead, Size) -> T?,
 ) -> Answer<T> {
   // It never gives up and calls that a proof.
   claim if result is :holds(_) { question.is_true(terms) }
@@ -98,7 +99,7 @@ fn explore<T: Owned>(
   terms: Terms,
   question: Question,
   effort: Int,
-  confirm: fn(Lead) -> T?,
+  confirm: fn(Lead, Size) -> T?,
 ) -> Answer<T> {
   var frontier = Frontier {}, stuck: Piece? = none
   frontier.add(terms, question, question.region)
@@ -114,21 +115,37 @@ fn explore<T: Owned>(
     // Taking the worst finds a violation soonest, and taking the oldest keeps that from starving
     // the rest.
     piece = frontier.take_open(wants_worst: examined % 2 == 1) else break
-    if sample(terms, question, piece.region, is_greedy: false) is some(lead)
-        and confirm(lead) is some(found) {
-      return :refuted(found)
-    }
+    plain = sample(terms, question, piece.region, is_greedy: false)
+    digits = precision.digits_to_confirm(piece.region.digits)
+    if plain is some(lead) and confirm(lead, digits) is some(found) { return :refuted(found) }
 
+    // Pages that need few digits are quicker to check and easier to read, so they come first.
     is_power_of_two = (examined & (examined - 1)) == 0
     if is_power_of_two
         and sample(terms, question, piece.region, is_greedy: true) is some(lead)
-        and confirm(lead) is some(found) {
+        and confirm(lead, max(digits, precision.digits_after(examined))) is some(found) {
       return :refuted(found)
     }
 
     var within = Bounds.within(terms, piece.region) else continue
-    parts = splitting.split(terms, question.goal, piece.region, edit within)
+    sharper = sharpened(terms, piece.region, effort)
+    parts = if sharper is not none
+        and plain is some(lead)
+        and is_blurred(terms, question, piece.region, lead) {
+      sharper
+    } else {
+      splitting.split(terms, question.goal, piece.region, edit within) else sharper
+    }
+
     if parts is some(regions) { frontier.add_all(terms, question, regions) }
+
+    // A root may only be steep enough to matter in a sliver at the edge of a range.
+    if parts is none
+        and stuck is none
+        and terms.has_calls
+        and confirm(:at(within.ranges.map(each => each.low)), digits) is some(found) {
+      return :refuted(found)
+    }
 
     // If the work ran out, the parts' bounds may say less than the piece's do.
     if parts is none or work.is_spent() { stuck = stuck else piece }
@@ -142,9 +159,34 @@ fn explore<T: Owned>(
   }
 }
 
+// The same region with twice the digits, as its only part, if it has calls and the effort allows.
+fn sharpened(terms: Terms, region: Region, effort: Int) -> List<Region>? {
+  claim every w: World {
+    if region.has(w) and result is some(parts) { splitting.is_in_one(parts, w) }
+  }
+
+  digits = 2 * region.digits
+  if not terms.has_calls or digits > precision.most_digits(effort) { return none }
+  parts: List<Region> = [Region { ..region, digits }]
+  parts
+}
+
+// Whether a lead may be false just for want of digits. Splitting the region wouldn't help then.
+fn is_blurred(terms: Terms, question: Question, region: Region, lead: Lead) -> Bool {
+  if terms.parts_of(region.assumptions.keys()).any(id => terms.all[id] is :call(_, _)) {
+    return true
+  }
+
+  :at(page) = lead else return false
+  point = Region { ..region, ranges: page.map(value => Range { low: value, high: value }) }
+  var at_page = Bounds.within(terms, point) else return false
+  at_page.of(question.goal).has_both_signs()
+}
+
 // For a question that needs no counterexample.
 pub fn holds(terms: Terms, question: Question, effort: Int) -> Bool {
-  search(terms, question, effort, lead => if lead is :at(_) { true } else { none }) is :holds(_)
+  search(terms, question, effort, (lead, _) => if lead is :at(_) { true } else { none })
+    is :holds(_)
 }
 
 type Frontier {

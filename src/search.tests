@@ -14,7 +14,7 @@ fn ask(expression: Str, effort: Int = 200) -> Text {
   }
 }
 
-fn page_of(lead: Lead) -> Page? {
+fn page_of(lead: Lead, _digits: Size) -> Page? {
   if lead is :at(page) { page } else { none }
 }
 

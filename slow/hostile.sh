@@ -75,4 +75,26 @@ try 'towers of signals' "$many $flag score=flag-$(tower 4 "1$(repeat 55 '+s@')")
 try 'steps of signals' "$(repeat 25 'signal s@:whole 0 to 9,increasing ')
   steps t=(0,1)$(repeat 55 ',(@,@.5)') score=$(nest 160 't(' "0$(repeat 25 '+s@')" ')')"
 
+# Logarithms, roots and exponentials: vast values, ties that no digits settle, and many calls.
+wide="signal x:0 to 1000000,decreasing $flag"
+tie='(ln(4)-2*ln(2))'
+try 'a tower of exponentials' "$wide score=flag+exp(exp(exp(x)))"
+try 'the tallest exponentials' "$x score=flag+$(nest 290 'exp(' x ')')"
+try 'exponentials that cancel' "$xn score=exp(exp(exp(x+n)))-exp(exp(exp(x+n)-1))"
+try 'a tower of roots' "$x score=flag+$(nest 250 '(' x ')^99.5')"
+try 'nested logarithms' "$xn score=$(nest 290 'ln(1+' 'x*n' ')')-x/99999"
+try 'nested roots' "$xn score=$(nest 200 'sqrt(x+' 'x*n' ')')-x/9"
+try 'far decay' "signal x:70000 to 99999,increasing $flag score=flag+exp(-x)"
+try 'much far decay' "signal x:99 to 999,increasing $flag score=flag$(repeat 130 '+exp(-@*x)')"
+try 'a long exponent' "$xy score=(x+y)^0.$(repeat 900 7)-(x+y)^0.$(repeat 899 7)"
+try 'roots of long numbers' "$n score=flag+(((x^100)^100)^9)^0.001+sqrt((x^100)^100+1)"
+try 'a logarithm of a tower' "$x score=flag+ln($(tower 4 x))+log10($(tower 3 10))"
+try 'a logarithm near 1' "$x score=flag+ln(1+1/((x^100)^100)^9)*((x^100)^100)^9"
+try 'a tie' "$xy score=x*y*$tie"
+try 'a tie in a divisor' "$xy score=x+y$(repeat 60 '+1/(ln(@^2)-2*ln(@)+x*0)')"
+try 'many ties' "$xn score=0$(repeat 45 '+(if x+n<@ then ln(@^2) else 2*ln(@))')"
+try 'many calls to compare' "$xy score=x*(0$(repeat 75 '+ln(@+y)-ln(@+x*y)'))"
+try 'irrational thresholds' "$xy score=0$(repeat 45 '+(if ln(1+x*y)==@/9 then 1 else 0)')"
+try 'ties of signals' "$many $flag score=flag+$tie*(0$(repeat 30 '+s@^0.3'))"
+
 [ "$failures" = 0 ] || { echo "$failures failed"; exit 1; }

@@ -333,7 +333,7 @@ test "a drop is found however far it is beyond a float" {
   expect verdict("x - 0.5 * x^0.99") == "reversed"
   expect verdict("1 + exp(-x)", x: "1000 to 2000, increasing") == "reversed"
   expect verdict("1 + exp(-(x / 2)^2)", x: "0 to 20000, increasing") == "reversed"
-  expect verdict("exp(exp(exp(x)))", x: "0 to 1000, decreasing") == "reversed"
+  expect verdict("exp(exp(exp(x)))", x: "0 to {each(1000, 1_000_000)}, decreasing") == "reversed"
 }
 
 test "a subtler tie is never called reversed" {

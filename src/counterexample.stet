@@ -132,11 +132,14 @@ fn Checker.estimate(edit self, direction: Direction, lower: Page, higher: Page) 
   claim if result is some(found) { is_against(direction, found.scores.from, found.scores.to) }
 
   (estimator, score) = (Estimator(@formula, [lower, higher]), @formula.score)
-  var found: Ranking? = none, digits: Size = usual_digits, most = @most_digits
+  var found: Ranking? = none, digits: Size = usual_digits, most = @most_digits, is_close = true
   while digits <= most and not work.is_spent() {
     if found is none and not estimator.may_reverse(direction, digits) { return none }
     (before, after) = (estimator.read(0, digits), estimator.read(1, digits))
     if before.values[score] is :undefined or after.values[score] is :undefined { return none }
+
+    // If just one score is too vast to bound, a smaller step may do better.
+    is_close = (Amount.of(before.values[score]) is none) == (Amount.of(after.values[score]) is none)
     if amounts.pair(before.values[score], after.values[score]) is some(scores)
         and is_reversed(direction, scores.from, scores.to) {
       if found is none { most = digits * extra_digits }
@@ -148,7 +151,7 @@ fn Checker.estimate(edit self, direction: Direction, lower: Page, higher: Page) 
     digits *= 2
   }
 
-  if found is none { @close_calls += 1 }
+  if found is none and is_close { @close_calls += 1 }
   found
 }
 

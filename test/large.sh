@@ -41,6 +41,28 @@ printf 'signal x: 2 to 3, decreasing\nsignal flag: whole 0 to 1, increasing\n' >
 echo 'score = flag + (((x^100)^100)^100)^100' >> formula
 expect_summary 'a tower of powers' '1 proved, 0 reversed, 1 undecided'
 
+{ echo "$signals score = x"; repeat 1000 '+ ln(%d + x * n) - exp(-x / %d) + (x + n)^0.%d\n'; } > formula
+expect_summary 'three thousand calls' '2 proved, 0 reversed, 0 undecided'
+
+# The two chains are equal where they meet, which is only seen by comparing them link by link.
+chains() {
+  awk -v count="$1" 'BEGIN {
+    print "let a0 = x let b0 = 5"
+    for (i = 1; i <= count; i++) printf "let a%d = ln(2 + a%d) let b%d = ln(2 + b%d)\n", i, i - 1, i, i - 1
+    printf "score = n + if x < 5 then a%d else b%d\n", count, count
+  }'
+}
+
+{ echo "$signals"; chains 300; } > formula
+expect_summary 'long chains of calls' '2 proved, 0 reversed, 0 undecided'
+
+{
+  echo "$signals signal a0: 0 to 9, any"
+  awk 'BEGIN { for (i = 1; i <= 9999; i++) printf "let a%d = sqrt(a%d)\n", i, i - 1 }'
+  echo 'score = (x + n) * a9999'
+} > formula
+expect_summary 'the deepest calls' '2 proved, 0 reversed, 0 undecided'
+
 { echo "$signals score = x"; repeat 10001 '+ n\n'; } > formula
 "$PROGRAM" formula 2> out && exit 1
 grep -q 'more than 10000 operations deep' out

@@ -127,7 +127,29 @@ test "BM25 is proved, unless a common word's weight can be negative" with scenar
   })
 }
 
-test "so are decay, a root and a sigmoid together" with scenarios {
+test "guards, branches that meet and exact thresholds are understood" with scenarios {
+  formula = """
+    signal clicks: whole 0 to 100000, increasing
+    signal dwell: 0 to 600, increasing
+    signal views: whole 1 to 1000, increasing
+    let popular = if clicks > 0 then ln(clicks) else 0
+    let read = if dwell < 100 then ln(1 + dwell) else ln(101)
+    let seen = if log10(views) >= 3 then 0 else 1
+    score = popular + read + seen
+    """
+  expected = """
+    clicks: proved increasing
+    dwell: proved increasing
+    views: NOT increasing
+    2 proved, 1 reversed, 0 undecided
+
+    """
+  with_formula(formula, () => {
+    expect run_command("--brief f") == CommandResult { exit_code: 1, stdout: expected }
+  })
+}
+
+test "decay, a root and a sigmoid are proved together" with scenarios {
   formula = """
     signal points: whole 1 to 5000, increasing
     signal hours: 0 to 720, decreasing

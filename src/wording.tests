@@ -36,6 +36,9 @@ test "a condition is written as it could be in the formula" {
     "(if y == 2 then x else 1)",
     "(if y < 2 then x else if y == 2 then 3 else 1)",
     terms,
+    "ln(x + 1) / (y^0.8)",
+    "(exp(x)^0.5)^3",
+    "log10(y) * (1/3)^1.5",
   )
 
   expect describe("{written} < 7", [[:above]]).contains("{written} > 7")

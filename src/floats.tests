@@ -1,0 +1,240 @@
+// Checks the printed report on random formulas that have logarithms, roots and exponentials,
+// against floating point. That shares no arithmetic with the program, and passes over any close
+// call.
+import random
+import ./analysis { Budget }
+import ./fraction { Fraction }
+import ./parser
+import ./printed { Section, halves, read_number }
+import ./report
+import ./samples { pick }
+
+type Shape =
+  | signal(Size)
+  | number(F64)
+  | apply(Text, Shape, Shape)
+  | call(Text, Shape)  // A function's name, or an exponent.
+  | choose(left: Shape, Text, right: Shape, yes: Shape, no: Shape)
+
+const names: List<Text> = ["x", "y"]
+
+fn random_shape(edit rng: random.Rng, depth: Int) -> Shape {
+  if depth <= 0 or rng.below(8) == 0 {
+    return if rng.below(3) == 0 {
+      :number(pick(edit rng, [0.0, 0.5, 1.0, 2.0, 4.0, 10.0]))
+    } else {
+      :signal(rng.below(2))
+    }
+  }
+
+  (a, b) = (random_shape(edit rng, depth - 1), random_shape(edit rng, depth - 1))
+  (logarithm, root) = (pick(edit rng, ["ln", "log10"]), pick(edit rng, ["sqrt", "0.8", "1.5"]))
+  symbol = pick(edit rng, ["<", "<=", ">", ">="])
+  match rng.below(16) {
+    0 => :call("exp", a)
+    1 => :call("exp", :apply("-", :number(0.0), a))
+    2 | 3 => :call(logarithm, :apply("+", :number(1.0), a))
+    4 => :choose(a, ">", :number(0.0), :call(logarithm, a), b)
+    5 | 6 => :call(root, a)
+    7 => :call(root, :apply("max", a, :number(0.0)))
+    8 => :choose(a, symbol, random_shape(edit rng, 0), :apply("+", a, b), b)
+    // These branches meet.
+    9 => :choose(a, symbol, b, :call(root, a), :call(root, b))
+    else => :apply(pick(edit rng, ["+", "+", "*", "*", "-", "/", "min"]), a, b)
+  }
+}
+
+fn Shape.source(self) -> Text {
+  match self {
+    :signal(index) => names[index]
+    :number(value) => "{value}"
+    :apply(name, a, b) if name is "min" | "max" => "{name}({a.source()}, {b.source()})"
+    :apply(symbol, a, b) => "({a.source()} {symbol} {b.source()})"
+    :call(name, a) if name[0].is_letter() => "{name}({a.source()})"
+    :call(exponent, a) => "({a.source()}^{exponent})"
+    :choose(left, symbol, right, yes, no) =>
+      "(if {left.source()} {symbol} {right.source()} then {yes.source()} else {no.source()})"
+  }
+}
+
+data Float { value: F64, is_exact: Bool }
+type Trouble = no_value | too_close
+
+fn Float.side(self, other: Float) -> Int {
+  gap = @value - other.value
+  if gap.abs() < 0.0001 and not (@is_exact and other.is_exact) { fail Trouble.too_close }
+  if gap < 0.0 { -1 } else if gap > 0.0 { 1 } else { 0 }
+}
+
+fn exact(value: F64) -> Float { Float { value, is_exact: true } }
+
+fn Shape.at(self, page: [F64]) -> Float fails Trouble {
+  found = match self {
+    :signal(index) => Float {
+      value: page[index],
+      is_exact: (4.0 * page[index]).round() == 4.0 * page[index],
+    }
+    :number(value) => exact(value)
+    :apply(symbol, a, b) => applied(symbol, a.at(page), b.at(page))
+    :call(name, a) => called(name, a.at(page))
+    :choose(left, symbol, right, yes, no) => {
+      side = left.at(page).side(right.at(page))
+      holds = if side == 0 { symbol.ends_with("=") } else { symbol.starts_with("<") == (side < 0) }
+      if holds { yes.at(page) } else { no.at(page) }
+    }
+  }
+
+  // A large number would hide a small one's digits.
+  if found.value.abs() > 10_000.0 { fail Trouble.too_close }
+  found
+}
+
+fn applied(symbol: Str, a: Float, b: Float) -> Float {
+  if symbol == "/" and b.side(exact(0.0)) == 0 { fail Trouble.no_value }
+  value = match symbol {
+    "+" => a.value + b.value
+    "-" => a.value - b.value
+    "*" => a.value * b.value
+    "/" => a.value / b.value
+    "min" => min(a.value, b.value)
+    else => max(a.value, b.value)
+  }
+
+  Float { value, is_exact: a.is_exact and b.is_exact and symbol != "/" }
+}
+
+fn called(name: Str, input: Float) -> Float {
+  if name == "exp" { return Float { value: input.value.exp(), is_exact: false } }
+  side = input.side(exact(0.0))
+  if side < 0 or (side == 0 and name is "ln" | "log10") { fail Trouble.no_value }
+  value = match name {
+    "ln" => input.value.ln()
+    "log10" => input.value.log10()
+    "sqrt" => input.value.sqrt()
+    else => input.value.pow(name.to_float() else panic("it's an exponent"))
+  }
+
+  Float { value, is_exact: side == 0 }
+}
+
+const tolerance = 0.000001
+
+fn float_of(value: Fraction) -> F64 {
+  value.top().divide_to_float(value.bottom()) else F64.infinity() * F64(value.sign())
+}
+
+fn page_in(line: Str) -> List<F64> {
+  halves(line, ": ").1.split_text(", ").map(pair => float_of(read_number(halves(pair, " = ").1)))
+}
+
+// Reads "1/3" or "1.442..1.443".
+fn ends_of(text: Str) -> (Fraction, Fraction) {
+  (low, high) = text.cut_text("..")
+  (read_number(low), read_number(high else low))
+}
+
+// Both signals are increasing.
+type Trial { shape: Shape, grids: List<List<F64>>, text: Text }
+
+fn Trial.demand(self, is_true: Bool, what: Str, page: [F64] = []) {
+  if not is_true {
+    panic("expected {what} at {page} in\n{@shape.source()}\n{@text}")
+  }
+}
+
+// Returns none if it's too close to call.
+fn Trial.score_of(self, page: [F64]) -> F64? {
+  found = @shape.at(page) catch trouble {
+    @demand(trouble == :too_close, "a score", page)
+    return none
+  }
+
+  found.value
+}
+
+fn Trial.check_direction(self, signal: Size) {
+  for other in @grids[1 - signal] {
+    var highest = -F64.infinity()
+    for value in @grids[signal] {
+      page = if signal == 0 { [value, other] } else { [other, value] }
+      score = @score_of(page) else continue
+      @demand(score >= highest - tolerance, "no reversal", page)
+      highest = max(highest, score)
+    }
+  }
+}
+
+fn Trial.check_counterexample(self, section: Section) {
+  (of_a, of_b) = halves(halves(section.lines[2], "A = ").1, ", B = ")
+  @demand(ends_of(of_b).1.is_below(ends_of(of_a).0), "the wrong order")
+  for i, (low, high) in [ends_of(of_a), ends_of(of_b)] {
+    page = page_in(section.lines[i])
+    score = @score_of(page) else continue
+    @demand(float_of(low) - tolerance <= score <= float_of(high) + tolerance, "its score", page)
+  }
+}
+
+fn Trial.check_missing_value(self, section: Section) {
+  page = page_in(section.lines[0])
+  _ = @shape.at(page) catch _ { return }
+  @demand(false, "no value", page)
+}
+
+// Returns the first word of each verdict, or none of them if the score is in doubt.
+fn check_formula(seed: Int, effort: Int, budget: Budget? = none) -> List<Text> {
+  var rng = random.new(seed), declarations = "", grids = List<List<F64>>()
+  for name in names {
+    (low, width, is_whole) =
+      (pick(edit rng, [0, 0, 0, 1, -1]), pick(edit rng, [1, 2, 4, 9]), rng.below(3) == 0)
+    kind = if is_whole { "whole " } else { "" }
+    declarations.add("signal {name}: {kind}{low} to {low + width}, increasing\n")
+    parts = if is_whole { 1 } else { 4 }
+    grids.push(List.filled_by(Size(width * parts + 1), i => F64(low) + F64(i) / F64(parts)))
+  }
+
+  shape = random_shape(edit rng, 2 + rng.below(2))
+  source = report.Source { name: "f", text: "{declarations}score = {shape.source()}" }
+  parsed = parser.parse(source.text)
+  text = report.render(source, parsed, analysis.analyze(parsed, effort, budget), :usual)
+  (trial, sections) = (Trial { shape, grids, text }, printed.read_report(text).sections)
+  is_in_doubt = sections[0].name == "score"
+  for section in sections {
+    match section.verdict {
+      "HAS NO VALUE" | "DIVIDES BY ZERO" => trial.check_missing_value(section)
+      "NOT increasing" => trial.check_counterexample(section)
+      "proved increasing" => {
+        trial.demand(not is_in_doubt, "no proof while the score is in doubt")
+        trial.check_direction(if section.name == "x" { 0 } else { 1 })
+      }
+      else => trial.demand(section.verdict.starts_with("UNDECIDED"), "a known verdict")
+    }
+  }
+
+  if is_in_doubt { [] } else { sections.map(section => halves(section.verdict, " ").0) }
+}
+
+test "floating point contradicts nothing in a report, and nearly every signal is decided" {
+  set_time_limit(480s)
+  verdicts = List.filled_by(600, seed => check_formula(seed, effort: 40)).join([])
+  [proved, reversed, undecided] = ["proved", "NOT", "UNDECIDED"].map(
+    word => verdicts.count(each => each == word)
+  ) else panic("there are three")
+  expect proved > 400 and reversed > 100 and undecided * 50 < proved + reversed
+}
+
+test "nor does it when the work runs out, at whatever point" {
+  set_time_limit(120s)
+  verdicts = List.filled_by(300, seed => {
+    steps = seed * seed * 10
+    check_formula(1000 + seed, 40, Budget { plain: steps, layered: steps })
+  })
+
+  expect verdicts.join([]).has("proved") and verdicts.join([]).has("UNDECIDED")
+}
+
+test "nor when a formula is taken in layers" {
+  set_time_limit(240s)
+  budget = Budget { plain: 0, layered: 100_000_000 }
+  verdicts = List.filled_by(200, seed => check_formula(2000 + seed, 40, budget)).join([])
+  expect verdicts.count(each => each == "proved") > 80
+}

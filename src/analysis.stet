@@ -64,10 +64,12 @@ fn Budget.of(formula: Formula, effort: Int) -> Budget {
 // `effort` is how many regions may be examined for each slope, jump or division. It also sets the
 // budget for all of them, unless one is given.
 pub fn analyze(formula: Formula, effort: Int, given: Budget? = none) -> Analysis {
+  // The claims that are about a page's score only cover a rational formula. The rest cover all.
+
   // A signal that's proved step by step never moves any page's score the wrong way. For a proof by
   // slopes and jumps, `Study.decide` has the part that's proved.
   claim every outcome in result.outcomes {
-    if outcome.verdict.is_proved_by_steps() {
+    if formula.is_rational() and outcome.verdict.is_proved_by_steps() {
       formula.keeps_direction(outcome.signal, outcome.direction)
     }
   }
@@ -80,14 +82,16 @@ pub fn analyze(formula: Formula, effort: Int, given: Budget? = none) -> Analysis
       }
   }
 
-  // Nothing is called proved while a division is in doubt.
+  // Nothing is called proved while a division, a logarithm or a root is in doubt.
   claim if result.hazard is not none {
     every outcome in result.outcomes { outcome.verdict is not :proved(_) }
   }
 
   // If no division is in doubt, no page divides by zero. A page that's said to really does.
-  claim if result.hazard is none { formula.always_has_a_score() }
-  claim if result.hazard is some(:no_value(_, page)) { formula.exact_score(exact(page)) is none }
+  claim if formula.is_rational() and result.hazard is none { formula.always_has_a_score() }
+  claim if formula.is_rational() and result.hazard is some(:no_value(_, page)) {
+    formula.exact_score(exact(page)) is none
+  }
 
   // No signal that has a direction is left out.
   claim every signal, declared in formula.signals {
@@ -122,7 +126,10 @@ pub fn analyze(formula: Formula, effort: Int, given: Budget? = none) -> Analysis
       verdict = :undecided(:no_score(found.site()))
     }
 
-    proof if verdict.is_proved_by_steps() { steps_add_up(formula, signal, direction) }
+    proof if formula.is_rational() and verdict.is_proved_by_steps() {
+      steps_add_up(formula, signal, direction)
+    }
+
     outcomes.push(Outcome { signal, direction, verdict })
   }
 

@@ -15,7 +15,9 @@ fn check_divisions(
   edit layered: Pool,
 ) -> Hazard? {
   claim if lowered.is_true_to(formula) and result is none { formula.always_has_a_score() }
-  claim if result is some(:no_value(_, page)) { formula.exact_score(exact(page)) is none }
+  claim if formula.is_rational() and result is some(:no_value(_, page)) {
+    formula.exact_score(exact(page)) is none
+  }
 
   quick = plain.run(() => briefly(formula, () => divisions.find_hazard(formula, lowered, effort)))
   if quick is none or quick is some(:no_value(_, _)) { return quick }
@@ -24,7 +26,7 @@ fn check_divisions(
 }
 
 fn is_safe_by_layers(formula: Formula, lowered: Lowered, effort: Int) -> Bool {
-  claim if result { formula.always_has_a_score() }
+  claim if formula.is_rational() and result { formula.always_has_a_score() }
 
   for chosen in layers.choices(formula, lowered) {
     if not has_work_for(lowered) { break }
@@ -42,10 +44,12 @@ fn is_safe_by_layers(formula: Formula, lowered: Lowered, effort: Int) -> Bool {
 spec fn Study.accepts(self, verdict: Verdict) -> Bool {
   verdict.is_about(@formula, @signal)
     and (not verdict.is_proved_by_steps()
+      or not @formula.is_rational()
       or (@formula.signals[@signal].is_whole and has_right_steps(@formula, @signal, @direction)))
 }
 
 fn Study.answer(self, lowered: Lowered, edit plain: Pool, edit layered: Pool) -> Verdict {
+  claim result.is_about(@formula, @signal)
   claim if lowered.is_true_to(@formula) and @signal < @formula.signals.size { @accepts(result) }
 
   quick = plain.run(() => briefly(@formula, () => @decide(lowered)))

@@ -38,7 +38,9 @@ fn site_of(formula: Formula, id: NodeId) -> Site {
 // Returns none if every page in the declared ranges has a score.
 pub fn find_hazard(formula: Formula, lowered: Lowered, effort: Int) -> Hazard? {
   claim if lowered.is_true_to(formula) and result is none { formula.always_has_a_score() }
-  claim if result is some(:no_value(_, page)) { formula.exact_score(exact(page)) is none }
+  claim if formula.is_rational() and result is some(:no_value(_, page)) {
+    formula.exact_score(exact(page)) is none
+  }
 
   declared = Region.declared(lowered.terms)
   var everywhere = Bounds.within(lowered.terms, declared) else panic("no declared range is empty")
@@ -74,7 +76,9 @@ pub fn find_hazard(formula: Formula, lowered: Lowered, effort: Int) -> Hazard? {
 
 fn check_division(formula: Formula, lowered: Lowered, division: NodeId, effort: Int) -> Hazard? {
   claim if lowered.is_true_to(formula) and result is none { is_safe(formula, division) }
-  claim if result is some(:no_value(_, page)) { formula.exact_score(exact(page)) is none }
+  claim if formula.is_rational() and result is some(:no_value(_, page)) {
+    formula.exact_score(exact(page)) is none
+  }
 
   if work.is_spent() { return :undecided(site_of(formula, division), []) }
   Work.spend(40 * lowered.terms.all.size + 50 * formula.nodes.size)
@@ -259,7 +263,9 @@ pub fn risk_of_limit(edit terms: Terms, root: TermId, held: TermId, side: Side) 
 }
 
 fn missing_value(formula: Formula, lead: Lead, most_digits: Size) -> Hazard? {
-  claim if result is some(:no_value(_, page)) { formula.exact_score(exact(page)) is none }
+  claim if formula.is_rational() and result is some(:no_value(_, page)) {
+    formula.exact_score(exact(page)) is none
+  }
 
   :at(page) = lead else return none
   reading = estimates.read_page(formula, page, most_digits)

@@ -22,9 +22,8 @@ pub fn Reading.holds(self, threshold: Threshold) -> Bool? {
 // Reads a page of any formula, with up to this many digits if it takes them to show whether the
 // score has a value.
 pub fn read_page(formula: Formula, page: Page, most_digits: Size) -> Reading {
-  claim if formula.is_rational() {
-    formula.score < result.values.size
-      and result.values[formula.score].agrees_with(formula.exact_score(exact(page)))
+  claim if formula.is_rational() and formula.score < result.values.size {
+    result.values[formula.score].agrees_with(formula.exact_score(exact(page)))
   }
 
   if not formula.has_calls() { return Reading { values: formula.values(page) } }

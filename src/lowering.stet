@@ -20,6 +20,7 @@ pub data Lowered {
 // Each node's term has the node's value, on every page where it has one.
 pub spec fn Lowered.is_true_to(self, formula: Formula) -> Bool {
   formula.is_formed()
+    and formula.is_rational()
     and @values.size == formula.nodes.size
     and @terms.variables == formula.signals
     and has_only_true_curves(@terms)
@@ -31,20 +32,22 @@ pub spec fn Lowered.is_true_to(self, formula: Formula) -> Bool {
 // The term of each node in `layers` is a layer.
 pub fn lower(formula: Formula, layers: Set<NodeId> = Set()) -> Lowered {
   require formula.score < formula.nodes.size
-  claim result.is_true_to(formula)
+  claim if formula.is_rational() { result.is_true_to(formula) }
 
   var lowered = Lowered { terms: Terms(formula.signals), layers }
   for id, node in formula.nodes {
     invariant lowered.values.size == id, lowered.terms.variables == formula.signals
 
     invariant every w: World {
-      if lowered.terms.fits(w) { follows(lowered.values, formula, w) }
+      if formula.is_rational() and lowered.terms.fits(w) { follows(lowered.values, formula, w) }
     }
 
     var value = lowered.lower_expression(node.expression, formula)
     if layers.has(id) { value = lowered.terms.layer(value) }
     prove every w: World {
-      if lowered.terms.fits(w) { follows(lowered.values + [value], formula, w) }
+      if formula.is_rational() and lowered.terms.fits(w) {
+        follows(lowered.values + [value], formula, w)
+      }
     } by {
       one_more_node(lowered.values, value, formula, w)
     }

@@ -96,6 +96,7 @@ spec fn is_declared(given: Formula, w: World) -> Bool {
 }
 
 proof fn has_a_worth(given: Formula, id: Int, page: ExactPage) {
+  require given.is_rational()
   require given.is_formed(), page.values.size == given.signals.size, 0 <= id < given.nodes.size
   require every division in 0..given.nodes.size { not fails_at(given, id, division, page) }
   decreases id
@@ -113,6 +114,7 @@ proof fn has_a_worth(given: Formula, id: Int, page: ExactPage) {
 }
 
 proof fn all_are_safe(given: Formula) {
+  require given.is_rational()
   require given.is_formed(), every id in 0..given.nodes.size { is_safe(given, id) }
   claim given.always_has_a_score()
 

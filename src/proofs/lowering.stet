@@ -46,7 +46,7 @@ pub proof fn follows_on(values: [TermId], given: Formula, page: ExactPage, w: Wo
 }
 
 proof fn one_more_node(values: [TermId], value: TermId, given: Formula, w: World) {
-  require follows(values, given, w), values.size < given.nodes.size
+  require given.is_rational(), follows(values, given, w), values.size < given.nodes.size
 
   spec expression = given.nodes[values.size].expression
 

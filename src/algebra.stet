@@ -244,7 +244,11 @@ fn Bounds.tightened(edit self, id: TermId, loose: Interval) -> Interval {
   atoms = form.top.atoms()
   var ranges = @ranges_of(atoms)
   if not form.top.can_bound(ranges) { return loose }
-  var top = form.top.bounds(ranges)
+  var top = if @terms.has_calls {
+    form.top.bounds_by_factors(ranges)
+  } else {
+    form.top.bounds(ranges)
+  }
 
   // This atom stands for a fact's polynomial. No term has its id.
   stand_in = @terms.all.size

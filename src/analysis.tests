@@ -249,6 +249,7 @@ test "logarithms, roots and decay are proved" {
     "exp(x - y) / (1 + exp(x - y))",
     "(exp(x) - exp(-x)) / (exp(x) + exp(-x))",
     "exp(exp(exp(x)))",
+    "sqrt(x) + 1 / (1 + y) - sqrt(x) / (1 + y)",
     "ln(1 + saturating(x) * tier(x))",
     "if ln(1 + x) < 1 then ln(1 + x) else 1",
     "if x > 5 then sqrt(x - 5) else 0",

@@ -39,7 +39,7 @@ fn Bounds.of_difference(edit self, left: Form, right: Form) -> Interval {
 // Unlike `tightened`, this goes on once it has the sign, since an input's size matters too.
 fn Bounds.by_facts(self, top: Polynomial, edit ranges: Map<Atom, Interval>) -> Interval {
   if not top.can_bound(ranges) { return interval.everything }
-  var range = top.bounds(ranges)
+  var range = top.bounds_by_factors(ranges)
   (atoms, stand_in) = (top.atoms(), @terms.all.size)
   for fact in @facts {
     Work.spend(20)

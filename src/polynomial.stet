@@ -313,6 +313,33 @@ pub fn Polynomial.bounds(
   hull.intersection(plain)
 }
 
+// The same, but it first takes out each atom that has no limit, such as a root's slope. `bounds`
+// can't see that s - s * x is never negative if s may be any size, though x is at most 1.
+pub fn Polynomial.bounds_by_factors(self, ranges: Map<Atom, Interval>) -> Interval {
+  claim every w: World {
+    if are_within(ranges, w) { result.has(@worth(w)) }
+  }
+
+  Work.spend(100 + 150 * @size())
+  if work.is_spent() { return interval.everything }
+  unknown = @atoms()
+      .keys()
+      .first_where(each => ranges[each].low is none or ranges[each].high is none)
+    else return @bounds(ranges)
+  by_power = @by_power_of(unknown, @degree())
+  range = ranges[unknown]
+  var sum = interval.exactly(zero)
+  for n in reverse 0..by_power.size {
+    invariant every w: World {
+      if are_within(ranges, w) { sum.has(horner(by_power, n, w.number(unknown), w)) }
+    }
+
+    sum = by_power[n].bounds_by_factors(ranges).plus(range.times(sum))
+  }
+
+  sum
+}
+
 fn Polynomial.bounds_by_monomial(self, ranges: Map<Atom, Interval>) -> Interval {
   claim every w: World {
     if are_within(ranges, w) { result.has(@worth(w)) }

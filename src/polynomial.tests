@@ -65,3 +65,11 @@ test "a known difference is found inside its square" {
   gap = atom(0).plus(of_entries([Entry { coefficient: -1, x: 0, y: 1 }]))
   expect gap.times(gap)?.rewritten(gap, atom(2), 0) == atom(2).times(atom(2))
 }
+
+test "an atom with no limit is taken out as a factor" {
+  // This is s - s * x.
+  p = of_entries([Entry { coefficient: 1, x: 1, y: 0 }, Entry { coefficient: -1, x: 1, y: 1 }])
+  steep = Interval { low: one, high: none }
+  ranges = Map.of_pairs([(Atom(0), steep), (Atom(1), interval.between(zero, one))])
+  expect p.bounds(ranges).has_both_signs() and p.bounds_by_factors(ranges).low == zero
+}

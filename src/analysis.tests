@@ -311,6 +311,7 @@ test "calls keep the order of their inputs, right up to where those are equal" {
     "ln(11) - ln(1 + y)",
     "2 - ln(1 + y) / ln(11) - sqrt(k) / sqrt(10)",
     "sqrt(exp(-y / 10) - exp(-1))",
+    "1 - (ln(1 + y) / ln(11))^0.8",
     "if y > k then ln(1 + y) - ln(1 + k) else 0",
     "if y > 2 then 1 / (ln(y) - ln(2)) else 0",
     "if y > k then 1 / ln((1 + y) / (1 + k)) else 0",

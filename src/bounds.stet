@@ -233,9 +233,11 @@ fn Bounds.of_quotient(edit self, top: TermId, bottom: TermId) -> Interval {
     return lower.image(@of(bottom), @digits)
   }
 
-  if top == bottom and @terms.all[top] is :call(_, _) { return interval.exactly(fraction.one) }
   inverse = @of(bottom).inverse()
   plain = @of(top).times(inverse)
+  if @terms.has_calls and barely_passes_one(plain) {
+    return plain.intersection(@of_share(top, bottom))
+  }
 
   // Rankers often saturate a signal as x / (x + k). Writing that as 1 - k / (x + k) shows that it's
   // below 1.

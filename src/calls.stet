@@ -23,25 +23,90 @@ fn Bounds.of_call(edit self, function: Function, argument: TermId) -> Interval {
   }
 }
 
+// Rankers often scale a value to end at 1, as in ln(1 + x) / ln(101), and then rely on that. The
+// rounding of its two parts takes its bounds a hair further.
+fn barely_passes_one(range: Interval) -> Bool {
+  hair = fraction.whole(1_000_000).inverse()
+  (least, most) = (fraction.one.minus(hair), fraction.one.plus(hair))
+  (range.low is some(low) and least.is_below(low) and low.is_below(fraction.one))
+    or (range.high is some(high) and fraction.one.is_below(high) and high.is_below(most))
+}
+
+// Bounds a quotient by way of its distance from 1.
+fn Bounds.of_share(edit self, top: TermId, bottom: TermId) -> Interval {
+  claim @keeps(old self)
+  claim every w: World {
+    if (old self).covers(w)
+        and w.of(top) is some(x)
+        and w.of(bottom) is some(y)
+        and y != number.zero() {
+      result.has(x.over(y))
+    }
+  } by {
+    number.distributes_over_minus(w.number(bottom).inverse(), w.number(top), w.number(bottom))
+    number.inversion(w.number(bottom))
+    number.cancels(w.number(top).over(w.number(bottom)), number.one())
+  }
+
+  gap = @of_difference(@form_of(top), @form_of(bottom))
+  gap.times(@of(bottom).inverse()).plus(interval.exactly(fraction.one))
+}
+
 fn Bounds.of_difference(edit self, left: Form, right: Form) -> Interval {
   claim @keeps(old self)
+  claim every w: World {
+    every x: Number {
+      every y: Number {
+        if (old self).covers(w) and left.is_worth(x, w) and right.is_worth(y, w) {
+          result.has(x.minus(y))
+        }
+      }
+    }
+  }
 
   minus_one = Form(polynomial.constant(fraction.one.negated()))
   negated = right.times(minus_one) else return interval.everything
   form = left.plus(negated) else return interval.everything
   var ranges = @ranges_of(form.top.atoms())
-  top = @by_facts(form.top, edit ranges)
-  (if top.has_both_signs() { top.intersection(@by_calls(form.top)) } else { top }).times(
-    form.bottom_range.inverse()
-  )
+  var top = @by_facts(form.top, edit ranges)
+  if top.has_both_signs() { top = top.intersection(@by_calls(form.top)) }
+  range = top.times(form.bottom_range.inverse())
+  prove every w: World {
+    every x: Number {
+      every y: Number {
+        if (old self).covers(w) and left.is_worth(x, w) and right.is_worth(y, w) {
+          range.has(x.minus(y))
+        }
+      }
+    }
+  } by {
+    number.negation(y)
+    prove negated.is_worth(y.negated(), w)
+    prove form.is_worth(x.minus(y), w)
+    number.divides(x.minus(y), form.bottom.worth(w))
+  }
+
+  range
 }
 
 // Unlike `tightened`, this goes on once it has the sign, since an input's size matters too.
 fn Bounds.by_facts(self, top: Polynomial, edit ranges: Map<Atom, Interval>) -> Interval {
+  claim every w: World {
+    if @covers(w) and top.is_defined(w) and polynomial.are_within(old ranges, w) {
+      result.has(top.worth(w))
+    }
+  }
+
   if not top.can_bound(ranges) { return interval.everything }
   var range = top.bounds_by_factors(ranges)
   (atoms, stand_in) = (top.atoms(), @terms.all.size)
   for fact in @facts {
+    invariant every w: World {
+      if @covers(w) and top.is_defined(w) and polynomial.are_within(old ranges, w) {
+        range.has(top.worth(w)) and are_others_within(ranges, stand_in, w)
+      }
+    }
+
     Work.spend(20)
     if work.is_spent() { break }
     if not atoms.has_all(fact.atoms) { continue }

@@ -31,6 +31,19 @@ const blends: List<Text> = [
   "A * B * (2 - A * B)",
 ]
 
+const real_squeezes: List<(Text, Text)> = [
+  ("0 to 1, increasing", "sqrt(A)"),
+  ("0 to 3650, decreasing", "exp(-A / 30)"),
+  ("0 to 50, decreasing", "exp(-(A / 10)^2)"),
+  ("-10 to 10, increasing", "1 / (1 + exp(-A))"),
+  ("0 to 720, decreasing", "1 / (1 + A)^1.8"),
+  ("0 to 365, decreasing", "1 - ln(1 + A) / ln(366)"),
+  ("whole 0 to 10000, increasing", "ln(1 + A) / ln(10001)"),
+  ("whole 0 to 10000, increasing", "A^0.8 / (A^0.8 + 50)"),
+]
+
+const real_blends: List<Text> = ["sqrt(A * B)", "A^0.3 * B^0.7", "ln(1 + A + B) / ln(3)"]
+
 type Draft { signals: Text = "", lets: Text = "", count: Int = 0 }
 
 fn Draft.add(edit self, template: Str, a: Str, b: Str = "") -> Text {
@@ -40,10 +53,10 @@ fn Draft.add(edit self, template: Str, a: Str, b: Str = "") -> Text {
 }
 
 // If there's a twist, the first signal goes through it before its other layers.
-fn random_layers(edit rng: random.Rng, twist: Str? = none) -> Text {
+fn random_layers(edit rng: random.Rng, twist: Str? = none, has_calls: Bool = false) -> Text {
   var draft = Draft {}, unused = List<Text>()
   for i in 0..3 + rng.below(4) {
-    (range, template) = pick(edit rng, squeezes)
+    (range, template) = pick(edit rng, if has_calls { real_squeezes } else { squeezes })
     draft.signals.add("signal s{i}: {range}\nsignal t{i}: whole 0 to 10000, any\n")
     value = draft.add(template.replace("other", "t{i}"), "s{i}")
     unused.push(if i == 0 and twist is some(turn) { draft.add(turn, value) } else { value })
@@ -52,7 +65,9 @@ fn random_layers(edit rng: random.Rng, twist: Str? = none) -> Text {
   while unused.size > 1 {
     rng.shuffle(edit unused)
     (a, b) = (unused.remove(0), unused.remove(0))
-    unused.push(draft.add(pick(edit rng, blends), a, b))
+    unused.push(
+      draft.add(pick(edit rng, if has_calls { blends + real_blends } else { blends }), a, b)
+    )
   }
 
   tables = "curve fit = (0, 0), (10, 0.5), (100, 1)\nsteps tier = (0, 0), (10, 0.5), (50, 0.9)\n"
@@ -72,6 +87,15 @@ test "every signal is proved if every layer rises" (seed: u32) {
   source = random_layers(edit rng)
   if verdicts(source, 1_000_000_000).any(name => name != "proved") {
     panic("expected proofs of\n{source}")
+  }
+}
+
+test "so is every signal of layers that have logarithms, roots and decay" {
+  set_time_limit(480s)
+  var rng = random.new(0)
+  for _ in 0..25 {
+    source = random_layers(edit rng, has_calls: true)
+    expect verdicts(source, 1_000_000_000).all(name => name == "proved")
   }
 }
 

@@ -503,5 +503,7 @@ pub fn Terms.layer(edit self, body: TermId) -> TermId {
     if @fits(w) { w.of(result) == w.of(body) }
   }
 
+  // A call is one unknown already, and in a layer it couldn't be compared with another.
+  if @has_calls and @all[@split_factor(@split_offset(body).0).1] is :call(_, _) { return body }
   if @all[body] is :constant(_) | :variable(_) | :layer(_) { body } else { @intern(:layer(body)) }
 }

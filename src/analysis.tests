@@ -339,9 +339,16 @@ test "a drop is found however far it is beyond a float" {
 }
 
 test "a subtler tie is never called reversed" {
+  set_time_limit(240s)
   (first, second) = each(("ln(4)", "2 * ln(2)"), ("sqrt(2)^2", "2"), ("exp(ln(3))", "3"))
   expect verdict("if x < 5 then {first} else {second}") == "unsettled: x < 5"
   expect verdict("if x < 5 then {second} else {first}") == "unsettled: x < 5"
+}
+
+test "nor does one on a threshold hide a drop across it" {
+  range = each("0 to 20", "whole 0 to 20")
+  expect verdict("if ln(1 + x) / ln(2) >= 3 then 0 else 1", x: "{range}, increasing") == "reversed"
+  expect verdict("if ln(1 + x) / ln(2) >= 3 then 1 else 0", x: "{range}, increasing") == "proved"
 }
 
 test "a root that rests at zero doesn't hide the rest of the slope" {

@@ -2,7 +2,7 @@
 import ./amounts { Amount, Pair }
 import ./blame { Culprit }
 import ./estimates { Estimator, Reading }
-import ./formula { Direction, Formula, Page, Signal, exact }
+import ./formula { Direction, Formula, Page, Signal, Value, exact }
 import ./fraction { Fraction, one }
 import ./precision { digits_to_confirm, usual_digits }
 import ./region { power_of_ten_within }
@@ -139,7 +139,7 @@ fn Checker.estimate(edit self, direction: Direction, lower: Page, higher: Page) 
     if before.values[score] is :undefined or after.values[score] is :undefined { return none }
 
     // If just one score is too vast to bound, a smaller step may do better.
-    is_close = (Amount.of(before.values[score]) is none) == (Amount.of(after.values[score]) is none)
+    is_close = is_vast(before.values[score]) == is_vast(after.values[score])
     if amounts.pair(before.values[score], after.values[score]) is some(scores)
         and is_reversed(direction, scores.from, scores.to) {
       if found is none { most = digits * extra_digits }
@@ -153,6 +153,10 @@ fn Checker.estimate(edit self, direction: Direction, lower: Page, higher: Page) 
 
   if found is none and is_close { @close_calls += 1 }
   found
+}
+
+fn is_vast(value: Value) -> Bool {
+  value is :within(range) and (range.low is none or range.high is none)
 }
 
 // A step is shrunk by each of these powers of ten in turn. A large one is easier to read, but only
@@ -195,6 +199,7 @@ fn Checker.around(edit self, page: [Fraction], value: Fraction) -> Counterexampl
   if is_whole {
     return @check(page, value.floor(), value.floor().plus(one))
       else @check(page, value.minus(one), value)
+      else @straddle(page, value, one)
   }
 
   scale = power_of_ten_within(high.minus(low))
@@ -209,9 +214,24 @@ fn Checker.around(edit self, page: [Fraction], value: Fraction) -> Counterexampl
       if @check(page, start, start.plus(step)) is some(found) { return found }
     }
 
-    found = @check(page, value, value.plus(step)) else @check(page, value.minus(step), value)
+    found = @check(page, value, value.plus(step))
+      else @check(page, value.minus(step), value)
+      else @straddle(page, value, step)
     if found is not none { return found }
   }
 
   none
+}
+
+// No digits settle a threshold such as ln(x) / ln(2) >= 3 at 8, but they do on each side of it.
+fn Checker.straddle(
+  edit self,
+  page: [Fraction],
+  value: Fraction,
+  step: Fraction,
+) -> Counterexample? {
+  claim identical(@formula, old @formula), @signal == old @signal
+  claim if result is some(found) { found.is_about(@formula, @signal) }
+
+  if @close_calls == 0 { none } else { @check(page, value.minus(step), value.plus(step)) }
 }

@@ -8,7 +8,7 @@ pub const usual_digits = 12
 pub fn most_digits(effort: Int) -> Int { 4 * usual_digits + effort / 2 }
 
 // The most that a pair of pages gets, if it was found by bounds that had this many.
-pub fn digits_to_confirm(digits: Size) -> Size { 4 * digits }
+pub fn digits_to_confirm(digits: Size) -> Size { 2 * max(digits, 2 * usual_digits) }
 
 // Now and then a pair gets more, once a search has examined this many regions.
 pub fn digits_after(examined: Int) -> Size { Size(6 * examined) }

@@ -25,6 +25,7 @@ pub type Counterexample {
   pub readonly lower: Scored,
   pub readonly higher: Scored,
   pub readonly culprit: Culprit,
+  has_nearest_ends: Bool,
 }
   // Both pages are in the declared ranges, and have the scores that are shown.
   claim @signal < @formula.signals.size
@@ -103,6 +104,7 @@ fn Checker.check(edit self, page: [Fraction], low: Fraction, high: Fraction) -> 
       is_threshold: false,
       values: scores,
     },
+    has_nearest_ends: scores.is_nearest,
   }
 }
 
@@ -203,24 +205,38 @@ fn Checker.around(edit self, page: [Fraction], value: Fraction) -> Counterexampl
   }
 
   scale = power_of_ten_within(high.minus(low))
+  var wide: Counterexample? = none
   for digits in shrinkings {
     // Smaller steps would only be closer still.
     if work.is_spent() or @close_calls >= most_close_calls { break }
     step = scale.over(fraction.whole(10).power(Size(digits)))
-
-    // A threshold on a call is seldom at a round number, but the pages on each side of it can be.
-    if @formula.has_calls() and not value.over(step).is_whole() {
-      start = value.over(step).floor().times(step)
-      if @check(page, start, start.plus(step)) is some(found) { return found }
-    }
-
-    found = @check(page, value, value.plus(step))
+    found = @check_round(page, value, step)
+      else @check(page, value, value.plus(step))
       else @check(page, value.minus(step), value)
       else @straddle(page, value, step)
-    if found is not none { return found }
+      else continue
+
+    // A long step may reach a score that's too tiny to write.
+    if found.has_nearest_ends { return found }
+    wide = wide else found
   }
 
-  none
+  wide
+}
+
+// A threshold on a call is seldom at a round number, but the pages on each side of it can be.
+fn Checker.check_round(
+  edit self,
+  page: [Fraction],
+  value: Fraction,
+  step: Fraction,
+) -> Counterexample? {
+  claim identical(@formula, old @formula), @signal == old @signal
+  claim if result is some(found) { found.is_about(@formula, @signal) }
+
+  if not @formula.has_calls() { return none }
+  start = value.over(step).floor().times(step)
+  if start == value { none } else { @check(page, start, start.plus(step)) }
 }
 
 // No digits settle a threshold such as ln(x) / ln(2) >= 3 at 8, but they do on each side of it.

@@ -50,3 +50,11 @@ test "the pages around an irrational threshold are round numbers" {
   found = near(parse("if ln(x) < 1 then x else x - 0.5"), 0, lead, 50) else panic("it drops at e")
   expect "{found.lower.page[0]} {found.higher.page[0]}" == "2.7 2.8"
 }
+
+test "a score that's too tiny to write is only shown if there's no better pair" {
+  start: Lead = :at([whole(0), whole(0)])
+  found = near(parse("exp(-100000 * x)"), 0, start, 50) else panic("it falls")
+  expect found.higher.score.low.sign() > 0
+  only = near(parse("-exp(-100000 * n)"), 1, start, 50) else panic("it rises")
+  expect only.higher.score.high.is_zero() and only.higher.score.low.sign() < 0
+}

@@ -83,8 +83,12 @@ fn exact_power(x: Fraction, exponent: Fraction) -> Fraction? {
 
 // This is Newton's method, whose guesses fall until they reach the root's whole part.
 fn exact_root(n: Integer, degree: Int) -> Integer? {
+  claim if n.value() > 1 and degree > 0 and result is some(root) {
+    big.power(root.value(), degree) == n.value()
+  }
+
   bits = n.magnitude.bit_length()
-  if bits == 1 { return n }
+  if n.to_int() == 1 { return n }
   if bits <= degree { return none }
   var guess = Integer.from_int(1).shl(Size(bits.ceil_div(degree)))
   while not work.is_spent() {

@@ -94,19 +94,32 @@ fn Fixed.one(self) -> Integer { Integer.from_int(1).shl(@bits) }
 
 fn Fixed.fraction(self, units: Integer) -> Fraction { fraction.of_integers(units, @one()) }
 
+// `units` is top / bottom, or is on the side of it that this rounds to.
+spec fn Fixed.bounds(self, units: Integer, top: Int, bottom: Int) -> Bool {
+  if @way == :down { units.value() * bottom <= top } else { top <= units.value() * bottom }
+}
+
+spec fn Fixed.scale(self) -> Int { big.power(2, @bits) }
+
 fn Fixed.quotient(self, top: Integer, bottom: Integer) -> Integer {
+  claim if bottom.value() > 0 { @bounds(result, top.value() * @scale(), bottom.value()) }
+
   shifted = top.shl(@bits)
   Work.spend(200 + 2 * fraction.steps_to_multiply(shifted, bottom))
   shifted.div_rounded(bottom, @way.rounding) else panic("a denominator isn't zero")
 }
 
 fn Fixed.product(self, a: Integer, b: Integer) -> Integer {
+  claim @bounds(result, a.value() * b.value(), @scale())
+
   Work.spend(100 + 2 * fraction.steps_to_multiply(a, b))
   exact = a.mul(b)
   if @way == :down { exact.shr(@bits) } else { exact.neg().shr(@bits).neg() }
 }
 
 fn Fixed.share(self, units: Integer, parts: Int) -> Integer {
+  claim if parts > 0 { @bounds(result, units.value(), parts) }
+
   Work.spend(150 + 12 * units.magnitude.limbs.size)
   units.div_rounded(Integer.from_int(parts), @way.rounding) else panic("there's at least one part")
 }

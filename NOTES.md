@@ -27,6 +27,7 @@
 - Pages and scores print exactly, as a decimal if one ends and otherwise as in 1/3. A long bound is rounded outward to four digits. The end of a range drops its trailing zeros, as in `1.099..1.1`.
 - Exactly on a threshold, "the slope" is that of the branch that's taken there, even if the signal leaves that branch at once.
 - If a threshold is written in several places, a proof names the first in the file that the score uses. A copy isn't used if its two arms are the same, or if it's only in a part that's plainly constant, as in `0 * badge`. A step is written where its row is.
+- In a formula that has a logarithm or a root, a jump that can't be measured blames "a divisor", and adds "or the input of a logarithm or a root".
 - A doubt about a jump names the first copy that causes it. Copies may do that together, as when one is inside another.
 - A threshold gets one bound for all of its jumps, with no `where`, if it has several (`x == 5` has two, and so has a step that's used twice), or if they depend on which way another is crossed with it. A doubt about such a jump calls it unbounded.
 - A proof names a step by its row and its table.

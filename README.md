@@ -36,7 +36,7 @@ blank lines. It overrides `--full`, and changes no verdict or exit code.
 | Exit code | Meaning |
 |-|-|
 | 0 | Every signal that has a direction is proved. |
-| 1 | A signal is reversed, or some page divides by zero. |
+| 1 | A signal is reversed, or some page divides by zero or has no value. |
 | 2 | The formula or the command line is wrong, or the file can't be read. |
 | 3 | Nothing was refuted, but something is undecided. |
 | 4 | The report couldn't be written. |
@@ -54,20 +54,57 @@ matter, and `#` starts a comment.
 | `steps tier = (0, 1), (10, 2)` | `tier(x)` is the output of the last point whose input is at most x, or else of the first. |
 | `let name = ...` | Names an expression. |
 
-Expressions have `+ - * /`, `^` with a whole exponent from 0 to 100, `min(a, b, ...)`, `max(a, b, ...)`,
-`abs(x)`, `clamp(x, floor, cap)` and `if ... then ... else ...`. Conditions have `< <= == != >= >`, which
+Expressions have `+ - * /`, `^` with a decimal exponent from 0 to 100, `min(a, b, ...)`, `max(a, b, ...)`,
+`abs(x)`, `clamp(x, floor, cap)`, `ln(x)`, `log10(x)`, `exp(x)`, `sqrt(x)` and `if ... then ... else ...`. Conditions have `< <= == != >= >`, which
 chain as in `0 < x < 5`, and `and`, `or` and `not`. Numbers are exact, so `0.1` is a tenth. In a range or
 a point, you can also write `-2` or `1/3`.
 
+## Logarithms, roots and decay
+
+`ln`, `log10`, `exp`, `sqrt` and a power such as `(hours + 2)^1.8` stand for the true real numbers, and may go anywhere,
+including thresholds, divisors and layers. A file that declares one of these names keeps its own meaning for it. BM25,
+exponential and Gaussian decay, sigmoids, and sums and products of them are decided at the default effort.
+examples/search.rank has several.
+
+- A result that's a fraction is exact, so `log10(views) >= 3` holds at 1000. Any other is held in a range with exact
+  ends, which gets more digits if a sign or an order needs them.
+- Equal inputs give equal results, and a greater input gives a greater one. So `if x < 100 then ln(1 + x) else ln(101)`
+  is proved, and `ln(1 + x) / ln(101)` is known to be at most 1 until x passes 100.
+- `sqrt(x)` is proved increasing from 0, though its slope has no upper bound there.
+
+**No value.** A logarithm of zero or less has no value. Nor has a negative number's root, or its power if the exponent
+isn't whole. These are treated just like a division by zero, with the same guards, such as
+`if clicks > 0 then ln(clicks) else 0`, the same exit codes, and no proofs while one is in doubt. The report marks the
+whole call or power, and says `HAS NO VALUE` with a page, or `UNDECIDED whether it has a value`.
+
+**Counterexamples.** Pages are still exact fractions. A score, or a blamed expression's value, that isn't known to be a
+fraction prints as a range that holds it, such as `1.442..1.443`. Its ends are the nearest decimals with four
+significant digits, or with as few more as keep that line's two values from overlapping or touching. Where the nearest
+can't be settled, the range is wider. Two pages are only shown if these ends put them in the wrong order, and a drop
+that's too small for floating point still counts.
+
+**What may stay undecided:**
+
+- A subtler tie, such as `ln(4)` against `2 * ln(2)` or `sqrt(2)^2` against 2, between two branches, in a threshold or in
+  a divisor. It's never called reversed. Writing both sides the same way settles it.
+- Trouble at just one irrational point, as in `1 / (ln(x) - 1)` or `if ln(x) == 1`, since no page is there.
+- A jump where a logarithm's input nears zero, as in `if x > 0 then max(ln(x), -5) else -5`. Declaring `x` whole, or
+  adding a little to the input, avoids that.
+- A slope that's a small difference of larger parts, as in the Wilson score, or that touches zero, as that of
+  `sqrt(x) - ln(1 + x)` does at 1. More effort may help with the first.
+- Numbers that agree for many hundreds of digits, and a drop between scores that are too vast or too tiny to write, as
+  with `exp(exp(exp(x)))` from 10 up. More effort allows more digits.
+
 ## How it decides
 
-1. It checks that no page divides by zero. A guard such as `if views > 0 then clicks / views else 0` is
-   understood.
+1. It checks that no page divides by zero or has no value. A guard such as
+   `if views > 0 then clicks / views else 0` is understood.
 2. It bounds the score's slope in the signal. Where the bounds don't show its sign, it multiplies sums out so
    that their parts cancel, and splits the ranges, at a threshold if there is one.
 3. It bounds the jump in the whole score at each threshold that the signal can cross. That includes
    thresholds on several signals, such as `x + y > 1`, and thresholds that are crossed together.
-4. Wherever a slope or a jump has the wrong sign, it tries pairs of pages, and compares their exact scores.
+4. Wherever a slope or a jump has the wrong sign, it tries pairs of pages, and compares their exact scores, or
+   ranges that hold them.
 
 If that isn't quickly settled, it takes the formula in layers. A part such as `let votes = (up + 2) / (up + down + 5)`
 then counts as one unknown, with its own range and slope, and isn't multiplied out. A layer needn't have a name.
@@ -89,10 +126,12 @@ A run is never limited by the clock, so the same file and options give the same 
 limits all of the work instead, and a higher effort allows more of each kind:
 
 - **Regions.** Up to N are examined in each try at a slope, a jump or a division.
-- **Work in all.** Arithmetic, algebra, thresholds and printing are counted together. At the default of 1000, a file of
-  up to 2,000 characters gets its report within about ten seconds, whatever it holds. Twice that time takes an effort
+- **Work in all.** Arithmetic, series, algebra, thresholds and printing are counted together. At the default of 1000, a
+  file of up to 2,000 characters gets its report within about ten seconds, whatever it holds. Twice that time takes an effort
   of 3000, and the least effort still allows half of it. A longer file is allowed more.
 - **The length of exact numbers.** One isn't worked out if that would take much of the work that's left.
+- **The digits of logarithms, roots and exponentials.** They start at 12. At the default, a bound may get 384, and a pair
+  of pages a few thousand.
 
 Where the work runs out, that signal or division is undecided, and the other signals still get their own answers. If
 long numbers stopped it, as they do for `(((x^100)^100)^100)^100`, the doubt marks the score's whole expression with
@@ -100,8 +139,8 @@ long numbers stopped it, as they do for `(((x^100)^100)^100)^100`, the doubt mar
 
 ## What's proved about this program
 
-These are proved for every formula, and every page of fractions in its ranges, whether or not it's taken in layers
-and wherever the work runs out. They start from the formula as it was
+These are proved for every formula that has no logarithm, root or exponential, and every page of fractions in its
+ranges, whether or not it's taken in layers and wherever the work runs out. They start from the formula as it was
 parsed, whose meaning is in src/meaning.stet, and stop at the verdicts, before they're printed. They don't say that
 a run finishes, or that it ever finds a proof or a counterexample.
 
@@ -129,6 +168,17 @@ works out an expression for each jump.
   slopes and jumps to the score's direction. So is treating a whole signal as if it took the values in between. The
   proofs say nothing of irrational values of a signal.
 
+**Less is proved of a formula that has a logarithm, a root or an exponential,** since the proofs only know fractions.
+
+- Proved: the points above on which signals get a verdict and on the exit code. Nothing is called proved while the report
+  has a doubt about a value. A counterexample's pages are in range and differ only in its signal, and the ends that it
+  shows for their scores are strictly in the wrong order, which is checked as each one is made. Rounding a range for a
+  counterexample only widens it. Each multiplication and division in a series rounds in the direction of its bound.
+- Only tested: that a range holds the true value, which takes the series and what's left of them (src/series.stet,
+  src/functions.stet, src/calls.stet, src/estimates.stet), that no page without a value is missed, that a page that's
+  said to have none has none, and so that a signal that's called proved never moves the score the wrong way, even by
+  steps. The search and the algebra are the proved ones, but their claims say nothing of a part that has a call in it.
+
 **Also only tested:**
 
 - Reading a formula, which includes rewriting `and`, `or`, `not`, chains, `abs`, `clamp` and steps in simpler terms.
@@ -142,6 +192,8 @@ works out an expression for each jump.
 The tests have hand-written traps, and check printed reports on random formulas against a separate evaluator
 (src/model.tests). The formulas use the whole language, with up to four signals, and the pages are aimed at their
 thresholds. The check covers each verdict, page and score, and each bound on a slope, a step or a jump. A `where`
-that's too long to print is only partly checked.
+that's too long to print is only partly checked. Random formulas that have calls are checked against floating point
+(src/floats.tests), for their verdicts, pages and scores but not their bounds. The series are checked against known digits
+and a plain sum of fractions.
 
 The claims on `analyze` in src/analysis.stet are the place to start reading. The lemmas are in src/proofs/.

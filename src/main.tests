@@ -522,6 +522,7 @@ test "a report doesn't depend on how its file was saved" (seed: u32) with scenar
 
 const cliff: [u8] = embed "../examples/cliff.rank"
 const news: [u8] = embed "../examples/news.rank"
+const search: [u8] = embed "../examples/search.rank"
 const readme: [u8] = embed "../README.md"
 
 test "the examples do what the README says" with scenarios {
@@ -537,6 +538,8 @@ test "the examples do what the README says" with scenarios {
         .join("\n")
       expect result.exit_code == 1 and readme.contains(shown)
       expect run_command("news").stdout.ends_with("\n7 proved, 0 reversed, 0 undecided\n")
+      expect run_command("-", input: search.utf8_lossy()).stdout
+        .ends_with("\n5 proved, 0 reversed, 0 undecided\n")
     },
   )
 }

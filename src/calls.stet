@@ -81,8 +81,6 @@ fn Bounds.of_difference(edit self, left: Form, right: Form) -> Interval {
     }
   } by {
     number.negation(y)
-    prove negated.is_worth(y.negated(), w)
-    prove form.is_worth(x.minus(y), w)
     number.divides(x.minus(y), form.bottom.worth(w))
   }
 

@@ -1,17 +1,19 @@
 # Notes
 
 ## Open questions about the spec
-- If a file calls `ln` above its own declaration of `ln`, as in `let ln = ln(x)`, which does it mean? The ticket says that such a file keeps its own meaning, so the call is refused as it was before, with "isn't declared above this". The same goes for `log10`, `exp` and `sqrt`.
+- What should `--decimals N` do where N places would spoil a counterexample? At 0 places, the pages `freshness = 0.7` and `0.8` would both be `1`, and their scores both `2`. At any number of places, a page on the threshold of `x < 1/3` would land on its other side. The ticket asks for N places, but rule 3 outranks it, so just there the pages or the scores get more places, or stay exact.
+- Should the blamed expression's two values be kept apart too? No rule needs that, so they follow the ticket, and a small change may read "from 0 to 0".
 
 ## Rules that must always hold
 1. If a signal is called proved, improving it never lowers the score of any page in the declared ranges, however many layers lie between them.
 2. A formula is never called increasing just because each of its branches is. The jumps between them count.
-3. The two pages of a counterexample are in the declared ranges, differ in exactly one signal, and really are ranked the wrong way.
+3. The two pages of a counterexample are in the declared ranges, differ in exactly one signal, and really are ranked the wrong way. That holds of the pages and the scores as they're printed.
 4. No verdict rests on an approximation. A number is an exact fraction, or else a range that holds the true logarithm, root or exponential. Two numbers are only put in order if their exact ends are. A bound is only ever rounded outward, so one that's printed is never tighter than the true one.
 5. A formula that has no value on some page never gets a proof, whether it divides by zero or takes a logarithm or a root that doesn't exist.
 6. Every signal with a direction gets one answer: a proof, two pages, or the expression that couldn't be decided. Giving up is never reported as either of the others.
 7. Every run ends with a report, and the same file and options always give the same one. So work is counted (src/work.stet), and never timed.
 8. What's done for logarithms, roots and exponentials changes nothing in the report on a file that has none, so it mustn't count any work there.
+9. `--decimals` changes no verdict and no exit code, and without it nothing is done for it. So it only starts once the analysis is over, and has its own work.
 
 ## Other rules
 - These rules on divisions hold for logarithms and roots too. A report shows one page that has no value, of either kind.
@@ -22,9 +24,11 @@
 - A file in which no signal has a direction exits with 0 if its divisions are safe.
 - `x^0` is 1 even when x is 0, `0^0.5` is 0, `x^2.0` is `x^2`, and `-x^2` is `-(x^2)`. An `else` reaches as far to the right as it can.
 - A line, and so a comment, ends with LF, CR LF or CR. A byte-order mark is ignored.
+- A call of `ln`, `log10`, `exp` or `sqrt` above the file's own declaration of that name, as in `let ln = ln(x)`, is refused with "isn't declared above this".
 - `clamp` gives its cap if that's below its floor.
 - Brackets and `if`s nest up to 300 deep, and an expression may be up to 10,000 operations deep, counting its `let`s. A deeper one is refused as bad input.
-- Pages and scores print exactly, as a decimal if one ends and otherwise as in 1/3. A long bound is rounded outward to four digits. The end of a range drops its trailing zeros, as in `1.099..1.1`.
+- Without `--decimals`, pages and scores print exactly, as a decimal if one ends and otherwise as in 1/3. A long bound is rounded outward to four digits. The end of a range drops its trailing zeros, as in `1.099..1.1`.
+- With `--decimals`, a range whose digits can't be settled is the one that's printed without it, and the other value on its line is still rounded.
 - Exactly on a threshold, "the slope" is that of the branch that's taken there, even if the signal leaves that branch at once.
 - If a threshold is written in several places, a proof names the first in the file that the score uses. A copy isn't used if its two arms are the same, or if it's only in a part that's plainly constant, as in `0 * badge`. A step is written where its row is.
 - In a formula that has a logarithm or a root, a jump that can't be measured blames "a divisor", and adds "or the input of a logarithm or a root".

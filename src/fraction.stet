@@ -282,6 +282,17 @@ pub fn Fraction.ceiling(self) -> Fraction {
   @negated().floor().negated()
 }
 
+// The nearest decimal with this many places. A half goes away from zero.
+pub fn Fraction.to_places(self, places: Size) -> Fraction {
+  claim result.value().equals(@value().rounded(big.power(10, places)))
+
+  scale = Integer.from_int(10).pow(places)
+  scaled = @top().mul(scale)
+  Work.spend(2 * steps_to_multiply(scaled, @bottom()))
+  units = scaled.div_rounded(@bottom(), :half_up) else panic("a denominator isn't zero")
+  of_integers(units, scale)
+}
+
 pub fn Fraction.is_whole(self) -> Bool {
   claim if result { @value().bottom == 1 }
   claim if result { @number().is_whole() } by { number.is_whole(@value().top) }

@@ -30,6 +30,14 @@ pub spec fn Ratio.inverse(self) -> Ratio {
   }
 }
 
+// Rounds to a multiple of 1 / parts, by adding half of that to its size and dropping the rest.
+pub spec fn Ratio.rounded(self, parts: Int) -> Ratio {
+  require @is_number()
+
+  size = (2 * @top.abs() * parts + @bottom).floor_div(2 * @bottom)
+  Ratio { top: if @top < 0 { -size } else { size }, bottom: parts }
+}
+
 pub proof fn order_is_transitive(a: Ratio, b: Ratio, c: Ratio) {
   require a.is_number(), b.is_number(), c.is_number()
   claim if a.is_at_most(b) and b.is_at_most(c) { a.is_at_most(c) }

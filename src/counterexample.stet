@@ -4,7 +4,7 @@ import ./blame { Culprit }
 import ./estimates { Estimator, Reading }
 import ./formula { Direction, Formula, Page, Signal, Value, exact }
 import ./fraction { Fraction, one }
-import ./precision { digits_to_confirm, usual_digits }
+import ./precision { digits_after, digits_to_confirm, usual_digits }
 import ./region { power_of_ten_within }
 import ./search { Lead }
 import ./work
@@ -106,6 +106,14 @@ fn Checker.check(edit self, page: [Fraction], low: Fraction, high: Fraction) -> 
     },
     has_nearest_ends: scores.is_nearest,
   }
+}
+
+// Checks a page against the one that has a higher value of the signal.
+pub fn between(formula: Formula, signal: Size, lower: Page, high: Fraction) -> Counterexample? {
+  claim if result is some(found) { found.is_about(formula, signal) }
+
+  var checker = Checker { formula, signal, most_digits: digits_after(work.usual_effort) }
+  checker.check(lower, lower[signal], high)
 }
 
 // Two scores that are in the wrong order, and the cause if one was found.

@@ -13,6 +13,7 @@ data Options {
   file: cli.FileOrDash,   // the formula, or - for standard input
   full: Bool,             // list every part of each proof
   brief: Bool,            // print only the first line of each answer, and the summary
+  decimals: Places?,      // round each counterexample to N decimal places, or more if it needs them
   effort: Effort = 1000,  // how much work to do before giving up
 }
 
@@ -22,6 +23,7 @@ fn Options.detail(self) -> Detail {
   if @brief { :brief } else if @full { :full } else { :usual }
 }
 
+type Places = Int where 0 <= it <= 20
 type Effort = Int where it >= 1
 
 table Status  | exit_code: u8 {
@@ -76,7 +78,8 @@ fn main() -> u8 {
   }
 
   found = analysis.analyze(parsed, options.effort)
-  io.with_stdout(add => add(report.render(source, parsed, found, options.detail()))) catch e {
+  output = report.render(source, parsed, found, options.detail(), options.decimals)
+  io.with_stdout(add => add(output)) catch e {
     return io.report(Status.lost_output.exit_code, "rankproof: the report is incomplete: {e}")
   }
 

@@ -367,6 +367,58 @@ test "--brief prints the first line of each answer, and the summary" with scenar
   })
 }
 
+const cliff_formula = """
+  signal freshness: 0 to 1, increasing
+  signal links: whole 0 to 1000, increasing
+
+  let authority = links / (links + 50)
+  let recency = if freshness < 0.8 then freshness else 2 * freshness - 1
+  score = recency + authority
+
+  """
+
+test "--decimals takes a whole number from 0 to 20" with scenarios {
+  wrong = each("21", "-1", "2.5", "two", "99999999999999999999", "")
+  with_formula(cliff_formula, () => {
+    result = run_command("f --decimals {wrong}".trim())
+    expect result.exit_code == 2 and result.stdout == ""
+    expect result.stderr.lines()[0].contains("--decimals")
+    expect run_command("--help").stdout.contains("--decimals N")
+  })
+}
+
+test "--decimals makes no difference with --brief" with scenarios {
+  stdout =
+    "freshness: NOT increasing\nlinks: proved increasing\n1 proved, 1 reversed, 0 undecided\n"
+  with_formula(cliff_formula, () => {
+    expect run_command("--decimals 2 --brief f") == CommandResult { exit_code: 1, stdout }
+  })
+}
+
+test "nor to a proof, a doubt or a page that has no value" with scenarios {
+  score = each(
+    "x / 7",
+    "1 / (3 * x - 1)^2 * 0",
+    "0 * ln(abs(3 * x - 1))",
+    "x^5 / 5 - 4 * x^3 / 3 + 4 * x",
+  )
+  with_formula("signal x: 1/3 to 2, increasing score = {score}", () => {
+    expected = run_command("f --effort 3")
+    expect expected.stdout.contains(" 0 reversed")
+    expect run_command("f --effort 3 --decimals 0") == expected
+  })
+}
+
+test "--decimals rounds the pages" with scenarios {
+  with_formula(
+    "signal match: 0 to 1, increasing\nscore = if match < 2/3 then 6/7 else 0.2\n",
+    () => {
+      expect run_command("--decimals 3 f").stdout.lines()[1..3]
+        == ["  page A: match = 0.567", "  page B: match = 0.667"]
+    },
+  )
+}
+
 // The lines of the report that are about a jump.
 fn jump_lines(score: Str, effort: Int = 1000) -> List<Text> {
   formula = """

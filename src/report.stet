@@ -2,9 +2,11 @@
 import scan
 import ./analysis { Analysis, Doubt, Finding, Outcome }
 import ./counterexample { Counterexample }
+import ./decimals { Figures }
 import ./divisions { Hazard, Site }
 import ./formula { Formula, Page, Span }
 import ./wording { describe_range }
+import ./work { Pool }
 
 // How many of a proof's findings are listed, unless all are asked for.
 const findings_shown = 8
@@ -54,19 +56,40 @@ fn Source.excerpt(self, span: Span) -> Text {
 
 pub type Detail = brief | usual | full
 
-pub fn render(source: Source, formula: Formula, analysis: Analysis, detail: Detail) -> Text {
-  var report = Report { source, formula, detail }
-  if analysis.hazard is some(hazard) { report.add_hazard(hazard) }
-  for outcome in analysis.outcomes { report.add_outcome(outcome) }
+// Counterexamples are rounded to `places`, if it's given.
+pub fn render(
+  source: Source,
+  formula: Formula,
+  analysis: Analysis,
+  detail: Detail,
+  places: Size? = none,
+) -> Text {
   proved = analysis.outcomes.count(outcome => outcome.verdict is :proved(_))
   reversed = analysis.outcomes.count(outcome => outcome.verdict is :reversed(_))
+  var report = Report {
+    source,
+    formula,
+    detail,
+    places,
+    pool: decimals.pool_for(formula, reversed),
+  }
+
+  if analysis.hazard is some(hazard) { report.add_hazard(hazard) }
+  for outcome in analysis.outcomes { report.add_outcome(outcome) }
   report.add_heading(
     "{proved} proved, {reversed} reversed, {analysis.outcomes.size - proved - reversed} undecided"
   )
   report.text
 }
 
-type Report { source: Source, formula: read Formula, detail: Detail, text: Text = "" }
+type Report {
+  source: Source,
+  formula: read Formula,
+  detail: Detail,
+  places: Size?,
+  pool: Pool,  // The work for rounding.
+  text: Text = "",
+}
 
 fn Report.add_heading(edit self, line: Str) { @text.add("{line}\n") }
 
@@ -171,11 +194,11 @@ fn describe_conditions(conditions: [Text]) -> Text {
 }
 
 fn Report.add_counterexample(edit self, name: Str, found: Counterexample) {
-  (lower, higher) = (found.lower, found.higher)
-  @add("  page A: {@describe_page(lower.page)}")
-  @add("  page B: {@describe_page(higher.page)}")
-  order = if higher.score.is_below(lower.score) { "lower" } else { "higher" }
-  @add("  B has more {name}, but scores {order}: A = {lower.score}, B = {higher.score}")
+  Figures { lower, higher, scores, blamed } = @figures_for(found)
+  @add("  page A: {@describe_page(lower)}")
+  @add("  page B: {@describe_page(higher)}")
+  order = if found.higher.score.is_below(found.lower.score) { "lower" } else { "higher" }
+  @add("  B has more {name}, but scores {order}: A = {scores.from}, B = {scores.to}")
   culprit = found.culprit
   subject = if culprit.is_threshold {
     "crossing this threshold takes its branch"
@@ -183,7 +206,15 @@ fn Report.add_counterexample(edit self, name: Str, found: Counterexample) {
     "this goes"
   }
 
-  @add_located(culprit.span, "{subject} from {culprit.values.from} to {culprit.values.to}")
+  @add_located(culprit.span, "{subject} from {blamed.from} to {blamed.to}")
+}
+
+fn Report.figures_for(edit self, found: Counterexample) -> Figures {
+  if @places is some(places) and @detail != :brief {
+    @pool.run(() => decimals.rounded(@formula, found, places))
+  } else {
+    decimals.as_found(found)
+  }
 }
 
 fn Report.describe_page(self, page: Page) -> Text {

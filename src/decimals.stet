@@ -1,0 +1,51 @@
+// Rounds a counterexample's numbers for --decimals, but never so far that it stops being one.
+import ./amounts { Pair }
+import ./counterexample { Counterexample }
+import ./formula { Formula, Page }
+import ./work { Pool, Work }
+
+// No decimal is on a threshold such as 1/3, so pages only get this many more places.
+const most_extra_places = 20
+
+// The numbers that a report prints for a counterexample.
+pub data Figures { lower: Page, higher: Page, scores: Pair, blamed: Pair }
+
+pub fn as_found(found: Counterexample) -> Figures {
+  Figures {
+    lower: found.lower.page,
+    higher: found.higher.page,
+    scores: Pair { from: found.lower.score, to: found.higher.score },
+    blamed: found.culprit.values,
+  }
+}
+
+// The work for rounding this many counterexamples. It doesn't grow with the effort, since no amount
+// is enough for some.
+pub fn pool_for(formula: Formula, count: Size) -> Pool {
+  Pool(work.steps_for(work.usual_effort, formula.token_count) / 4, max(count, 1))
+}
+
+// One try can't take so much that the rest get none.
+inline fn attempt<T>(job: fn() -> T) -> T { work.within(Work.left() / 4, job) }
+
+pub fn rounded(formula: Formula, found: Counterexample, places: Size) -> Figures {
+  moved = work.within(Work.left() / 2, () => on_round_pages(formula, found, places))
+  Figures { ..as_found(found), lower: moved.lower.page, higher: moved.higher.page }
+}
+
+// Rounding may make two pages the same, or take one out of range or over a threshold. So they get
+// as few more places as leave them a counterexample, and otherwise stay exact.
+fn on_round_pages(formula: Formula, found: Counterexample, least: Size) -> Counterexample {
+  signal = found.signal
+  for places in least..=least + most_extra_places {
+    lower = found.lower.page.map(value => value.to_places(places))
+    high = found.higher.page[signal].to_places(places)
+    if lower == found.lower.page and high == found.higher.page[signal] { break }
+    if work.is_spent() { break }
+    if attempt(() => counterexample.between(formula, signal, lower, high)) is some(moved) {
+      return moved
+    }
+  }
+
+  found
+}

@@ -54,6 +54,12 @@ fn Amount.rounded(self, digits: Size) -> Amount {
   Amount { low: rounding.down(@low, digits), high: rounding.up(@high, digits) }
 }
 
+// The decimal that every number inside it rounds to, if there's just one.
+pub fn Amount.to_places(self, places: Size) -> Fraction? {
+  low = @low.to_places(places)
+  if @low == @high or @high.to_places(places) == low { low } else { none }
+}
+
 // Whether each number inside it has the same nearest decimals.
 fn Amount.is_settled(self, digits: Size) -> Bool {
   middle = @low.plus(@high).over(fraction.whole(2))
@@ -65,7 +71,7 @@ fn Amount.is_settled(self, digits: Size) -> Bool {
 // What something is worth on two pages. If it isn't the nearest, closer bounds may give other ends.
 pub data Pair { from: Amount, to: Amount, is_nearest: Bool = true }
 
-fn Pair.is_apart(self) -> Bool { @from.is_below(@to) or @to.is_below(@from) }
+pub fn Pair.is_apart(self) -> Bool { @from.is_below(@to) or @to.is_below(@from) }
 
 fn Pair.rounded(self, digits: Size) -> Pair {
   Pair { from: @from.rounded(digits), to: @to.rounded(digits) }

@@ -1,5 +1,5 @@
 // Rounds a counterexample's numbers for --decimals, but never so far that it stops being one.
-import ./amounts { Pair }
+import ./amounts { Amount, Pair }
 import ./counterexample { Counterexample }
 import ./formula { Formula, Page }
 import ./work { Pool, Work }
@@ -30,7 +30,13 @@ inline fn attempt<T>(job: fn() -> T) -> T { work.within(Work.left() / 4, job) }
 
 pub fn rounded(formula: Formula, found: Counterexample, places: Size) -> Figures {
   moved = work.within(Work.left() / 2, () => on_round_pages(formula, found, places))
-  Figures { ..as_found(found), lower: moved.lower.page, higher: moved.higher.page }
+  (scores, score_places) = work.within(Work.left() / 2, () => scores_apart(found, places))
+  var blamed = round_pair(found.culprit.values, places)
+  if score_places > places and not blamed.is_apart() {
+    blamed = round_pair(found.culprit.values, score_places)
+  }
+
+  Figures { lower: moved.lower.page, higher: moved.higher.page, scores, blamed }
 }
 
 // Rounding may make two pages the same, or take one out of range or over a threshold. So they get
@@ -48,4 +54,28 @@ fn on_round_pages(formula: Formula, found: Counterexample, least: Size) -> Count
   }
 
   found
+}
+
+// The scores get as few more places as show which is higher, and this returns how many they have.
+// If the work runs out first, they stay as they were found.
+fn scores_apart(found: Counterexample, least: Size) -> (Pair, Size) {
+  scores = as_found(found).scores
+  var places = least
+  loop {
+    shown = round_pair(scores, places)
+    if shown.is_apart() and shown.from.is_below(shown.to) == scores.from.is_below(scores.to) {
+      return (shown, places)
+    }
+
+    if work.is_spent() { return (scores, places) }
+    places += 1
+  }
+}
+
+fn round_pair(found: Pair, places: Size) -> Pair {
+  Pair { from: round(found.from, places), to: round(found.to, places) }
+}
+
+fn round(found: Amount, places: Size) -> Amount {
+  amounts.exactly(found.to_places(places) else return found)
 }

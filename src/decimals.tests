@@ -28,3 +28,27 @@ test "they stay exact if rounding always crosses a threshold, or leaves a range"
   expect figures("if x < 1/3 then 1 else 0", "7/30", "1/3", 2).pages() == "7/30, 0 and 1/3, 0"
   expect figures("y - x", "1", "2", 2, y: "2/3").pages() == "1, 2/3 and 2, 2/3"
 }
+
+fn Figures.values(self) -> Text {
+  "{@scores.from} to {@scores.to}, by {@blamed.from} to {@blamed.to}"
+}
+
+test "scores get as few more places as show which is higher" {
+  drop = "if x < 2 then 0.12349 else 0.1231"
+  expect figures(drop, "1", "2", each(0..=4)).values() == "0.1235 to 0.1231, by 0.1235 to 0.1231"
+  expect figures("if x < 2 then 0.151 else 0.149", "1", "2", each(0..=1)).values()
+    == "0.2 to 0.1, by 0.2 to 0.1"
+  expect figures("if x < 2 then 0.151 else 0.149", "1", "2", 2).values()
+    == "0.151 to 0.149, by 0.151 to 0.149"
+  expect "{figures("1/3 - x * 0.1^40", "1", "2", 20).scores.to}" == "0.{"3".repeat(39)}1"
+}
+
+test "the blamed values only get more if the scores do, and they'd otherwise look equal" {
+  expect figures("(10/3 - x) / 900", "1", "2", 1).values() == "0.003 to 0.001, by 2.3 to 1.3"
+  expect figures("900 * (0 - x / 700)", "1", "2", 1).values() == "-1.3 to -2.6, by 0 to 0"
+}
+
+test "scores stay exact if it's too much work to find the places that part them" {
+  scores = figures("1/3 - x * (0.1^100)^60", "0", "1", 2).scores
+  expect "{scores.from}" == "1/3" and scores.to.is_below(scores.from)
+}

@@ -409,14 +409,83 @@ test "nor to a proof, a doubt or a page that has no value" with scenarios {
   })
 }
 
-test "--decimals rounds the pages" with scenarios {
-  with_formula(
-    "signal match: 0 to 1, increasing\nscore = if match < 2/3 then 6/7 else 0.2\n",
-    () => {
-      expect run_command("--decimals 3 f").stdout.lines()[1..3]
-        == ["  page A: match = 0.567", "  page B: match = 0.667"]
-    },
-  )
+test "--decimals rounds a counterexample, and leaves a proof's bounds exact" with scenarios {
+  (places, a, b) = each((2, "1.61", "1.51"), (0, "1.6", "1.5"))
+  stdout = """
+    freshness: NOT increasing
+      page A: freshness = 0.7, links = 500
+      page B: freshness = 0.8, links = 500
+      B has more freshness, but scores lower: A = {a}, B = {b}
+      f:5:18: crossing this threshold takes its branch from 0.7 to 0.6
+        let recency = if freshness < 0.8 then freshness else 2 * freshness - 1
+                         ^^^^^^^^^^^^^^^
+
+    links: proved increasing
+      the change for a step of 1 is between 1/22029 and 1/51
+
+    1 proved, 1 reversed, 0 undecided
+
+    """
+  with_formula(cliff_formula, () => {
+    expect run_command("--decimals {places} f") == CommandResult { exit_code: 1, stdout }
+  })
+}
+
+test "--decimals rounds the pages, but not the line that's quoted" with scenarios {
+  formula = "signal match: 0 to 1, increasing\nscore = if match < 2/3 then 6/7 else 0.2\n"
+  stdout = """
+    match: NOT increasing
+      page A: match = 0.567
+      page B: match = 0.667
+      B has more match, but scores lower: A = 0.857, B = 0.2
+      f:2:12: crossing this threshold takes its branch from 0.857 to 0.2
+        score = if match < 2/3 then 6/7 else 0.2
+                   ^^^^^^^^^^^
+
+    0 proved, 1 reversed, 0 undecided
+
+    """
+  with_formula(formula, () => {
+    expect run_command("--decimals 3 f") == CommandResult { exit_code: 1, stdout }
+  })
+}
+
+test "a half is rounded away from zero, and zero has no sign" with scenarios {
+  formula = "signal age: whole 0 to 1, decreasing\nscore = if age == 0 then -1/8 else -1/300\n"
+  stdout = """
+    age: NOT decreasing
+      page A: age = 0
+      page B: age = 1
+      B has more age, but scores higher: A = -0.13, B = 0
+      f:2:12: crossing this threshold takes its branch from -0.13 to 0
+        score = if age == 0 then -1/8 else -1/300
+                   ^^^^^^^^
+
+    0 proved, 1 reversed, 0 undecided
+
+    """
+  with_formula(formula, () => {
+    expect run_command("--decimals 2 f") == CommandResult { exit_code: 1, stdout }
+  })
+}
+
+test "no places leaves whole numbers, with their own zeros" with scenarios {
+  formula = "signal links: whole 0 to 1, increasing\nscore = if links == 1 then 5/2 else 901/3\n"
+  stdout = """
+    links: NOT increasing
+      page A: links = 0
+      page B: links = 1
+      B has more links, but scores lower: A = 300, B = 3
+      f:2:12: crossing this threshold takes its branch from 300 to 3
+        score = if links == 1 then 5/2 else 901/3
+                   ^^^^^^^^^^
+
+    0 proved, 1 reversed, 0 undecided
+
+    """
+  with_formula(formula, () => {
+    expect run_command("--decimals 0 f") == CommandResult { exit_code: 1, stdout }
+  })
 }
 
 // The lines of the report that are about a jump.

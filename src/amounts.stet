@@ -33,7 +33,7 @@ pub Amount is Shown {
 pub fn exactly(value: Fraction) -> Amount { Amount { low: value, high: value } }
 
 // Returns none if it has no bounds.
-fn Amount.of(value: Value) -> Amount? {
+pub fn Amount.of(value: Value) -> Amount? {
   claim if result is some(amount) { amount.shows(value) }
 
   range = try value.range()

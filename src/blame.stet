@@ -5,7 +5,7 @@ import ./formula { Expression, Formula, NodeId, Span, Value }
 import ./fraction { Fraction }
 
 // What the expression or the threshold's branch is worth on the two pages.
-pub data Culprit { span: Span, is_threshold: Bool, values: Pair }
+pub data Culprit { node: NodeId, span: Span, is_threshold: Bool, values: Pair }
 
 // The values of each node on two pages.
 data Values { before: read Reading, after: read Reading }
@@ -37,7 +37,8 @@ fn Values.can_compare(self, ids: [NodeId]) -> Bool {
 }
 
 fn Values.culprit(self, id: NodeId, span: Span, is_threshold: Bool) -> Culprit? {
-  Culprit { span, is_threshold, values: try amounts.pair(@before.values[id], @after.values[id]) }
+  values = try amounts.pair(@before.values[id], @after.values[id])
+  Culprit { node: id, span, is_threshold, values }
 }
 
 // The operand that moved a node. It's contested if something else pulled the other way.

@@ -100,6 +100,7 @@ fn Checker.check(edit self, page: [Fraction], low: Fraction, high: Fraction) -> 
     lower: Scored { page: lower, score: scores.from },
     higher: Scored { page: higher, score: scores.to },
     culprit: culprit else Culprit {
+      node: @formula.score,
       span: @formula.nodes[@formula.score].span,
       is_threshold: false,
       values: scores,

@@ -1,7 +1,10 @@
 // Rounds a counterexample's numbers for --decimals, but never so far that it stops being one.
 import ./amounts { Amount, Pair }
 import ./counterexample { Counterexample }
-import ./formula { Formula, Page }
+import ./estimates { Estimator }
+import ./formula { Formula, NodeId, Page }
+import ./fraction { Fraction }
+import ./precision { usual_digits }
 import ./work { Pool, Work }
 
 // No decimal is on a threshold such as 1/3, so pages only get this many more places.
@@ -30,10 +33,11 @@ inline fn attempt<T>(job: fn() -> T) -> T { work.within(Work.left() / 4, job) }
 
 pub fn rounded(formula: Formula, found: Counterexample, places: Size) -> Figures {
   moved = work.within(Work.left() / 2, () => on_round_pages(formula, found, places))
-  (scores, score_places) = work.within(Work.left() / 2, () => scores_apart(found, places))
-  var blamed = round_pair(found.culprit.values, places)
+  (scores, score_places) = work.within(Work.left() / 2, () => scores_apart(formula, found, places))
+  culprit = found.culprit
+  var blamed = round_pair(formula, found, culprit.node, culprit.values, places)
   if score_places > places and not blamed.is_apart() {
-    blamed = round_pair(found.culprit.values, score_places)
+    blamed = round_pair(formula, found, culprit.node, culprit.values, score_places)
   }
 
   Figures { lower: moved.lower.page, higher: moved.higher.page, scores, blamed }
@@ -58,11 +62,11 @@ fn on_round_pages(formula: Formula, found: Counterexample, least: Size) -> Count
 
 // The scores get as few more places as show which is higher, and this returns how many they have.
 // If the work runs out first, they stay as they were found.
-fn scores_apart(found: Counterexample, least: Size) -> (Pair, Size) {
+fn scores_apart(formula: Formula, found: Counterexample, least: Size) -> (Pair, Size) {
   scores = as_found(found).scores
   var places = least
   loop {
-    shown = round_pair(scores, places)
+    shown = round_pair(formula, found, formula.score, scores, places)
     if shown.is_apart() and shown.from.is_below(shown.to) == scores.from.is_below(scores.to) {
       return (shown, places)
     }
@@ -72,10 +76,42 @@ fn scores_apart(found: Counterexample, least: Size) -> (Pair, Size) {
   }
 }
 
-fn round_pair(found: Pair, places: Size) -> Pair {
-  Pair { from: round(found.from, places), to: round(found.to, places) }
+// Rounds what a node is worth on each page.
+fn round_pair(
+  formula: Formula,
+  found: Counterexample,
+  node: NodeId,
+  known: Pair,
+  places: Size,
+) -> Pair {
+  Pair {
+    from: round(formula, found.lower.page, node, known.from, places),
+    to: round(formula, found.higher.page, node, known.to, places),
+  }
 }
 
-fn round(found: Amount, places: Size) -> Amount {
-  amounts.exactly(found.to_places(places) else return found)
+// A range stays if its digits can't be settled.
+fn round(formula: Formula, page: Page, node: NodeId, known: Amount, places: Size) -> Amount {
+  decimal = known.to_places(places) else attempt(() => settle(formula, page, node, places))
+  amounts.exactly(decimal else return known)
+}
+
+// Doubles the digits until all of a node's range rounds to one decimal. No number of them is enough
+// if it's exactly on a half, as ln(2) / ln(4) is.
+fn settle(formula: Formula, page: Page, node: NodeId, places: Size) -> Fraction? {
+  if work.is_spent() { return none }
+  estimator = Estimator(formula, [page])
+  var digits: Size = usual_digits
+  while not work.is_spent() {
+    if Amount.of(estimator.read(0, digits).values[node]) is some(range)
+        and range.to_places(places) is some(decimal) {
+      return decimal
+    }
+
+    // A range may be wide for some other reason, and then a reading spends nothing on its digits.
+    Work.spend(100 * digits)
+    digits *= 2
+  }
+
+  none
 }

@@ -4,7 +4,8 @@ import ./printed { read_number }
 // Rounds the counterexample in which x goes from one value to another.
 fn figures(score: Str, from: Str, to: Str, places: Size, y: Str = "0") -> Figures {
   parsed = parser.parse("signal x: 0 to 9, increasing signal y: 0 to 2/3, any score = {score}")
-  found = counterexample.between(parsed, 0, [read_number(from), read_number(y)], read_number(to))
+  page: Page = [read_number(from), read_number(y)]
+  found = work.within(100_000_000, () => counterexample.between(parsed, 0, page, read_number(to)))
     else panic("they're ranked the wrong way")
   var pool = pool_for(parsed, 1)
   pool.run(() => rounded(parsed, found, places))
@@ -51,4 +52,33 @@ test "the blamed values only get more if the scores do, and they'd otherwise loo
 test "scores stay exact if it's too much work to find the places that part them" {
   scores = figures("1/3 - x * (0.1^100)^60", "0", "1", 2).scores
   expect "{scores.from}" == "1/3" and scores.to.is_below(scores.from)
+}
+
+test "a range is rounded from its true value, however near that is to a half" {
+  expect figures("1 + 1 / ln(x)", "2", "3", 6).values()
+    == "2.442695 to 1.910239, by 1.442695 to 0.910239"
+  (sign, nearest) = each(("+", "0.13"), ("-", "0.12"))
+  expect "{figures("ln(2) / ln(256) {sign} 0.1^100 - x", "0", "1", 2).scores.from}" == nearest
+}
+
+test "a large value gets all of its digits, and a tiny one is zero" {
+  expect "{figures("-exp(50 * x)", "1", "2", 3).scores.to}"
+    == "-26881171418161354484126255515800135873611118.774"
+  expect "{figures("exp(-100000 * x)", "0", "1", 20).scores.to}" == "0"
+}
+
+test "a range that's exactly on a half stays, and the other value is still rounded" {
+  expect figures("ln(2) / ln(x^8)", "2", "3", 2).values()
+    == "0.1249..0.1251 to 0.08, by 0.1249..0.1251 to 0.08"
+  expect figures("ln(2) / ln(x^8)", "2", "3", 3).values() == "0.125 to 0.079, by 0.125 to 0.079"
+}
+
+test "scores that aren't fractions get more places too" {
+  scores = figures("if x == 1 then ln(2) else 0.69314718055994531", "0", "1", 2).scores
+  expect "{scores.from} {scores.to}" == "0.69314718055994531 0.693147180559945309"
+}
+
+test "a range that more digits don't narrow stays too" {
+  score = "sqrt(x) + min(((((7/9)^100)^100)^100)^100, 1) - 5 * x"
+  expect figures(score, "0", "1", 2).values() == "0..1 to -4..-3, by 0..1 to -4..-3"
 }

@@ -488,6 +488,51 @@ test "no places leaves whole numbers, with their own zeros" with scenarios {
   })
 }
 
+test "a range becomes one number" with scenarios {
+  (a, b) = ("1.44269504088896340736", "0.91023922662683739361")
+  stdout = """
+    links: NOT increasing
+      page A: links = 0
+      page B: links = 1
+      B has more links, but scores lower: A = {a}, B = {b}
+      f:2:9: this goes from {a} to {b}
+        score = 1 / ln(links + 2)
+                ^^^^^^^^^^^^^^^^^
+
+    0 proved, 1 reversed, 0 undecided
+
+    """
+  with_formula("signal links: whole 0 to 1, increasing\nscore = 1 / ln(links + 2)\n", () => {
+    expect run_command("--decimals 20 f") == CommandResult { exit_code: 1, stdout }
+  })
+}
+
+test "so does a negative one, beside a proof whose bounds have more places" with scenarios {
+  formula = """
+    signal points: whole 0 to 5000, increasing
+    signal hours: 0 to 720, decreasing
+    score = (points - 1) / (hours + 2)^1.8
+    """
+  stdout = """
+    points: proved increasing
+      the change for a step of 1 is between 0.000007155 and 0.2872
+
+    hours: NOT decreasing
+      page A: points = 0, hours = 0
+      page B: points = 0, hours = 10
+      B has more hours, but scores higher: A = -0.287175, B = -0.011415
+      f:3:25: this goes from 2 to 12
+        score = (points - 1) / (hours + 2)^1.8
+                                ^^^^^^^^^
+
+    1 proved, 1 reversed, 0 undecided
+
+    """
+  with_formula(formula, () => {
+    expect run_command("--decimals 6 f") == CommandResult { exit_code: 1, stdout }
+  })
+}
+
 // The lines of the report that are about a jump.
 fn jump_lines(score: Str, effort: Int = 1000) -> List<Text> {
   formula = """

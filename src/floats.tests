@@ -174,6 +174,23 @@ fn Trial.check_counterexample(self, section: Section) {
   }
 }
 
+// The rounded pages are ranked the wrong way too, and the rounded scores are the exact pages'.
+fn Trial.check_rounding(self, exact: Section, rounded: Section, places: Size) {
+  (of_a, of_b) = halves(halves(rounded.lines[2], "A = ").1, ", B = ")
+  @demand(ends_of(of_b).1.is_below(ends_of(of_a).0), "the wrong order")
+  for i, (low, high) in [ends_of(of_a), ends_of(of_b)] {
+    page = page_in(exact.lines[i])
+    score = @score_of(page) else continue
+    @demand(low == high, "one number", page)
+    @demand((float_of(low) - score).abs() <= 0.5 / 10.0.powi(places) + tolerance, "its score", page)
+  }
+
+  (a, b) = (page_in(rounded.lines[0]), page_in(rounded.lines[1]))
+  if @score_of(a) is some(from) and @score_of(b) is some(to) {
+    @demand(to < from + tolerance, "pages in the wrong order", b)
+  }
+}
+
 fn Trial.check_missing_value(self, section: Section) {
   page = page_in(section.lines[0])
   _ = @shape.at(page) catch _ { return }
@@ -195,13 +212,19 @@ fn check_formula(seed: Int, effort: Int, budget: Budget? = none) -> List<Text> {
   shape = random_shape(edit rng, 2 + rng.below(2))
   source = report.Source { name: "f", text: "{declarations}score = {shape.source()}" }
   parsed = parser.parse(source.text)
-  text = report.render(source, parsed, analysis.analyze(parsed, effort, budget), :usual)
+  (found, places) = (analysis.analyze(parsed, effort, budget), Size(seed % 6))
+  text = report.render(source, parsed, found, :usual)
+  rounded = printed.read_report(report.render(source, parsed, found, :usual, places)).sections
   (trial, sections) = (Trial { shape, grids, text }, printed.read_report(text).sections)
   is_in_doubt = sections[0].name == "score"
-  for section in sections {
+  for i, section in sections {
+    trial.demand(section.verdict == "NOT increasing" or rounded[i] == section, "no rounding")
     match section.verdict {
       "HAS NO VALUE" | "DIVIDES BY ZERO" => trial.check_missing_value(section)
-      "NOT increasing" => trial.check_counterexample(section)
+      "NOT increasing" => {
+        trial.check_counterexample(section)
+        trial.check_rounding(section, rounded[i], places)
+      }
       "proved increasing" => {
         trial.demand(not is_in_doubt, "no proof while the score is in doubt")
         trial.check_direction(if section.name == "x" { 0 } else { 1 })

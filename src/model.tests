@@ -153,7 +153,8 @@ fn Trial.check_proof(self, signal: Size, section: Section, lines: [List<Page>]) 
   }
 }
 
-fn Trial.check_counterexample(self, signal: Size, section: Section) {
+// Returns the two pages, and the two scores that are printed.
+fn Trial.check_pages(self, signal: Size, section: Section) -> (List<Page>, List<Fraction>) {
   a = read_page(@model, section.lines[0], "page A")
   b = read_page(@model, section.lines[1], "page B")
   for page in [a, b] { @check_is_allowed(page) }
@@ -163,8 +164,43 @@ fn Trial.check_counterexample(self, signal: Size, section: Section) {
   order = if direction > 0 { "lower" } else { "higher" }
   scores = halves(section.lines[2], "B has more {name}, but scores {order}: A = ").1
   (of_a, of_b) = halves(scores, ", B = ")
-  @demand(read_number(of_a) == @score_of(a) and read_number(of_b) == @score_of(b), "their scores")
   @demand(@score_of(b).minus(@score_of(a)).sign() == -direction, "the wrong order")
+  ([a, b], [read_number(of_a), read_number(of_b)])
+}
+
+fn Trial.check_counterexample(self, signal: Size, section: Section) {
+  (pages, scores) = @check_pages(signal, section)
+  @demand(scores == pages.map(page => @score_of(page)), "their scores")
+}
+
+fn nearest(values: [Fraction], places: Size) -> List<Fraction> {
+  scale = whole(10).power(places)
+  values.map(x => {
+    sign = whole(x.sign())
+    x.times(sign).times(scale).plus(ratio(1, 2)).floor().over(scale).times(sign)
+  })
+}
+
+fn Trial.is_reversed(self, signal: Size, pages: [Page]) -> Bool {
+  pages.all(page => every i in 0..page.size { @model.axes[i].allows(page[i]) })
+    and @model.score_of(pages[0]) is some(a)
+    and @model.score_of(pages[1]) is some(b)
+    and b.minus(a).sign() == -@model.axes[signal].direction
+}
+
+// The rounded counterexample is still one, and has no more places than that takes.
+fn Trial.check_rounding(self, signal: Size, exact: Section, rounded: Section, least: Size) {
+  (pages, scores) = @check_pages(signal, exact)
+  (shown_pages, shown_scores) = @check_pages(signal, rounded)
+  choices = List.filled_by(21, extra => pages.map(page => nearest(page, least + extra)))
+  @demand(
+    shown_pages == (choices.first_where(each => @is_reversed(signal, each)) else pages),
+    "the nearest pages",
+  )
+
+  var places = least
+  while nearest(scores[..1], places) == nearest(scores[1..], places) { places += 1 }
+  @demand(shown_scores == nearest(scores, places), "the nearest scores")
 }
 
 // A doubt points into the formula, and what it does say is true.
@@ -298,4 +334,39 @@ test "nearly every formula that has a score is decided" {
   (proved, reversed) = (tallies.sum(each => each.proved), tallies.sum(each => each.reversed))
   expect proved > 400 and reversed > 150
   expect tallies.sum(each => each.undecided) * 100 < proved + reversed
+}
+
+test "--decimals rounds each counterexample as far as it can, and changes nothing else" {
+  set_time_limit(240s)
+  var count = 0
+  for seed in 0..300 {
+    var rng = random.new(seed)
+    model = if seed % 2 == 0 {
+      samples.random_model(edit rng)
+    } else {
+      samples.random_junction(edit rng)
+    }
+
+    places: Size = pick(edit rng, [0, 0, 1, 2, 20])
+    source = report.Source { name: "f", text: model.source() }
+    parsed = parser.parse(source.text)
+    found = analysis.analyze(parsed, 10)
+    trial = Trial { model, text: report.render(source, parsed, found, :full, places) }
+    exact = printed.read_report(report.render(source, parsed, found, :full))
+    rounded = printed.read_report(trial.text)
+    expect rounded.summary == exact.summary and rounded.sections.size == exact.sections.size
+    for i, section in exact.sections {
+      if not section.verdict.starts_with("NOT") {
+        expect rounded.sections[i] == section
+        continue
+      }
+
+      signal =
+        trial.model.axes.find_where(axis => axis.name == section.name) else panic("it's declared")
+      trial.check_rounding(signal, section, rounded.sections[i], places)
+      count += 1
+    }
+  }
+
+  expect count > 100
 }

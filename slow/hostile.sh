@@ -1,6 +1,7 @@
 #!/bin/sh
 # Runs the built program, $PROGRAM, on files of up to 2,000 characters that each make one kind of
 # work grow as fast as it can. Every one has to get a report within about ten seconds.
+# --decimals only adds to the work, so they all have it.
 set -eu
 formula=$(mktemp)
 trap 'rm -f "$formula" "$formula.out"' EXIT
@@ -11,7 +12,7 @@ try() {
   printf '%s' "$2" > "$formula"
   [ "$(wc -c < "$formula")" -le 2000 ] || { echo "$1: the file is too long"; exit 1; }
   start=$(date +%s)
-  timeout 12 "$PROGRAM" --full "$formula" > "$formula.out" || true
+  timeout 12 "$PROGRAM" --full --decimals 2 "$formula" > "$formula.out" || true
   summary=$(tail -n 1 "$formula.out" | grep 'proved, .* reversed, .* undecided$') || summary=FAILED
   if grep -q '^flag: [^p]' "$formula.out"; then summary=FAILED; fi
   [ "$summary" != FAILED ] || failures=$((failures + 1))
@@ -96,5 +97,14 @@ try 'many ties' "$xn score=0$(repeat 45 '+(if x+n<@ then ln(@^2) else 2*ln(@))')
 try 'many calls to compare' "$xy score=x*(0$(repeat 75 '+ln(@+y)-ln(@+x*y)'))"
 try 'irrational thresholds' "$xy score=0$(repeat 45 '+(if ln(1+x*y)==@/9 then 1 else 0)')"
 try 'ties of signals' "$many $flag score=flag+$tie*(0$(repeat 30 '+s@^0.3'))"
+
+# Rounding: halves that no digits settle, scores that agree for long, and pages that can't be moved.
+bits=$(repeat 45 'signal s@:whole 0 to 1,decreasing ')
+sum="0$(repeat 45 '+s@')"
+try 'many halves' "$bits score=ln(2)/ln(256)+$sum"
+try 'many close scores' "$bits score=1/3+($sum)*(0.1^100)^50"
+try 'many wide ranges' "$bits score=exp(-exp(99))^0.000001+5*($sum)"
+try 'a half and a close score' "$n score=flag+ln(2)/ln(256)+x*(0.1^100)^3"
+try 'ties on rounder pages' "signal x:0 to 1,increasing score=if x<1/3 then ln(4) else if x==1/3 then 0 else 2*ln(2)"
 
 [ "$failures" = 0 ] || { echo "$failures failed"; exit 1; }

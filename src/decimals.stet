@@ -22,14 +22,19 @@ pub fn as_found(found: Counterexample) -> Figures {
   }
 }
 
-// The work for rounding this many counterexamples. It doesn't grow with the effort, since no amount
-// is enough for some.
-pub fn pool_for(formula: Formula, count: Size) -> Pool {
-  Pool(work.steps_for(work.usual_effort, formula.token_count) / 4, max(count, 1))
+// The work for rounding this many counterexamples.
+pub fn pool_for(formula: Formula, effort: Int, count: Size) -> Pool {
+  Pool(work.steps_for(effort, formula.token_count) / 2, max(count, 1))
 }
 
-// One try can't take so much that the rest get none.
-inline fn attempt<T>(job: fn() -> T) -> T { work.within(Work.left() / 4, job) }
+// One try can't take so much that the rest get none. A higher effort doesn't make it longer, since
+// some would never end.
+inline fn attempt<T>(formula: Formula, job: fn() -> T) -> T {
+  work.within(
+    min(Work.left() / 4, work.steps_for(work.usual_effort, formula.token_count) / 16),
+    job,
+  )
+}
 
 pub fn rounded(formula: Formula, found: Counterexample, places: Size) -> Figures {
   moved = work.within(Work.left() / 2, () => on_round_pages(formula, found, places))
@@ -52,7 +57,7 @@ fn on_round_pages(formula: Formula, found: Counterexample, least: Size) -> Count
     high = found.higher.page[signal].to_places(places)
     if lower == found.lower.page and high == found.higher.page[signal] { break }
     if work.is_spent() { break }
-    if attempt(() => counterexample.between(formula, signal, lower, high)) is some(moved) {
+    if attempt(formula, () => counterexample.between(formula, signal, lower, high)) is some(moved) {
       return moved
     }
   }
@@ -92,7 +97,7 @@ fn round_pair(
 
 // A range stays if its digits can't be settled.
 fn round(formula: Formula, page: Page, node: NodeId, known: Amount, places: Size) -> Amount {
-  decimal = known.to_places(places) else attempt(() => settle(formula, page, node, places))
+  decimal = known.to_places(places) else attempt(formula, () => settle(formula, page, node, places))
   amounts.exactly(decimal else return known)
 }
 
@@ -101,7 +106,7 @@ fn round(formula: Formula, page: Page, node: NodeId, known: Amount, places: Size
 fn settle(formula: Formula, page: Page, node: NodeId, places: Size) -> Fraction? {
   if work.is_spent() { return none }
   estimator = Estimator(formula, [page])
-  var digits: Size = usual_digits
+  var digits: Size = places + usual_digits
   while not work.is_spent() {
     if Amount.of(estimator.read(0, digits).values[node]) is some(range)
         and range.to_places(places) is some(decimal) {

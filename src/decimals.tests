@@ -7,7 +7,7 @@ fn figures(score: Str, from: Str, to: Str, places: Size, y: Str = "0") -> Figure
   page: Page = [read_number(from), read_number(y)]
   found = work.within(100_000_000, () => counterexample.between(parsed, 0, page, read_number(to)))
     else panic("they're ranked the wrong way")
-  var pool = pool_for(parsed, 1)
+  var pool = pool_for(parsed, effort: 1, count: 1)
   pool.run(() => rounded(parsed, found, places))
 }
 

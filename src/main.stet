@@ -78,7 +78,7 @@ fn main() -> u8 {
   }
 
   found = analysis.analyze(parsed, options.effort)
-  output = report.render(source, parsed, found, options.detail(), options.decimals)
+  output = report.render(source, parsed, found, options.detail(), options.decimals, options.effort)
   io.with_stdout(add => add(output)) catch e {
     return io.report(Status.lost_output.exit_code, "rankproof: the report is incomplete: {e}")
   }

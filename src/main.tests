@@ -533,6 +533,14 @@ test "so does a negative one, beside a proof whose bounds have more places" with
   })
 }
 
+test "digits that can't be settled stay a range, at any effort" with scenarios {
+  effort = each(1, Int.max_value())
+  with_formula("signal x: whole 2 to 3, increasing score = ln(2) / ln(x^8)", () => {
+    result = run_command("--decimals 2 --effort {effort} f")
+    expect result.exit_code == 1 and result.stdout.contains("A = 0.1249..0.1251, B = 0.08\n")
+  })
+}
+
 // The lines of the report that are about a jump.
 fn jump_lines(score: Str, effort: Int = 1000) -> List<Text> {
   formula = """

@@ -56,13 +56,14 @@ fn Source.excerpt(self, span: Span) -> Text {
 
 pub type Detail = brief | usual | full
 
-// Counterexamples are rounded to `places`, if it's given.
+// Counterexamples are rounded to `places`, if it's given, and `effort` limits the work for that.
 pub fn render(
   source: Source,
   formula: Formula,
   analysis: Analysis,
   detail: Detail,
   places: Size? = none,
+  effort: Int = work.usual_effort,
 ) -> Text {
   proved = analysis.outcomes.count(outcome => outcome.verdict is :proved(_))
   reversed = analysis.outcomes.count(outcome => outcome.verdict is :reversed(_))
@@ -71,7 +72,7 @@ pub fn render(
     formula,
     detail,
     places,
-    pool: decimals.pool_for(formula, reversed),
+    pool: decimals.pool_for(formula, effort, reversed),
   }
 
   if analysis.hazard is some(hazard) { report.add_hazard(hazard) }

@@ -2,9 +2,10 @@
 # Runs the built program on formulas that are as deep as it allows, or far larger than real ones.
 set -eu
 
-# Checks the last line of the report on the file `formula`. A run that never ends is stopped.
+# Checks the last line of the report on the file `formula`, with the options in $3. A run that
+# never ends is stopped.
 expect_summary() {
-  timeout 90 "$PROGRAM" formula > out 2>&1 || true
+  timeout 90 "$PROGRAM" ${3:-} formula > out 2>&1 || true
   [ "$(tail -n 1 out)" = "$2" ] || { echo "$1: expected '$2', but got: $(tail -n 5 out)"; exit 1; }
 }
 
@@ -43,6 +44,13 @@ expect_summary 'a tower of powers' '1 proved, 0 reversed, 1 undecided'
 
 { echo "$signals score = x"; repeat 1000 '+ ln(%d + x * n) - exp(-x / %d) + (x + n)^0.%d\n'; } > formula
 expect_summary 'three thousand calls' '2 proved, 0 reversed, 0 undecided'
+
+{ repeat 200 'signal s%d: 0 to 1/3, decreasing\n'; echo 'score = 0'; repeat 200 '+ ln(%d + s%d)\n'; } > formula
+expect_summary 'two hundred counterexamples' '0 proved, 200 reversed, 0 undecided' '--decimals 20'
+
+# The default effort only settles most of their digits.
+expect_summary 'and more effort' '0 proved, 200 reversed, 0 undecided' '--decimals 20 --effort 3000'
+if grep -E '(page [AB]|scores|goes).*[0-9](\.\.|/)' out; then echo 'expected only decimals'; exit 1; fi
 
 # The two chains are equal where they meet, which is only seen by comparing them link by link.
 chains() {

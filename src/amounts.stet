@@ -1,7 +1,9 @@
 // Numbers as a counterexample shows them: a fraction, or else a range that holds the true value.
+import big
 import ./formula { Value }
 import ./fraction { Fraction }
 import ./number { Number }
+import ./ratio { Ratio }
 import ./rounding
 import ./work
 
@@ -56,6 +58,17 @@ fn Amount.rounded(self, digits: Size) -> Amount {
 
 // The decimal that every number inside it rounds to, if there's just one.
 pub fn Amount.to_places(self, places: Size) -> Fraction? {
+  claim if result is some(decimal) {
+    every x: Ratio {
+      if x.is_number() and @low.value().is_at_most(x) and x.is_at_most(@high.value()) {
+        decimal.value().equals(x.rounded(big.power(10, places)))
+      }
+    }
+  } by {
+    ratio.rounding_keeps_order(@low.value(), x, big.power(10, places))
+    ratio.rounding_keeps_order(x, @high.value(), big.power(10, places))
+  }
+
   low = @low.to_places(places)
   if @low == @high or @high.to_places(places) == low { low } else { none }
 }

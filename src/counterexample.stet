@@ -50,7 +50,7 @@ pub spec fn Counterexample.is_about(self, formula: Formula, signal: Size) -> Boo
 
 spec fn is_less(a: Fraction, b: Fraction) -> Bool { a.number().is_below(b.number()) }
 
-spec fn is_under(a: Amount, b: Amount) -> Bool { is_less(a.high, b.low) }
+pub spec fn is_under(a: Amount, b: Amount) -> Bool { is_less(a.high, b.low) }
 
 spec fn is_against(direction: Direction, from: Amount, to: Amount) -> Bool {
   if direction == :increasing { is_under(to, from) } else { is_under(from, to) }

@@ -1,6 +1,6 @@
 // Rounds a counterexample's numbers for --decimals, but never so far that it stops being one.
 import ./amounts { Amount, Pair }
-import ./counterexample { Counterexample }
+import ./counterexample { Counterexample, is_under }
 import ./estimates { Estimator }
 import ./formula { Formula, NodeId, Page }
 import ./fraction { Fraction }
@@ -36,7 +36,27 @@ inline fn attempt<T>(formula: Formula, job: fn() -> T) -> T {
   )
 }
 
+spec fn keeps_order(found: Counterexample, shown: Pair) -> Bool {
+  if is_under(found.lower.score, found.higher.score) {
+    is_under(shown.from, shown.to)
+  } else {
+    is_under(shown.to, shown.from)
+  }
+}
+
 pub fn rounded(formula: Formula, found: Counterexample, places: Size) -> Figures {
+  // However few places are asked for, the pages that are printed are those of a counterexample.
+  claim if found.is_about(formula, found.signal) {
+    any real: Counterexample {
+      real.is_about(formula, found.signal)
+        and result.lower == real.lower.page
+        and result.higher == real.higher.page
+    }
+  }
+
+  // And the scores that are printed are strictly in the order of the true ones.
+  claim keeps_order(found, result.scores)
+
   moved = work.within(Work.left() / 2, () => on_round_pages(formula, found, places))
   (scores, score_places) = work.within(Work.left() / 2, () => scores_apart(formula, found, places))
   culprit = found.culprit
@@ -51,6 +71,8 @@ pub fn rounded(formula: Formula, found: Counterexample, places: Size) -> Figures
 // Rounding may make two pages the same, or take one out of range or over a threshold. So they get
 // as few more places as leave them a counterexample, and otherwise stay exact.
 fn on_round_pages(formula: Formula, found: Counterexample, least: Size) -> Counterexample {
+  claim if found.is_about(formula, found.signal) { result.is_about(formula, found.signal) }
+
   signal = found.signal
   for places in least..=least + most_extra_places {
     lower = found.lower.page.map(value => value.to_places(places))
@@ -68,6 +90,8 @@ fn on_round_pages(formula: Formula, found: Counterexample, least: Size) -> Count
 // The scores get as few more places as show which is higher, and this returns how many they have.
 // If the work runs out first, they stay as they were found.
 fn scores_apart(formula: Formula, found: Counterexample, least: Size) -> (Pair, Size) {
+  claim keeps_order(found, result.0)
+
   scores = as_found(found).scores
   var places = least
   loop {

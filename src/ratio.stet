@@ -42,3 +42,20 @@ pub proof fn order_is_transitive(a: Ratio, b: Ratio, c: Ratio) {
   require a.is_number(), b.is_number(), c.is_number()
   claim if a.is_at_most(b) and b.is_at_most(c) { a.is_at_most(c) }
 }
+
+pub proof fn rounding_keeps_order(a: Ratio, b: Ratio, parts: Int) {
+  require a.is_number(), b.is_number(), parts > 0
+  claim if a.is_at_most(b) { a.rounded(parts).top <= b.rounded(parts).top }
+
+  x = Ratio { top: 2 * a.top.abs() * parts + a.bottom, bottom: 2 * a.bottom }
+  y = Ratio { top: 2 * b.top.abs() * parts + b.bottom, bottom: 2 * b.bottom }
+  if a.is_at_most(b) and a.top >= 0 { floor_keeps_order(x, y) }
+  if a.is_at_most(b) and b.top < 0 { floor_keeps_order(y, x) }
+}
+
+proof fn floor_keeps_order(a: Ratio, b: Ratio) {
+  require a.is_number(), b.is_number(), a.is_at_most(b)
+  claim a.top.floor_div(a.bottom) <= b.top.floor_div(b.bottom)
+
+  order_is_transitive(Ratio { top: a.top.floor_div(a.bottom), bottom: 1 }, a, b)
+}

@@ -31,7 +31,8 @@ Build it with `stet build -o tmp/rankproof`. Here is examples/cliff.rank, whose 
 examples/news.rank is a larger formula in which every signal is proved. Pass `-` to read standard
 input, `--full` to list all of a long proof, and `--effort N` to allow more or less work (1000 by
 default). For scripts, `--brief` prints only the first line of each answer and then the summary, with no
-blank lines. It overrides `--full`, and changes no verdict or exit code.
+blank lines. It overrides `--full`, and changes no verdict or exit code. `--decimals N` writes counterexamples in
+plain decimals, as described below.
 
 | Exit code | Meaning |
 |-|-|
@@ -40,6 +41,28 @@ blank lines. It overrides `--full`, and changes no verdict or exit code.
 | 2 | The formula or the command line is wrong, or the file can't be read. |
 | 3 | Nothing was refuted, but something is undecided. |
 | 4 | The report couldn't be written. |
+
+## Counterexamples in plain decimals
+
+`--decimals N`, where N is from 0 to 20, rounds a counterexample's pages, its two scores and the blamed expression's two
+values to N places. With `--decimals 2`, the scores above are `A = 1.61, B = 1.51`. The rest of the report, the verdicts
+and the exit code don't change, and with `--brief` it makes no difference.
+
+- Each number is rounded to the nearest, with halves away from zero and no trailing zeros. So -0.125 is `-0.13`, `500`
+  stays as it is, and -1/300 is `0`.
+- A logarithm, a root or an exponential is rounded from its true value, so 1 / ln(2) is `1.442695` at six places. It stays
+  a range if its digits can't be settled, because it's exactly on a half, as `ln(2) / ln(4)` is at 0 places, or because the
+  work ran out.
+- The scores and the blamed values are those of the exact pages. Working the formula out on the rounded pages may give
+  other numbers, but ranks them the wrong way too.
+
+What's printed is always a counterexample, so some get more than N places:
+
+- **Pages** get as few more as keep them in range, different and ranked the wrong way. If 20 more don't do that, as for a
+  page on the threshold of `x < 1/3`, or if the work runs out, both stay exact.
+- **Scores** get as few more as show which is higher, so with `--decimals 0` those above are `A = 1.6, B = 1.5`. If the work
+  runs out first, they print as they do without the option. The blamed values get as many places as the scores if they'd
+  otherwise look equal.
 
 ## Formulas
 
@@ -77,7 +100,7 @@ isn't whole. These are treated just like a division by zero, with the same guard
 `if clicks > 0 then ln(clicks) else 0`, the same exit codes, and no proofs while one is in doubt. The report marks the
 whole call or power, and says `HAS NO VALUE` with a page, or `UNDECIDED whether it has a value`.
 
-**Counterexamples.** Pages are still exact fractions. A score, or a blamed expression's value, that isn't known to be a
+**Counterexamples.** Pages are still exact fractions. Without `--decimals`, a score, or a blamed expression's value, that isn't known to be a
 fraction prints as a range that holds it, such as `1.442..1.443`. Its ends are the nearest decimals with four
 significant digits, or with as few more as keep that line's two values from overlapping or touching. Where the nearest
 can't be settled, the range is wider. Two pages are only shown if these ends put them in the wrong order, and a drop
@@ -132,6 +155,7 @@ limits all of the work instead, and a higher effort allows more of each kind:
 - **The length of exact numbers.** One isn't worked out if that would take much of the work that's left.
 - **The digits of logarithms, roots and exponentials.** They start at 12. At the default, a bound may get 384, and a pair
   of pages a few thousand.
+- **Rounding for `--decimals`.** It has its own work, so it takes none from a verdict.
 
 Where the work runs out, that signal or division is undecided, and the other signals still get their own answers. If
 long numbers stopped it, as they do for `(((x^100)^100)^100)^100`, the doubt marks the score's whole expression with
@@ -178,6 +202,15 @@ works out an expression for each jump.
   src/functions.stet, src/calls.stet, src/estimates.stet), that no page without a value is missed, that a page that's
   said to have none has none, and so that a signal that's called proved never moves the score the wrong way, even by
   steps. The search and the algebra are the proved ones, but their claims say nothing of a part that has a call in it.
+
+**With `--decimals`:**
+
+- Proved: the rounded pages are those of a counterexample for the same signal, in the sense above for that kind of formula,
+  and the rounded scores are strictly in the order of the ones that were found. Both are checked each time. Rounding a
+  fraction gives the nearest decimal, with halves away from zero. A range only becomes a decimal if every fraction in it
+  rounds to that one.
+- Only tested: that each number is rounded from the right value and has no more places than it needs, that digits are
+  nearly always settled, and that nothing else in the report changes.
 
 **Also only tested:**
 

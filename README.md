@@ -100,11 +100,11 @@ isn't whole. These are treated just like a division by zero, with the same guard
 `if clicks > 0 then ln(clicks) else 0`, the same exit codes, and no proofs while one is in doubt. The report marks the
 whole call or power, and says `HAS NO VALUE` with a page, or `UNDECIDED whether it has a value`.
 
-**Counterexamples.** Pages are still exact fractions. Without `--decimals`, a score, or a blamed expression's value, that isn't known to be a
-fraction prints as a range that holds it, such as `1.442..1.443`. Its ends are the nearest decimals with four
-significant digits, or with as few more as keep that line's two values from overlapping or touching. Where the nearest
-can't be settled, the range is wider. Two pages are only shown if these ends put them in the wrong order, and a drop
-that's too small for floating point still counts.
+**Counterexamples.** Pages are still exact fractions. Without `--decimals`, a score, or a blamed expression's value,
+that isn't known to be a fraction prints as a range that holds it, such as `1.442..1.443`. Its ends are the nearest
+decimals with four significant digits, or with as few more as keep that line's two values from overlapping or touching.
+Where the nearest can't be settled, the range is wider. Two pages are only shown if these ends put them in the wrong
+order, and a drop that's too small for floating point still counts.
 
 **What may stay undecided:**
 

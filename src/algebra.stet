@@ -343,7 +343,6 @@ fn Form.bounds_around(self, center: Fraction, ranges: Map<Atom, Interval>) -> In
       }
     }
   } by {
-    prove distance.is_worth(x.minus(center.number()), w)
     number.divides(x.minus(center.number()), distance.bottom.worth(w))
     number.cancels(x, center.number())
   }

@@ -377,6 +377,7 @@ fn Study.check_jumps(
   copies = thresholds.used_copies(@formula, lowered)
   var verdict = slopes, measured = Set<Span>(), mixed = Set<Span>()
   for i, crossing in crossings {
+    // A proof only survives while every crossing so far is harmless.
     invariant if verdict is :proved(_) {
       has_right_slopes
         and every j in 0..i { @crosses_harmlessly(lowered, crossings[..=j], Move.all) }

@@ -82,11 +82,6 @@ pub fn Bounds.within(terms: Terms, region: Region) -> Bounds? {
   }
 
   tests = region.assumptions.keys().sorted()
-  prove every w: World {
-    if region.has(w) {
-      every test in tests { w.defines(test) }
-    }
-  }
 
   slanted = tests.filter(test => as_cut(terms, test) is none)
   for pass in 0..=narrowing_passes {

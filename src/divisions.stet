@@ -100,14 +100,8 @@ fn check_division(formula: Formula, lowered: Lowered, division: NodeId, effort: 
       } by {
         w = world_of(formula, lowered, scratch.terms, page, false)
         total = world_of(formula, lowered, scratch.terms, page, true)
-        prove every i: Size { total.at(i) == w.at(i) } by {
-          world.is_at_its_point(w, page.values)
-          world.is_at_its_point(total, page.values)
-        }
 
-        prove is_risk(formula, formula.score, division, risk, page, total)
         prove w.of(question.goal) == total.of(risk)
-        search.answer_on(question, scratch.terms, w)
       }
 
       none
@@ -131,8 +125,6 @@ fn risk_of_fault(edit terms: Terms, fault: Fault, input: TermId) -> TermId {
         and risk.is_at_most(number.zero())
         and (x != number.zero() or not fault.if_zero or risk.is_below(number.zero()))
     }
-  } by {
-    number.wholes(1, 0)
   }
 
   occurs = terms.constant(one.negated())

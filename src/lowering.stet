@@ -199,7 +199,6 @@ fn slope_limits(curve: Curve) -> (Fraction, Fraction) {
   points = curve.points
   var least = fraction.zero, greatest = fraction.zero
   for i in 1..points.size {
-    invariant number.zero().is_between(least.number(), greatest.number())
     invariant every j in 1..i {
       slope_of_line(points[j - 1], points[j]).is_between(least.number(), greatest.number())
     }

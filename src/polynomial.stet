@@ -371,7 +371,6 @@ fn monomial_bounds(
 
   var product = interval.exactly(coefficient), start = 0
   for end in 1..monomial.size + 1 {
-    invariant end <= monomial.size or start == monomial.size
     invariant every w: World {
       if are_within(ranges, w) {
         product.has(coefficient.number().times(product_of(monomial[..start], w)))

@@ -39,16 +39,11 @@ pub fn power_of_ten_within(limit: Fraction) -> Fraction {
   var power = (if digits < 0 { ten.inverse() } else { ten }).power(digits.abs())
   proof {
     number.wholes(10, 0)
-    number.inverse_sign(ten.number())
     base = if digits < 0 { ten.number().inverse() } else { ten.number() }
     number.powers_keep_order(base, base, digits.abs())
-    number.power_signs(base, digits.abs())
   }
 
-  while power.is_below(limit) {
-    proof number.scaling_keeps_order(power.number(), number.zero(), ten.number())
-    power = power.times(ten)
-  }
+  while power.is_below(limit) { power = power.times(ten) }
 
   while limit.is_below(power) {
     proof number.quotient_is_positive(power.number(), ten.number())

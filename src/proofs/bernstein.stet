@@ -115,7 +115,6 @@ proof fn position_of(x: Number, low: Number, high: Number) {
   number.cancels(x, low)
   number.divides(offset, width)
   number.adding_keeps_order(x, high, low.negated())
-  number.wholes(0, 1)
   number.scaling_keeps_order(number.zero(), t, width)
   number.scaling_keeps_order(t, number.one(), width)
 }
@@ -287,6 +286,8 @@ proof fn next_round(
 
   // The two that are mixed each have a share at the top, one at the bottom and one at the value.
   prove partway(parts, rounds, i, low, high, t, w) == a0.plus(b0).plus(c0)
+
+  // The second has the same three shares.
   prove partway(parts, rounds, i + 1, low, high, t, w) == a1.plus(b1).plus(c1)
 
   prove partway(parts, rounds + 1, i, low, high, t, w)

@@ -54,13 +54,6 @@ proof fn one_more_node(values: [TermId], value: TermId, given: Formula, w: World
   require worth_in(expression, values, given, w) is not some(x) or w.of(value) == x
 
   claim follows(values + [value], given, w)
-
-  prove every page: ExactPage {
-    if w.is_at(page.values) { has_worths(values + [value], given, page, w) }
-  } by {
-    prove given.worth_of(expression, values.size, page) is not some(x)
-      or worth_in(expression, values, given, w) == x
-  }
 }
 
 // What `bend_at` is worth, when its two sides are x and y.

@@ -139,7 +139,6 @@ pub proof fn negation(a: Number) {
   spell_sum(a, r, a.negated(), r.negated())
   spell_product(a, r, one().negated(), unit.negated())
   signs(a, r)
-  signs(a.negated(), r.negated())
   signs(a.minus(a), r.plus(r.negated()))
   compare(a.negated().negated(), r, a, r)
   compare(a.times(one().negated()), r.times(unit.negated()), a.negated(), r.negated())
@@ -421,7 +420,6 @@ pub proof fn whole_gap_below(x: Number, a: Number) {
   is_whole(x.floor())
   is_whole(-x.floor())
   whole_gap(x.negated(), a.negated())
-  negation(x)
   negation_spreads(x, a)
   negation_spreads(floor, one())
   negation_spreads(floor, x.negated())

@@ -166,7 +166,8 @@ long numbers stopped it, as they do for `(((x^100)^100)^100)^100`, the doubt mar
 These are proved for every formula that has no logarithm, root or exponential, and every page of fractions in its
 ranges, whether or not it's taken in layers and wherever the work runs out. They start from the formula as it was
 parsed, whose meaning is in src/meaning.stet, and stop at the verdicts, before they're printed. They don't say that
-a run finishes, or that it ever finds a proof or a counterexample.
+a run finishes, or that it ever finds a proof or a counterexample. Here and below, a power whose exponent isn't whole,
+such as `x^1.8`, counts as a root.
 
 - **A whole signal whose proof lists "the change for a step of 1" never moves the score the wrong way,** between any
   two of its values, whatever thresholds lie between them.
@@ -194,23 +195,26 @@ works out an expression for each jump.
 
 **Less is proved of a formula that has a logarithm, a root or an exponential,** since the proofs only know fractions.
 
-- Proved: the points above on which signals get a verdict and on the exit code. Nothing is called proved while the report
-  has a doubt about a value. A counterexample's pages are in range and differ only in its signal, and the ends that it
-  shows for their scores are strictly in the wrong order, which is checked as each one is made. Rounding a range for a
-  counterexample only widens it. Each multiplication and division in a series rounds in the direction of its bound.
-- Only tested: that a range holds the true value, which takes the series and what's left of them (src/series.stet,
-  src/functions.stet, src/calls.stet, src/estimates.stet), that no page without a value is missed, that a page that's
-  said to have none has none, and so that a signal that's called proved never moves the score the wrong way, even by
-  steps. The search and the algebra are the proved ones, but their claims say nothing of a part that has a call in it.
+- Proved: each signal that has a direction gets one verdict, the exit code is chosen as above, and nothing is called proved
+  while the report has a doubt about a value.
+- Proved, and checked as each one is made: a counterexample's pages are in range and differ only in its signal, and the
+  ranges shown for their scores are strictly in the wrong order.
+- Only tested: that a range holds the true value, and so that those two pages really are ranked the wrong way. Just the
+  rounding in that is proved: shortening a range only widens it, and each multiplication and division in a series rounds
+  the way it's asked to. The rest is in src/series.stet, src/functions.stet, src/calls.stet and src/estimates.stet.
+- Only tested: that a signal that's called proved never moves the score the wrong way, even a whole one.
+- Only tested: that no page without a value is missed, and that a page that's said to have none has none.
 
 **With `--decimals`:**
 
-- Proved: the rounded pages are those of a counterexample for the same signal, in the sense above for that kind of formula,
-  and the rounded scores are strictly in the order of the ones that were found. Both are checked each time. Rounding a
-  fraction gives the nearest decimal, with halves away from zero. A range only becomes a decimal if every fraction in it
-  rounds to that one.
+- Proved, and checked each time: the rounded pages are in range, differ only in the signal, and are still ranked the wrong
+  way. With a logarithm, a root or an exponential, that ranking rests on ranges, as above.
+- Proved, and checked each time: the two printed scores are strictly in the wrong order. They're the scores of the pages
+  before rounding. The rounded pages may score quite differently, and may not even reach the blamed expression.
+- Proved: rounding a fraction gives the nearest decimal, with halves away from zero. A range only becomes a decimal if
+  every fraction in it rounds to that one.
 - Only tested: that each number is rounded from the right value and has no more places than it needs, that digits are
-  nearly always settled, and that nothing else in the report changes.
+  nearly always settled, and that the verdicts, the exit code and the rest of the report don't change.
 
 **Also only tested:**
 
@@ -218,15 +222,16 @@ works out an expression for each jump.
 - The printed report, which includes that each bound holds on the pages that its `where` names, and the exit codes
   that `main` returns.
 - That a page that divides by zero is in range, that a signal with one value is proved, the choice of which
-  expression or copy of a threshold to name, and that most formulas are decided, including those in layers.
+  expression or copy of a threshold to name, the two values shown for a blamed expression, and that most formulas are
+  decided, including those in layers.
 - That a run ends, and how soon. slow/hostile.sh times the worst short files that are known, and isn't run by
   `stet test`. Run it as `PROGRAM=tmp/rankproof slow/hostile.sh` after any change to how work is counted.
 
 The tests have hand-written traps, and check printed reports on random formulas against a separate evaluator
 (src/model.tests). The formulas use the whole language, with up to four signals, and the pages are aimed at their
 thresholds. The check covers each verdict, page and score, and each bound on a slope, a step or a jump. A `where`
-that's too long to print is only partly checked. Random formulas that have calls are checked against floating point
-(src/floats.tests), for their verdicts, pages and scores but not their bounds. The series are checked against known digits
-and a plain sum of fractions.
+that's too long to print is only partly checked. Random formulas that have logarithms, roots or exponentials are
+checked against floating point (src/floats.tests), for their verdicts, pages and scores but not their bounds. The series
+are checked against known digits and a plain sum of fractions.
 
 The claims on `analyze` in src/analysis.stet are the place to start reading. The lemmas are in src/proofs/.

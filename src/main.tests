@@ -450,6 +450,67 @@ test "--decimals rounds the pages, but not the line that's quoted" with scenario
   })
 }
 
+test "--decimals scores and blames the pages that it prints" with scenarios {
+  formula = """
+    signal match: 0 to 1, increasing
+    signal ctr: 0 to 0.008, any
+    score = if ctr > 0 then 5 - match else 1 / (1 + match)
+    """
+  stdout = """
+    match: NOT increasing
+      page A: match = 0.5, ctr = 0
+      page B: match = 0.6, ctr = 0
+      B has more match, but scores lower: A = 0.67, B = 0.63
+      f:3:40: this goes from 0.67 to 0.63
+        score = if ctr > 0 then 5 - match else 1 / (1 + match)
+                                               ^^^^^^^^^^^^^^^
+
+    0 proved, 1 reversed, 0 undecided
+
+    """
+  with_formula(formula, () => {
+    expect run_command("--decimals 2 f") == CommandResult { exit_code: 1, stdout }
+  })
+}
+
+test "so a steep score moves with its rounded page" with scenarios {
+  formula = "signal x: 0 to 1, increasing\nscore = if x < 2/3 then 1000 * x else 100 * x\n"
+  stdout = """
+    x: NOT increasing
+      page A: x = 0.57
+      page B: x = 0.67
+      B has more x, but scores lower: A = 570, B = 67
+      f:2:12: crossing this threshold takes its branch from 570 to 67
+        score = if x < 2/3 then 1000 * x else 100 * x
+                   ^^^^^^^
+
+    0 proved, 1 reversed, 0 undecided
+
+    """
+  with_formula(formula, () => {
+    expect run_command("--decimals 2 f") == CommandResult { exit_code: 1, stdout }
+  })
+}
+
+test "the blamed values are kept apart, whatever places the scores get" with scenarios {
+  formula = "signal x: 0 to 1, increasing\nscore = 1000 * (if x < 0.5 then 0.0042 else 0.0011)\n"
+  stdout = """
+    x: NOT increasing
+      page A: x = 0.4
+      page B: x = 0.5
+      B has more x, but scores lower: A = 4.2, B = 1.1
+      f:2:20: crossing this threshold takes its branch from 0.004 to 0.001
+        score = 1000 * (if x < 0.5 then 0.0042 else 0.0011)
+                           ^^^^^^^
+
+    0 proved, 1 reversed, 0 undecided
+
+    """
+  with_formula(formula, () => {
+    expect run_command("--decimals 2 f") == CommandResult { exit_code: 1, stdout }
+  })
+}
+
 test "a half is rounded away from zero, and zero has no sign" with scenarios {
   formula = "signal age: whole 0 to 1, decreasing\nscore = if age == 0 then -1/8 else -1/300\n"
   stdout = """

@@ -69,6 +69,11 @@ pub fn Amount.to_places(self, places: Size) -> Fraction? {
     ratio.rounding_keeps_order(x, @high.value(), big.power(10, places))
   }
 
+  // An exact value always has one.
+  claim if @low == @high {
+    result is some(decimal) and decimal.value().equals(@low.value().rounded(big.power(10, places)))
+  }
+
   low = @low.to_places(places)
   if @low == @high or @high.to_places(places) == low { low } else { none }
 }

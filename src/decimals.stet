@@ -1,4 +1,5 @@
 // Rounds a counterexample's numbers for --decimals, but never so far that it stops being one.
+import big
 import ./amounts { Amount, Pair }
 import ./counterexample { Counterexample, is_under }
 import ./estimates { Estimator }
@@ -36,26 +37,37 @@ inline fn attempt<T>(formula: Formula, job: fn() -> T) -> T {
   )
 }
 
-spec fn keeps_order(found: Counterexample, shown: Pair) -> Bool {
-  if is_under(found.lower.score, found.higher.score) {
-    is_under(shown.from, shown.to)
-  } else {
-    is_under(shown.to, shown.from)
+// An exact value is shown as it is, or as its nearest decimal at some number of places.
+spec fn is_rounded(known: Amount, shown: Amount) -> Bool {
+  opaque
+  known.low != known.high or shown == known or any places: Size {
+    shown.low == shown.high
+      and shown.low.value().equals(known.low.value().rounded(big.power(10, places)))
   }
 }
 
+// These are the same two values, and strictly in the same order.
+spec fn stands_for(shown: Pair, from: Amount, to: Amount) -> Bool {
+  is_rounded(from, shown.from)
+    and is_rounded(to, shown.to)
+    and if is_under(from, to) {
+      is_under(shown.from, shown.to)
+    } else {
+      is_under(shown.to, shown.from)
+    }
+}
+
 pub fn rounded(formula: Formula, found: Counterexample, places: Size) -> Figures {
-  // However few places are asked for, the pages that are printed are those of a counterexample.
+  // However few places are asked for, the pages and the scores that are printed are those of one
+  // counterexample.
   claim if found.is_about(formula, found.signal) {
     any real: Counterexample {
       real.is_about(formula, found.signal)
         and result.lower == real.lower.page
         and result.higher == real.higher.page
+        and stands_for(result.scores, real.lower.score, real.higher.score)
     }
   }
-
-  // And the scores that are printed are strictly in the order of the true ones.
-  claim keeps_order(found, result.scores)
 
   moved = work.within(Work.left() / 2, () => on_round_pages(formula, found, places))
   (scores, score_places) = work.within(Work.left() / 2, () => scores_apart(formula, found, places))
@@ -90,7 +102,7 @@ fn on_round_pages(formula: Formula, found: Counterexample, least: Size) -> Count
 // The scores get as few more places as show which is higher, and this returns how many they have.
 // If the work runs out first, they stay as they were found.
 fn scores_apart(formula: Formula, found: Counterexample, least: Size) -> (Pair, Size) {
-  claim keeps_order(found, result.0)
+  claim stands_for(result.0, found.lower.score, found.higher.score)
 
   scores = as_found(found).scores
   var places = least
@@ -113,6 +125,8 @@ fn round_pair(
   known: Pair,
   places: Size,
 ) -> Pair {
+  claim is_rounded(known.from, result.from), is_rounded(known.to, result.to)
+
   Pair {
     from: round(formula, found.lower.page, node, known.from, places),
     to: round(formula, found.higher.page, node, known.to, places),
@@ -121,6 +135,8 @@ fn round_pair(
 
 // A range stays if its digits can't be settled.
 fn round(formula: Formula, page: Page, node: NodeId, known: Amount, places: Size) -> Amount {
+  claim is_rounded(known, result)
+
   decimal = known.to_places(places) else attempt(formula, () => settle(formula, page, node, places))
   amounts.exactly(decimal else return known)
 }

@@ -174,12 +174,12 @@ fn Trial.check_counterexample(self, section: Section) {
   }
 }
 
-// The rounded pages are ranked the wrong way too, and the rounded scores are the exact pages'.
-fn Trial.check_rounding(self, exact: Section, rounded: Section, places: Size) {
+// The rounded pages are ranked the wrong way too, and the rounded scores are theirs.
+fn Trial.check_rounding(self, rounded: Section, places: Size) {
   (of_a, of_b) = halves(halves(rounded.lines[2], "A = ").1, ", B = ")
   @demand(ends_of(of_b).1.is_below(ends_of(of_a).0), "the wrong order")
   for i, (low, high) in [ends_of(of_a), ends_of(of_b)] {
-    page = page_in(exact.lines[i])
+    page = page_in(rounded.lines[i])
     score = @score_of(page) else continue
     @demand(low == high, "one number", page)
     @demand((float_of(low) - score).abs() <= 0.5 / 10.0.powi(places) + tolerance, "its score", page)
@@ -223,7 +223,7 @@ fn check_formula(seed: Int, effort: Int, budget: Budget? = none) -> List<Text> {
       "HAS NO VALUE" | "DIVIDES BY ZERO" => trial.check_missing_value(section)
       "NOT increasing" => {
         trial.check_counterexample(section)
-        trial.check_rounding(section, rounded[i], places)
+        trial.check_rounding(rounded[i], places)
       }
       "proved increasing" => {
         trial.demand(not is_in_doubt, "no proof while the score is in doubt")

@@ -1,6 +1,7 @@
 // Checks all that the printed report says of a random formula, against a search of its pages.
 import random
-import ./analysis { Budget }
+import ./analysis { Analysis, Budget, Outcome }
+import ./counterexample
 import ./formula { Page }
 import ./fraction { Fraction, one, whole, zero }
 import ./parser
@@ -188,9 +189,34 @@ fn Trial.is_reversed(self, signal: Size, pages: [Page]) -> Bool {
     and b.minus(a).sign() == -@model.axes[signal].direction
 }
 
-// The rounded counterexample is still one, and has no more places than that takes.
+fn nearest_apart(values: [Fraction], least: Size) -> List<Fraction> {
+  var places = least
+  while nearest(values[..1], places) == nearest(values[1..], places) { places += 1 }
+  nearest(values, places)
+}
+
+// Reads "f:2:9: this goes from 1 to 0".
+fn blamed_values(section: Section) -> List<Fraction> {
+  (from, to) = halves(halves(section.lines[3], " from ").1, " to ")
+  [read_number(from), read_number(to)]
+}
+
+// The report on a counterexample that has these pages, as if the search had found them.
+fn Trial.report_on(self, signal: Size, pages: [Page], places: Size? = none) -> Section {
+  source = report.Source { name: "f", text: @model.source() }
+  parsed = parser.parse(source.text)
+  found = counterexample.between(parsed, signal, pages[0], pages[1][signal])
+    else panic("they're ranked the wrong way")
+  direction = parsed.signals[signal].direction else panic("it has one")
+  outcomes: List<Outcome> = [Outcome { signal, direction, verdict: :reversed(found) }]
+  text = report.render(source, parsed, Analysis { hazard: none, outcomes }, :full, places)
+  printed.read_report(text).sections[0]
+}
+
+// The rounded counterexample is still one, and has no more places than that takes. Its scores and
+// its blame are those of the pages that it shows.
 fn Trial.check_rounding(self, signal: Size, exact: Section, rounded: Section, least: Size) {
-  (pages, scores) = @check_pages(signal, exact)
+  (pages, _) = @check_pages(signal, exact)
   (shown_pages, shown_scores) = @check_pages(signal, rounded)
   choices = List.filled_by(21, extra => pages.map(page => nearest(page, least + extra)))
   @demand(
@@ -198,9 +224,11 @@ fn Trial.check_rounding(self, signal: Size, exact: Section, rounded: Section, le
     "the nearest pages",
   )
 
-  var places = least
-  while nearest(scores[..1], places) == nearest(scores[1..], places) { places += 1 }
-  @demand(shown_scores == nearest(scores, places), "the nearest scores")
+  scores = shown_pages.map(page => @score_of(page))
+  @demand(shown_scores == nearest_apart(scores, least), "the nearest scores")
+  own = @report_on(signal, shown_pages)
+  @demand(rounded.lines[4..] == own.lines[4..], "the blame of the pages that are shown")
+  @demand(blamed_values(rounded) == nearest_apart(blamed_values(own), least), "its nearest values")
 }
 
 // A doubt points into the formula, and what it does say is true.
@@ -369,4 +397,31 @@ test "--decimals rounds each counterexample as far as it can, and changes nothin
   }
 
   expect count > 100
+}
+
+// Two pages that x ranks the wrong way. Unlike a search's, they're often far apart and seldom
+// round.
+fn Trial.random_reversal(self, edit rng: random.Rng) -> List<Page>? {
+  if @model.axes[0].direction == 0 { return none }
+  for _ in 0..30 {
+    page = @model.axes.map(axis => probes.random_value(edit rng, axis))
+    pages: List<Page> = [page, moved(page, 0, probes.random_value(edit rng, @model.axes[0]))]
+    if page[0].is_below(pages[1][0]) and @is_reversed(0, pages) { return pages }
+  }
+
+  none
+}
+
+test "so it does wherever the pages are" {
+  set_time_limit(120s)
+  var rng = random.new(0), count = 0
+  for _ in 0..1500 {
+    trial = Trial { model: samples.random_model(edit rng), text: "" }
+    pages = trial.random_reversal(edit rng) else continue
+    places: Size = pick(edit rng, [0, 0, 1, 2])
+    trial.check_rounding(0, trial.report_on(0, pages), trial.report_on(0, pages, places), places)
+    count += 1
+  }
+
+  expect count > 300
 }

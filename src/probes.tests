@@ -43,6 +43,11 @@ fn line_starts(edit rng: random.Rng, model: Model, signal: Size) -> List<Page> {
   pages
 }
 
+pub fn random_value(edit rng: random.Rng, axis: Axis) -> Fraction {
+  value = axis.low.plus(axis.high.minus(axis.low).times(ratio(rng.below(43), 42)))
+  if axis.is_whole { value.floor() } else { value }
+}
+
 pub fn moved(page: [Fraction], signal: Size, value: Fraction) -> Page {
   var other: Page = copy page
   other[signal] = value

@@ -1,8 +1,7 @@
 # Notes
 
 ## Open questions about the spec
-- What should `--decimals N` do where N places would spoil a counterexample? At 0 places, the pages `freshness = 0.7` and `0.8` would both be `1`, and their scores both `2`. At any number of places, a page on the threshold of `x < 1/3` would land on its other side. The ticket asks for N places, but rule 3 outranks it, so just there the pages or the scores get more places, or stay exact.
-- Should the blamed expression's two values be kept apart too? No rule needs that, so they follow the ticket, and a small change may read "from 0 to 0".
+None.
 
 ## Rules that must always hold
 1. If a signal is called proved, improving it never lowers the score of any page in the declared ranges, however many layers lie between them.
@@ -14,6 +13,7 @@
 7. Every run ends with a report, and the same file and options always give the same one. So work is counted (src/work.stet), and never timed.
 8. What's done for logarithms, roots and exponentials changes nothing in the report on a file that has none, so it mustn't count any work there.
 9. `--decimals` changes no verdict and no exit code, and without it nothing is done for it. So it only starts once the analysis is over, and has its own work.
+10. The printed scores are those of the printed pages, to the places shown.
 
 ## Other rules
 - These rules on divisions hold for logarithms and roots too. A report shows one page that has no value, of either kind.

@@ -53,16 +53,16 @@ and the exit code don't change, and with `--brief` it makes no difference.
 - A logarithm, a root or an exponential is rounded from its true value, so 1 / ln(2) is `1.442695` at six places. It stays
   a range if its digits can't be settled, because it's exactly on a half, as `ln(2) / ln(4)` is at 0 places, or because the
   work ran out.
-- The scores and the blamed values are those of the exact pages. Working the formula out on the rounded pages may give
-  other numbers, but ranks them the wrong way too.
+- The pages are rounded first. The scores, the blame and the blamed values are those of the pages as they're printed, so
+  they may differ from those in the report without the option.
 
 What's printed is always a counterexample, so some get more than N places:
 
 - **Pages** get as few more as keep them in range, different and ranked the wrong way. If 20 more don't do that, as for a
   page on the threshold of `x < 1/3`, or if the work runs out, both stay exact.
 - **Scores** get as few more as show which is higher, so with `--decimals 0` those above are `A = 1.6, B = 1.5`. If the work
-  runs out first, they print as they do without the option. The blamed values get as many places as the scores if they'd
-  otherwise look equal.
+  runs out first, they print as they do without the option.
+- **Blamed values** get as few more as keep them apart in the same way, whatever the scores get.
 
 ## Formulas
 
@@ -209,12 +209,14 @@ works out an expression for each jump.
 
 - Proved, and checked each time: the rounded pages are in range, differ only in the signal, and are still ranked the wrong
   way. With a logarithm, a root or an exponential, that ranking rests on ranges, as above.
-- Proved, and checked each time: the two printed scores are strictly in the wrong order. They're the scores of the pages
-  before rounding. The rounded pages may score quite differently, and may not even reach the blamed expression.
+- Proved, and checked each time: the two printed scores are strictly in the wrong order. They and the marked expression
+  belong to the printed pages. With no logarithm, root or exponential, each is its page's exact score, or the nearest decimal
+  to that at some number of places.
 - Proved: rounding a fraction gives the nearest decimal, with halves away from zero. A range only becomes a decimal if
   every fraction in it rounds to that one.
-- Only tested: that each number is rounded from the right value and has no more places than it needs, that digits are
-  nearly always settled, and that the verdicts, the exit code and the rest of the report don't change.
+- Only tested: that the other numbers are rounded from the right values, that each has the places that were asked for
+  and no more than it needs, that digits are nearly always settled, and that the verdicts, the exit code and the rest of
+  the report don't change.
 
 **Also only tested:**
 

@@ -1,6 +1,7 @@
 // Rounds a counterexample's numbers for --decimals, but never so far that it stops being one.
 import big
 import ./amounts { Amount, Pair }
+import ./blame { Culprit }
 import ./counterexample { Counterexample, is_under }
 import ./estimates { Estimator }
 import ./formula { Formula, NodeId, Page }
@@ -11,15 +12,15 @@ import ./work { Pool, Work }
 // No decimal is on a threshold such as 1/3, so pages only get this many more places.
 const most_extra_places = 20
 
-// The numbers that a report prints for a counterexample.
-pub data Figures { lower: Page, higher: Page, scores: Pair, blamed: Pair }
+// What a report prints of a counterexample.
+pub data Figures { lower: Page, higher: Page, scores: Pair, culprit: Culprit }
 
 pub fn as_found(found: Counterexample) -> Figures {
   Figures {
     lower: found.lower.page,
     higher: found.higher.page,
     scores: Pair { from: found.lower.score, to: found.higher.score },
-    blamed: found.culprit.values,
+    culprit: found.culprit,
   }
 }
 
@@ -58,26 +59,32 @@ spec fn stands_for(shown: Pair, from: Amount, to: Amount) -> Bool {
 }
 
 pub fn rounded(formula: Formula, found: Counterexample, places: Size) -> Figures {
-  // However few places are asked for, the pages and the scores that are printed are those of one
-  // counterexample.
+  // However few places are asked for, the pages, the scores and the blame that are printed are
+  // those of one counterexample.
   claim if found.is_about(formula, found.signal) {
     any real: Counterexample {
       real.is_about(formula, found.signal)
         and result.lower == real.lower.page
         and result.higher == real.higher.page
         and stands_for(result.scores, real.lower.score, real.higher.score)
+        and result.culprit.span == real.culprit.span
     }
   }
 
   moved = work.within(Work.left() / 2, () => on_round_pages(formula, found, places))
-  (scores, score_places) = work.within(Work.left() / 2, () => scores_apart(formula, found, places))
-  culprit = found.culprit
-  var blamed = round_pair(formula, found, culprit.node, culprit.values, places)
-  if score_places > places and not blamed.is_apart() {
-    blamed = round_pair(formula, found, culprit.node, culprit.values, score_places)
+  Figures { lower, higher, scores, culprit } = as_found(moved)
+  Figures {
+    lower,
+    higher,
+    scores: work.within(
+      Work.left() / 2,
+      () => apart(formula, moved, formula.score, scores, places),
+    ),
+    culprit: Culprit {
+      ..culprit,
+      values: apart(formula, moved, culprit.node, culprit.values, places),
+    },
   }
-
-  Figures { lower: moved.lower.page, higher: moved.higher.page, scores, blamed }
 }
 
 // Rounding may make two pages the same, or take one out of range or over a threshold. So they get
@@ -99,37 +106,27 @@ fn on_round_pages(formula: Formula, found: Counterexample, least: Size) -> Count
   found
 }
 
-// The scores get as few more places as show which is higher, and this returns how many they have.
-// If the work runs out first, they stay as they were found.
-fn scores_apart(formula: Formula, found: Counterexample, least: Size) -> (Pair, Size) {
-  claim stands_for(result.0, found.lower.score, found.higher.score)
+// Rounds what a node is worth on each page, with as few more places as show which is higher. If the
+// work runs out first, they stay as they were found.
+fn apart(formula: Formula, found: Counterexample, node: NodeId, known: Pair, least: Size) -> Pair {
+  claim if is_under(known.from, known.to) or is_under(known.to, known.from) {
+    stands_for(result, known.from, known.to)
+  }
 
-  scores = as_found(found).scores
   var places = least
   loop {
-    shown = round_pair(formula, found, formula.score, scores, places)
-    if shown.is_apart() and shown.from.is_below(shown.to) == scores.from.is_below(scores.to) {
-      return (shown, places)
+    shown = Pair {
+      from: round(formula, found.lower.page, node, known.from, places),
+      to: round(formula, found.higher.page, node, known.to, places),
     }
 
-    if work.is_spent() { return (scores, places) }
+    if not known.is_apart()
+        or (shown.is_apart() and shown.from.is_below(shown.to) == known.from.is_below(known.to)) {
+      return shown
+    }
+
+    if work.is_spent() { return known }
     places += 1
-  }
-}
-
-// Rounds what a node is worth on each page.
-fn round_pair(
-  formula: Formula,
-  found: Counterexample,
-  node: NodeId,
-  known: Pair,
-  places: Size,
-) -> Pair {
-  claim is_rounded(known.from, result.from), is_rounded(known.to, result.to)
-
-  Pair {
-    from: round(formula, found.lower.page, node, known.from, places),
-    to: round(formula, found.higher.page, node, known.to, places),
   }
 }
 

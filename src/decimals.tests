@@ -31,7 +31,7 @@ test "they stay exact if rounding always crosses a threshold, or leaves a range"
 }
 
 fn Figures.values(self) -> Text {
-  "{@scores.from} to {@scores.to}, by {@blamed.from} to {@blamed.to}"
+  "{@scores.from} to {@scores.to}, by {@culprit.values.from} to {@culprit.values.to}"
 }
 
 test "scores get as few more places as show which is higher" {
@@ -44,9 +44,11 @@ test "scores get as few more places as show which is higher" {
   expect "{figures("1/3 - x * 0.1^40", "1", "2", 20).scores.to}" == "0.{"3".repeat(39)}1"
 }
 
-test "the blamed values only get more if the scores do, and they'd otherwise look equal" {
+test "so do the blamed values, whatever the scores get" {
   expect figures("(10/3 - x) / 900", "1", "2", 1).values() == "0.003 to 0.001, by 2.3 to 1.3"
-  expect figures("900 * (0 - x / 700)", "1", "2", 1).values() == "-1.3 to -2.6, by 0 to 0"
+  expect figures("900 * (0 - x / 700)", "1", "2", 1).values() == "-1.3 to -2.6, by -0.001 to -0.003"
+  expect figures("(0 - x / 70) / 900", "1", "2", 0).values()
+    == "-0.00002 to -0.00003, by -0.01 to -0.03"
 }
 
 test "scores stay exact if it's too much work to find the places that part them" {

@@ -195,19 +195,18 @@ fn describe_conditions(conditions: [Text]) -> Text {
 }
 
 fn Report.add_counterexample(edit self, name: Str, found: Counterexample) {
-  Figures { lower, higher, scores, blamed } = @figures_for(found)
+  Figures { lower, higher, scores, culprit } = @figures_for(found)
   @add("  page A: {@describe_page(lower)}")
   @add("  page B: {@describe_page(higher)}")
   order = if found.higher.score.is_below(found.lower.score) { "lower" } else { "higher" }
   @add("  B has more {name}, but scores {order}: A = {scores.from}, B = {scores.to}")
-  culprit = found.culprit
   subject = if culprit.is_threshold {
     "crossing this threshold takes its branch"
   } else {
     "this goes"
   }
 
-  @add_located(culprit.span, "{subject} from {blamed.from} to {blamed.to}")
+  @add_located(culprit.span, "{subject} from {culprit.values.from} to {culprit.values.to}")
 }
 
 fn Report.figures_for(edit self, found: Counterexample) -> Figures {

@@ -61,6 +61,52 @@ test "a counterexample has two pages, their exact scores and the threshold" with
   })
 }
 
+test "a threshold that jumps the right way isn't blamed for the arm that falls" with scenarios {
+  formula = """
+    signal length: 0 to 1000, increasing
+    score = if length < 950 then length / 1000 else 1 - sqrt(length - 950) / 10
+    """
+  stdout = """
+    length: NOT increasing
+      page A: length = 950
+      page B: length = 1000
+      B has more length, but scores lower: A = 1, B = 0.2928..0.2929
+      f:2:49: this goes from 1 to 0.2928..0.2929
+        score = if length < 950 then length / 1000 else 1 - sqrt(length - 950) / 10
+                                                        ^^^^^^^^^^^^^^^^^^^^^^^^^^^
+
+    0 proved, 1 reversed, 0 undecided
+
+    """
+  with_formula(formula, () => {
+    expect run_command("f") == CommandResult { exit_code: 1, stdout }
+  })
+}
+
+test "the first row that drops is blamed, with its own jump" with scenarios {
+  formula = """
+    signal stars: whole 0 to 5, increasing
+    steps t = (0, 0.5), (5, 0.3), (10, 0.35), (15, 0.2)
+    score = t(20 * stars)
+    """
+  stdout = """
+    stars: NOT increasing
+      page A: stars = 0
+      page B: stars = 1
+      B has more stars, but scores lower: A = 0.5, B = 0.2
+      f:2:21: crossing this threshold takes its branch from 0.5 to 0.3
+        steps t = (0, 0.5), (5, 0.3), (10, 0.35), (15, 0.2)
+                            ^^^^^^^^
+
+    0 proved, 1 reversed, 0 undecided
+
+    """
+  command = each("f", "f --decimals 2")
+  with_formula(formula, () => {
+    expect run_command(command) == CommandResult { exit_code: 1, stdout }
+  })
+}
+
 test "a score that isn't a fraction is shown as a range" with scenarios {
   expected = """
     links: NOT increasing

@@ -8,7 +8,7 @@ import ./parser
 import ./printed { Bound, Printed, Section, halves, read_bound, read_number, read_page }
 import ./probes { grid, moved }
 import ./report
-import ./samples { Axis, Model, Threshold, pick, ratio }
+import ./samples { Axis, Model, Sample, Threshold, pick, ratio }
 
 // A formula, and its report.
 type Trial { model: Model, text: Text }
@@ -172,6 +172,30 @@ fn Trial.check_pages(self, signal: Size, section: Section) -> (List<Page>, List<
 fn Trial.check_counterexample(self, signal: Size, section: Section) {
   (pages, scores) = @check_pages(signal, section)
   @demand(scores == pages.map(page => @score_of(page)), "their scores")
+  _ = @check_blame(signal, section, pages)
+}
+
+// If a threshold or a row is blamed, the score jumps the wrong way somewhere that the signal
+// crosses it between the pages. Returns whether one is.
+fn Trial.check_blame(self, signal: Size, section: Section, pages: [Page]) -> Bool {
+  if not section.lines[3].contains("crossing this threshold") { return false }
+  place = halves(section.lines[3], ": ").0.split(':').filter_map(part => part.to_int())
+  rest = copy @model.source().lines()[place[0] - 1][place[1] - 1..]
+  marked = rest.first_bytes(section.lines[5].size)
+  hair = ratio(1, 10).power(20)
+  is_guilty = @model.thresholds().any(threshold => {
+    // The marks stop at the end of a long line.
+    is_marked = threshold.text.starts_with("`{marked}{if marked.size < 90 { "`" } else { "" }}")
+    is_marked
+      and probes.crossings(@model, threshold, signal, pages).any(
+        ((before, after)) => @model.score_of(before) is some(from)
+          and @model.score_of(after) is some(to)
+          and hair.is_below(from.minus(to).times(whole(@model.axes[signal].direction)))
+      )
+  })
+
+  @demand(is_guilty, "a jump the wrong way at {marked}", pages[0])
+  true
 }
 
 fn nearest(values: [Fraction], places: Size) -> List<Fraction> {
@@ -226,7 +250,11 @@ fn Trial.check_rounding(self, signal: Size, exact: Section, rounded: Section, le
 
   scores = shown_pages.map(page => @score_of(page))
   @demand(shown_scores == nearest_apart(scores, least), "the nearest scores")
+  _ = @check_blame(signal, rounded, shown_pages)
+
+  // Without rounding, other pages may be shown, to find the part that's at fault.
   own = @report_on(signal, shown_pages)
+  if @check_pages(signal, own).0 != shown_pages { return }
   @demand(rounded.lines[4..] == own.lines[4..], "the blame of the pages that are shown")
   @demand(blamed_values(rounded) == nearest_apart(blamed_values(own), least), "its nearest values")
 }
@@ -424,4 +452,54 @@ test "so it does wherever the pages are" {
   }
 
   expect count > 300
+}
+
+test "a threshold is only blamed if the score jumps the wrong way there" {
+  set_time_limit(240s)
+  var rng = random.new(1), count = 0
+  for i in 0..3000 {
+    model = if i % 5 == 0 {
+      samples.random_junction(edit rng)
+    } else {
+      samples.random_model(edit rng)
+    }
+
+    trial = Trial { model, text: "" }
+    section = trial.report_on(0, trial.random_reversal(edit rng) else continue)
+    if trial.check_blame(0, section, trial.check_pages(0, section).0) { count += 1 }
+  }
+
+  expect count > 200
+}
+
+test "of the rows that do, it's the first in the table, with its own jump" (seed: u32) {
+  var rng = random.new(seed)
+  rows = List.filled_by(2 + rng.below(9), i => (whole(i), whole(rng.below(9))))
+  (rises, peak) = (rng.below(2) == 0, whole(rng.below(9)))
+
+  // One step of x crosses every row, from either end, and the score is highest at the peak.
+  x: Sample = :signal(0)
+  input: Sample =
+    :apply("*", :number(whole(10)), if rises { x } else { :apply("-", :number(one), x) })
+  model = Model {
+    axes: [Axis { name: "x", low: zero, high: one, is_whole: true, direction: 1 }],
+    tables: [samples.Table { is_curve: false, rows }],
+    lets: [],
+    score: :negate(:power(:apply("-", :lookup(0, input), :number(peak)), 2)),
+  }
+
+  (trial, pages): (Trial, List<Page>) = (Trial { model, text: "" }, [[zero], [one]])
+  if not trial.is_reversed(0, pages) { return }
+  section = trial.report_on(0, pages)
+  for i in 1..rows.size {
+    (from, to) = if rises { (rows[i - 1].1, rows[i].1) } else { (rows[i].1, rows[i - 1].1) }
+    if from.minus(peak).power(2).is_below(to.minus(peak).power(2)) {
+      column = trial.model.source().lines()[1].find_bytes("({i}, ") else panic("it's written")
+      expect section.lines[3]
+        == "f:2:{column + 1}: crossing this threshold takes its branch from {from} to {to}"
+      return
+    }
+  }
+
+  panic("some row lowers the score")
 }

@@ -2,7 +2,7 @@
 import random
 import ./formula { Page }
 import ./fraction { Fraction, one, whole }
-import ./samples { Axis, Model, ratio }
+import ./samples { Axis, Model, Threshold, ratio }
 
 const max_lines = 30
 
@@ -98,6 +98,29 @@ fn close_in(model: Model, page: Page, signal: Size, end: Fraction) -> List<Fract
   point = simplest_between(low, high)
   gap = high.minus(low)
   [low, high, point, point.minus(gap), point.plus(gap), low.floor(), high.ceiling()]
+}
+
+// Pages that are all but touching, on each side of each place where a threshold is reached or left
+// between two others.
+pub fn crossings(
+  model: Model,
+  threshold: Threshold,
+  signal: Size,
+  ends: [Page],
+) -> List<(Page, Page)> {
+  var found = List<(Page, Page)>(), waiting: List<(Page, Page, Int)> = [(ends[0], ends[1], 0)]
+  while waiting.pop() is some((low, high, depth)) {
+    sides = [low, high].map(page => model.limit(threshold.gap, page, page)?.sign())
+    if depth >= 5 and sides[0] == sides[1] { continue }
+    if depth == 100 {
+      found.push((low, high))
+    } else {
+      middle = moved(low, signal, low[signal].plus(high[signal]).over(whole(2)))
+      waiting.append([(low, middle, depth + 1), (middle, high, depth + 1)])
+    }
+  }
+
+  found
 }
 
 fn simplest_between(low: Fraction, high: Fraction) -> Fraction {

@@ -14,6 +14,7 @@ None.
 8. What's done for logarithms, roots and exponentials changes nothing in the report on a file that has none, so it mustn't count any work there.
 9. `--decimals` changes no verdict and no exit code, and without it nothing is done for it. So it only starts once the analysis is over, and has its own work.
 10. The printed scores are those of the printed pages, to the places shown.
+11. A threshold or a row is only blamed if crossing it moves the score the wrong way.
 
 ## Other rules
 - These rules on divisions hold for logarithms and roots too. A report shows one page that has no value, of either kind.
@@ -34,9 +35,11 @@ None.
 - In a formula that has a logarithm or a root, a jump that can't be measured blames "a divisor", and adds "or the input of a logarithm or a root".
 - A doubt about a jump names the first copy that causes it. Copies may do that together, as when one is inside another.
 - A threshold gets one bound for all of its jumps, with no `where`, if it has several (`x == 5` has two, and so has a step that's used twice), or if they depend on which way another is crossed with it. A doubt about such a jump calls it unbounded.
+- A threshold is blamed only if both the score's whole jump there and its own part in that are wrong. Thresholds that are less than about a trillionth of the pages' gap apart may count as crossed together.
+- A row's two values are in the order that it's crossed from page A to page B. For an `if`, they're what it's worth on the two pages.
 - A proof names a step by its row and its table.
 - A `where` is written in the formula's language, with its `let`s and steps written out, and `sqrt(x)` as `x^0.5`. An expression of more than 200 parts is shown as `(long expression #N)`, and the number only tells it from the others.
 - If long numbers stop a division's check, that doubt also marks the score's whole expression. If the score is just a name, its whole expression is that `let`'s.
 - Where the exact answer would take too much work, a proof's bounds are coarser or fewer, and a counterexample blames the whole score. Two pages aren't shown unless their exact scores can be.
 - The work that's allowed is in proportion to the effort plus 1000. In a file of more than 2,000 tokens it's in proportion to their number too, so comments make no difference.
-- The divisions, and then each signal in turn, may take three quarters of the work that's left. Each always gets at least its equal share of a quarter of the total. Taking a formula in layers has its own work, which is shared in the same way, and so does rounding for `--decimals`. So a hard signal may get less work if it's declared after other hard ones.
+- The divisions, and then each signal in turn, may take three quarters of the work that's left. Each always gets at least its equal share of a quarter of the total. Taking a formula in layers has its own work, which is shared in the same way, and so do checking a blamed threshold and rounding for `--decimals`. So a hard signal may get less work if it's declared after other hard ones.

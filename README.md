@@ -42,6 +42,25 @@ plain decimals, as described below.
 | 3 | Nothing was refuted, but something is undecided. |
 | 4 | The report couldn't be written. |
 
+## What a counterexample blames
+
+It marks the expression that turns the signal around, or a threshold. A threshold, or a row of a `steps` table, is only
+marked if the score jumps the wrong way where it's crossed between the two pages.
+
+- If several rows of a table do that, it marks the first of them in the table. The two values are that row's own jump.
+- If a threshold between the pages does no harm, it looks for closer pages that show the part that does.
+- A whole signal is taken through the values in between, so one step may cross several rows. But at a guard such as
+  `if n > 0 then 1 / n else 2`, whose arm has no value on the threshold, the jump is the whole step.
+
+**Where the part at fault can't be told,** it marks a larger expression: the smallest that holds all of the change between
+the pages, or the whole score if the work runs out. That happens if both of these are so:
+
+- The threshold that it suspects does no harm, or its jump can't be measured. The jump may be too small for some hundreds
+  of digits, or a tie such as `ln(4)` against `2 * ln(2)`, or have no limit that bounds can find, as at
+  `if x > 0 then x * ln(x) else 1`.
+- No closer pages settle it. There are none between neighboring values of a whole signal, and pages that `--decimals` has
+  rounded aren't moved again.
+
 ## Counterexamples in plain decimals
 
 `--decimals N`, where N is from 0 to 20, rounds a counterexample's pages, its two scores and the blamed expression's two
@@ -155,7 +174,7 @@ limits all of the work instead, and a higher effort allows more of each kind:
 - **The length of exact numbers.** One isn't worked out if that would take much of the work that's left.
 - **The digits of logarithms, roots and exponentials.** They start at 12. At the default, a bound may get 384, and a pair
   of pages a few thousand.
-- **Rounding for `--decimals`.** It has its own work, so it takes none from a verdict.
+- **Checking a blamed threshold, and rounding for `--decimals`.** Each has its own work, so it takes none from a verdict.
 
 Where the work runs out, that signal or division is undecided, and the other signals still get their own answers. If
 long numbers stopped it, as they do for `(((x^100)^100)^100)^100`, the doubt marks the score's whole expression with
@@ -224,14 +243,14 @@ works out an expression for each jump.
 - The printed report, which includes that each bound holds on the pages that its `where` names, and the exit codes
   that `main` returns.
 - That a page that divides by zero is in range, that a signal with one value is proved, the choice of which
-  expression or copy of a threshold to name, the two values shown for a blamed expression, and that most formulas are
-  decided, including those in layers.
+  expression or copy of a threshold to name, that a blamed threshold jumps the wrong way, the two values shown for a
+  blamed expression, and that most formulas are decided, including those in layers.
 - That a run ends, and how soon. slow/hostile.sh times the worst short files that are known, and isn't run by
   `stet test`. Run it as `PROGRAM=tmp/rankproof slow/hostile.sh` after any change to how work is counted.
 
 The tests have hand-written traps, and check printed reports on random formulas against a separate evaluator
 (src/model.tests). The formulas use the whole language, with up to four signals, and the pages are aimed at their
-thresholds. The check covers each verdict, page and score, and each bound on a slope, a step or a jump. A `where`
+thresholds. The check covers each verdict, page, score and blamed threshold, and each bound on a slope, a step or a jump. A `where`
 that's too long to print is only partly checked. Random formulas that have logarithms, roots or exponentials are
 checked against floating point (src/floats.tests), for their verdicts, pages and scores but not their bounds. The series
 are checked against known digits and a plain sum of fractions.

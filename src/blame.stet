@@ -4,8 +4,15 @@ import ./estimates { Reading }
 import ./formula { Expression, Formula, NodeId, Span, Value }
 import ./fraction { Fraction }
 
-// What the expression or the threshold's branch is worth on the two pages.
-pub data Culprit { node: NodeId, span: Span, is_threshold: Bool, values: Pair }
+// What the expression or the threshold's branch is worth on the two pages. A threshold that's found
+// here is only a suspect, until cliffs.stet has measured its jump.
+pub data Culprit {
+  node: NodeId,
+  span: Span,
+  is_threshold: Bool,
+  values: Pair,
+  is_on_both_pages: Bool = false,  // It's an expression that they reach by the same arms.
+}
 
 // The values of each node on two pages.
 data Values { before: read Reading, after: read Reading }
@@ -42,7 +49,7 @@ fn Values.culprit(self, id: NodeId, span: Span, is_threshold: Bool) -> Culprit? 
 }
 
 // The operand that moved a node. It's contested if something else pulled the other way.
-data Cause { operand: NodeId, is_contested: Bool = false }
+data Cause { operand: NodeId, is_contested: Bool = false, is_on_one_page: Bool = false }
 
 // Follows the change in the score down to the signal, or to a threshold that the pages are on
 // either side of. A formula may turn a signal around on purpose, as in 1 / age, so if the signal
@@ -52,6 +59,7 @@ pub fn find_culprit(formula: Formula, before: Reading, after: Reading) -> Culpri
   values = Values { before, after }
   if values.ends(formula.score) is none { return none }
   var id = formula.score, last = id, contested: NodeId? = none, first_turn: NodeId? = none
+  var is_on_both_pages = true
   while formula.nodes[id].expression is not :signal(_) {
     expression = formula.nodes[id].expression
     if not values.can_compare(expression.operands() + [id]) { return none }
@@ -60,6 +68,7 @@ pub fn find_culprit(formula: Formula, before: Reading, after: Reading) -> Culpri
       return values.culprit(id, threshold.span, is_threshold: true)
     }
 
+    if cause.is_on_one_page { is_on_both_pages = false }
     if cause.is_contested { (contested, first_turn) = (id, none) }
     if first_turn is none and values.change(id)?.sign() != values.change(cause.operand)?.sign() {
       first_turn = id
@@ -76,7 +85,31 @@ pub fn find_culprit(formula: Formula, before: Reading, after: Reading) -> Culpri
     blamed += 1
   }
 
-  values.culprit(blamed, formula.nodes[blamed].span, is_threshold: false)
+  culprit = try values.culprit(blamed, formula.nodes[blamed].span, is_threshold: false)
+  Culprit { ..culprit, is_on_both_pages }
+}
+
+// The smallest expression that holds all of the change between two pages on either side of a
+// threshold.
+pub fn find_holder(formula: Formula, before: Reading, after: Reading) -> Culprit? {
+  values = Values { before, after }
+  var id = formula.score, holder = id
+  loop {
+    var operands = formula.nodes[id].expression.operands()
+    if formula.nodes[id].expression is :branch(threshold, yes, no) {
+      holds = try before.holds(threshold)
+      if after.holds(threshold) != holds { break }
+      operands = [if holds { yes } else { no }]
+    }
+
+    [moved] = operands.filter(operand => not values.is_same(operand)) else break
+    id = moved
+
+    // Of the nodes that share a span, only the outermost has that expression's value.
+    if formula.nodes[id].span != formula.nodes[holder].span { holder = id }
+  }
+
+  values.culprit(holder, formula.nodes[holder].span, is_threshold: false)
 }
 
 fn cause_of(formula: Formula, values: Values, id: NodeId, expression: Expression) -> Cause? {
@@ -114,7 +147,7 @@ fn cause_of(formula: Formula, values: Values, id: NodeId, expression: Expression
       arm = try taken.first_where(
         each => values.change(each) is some(change) and change.minus(total).sign() != -total.sign()
       )
-      Cause { operand: arm }
+      Cause { operand: arm, is_on_one_page: taken[0] != taken[1] }
     }
   }
 }

@@ -48,6 +48,22 @@ pub spec fn Counterexample.is_about(self, formula: Formula, signal: Size) -> Boo
   identical(@formula, formula) and @signal == signal
 }
 
+pub fn Counterexample.scores(self) -> Pair { Pair { from: @lower.score, to: @higher.score } }
+
+pub fn Counterexample.blaming(self, take culprit: Culprit) -> Counterexample {
+  claim every formula: Formula {
+    result.is_about(formula, @signal) == @is_about(formula, @signal)
+  }
+
+  Counterexample { ..self, culprit }
+}
+
+// What's blamed if nothing smaller can be.
+pub fn whole_score(formula: Formula, take scores: Pair) -> Culprit {
+  span = formula.nodes[formula.score].span
+  Culprit { node: formula.score, span, is_threshold: false, values: scores }
+}
+
 spec fn is_less(a: Fraction, b: Fraction) -> Bool { a.number().is_below(b.number()) }
 
 pub spec fn is_under(a: Amount, b: Amount) -> Bool { is_less(a.high, b.low) }
@@ -99,12 +115,7 @@ fn Checker.check(edit self, page: [Fraction], low: Fraction, high: Fraction) -> 
     signal: @signal,
     lower: Scored { page: lower, score: scores.from },
     higher: Scored { page: higher, score: scores.to },
-    culprit: culprit else Culprit {
-      node: @formula.score,
-      span: @formula.nodes[@formula.score].span,
-      is_threshold: false,
-      values: scores,
-    },
+    culprit: culprit else whole_score(@formula, scores),
     has_nearest_ends: scores.is_nearest,
   }
 }

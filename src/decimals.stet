@@ -2,12 +2,13 @@
 import big
 import ./amounts { Amount, Pair }
 import ./blame { Culprit }
+import ./cliffs
 import ./counterexample { Counterexample, is_under }
 import ./estimates { Estimator }
 import ./formula { Formula, NodeId, Page }
 import ./fraction { Fraction }
 import ./precision { usual_digits }
-import ./work { Pool, Work }
+import ./work { Work }
 
 // No decimal is on a threshold such as 1/3, so pages only get this many more places.
 const most_extra_places = 20
@@ -19,14 +20,9 @@ pub fn as_found(found: Counterexample) -> Figures {
   Figures {
     lower: found.lower.page,
     higher: found.higher.page,
-    scores: Pair { from: found.lower.score, to: found.higher.score },
+    scores: found.scores(),
     culprit: found.culprit,
   }
-}
-
-// The work for rounding this many counterexamples.
-pub fn pool_for(formula: Formula, effort: Int, count: Size) -> Pool {
-  Pool(work.steps_for(effort, formula.token_count) / 2, max(count, 1))
 }
 
 // One try can't take so much that the rest get none. A higher effort doesn't make it longer, since
@@ -99,7 +95,7 @@ fn on_round_pages(formula: Formula, found: Counterexample, least: Size) -> Count
     if lower == found.lower.page and high == found.higher.page[signal] { break }
     if work.is_spent() { break }
     if attempt(formula, () => counterexample.between(formula, signal, lower, high)) is some(moved) {
-      return moved
+      return cliffs.trace_in_place(formula, moved)
     }
   }
 

@@ -1,5 +1,6 @@
 import ./parser
 import ./printed { read_number }
+import ./report
 
 // Rounds the counterexample in which x goes from one value to another.
 fn figures(score: Str, from: Str, to: Str, places: Size, y: Str = "0") -> Figures {
@@ -7,7 +8,7 @@ fn figures(score: Str, from: Str, to: Str, places: Size, y: Str = "0") -> Figure
   page: Page = [read_number(from), read_number(y)]
   found = work.within(100_000_000, () => counterexample.between(parsed, 0, page, read_number(to)))
     else panic("they're ranked the wrong way")
-  var pool = pool_for(parsed, effort: 1, count: 1)
+  var pool = report.pool_for(parsed, effort: 1, count: 1)
   pool.run(() => rounded(parsed, found, places))
 }
 

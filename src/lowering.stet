@@ -72,7 +72,7 @@ pub fn Lowered.move_to(edit self, formula: Formula, page: [Fraction]) {
   }
 }
 
-fn Lowered.lower_expression(edit self, expression: Expression, formula: Formula) -> TermId {
+pub fn Lowered.lower_expression(edit self, expression: Expression, formula: Formula) -> TermId {
   claim @values == old @values,
     @terms.includes(old @terms),
     formula.has_parts_of(expression, @values.size)

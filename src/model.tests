@@ -175,6 +175,24 @@ fn Trial.check_counterexample(self, signal: Size, section: Section) {
   _ = @check_blame(signal, section, pages)
 }
 
+fn Trial.is_cliff(self, threshold: Threshold, signal: Size, pages: [Page]) -> Bool {
+  // At a guard that has no limit, a whole signal's step is the jump.
+  axis = @model.axes[signal]
+  if axis.is_whole and pages[1][signal] == pages[0][signal].plus(one) {
+    for i, page in pages {
+      is_on_it = @model.limit(threshold.gap, page, page) == zero
+      if is_on_it and @model.limit(@model.score, page, pages[1 - i]) is none { return true }
+    }
+  }
+
+  hair = ratio(1, 10).power(20)
+  probes.crossings(@model, threshold, signal, pages).any(
+    ((before, after)) => @model.score_of(before) is some(from)
+      and @model.score_of(after) is some(to)
+      and hair.is_below(from.minus(to).times(whole(axis.direction)))
+  )
+}
+
 // If a threshold or a row is blamed, the score jumps the wrong way somewhere that the signal
 // crosses it between the pages. Returns whether one is.
 fn Trial.check_blame(self, signal: Size, section: Section, pages: [Page]) -> Bool {
@@ -182,18 +200,11 @@ fn Trial.check_blame(self, signal: Size, section: Section, pages: [Page]) -> Boo
   place = halves(section.lines[3], ": ").0.split(':').filter_map(part => part.to_int())
   rest = copy @model.source().lines()[place[0] - 1][place[1] - 1..]
   marked = rest.first_bytes(section.lines[5].size)
-  hair = ratio(1, 10).power(20)
-  is_guilty = @model.thresholds().any(threshold => {
-    // The marks stop at the end of a long line.
-    is_marked = threshold.text.starts_with("`{marked}{if marked.size < 90 { "`" } else { "" }}")
-    is_marked
-      and probes.crossings(@model, threshold, signal, pages).any(
-        ((before, after)) => @model.score_of(before) is some(from)
-          and @model.score_of(after) is some(to)
-          and hair.is_below(from.minus(to).times(whole(@model.axes[signal].direction)))
-      )
-  })
 
+  // The marks stop at the end of a long line.
+  start = "`{marked}{if marked.size < 90 { "`" } else { "" }}"
+  is_guilty =
+    @model.thresholds().any(each => each.text.starts_with(start) and @is_cliff(each, signal, pages))
   @demand(is_guilty, "a jump the wrong way at {marked}", pages[0])
   true
 }

@@ -1,6 +1,7 @@
 // Writes an analysis for a person to read.
 import scan
 import ./analysis { Analysis, Doubt, Finding, Outcome }
+import ./cliffs
 import ./counterexample { Counterexample }
 import ./decimals { Figures }
 import ./divisions { Hazard, Site }
@@ -56,7 +57,12 @@ fn Source.excerpt(self, span: Span) -> Text {
 
 pub type Detail = brief | usual | full
 
-// Counterexamples are rounded to `places`, if it's given, and `effort` limits the work for that.
+// The work for tracing the blame of this many counterexamples, or for rounding them.
+pub fn pool_for(formula: Formula, effort: Int, count: Size) -> Pool {
+  Pool(work.steps_for(effort, formula.token_count) / 2, max(count, 1))
+}
+
+// Counterexamples are rounded to `places`, if it's given. `effort` limits the work on them.
 pub fn render(
   source: Source,
   formula: Formula,
@@ -72,7 +78,8 @@ pub fn render(
     formula,
     detail,
     places,
-    pool: decimals.pool_for(formula, effort, reversed),
+    tracing: pool_for(formula, effort, reversed),
+    rounding: pool_for(formula, effort, reversed),
   }
 
   if analysis.hazard is some(hazard) { report.add_hazard(hazard) }
@@ -88,7 +95,8 @@ type Report {
   formula: read Formula,
   detail: Detail,
   places: Size?,
-  pool: Pool,  // The work for rounding.
+  tracing: Pool,
+  rounding: Pool,
   text: Text = "",
 }
 
@@ -155,7 +163,7 @@ fn Report.add_outcome(edit self, outcome: Outcome) {
     }
     :reversed(found) => {
       @add_heading("{name}: NOT {direction}")
-      @add_counterexample(name, found)
+      if @detail != :brief { @add_counterexample(name, found) }
     }
     :undecided(doubt) => {
       @add_heading("{name}: UNDECIDED whether {direction}")
@@ -210,11 +218,9 @@ fn Report.add_counterexample(edit self, name: Str, found: Counterexample) {
 }
 
 fn Report.figures_for(edit self, found: Counterexample) -> Figures {
-  if @places is some(places) and @detail != :brief {
-    @pool.run(() => decimals.rounded(@formula, found, places))
-  } else {
-    decimals.as_found(found)
-  }
+  traced = @tracing.run(() => cliffs.trace(@formula, found))
+  places = @places else return decimals.as_found(traced)
+  @rounding.run(() => decimals.rounded(@formula, traced, places))
 }
 
 fn Report.describe_page(self, page: Page) -> Text {

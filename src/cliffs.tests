@@ -1,0 +1,92 @@
+import ./parser
+import ./printed { read_number }
+import ./work { Meter }
+
+// The pages and the blame, if x is found to lower the score from one value to another.
+fn traced(
+  score: Str,
+  from: Str,
+  to: Str,
+  kind: Str = "",
+  is_in_place: Bool = false,
+  steps: Int = 1_000_000_000,
+) -> Text {
+  source = """
+    signal x: {kind} 0 to 10, increasing
+    steps t = (0, 5), (2, 6), (4, 3), (6, 4), (8, 1)
+    score = {score}
+    """
+  parsed = parser.parse(source)
+  found = counterexample.between(parsed, 0, [read_number(from)], read_number(to))
+    else panic("they're ranked the wrong way")
+  shown = with Work = Meter(steps) {
+    if is_in_place { trace_in_place(parsed, found) } else { trace(parsed, found) }
+  }
+
+  Culprit { span, values, .. } = shown.culprit
+  pages = "{shown.lower.page[0]}, {shown.higher.page[0]}"
+  "{pages}: {source[span.start..span.end]}: {values.from} to {values.to}"
+}
+
+test "a cliff keeps its pages, wherever it is between them" {
+  condition = each("x < 5", "x <= 1", "x < 9", "x < 10/3", "x^2 < 2", "ln(x) / ln(2) < 2")
+  expect traced("if {condition} then 9 + x else x", "1", "9") == "1, 9: {condition}: 10 to 9"
+}
+
+test "so does a tiny one, and one that's crossed with another" {
+  expect traced("(if x < 5 then 0.1^60 else 0) + (x - 1) * (x - 9)", "1", "9")
+    .starts_with("1, 9: x < 5: ")
+  expect traced("if x >= 5 and x^3 >= 125 then 0 else 1", "1", "9") == "1, 9: x^3 >= 125: 1 to 0"
+  expect traced("if t(x) > 3 then 1 else 0", "1", "5") == "1, 5: t(x) > 3: 1 to 0"
+}
+
+test "and one at a guard, beside a pole or 0 / 0" {
+  arm = each("ln(x)", "1 - 1 / x", "(x - x^2) / x", "(ln(1 + x) / x) * (1 - x)")
+  expect traced("if x > 0 then {arm} else 2", "0", "1") == "0, 1: x > 0: 2 to 0"
+}
+
+test "a threshold with no jump, or the right one, gives way to the arm that falls" {
+  top = each("4", "4.000000000000000000000000000001", "5")
+  expect traced("if x < 4 then x else {top} - sqrt(x - 4)", "3.5", "8")
+    .starts_with("6, 8: {top} - sqrt(x - 4): ")
+  expect traced("if x <= 4 then sqrt(4 - x) else 1", "0", "8") == "0, 4: 4 - x: 4 to 0"
+}
+
+test "so does a guard whose arm only nears the other" {
+  arm = each("x * ln(x)", "-exp(-1 / x)", "-x^2 / x", "1 / ln(x)")
+  expect not traced("if x > 0 then {arm} else 0", "0", "0.2").contains("x > 0: ")
+}
+
+test "and one whose drop is made up for, or that isn't reached" {
+  expect traced("(if x < 5 then 1 else 0) + ((if x < 5 then 0 else 2) - x)", "4", "8")
+    == "6, 8: (if x < 5 then 0 else 2) - x: -4 to -6"
+  expect traced("if x < 3 then (if x < 7 then 9 else 0) else 5", "1", "9") == "1, 5: x < 3: 9 to 5"
+}
+
+test "a row is judged by what it does to the score" {
+  expect traced("t(x)", "1", "9") == "1, 9: (4, 3): 6 to 3"
+  expect traced("t(x)", "5", "9") == "5, 9: (8, 1): 4 to 1"
+  expect traced("-t(10 - x)", "1", "9") == "1, 9: (4, 3): 3 to 6"
+  expect traced("t(if x < 5 then 0 else 9)", "1", "9") == "1, 9: (4, 3): 6 to 3"
+  expect traced("min(t(x), 3)", "1", "9") == "1, 9: (8, 1): 4 to 1"
+}
+
+test "if there are no better pages, an expression that holds the fault is blamed" {
+  score = "if x < 4.75 then 4 else 5 - 4 * sqrt(x - 4.75)"
+  expect traced("2 * ({score})", "4", "5", kind: "whole") == "4, 5: {score}: 4 to 3"
+  expect traced("2 * ({score})", "4", "5", is_in_place: true) == "4, 5: {score}: 4 to 3"
+  expect traced("2 * (({score}) - x)", "4", "5", kind: "whole") == "4, 5: ({score}) - x: 0 to -2"
+}
+
+test "a whole signal's guard is judged by its step" {
+  arm = each("1 / x", "1 + sqrt(x - 1)")
+  expect traced("if x > 0 then {arm} else 2", "0", "1", kind: "whole") == "0, 1: x > 0: 2 to 1"
+}
+
+test "wherever the work runs out, a harmless threshold isn't blamed" {
+  score = "if x < 4 then x else 5 - sqrt(x - 4)"
+  expect traced("2 * ({score})", "3.5", "8", steps: 0) == "3.5, 8: 2 * ({score}): 7 to 6"
+  for size in 0..100 {
+    expect not traced(score, "3.5", "8", steps: size * size * 500).contains(": x < 4: ")
+  }
+}

@@ -16,7 +16,7 @@ type Shape =
   | call(Text, Shape)  // A function's name, or an exponent.
   | choose(left: Shape, Text, right: Shape, yes: Shape, no: Shape)
 
-const names: List<Text> = ["x", "y"]
+const names: List<Text> = ["x", "y", "z"]
 
 fn random_shape(edit rng: random.Rng, depth: Int) -> Shape {
   if depth <= 0 or rng.below(8) == 0 {
@@ -200,7 +200,7 @@ fn Trial.check_missing_value(self, section: Section) {
 // Returns the first word of each verdict, or none of them if the score is in doubt.
 fn check_formula(seed: Int, effort: Int, budget: Budget? = none) -> List<Text> {
   var rng = random.new(seed), declarations = "", grids = List<List<F64>>()
-  for name in names {
+  for name in names[..2] {
     (low, width, is_whole) =
       (pick(edit rng, [0, 0, 0, 1, -1]), pick(edit rng, [1, 2, 4, 9]), rng.below(3) == 0)
     kind = if is_whole { "whole " } else { "" }
@@ -260,4 +260,67 @@ test "nor when a formula is taken in layers" {
   budget = Budget { plain: 0, layered: 100_000_000 }
   verdicts = List.filled_by(200, seed => check_formula(2000 + seed, 40, budget)).join([])
   expect verdicts.count(each => each == "proved") > 80
+}
+
+// Decays, sigmoids, ratios and caps, as rankers combine them.
+fn random_ranker(edit rng: random.Rng, depth: Int) -> Shape {
+  if depth > 0 {
+    (a, b) = (random_ranker(edit rng, depth - 1), random_ranker(edit rng, rng.below(depth)))
+    return :apply(pick(edit rng, ["*", "*", "+", "min", "max"]), a, b)
+  }
+
+  (x, other): (Shape, Shape) = (:signal(rng.below(3)), :signal(rng.below(3)))
+  (zero, one): (Shape, Shape) = (:number(0.0), :number(1.0))
+  scaled: Shape = :apply("/", x, :number(pick(edit rng, [0.1, 2.0, 7.0, 30.0])))
+  ratio = share(:apply("+", x, one), :apply("+", other, one))
+  match rng.below(6) {
+    0 | 1 => :call("exp", :apply("-", zero, :apply("*", scaled, scaled)))
+    2 => share(:call("exp", scaled), one)
+    3 => share(:apply("*", scaled, scaled), one)
+    4 => ratio
+    else => :choose(ratio, ">", :number(pick(edit rng, [0.3, 0.5, 0.8])), one, zero)
+  }
+}
+
+fn share(part: Shape, rest: Shape) -> Shape { :apply("/", part, :apply("+", part, rest)) }
+
+// Whether some pages whose values are at most 100 show a large drop.
+fn Shape.plainly_falls(self, edit rng: random.Rng, signal: Size) -> Bool {
+  for _ in 0..300 {
+    var page = List.filled_by(3, _ => F64(rng.below(pick(edit rng, [2, 10, 90]))))
+    before = @at(page) catch _ { continue }
+    page[signal] += F64(1 + rng.below(10))
+    after = @at(page) catch _ { continue }
+    if after.value < before.value - 0.01 { return true }
+  }
+
+  false
+}
+
+test "a plain reversal at small values is found, however wide the ranges" {
+  set_time_limit(480s)
+  var rng = random.new(0), count = 0
+  for _ in 0..150 {
+    shape = random_ranker(edit rng, 1 + rng.below(2))
+    var source = ""
+    for name in names {
+      end = pick(edit rng, [100, 3650, 1_000_000, 1_000_000_000])
+      source.add("signal {name}: {pick(edit rng, ["", "whole "])}0 to {end}, increasing\n")
+    }
+
+    source.add("score = {shape.source()}")
+
+    // The usual search would only take longer to give up.
+    budget = Budget { plain: 20_000_000, layered: 0 }
+    for outcome in analysis.analyze(parser.parse(source), 1000, budget).outcomes {
+      if not shape.plainly_falls(edit rng, outcome.signal) { continue }
+      if outcome.verdict is not :reversed(_) {
+        panic("expected {names[outcome.signal]} to be reversed in\n{source}")
+      }
+
+      count += 1
+    }
+  }
+
+  expect count > 100
 }

@@ -15,6 +15,7 @@ None.
 9. `--decimals` changes no verdict and no exit code, and without it nothing is done for it. So it only starts once the analysis is over, and has its own work.
 10. The printed scores are those of the printed pages, to the places shown.
 11. A threshold or a row is only blamed if crossing it moves the score the wrong way.
+12. A new way to search loses no proof and no counterexample. So small values are only tried for a signal that's otherwise undecided, with their own work, and they never give a proof.
 
 ## Other rules
 - These rules on divisions hold for logarithms and roots too. A report shows one page that has no value, of either kind.
@@ -42,4 +43,4 @@ None.
 - If long numbers stop a division's check, that doubt also marks the score's whole expression. If the score is just a name, its whole expression is that `let`'s.
 - Where the exact answer would take too much work, a proof's bounds are coarser or fewer, and a counterexample blames the whole score. Two pages aren't shown unless their exact scores can be.
 - The work that's allowed is in proportion to the effort plus 1000. In a file of more than 2,000 tokens it's in proportion to their number too, so comments make no difference.
-- The divisions, and then each signal in turn, may take three quarters of the work that's left. Each always gets at least its equal share of a quarter of the total. Taking a formula in layers has its own work, which is shared in the same way, and so do checking a blamed threshold and rounding for `--decimals`. So a hard signal may get less work if it's declared after other hard ones.
+- The divisions, and then each signal in turn, may take three quarters of the work that's left. Each always gets at least its equal share of a quarter of the total. Taking a formula in layers has its own work, which is shared in the same way, and so do trying small values, checking a blamed threshold and rounding for `--decimals`. So a hard signal may get less work if it's declared after other hard ones.

@@ -39,8 +39,11 @@ plain decimals, as described below.
 | 0 | Every signal that has a direction is proved. |
 | 1 | A signal is reversed, or some page divides by zero or has no value. |
 | 2 | The formula or the command line is wrong, or the file can't be read. |
-| 3 | Nothing was refuted, but something is undecided. |
+| 3 | Nothing was refuted, but something is undecided. This isn't a pass. |
 | 4 | The report couldn't be written. |
+
+**Exit code 3 isn't a pass.** No search finds everything, so an undecided signal may still be reversed, even by a lot. A
+script should accept only 0.
 
 ## What a counterexample blames
 
@@ -105,7 +108,8 @@ a point, you can also write `-2` or `1/3`.
 
 `ln`, `log10`, `exp`, `sqrt` and a power such as `(hours + 2)^1.8` stand for the true real numbers, and may go anywhere,
 including thresholds, divisors and layers. A file that declares one of these names keeps its own meaning for it. BM25,
-exponential and Gaussian decay, sigmoids, and sums and products of them are decided at the default effort.
+exponential and Gaussian decay, sigmoids, and sums and products of them are decided at the default effort, within the
+limit that's given under "Reversals at small values".
 examples/search.rank has several.
 
 - A result that's a fraction is exact, so `log10(views) >= 3` holds at 1000. Any other is held in a range with exact
@@ -160,21 +164,39 @@ that causes it.
 More effort helps when a signal is undecided because its slope comes close to zero. It doesn't help if the
 slope only touches zero at an irrational point, or if a divisor nears zero at a threshold that the signal
 crosses, as in `if x > 0 then x / (x + y) else 0`. Declaring `x` whole, or adding a little to the divisor,
-avoids the second.
+avoids the second. A zero at a plain fraction may stay undecided too: `1 / (3 * x - 1)^2` divides by zero at 1/3, but the
+report may only say that it might.
+
+### Reversals at small values
+
+If a signal is still undecided, it looks for a reversal where real pages tend to be, however far the ranges go. A signal's
+small values are counted from zero, on both sides, or from the end of its range that's nearest to zero. It tries these in turn:
+
+1. The values 0, 0.01, 0.1, 0.5, 1, 2, 5, 10, 20, 50, 100, 200, 500 and 1000, and the end of a range that stops short of them.
+   The signal runs through them all, for up to 1000 combinations of the other signals' values at the default effort.
+2. The same, with every whole number up to 100.
+3. The usual search, with each range cut down to 100, and then to 10.
+
+**The limit.** With up to three signals that aren't negative, the first of those tries every combination, if its work lasts.
+With more, it tries a fixed sample. So a reversal may stay undecided if it only shows beyond 1000, or
+between the values that are tried, or where several signals each have to be in a narrow band. More effort tries more
+combinations, but no other values. Declaring shorter ranges around a suspect place helps.
 
 ## What effort limits
 
 A run is never limited by the clock, so the same file and options give the same report on any machine. `--effort N`
 limits all of the work instead, and a higher effort allows more of each kind:
 
-- **Regions.** Up to N are examined in each try at a slope, a jump or a division.
+- **Regions.** Up to N are examined in each try at a slope, a jump or a division, and up to N combinations in each try at
+  small values.
 - **Work in all.** Arithmetic, series, algebra, thresholds and printing are counted together. At the default of 1000, a
   file of up to 2,000 characters gets its report within about ten seconds, whatever it holds. Twice that time takes an effort
   of 3000, and the least effort still allows half of it. A longer file is allowed more.
 - **The length of exact numbers.** One isn't worked out if that would take much of the work that's left.
 - **The digits of logarithms, roots and exponentials.** They start at 12. At the default, a bound may get 384, and a pair
   of pages a few thousand.
-- **Checking a blamed threshold, and rounding for `--decimals`.** Each has its own work, so it takes none from a verdict.
+- **Trying small values, checking a blamed threshold, and rounding for `--decimals`.** Each has its own work, so it takes
+  none from a proof or from the usual search.
 
 Where the work runs out, that signal or division is undecided, and the other signals still get their own answers. If
 long numbers stopped it, as they do for `(((x^100)^100)^100)^100`, the doubt marks the score's whole expression with
@@ -244,7 +266,8 @@ works out an expression for each jump.
   that `main` returns.
 - That a page that divides by zero is in range, that a signal with one value is proved, the choice of which
   expression or copy of a threshold to name, that a blamed threshold jumps the wrong way, the two values shown for a
-  blamed expression, and that most formulas are decided, including those in layers.
+  blamed expression, and that most formulas are decided, including those in layers and those with a
+  reversal at small values.
 - That a run ends, and how soon. slow/hostile.sh times the worst short files that are known, and isn't run by
   `stet test`. Run it as `PROGRAM=tmp/rankproof slow/hostile.sh` after any change to how work is counted.
 

@@ -107,4 +107,12 @@ try 'many wide ranges' "$bits score=exp(-exp(99))^0.000001+5*($sum)"
 try 'a half and a close score' "$n score=flag+ln(2)/ln(256)+x*(0.1^100)^3"
 try 'ties on rounder pages' "signal x:0 to 1,increasing score=if x<1/3 then ln(4) else if x==1/3 then 0 else 2*ln(2)"
 
+# Small values and blame: many combinations that show nothing, and jumps that no digits measure.
+far=$(repeat 30 'signal s@:0 to 999999,increasing ')
+try 'nothing at small values' "$far $flag score=flag+$tie*(0$(repeat 30 '+ln(1+s@)'))"
+try 'many tied jumps' "$(repeat 20 'signal s@:0 to 1,increasing ')
+  score=0$(repeat 20 '+(if s@<0.95 then ln(4) else 2*ln(2)-sqrt(s@-0.95))')"
+try 'many rows to cross' "signal x:whole 0 to 1,increasing steps t=$rows,(110,0)
+  score=t(200*x)*(0$(repeat 90 '+ln(@+x)'))"
+
 [ "$failures" = 0 ] || { echo "$failures failed"; exit 1; }

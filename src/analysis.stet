@@ -13,6 +13,7 @@ import ./number { Number }
 import ./region { Range, Region }
 import ./search { Answer, LoneValues, Piece, Question, search }
 import ./slopes { slopes_of }
+import ./small_values
 import ./terms { TermId, Terms }
 import ./thresholds
 import ./wording
@@ -53,12 +54,13 @@ spec fn Verdict.is_proved_by_steps(self) -> Bool {
 pub data Outcome { signal: Size, direction: Direction, verdict: Verdict }
 pub data Analysis { hazard: Hazard?, outcomes: List<Outcome> }
 
-// Steps of work. Taking the formula in layers has its own, so that trying that costs no verdict.
-pub data Budget { plain: Int, layered: Int }
+// Steps of work. Taking the formula in layers has its own, so that trying that costs no verdict,
+// and so has looking for a reversal at small values.
+pub data Budget { plain: Int, layered: Int, small: Int = 0 }
 
 fn Budget.of(formula: Formula, effort: Int) -> Budget {
   plain = work.steps_for(effort, formula.token_count)
-  Budget { plain, layered: plain / 8 * 3 }
+  Budget { plain, layered: plain / 8 * 3, small: plain / 4 }
 }
 
 // `effort` is how many regions may be examined for each slope, jump or division. It also sets the
@@ -115,13 +117,18 @@ pub fn analyze(formula: Formula, effort: Int, given: Budget? = none) -> Analysis
   jobs = 1 + formula.signals.count(each => each.direction is not none)
   budget = given else Budget.of(formula, effort)
   var plain = Pool(budget.plain, jobs), layered = Pool(budget.layered, jobs)
+  var small = Pool(budget.small, jobs)
   lowered = plain.run(() => lowering.lower(formula))
   hazard = check_divisions(formula, lowered, effort, edit plain, edit layered)
   var outcomes = List<Outcome>()
   for signal, declared in formula.signals {
     direction = declared.direction else continue
-    var verdict =
-      Study { formula, signal, direction, effort }.answer(lowered, edit plain, edit layered)
+    study = Study { formula, signal, direction, effort }
+    var verdict = study.answer(lowered, edit plain, edit layered)
+    if verdict is :undecided(_) and small.run(() => study.try_small_values()) is some(found) {
+      verdict = :reversed(found)
+    }
+
     if verdict is :proved(_) and hazard is some(found) {
       verdict = :undecided(:no_score(found.site()))
     }

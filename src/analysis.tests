@@ -144,7 +144,10 @@ test "a dip that's too narrow to find isn't ruled out" {
 test "a pole between two whole values isn't taken for a rise" {
   pole = "-1 / (2 * x - 1235)"
   expect verdict(pole, x: count) == "reversed"
-  expect verdict(pole, x: count, effort: 1) == "unsettled: {pole}"
+  expect verdict(pole, x: count, effort: 1) == "reversed"
+
+  // This leaves no work for small values.
+  expect verdict(pole, x: count, effort: 1, steps: few_steps) == "unsettled: {pole}"
 }
 
 test "a pole at a threshold isn't taken for a jump" {

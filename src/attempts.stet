@@ -80,3 +80,26 @@ fn Study.decide_by_layers(self, lowered: Lowered) -> Verdict? {
 
   none
 }
+
+// A reversal may be too narrow for a few small values to show, so it's also searched for in the
+// usual way on shorter ranges. A proof there says nothing of the whole.
+fn Study.try_small_values(self) -> Counterexample? {
+  claim if result is some(found) { found.is_about(@formula, @signal) }
+
+  plain =
+    work.within(Work.left() / 3 * 2, () => small_values.find_reversal(@formula, @signal, @effort))
+  if plain is not none { return plain }
+  for reach in [100, 10] {
+    if work.is_spent() { break }
+    near = small_values.cut_down(@formula, reach) else continue
+    verdict = work.within(
+      Work.left() / 2,
+      () => Study { ..self, formula: near }.decide(lowering.lower(near)),
+    )
+    if verdict is :reversed(found) {
+      return counterexample.between(@formula, @signal, found.lower.page, found.higher.page[@signal])
+    }
+  }
+
+  none
+}

@@ -131,7 +131,7 @@ pub fn between(formula: Formula, signal: Size, lower: Page, high: Fraction) -> C
 // Two scores that are in the wrong order, and the cause if one was found.
 data Ranking { scores: Pair, culprit: Culprit? }
 
-fn is_reversed(direction: Direction, from: Amount, to: Amount) -> Bool {
+pub fn is_reversed(direction: Direction, from: Amount, to: Amount) -> Bool {
   claim result == is_against(direction, from, to)
 
   if direction == :increasing { to.is_below(from) } else { from.is_below(to) }

@@ -16,11 +16,20 @@ fn Switch.arms(self, held: Bool) -> (NodeId, NodeId) {
 
 // The pages that differ from one in just this signal, which is the only variable in their terms. A
 // whole signal takes the values in between too.
-type Line { formula: read Formula, signal: Size, page: Page, lowered: Lowered }
+type Line {
+  formula: read Formula,
+  signal: Size,
+  page: Page,
+  lowered: Lowered,
+  unheld: List<TermId> = [],
+}
 
 fn Line.new(formula: Formula, signal: Size, take page: Page) -> Line {
   terms = Terms([Signal { ..formula.signals[signal], is_whole: false }])
-  Line { formula, signal, page, lowered: Lowered { terms } }
+  var line = Line { formula, signal, page, lowered: Lowered { terms } }
+  _ = line.follow(Route())
+  line.unheld = line.lowered.values
+  line
 }
 
 // Gives each node the term that it has if the branches on a route are held to their arms, and
@@ -74,7 +83,7 @@ fn Line.bounds_of(self, id: TermId, range: Range, digits: Size) -> Interval {
 
 // Whether the score surely jumps the wrong way where this switch is crossed.
 fn Line.is_cliff(edit self, switch: Switch, held: Bool, between: Range) -> Bool {
-  _ = @follow(Route())
+  @lowered.values = @unheld
   yes = @lowered.terms.constant(one)
   truth = @lowered.choose(switch.threshold, yes, zero)
   var gap = between

@@ -249,7 +249,7 @@ test "nor does it when the work runs out, at whatever point" {
   set_time_limit(120s)
   verdicts = List.filled_by(300, seed => {
     steps = seed * seed * 10
-    check_formula(1000 + seed, 40, Budget { plain: steps, layered: steps })
+    check_formula(1000 + seed, 40, Budget { plain: steps, layered: steps, small: steps })
   })
 
   expect verdicts.join([]).has("proved") and verdicts.join([]).has("UNDECIDED")
@@ -311,7 +311,7 @@ test "a plain reversal at small values is found, however wide the ranges" {
     source.add("score = {shape.source()}")
 
     // The usual search would only take longer to give up.
-    budget = Budget { plain: 20_000_000, layered: 0 }
+    budget = Budget { plain: 20_000_000, layered: 0, small: 1_000_000_000 }
     for outcome in analysis.analyze(parser.parse(source), 1000, budget).outcomes {
       if not shape.plainly_falls(edit rng, outcome.signal) { continue }
       if outcome.verdict is not :reversed(_) {

@@ -369,7 +369,7 @@ test "nor is it when the effort runs out" (seed: u32) {
 test "nor when the work runs out, at whatever point" (seed: u32, size: u8) {
   set_time_limit(120s)
   steps = Int(size) * size * size / 16
-  _ = check_formula(seed, budget: Budget { plain: steps, layered: steps })
+  _ = check_formula(seed, budget: Budget { plain: steps, layered: steps, small: steps })
 }
 
 // A formula is only taken in layers if it's hard, so this leaves no work for the plain way.

@@ -28,6 +28,14 @@ expect_summary 'a thousand steps' '2 proved, 0 reversed, 0 undecided'
 { echo "$signals curve c = (0, 0)"; repeat 1000 ', (%d, %d)\n'; echo 'score = c(x) + c(n)'; } | sed 's/(777, 777)/(777, 775)/' > formula
 expect_summary 'one dip in a thousand points' '0 proved, 2 reversed, 0 undecided'
 
+{ echo 'signal n: whole 0 to 1, increasing steps t = (0, 0)'; repeat 1000 ', (%d, %d)\n'; echo ', (1001, -1) score = t(2000 * n)'; } > formula
+expect_summary 'one step over a thousand rows' '0 proved, 1 reversed, 0 undecided'
+grep -q 'takes its branch from 1000 to -1' out || { echo 'expected the last row to be blamed'; exit 1; }
+
+{ repeat 200 'signal s%d: 0 to 1, increasing\n'; echo 'score = 0'; repeat 200 '+ (if s%d < 0.5 then ln(%d + s%d) else -1)\n'; } > formula
+expect_summary 'two hundred cliffs' '0 proved, 200 reversed, 0 undecided'
+[ "$(grep -c 'crossing this threshold' out)" = 200 ] || { echo 'expected each to be blamed'; exit 1; }
+
 { echo "$signals score = x"; repeat 4999 '+ x * n - x\n'; } > formula
 expect_summary 'the deepest sum' '1 proved, 1 reversed, 0 undecided'
 

@@ -366,6 +366,20 @@ test "a file's own `ln` and `exp` keep their meaning" with scenarios {
   })
 }
 
+test "so a `where` doesn't call the built-in `ln` there" with scenarios {
+  formula = """
+    signal x: 0 to 9, increasing
+    curve ln = (0, 0), (1, 1)
+    score = if log10(1 + x) - x / 5 == 0.1 then 0 else 1
+    """
+  with_formula(formula, () => {
+    result = run_command("f")
+    expect result.exit_code == 3
+    expect result.stdout.contains(" where 1.406 <= x <= 1.41 and (long expression #")
+    expect not result.stdout.contains("ln(")
+  })
+}
+
 test "long numbers leave one signal undecided, and the other is still proved" with scenarios {
   set_time_limit(480s)
   formula = """

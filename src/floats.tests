@@ -4,10 +4,15 @@
 import random
 import ./analysis { Budget }
 import ./fraction { Fraction }
+import ./functions { Function }
+import ./lowering { Lowered }
 import ./parser
 import ./printed { Section, halves, read_number }
+import ./region { Region, signs_of }
 import ./report
 import ./samples { pick }
+import ./slopes { slopes_of }
+import ./wording
 
 type Shape =
   | signal(Size)
@@ -323,4 +328,44 @@ test "a plain reversal at small values is found, however wide the ranges" {
   }
 
   expect count > 100
+}
+
+// A condition may be about a slope, which can have calls that the file doesn't.
+test "a `where` means the same if the file declares the built-in names that it doesn't call" {
+  var rng = random.new(0), count = 0
+  signals = "signal x: 0 to 9, increasing signal y: 0 to 9, any"
+  forms: List<Text> = [
+    "curve @ = (0, 0), (1, 1)",
+    "steps @ = (0, 0), (1, 1)",
+    "let @ = 2",
+    "signal @: 0 to 0, any",
+  ]
+  for _ in 0..500 {
+    score = random_shape(edit rng, 2).source()
+    var declarations: Text = signals
+    for name in ["ln", "log10", "exp", "sqrt"] {
+      if score.contains("{name}(") or rng.below(4) == 0 { continue }
+      declarations.add(" {pick(edit rng, forms).replace("@", name)}")
+    }
+
+    parsed = parser.parse("{declarations} score = {score}")
+    var Lowered { terms, values, .. } = lowering.lower(parsed)
+    slope = slopes_of(edit terms, values, 0)[values[parsed.score]]
+    all = Region.declared(terms)
+    rising = all.assuming(terms, slope, signs_of([:above]))
+    for condition in wording.conditions(terms, rising, all) {
+      if condition.starts_with("(long expression #") { continue }
+      expect calls_in(condition, declarations) == calls_in(condition, signals)
+      count += 1
+    }
+  }
+
+  expect count > 400
+}
+
+// The built-in functions that a condition calls, if it's read below these declarations.
+fn calls_in(condition: Str, declarations: Str) -> List<Function> {
+  text = "{declarations} score = if {condition.replace(" = ", " == ")} then 1 else 0"
+  parsed = parser.parse(text) catch e { panic("can't read `{condition}`: {e.message}") }
+  parsed.nodes.filter_map(node => if node.expression is :call(each, _) { each } else { none })
 }

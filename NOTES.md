@@ -39,7 +39,7 @@ None.
 - A threshold is blamed only if both the score's whole jump there and its own part in that are wrong. Thresholds that are less than about a trillionth of the pages' gap apart may count as crossed together.
 - A row's two values are in the order that it's crossed from page A to page B. For an `if`, they're what it's worth on the two pages.
 - A proof names a step by its row and its table.
-- A `where` is written in the formula's language, with its `let`s and steps written out, and `sqrt(x)` as `x^0.5`. An expression of more than 200 parts is shown as `(long expression #N)`, and the number only tells it from the others.
+- A `where` is written in the formula's language, with its `let`s and steps written out, and `sqrt(x)` as `x^0.5`. An expression of more than 200 parts is shown as `(long expression #N)`, and the number only tells it from the others. So is one that needs the built-in `ln` in a file that has its own.
 - If long numbers stop a division's check, that doubt also marks the score's whole expression. If the score is just a name, its whole expression is that `let`'s.
 - Where the exact answer would take too much work, a proof's bounds are coarser or fewer, and a counterexample blames the whole score. Two pages aren't shown unless their exact scores can be.
 - The work that's allowed is in proportion to the effort plus 1000. In a file of more than 2,000 tokens it's in proportion to their number too, so comments make no difference.

@@ -584,7 +584,7 @@ fn Study.finding(
   Finding {
     measure,
     range: wording.printable(range),
-    conditions: wording.conditions(terms, piece.region, whole_region),
+    conditions: wording.conditions(terms, piece.region, whole_region, @formula.own_names),
   }
 }
 

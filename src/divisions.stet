@@ -110,7 +110,7 @@ fn check_division(formula: Formula, lowered: Lowered, division: NodeId, effort: 
     :too_long => :too_long(site_of(formula, division))
     :undecided(piece) => :undecided(
       site_of(formula, division),
-      wording.conditions(scratch.terms, piece.region, declared),
+      wording.conditions(scratch.terms, piece.region, declared, formula.own_names),
     )
   }
 }

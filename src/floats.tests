@@ -353,7 +353,7 @@ test "a `where` means the same if the file declares the built-in names that it d
     slope = slopes_of(edit terms, values, 0)[values[parsed.score]]
     all = Region.declared(terms)
     rising = all.assuming(terms, slope, signs_of([:above]))
-    for condition in wording.conditions(terms, rising, all) {
+    for condition in wording.conditions(terms, rising, all, parsed.own_names) {
       if condition.starts_with("(long expression #") { continue }
       expect calls_in(condition, declarations) == calls_in(condition, signals)
       count += 1

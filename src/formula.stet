@@ -131,6 +131,7 @@ pub data Formula {
   score: NodeId,
   token_count: Size = 0,
   table_names: Map<Span, Text> = Map(),  // For each row of a `steps` table.
+  own_names: Set<Text> = Set(),          // All that the file declares.
 }
 
 // Whether it has a logarithm, a root or an exponential.

@@ -373,9 +373,9 @@ test "so a `where` doesn't call the built-in `ln` there" with scenarios {
     score = if log10(1 + x) - x / 5 == 0.1 then 0 else 1
     """
   with_formula(formula, () => {
-    result = run_command("f")
+    result = run_command("f --effort 10")
     expect result.exit_code == 3
-    expect result.stdout.contains(" where 1.406 <= x <= 1.41 and (long expression #")
+    expect result.stdout.contains(" where 1.4 <= x <= 1.5 and (long expression #")
     expect not result.stdout.contains("ln(")
   })
 }

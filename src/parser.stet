@@ -53,6 +53,7 @@ fn Parser.read_file(edit self) -> Formula {
     score,
     token_count: @tokens.count(),
     table_names: @table_names,
+    own_names: @own_names,
   }
 }
 

@@ -38,8 +38,9 @@ pub fn describe_range(range: Interval) -> Text {
   }
 }
 
-// Lists what `region` says about the signals that `outer` doesn't.
-pub fn conditions(terms: Terms, region: Region, outer: Region) -> List<Text> {
+// Lists what `region` says about the signals that `outer` doesn't, for a file that declares these
+// names.
+pub fn conditions(terms: Terms, region: Region, outer: Region, own_names: Set<Text>) -> List<Text> {
   var excluded = Set<(Size, Fraction)>(), slanted = List<Text>()
   for test, signs in region.assumptions {
     if outer.assumptions.get(test) == signs { continue }
@@ -48,7 +49,9 @@ pub fn conditions(terms: Terms, region: Region, outer: Region) -> List<Text> {
       if signs.skips_zero { _ = excluded.add((cut.variable, cut.position)) }
     } else if not terms.has_a_tie_in([test]) {
       (rest, offset) = terms.split_offset(test)
-      slanted.push("{describe_term(terms, rest)} {relation_to_zero(signs)} {offset.negated()}")
+      slanted.push(
+        "{describe_term(terms, rest, own_names)} {relation_to_zero(signs)} {offset.negated()}"
+      )
     }
   }
 
@@ -83,14 +86,15 @@ fn relation_to_zero(signs: Interval) -> Str {
 }
 
 // Writes a term as it could be written in the formula. A shared part is written each time, so the
-// text could be far longer than the formula, and one that's too long gets a number instead.
-fn describe_term(terms: Terms, id: TermId) -> Text {
-  var writer = Writer { terms }
+// text could be far longer than the formula, and one that's too long gets a number instead. So does
+// one that the file has no way to write.
+fn describe_term(terms: Terms, id: TermId, own_names: Set<Text>) -> Text {
+  var writer = Writer { terms, own_names }
   writer.term(id) else "(long expression #{id})"
 }
 
-// Each method returns none once there's no room for another part.
-type Writer { terms: read Terms, room: Int = most_parts_shown }
+// Each method returns none once there's no room for another part, or a part can't be written.
+type Writer { terms: read Terms, own_names: read Set<Text>, room: Int = most_parts_shown }
 
 fn Writer.term(edit self, id: TermId) -> Text? {
   if @room == 0 { return none }
@@ -110,9 +114,9 @@ fn Writer.term(edit self, id: TermId) -> Text? {
     }
     :quotient(a, b) => "{try @factor(a)} / {try @atom(b)}"
     :power(base, exponent) => "{try @atom(base)}^{exponent}"
-    :call(:ln, argument) => "ln({try @term(argument)})"
-    :call(:log10, argument) => "log10({try @term(argument)})"
-    :call(:exp, argument) => "exp({try @term(argument)})"
+    :call(:ln, argument) => @call("ln", argument)
+    :call(:log10, argument) => @call("log10", argument)
+    :call(:exp, argument) => @call("exp", argument)
     :call(:power(exponent), base) if @terms.all[base] is :constant(_) =>
       "({try @term(base)})^{exponent}"
     :call(:power(exponent), base) => "{try @atom(base)}^{exponent}"
@@ -123,6 +127,11 @@ fn Writer.term(edit self, id: TermId) -> Text? {
     :curve(name, argument, _, _, _) => "{name}({try @term(argument)})"
     :between(exact, _, _) | :layer(exact) => "({try @term(exact)})"
   }
+}
+
+// A slope may call a function whose name the file has taken, as that of log10 calls ln.
+fn Writer.call(edit self, name: Str, argument: TermId) -> Text? {
+  if @own_names.has(name) { none } else { "{name}({try @term(argument)})" }
 }
 
 fn Writer.branch(edit self, test: TermId, arms: Arms) -> Text? {

@@ -17,7 +17,7 @@ fn describe(comparisons: Str, sides: [List<Side>]) -> Text {
     narrower = narrower.assuming(lowered.terms, test, signs_of(sides[i]))
   }
 
-  conditions(lowered.terms, narrower, all).join(" and ")
+  conditions(lowered.terms, narrower, all, parsed.own_names).join(" and ")
 }
 
 test "a region's conditions keep their strictness" {

@@ -178,17 +178,17 @@ small values are counted from zero, on both sides, or from the end of its range 
 3. The usual search, with each range cut down to 100, and then to 10.
 
 **The limit.** With up to three signals that aren't negative, the first of those tries every combination, if its work lasts.
-With more, it tries a fixed sample. So a reversal may stay undecided if it only shows beyond 1000, or
-between the values that are tried, or where several signals each have to be in a narrow band. More effort tries more
-combinations, but no other values. Declaring shorter ranges around a suspect place helps.
+With more, it tries a fixed sample. So a reversal may stay undecided if it only shows beyond 1000, or between the values
+that are tried, or where several signals each have to be in a narrow band. More effort gives these tries more work, but no
+more values or combinations. Declaring shorter ranges around a suspect place helps.
 
 ## What effort limits
 
 A run is never limited by the clock, so the same file and options give the same report on any machine. `--effort N`
 limits all of the work instead, and a higher effort allows more of each kind:
 
-- **Regions.** Up to N are examined in each try at a slope, a jump or a division, and up to N combinations in each try at
-  small values.
+- **Regions.** Up to N are examined in each try at a slope, a jump or a division, and up to N combinations, but at most
+  1000, in each try at small values.
 - **Work in all.** Arithmetic, series, algebra, thresholds and printing are counted together. At the default of 1000, a
   file of up to 2,000 characters gets its report within about ten seconds, whatever it holds. Twice that time takes an effort
   of 3000, and the least effort still allows half of it. A longer file is allowed more.

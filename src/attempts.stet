@@ -86,15 +86,17 @@ fn Study.decide_by_layers(self, lowered: Lowered) -> Verdict? {
 fn Study.try_small_values(self) -> Counterexample? {
   claim if result is some(found) { found.is_about(@formula, @signal) }
 
+  // A higher effort only brings more work, since the combinations of many signals never run out.
+  effort = min(@effort, work.usual_effort)
   plain =
-    work.within(Work.left() / 3 * 2, () => small_values.find_reversal(@formula, @signal, @effort))
+    work.within(Work.left() / 3 * 2, () => small_values.find_reversal(@formula, @signal, effort))
   if plain is not none { return plain }
   for reach in [100, 10] {
     if work.is_spent() { break }
     near = small_values.cut_down(@formula, reach) else continue
     verdict = work.within(
       Work.left() / 2,
-      () => Study { ..self, formula: near }.decide(lowering.lower(near)),
+      () => Study { ..self, formula: near, effort }.decide(lowering.lower(near)),
     )
     if verdict is :reversed(found) {
       return counterexample.between(@formula, @signal, found.lower.page, found.higher.page[@signal])

@@ -11,8 +11,8 @@ import ./interval { Interval }
 import ./lowering { Lowered }
 import ./precision { digits_after, usual_digits }
 import ./region { Range, Region }
-import ./terms { TermId, Terms, zero }
 import ./slopes { slopes_of }
+import ./terms { TermId, Terms, zero }
 import ./work { Work }
 
 part crossings

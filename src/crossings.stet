@@ -21,7 +21,7 @@ type Line {
   signal: Size,
   page: Page,
   lowered: Lowered,
-  unheld: List<TermId> = [],
+  unheld: List<TermId> = [],  // Each node's term, if no branch is held to an arm.
 }
 
 fn Line.new(formula: Formula, signal: Size, take page: Page) -> Line {
@@ -162,7 +162,7 @@ fn arms_taken(formula: Formula, reading: Reading) -> Route {
   route
 }
 
-// Whether changing from one route to another moves the score the wrong way, anywhere in the gap.
+// Whether changing from one route to another moves the score the wrong way, throughout the gap.
 fn Line.is_worse(edit self, before: Route, after: Route, gap: Range, digits: Size) -> Bool? {
   (from, to) = (@follow(before, gap), @follow(after, gap))
   gain = if @formula.signals[@signal].direction == :increasing {

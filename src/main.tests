@@ -283,6 +283,14 @@ test "or in a cap" with scenarios {
   })
 }
 
+test "looking at small values ends, at any effort" with scenarios {
+  others = ["a", "b", "c", "d", "e"].map(name => "signal {name}: 0 to 1000, any").join(" ")
+  score = "a + b + c + d + e + if x > 0 then max(-1 / x, -5) else -5"
+  with_formula("signal x: 0 to 1000, increasing {others} score = {score}", () => {
+    expect run_command("f --brief --effort {Int.max_value()}").exit_code == 3
+  })
+}
+
 test "an undecided signal names its expression" with scenarios {
   formula = "signal x: 0 to 2, increasing\nscore = 1 + (x^5 / 5 - 4 * x^3 / 3 + 4 * x)"
   expected = """

@@ -1,7 +1,7 @@
 # Notes
 
 ## Open questions about the spec
-None.
+- What does crossing a threshold mean for a whole signal, whose step may also move along an arm? The ticket's table of `t(20 * stars)` counts the values in between, so an `if` does too. The exception is a guard whose arm has no value on the threshold, as in `if n > 0 then 1 / n else 2`. That's blamed for the step from 0 to 1, though just above 0 the score would rise.
 
 ## Rules that must always hold
 1. If a signal is called proved, improving it never lowers the score of any page in the declared ranges, however many layers lie between them.

@@ -60,7 +60,7 @@ the pages, or the whole score if the work runs out. That happens if both of thes
 
 - The threshold that it suspects does no harm, or its jump can't be measured. The jump may be too small for some hundreds
   of digits, or a tie such as `ln(4)` against `2 * ln(2)`, or have no limit that bounds can find, as at
-  `if x > 0 then x * ln(x) else 1`.
+  `if x > 0 then -x * ln(x) else 1`.
 - No closer pages settle it. There are none between neighboring values of a whole signal, and pages that `--decimals` has
   rounded aren't moved again.
 
@@ -83,7 +83,7 @@ What's printed is always a counterexample, so some get more than N places:
 - **Pages** get as few more as keep them in range, different and ranked the wrong way. If 20 more don't do that, as for a
   page on the threshold of `x < 1/3`, or if the work runs out, both stay exact.
 - **Scores** get as few more as show which is higher, so with `--decimals 0` those above are `A = 1.6, B = 1.5`. If the work
-  runs out first, they print as they do without the option.
+  runs out first, they aren't rounded.
 - **Blamed values** get as few more as keep them apart in the same way, whatever the scores get.
 
 ## Formulas
@@ -109,8 +109,7 @@ a point, you can also write `-2` or `1/3`.
 `ln`, `log10`, `exp`, `sqrt` and a power such as `(hours + 2)^1.8` stand for the true real numbers, and may go anywhere,
 including thresholds, divisors and layers. A file that declares one of these names keeps its own meaning for it. BM25,
 exponential and Gaussian decay, sigmoids, and sums and products of them are decided at the default effort, within the
-limit that's given under "Reversals at small values".
-examples/search.rank has several.
+limit that's given under "Reversals at small values". examples/search.rank has several.
 
 - A result that's a fraction is exact, so `log10(views) >= 3` holds at 1000. Any other is held in a range with exact
   ends, which gets more digits if a sign or an order needs them.
@@ -250,14 +249,14 @@ works out an expression for each jump.
 
 - Proved, and checked each time: the rounded pages are in range, differ only in the signal, and are still ranked the wrong
   way. With a logarithm, a root or an exponential, that ranking rests on ranges, as above.
-- Proved, and checked each time: the two printed scores are strictly in the wrong order. They and the marked expression
-  belong to the printed pages. With no logarithm, root or exponential, each is its page's exact score, or the nearest decimal
-  to that at some number of places.
+- Proved, and checked each time: the two printed scores are strictly in the wrong order.
+- Proved, if there's no logarithm, root or exponential: each is the exact score of its page as that's printed, or the nearest
+  decimal to that at some number of places.
 - Proved: rounding a fraction gives the nearest decimal, with halves away from zero. A range only becomes a decimal if
   every fraction in it rounds to that one.
-- Only tested: that the other numbers are rounded from the right values, that each has the places that were asked for
-  and no more than it needs, that digits are nearly always settled, and that the verdicts, the exit code and the rest of
-  the report don't change.
+- Only tested: that the blame is that of the printed pages, that the other numbers are rounded from the right values, that
+  each has the places that were asked for and no more than it needs, that digits are nearly always settled, and that the
+  verdicts, the exit code and the rest of the report don't change.
 
 **Also only tested:**
 
@@ -266,16 +265,15 @@ works out an expression for each jump.
   that `main` returns.
 - That a page that divides by zero is in range, that a signal with one value is proved, the choice of which
   expression or copy of a threshold to name, that a blamed threshold jumps the wrong way, the two values shown for a
-  blamed expression, and that most formulas are decided, including those in layers and those with a
-  reversal at small values.
+  blamed expression, and that most formulas are decided, including those in layers and those with a reversal at small values.
 - That a run ends, and how soon. slow/hostile.sh times the worst short files that are known, and isn't run by
   `stet test`. Run it as `PROGRAM=tmp/rankproof slow/hostile.sh` after any change to how work is counted.
 
 The tests have hand-written traps, and check printed reports on random formulas against a separate evaluator
 (src/model.tests). The formulas use the whole language, with up to four signals, and the pages are aimed at their
-thresholds. The check covers each verdict, page, score and blamed threshold, and each bound on a slope, a step or a jump. A `where`
-that's too long to print is only partly checked. Random formulas that have logarithms, roots or exponentials are
-checked against floating point (src/floats.tests), for their verdicts, pages and scores but not their bounds. The series
-are checked against known digits and a plain sum of fractions.
+thresholds. The check covers each verdict, page, score and blamed threshold, and each bound on a slope, a step or a jump.
+A `where` that's too long to print is only partly checked. Random formulas that have logarithms, roots or exponentials are
+checked against floating point (src/floats.tests), for their verdicts, pages and scores but not their bounds or their blame.
+The series are checked against known digits and a plain sum of fractions.
 
 The claims on `analyze` in src/analysis.stet are the place to start reading. The lemmas are in src/proofs/.

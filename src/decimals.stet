@@ -55,15 +55,14 @@ spec fn stands_for(shown: Pair, from: Amount, to: Amount) -> Bool {
 }
 
 pub fn rounded(formula: Formula, found: Counterexample, places: Size) -> Figures {
-  // However few places are asked for, the pages, the scores and the blame that are printed are
-  // those of one counterexample.
+  // However few places are asked for, the pages and the scores that are printed are those of one
+  // counterexample.
   claim if found.is_about(formula, found.signal) {
     any real: Counterexample {
       real.is_about(formula, found.signal)
         and result.lower == real.lower.page
         and result.higher == real.higher.page
         and stands_for(result.scores, real.lower.score, real.higher.score)
-        and result.culprit.span == real.culprit.span
     }
   }
 

@@ -58,8 +58,8 @@ marked if the score jumps the wrong way where it's crossed between the two pages
 **Where the part at fault can't be told,** it marks a larger expression: the smallest that holds all of the change between
 the pages, or the whole score if the work runs out. That happens if both of these are so:
 
-- The threshold that it suspects does no harm, or its jump can't be measured. The jump may be too small for some hundreds
-  of digits, or a tie such as `ln(4)` against `2 * ln(2)`, or have no limit that bounds can find, as at
+- The threshold that it suspects does no harm, or its jump can't be measured. The two arms may agree for many hundreds
+  of digits, or be a tie such as `ln(4)` against `2 * ln(2)`, or have no limit that bounds can find, as at
   `if x > 0 then -x * ln(x) else 1`.
 - No closer pages settle it. There are none between neighboring values of a whole signal, and pages that `--decimals` has
   rounded aren't moved again.

@@ -40,6 +40,10 @@ test "so does a tiny one, and one that's crossed with another" {
   expect traced("if t(x) > 3 then 1 else 0", "1", "5") == "1, 5: t(x) > 3: 1 to 0"
 }
 
+test "even if it's too tiny to write" {
+  expect traced("(if x < 5 then 1 else 0) * exp(-100000 * x^2)", "0", "9") == "0, 9: x < 5: 1 to 0"
+}
+
 test "and one at a guard, beside a pole or 0 / 0" {
   arm = each("ln(x)", "1 - 1 / x", "(x - x^2) / x", "(ln(1 + x) / x) * (1 - x)")
   expect traced("if x > 0 then {arm} else 2", "0", "1") == "0, 1: x > 0: 2 to 0"

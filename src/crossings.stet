@@ -174,6 +174,19 @@ fn Line.is_worse(edit self, before: Route, after: Route, gap: Range, digits: Siz
   range = @bounds_of(gain, gap, digits)
   if range.is_empty() or not range.may_be_negative() { return false }
 
-  // A change that only nears zero, as exp(-1 / x) does at 0, is no jump.
-  if range.high is some(high) and high.sign() < 0 { true } else { none }
+  // A jump may be too tiny to write. But beside a pole, a change may only near zero, as exp(-1 / x)
+  // does at 0.
+  if range.high is some(high) and high.sign() < 0 { return true }
+  if range.may_be_positive() or range.may_be_zero() or @may_have_a_pole(gain, gap) {
+    none
+  } else {
+    true
+  }
+}
+
+fn Line.may_have_a_pole(self, root: TermId, gap: Range) -> Bool {
+  @lowered.terms.parts_of([root]).any(
+    id => @lowered.terms.all[id] is :quotient(_, input) | :call(:ln | :log10, input)
+      and @bounds_of(input, gap, usual_digits).may_be_zero()
+  )
 }

@@ -107,6 +107,185 @@ test "the first row that drops is blamed, with its own jump" with scenarios {
   })
 }
 
+test "a cliff is blamed, and not the sound arm that page A never reaches" with scenarios {
+  formula = """
+    signal km: 0 to 100, decreasing
+    score = if km < 5 then 0.98 else exp(-((km - 5) / 2)^2)
+    """
+  stdout = """
+    km: NOT decreasing
+      page A: km = 4
+      page B: km = 5
+      B has more km, but scores higher: A = 0.98, B = 1
+      f:2:12: crossing this threshold takes its branch from 0.98 to 1
+        score = if km < 5 then 0.98 else exp(-((km - 5) / 2)^2)
+                   ^^^^^^
+
+    0 proved, 1 reversed, 0 undecided
+
+    """
+  with_formula(formula, () => {
+    expect run_command("f") == CommandResult { exit_code: 1, stdout }
+  })
+}
+
+test "nor the one that page B never reaches" with scenarios {
+  formula = """
+    signal match: 0 to 1, increasing
+    score = if match <= 0.5 then 4 * match * (1 - match) else 0.99
+    """
+  stdout = """
+    match: NOT increasing
+      page A: match = 0.5
+      page B: match = 0.6
+      B has more match, but scores lower: A = 1, B = 0.99
+      f:2:12: crossing this threshold takes its branch from 1 to 0.99
+        score = if match <= 0.5 then 4 * match * (1 - match) else 0.99
+                   ^^^^^^^^^^^^
+
+    0 proved, 1 reversed, 0 undecided
+
+    """
+  with_formula(formula, () => {
+    expect run_command("f") == CommandResult { exit_code: 1, stdout }
+  })
+}
+
+test "nor is it for a whole signal" with scenarios {
+  formula = """
+    signal photos: whole 0 to 10, increasing
+    score = if photos <= 5 then photos * (10 - photos) else 24.5
+    """
+  stdout = """
+    photos: NOT increasing
+      page A: photos = 5
+      page B: photos = 6
+      B has more photos, but scores lower: A = 25, B = 24.5
+      f:2:12: crossing this threshold takes its branch from 25 to 24.5
+        score = if photos <= 5 then photos * (10 - photos) else 24.5
+                   ^^^^^^^^^^^
+
+    0 proved, 1 reversed, 0 undecided
+
+    """
+  with_formula(formula, () => {
+    expect run_command("f") == CommandResult { exit_code: 1, stdout }
+  })
+}
+
+test "nor a `let` that only one page uses, with --decimals" with scenarios {
+  formula = """
+    signal km: 0 to 100, decreasing
+    signal match: 0 to 1, any
+    let near = 1 / (1 + (km - 5)^2)
+    score = match * (if km < 5 then 0.9 else near)
+    """
+  stdout = """
+    km: NOT decreasing
+      page A: km = 4, match = 0.5
+      page B: km = 5, match = 0.5
+      B has more km, but scores higher: A = 0.45, B = 0.5
+      f:4:21: crossing this threshold takes its branch from 0.9 to 1
+        score = match * (if km < 5 then 0.9 else near)
+                            ^^^^^^
+
+    0 proved, 1 reversed, 0 undecided
+
+    """
+  with_formula(formula, () => {
+    expect run_command("--decimals 2 f") == CommandResult { exit_code: 1, stdout }
+  })
+}
+
+test "a guilty arm is shown on pages that both reach it" with scenarios {
+  formula = """
+    signal x: 0 to 1000, increasing
+    score = if x < 950 then x / 1000 else 1 - (x - 950) / 10
+    """
+  stdout = """
+    x: NOT increasing
+      page A: x = 950
+      page B: x = 1000
+      B has more x, but scores lower: A = 1, B = -4
+      f:2:39: this goes from 1 to -4
+        score = if x < 950 then x / 1000 else 1 - (x - 950) / 10
+                                              ^^^^^^^^^^^^^^^^^^
+
+    0 proved, 1 reversed, 0 undecided
+
+    """
+  with_formula(formula, () => {
+    expect run_command("f") == CommandResult { exit_code: 1, stdout }
+  })
+}
+
+test "if there are none closer, its whole `if` is blamed" with scenarios {
+  formula = """
+    signal photos: whole 0 to 6, increasing
+    let gallery = if photos <= 5 then photos else 16 - 2 * photos
+    score = 1 + gallery / 10
+    """
+  stdout = """
+    photos: NOT increasing
+      page A: photos = 5
+      page B: photos = 6
+      B has more photos, but scores lower: A = 1.5, B = 1.4
+      f:2:15: this goes from 5 to 4
+        let gallery = if photos <= 5 then photos else 16 - 2 * photos
+                      ^^^^^^^^^^^^^^^^^^^^^^^^^^^^^^^^^^^^^^^^^^^^^^^
+
+    0 proved, 1 reversed, 0 undecided
+
+    """
+  with_formula(formula, () => {
+    expect run_command("f") == CommandResult { exit_code: 1, stdout }
+  })
+}
+
+test "both pages reach every argument of `min`" with scenarios {
+  formula = """
+    signal photos: whole 0 to 6, increasing
+    score = min(photos, 16 - 2 * photos)
+    """
+  stdout = """
+    photos: NOT increasing
+      page A: photos = 5
+      page B: photos = 6
+      B has more photos, but scores lower: A = 5, B = 4
+      f:2:21: this goes from 6 to 4
+        score = min(photos, 16 - 2 * photos)
+                            ^^^^^^^^^^^^^^^
+
+    0 proved, 1 reversed, 0 undecided
+
+    """
+  with_formula(formula, () => {
+    expect run_command("f") == CommandResult { exit_code: 1, stdout }
+  })
+}
+
+test "an arm that both pages take keeps the blame" with scenarios {
+  formula = """
+    signal x: 0 to 10, increasing
+    score = if x < 2 then x else 4 - x
+    """
+  stdout = """
+    x: NOT increasing
+      page A: x = 5
+      page B: x = 6
+      B has more x, but scores lower: A = -1, B = -2
+      f:2:30: this goes from -1 to -2
+        score = if x < 2 then x else 4 - x
+                                     ^^^^^
+
+    0 proved, 1 reversed, 0 undecided
+
+    """
+  with_formula(formula, () => {
+    expect run_command("f") == CommandResult { exit_code: 1, stdout }
+  })
+}
+
 test "a score that isn't a fraction is shown as a range" with scenarios {
   expected = """
     links: NOT increasing

@@ -1,5 +1,7 @@
+import random
 import ./parser
 import ./printed { read_number }
+import ./samples { pick }
 import ./work { Meter }
 
 // The pages and the blame, if x is found to lower the score from one value to another.
@@ -93,4 +95,50 @@ test "wherever the work runs out, a harmless threshold isn't blamed" {
   for size in 0..100 {
     expect not traced(score, "3.5", "8", steps: size * size * 500).contains(": x < 4: ")
   }
+}
+
+// An arm that turns around at its center, which may be on the side where it isn't taken.
+data Bend { height: Int, scale: Int, center: Int }
+
+fn Bend.at(self, x: Int) -> Int { @height + @scale * (x - @center) * (x - @center) }
+fn Bend.source(self) -> Text { "{@height} + {@scale} * (x - {@center})^2" }
+
+test "across an `if`, the blame goes to its cliff, or else to an arm, or else to all of it" {
+  var rng = random.new(0), counts = [0; 3]
+  for _ in 0..1000 {
+    arms = List.filled_by(2, _ => Bend {
+      height: rng.below(30),
+      scale: rng.below(5) - 2,
+      center: rng.below(11),
+    })
+
+    (edge, symbol) = (3 + rng.below(5), pick(edit rng, ["<", "<="]))
+    last = if symbol == "<" { edge - 1 } else { edge }
+    (kind, is_in_place) = (pick(edit rng, ["", "", "whole"]), rng.below(4) == 0)
+    spread = if kind == "whole" { 1 } else { 3 }
+    (from, to) = (last - rng.below(spread), last + 1 + rng.below(spread))
+    if arms[0].at(from) <= arms[1].at(to) { continue }
+
+    branch = "if x {symbol} {edge} then {arms[0].source()} else {arms[1].source()}"
+    shown = traced("1 + ({branch})", "{from}", "{to}", kind, is_in_place)
+    values = "{arms[0].at(from)} to {arms[1].at(to)}"
+    if arms[1].at(edge) < arms[0].at(edge) {
+      expect shown == "{from}, {to}: x {symbol} {edge}: {values}"
+      counts[0] += 1
+    } else if kind == "whole" or is_in_place {
+      expect shown == "{from}, {to}: {branch}: {values}"
+      counts[1] += 1
+    } else {
+      parts = shown.split_text(": ").list()
+      taken = parts[0].split_text(", ").map(x => {
+        side = read_number(x).minus(fraction.whole(edge)).sign()
+        if side < 0 or (side == 0 and symbol == "<=") { 0 } else { 1 }
+      })
+
+      expect taken[0] == taken[1] and arms[taken[0]].source().contains(parts[1])
+      counts[2] += 1
+    }
+  }
+
+  expect counts.all(count => count > 10)
 }

@@ -193,16 +193,47 @@ fn Trial.is_cliff(self, threshold: Threshold, signal: Size, pages: [Page]) -> Bo
   )
 }
 
-// If a threshold or a row is blamed, the score jumps the wrong way somewhere that the signal
-// crosses it between the pages. Returns whether one is.
-fn Trial.check_blame(self, signal: Size, section: Section, pages: [Page]) -> Bool {
-  if not section.lines[3].contains("crossing this threshold") { return false }
-  place = halves(section.lines[3], ": ").0.split(':').filter_map(part => part.to_int())
-  rest = copy @model.source().lines()[place[0] - 1][place[1] - 1..]
-  marked = rest.first_bytes(section.lines[5].size)
+// Both pages reach the expression that starts at this place, so neither has a score if it divides
+// by zero. The parser and its evaluator are checked against the model below.
+fn Trial.check_is_reached(self, start: Size, pages: [Page]) {
+  var source = @model.source()
+  source.insert(start, "1 / 0 * ")
+  trapped = parser.parse(source)
+  for page in pages {
+    @demand(trapped.score_of(page) is :undefined, "the marked expression to be reached", page)
+  }
+}
 
-  // The marks stop at the end of a long line.
-  start = "`{marked}{if marked.size < 90 { "`" } else { "" }}"
+fn Trial.values_of(self, expression: Str, pages: [Page]) -> List<Fraction> {
+  alone = parser.parse("{halves(@model.source(), "score = ").0} score = {expression}")
+  pages.map(page => alone.score_of(page).fraction() else panic("it's reached"))
+}
+
+// If an expression is blamed, both pages reach it, and it has the values that are shown. If a
+// threshold or a row is, the score jumps the wrong way somewhere that the signal crosses it between
+// the pages. Returns whether it's one of those.
+fn Trial.check_blame(
+  self,
+  signal: Size,
+  section: Section,
+  pages: [Page],
+  places: Size? = none,
+) -> Bool {
+  place = halves(section.lines[3], ": ").0.split(':').filter_map(part => part.to_int())
+  source = @model.source()
+  offset = Size(source.lines()[..place[0] - 1].sum(line => line.size + 1) + place[1] - 1)
+  marked = source[offset..].first_bytes(section.lines[5].size)
+  is_cut = marked.size >= 90  // The marks stop at the end of a long line.
+  if not section.lines[3].contains("crossing this threshold") {
+    @check_is_reached(offset, pages)
+    if is_cut { return false }
+    values = @values_of(marked, pages)
+    expected = places.map(least => nearest_apart(values, least)) else values
+    @demand(blamed_values(section) == expected, "the values of {marked}", pages[0])
+    return false
+  }
+
+  start = "`{marked}{if is_cut { "" } else { "`" }}"
   is_guilty =
     @model.thresholds().any(each => each.text.starts_with(start) and @is_cliff(each, signal, pages))
   @demand(is_guilty, "a jump the wrong way at {marked}", pages[0])
@@ -261,7 +292,7 @@ fn Trial.check_rounding(self, signal: Size, exact: Section, rounded: Section, le
 
   scores = shown_pages.map(page => @score_of(page))
   @demand(shown_scores == nearest_apart(scores, least), "the nearest scores")
-  _ = @check_blame(signal, rounded, shown_pages)
+  _ = @check_blame(signal, rounded, shown_pages, least)
 
   // Without rounding, other pages may be shown, to find the part that's at fault.
   own = @report_on(signal, shown_pages)
@@ -465,7 +496,7 @@ test "so it does wherever the pages are" {
   expect count > 300
 }
 
-test "a threshold is only blamed if the score jumps the wrong way there" {
+test "a blamed threshold jumps the wrong way, and both pages reach a blamed expression" {
   set_time_limit(240s)
   var rng = random.new(1), count = 0
   for i in 0..3000 {

@@ -1,7 +1,7 @@
 # Notes
 
 ## Open questions about the spec
-- What does crossing a threshold mean for a whole signal, whose step may also move along an arm? The ticket's table of `t(20 * stars)` counts the values in between, so an `if` does too. The exception is a guard whose arm has no value on the threshold, as in `if n > 0 then 1 / n else 2`. That's blamed for the step from 0 to 1, though just above 0 the score would rise.
+- Do both pages have to reach a marked threshold, as they do a marked expression? Today they don't, so a true cliff keeps its pages. If they're 1 and 9 in `if x < 2 then 1 else if x < 5 then 10 - x else 0`, it marks `x < 5`, "from 9 to 0", and 9 is what the inner `if` would be worth if page A got to it.
 
 ## Rules that must always hold
 1. If a signal is called proved, improving it never lowers the score of any page in the declared ranges, however many layers lie between them.
@@ -16,6 +16,8 @@
 10. The printed scores are those of the printed pages, to the places shown.
 11. A threshold or a row is only blamed if crossing it moves the score the wrong way.
 12. A new way to search loses no proof and no counterexample. So small values are only tried for a signal that's otherwise undecided, with their own work, and they never give a proof.
+13. Both printed pages reach a marked expression, and its two values are those that it has on them.
+14. Checking the blame changes no verdict and no exit code. So it only starts once the analysis is over, and has its own work.
 
 ## Other rules
 - These rules on divisions hold for logarithms and roots too. A report shows one page that has no value, of either kind.
@@ -37,10 +39,11 @@
 - A doubt about a jump names the first copy that causes it. Copies may do that together, as when one is inside another.
 - A threshold gets one bound for all of its jumps, with no `where`, if it has several (`x == 5` has two, and so has a step that's used twice), or if they depend on which way another is crossed with it. A doubt about such a jump calls it unbounded.
 - A threshold is blamed only if both the score's whole jump there and its own part in that are wrong. Thresholds that are less than about a trillionth of the pages' gap apart may count as crossed together.
+- If several cliffs could be marked in place of an arm that one page skips, it's the outermost, and the first in its condition.
 - A row's two values are in the order that it's crossed from page A to page B. For an `if`, they're what it's worth on the two pages.
 - A proof names a step by its row and its table.
 - A `where` is written in the formula's language, with its `let`s and steps written out, and `sqrt(x)` as `x^0.5`. An expression of more than 200 parts is shown as `(long expression #N)`, and the number only tells it from the others. So is one that needs the built-in `ln` in a file that has its own.
 - If long numbers stop a division's check, that doubt also marks the score's whole expression. If the score is just a name, its whole expression is that `let`'s.
 - Where the exact answer would take too much work, a proof's bounds are coarser or fewer, and a counterexample blames the whole score. Two pages aren't shown unless their exact scores can be.
 - The work that's allowed is in proportion to the effort plus 1000. In a file of more than 2,000 tokens it's in proportion to their number too, so comments make no difference.
-- The divisions, and then each signal in turn, may take three quarters of the work that's left. Each always gets at least its equal share of a quarter of the total. Taking a formula in layers has its own work, which is shared in the same way, and so do trying small values, checking a blamed threshold and rounding for `--decimals`. So a hard signal may get less work if it's declared after other hard ones.
+- The divisions, and then each signal in turn, may take three quarters of the work that's left. Each always gets at least its equal share of a quarter of the total. Taking a formula in layers has its own work, which is shared in the same way, and so do trying small values, checking the blame and rounding for `--decimals`. So a hard signal may get less work if it's declared after other hard ones.

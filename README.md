@@ -47,9 +47,12 @@ script should accept only 0.
 
 ## What a counterexample blames
 
-It marks the expression that turns the signal around, or a threshold. A threshold, or a row of a `steps` table, is only
-marked if the score jumps the wrong way where it's crossed between the two pages.
+It marks the expression that turns the signal around, or a threshold. An expression is only marked if both pages reach it,
+and its two values are those that it has on them. A threshold, or a row of a `steps` table, is only marked if the score
+jumps the wrong way where it's crossed between the two pages.
 
+- A page reaches just the arm of an `if` that it takes, but every argument of `min`, `max`, `abs` and `clamp`. In place of
+  an expression that one page skips, it marks the threshold between them, if that jumps the wrong way.
 - If several rows of a table do that, it marks the first of them in the table. The two values are that row's own jump.
 - If a threshold between the pages does no harm, it looks for closer pages that show the part that does.
 - A whole signal is taken through the values in between, so one step may cross several rows. But at a guard such as
@@ -194,7 +197,7 @@ limits all of the work instead, and a higher effort allows more of each kind:
 - **The length of exact numbers.** One isn't worked out if that would take much of the work that's left.
 - **The digits of logarithms, roots and exponentials.** They start at 12. At the default, a bound may get 384, and a pair
   of pages a few thousand.
-- **Trying small values, checking a blamed threshold, and rounding for `--decimals`.** Each has its own work, so it takes
+- **Trying small values, checking the blame, and rounding for `--decimals`.** Each has its own work, so it takes
   none from a proof or from the usual search.
 
 Where the work runs out, that signal or division is undecided, and the other signals still get their own answers. If
@@ -264,16 +267,17 @@ works out an expression for each jump.
 - The printed report, which includes that each bound holds on the pages that its `where` names, and the exit codes
   that `main` returns.
 - That a page that divides by zero is in range, that a signal with one value is proved, the choice of which
-  expression or copy of a threshold to name, that a blamed threshold jumps the wrong way, the two values shown for a
-  blamed expression, and that most formulas are decided, including those in layers and those with a reversal at small values.
+  expression or copy of a threshold to name, that a blamed threshold jumps the wrong way, that both pages reach a blamed
+  expression, the two values shown for either, and that most formulas are decided, including those in layers and those with a
+  reversal at small values.
 - That a run ends, and how soon. slow/hostile.sh times the worst short files that are known, and isn't run by
   `stet test`. Run it as `PROGRAM=tmp/rankproof slow/hostile.sh` after any change to how work is counted.
 
 The tests have hand-written traps, and check printed reports on random formulas against a separate evaluator
 (src/model.tests). The formulas use the whole language, with up to four signals, and the pages are aimed at their
-thresholds. The check covers each verdict, page, score and blamed threshold, and each bound on a slope, a step or a jump.
-A `where` that's too long to print is only partly checked. Random formulas that have logarithms, roots or exponentials are
-checked against floating point (src/floats.tests), for their verdicts, pages and scores but not their bounds or their blame.
-The series are checked against known digits and a plain sum of fractions.
+thresholds. The check covers each verdict, page, score and blame, and each bound on a slope, a step or a jump.
+A `where` or a marked expression that's too long to print is only partly checked. Random formulas that have logarithms, roots
+or exponentials are checked against floating point (src/floats.tests), for their verdicts, pages and scores but not their
+bounds or their blame. The series are checked against known digits and a plain sum of fractions.
 
 The claims on `analyze` in src/analysis.stet are the place to start reading. The lemmas are in src/proofs/.

@@ -3,15 +3,18 @@ import ./amounts { Pair }
 import ./estimates { Reading }
 import ./formula { Expression, Formula, NodeId, Span, Value }
 import ./fraction { Fraction }
+import ./work { Work }
 
 // What the expression or the threshold's branch is worth on the two pages. A threshold that's found
-// here is only a suspect, until cliffs.stet has measured its jump.
+// here is only a suspect, until cliffs.stet has measured its jump. So is an expression beyond a
+// fork, which a page may never reach.
 pub data Culprit {
   node: NodeId,
   span: Span,
   is_threshold: Bool,
   values: Pair,
   is_on_both_pages: Bool = false,  // It's an expression that they reach by the same arms.
+  forks: List<NodeId> = [],        // The branches on the way to the signal at which the pages part.
 }
 
 // The values of each node on two pages.
@@ -59,7 +62,7 @@ pub fn find_culprit(formula: Formula, before: Reading, after: Reading) -> Culpri
   values = Values { before, after }
   if values.ends(formula.score) is none { return none }
   var id = formula.score, last = id, contested: NodeId? = none, first_turn: NodeId? = none
-  var is_on_both_pages = true
+  var forks = List<NodeId>()
   while formula.nodes[id].expression is not :signal(_) {
     expression = formula.nodes[id].expression
     if not values.can_compare(expression.operands() + [id]) { return none }
@@ -68,7 +71,7 @@ pub fn find_culprit(formula: Formula, before: Reading, after: Reading) -> Culpri
       return values.culprit(id, threshold.span, is_threshold: true)
     }
 
-    if cause.is_on_one_page { is_on_both_pages = false }
+    if cause.is_on_one_page { forks.push(id) }
     if cause.is_contested { (contested, first_turn) = (id, none) }
     if first_turn is none and values.change(id)?.sign() != values.change(cause.operand)?.sign() {
       first_turn = id
@@ -86,7 +89,40 @@ pub fn find_culprit(formula: Formula, before: Reading, after: Reading) -> Culpri
   }
 
   culprit = try values.culprit(blamed, formula.nodes[blamed].span, is_threshold: false)
-  Culprit { ..culprit, is_on_both_pages }
+  Culprit { ..culprit, is_on_both_pages: forks.is_empty(), forks }
+}
+
+// The nodes that have to be worked out for a page's score.
+pub fn reached(formula: Formula, reading: Reading) -> Set<NodeId> {
+  var found = Set<NodeId>(), waiting: List<NodeId> = [formula.score]
+  while waiting.pop() is some(id) {
+    if not found.add(id) { continue }
+    Work.spend(100)
+    expression = formula.nodes[id].expression
+    if expression is :branch(threshold, yes, no) {
+      waiting.extend([threshold.left, threshold.right])
+      if reading.holds(threshold) is some(holds) {
+        waiting.push(if holds { yes } else { no })
+      }
+    } else {
+      waiting.append(expression.operands())
+    }
+  }
+
+  found
+}
+
+// An `if` has a branch for each of its comparisons. They share a span, and the last has its value.
+pub fn whole_if(formula: Formula, branch: NodeId) -> NodeId {
+  var id = branch
+  while formula.nodes.get(id + 1)?.span == formula.nodes[id].span { id += 1 }
+  id
+}
+
+// Blames one of an `if`'s comparisons.
+pub fn at_threshold(formula: Formula, branch: NodeId, before: Reading, after: Reading) -> Culprit? {
+  :branch(threshold, _, _) = formula.nodes[branch].expression else panic("it's a branch")
+  Values { before, after }.culprit(whole_if(formula, branch), threshold.span, is_threshold: true)
 }
 
 // The smallest expression that holds all of the change between two pages on either side of a

@@ -1,5 +1,6 @@
 // Two pages may be on either side of a threshold that does no harm, so blame.stet can only suspect
-// one. This checks the suspect's jump, and if that isn't wrong, looks for what else to blame.
+// one, or an arm that just one of them takes. This checks the jump between them, and if that isn't
+// wrong, looks for what else to blame.
 import ./amounts { Amount }
 import ./blame { Culprit }
 import ./bounds { Bounds }
@@ -25,7 +26,7 @@ const most_moves = 100
 pub fn trace(formula: Formula, found: Counterexample) -> Counterexample {
   claim if found.is_about(formula, found.signal) { result.is_about(formula, found.signal) }
 
-  if not found.culprit.is_threshold { return found }
+  if is_settled(formula, found) { return found }
   work.within(work.most(), () => on_better_pages(formula, found)) else widened(formula, found)
 }
 
@@ -33,15 +34,28 @@ pub fn trace(formula: Formula, found: Counterexample) -> Counterexample {
 pub fn trace_in_place(formula: Formula, found: Counterexample) -> Counterexample {
   claim if found.is_about(formula, found.signal) { result.is_about(formula, found.signal) }
 
-  if not found.culprit.is_threshold { return found }
+  if is_settled(formula, found) { return found }
   cliff = work.within(work.most(), () => find_cliff(formula, found))
   found.blaming(cliff else return widened(formula, found))
+}
+
+// Whether it blames an expression that both pages reach. They may get to a `let` by different arms.
+fn is_settled(formula: Formula, found: Counterexample) -> Bool {
+  if found.culprit.is_threshold { return false }
+  found.culprit.forks.is_empty() or [found.lower.page, found.higher.page].all(page => {
+    reading = estimates.read_page(formula, page, digits_after(work.usual_effort))
+    blame.reached(formula, reading).has(found.culprit.node)
+  })
 }
 
 // If two pages are in the wrong order, so is one of them with any page between.
 fn on_better_pages(formula: Formula, found: Counterexample) -> Counterexample? {
   claim if found.is_about(formula, found.signal) and result is some(better) {
     better.is_about(formula, found.signal)
+  }
+
+  if not found.culprit.is_threshold and find_cliff(formula, found) is some(cliff) {
+    return found.blaming(cliff)
   }
 
   var current = found, cleared = Set<Span>()
@@ -81,17 +95,26 @@ fn gap_of(found: Counterexample) -> Range {
 fn widened(formula: Formula, found: Counterexample) -> Counterexample {
   claim if found.is_about(formula, found.signal) { result.is_about(formula, found.signal) }
 
-  var culprit = counterexample.whole_score(formula, found.scores())
-  if work.is_spent() { return found.blaming(culprit) }
+  holder =
+    with_enough_digits(formula, found, (before, after) => blame.find_holder(formula, before, after))
+  found.blaming(holder else counterexample.whole_score(formula, found.scores()))
+}
+
+// Reads the two pages with more digits, until a culprit's values have their nearest ends.
+fn with_enough_digits(
+  formula: Formula,
+  found: Counterexample,
+  find: fn(Reading, Reading) -> Culprit?,
+) -> Culprit? {
+  if work.is_spent() { return none }
   estimator = Estimator(formula, [found.lower.page, found.higher.page])
+  var best: Culprit? = none
   for digits in digits_to_try {
-    if work.is_spent() { break }
-    (before, after) = (estimator.read(0, digits), estimator.read(1, digits))
-    culprit = blame.find_holder(formula, before, after) else continue
-    if culprit.values.is_nearest { break }
+    if work.is_spent() or best?.values.is_nearest == true { break }
+    best = find(estimator.read(0, digits), estimator.read(1, digits)) else best
   }
 
-  found.blaming(culprit)
+  best
 }
 
 // A table's nodes all have its call's span. Its outputs come in order, and its root comes last.
@@ -117,27 +140,48 @@ fn rows_of(formula: Formula, call: Span) -> List<Switch> {
   })
 }
 
-// The suspect, or the first row of its table, that moves the score the wrong way.
+// The first suspect that moves the score the wrong way.
 fn find_cliff(formula: Formula, found: Counterexample) -> Culprit? {
   if work.is_spent() { return none }
-  (suspect, gap) = (found.culprit, gap_of(found))
-  :branch(threshold, yes, no) =
-    formula.nodes[suspect.node].expression else panic("a suspect is a branch")
+  if formula.table_names.has(found.culprit.span) { return find_row(formula, found) }
+  (culprit, gap) = (found.culprit, gap_of(found))
   var line = Line(formula, found.signal, found.lower.page)
   (before, after) = (line.read(gap.low), line.read(gap.high))
-  if not formula.table_names.has(threshold.span) {
-    switch = Switch { node: suspect.node, threshold, yes, no }
-    held = try before.holds(threshold)
+  for node in suspects(formula, culprit, before, after) {
+    if work.is_spent() { break }
+    :branch(threshold, yes, no) = formula.nodes[node].expression else panic("a suspect is a branch")
+    held = before.holds(threshold) else continue
+    if after.holds(threshold) == held { continue }
+    switch = Switch { node, threshold, yes, no }
     (from, to) = switch.arms(held)
 
     // A guard such as `n > 0` may have no jump to measure. If n is whole, its step is the jump.
     is_guarded_step = formula.signals[found.signal].is_whole
       and gap.width() == one
       and (is_guarding(before, threshold, to) or is_guarding(after, threshold, from))
-    return if is_guarded_step or line.is_cliff(switch, held, gap) { suspect } else { none }
+    if not (is_guarded_step or line.is_cliff(switch, held, gap)) { continue }
+    if node == culprit.node { return culprit }
+    return with_enough_digits(formula, found, (a, b) => blame.at_threshold(formula, node, a, b))
   }
 
-  for row in rows_of(formula, formula.nodes[suspect.node].span) {
+  none
+}
+
+// A blamed threshold's branch. For an expression, it's the comparisons that either page makes in
+// each `if` at which they part, from the outside in and from left to right.
+fn suspects(formula: Formula, culprit: Culprit, before: Reading, after: Reading) -> List<NodeId> {
+  if culprit.is_threshold { return [culprit.node] }
+  reached = blame.reached(formula, before).union(blame.reached(formula, after))
+  spans = Set.of(culprit.forks.map(id => formula.nodes[id].span))
+  reached.keys().filter(id => spans.has(formula.nodes[id].span)).sorted().reversed()
+}
+
+// The first row of the suspected table that moves the score the wrong way.
+fn find_row(formula: Formula, found: Counterexample) -> Culprit? {
+  gap = gap_of(found)
+  var line = Line(formula, found.signal, found.lower.page)
+  (before, after) = (line.read(gap.low), line.read(gap.high))
+  for row in rows_of(formula, formula.nodes[found.culprit.node].span) {
     held = try before.holds(row.threshold)
     if after.holds(row.threshold) == held or not line.is_cliff(row, held, gap) { continue }
     (from, to) = row.arms(held)

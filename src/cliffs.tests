@@ -16,6 +16,7 @@ fn traced(
   source = """
     signal x: {kind} 0 to 10, increasing
     steps t = (0, 5), (2, 6), (4, 3), (6, 4), (8, 1)
+    let rest = 10 - x
     score = {score}
     """
   parsed = parser.parse(source)
@@ -94,6 +95,51 @@ test "wherever the work runs out, a harmless threshold isn't blamed" {
   expect traced("2 * ({score})", "3.5", "8", steps: 0) == "3.5, 8: 2 * ({score}): 7 to 6"
   for size in 0..100 {
     expect not traced(score, "3.5", "8", steps: size * size * 500).contains(": x < 4: ")
+  }
+}
+
+const hump = "x * (10 - x)"
+
+test "a cliff beside a sound arm may be any comparison of its `if`" {
+  condition = each(
+    "x <= 5 and x > 1",
+    "x < 5.5 and x <= 5",
+    "x <= 5 or x > 8",
+    "x < 4.5 or x <= 5",
+    "not (x > 8 or not x <= 5)",
+  )
+
+  expect traced("if {condition} then {hump} else 23", "4", "7", is_in_place: each(false, true))
+    == "4, 7: x <= 5: 24 to 23"
+}
+
+test "or one of an `else if`, which takes closer pages unless the arm is inside it" {
+  expect traced("if x < 4.5 then 24 else if x <= 5 then {hump} else 23", "4", "7")
+    == "4, 7: x <= 5: 24 to 23"
+  expect traced("if x < 4.5 then {hump} else if x <= 5 then {hump} else 23", "4", "7")
+    == "4, 6: x <= 5: 24 to 23"
+}
+
+test "its values may be ranges" {
+  expect traced("if x <= 5 then ln({hump}) else ln(24.5)", "5", "6")
+    == "5, 6: x <= 5: 3.218..3.219 to 3.198..3.199"
+}
+
+test "a `let` keeps the blame if both pages reach it, by whatever way" {
+  score = each(
+    "if x < 5 then rest else 2 * rest - 5",
+    "(if x < 5 then 5 else rest) + 0 * rest",
+    "if rest > 5 then 5 else rest",
+  )
+
+  expect traced(score, "4", "6", is_in_place: each(false, true)) == "4, 6: 10 - x: 6 to 4"
+}
+
+test "wherever the work runs out, an arm that one page skips isn't blamed" {
+  score = "if x <= 5 then {hump} else 24.5"
+  for size in 0..100 {
+    shown = traced(score, "5", "6", steps: size * size * 500)
+    expect shown == "5, 6: x <= 5: 25 to 24.5" or shown == "5, 6: {score}: 25 to 24.5"
   }
 }
 

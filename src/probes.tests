@@ -114,6 +114,12 @@ pub fn crossings(
     if depth >= 5 and sides[0] == sides[1] { continue }
     if depth == 100 {
       found.push((low, high))
+
+      // Halving seldom lands on the threshold itself, where the score may differ from both sides.
+      point = moved(low, signal, simplest_between(low[signal], high[signal]))
+      if model.limit(threshold.gap, point, point) == fraction.zero {
+        found.append([(low, point), (point, high)])
+      }
     } else {
       middle = moved(low, signal, low[signal].plus(high[signal]).over(whole(2)))
       waiting.append([(low, middle, depth + 1), (middle, high, depth + 1)])

@@ -135,6 +135,19 @@ test "a `let` keeps the blame if both pages reach it, by whatever way" {
   expect traced(score, "4", "6", is_in_place: each(false, true)) == "4, 6: 10 - x: 6 to 4"
 }
 
+test "a guard that a page skips isn't judged by its step" {
+  inner = "if x > 0 then 1 / x else {each("6", "9 - 20 * x")}"
+  expect traced("if x < 1 then 5 else {inner}", "0", "1", kind: "whole") == "0, 1: x < 1: 5 to 1"
+  score = "if x < 1 then 5 - 4 * x^2 + 0 / (x - 1) else {inner}"
+  expect traced(score, "0", "1", kind: "whole") == "0, 1: {score}: 5 to 1"
+}
+
+test "the smallest expression may be inside `abs`, or in an arm that both pages take" {
+  branch = "if x <= 5 then x else 16 - 2 * x"
+  score = each("abs({branch})", "if x <= 5 and x > 9 then 0 else {branch}")
+  expect traced(score, "5", "6", kind: "whole") == "5, 6: {branch}: 5 to 4"
+}
+
 test "wherever the work runs out, an arm that one page skips isn't blamed" {
   score = "if x <= 5 then {hump} else 24.5"
   for size in 0..100 {

@@ -179,7 +179,16 @@ test "across an `if`, the blame goes to its cliff, or else to an arm, or else to
     if arms[0].at(from) <= arms[1].at(to) { continue }
 
     branch = "if x {symbol} {edge} then {arms[0].source()} else {arms[1].source()}"
-    shown = traced("1 + ({branch})", "{from}", "{to}", kind, is_in_place)
+    around: List<Text> = [
+      "1 + ({branch})",
+      "abs(999 + ({branch}))",
+      "clamp({branch}, -999, 999)",
+      "min(999, {branch}, 998)",
+      "if x > 0 or x == 0 then {branch} else 0",
+      "if x == {to} and x > 10 then 0 else {branch}",
+    ]
+
+    shown = traced(pick(edit rng, around), "{from}", "{to}", kind, is_in_place)
     values = "{arms[0].at(from)} to {arms[1].at(to)}"
     if arms[1].at(edge) < arms[0].at(edge) {
       expect shown == "{from}, {to}: x {symbol} {edge}: {values}"

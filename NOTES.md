@@ -1,7 +1,7 @@
 # Notes
 
 ## Open questions about the spec
-- Do both pages have to reach a marked threshold, as they do a marked expression? Today they don't, so a true cliff keeps its pages. If they're 1 and 9 in `if x < 2 then 1 else if x < 5 then 10 - x else 0`, it marks `x < 5`, "from 9 to 0", and 9 is what the inner `if` would be worth if page A got to it.
+- Do both pages have to reach a marked threshold, as they do a marked expression? Today they don't, so a true cliff keeps its pages. If they're 1 and 9 in `if x < 2 then 1 else if x < 5 then 10 - x else 0`, it marks `x < 5`, "from 9 to 0", and 9 is what the inner `if` would be worth if page A got to it. A comparison that one page skips, after `and` or `or`, can get such a value too.
 
 ## Rules that must always hold
 1. If a signal is called proved, improving it never lowers the score of any page in the declared ranges, however many layers lie between them.
@@ -40,6 +40,7 @@
 - A threshold gets one bound for all of its jumps, with no `where`, if it has several (`x == 5` has two, and so has a step that's used twice), or if they depend on which way another is crossed with it. A doubt about such a jump calls it unbounded.
 - A threshold is blamed only if both the score's whole jump there and its own part in that are wrong. Thresholds that are less than about a trillionth of the pages' gap apart may count as crossed together.
 - If several cliffs could be marked in place of an arm that one page skips, it's the outermost, and the first in its condition.
+- In finding the smallest expression that holds all of a change, each use of a `let` counts. So it's all of `g / (g + 1)`, and not `g`. If it would be just the signal, the `if` around that is marked.
 - A row's two values are in the order that it's crossed from page A to page B. For an `if`, they're what it's worth on the two pages.
 - A proof names a step by its row and its table.
 - A `where` is written in the formula's language, with its `let`s and steps written out, and `sqrt(x)` as `x^0.5`. An expression of more than 200 parts is shown as `(long expression #N)`, and the number only tells it from the others. So is one that needs the built-in `ln` in a file that has its own.

@@ -56,7 +56,8 @@ jumps the wrong way where it's crossed between the two pages.
 - If several rows of a table do that, it marks the first of them in the table. The two values are that row's own jump.
 - If a threshold between the pages does no harm, it looks for closer pages that show the part that does.
 - A whole signal is taken through the values in between, so one step may cross several rows. But at a guard such as
-  `if n > 0 then 1 / n else 2`, whose arm has no value on the threshold, the jump is the whole step.
+  `if n > 0 then 1 / n else 2`, whose arm has no value on the threshold, the jump is the whole step, if both pages
+  reach that `if`.
 
 **Where the part at fault can't be told,** it marks a larger expression: the smallest that holds all of the change between
 the pages, or the whole score if the work runs out. That happens if both of these are so:

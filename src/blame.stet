@@ -14,7 +14,7 @@ pub data Culprit {
   is_threshold: Bool,
   values: Pair,
   is_on_both_pages: Bool = false,  // It's an expression that they reach by the same arms.
-  forks: List<NodeId> = [],        // The branches on the way to the signal at which the pages part.
+  forks: List<NodeId> = [],        // The branches on the way down at which the pages part.
 }
 
 // The values of each node on two pages.
@@ -68,7 +68,8 @@ pub fn find_culprit(formula: Formula, before: Reading, after: Reading) -> Culpri
     if not values.can_compare(expression.operands() + [id]) { return none }
     cause = cause_of(formula, values, id, expression) else {
       :branch(threshold, _, _) = expression else return none
-      return values.culprit(id, threshold.span, is_threshold: true)
+      suspect = try values.culprit(id, threshold.span, is_threshold: true)
+      return Culprit { ..suspect, forks }
     }
 
     if cause.is_on_one_page { forks.push(id) }
@@ -129,13 +130,17 @@ pub fn at_threshold(formula: Formula, branch: NodeId, before: Reading, after: Re
 // threshold.
 pub fn find_holder(formula: Formula, before: Reading, after: Reading) -> Culprit? {
   values = Values { before, after }
-  var id = formula.score, holder = id
+  var id = formula.score, holder = id, last_if = id
   loop {
     var operands = formula.nodes[id].expression.operands()
-    if formula.nodes[id].expression is :branch(threshold, yes, no) {
-      holds = try before.holds(threshold)
-      if after.holds(threshold) != holds { break }
-      operands = [if holds { yes } else { no }]
+    if formula.nodes[id].expression is :branch(_, _, _) {
+      arm = try arm_taken(formula, id, before)
+      if arm_taken(formula, id, after) != arm { break }
+      operands = [arm]
+      last_if = id
+    } else if operands is [value, negated]
+        and formula.nodes[negated].span == formula.nodes[id].span {
+      operands = [value]  // It stands for `abs`.
     }
 
     [moved] = operands.filter(operand => not values.is_same(operand)) else break
@@ -145,7 +150,20 @@ pub fn find_holder(formula: Formula, before: Reading, after: Reading) -> Culprit
     if formula.nodes[id].span != formula.nodes[holder].span { holder = id }
   }
 
+  // Pages that pass a condition in different ways may lead to the signal, which says nothing.
+  if formula.nodes[id].expression is :signal(_) { holder = last_if }
   values.culprit(holder, formula.nodes[holder].span, is_threshold: false)
+}
+
+// Where a page goes once it has made all of an `if`'s comparisons, or a table's.
+fn arm_taken(formula: Formula, branch: NodeId, reading: Reading) -> NodeId? {
+  var id = branch
+  while formula.nodes[id].span == formula.nodes[branch].span {
+    :branch(threshold, yes, no) = formula.nodes[id].expression else break
+    id = if try reading.holds(threshold) { yes } else { no }
+  }
+
+  id
 }
 
 fn cause_of(formula: Formula, values: Values, id: NodeId, expression: Expression) -> Cause? {

@@ -147,18 +147,25 @@ fn find_cliff(formula: Formula, found: Counterexample) -> Culprit? {
   (culprit, gap) = (found.culprit, gap_of(found))
   var line = Line(formula, found.signal, found.lower.page)
   (before, after) = (line.read(gap.low), line.read(gap.high))
-  for node in suspects(formula, culprit, before, after) {
+  (on_a, on_b) = (blame.reached(formula, before), blame.reached(formula, after))
+  is_step = formula.signals[found.signal].is_whole and gap.width() == one
+
+  // An expression or a guard is innocent if a page skips it, so where they part is tried too.
+  var suspects: List<NodeId> = if culprit.is_threshold { [culprit.node] } else { [] }
+  if not culprit.is_threshold or (is_step and is_guard(formula, culprit.node, before, after)) {
+    suspects.append(comparisons_at(formula, culprit.forks, on_a.union(on_b)))
+  }
+
+  for node in suspects {
     if work.is_spent() { break }
-    :branch(threshold, yes, no) = formula.nodes[node].expression else panic("a suspect is a branch")
-    held = before.holds(threshold) else continue
-    if after.holds(threshold) == held { continue }
-    switch = Switch { node, threshold, yes, no }
-    (from, to) = switch.arms(held)
+    switch = switch_at(formula, node)
+    held = before.holds(switch.threshold) else continue
+    if after.holds(switch.threshold) == held { continue }
 
     // A guard such as `n > 0` may have no jump to measure. If n is whole, its step is the jump.
-    is_guarded_step = formula.signals[found.signal].is_whole
-      and gap.width() == one
-      and (is_guarding(before, threshold, to) or is_guarding(after, threshold, from))
+    whole = blame.whole_if(formula, node)
+    is_guarded_step =
+      is_step and on_a.has(whole) and on_b.has(whole) and is_guard(formula, node, before, after)
     if not (is_guarded_step or line.is_cliff(switch, held, gap)) { continue }
     if node == culprit.node { return culprit }
     return with_enough_digits(formula, found, (a, b) => blame.at_threshold(formula, node, a, b))
@@ -167,12 +174,15 @@ fn find_cliff(formula: Formula, found: Counterexample) -> Culprit? {
   none
 }
 
-// A blamed threshold's branch. For an expression, it's the comparisons that either page makes in
-// each `if` at which they part, from the outside in and from left to right.
-fn suspects(formula: Formula, culprit: Culprit, before: Reading, after: Reading) -> List<NodeId> {
-  if culprit.is_threshold { return [culprit.node] }
-  reached = blame.reached(formula, before).union(blame.reached(formula, after))
-  spans = Set.of(culprit.forks.map(id => formula.nodes[id].span))
+fn switch_at(formula: Formula, node: NodeId) -> Switch {
+  :branch(threshold, yes, no) = formula.nodes[node].expression else panic("a suspect is a branch")
+  Switch { node, threshold, yes, no }
+}
+
+// The branches that are reached in each of these forks' `if`s, from the outside in and from left to
+// right.
+fn comparisons_at(formula: Formula, forks: [NodeId], reached: Set<NodeId>) -> List<NodeId> {
+  spans = Set.of(forks.map(id => formula.nodes[id].span))
   reached.keys().filter(id => spans.has(formula.nodes[id].span)).sorted().reversed()
 }
 
@@ -190,6 +200,12 @@ fn find_row(formula: Formula, found: Counterexample) -> Culprit? {
   }
 
   none
+}
+
+fn is_guard(formula: Formula, node: NodeId, before: Reading, after: Reading) -> Bool {
+  switch = switch_at(formula, node)
+  (from, to) = switch.arms(before.holds(switch.threshold) else return false)
+  is_guarding(before, switch.threshold, to) or is_guarding(after, switch.threshold, from)
 }
 
 // Whether a page is exactly on a threshold, and this arm would have no value there.

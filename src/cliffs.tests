@@ -138,7 +138,7 @@ test "a `let` keeps the blame if both pages reach it, by whatever way" {
 test "a guard that a page skips isn't judged by its step" {
   inner = "if x > 0 then 1 / x else {each("6", "9 - 20 * x")}"
   expect traced("if x < 1 then 5 else {inner}", "0", "1", kind: "whole") == "0, 1: x < 1: 5 to 1"
-  score = "if x < 1 then 5 - 4 * x^2 + 0 / (x - 1) else {inner}"
+  score = "if x < 0.1 then 5 else {inner}"
   expect traced(score, "0", "1", kind: "whole") == "0, 1: {score}: 5 to 1"
 }
 
@@ -146,6 +146,11 @@ test "the smallest expression may be inside `abs`, or in an arm that both pages 
   branch = "if x <= 5 then x else 16 - 2 * x"
   score = each("abs({branch})", "if x <= 5 and x > 9 then 0 else {branch}")
   expect traced(score, "5", "6", kind: "whole") == "5, 6: {branch}: 5 to 4"
+}
+
+test "but it's never just the signal" {
+  branch = "if x <= 5 and x > 5 then 0 else 10 - x"
+  expect traced("1 + ({branch})", "5", "6", kind: "whole") == "5, 6: {branch}: 5 to 4"
 }
 
 test "wherever the work runs out, an arm that one page skips isn't blamed" {
@@ -184,7 +189,7 @@ test "across an `if`, the blame goes to its cliff, or else to an arm, or else to
       "abs(999 + ({branch}))",
       "clamp({branch}, -999, 999)",
       "min(999, {branch}, 998)",
-      "if x > 0 or x == 0 then {branch} else 0",
+      "if x == {to} or x >= 0 then {branch} else 0",
       "if x == {to} and x > 10 then 0 else {branch}",
     ]
 

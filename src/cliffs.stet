@@ -167,7 +167,7 @@ fn find_cliff(formula: Formula, found: Counterexample) -> Culprit? {
     is_guarded_step =
       is_step and on_a.has(whole) and on_b.has(whole) and is_guard(formula, node, before, after)
     if not (is_guarded_step or line.is_cliff(switch, held, gap)) { continue }
-    if node == culprit.node { return culprit }
+    if culprit.is_threshold and node == culprit.node { return culprit }
     return with_enough_digits(formula, found, (a, b) => blame.at_threshold(formula, node, a, b))
   }
 

@@ -197,6 +197,14 @@ test "nor a `let` that only one page uses, with --decimals" with scenarios {
   })
 }
 
+test "nor an inner `if` that only one page reaches, in place of its own cliff" with scenarios {
+  score = "if x < 0.8 then (if x < 0.5 then -x else x) else x"
+  with_formula("signal x: whole 0 to 1, decreasing\nscore = {score}\n", () => {
+    expect run_command("f").stdout.lines()[4]
+      == "  f:2:29: crossing this threshold takes its branch from 0 to 1"
+  })
+}
+
 test "a guilty arm is shown on pages that both reach it" with scenarios {
   formula = """
     signal x: 0 to 1000, increasing

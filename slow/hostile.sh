@@ -112,6 +112,10 @@ far=$(repeat 30 'signal s@:0 to 999999,increasing ')
 try 'nothing at small values' "$far $flag score=flag+$tie*(0$(repeat 30 '+ln(1+s@)'))"
 try 'many tied jumps' "$(repeat 20 'signal s@:0 to 1,increasing ')
   score=0$(repeat 20 '+(if s@<0.95 then ln(4) else 2*ln(2)-sqrt(s@-0.95))')"
+try 'many skipped arms' "$(repeat 20 'signal s@:0 to 1,increasing ')
+  score=0$(repeat 20 '+(if s@<0.95 then ln(4) else 2*ln(2)-(s@-0.95))')"
+try 'many forks' "signal x:whole 0 to 1,increasing
+  score=$(repeat 65 'if x<@/99 then ln(4) else ')2*ln(2)+65/99-x"
 try 'many rows to cross' "signal x:whole 0 to 1,increasing steps t=$rows,(110,0)
   score=t(200*x)*(0$(repeat 90 '+ln(@+x)'))"
 

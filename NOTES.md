@@ -1,26 +1,18 @@
 # Notes
 
-## Open questions about the spec
-- Do both pages have to reach a marked threshold, as they do a marked expression? Today they don't, so a true cliff keeps its pages. If they're 1 and 9 in `if x < 2 then 1 else if x < 5 then 10 - x else 0`, it marks `x < 5`, "from 9 to 0", and 9 is what the inner `if` would be worth if page A got to it. A comparison that one page skips, after `and` or `or`, can get such a value too.
-
 ## Rules that must always hold
 1. If a signal is called proved, improving it never lowers the score of any page in the declared ranges, however many layers lie between them.
 2. A formula is never called increasing just because each of its branches is. The jumps between them count.
-3. The two pages of a counterexample are in the declared ranges, differ in exactly one signal, and really are ranked the wrong way. That holds of the pages and the scores as they're printed.
+3. The two pages of a counterexample are in the declared ranges, differ in exactly one signal, and really are ranked the wrong way. That holds of the pages as they're printed, and the printed scores are theirs, to the places shown.
 4. No verdict rests on an approximation. A number is an exact fraction, or else a range that holds the true logarithm, root or exponential. Two numbers are only put in order if their exact ends are. A bound is only ever rounded outward, so one that's printed is never tighter than the true one.
 5. A formula that has no value on some page never gets a proof, whether it divides by zero or takes a logarithm or a root that doesn't exist.
 6. Every signal with a direction gets one answer: a proof, two pages, or the expression that couldn't be decided. Giving up is never reported as either of the others.
 7. Every run ends with a report, and the same file and options always give the same one. So work is counted (src/work.stet), and never timed.
-8. What's done for logarithms, roots and exponentials changes nothing in the report on a file that has none, so it mustn't count any work there.
-9. `--decimals` changes no verdict and no exit code, and without it nothing is done for it. So it only starts once the analysis is over, and has its own work.
-10. The printed scores are those of the printed pages, to the places shown.
-11. A threshold or a row is only blamed if crossing it moves the score the wrong way.
-12. A new way to search loses no proof and no counterexample. So small values are only tried for a signal that's otherwise undecided, with their own work, and they never give a proof.
-13. Both printed pages reach a marked expression, and its two values are those that it has on them.
-14. Checking the blame changes no verdict and no exit code. So it only starts once the analysis is over, and has its own work.
+8. What's blamed is true of the printed pages. A threshold or a row is only marked if crossing it moves the score the wrong way. An expression is only marked if both pages reach it, and its two values are those that it has on them.
+9. A later stage takes nothing from an earlier one, so each has its own work. Small values are only tried for a signal that's otherwise undecided, and they never give a proof or lose a counterexample. Checking the blame and rounding for `--decimals` only start once the analysis is over, and change no verdict and no exit code. Without `--decimals`, nothing is done for it.
 
 ## Other rules
-- These rules on divisions hold for logarithms and roots too. A report shows one page that has no value, of either kind.
+- A report shows one page that has no value, whether a division, a logarithm or a root is the cause.
 - A division only counts on pages that reach it. `and` and `or` stop once they're settled, and a `let` is only worked out where it's used.
 - A division that's reached counts even if its result makes no difference, as in `0 * (1 / x)`, or in the argument of a table that has one row.
 - While a division is in doubt, counterexamples are still reported, and the other signals are undecided.
@@ -34,9 +26,9 @@
 - Without `--decimals`, pages and scores print exactly, as a decimal if one ends and otherwise as in 1/3. A long bound is rounded outward to four digits. The end of a range drops its trailing zeros, as in `1.099..1.1`.
 - With `--decimals`, a range whose digits can't be settled is the one that's printed without it, and the other value on its line is still rounded.
 - Exactly on a threshold, "the slope" is that of the branch that's taken there, even if the signal leaves that branch at once.
-- If a threshold is written in several places, a proof names the first in the file that the score uses. A copy isn't used if its two arms are the same, or if it's only in a part that's plainly constant, as in `0 * badge`. A step is written where its row is.
+- Of a threshold's copies, the first is the one that's earliest in the file. The score doesn't use a copy if its two arms are the same, or if it's only in a part that's plainly constant, as in `0 * badge`. A step is written where its row is.
 - In a formula that has a logarithm or a root, a jump that can't be measured blames "a divisor", and adds "or the input of a logarithm or a root".
-- A doubt about a jump names the first copy that causes it. Copies may do that together, as when one is inside another.
+- Several copies of a threshold may cause a doubt together, as when one is inside another.
 - A threshold gets one bound for all of its jumps, with no `where`, if it has several (`x == 5` has two, and so has a step that's used twice), or if they depend on which way another is crossed with it. A doubt about such a jump calls it unbounded.
 - A threshold is blamed only if both the score's whole jump there and its own part in that are wrong. Thresholds that are less than about a trillionth of the pages' gap apart may count as crossed together.
 - If several cliffs could be marked in place of an arm that one page skips, it's the outermost, and the first in its condition.
@@ -44,7 +36,7 @@
 - A row's two values are in the order that it's crossed from page A to page B. For an `if`, they're what it's worth on the two pages.
 - A proof names a step by its row and its table.
 - A `where` is written in the formula's language, with its `let`s and steps written out, and `sqrt(x)` as `x^0.5`. An expression of more than 200 parts is shown as `(long expression #N)`, and the number only tells it from the others. So is one that needs the built-in `ln` in a file that has its own.
-- If long numbers stop a division's check, that doubt also marks the score's whole expression. If the score is just a name, its whole expression is that `let`'s.
-- Where the exact answer would take too much work, a proof's bounds are coarser or fewer, and a counterexample blames the whole score. Two pages aren't shown unless their exact scores can be.
+- If the score is just a name, its whole expression is that `let`'s.
+- Where the exact answer would take too much work, a proof's bounds are coarser or fewer. Two pages aren't shown unless their exact scores can be.
 - The work that's allowed is in proportion to the effort plus 1000. In a file of more than 2,000 tokens it's in proportion to their number too, so comments make no difference.
-- The divisions, and then each signal in turn, may take three quarters of the work that's left. Each always gets at least its equal share of a quarter of the total. Taking a formula in layers has its own work, which is shared in the same way, and so do trying small values, checking the blame and rounding for `--decimals`. So a hard signal may get less work if it's declared after other hard ones.
+- The divisions, and then each signal in turn, may take three quarters of the work that's left. Each always gets at least its equal share of a quarter of the total. Taking a formula in layers has its own work, and every stage shares its work in this way. So a hard signal may get less work if it's declared after other hard ones.

@@ -53,7 +53,10 @@ jumps the wrong way where it's crossed between the two pages.
 
 - A page reaches just the arm of an `if` that it takes, but every argument of `min`, `max`, `abs` and `clamp`. In place of
   an expression that one page skips, it marks the threshold between them, if that jumps the wrong way.
-- If several rows of a table do that, it marks the first of them in the table. The two values are that row's own jump.
+- Both pages needn't reach a marked threshold, so one of its two values may be one that neither page has. With pages at 0
+  and 1, `if x < 0.2 then 1 else if x < 0.5 then 10 - x else 0` marks `x < 0.5`, "from 10 to 0". The 10 is what the inner
+  `if` would be worth if page A got to it. The same goes for a comparison that one page skips, after `and` or `or`.
+- If several rows of a table jump the wrong way, it marks the first of them in the table. The two values are that row's own jump.
 - If a threshold between the pages does no harm, it looks for closer pages that show the part that does.
 - A whole signal is taken through the values in between, so one step may cross several rows. But at a guard such as
   `if n > 0 then 1 / n else 2`, whose arm has no value on the threshold, the jump is the whole step, if both pages

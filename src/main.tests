@@ -294,6 +294,117 @@ test "an arm that both pages take keeps the blame" with scenarios {
   })
 }
 
+test "a marked threshold may have a value that neither page has" with scenarios {
+  formula = """
+    signal x: whole 0 to 1, increasing
+    score = if x < 0.2 then 1 else if x < 0.5 then 10 - x else 0
+    """
+  stdout = """
+    x: NOT increasing
+      page A: x = 0
+      page B: x = 1
+      B has more x, but scores lower: A = 1, B = 0
+      f:2:35: crossing this threshold takes its branch from 10 to 0
+        score = if x < 0.2 then 1 else if x < 0.5 then 10 - x else 0
+                                          ^^^^^^^
+
+    0 proved, 1 reversed, 0 undecided
+
+    """
+  with_formula(formula, () => {
+    expect run_command("f") == CommandResult { exit_code: 1, stdout }
+  })
+}
+
+test "an `abs` inside a `clamp` is blamed as it's written" with scenarios {
+  formula = """
+    signal words: whole 6 to 7, increasing
+    score = 1 + clamp(abs(words - 9), 0, 5)
+    """
+  stdout = """
+    words: NOT increasing
+      page A: words = 6
+      page B: words = 7
+      B has more words, but scores lower: A = 4, B = 3
+      f:2:19: this goes from 3 to 2
+        score = 1 + clamp(abs(words - 9), 0, 5)
+                          ^^^^^^^^^^^^^^
+
+    0 proved, 1 reversed, 0 undecided
+
+    """
+  with_formula(formula, () => {
+    expect run_command("f") == CommandResult { exit_code: 1, stdout }
+  })
+}
+
+test "a comparison under `not` and `or` is blamed with its whole `if`'s values" with scenarios {
+  formula = """
+    signal links: whole 4 to 5, increasing
+    score = if links > 1 and not (links >= 5 or links == 2) then links else 3
+    """
+  stdout = """
+    links: NOT increasing
+      page A: links = 4
+      page B: links = 5
+      B has more links, but scores lower: A = 4, B = 3
+      f:2:31: crossing this threshold takes its branch from 4 to 3
+        score = if links > 1 and not (links >= 5 or links == 2) then links else 3
+                                      ^^^^^^^^^^
+
+    0 proved, 1 reversed, 0 undecided
+
+    """
+  with_formula(formula, () => {
+    expect run_command("f") == CommandResult { exit_code: 1, stdout }
+  })
+}
+
+test "a whole signal's guard is blamed for its step" with scenarios {
+  formula = """
+    signal rank: whole 0 to 1, increasing
+    score = if rank > 0 then 1 / rank else 2
+    """
+  stdout = """
+    rank: NOT increasing
+      page A: rank = 0
+      page B: rank = 1
+      B has more rank, but scores lower: A = 2, B = 1
+      f:2:12: crossing this threshold takes its branch from 2 to 1
+        score = if rank > 0 then 1 / rank else 2
+                   ^^^^^^^^
+
+    0 proved, 1 reversed, 0 undecided
+
+    """
+  with_formula(formula, () => {
+    expect run_command("f") == CommandResult { exit_code: 1, stdout }
+  })
+}
+
+test "a table that's read backward has its first harmful row blamed" with scenarios {
+  formula = """
+    signal stars: whole 0 to 1, decreasing
+    steps t = (0, 9), (2, 8), (4, 3), (6, 4), (8, 1)
+    score = t(9 - 9 * stars)
+    """
+  stdout = """
+    stars: NOT decreasing
+      page A: stars = 0
+      page B: stars = 1
+      B has more stars, but scores higher: A = 1, B = 9
+      f:2:19: crossing this threshold takes its branch from 8 to 9
+        steps t = (0, 9), (2, 8), (4, 3), (6, 4), (8, 1)
+                          ^^^^^^
+
+    0 proved, 1 reversed, 0 undecided
+
+    """
+  with_formula(formula, () => {
+    expect run_command("f") == CommandResult { exit_code: 1, stdout }
+  })
+}
+
 test "a score that isn't a fraction is shown as a range" with scenarios {
   expected = """
     links: NOT increasing
@@ -561,6 +672,15 @@ test "a file's own `ln` and `exp` keep their meaning" with scenarios {
   })
 }
 
+test "a built-in function can't be called in the `let` that takes its name" with scenarios {
+  with_formula("signal x: 1 to 9, increasing\nlet ln = ln(x)\nscore = ln\n", () => {
+    expect run_command("f") == CommandResult {
+      exit_code: 2,
+      stderr: "f:2:10: `ln` isn't declared above this\n  let ln = ln(x)\n           ^^\n",
+    }
+  })
+}
+
 test "so a `where` doesn't call the built-in `ln` there" with scenarios {
   formula = """
     signal x: 0 to 9, increasing
@@ -764,6 +884,28 @@ test "--decimals rounds the pages, but not the line that's quoted" with scenario
     """
   with_formula(formula, () => {
     expect run_command("--decimals 3 f") == CommandResult { exit_code: 1, stdout }
+  })
+}
+
+test "--decimals leaves a page exact on a threshold at 1/3" with scenarios {
+  formula = """
+    signal match: 0 to 1, increasing
+    score = if match < 1/3 then 6/7 else 0.2
+    """
+  stdout = """
+    match: NOT increasing
+      page A: match = 7/30
+      page B: match = 1/3
+      B has more match, but scores lower: A = 0.86, B = 0.2
+      f:2:12: crossing this threshold takes its branch from 0.86 to 0.2
+        score = if match < 1/3 then 6/7 else 0.2
+                   ^^^^^^^^^^^
+
+    0 proved, 1 reversed, 0 undecided
+
+    """
+  with_formula(formula, () => {
+    expect run_command("--decimals 2 f") == CommandResult { exit_code: 1, stdout }
   })
 }
 
@@ -1047,6 +1189,24 @@ test "bad input exits with 2" with scenarios {
 test "a comment ends at a carriage return" with scenarios {
   with_formula("signal x: 0 to 1, increasing\rscore = x  # reward\r  - 2 * x  # penalty\r", () => {
     expect run_command("f").stdout.starts_with("x: NOT increasing\n")
+  })
+}
+
+test "line endings may be mixed, and a signal with one value is proved" with scenarios {
+  input = "signal x: 0 to 4, increasing\r\nsignal site: 3 to 3, decreasing  # fixed\r"
+    + "score = x / 2 + site\r\n"
+  stdout = """
+    x: proved increasing
+      the slope is 0.5
+
+    site: proved decreasing
+      it has only one value
+
+    2 proved, 0 reversed, 0 undecided
+
+    """
+  with_formula("", () => {
+    expect run_command("-", input: input) == CommandResult { stdout }
   })
 }
 

@@ -5,17 +5,27 @@ import ./formula { Expression, Formula, NodeId, Span, Value }
 import ./fraction { Fraction }
 import ./work { Work }
 
-// What the expression or the threshold's branch is worth on the two pages. A threshold that's found
-// here is only a suspect, until cliffs.stet has measured its jump. So is an expression beyond a
-// fork, which a page may never reach.
-pub data Culprit {
-  node: NodeId,
-  span: Span,
-  is_threshold: Bool,
-  values: Pair,
-  is_on_both_pages: Bool = false,  // It's an expression that they reach by the same arms.
-  forks: List<NodeId> = [],        // The branches on the way down at which the pages part.
+// A place in the formula, and what its node is worth on the two pages.
+pub data Mark { node: NodeId, span: Span, values: Pair }
+
+// Where the change in the score seems to come from. cliffs.stet checks it before it's shown. A
+// *fork* is a branch on the way down from the score, at which the two pages part.
+pub type Suspect =
+  | expression(Mark)                        // There's no fork, so both pages reach it.
+  | beyond_fork(Mark, forks: List<NodeId>)  // An expression that one page may never reach.
+  | comparison(Mark, forks: List<NodeId>)   // One of an `if`'s, whose jump may do no harm.
+  | row(Mark)                               // One of a table's, though another may do the harm.
+
+pub fn Suspect.mark(self) -> Mark {
+  match self {
+    :expression(mark) | :beyond_fork(mark, _) | :comparison(mark, _) | :row(mark) => mark
+  }
 }
+
+// What a report blames: an expression that both pages reach, or a threshold or a row whose jump is
+// the wrong way.
+pub data Culprit { kind: Kind, mark: Mark }
+pub type Kind = expression | threshold
 
 // The values of each node on two pages.
 data Values { before: read Reading, after: read Reading }
@@ -46,9 +56,8 @@ fn Values.can_compare(self, ids: [NodeId]) -> Bool {
   longest.repeated(2).is_affordable(count: 2)
 }
 
-fn Values.culprit(self, id: NodeId, span: Span, is_threshold: Bool) -> Culprit? {
-  values = try amounts.pair(@before.values[id], @after.values[id])
-  Culprit { node: id, span, is_threshold, values }
+fn Values.mark(self, id: NodeId, span: Span) -> Mark? {
+  Mark { node: id, span, values: try amounts.pair(@before.values[id], @after.values[id]) }
 }
 
 // The operand that moved a node. It's contested if something else pulled the other way.
@@ -58,7 +67,7 @@ data Cause { operand: NodeId, is_contested: Bool = false, is_on_one_page: Bool =
 // either side of. A formula may turn a signal around on purpose, as in 1 / age, so if the signal
 // pulls both ways at some point on that path, only a turn from there down is blamed. Returns none
 // if the numbers on the way are too long, or their ranges too wide.
-pub fn find_culprit(formula: Formula, before: Reading, after: Reading) -> Culprit? {
+pub fn find_suspect(formula: Formula, before: Reading, after: Reading) -> Suspect? {
   values = Values { before, after }
   if values.ends(formula.score) is none { return none }
   var id = formula.score, last = id, contested: NodeId? = none, first_turn: NodeId? = none
@@ -68,8 +77,8 @@ pub fn find_culprit(formula: Formula, before: Reading, after: Reading) -> Culpri
     if not values.can_compare(expression.operands() + [id]) { return none }
     cause = cause_of(formula, values, id, expression) else {
       :branch(threshold, _, _) = expression else return none
-      suspect = try values.culprit(id, threshold.span, is_threshold: true)
-      return Culprit { ..suspect, forks }
+      mark = try values.mark(id, threshold.span)
+      return if formula.table_names.has(mark.span) { :row(mark) } else { :comparison(mark, forks) }
     }
 
     if cause.is_on_one_page { forks.push(id) }
@@ -89,8 +98,8 @@ pub fn find_culprit(formula: Formula, before: Reading, after: Reading) -> Culpri
     blamed += 1
   }
 
-  culprit = try values.culprit(blamed, formula.nodes[blamed].span, is_threshold: false)
-  Culprit { ..culprit, is_on_both_pages: forks.is_empty(), forks }
+  mark = try values.mark(blamed, formula.nodes[blamed].span)
+  if forks.is_empty() { :expression(mark) } else { :beyond_fork(mark, forks) }
 }
 
 // The nodes that have to be worked out for a page's score.
@@ -120,15 +129,15 @@ pub fn whole_if(formula: Formula, branch: NodeId) -> NodeId {
   id
 }
 
-// Blames one of an `if`'s comparisons.
-pub fn at_threshold(formula: Formula, branch: NodeId, before: Reading, after: Reading) -> Culprit? {
+// Marks one of an `if`'s comparisons.
+pub fn at_threshold(formula: Formula, branch: NodeId, before: Reading, after: Reading) -> Mark? {
   :branch(threshold, _, _) = formula.nodes[branch].expression else panic("it's a branch")
-  Values { before, after }.culprit(whole_if(formula, branch), threshold.span, is_threshold: true)
+  Values { before, after }.mark(whole_if(formula, branch), threshold.span)
 }
 
 // The smallest expression that holds all of the change between two pages on either side of a
 // threshold.
-pub fn find_holder(formula: Formula, before: Reading, after: Reading) -> Culprit? {
+pub fn find_holder(formula: Formula, before: Reading, after: Reading) -> Mark? {
   values = Values { before, after }
   var id = formula.score, holder = id, last_if = id
   loop {
@@ -152,7 +161,7 @@ pub fn find_holder(formula: Formula, before: Reading, after: Reading) -> Culprit
 
   // Pages that pass a condition in different ways may lead to the signal, which says nothing.
   if formula.nodes[id].expression is :signal(_) { holder = last_if }
-  values.culprit(holder, formula.nodes[holder].span, is_threshold: false)
+  values.mark(holder, formula.nodes[holder].span)
 }
 
 // Where a page goes once it has made all of an `if`'s comparisons, or a table's.

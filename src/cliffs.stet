@@ -2,7 +2,7 @@
 // one, or an arm that just one of them takes. This checks the jump between them, and if that isn't
 // wrong, looks for what else to blame.
 import ./amounts { Amount }
-import ./blame { Culprit }
+import ./blame { Culprit, Mark }
 import ./bounds { Bounds }
 import ./counterexample { Counterexample }
 import ./estimates { Estimator, Reading }
@@ -21,52 +21,71 @@ part crossings
 // How many times the gap between two pages is halved, in the search for better ones.
 const most_moves = 100
 
-// Returns a counterexample whose blame is true. It only has other pages if that's what it takes to
-// tell which part is at fault.
-pub fn trace(formula: Formula, found: Counterexample) -> Counterexample {
-  claim if found.is_about(formula, found.signal) { result.is_about(formula, found.signal) }
+// A counterexample whose blame has been checked.
+pub data Traced { found: Counterexample, culprit: Culprit }
 
-  if is_settled(formula, found) { return found }
-  work.within(work.most(), () => on_better_pages(formula, found)) else widened(formula, found)
+// It only has other pages if that's what it takes to tell which part is at fault.
+pub fn trace(formula: Formula, found: Counterexample) -> Traced {
+  claim if found.is_about(formula, found.signal) { result.found.is_about(formula, found.signal) }
+
+  if plain_culprit(formula, found) is some(culprit) { return Traced { found, culprit } }
+  work.within(work.most(), () => on_better_pages(formula, found))
+    else Traced { found, culprit: widened(formula, found) }
 }
 
 // The same, for pages that have to stay as they are.
-pub fn trace_in_place(formula: Formula, found: Counterexample) -> Counterexample {
-  claim if found.is_about(formula, found.signal) { result.is_about(formula, found.signal) }
+pub fn trace_in_place(formula: Formula, found: Counterexample) -> Traced {
+  claim if found.is_about(formula, found.signal) { result.found.is_about(formula, found.signal) }
 
-  if is_settled(formula, found) { return found }
-  cliff = work.within(work.most(), () => find_cliff(formula, found))
-  found.blaming(cliff else return widened(formula, found))
+  culprit = plain_culprit(formula, found)
+    else work.within(work.most(), () => find_cliff(formula, found))
+    else widened(formula, found)
+  Traced { found, culprit }
 }
 
-// Whether it blames an expression that both pages reach. They may get to a `let` by different arms.
-fn is_settled(formula: Formula, found: Counterexample) -> Bool {
-  if found.culprit.is_threshold { return false }
-  found.culprit.forks.is_empty() or [found.lower.page, found.higher.page].all(page => {
+// The culprit, if it's an expression that both pages reach, so that no jump has to be measured.
+fn plain_culprit(formula: Formula, found: Counterexample) -> Culprit? {
+  mark = match found.suspect {
+    none => whole_score(formula, found)
+    some(:expression(mark)) => mark
+    // They may get to a `let` by different arms.
+    some(:beyond_fork(mark, _)) if both_reach(formula, found, mark.node) => mark
+    some(:beyond_fork(_, _) | :comparison(_, _) | :row(_)) => return none
+  }
+
+  Culprit { kind: :expression, mark }
+}
+
+fn both_reach(formula: Formula, found: Counterexample, node: NodeId) -> Bool {
+  [found.lower.page, found.higher.page].all(page => {
     reading = estimates.read_page(formula, page, digits_after(work.usual_effort))
-    blame.reached(formula, reading).has(found.culprit.node)
+    blame.reached(formula, reading).has(node)
   })
 }
 
 // If two pages are in the wrong order, so is one of them with any page between.
-fn on_better_pages(formula: Formula, found: Counterexample) -> Counterexample? {
+fn on_better_pages(formula: Formula, found: Counterexample) -> Traced? {
   claim if found.is_about(formula, found.signal) and result is some(better) {
-    better.is_about(formula, found.signal)
+    better.found.is_about(formula, found.signal)
   }
 
-  if not found.culprit.is_threshold and find_cliff(formula, found) is some(cliff) {
-    return found.blaming(cliff)
+  if found.suspect is some(:beyond_fork(_, _)) and find_cliff(formula, found) is some(culprit) {
+    return Traced { found, culprit }
   }
 
   var current = found, cleared = Set<Span>()
   for _ in 0..most_moves {
-    if current.culprit.is_on_both_pages { return current }
-    if current.culprit.is_threshold
-        and cleared.add(current.culprit.span)
-        and find_cliff(formula, current) is some(cliff) {
-      return current.blaming(cliff)
+    culprit: Culprit? = match current.suspect {
+      some(:expression(mark)) => Culprit { kind: :expression, mark }
+      some(:comparison(mark, _) | :row(mark)) => if cleared.add(mark.span) {
+        find_cliff(formula, current)
+      } else {
+        none
+      }
+      some(:beyond_fork(_, _)) | none => none
     }
 
+    if culprit is some(checked) { return Traced { found: current, culprit: checked } }
     if work.is_spent() { break }
     current = try closer(formula, current)
   }
@@ -74,6 +93,7 @@ fn on_better_pages(formula: Formula, found: Counterexample) -> Counterexample? {
   none
 }
 
+// Halves the gap between the pages. A half whose suspect needs no check comes first.
 fn closer(formula: Formula, found: Counterexample) -> Counterexample? {
   claim if result is some(half) { half.is_about(formula, found.signal) }
 
@@ -81,9 +101,9 @@ fn closer(formula: Formula, found: Counterexample) -> Counterexample? {
   var middle = copy found.lower.page
   middle[signal] = gap.middle(formula.signals[signal].is_whole)
   first = counterexample.between(formula, signal, found.lower.page, middle[signal])
-  if first?.culprit.is_on_both_pages == true { return first }
+  if first?.suspect is some(:expression(_)) { return first }
   second = counterexample.between(formula, signal, middle, gap.high)
-  half = try if second?.culprit.is_on_both_pages == true { second } else { first else second }
+  half = try if second?.suspect is some(:expression(_)) { second } else { first else second }
   if gap_of(half) == gap { none } else { half }
 }
 
@@ -92,23 +112,26 @@ fn gap_of(found: Counterexample) -> Range {
 }
 
 // Blames an expression that holds the part at fault, whichever that is.
-fn widened(formula: Formula, found: Counterexample) -> Counterexample {
-  claim if found.is_about(formula, found.signal) { result.is_about(formula, found.signal) }
-
+fn widened(formula: Formula, found: Counterexample) -> Culprit {
   holder =
     with_enough_digits(formula, found, (before, after) => blame.find_holder(formula, before, after))
-  found.blaming(holder else counterexample.whole_score(formula, found.scores()))
+  Culprit { kind: :expression, mark: holder else whole_score(formula, found) }
 }
 
-// Reads the two pages with more digits, until a culprit's values have their nearest ends.
+// What's blamed if nothing smaller can be.
+fn whole_score(formula: Formula, found: Counterexample) -> Mark {
+  Mark { node: formula.score, span: formula.nodes[formula.score].span, values: found.scores() }
+}
+
+// Reads the two pages with more digits, until a mark's values have their nearest ends.
 fn with_enough_digits(
   formula: Formula,
   found: Counterexample,
-  find: fn(Reading, Reading) -> Culprit?,
-) -> Culprit? {
+  find: fn(Reading, Reading) -> Mark?,
+) -> Mark? {
   if work.is_spent() { return none }
   estimator = Estimator(formula, [found.lower.page, found.higher.page])
-  var best: Culprit? = none
+  var best: Mark? = none
   for digits in digits_to_try {
     if work.is_spent() or best?.values.is_nearest == true { break }
     best = find(estimator.read(0, digits), estimator.read(1, digits)) else best
@@ -143,17 +166,23 @@ fn rows_of(formula: Formula, call: Span) -> List<Switch> {
 // The first suspect that moves the score the wrong way.
 fn find_cliff(formula: Formula, found: Counterexample) -> Culprit? {
   if work.is_spent() { return none }
-  if formula.table_names.has(found.culprit.span) { return find_row(formula, found) }
-  (culprit, gap) = (found.culprit, gap_of(found))
+  (suspect, forks): (Mark?, List<NodeId>) = match try found.suspect {
+    :row(mark) => return Culprit { kind: :threshold, mark: try find_row(formula, found, mark.node) }
+    :comparison(mark, forks) => (mark, forks)
+    :beyond_fork(_, forks) => (none, forks)
+    :expression(_) => return none
+  }
+
+  gap = gap_of(found)
   var line = Line(formula, found.signal, found.lower.page)
   (before, after) = (line.read(gap.low), line.read(gap.high))
   (on_a, on_b) = (blame.reached(formula, before), blame.reached(formula, after))
   is_step = formula.signals[found.signal].is_whole and gap.width() == one
 
   // An expression or a guard is innocent if a page skips it, so where they part is tried too.
-  var suspects: List<NodeId> = if culprit.is_threshold { [culprit.node] } else { [] }
-  if not culprit.is_threshold or (is_step and is_guard(formula, culprit.node, before, after)) {
-    suspects.append(comparisons_at(formula, culprit.forks, on_a.union(on_b)))
+  var suspects: List<NodeId> = if suspect is some(mark) { [mark.node] } else { [] }
+  if suspect is not some(mark) or (is_step and is_guard(formula, mark.node, before, after)) {
+    suspects.append(comparisons_at(formula, forks, on_a.union(on_b)))
   }
 
   for node in suspects {
@@ -167,8 +196,13 @@ fn find_cliff(formula: Formula, found: Counterexample) -> Culprit? {
     is_guarded_step =
       is_step and on_a.has(whole) and on_b.has(whole) and is_guard(formula, node, before, after)
     if not (is_guarded_step or line.is_cliff(switch, held, gap)) { continue }
-    if culprit.is_threshold and node == culprit.node { return culprit }
-    return with_enough_digits(formula, found, (a, b) => blame.at_threshold(formula, node, a, b))
+    mark = try if suspect?.node == node {
+      suspect
+    } else {
+      with_enough_digits(formula, found, (a, b) => blame.at_threshold(formula, node, a, b))
+    }
+
+    return Culprit { kind: :threshold, mark }
   }
 
   none
@@ -187,16 +221,16 @@ fn comparisons_at(formula: Formula, forks: [NodeId], reached: Set<NodeId>) -> Li
 }
 
 // The first row of the suspected table that moves the score the wrong way.
-fn find_row(formula: Formula, found: Counterexample) -> Culprit? {
+fn find_row(formula: Formula, found: Counterexample, suspect: NodeId) -> Mark? {
   gap = gap_of(found)
   var line = Line(formula, found.signal, found.lower.page)
   (before, after) = (line.read(gap.low), line.read(gap.high))
-  for row in rows_of(formula, formula.nodes[found.culprit.node].span) {
+  for row in rows_of(formula, formula.nodes[suspect].span) {
     held = try before.holds(row.threshold)
     if after.holds(row.threshold) == held or not line.is_cliff(row, held, gap) { continue }
     (from, to) = row.arms(held)
     values = try amounts.pair(before.values[from], before.values[to])
-    return Culprit { node: row.node, span: row.threshold.span, is_threshold: true, values }
+    return Mark { node: row.node, span: row.threshold.span, values }
   }
 
   none

@@ -26,8 +26,8 @@ fn traced(
     if is_in_place { trace_in_place(parsed, found) } else { trace(parsed, found) }
   }
 
-  Culprit { span, values, .. } = shown.culprit
-  pages = "{shown.lower.page[0]}, {shown.higher.page[0]}"
+  Mark { span, values, .. } = shown.culprit.mark
+  pages = "{shown.found.lower.page[0]}, {shown.found.higher.page[0]}"
   "{pages}: {source[span.start..span.end]}: {values.from} to {values.to}"
 }
 

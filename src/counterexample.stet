@@ -1,6 +1,6 @@
 // Two pages that a formula ranks the wrong way. Whatever proposes them, they're checked here.
 import ./amounts { Amount, Pair }
-import ./blame { Culprit }
+import ./blame { Suspect }
 import ./estimates { Estimator, Reading }
 import ./formula { Direction, Formula, Page, Signal, Value, exact }
 import ./fraction { Fraction, one }
@@ -24,7 +24,7 @@ pub type Counterexample {
   pub readonly signal: Size,
   pub readonly lower: Scored,
   pub readonly higher: Scored,
-  pub readonly culprit: Culprit,
+  pub readonly suspect: Suspect?,  // It has none if the numbers were too long to follow.
   has_nearest_ends: Bool,
 }
   // Both pages are in the declared ranges, and have the scores that are shown.
@@ -49,20 +49,6 @@ pub spec fn Counterexample.is_about(self, formula: Formula, signal: Size) -> Boo
 }
 
 pub fn Counterexample.scores(self) -> Pair { Pair { from: @lower.score, to: @higher.score } }
-
-pub fn Counterexample.blaming(self, take culprit: Culprit) -> Counterexample {
-  claim every formula: Formula {
-    result.is_about(formula, @signal) == @is_about(formula, @signal)
-  }
-
-  Counterexample { ..self, culprit }
-}
-
-// What's blamed if nothing smaller can be.
-pub fn whole_score(formula: Formula, take scores: Pair) -> Culprit {
-  span = formula.nodes[formula.score].span
-  Culprit { node: formula.score, span, is_threshold: false, values: scores }
-}
 
 spec fn is_less(a: Fraction, b: Fraction) -> Bool { a.number().is_below(b.number()) }
 
@@ -104,7 +90,7 @@ fn Checker.check(edit self, page: [Fraction], low: Fraction, high: Fraction) -> 
     return none
   }
 
-  Ranking { scores, culprit } = try if @formula.has_calls() {
+  Ranking { scores, suspect } = try if @formula.has_calls() {
     @estimate(direction, lower, higher)
   } else {
     rank_exactly(@formula, direction, lower, higher)
@@ -115,7 +101,7 @@ fn Checker.check(edit self, page: [Fraction], low: Fraction, high: Fraction) -> 
     signal: @signal,
     lower: Scored { page: lower, score: scores.from },
     higher: Scored { page: higher, score: scores.to },
-    culprit: culprit else whole_score(@formula, scores),
+    suspect,
     has_nearest_ends: scores.is_nearest,
   }
 }
@@ -129,7 +115,7 @@ pub fn between(formula: Formula, signal: Size, lower: Page, high: Fraction) -> C
 }
 
 // Two scores that are in the wrong order, and the cause if one was found.
-data Ranking { scores: Pair, culprit: Culprit? }
+data Ranking { scores: Pair, suspect: Suspect? }
 
 pub fn is_reversed(direction: Direction, from: Amount, to: Amount) -> Bool {
   claim result == is_against(direction, from, to)
@@ -144,7 +130,7 @@ fn rank_exactly(formula: Formula, direction: Direction, lower: Page, higher: Pag
   scores = try amounts.pair(:exact(from), :exact(to))
   before = Reading { values: formula.values(lower) }
   after = Reading { values: formula.values(higher) }
-  Ranking { scores, culprit: blame.find_culprit(formula, before, after) }
+  Ranking { scores, suspect: blame.find_suspect(formula, before, after) }
 }
 
 // Doubles the digits until the scores are apart, and a few more times if that doesn't show the
@@ -165,9 +151,9 @@ fn Checker.estimate(edit self, direction: Direction, lower: Page, higher: Page) 
     if amounts.pair(before.values[score], after.values[score]) is some(scores)
         and is_reversed(direction, scores.from, scores.to) {
       if found is none { most = digits * extra_digits }
-      culprit = blame.find_culprit(@formula, before, after)
-      found = Ranking { scores, culprit }
-      if scores.is_nearest and culprit?.values.is_nearest == true { break }
+      suspect = blame.find_suspect(@formula, before, after)
+      found = Ranking { scores, suspect }
+      if scores.is_nearest and suspect?.mark().values.is_nearest == true { break }
     }
 
     digits *= 2

@@ -1,8 +1,8 @@
 // Rounds a counterexample's numbers for --decimals, but never so far that it stops being one.
 import big
 import ./amounts { Amount, Pair }
-import ./blame { Culprit }
-import ./cliffs
+import ./blame { Culprit, Mark }
+import ./cliffs { Traced }
 import ./counterexample { Counterexample, is_under }
 import ./estimates { Estimator }
 import ./formula { Formula, NodeId, Page }
@@ -16,12 +16,12 @@ const most_extra_places = 20
 // What a report prints of a counterexample.
 pub data Figures { lower: Page, higher: Page, scores: Pair, culprit: Culprit }
 
-pub fn as_found(found: Counterexample) -> Figures {
+pub fn as_found(traced: Traced) -> Figures {
   Figures {
-    lower: found.lower.page,
-    higher: found.higher.page,
-    scores: found.scores(),
-    culprit: found.culprit,
+    lower: traced.found.lower.page,
+    higher: traced.found.higher.page,
+    scores: traced.found.scores(),
+    culprit: traced.culprit,
   }
 }
 
@@ -54,39 +54,43 @@ spec fn stands_for(shown: Pair, from: Amount, to: Amount) -> Bool {
     }
 }
 
-pub fn rounded(formula: Formula, found: Counterexample, places: Size) -> Figures {
+pub fn rounded(formula: Formula, traced: Traced, places: Size) -> Figures {
   // However few places are asked for, the pages and the scores that are printed are those of one
   // counterexample.
-  claim if found.is_about(formula, found.signal) {
+  claim if traced.found.is_about(formula, traced.found.signal) {
     any real: Counterexample {
-      real.is_about(formula, found.signal)
+      real.is_about(formula, traced.found.signal)
         and result.lower == real.lower.page
         and result.higher == real.higher.page
         and stands_for(result.scores, real.lower.score, real.higher.score)
     }
   }
 
-  moved = work.within(Work.left() / 2, () => on_round_pages(formula, found, places))
+  moved = work.within(Work.left() / 2, () => on_round_pages(formula, traced, places))
   Figures { lower, higher, scores, culprit } = as_found(moved)
+  mark = culprit.mark
   Figures {
     lower,
     higher,
     scores: work.within(
       Work.left() / 2,
-      () => apart(formula, moved, formula.score, scores, places),
+      () => apart(formula, moved.found, formula.score, scores, places),
     ),
     culprit: Culprit {
-      ..culprit,
-      values: apart(formula, moved, culprit.node, culprit.values, places),
+      kind: culprit.kind,
+      mark: Mark { ..mark, values: apart(formula, moved.found, mark.node, mark.values, places) },
     },
   }
 }
 
 // Rounding may make two pages the same, or take one out of range or over a threshold. So they get
 // as few more places as leave them a counterexample, and otherwise stay exact.
-fn on_round_pages(formula: Formula, found: Counterexample, least: Size) -> Counterexample {
-  claim if found.is_about(formula, found.signal) { result.is_about(formula, found.signal) }
+fn on_round_pages(formula: Formula, traced: Traced, least: Size) -> Traced {
+  claim if traced.found.is_about(formula, traced.found.signal) {
+    result.found.is_about(formula, traced.found.signal)
+  }
 
+  found = traced.found
   signal = found.signal
   for places in least..=least + most_extra_places {
     lower = found.lower.page.map(value => value.to_places(places))
@@ -98,7 +102,7 @@ fn on_round_pages(formula: Formula, found: Counterexample, least: Size) -> Count
     }
   }
 
-  found
+  traced
 }
 
 // Rounds what a node is worth on each page, with as few more places as show which is higher. If the

@@ -8,8 +8,9 @@ fn figures(score: Str, from: Str, to: Str, places: Size, y: Str = "0") -> Figure
   page: Page = [read_number(from), read_number(y)]
   found = work.within(100_000_000, () => counterexample.between(parsed, 0, page, read_number(to)))
     else panic("they're ranked the wrong way")
+  traced = work.within(100_000_000, () => cliffs.trace_in_place(parsed, found))
   var pool = report.pool_for(parsed, effort: 1, count: 1)
-  pool.run(() => rounded(parsed, found, places))
+  pool.run(() => rounded(parsed, traced, places))
 }
 
 fn Figures.pages(self) -> Text { "{@lower[0]}, {@lower[1]} and {@higher[0]}, {@higher[1]}" }
@@ -32,7 +33,8 @@ test "they stay exact if rounding always crosses a threshold, or leaves a range"
 }
 
 fn Figures.values(self) -> Text {
-  "{@scores.from} to {@scores.to}, by {@culprit.values.from} to {@culprit.values.to}"
+  blamed = @culprit.mark.values
+  "{@scores.from} to {@scores.to}, by {blamed.from} to {blamed.to}"
 }
 
 test "scores get as few more places as show which is higher" {

@@ -1,6 +1,7 @@
 // Writes an analysis for a person to read.
 import scan
 import ./analysis { Analysis, Doubt, Finding, Outcome }
+import ./blame { Mark }
 import ./cliffs
 import ./counterexample { Counterexample }
 import ./decimals { Figures }
@@ -208,13 +209,13 @@ fn Report.add_counterexample(edit self, name: Str, found: Counterexample) {
   @add("  page B: {@describe_page(higher)}")
   order = if found.higher.score.is_below(found.lower.score) { "lower" } else { "higher" }
   @add("  B has more {name}, but scores {order}: A = {scores.from}, B = {scores.to}")
-  subject = if culprit.is_threshold {
-    "crossing this threshold takes its branch"
-  } else {
-    "this goes"
+  subject = match culprit.kind {
+    :threshold => "crossing this threshold takes its branch"
+    :expression => "this goes"
   }
 
-  @add_located(culprit.span, "{subject} from {culprit.values.from} to {culprit.values.to}")
+  Mark { span, values, .. } = culprit.mark
+  @add_located(span, "{subject} from {values.from} to {values.to}")
 }
 
 fn Report.figures_for(edit self, found: Counterexample) -> Figures {

@@ -16,7 +16,7 @@ import ./slopes { slopes_of }
 import ./terms { TermId, Terms, zero }
 import ./work { Work }
 
-part crossings
+part crossings, suspects
 
 // How many times the gap between two pages is halved, in the search for better ones.
 const most_moves = 100
@@ -138,112 +138,4 @@ fn with_enough_digits(
   }
 
   best
-}
-
-// A table's nodes all have its call's span. Its outputs come in order, and its root comes last.
-fn rows_of(formula: Formula, call: Span) -> List<Switch> {
-  var outputs = List<NodeId>(), edges = List<Threshold>(), root: NodeId = 0
-  for id, node in formula.nodes {
-    if node.span != call { continue }
-    if node.expression is :branch(threshold, _, _) {
-      edges.push(threshold)
-    } else {
-      outputs.push(id)
-    }
-
-    root = id
-  }
-
-  edges.sort_by(each => each.span.start)
-  List.filled_by(edges.size, i => Switch {
-    node: root,
-    threshold: edges[i],
-    yes: outputs[i + 1],
-    no: outputs[i],
-  })
-}
-
-// The first suspect that moves the score the wrong way.
-fn find_cliff(formula: Formula, found: Counterexample) -> Culprit? {
-  if work.is_spent() { return none }
-  (suspect, forks): (Mark?, List<NodeId>) = match try found.suspect {
-    :row(mark) => return Culprit { kind: :threshold, mark: try find_row(formula, found, mark.node) }
-    :comparison(mark, forks) => (mark, forks)
-    :beyond_fork(_, forks) => (none, forks)
-    :expression(_) => return none
-  }
-
-  gap = gap_of(found)
-  var line = Line(formula, found.signal, found.lower.page)
-  (before, after) = (line.read(gap.low), line.read(gap.high))
-  (on_a, on_b) = (blame.reached(formula, before), blame.reached(formula, after))
-  is_step = formula.signals[found.signal].is_whole and gap.width() == one
-
-  // An expression or a guard is innocent if a page skips it, so where they part is tried too.
-  var suspects: List<NodeId> = if suspect is some(mark) { [mark.node] } else { [] }
-  if suspect is not some(mark) or (is_step and is_guard(formula, mark.node, before, after)) {
-    suspects.append(comparisons_at(formula, forks, on_a.union(on_b)))
-  }
-
-  for node in suspects {
-    if work.is_spent() { break }
-    switch = switch_at(formula, node)
-    held = before.holds(switch.threshold) else continue
-    if after.holds(switch.threshold) == held { continue }
-
-    // A guard such as `n > 0` may have no jump to measure. If n is whole, its step is the jump.
-    whole = blame.whole_if(formula, node)
-    is_guarded_step =
-      is_step and on_a.has(whole) and on_b.has(whole) and is_guard(formula, node, before, after)
-    if not (is_guarded_step or line.is_cliff(switch, held, gap)) { continue }
-    mark = try if suspect?.node == node {
-      suspect
-    } else {
-      with_enough_digits(formula, found, (a, b) => blame.at_threshold(formula, node, a, b))
-    }
-
-    return Culprit { kind: :threshold, mark }
-  }
-
-  none
-}
-
-fn switch_at(formula: Formula, node: NodeId) -> Switch {
-  :branch(threshold, yes, no) = formula.nodes[node].expression else panic("a suspect is a branch")
-  Switch { node, threshold, yes, no }
-}
-
-// The branches that are reached in each of these forks' `if`s, from the outside in and from left to
-// right.
-fn comparisons_at(formula: Formula, forks: [NodeId], reached: Set<NodeId>) -> List<NodeId> {
-  spans = Set.of(forks.map(id => formula.nodes[id].span))
-  reached.keys().filter(id => spans.has(formula.nodes[id].span)).sorted().reversed()
-}
-
-// The first row of the suspected table that moves the score the wrong way.
-fn find_row(formula: Formula, found: Counterexample, suspect: NodeId) -> Mark? {
-  gap = gap_of(found)
-  var line = Line(formula, found.signal, found.lower.page)
-  (before, after) = (line.read(gap.low), line.read(gap.high))
-  for row in rows_of(formula, formula.nodes[suspect].span) {
-    held = try before.holds(row.threshold)
-    if after.holds(row.threshold) == held or not line.is_cliff(row, held, gap) { continue }
-    (from, to) = row.arms(held)
-    values = try amounts.pair(before.values[from], before.values[to])
-    return Mark { node: row.node, span: row.threshold.span, values }
-  }
-
-  none
-}
-
-fn is_guard(formula: Formula, node: NodeId, before: Reading, after: Reading) -> Bool {
-  switch = switch_at(formula, node)
-  (from, to) = switch.arms(before.holds(switch.threshold) else return false)
-  is_guarding(before, switch.threshold, to) or is_guarding(after, switch.threshold, from)
-}
-
-// Whether a page is exactly on a threshold, and this arm would have no value there.
-fn is_guarding(reading: Reading, threshold: Threshold, arm: NodeId) -> Bool {
-  reading.values[threshold.left] == reading.values[threshold.right]
-    and reading.values[arm] is :undefined
 }

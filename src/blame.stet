@@ -78,7 +78,7 @@ pub fn find_suspect(formula: Formula, before: Reading, after: Reading) -> Suspec
     cause = cause_of(formula, values, id, expression) else {
       :branch(threshold, _, _) = expression else return none
       mark = try values.mark(id, threshold.span)
-      return if formula.table_names.has(mark.span) { :row(mark) } else { :comparison(mark, forks) }
+      return if formula.table_at(id) is none { :comparison(mark, forks) } else { :row(mark) }
     }
 
     if cause.is_on_one_page { forks.push(id) }
@@ -92,11 +92,8 @@ pub fn find_suspect(formula: Formula, before: Reading, after: Reading) -> Suspec
 
   var blamed = first_turn else contested else last
 
-  // The nodes that stand for one `abs` or `clamp` share a span, and the last has its value.
-  while formula.nodes.get(blamed + 1)?.span == formula.nodes[blamed].span
-      and values.ends(blamed + 1) is not none {
-    blamed += 1
-  }
+  // A part of an `abs`, a `clamp` or an `if` gives way to the whole.
+  while formula.next_part(blamed) is some(next) and values.ends(next) is not none { blamed = next }
 
   mark = try values.mark(blamed, formula.nodes[blamed].span)
   if forks.is_empty() { :expression(mark) } else { :beyond_fork(mark, forks) }
@@ -122,17 +119,10 @@ pub fn reached(formula: Formula, reading: Reading) -> Set<NodeId> {
   found
 }
 
-// An `if` has a branch for each of its comparisons. They share a span, and the last has its value.
-pub fn whole_if(formula: Formula, branch: NodeId) -> NodeId {
-  var id = branch
-  while formula.nodes.get(id + 1)?.span == formula.nodes[id].span { id += 1 }
-  id
-}
-
 // Marks one of an `if`'s comparisons.
 pub fn at_threshold(formula: Formula, branch: NodeId, before: Reading, after: Reading) -> Mark? {
   :branch(threshold, _, _) = formula.nodes[branch].expression else panic("it's a branch")
-  Values { before, after }.mark(whole_if(formula, branch), threshold.span)
+  Values { before, after }.mark(formula.whole(branch), threshold.span)
 }
 
 // The smallest expression that holds all of the change between two pages on either side of a
@@ -141,22 +131,17 @@ pub fn find_holder(formula: Formula, before: Reading, after: Reading) -> Mark? {
   values = Values { before, after }
   var id = formula.score, holder = id, last_if = id
   loop {
-    var operands = formula.nodes[id].expression.operands()
+    var operands = formula.written_operands(id)
     if formula.nodes[id].expression is :branch(_, _, _) {
       arm = try arm_taken(formula, id, before)
       if arm_taken(formula, id, after) != arm { break }
       operands = [arm]
       last_if = id
-    } else if operands is [value, negated]
-        and formula.nodes[negated].span == formula.nodes[id].span {
-      operands = [value]  // It stands for `abs`.
     }
 
     [moved] = operands.filter(operand => not values.is_same(operand)) else break
     id = moved
-
-    // Of the nodes that share a span, only the outermost has that expression's value.
-    if formula.nodes[id].span != formula.nodes[holder].span { holder = id }
+    holder = formula.whole(id)
   }
 
   // Pages that pass a condition in different ways may lead to the signal, which says nothing.
@@ -167,7 +152,7 @@ pub fn find_holder(formula: Formula, before: Reading, after: Reading) -> Mark? {
 // Where a page goes once it has made all of an `if`'s comparisons, or a table's.
 fn arm_taken(formula: Formula, branch: NodeId, reading: Reading) -> NodeId? {
   var id = branch
-  while formula.nodes[id].span == formula.nodes[branch].span {
+  while formula.whole(id) == formula.whole(branch) {
     :branch(threshold, yes, no) = formula.nodes[id].expression else break
     id = if try reading.holds(threshold) { yes } else { no }
   }

@@ -1,5 +1,6 @@
 // Reads expressions, from the loosest operator to the tightest. `and`, `or`, `not`, `abs`, `clamp`
-// and steps are rewritten in simpler terms, so that the rest of the program needn't know them.
+// and steps are rewritten in simpler terms, so that the analysis needn't know them. What was
+// written is kept as a construct (constructs.stet), for the blame.
 part of parser
 
 // The digits of an exact power grow with its exponent.
@@ -43,6 +44,14 @@ fn Parser.add(edit self, take expression: Expression, span: Span) -> NodeId {
   @depths.push(depth)
   @nodes.push(Node { expression, span })
   @nodes.size - 1
+}
+
+// Notes that the nodes from `first` on stand for one thing that was written, and returns the last.
+fn Parser.add_construct(edit self, first: NodeId, take syntax: Syntax) -> NodeId {
+  whole: NodeId = @nodes.size - 1
+  for id in first..=whole { @nodes[id].construct = @constructs.size }
+  @constructs.push(Construct { syntax, whole })
+  whole
 }
 
 fn Parser.amount_since(edit self, start: Size, take expression: Expression) -> Phrase {
@@ -192,7 +201,9 @@ fn Parser.read_branch(edit self, start: Size) -> NodeId {
   yes = @read_amount()
   @tokens.demand("else")
   no = @read_amount()
-  @add_branches(condition, yes, no, @tokens.since(start))
+  first = @nodes.size
+  _ = @add_branches(condition, yes, no, @tokens.since(start))
+  @add_construct(first, :conditional)
 }
 
 // Adds a branch for each comparison, so that one is only tested if those before it left the answer
@@ -227,25 +238,30 @@ fn Parser.read_built_in(edit self) -> NodeId {
   while @tokens.eat(",") { arguments.push(@read_amount()) }
   @tokens.demand(")")
   span = @tokens.since(name.span.start)
-  match (name.text[..], arguments[..]) {
+  first = @nodes.size
+  syntax: Syntax = match (name.text[..], arguments[..]) {
     ("abs", [value]) => {
       negated = @add(:negate(value), span)
-      @add(:binary(:max, value, negated), span)
+      _ = @add(:binary(:max, value, negated), span)
+      :absolute(value)
     }
     ("clamp", [value, low, high]) => {
       raised = @add(:binary(:max, value, low), span)
-      @add(:binary(:min, raised, high), span)
+      _ = @add(:binary(:min, raised, high), span)
+      :extreme
     }
-    ("min" | "max", [first, _, ..]) => {
+    ("min" | "max", [value, _, ..]) => {
       operator: Operator = if name.text == "min" { :min } else { :max }
-      var extreme = first
+      var extreme = value
       for argument in arguments[1..] { extreme = @add(:binary(operator, extreme, argument), span) }
-      extreme
+      :extreme
     }
     ("abs", _) => fail SourceError { message: "`abs` takes one value", span }
     ("clamp", _) => fail SourceError { message: "`clamp` takes a value, a floor and a cap", span }
     else => fail SourceError { message: "`{name.text}` takes two values or more", span }
   }
+
+  @add_construct(first, syntax)
 }
 
 fn Parser.read_name(edit self) -> NodeId {
@@ -262,7 +278,10 @@ fn Parser.read_name(edit self) -> NodeId {
     }
     :steps(rows) => {
       argument = @read_argument()
-      @add_steps(rows, argument, @tokens.since(name.span.start))
+      first = @nodes.size
+      var added = Table {}
+      _ = @add_steps(rows, argument, @tokens.since(name.span.start), edit added)
+      @add_construct(first, :steps(added))
     }
   }
 }
@@ -275,12 +294,21 @@ fn Parser.read_argument(edit self) -> NodeId {
 }
 
 // Steps become a binary search, in which each threshold is located at its own point.
-fn Parser.add_steps(edit self, rows: [Row], argument: NodeId, span: Span) -> NodeId {
-  if rows is [row] { return @add(:number(row.point.y), span) }
+fn Parser.add_steps(
+  edit self,
+  rows: [Row],
+  argument: NodeId,
+  span: Span,
+  edit added: Table,
+) -> NodeId {
+  if rows is [row] {
+    output = @add(:number(row.point.y), span)
+    added.outputs.push(output)
+    return output
+  }
+
   middle = rows.size / 2
   edge = @add(:number(rows[middle].point.x), rows[middle].span)
-  below = @add_steps(rows[..middle], argument, span)
-  above = @add_steps(rows[middle..], argument, span)
   threshold = Threshold {
     left: argument,
     relation: :at_least,
@@ -288,5 +316,8 @@ fn Parser.add_steps(edit self, rows: [Row], argument: NodeId, span: Span) -> Nod
     span: rows[middle].span,
   }
 
+  below = @add_steps(rows[..middle], argument, span, edit added)
+  added.thresholds.push(threshold)
+  above = @add_steps(rows[middle..], argument, span, edit added)
   @add(:branch(threshold, above, below), span)
 }

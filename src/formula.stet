@@ -5,7 +5,7 @@ import ./interval { Interval }
 import ./number { Number }
 import ./work { Work }
 
-part meaning, proofs/formula
+part constructs, meaning, proofs/formula
 
 // Byte offsets in the formula's source.
 pub data Span { start: Size, end: Size }
@@ -121,7 +121,8 @@ pub fn Expression.fault(self) -> (Fault, NodeId)? {
   }
 }
 
-pub data Node { expression: Expression, span: Span }
+// If it's a part of a construct, it has that one's position in the formula's list.
+pub data Node { expression: Expression, span: Span, construct: Size? = none }
 
 // Each node comes after its operands. All the uses of a `let` share its node.
 pub data Formula {
@@ -129,6 +130,7 @@ pub data Formula {
   curves: List<Curve>,
   nodes: List<Node>,
   score: NodeId,
+  constructs: List<Construct> = [],
   token_count: Size = 0,
   table_names: Map<Span, Text> = Map(),  // For each row of a `steps` table.
   own_names: Set<Text> = Set(),          // All that the file declares.

@@ -1,7 +1,7 @@
 // Reads a formula's source: its declarations here, and its expressions in the part.
 import ./formula {
-  Curve, Direction, Expression, Formula, Node, NodeId, Operator, Point, Relation, Signal, Span,
-  Threshold,
+  Construct, Curve, Direction, Expression, Formula, Node, NodeId, Operator, Point, Relation, Signal,
+  Span, Syntax, Table, Threshold,
 }
 import ./fraction { Fraction }
 import ./functions { Function }
@@ -29,6 +29,7 @@ type Parser {
   signals: List<Signal> = [],
   curves: List<Curve> = [],
   nodes: List<Node> = [],
+  constructs: List<Construct> = [],
   depths: List<Int> = [],  // One for each node.
   table_names: Map<Span, Text> = Map(),
 }
@@ -51,6 +52,7 @@ fn Parser.read_file(edit self) -> Formula {
     curves: @curves,
     nodes: @nodes,
     score,
+    constructs: @constructs,
     token_count: @tokens.count(),
     table_names: @table_names,
     own_names: @own_names,

@@ -1,3 +1,5 @@
+import ./formula { Value }
+
 const declarations = """
   signal x: -10 to 10, increasing  # a comment
   curve ramp = (0, 0), (2, 1), (4, -1/3)
@@ -74,6 +76,29 @@ test "a file that declares a function's name keeps its own meaning for it" {
 
   expect complaint("let {name} = {name}(3) score = 1")
     == "{name}: `{name}` isn't declared above this"
+}
+
+test "each node knows the whole expression that it's a part of" {
+  whole =
+    each("abs(x)", "clamp(x, 0, 2)", "min(x, 1, 2)", "if 0 < x < 2 or not x > 5 then 1 else 0")
+
+  source = "{declarations}score = 1 + {whole}"
+  parsed = parse(source)
+  written = parsed.nodes[parsed.score].expression.operands()[1]
+  for id, node in parsed.nodes {
+    is_part = source[node.span.start..node.span.end] == whole
+    expect parsed.whole(id) == if is_part { written } else { id }
+  }
+}
+
+test "a use of a table keeps its rows in order" {
+  source = "{declarations}score = tier(x)"
+  parsed = parse(source)
+  rows = parsed.table_at(parsed.score) else panic("it's a table")
+  expect rows.thresholds.map(each => copy source[each.span.start..each.span.end])
+    == ["(1, 6)", "(3, 7)"]
+  values = parsed.values([fraction.zero])
+  expect rows.outputs.map(id => values[id]) == [5, 6, 7].map(y => Value.exact(fraction.whole(y)))
 }
 
 test "a mistake is explained and located" {

@@ -33,38 +33,18 @@ fn Pages.new(formula: Formula, found: Counterexample) -> Pages {
 
 // The first row that's a cliff, in the table that has this branch.
 fn Pages.cliff_in_table(edit self, branch: NodeId) -> Mark? {
-  for row in rows_of(@formula, @formula.nodes[branch].span) {
-    held = try @before.holds(row.threshold)
-    if @after.holds(row.threshold) == held or not @line.is_cliff(row, held, @gap) { continue }
+  rows = @formula.table_at(branch) else panic("a row is in a table")
+  node = @formula.whole(branch)
+  for i, threshold in rows.thresholds {
+    row = Switch { node, threshold, yes: rows.outputs[i + 1], no: rows.outputs[i] }
+    held = try @before.holds(threshold)
+    if @after.holds(threshold) == held or not @line.is_cliff(row, held, @gap) { continue }
     (from, to) = row.arms(held)
     values = try amounts.pair(@before.values[from], @before.values[to])
-    return Mark { node: row.node, span: row.threshold.span, values }
+    return Mark { node, span: threshold.span, values }
   }
 
   none
-}
-
-// A table's nodes all have its call's span. Its outputs come in order, and its root comes last.
-fn rows_of(formula: Formula, call: Span) -> List<Switch> {
-  var outputs = List<NodeId>(), edges = List<Threshold>(), root: NodeId = 0
-  for id, node in formula.nodes {
-    if node.span != call { continue }
-    if node.expression is :branch(threshold, _, _) {
-      edges.push(threshold)
-    } else {
-      outputs.push(id)
-    }
-
-    root = id
-  }
-
-  edges.sort_by(each => each.span.start)
-  List.filled_by(edges.size, i => Switch {
-    node: root,
-    threshold: edges[i],
-    yes: outputs[i + 1],
-    no: outputs[i],
-  })
 }
 
 // A guard is innocent if a page skips it, so for one of those, the forks are tried too.
@@ -99,9 +79,9 @@ fn Pages.paths(self) -> Paths {
 // The branches that either page reaches in these forks' `if`s, from the outside in and from left to
 // right.
 fn Pages.comparisons_at(self, forks: [NodeId], paths: Paths) -> List<NodeId> {
-  spans = Set.of(forks.map(id => @formula.nodes[id].span))
+  wholes = Set.of(forks.map(id => @formula.whole(id)))
   reached = paths.before.union(paths.after).keys()
-  reached.filter(id => spans.has(@formula.nodes[id].span)).sorted().reversed()
+  reached.filter(id => wholes.has(@formula.whole(id))).sorted().reversed()
 }
 
 fn Pages.first_cliff(edit self, branches: [NodeId], paths: Paths) -> NodeId? {
@@ -128,7 +108,7 @@ fn switch_at(formula: Formula, node: NodeId) -> Switch {
 // A guard such as `n > 0` may have no jump to measure. If n is whole, its step is the jump, so long
 // as both pages reach its `if`.
 fn Pages.is_guarded_step(self, branch: NodeId, paths: Paths) -> Bool {
-  whole = blame.whole_if(@formula, branch)
+  whole = @formula.whole(branch)
   paths.is_one_step and paths.before.has(whole) and paths.after.has(whole) and @is_guard(branch)
 }
 

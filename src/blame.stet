@@ -106,11 +106,9 @@ pub fn reached(formula: Formula, reading: Reading) -> Set<NodeId> {
     if not found.add(id) { continue }
     Work.spend(100)
     expression = formula.nodes[id].expression
-    if expression is :branch(threshold, yes, no) {
+    if expression is :branch(threshold, _, _) {
       waiting.extend([threshold.left, threshold.right])
-      if reading.holds(threshold) is some(holds) {
-        waiting.push(if holds { yes } else { no })
-      }
+      if reading.arm_taken(expression) is some(arm) { waiting.push(arm) }
     } else {
       waiting.append(expression.operands())
     }
@@ -133,8 +131,8 @@ pub fn find_holder(formula: Formula, before: Reading, after: Reading) -> Mark? {
   loop {
     var operands = formula.written_operands(id)
     if formula.nodes[id].expression is :branch(_, _, _) {
-      arm = try arm_taken(formula, id, before)
-      if arm_taken(formula, id, after) != arm { break }
+      arm = try final_arm(formula, id, before)
+      if final_arm(formula, id, after) != arm { break }
       operands = [arm]
       last_if = id
     }
@@ -150,11 +148,11 @@ pub fn find_holder(formula: Formula, before: Reading, after: Reading) -> Mark? {
 }
 
 // Where a page goes once it has made all of an `if`'s comparisons, or a table's.
-fn arm_taken(formula: Formula, branch: NodeId, reading: Reading) -> NodeId? {
+fn final_arm(formula: Formula, branch: NodeId, reading: Reading) -> NodeId? {
   var id = branch
-  while formula.whole(id) == formula.whole(branch) {
-    :branch(threshold, yes, no) = formula.nodes[id].expression else break
-    id = if try reading.holds(threshold) { yes } else { no }
+  while formula.whole(id) == formula.whole(branch)
+      and formula.nodes[id].expression is :branch(_, _, _) {
+    id = try reading.arm_taken(formula.nodes[id].expression)
   }
 
   id
@@ -184,14 +182,9 @@ fn cause_of(formula: Formula, values: Values, id: NodeId, expression: Expression
         is_contested: by_left * by_right < 0,
       }
     }
-    :branch(threshold, yes, no) => {
+    :branch(_, _, no) => {
       // An arm is to blame if it would have moved at least as far, had both pages taken it.
-      taken = [values.before, values.after].map(each => if each.holds(threshold) == true {
-        yes
-      } else {
-        no
-      })
-
+      taken = [values.before, values.after].map(each => each.arm_taken(expression) else no)
       arm = try taken.first_where(
         each => values.change(each) is some(change) and change.minus(total).sign() != -total.sign()
       )

@@ -154,9 +154,7 @@ type Route = Map<NodeId, NodeId>
 fn arms_taken(formula: Formula, reading: Reading) -> Route {
   var route = Route()
   for id, node in formula.nodes {
-    if node.expression is :branch(threshold, yes, no) and reading.holds(threshold) is some(holds) {
-      route[id] = if holds { yes } else { no }
-    }
+    if reading.arm_taken(node.expression) is some(arm) { route[id] = arm }
   }
 
   route

@@ -266,11 +266,10 @@ fn missing_value(formula: Formula, lead: Lead, most_digits: Size) -> Hazard? {
   if values[id] is not :undefined { return none }
   loop {
     expression = formula.nodes[id].expression
-    used: List<NodeId> = match expression {
-      :branch(threshold, yes, no) if reading.holds(threshold) is some(holds) => [
-        if holds { yes } else { no },
-      ]
-      else => expression.operands()
+    used: List<NodeId> = if reading.arm_taken(expression) is some(arm) {
+      [arm]
+    } else {
+      expression.operands()
     }
 
     id = used.first_where(operand => values[operand] is :undefined)

@@ -19,6 +19,12 @@ pub fn Reading.holds(self, threshold: Threshold) -> Bool? {
   @settled.get(threshold) else threshold.holds(@values)
 }
 
+// Where the page goes from a branch. It's none for any other expression, or if it can't be told.
+pub fn Reading.arm_taken(self, expression: Expression) -> NodeId? {
+  :branch(threshold, yes, no) = expression else return none
+  if try @holds(threshold) { yes } else { no }
+}
+
 // Reads a page of any formula, with up to this many digits if it takes them to show whether the
 // score has a value.
 pub fn read_page(formula: Formula, page: Page, most_digits: Size) -> Reading {

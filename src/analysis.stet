@@ -16,6 +16,7 @@ import ./slopes { slopes_of }
 import ./small_values
 import ./terms { TermId, Terms }
 import ./thresholds
+import ./verdicts { Doubt, Finding, Measure, Verdict }
 import ./wording
 import ./work { Pool, Work }
 import ./world { World }
@@ -26,30 +27,6 @@ const short_effort = 25
 
 // About what it takes to work out a slope, a step or a jump, for each of a formula's terms.
 const steps_to_begin = 1000
-
-// A step is the change in the score when a whole signal goes up by one.
-pub type Measure = slope | step | jump(threshold: Span)
-
-// Bounds on how the score moves as the signal rises, on the pages that meet the conditions.
-pub data Finding { measure: Measure, range: Interval, conditions: List<Text> }
-
-pub type Doubt =
-  | unsettled(expression: Span, Finding)
-  | unsettled_jump(Threshold, Finding)
-  | no_limit(Threshold)  // A branch may have no value at this threshold, which it nears.
-  | no_score(Site)
-  | too_long
-
-pub type Verdict = proved(List<Finding>) | reversed(Counterexample) | undecided(Doubt)
-
-spec fn Verdict.is_about(self, formula: Formula, signal: Size) -> Bool {
-  self is not :reversed(found) or found.is_about(formula, signal)
-}
-
-// The report gives this proof as "the change for a step of 1".
-spec fn Verdict.is_proved_by_steps(self) -> Bool {
-  self is :proved(findings) and any finding in findings { finding.measure == :step }
-}
 
 pub data Outcome { signal: Size, direction: Direction, verdict: Verdict }
 pub data Analysis { hazard: Hazard?, outcomes: List<Outcome> }
@@ -141,58 +118,6 @@ pub fn analyze(formula: Formula, effort: Int, given: Budget? = none) -> Analysis
   }
 
   Analysis { hazard, outcomes }
-}
-
-// Both have to be proved. A counterexample outranks a doubt.
-fn Verdict.and_also(take self, take other: Verdict) -> Verdict {
-  claim if result is :reversed(_) { identical(result, self) or identical(result, other) }
-  claim (result is :proved(_)) == (self is :proved(_) and other is :proved(_))
-  claim if result.is_proved_by_steps() { @is_proved_by_steps() or other.is_proved_by_steps() }
-
-  match (self, other) {
-    (:proved(first), :proved(second)) => :proved(first + second)
-    (:proved(_), _) | (:undecided(_), :reversed(_)) => other
-    else => self
-  }
-}
-
-// A finding doesn't say which way its threshold is crossed. So if one of these has several jumps,
-// it gets one finding that covers them all, in place of some that would contradict each other.
-fn Verdict.pooled(take self, spans: Set<Span>) -> Verdict {
-  claim if result is :reversed(_) { identical(result, self) }
-  claim (result is :proved(_)) == (self is :proved(_))
-  claim if result.is_proved_by_steps() { @is_proved_by_steps() }
-
-  match self {
-    :proved(findings) => :proved(pool(findings, spans))
-    :undecided(:unsettled_jump(threshold, finding)) if finding.is_at_one_of(spans) =>
-      :undecided(:unsettled_jump(threshold, Finding { ..finding, range: interval.everything }))
-    else => self
-  }
-}
-
-fn pool(findings: [Finding], spans: Set<Span>) -> List<Finding> {
-  claim every each in result {
-    any finding in findings { finding.measure == each.measure }
-  }
-
-  var pooled = List<Finding>(), places = Map<Measure, Size>()
-  for finding in findings {
-    if not finding.is_at_one_of(spans) {
-      pooled.push(finding)
-    } else if places.get(finding.measure) is some(place) {
-      pooled[place].range = pooled[place].range.union(finding.range)
-    } else {
-      places[finding.measure] = pooled.size
-      pooled.push(Finding { ..finding, conditions: [] })
-    }
-  }
-
-  pooled
-}
-
-fn Finding.is_at_one_of(self, spans: Set<Span>) -> Bool {
-  @measure is :jump(threshold) and spans.has(threshold)
 }
 
 type Study { formula: read Formula, signal: Size, direction: Direction, effort: Int }
@@ -401,7 +326,7 @@ fn Study.check_jumps(
       threshold = copies[crossing.test][0].threshold
       if not has_work_for(lowered) {
         doubt: Doubt = :unsettled_jump(threshold, unbounded(:jump(threshold.span)))
-        return verdict.and_also(:undecided(doubt)).pooled(mixed)
+        return verdict.and_also(:undecided(doubt)).merged(mixed)
       }
 
       jump = jumps.jump(
@@ -420,7 +345,7 @@ fn Study.check_jumps(
     }
   }
 
-  verdict.pooled(mixed)
+  verdict.merged(mixed)
 }
 
 // `rates` has the slope or the step of each expression's term.
@@ -494,7 +419,7 @@ fn Study.check_jump(self, take jump: Jump, threshold: Threshold) -> Verdict {
 
   // A finding's conditions can't say which side a tie chose.
   is_mixed = pieces.any(piece => piece.region.narrows_a_tie(terms, region))
-  limit.and_also(if is_mixed { verdict.pooled(Set.of([threshold.span])) } else { verdict })
+  limit.and_also(if is_mixed { verdict.merged(Set.of([threshold.span])) } else { verdict })
 }
 
 // Moves a doubt about a jump to the copy of its threshold that causes it.

@@ -1,12 +1,13 @@
 // Writes an analysis for a person to read.
 import scan
-import ./analysis { Analysis, Doubt, Finding, Outcome }
+import ./analysis { Analysis, Outcome }
 import ./blame { Mark }
 import ./cliffs
 import ./counterexample { Counterexample }
 import ./decimals { Figures }
 import ./divisions { Hazard, Site }
 import ./formula { Formula, Page, Span }
+import ./verdicts { Doubt, Finding }
 import ./wording { describe_range }
 import ./work { Pool }
 

@@ -1,3 +1,5 @@
+import ./divisions { Site }
+import ./formula { Threshold }
 import ./parser
 
 const declarations = """

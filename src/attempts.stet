@@ -40,66 +40,39 @@ fn is_safe_by_layers(formula: Formula, lowered: Lowered, effort: Int) -> Bool {
   false
 }
 
-// What `Study.decide` claims of its verdict.
-spec fn Study.accepts(self, verdict: Verdict) -> Bool {
-  verdict.is_about(@formula, @signal)
-    and (not verdict.is_proved_by_steps()
-      or not @formula.is_rational()
-      or (@formula.signals[@signal].is_whole and has_right_steps(@formula, @signal, @direction)))
-}
+fn answer(study: Study, lowered: Lowered, edit plain: Pool, edit layered: Pool) -> Verdict {
+  claim result.is_about(study.formula, study.signal)
+  claim if lowered.is_true_to(study.formula) and study.signal < study.formula.signals.size {
+    study.accepts(result)
+  }
 
-fn Study.answer(self, lowered: Lowered, edit plain: Pool, edit layered: Pool) -> Verdict {
-  claim result.is_about(@formula, @signal)
-  claim if lowered.is_true_to(@formula) and @signal < @formula.signals.size { @accepts(result) }
-
-  quick = plain.run(() => briefly(@formula, () => @decide(lowered)))
+  quick = plain.run(() => briefly(study.formula, () => study.decide(lowered)))
   if quick is not :undecided(_) { return quick }
-  if layered.run(() => @decide_by_layers(lowered)) is some(verdict) { return verdict }
+  if layered.run(() => decide_by_layers(study, lowered)) is some(verdict) { return verdict }
   plain.run(() => {
-    verdict = @decide(lowered)
-    if verdict is :undecided(doubt) { :undecided(@at_its_cause(lowered, doubt)) } else { verdict }
+    verdict = study.decide(lowered)
+    if verdict is :undecided(doubt) {
+      :undecided(study.at_its_cause(lowered, doubt))
+    } else {
+      verdict
+    }
   })
 }
 
 // A choice of layers that works tends to need few regions, so each gets short tries first.
-fn Study.decide_by_layers(self, lowered: Lowered) -> Verdict? {
-  claim if result is some(verdict) { @accepts(verdict) }
+fn decide_by_layers(study: Study, lowered: Lowered) -> Verdict? {
+  claim if result is some(verdict) { study.accepts(verdict) }
 
   if not has_work_for(lowered) { return none }
-  choices = layers.choices(@formula, lowered)
-  for effort in [1, short_effort].filter(each => each < @effort) + [@effort] {
+  choices = layers.choices(study.formula, lowered)
+  for effort in [1, short_effort].filter(each => each < study.effort) + [study.effort] {
     for chosen in choices {
       if not has_work_for(lowered) { return none }
       verdict = work.within(Work.left() / max(choices.size, 2), () => {
-        Study { ..self, effort }.decide(lowering.lower(@formula, chosen))
+        Study { ..study, effort }.decide(lowering.lower(study.formula, chosen))
       })
 
       if verdict is not :undecided(_) { return verdict }
-    }
-  }
-
-  none
-}
-
-// A reversal may be too narrow for a few small values to show, so it's also searched for in the
-// usual way on shorter ranges. A proof there says nothing of the whole.
-fn Study.try_small_values(self) -> Counterexample? {
-  claim if result is some(found) { found.is_about(@formula, @signal) }
-
-  // A higher effort only brings more work, since the combinations of many signals never run out.
-  effort = min(@effort, work.usual_effort)
-  plain =
-    work.within(Work.left() / 3 * 2, () => small_values.find_reversal(@formula, @signal, effort))
-  if plain is not none { return plain }
-  for reach in [100, 10] {
-    if work.is_spent() { break }
-    near = small_values.cut_down(@formula, reach) else continue
-    verdict = work.within(
-      Work.left() / 2,
-      () => Study { ..self, formula: near, effort }.decide(lowering.lower(near)),
-    )
-    if verdict is :reversed(found) {
-      return counterexample.between(@formula, @signal, found.lower.page, found.higher.page[@signal])
     }
   }
 

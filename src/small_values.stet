@@ -6,7 +6,9 @@ import ./counterexample { Counterexample, is_reversed }
 import ./estimates
 import ./formula { Direction, Formula, Page, Signal }
 import ./fraction { Fraction, whole }
+import ./lowering
 import ./precision { usual_digits }
+import ./study { Study }
 import ./work { Work }
 
 // How far each value is from its signal's origin, in hundredths. The plainest come first.
@@ -37,7 +39,7 @@ fn values_of(signal: Signal, distances: [Int]) -> List<Fraction> {
 }
 
 // Ends each range this far from its origin. Returns none if none goes further.
-pub fn cut_down(formula: Formula, reach: Int) -> Formula? {
+fn cut_down(formula: Formula, reach: Int) -> Formula? {
   var near: Formula = copy formula
   for edit signal in near.signals {
     ends = ends_within(signal, whole(reach))
@@ -47,7 +49,32 @@ pub fn cut_down(formula: Formula, reach: Int) -> Formula? {
   if near.signals == formula.signals { none } else { near }
 }
 
-pub fn find_reversal(formula: Formula, signal: Size, effort: Int) -> Counterexample? {
+// A reversal may be too narrow for a few small values to show, so it's also searched for in the
+// usual way on shorter ranges. A proof there says nothing of the whole.
+pub fn find_reversal(study: Study) -> Counterexample? {
+  claim if result is some(found) { found.is_about(study.formula, study.signal) }
+
+  // A higher effort only brings more work, since the combinations of many signals never run out.
+  effort = min(study.effort, work.usual_effort)
+  plain = work.within(Work.left() / 3 * 2, () => on_grids(study.formula, study.signal, effort))
+  if plain is not none { return plain }
+  for reach in [100, 10] {
+    if work.is_spent() { break }
+    near = cut_down(study.formula, reach) else continue
+    verdict = work.within(
+      Work.left() / 2,
+      () => Study { ..study, formula: near, effort }.decide(lowering.lower(near)),
+    )
+    if verdict is :reversed(found) {
+      high = found.higher.page[study.signal]
+      return counterexample.between(study.formula, study.signal, found.lower.page, high)
+    }
+  }
+
+  none
+}
+
+fn on_grids(formula: Formula, signal: Size, effort: Int) -> Counterexample? {
   claim if result is some(found) { found.is_about(formula, signal) }
 
   work.within(Work.left() / 2, () => on_grid(formula, signal, effort, round_distances))

@@ -1,5 +1,5 @@
 // From a search's answer to the direction of a whole signal.
-part of analysis
+part of study
 
 spec fn Study.is_goal(self, goal: TermId, change: TermId, terms: Terms) -> Bool {
   every w: World {
@@ -79,7 +79,7 @@ spec fn is_right_step(given: Formula, signal: Size, direction: Direction, page: 
   }
 }
 
-spec fn has_right_steps(given: Formula, signal: Size, direction: Direction) -> Bool {
+pub spec fn has_right_steps(given: Formula, signal: Size, direction: Direction) -> Bool {
   opaque
   every page: ExactPage { is_right_step(given, signal, direction, page) }
 }
@@ -143,7 +143,7 @@ proof fn steps_are_right(
   }
 }
 
-proof fn steps_add_up(given: Formula, signal: Size, direction: Direction) {
+pub proof fn steps_add_up(given: Formula, signal: Size, direction: Direction) {
   require signal < given.signals.size, given.signals[signal].is_whole
   require given.always_has_a_score(), has_right_steps(given, signal, direction)
   claim given.keeps_direction(signal, direction)

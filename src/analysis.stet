@@ -1,4 +1,5 @@
 // Checks a formula's divisions, and then gives each signal that has a direction its verdict.
+import ./budget { Budget, as_first_try }
 import ./divisions { Hazard }
 import ./formula { Direction, Formula, exact }
 import ./layers
@@ -12,15 +13,6 @@ part attempts
 
 pub data Outcome { signal: Size, direction: Direction, verdict: Verdict }
 pub data Analysis { hazard: Hazard?, outcomes: List<Outcome> }
-
-// Steps of work. Taking the formula in layers has its own, so that trying that costs no verdict,
-// and so has looking for a reversal at small values.
-pub data Budget { plain: Int, layered: Int, small: Int = 0 }
-
-fn Budget.of(formula: Formula, effort: Int) -> Budget {
-  plain = work.steps_for(effort, formula.token_count)
-  Budget { plain, layered: plain / 8 * 3, small: plain / 4 }
-}
 
 // `effort` is how many regions may be examined for each slope, jump or division. It also sets the
 // budget for all of them, unless one is given.

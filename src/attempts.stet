@@ -2,11 +2,6 @@
 // in layers, and last gives the plain way all of its work. A doubt always comes from that last try.
 part of analysis
 
-// A higher effort doesn't make this longer, since that would only put the layers off.
-inline fn briefly<T>(formula: Formula, job: fn() -> T) -> T {
-  work.within(min(Work.left(), work.steps_for(work.usual_effort, formula.token_count)) / 32, job)
-}
-
 fn check_divisions(
   formula: Formula,
   lowered: Lowered,
@@ -19,7 +14,8 @@ fn check_divisions(
     formula.exact_score(exact(page)) is none
   }
 
-  quick = plain.run(() => briefly(formula, () => divisions.find_hazard(formula, lowered, effort)))
+  quick =
+    plain.run(() => as_first_try(formula, () => divisions.find_hazard(formula, lowered, effort)))
   if quick is none or quick is some(:no_value(_, _)) { return quick }
   if layered.run(() => is_safe_by_layers(formula, lowered, effort)) { return none }
   plain.run(() => divisions.find_hazard(formula, lowered, effort))
@@ -46,7 +42,7 @@ fn answer(study: Study, lowered: Lowered, edit plain: Pool, edit layered: Pool) 
     study.accepts(result)
   }
 
-  quick = plain.run(() => briefly(study.formula, () => study.decide(lowered)))
+  quick = plain.run(() => as_first_try(study.formula, () => study.decide(lowered)))
   if quick is not :undecided(_) { return quick }
   if layered.run(() => decide_by_layers(study, lowered)) is some(verdict) { return verdict }
   plain.run(() => {

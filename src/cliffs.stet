@@ -10,7 +10,7 @@ import ./formula { Formula, NodeId, Page, Signal, Span, Threshold }
 import ./fraction { Fraction, one }
 import ./interval { Interval }
 import ./lowering { Lowered }
-import ./precision { digits_after, usual_digits }
+import ./precision { most_digits_for_a_page, usual_digits }
 import ./region { Range, Region }
 import ./slopes { slopes_of }
 import ./terms { TermId, Terms, zero }
@@ -58,7 +58,7 @@ fn plain_culprit(formula: Formula, found: Counterexample) -> Culprit? {
 
 fn both_reach(formula: Formula, found: Counterexample, node: NodeId) -> Bool {
   [found.lower.page, found.higher.page].all(page => {
-    reading = estimates.read_page(formula, page, digits_after(work.usual_effort))
+    reading = estimates.read_page(formula, page, most_digits_for_a_page)
     blame.reached(formula, reading).has(node)
   })
 }

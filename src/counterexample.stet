@@ -4,7 +4,7 @@ import ./blame { Suspect }
 import ./estimates { Estimator, Reading }
 import ./formula { Direction, Formula, Page, Signal, Value, exact }
 import ./fraction { Fraction, one }
-import ./precision { digits_after, digits_to_confirm, usual_digits }
+import ./precision { digits_to_confirm, most_digits_for_a_page, usual_digits }
 import ./region { power_of_ten_within }
 import ./search { Lead }
 import ./work
@@ -110,7 +110,7 @@ fn Checker.check(edit self, page: [Fraction], low: Fraction, high: Fraction) -> 
 pub fn between(formula: Formula, signal: Size, lower: Page, high: Fraction) -> Counterexample? {
   claim if result is some(found) { found.is_about(formula, signal) }
 
-  var checker = Checker { formula, signal, most_digits: digits_after(work.usual_effort) }
+  var checker = Checker { formula, signal, most_digits: most_digits_for_a_page }
   checker.check(lower, lower[signal], high)
 }
 

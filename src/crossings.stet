@@ -72,7 +72,7 @@ fn Line.nears_zero(self, id: TermId, end: Fraction, gap: Range) -> Bool {
 fn Line.read(self, value: Fraction) -> Reading {
   var page = copy @page
   page[@signal] = value
-  estimates.read_page(@formula, page, digits_after(work.usual_effort))
+  estimates.read_page(@formula, page, most_digits_for_a_page)
 }
 
 fn Line.bounds_of(self, id: TermId, range: Range, digits: Size) -> Interval {

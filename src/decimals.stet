@@ -2,6 +2,7 @@
 import big
 import ./amounts { Amount, Pair }
 import ./blame { Culprit, Mark }
+import ./budget { as_try_at_rounding }
 import ./cliffs { Traced }
 import ./counterexample { Counterexample, is_under }
 import ./estimates { Estimator }
@@ -23,15 +24,6 @@ pub fn as_found(traced: Traced) -> Figures {
     scores: traced.found.scores(),
     culprit: traced.culprit,
   }
-}
-
-// One try can't take so much that the rest get none. A higher effort doesn't make it longer, since
-// some would never end.
-inline fn attempt<T>(formula: Formula, job: fn() -> T) -> T {
-  work.within(
-    min(Work.left() / 4, work.steps_for(work.usual_effort, formula.token_count) / 16),
-    job,
-  )
 }
 
 // An exact value is shown as it is, or as its nearest decimal at some number of places.
@@ -97,7 +89,8 @@ fn on_round_pages(formula: Formula, traced: Traced, least: Size) -> Traced {
     high = found.higher.page[signal].to_places(places)
     if lower == found.lower.page and high == found.higher.page[signal] { break }
     if work.is_spent() { break }
-    if attempt(formula, () => counterexample.between(formula, signal, lower, high)) is some(moved) {
+    if as_try_at_rounding(formula, () => counterexample.between(formula, signal, lower, high))
+        is some(moved) {
       return cliffs.trace_in_place(formula, moved)
     }
   }
@@ -133,7 +126,8 @@ fn apart(formula: Formula, found: Counterexample, node: NodeId, known: Pair, lea
 fn round(formula: Formula, page: Page, node: NodeId, known: Amount, places: Size) -> Amount {
   claim is_rounded(known, result)
 
-  decimal = known.to_places(places) else attempt(formula, () => settle(formula, page, node, places))
+  decimal = known.to_places(places)
+    else as_try_at_rounding(formula, () => settle(formula, page, node, places))
   amounts.exactly(decimal else return known)
 }
 

@@ -1,6 +1,5 @@
 import ./parser
 import ./printed { read_number }
-import ./report
 
 // Rounds the counterexample in which x goes from one value to another.
 fn figures(score: Str, from: Str, to: Str, places: Size, y: Str = "0") -> Figures {
@@ -9,7 +8,7 @@ fn figures(score: Str, from: Str, to: Str, places: Size, y: Str = "0") -> Figure
   found = work.within(100_000_000, () => counterexample.between(parsed, 0, page, read_number(to)))
     else panic("they're ranked the wrong way")
   traced = work.within(100_000_000, () => cliffs.trace_in_place(parsed, found))
-  var pool = report.pool_for(parsed, effort: 1, count: 1)
+  var pool = work.Pool(budget.Budget.of(parsed, effort: 1).rounding, jobs: 1)
   pool.run(() => rounded(parsed, traced, places))
 }
 

@@ -2,7 +2,8 @@
 // against floating point. That shares no arithmetic with the program, and passes over any close
 // call.
 import random
-import ./analysis { Budget }
+import ./analysis
+import ./budget { Budget }
 import ./fraction { Fraction }
 import ./functions { Function }
 import ./lowering { Lowered }

@@ -2,6 +2,7 @@
 // values are then blended and reshaped, layer upon layer.
 import random
 import ./analysis
+import ./budget { Budget }
 import ./lowering
 import ./parser
 import ./samples { pick }
@@ -76,7 +77,7 @@ fn random_layers(edit rng: random.Rng, twist: Str? = none, has_calls: Bool = fal
 
 // The plain way gets little work, since it would spend it all in vain.
 fn verdicts(source: Str, layer_steps: Int) -> List<Text> {
-  budget = analysis.Budget { plain: 5_000_000, layered: layer_steps }
+  budget = Budget { plain: 5_000_000, layered: layer_steps }
   found = analysis.analyze(parser.parse(source), 1000, budget)
   found.outcomes.map(each => copy each.verdict.name)
 }

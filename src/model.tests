@@ -1,6 +1,7 @@
 // Checks all that the printed report says of a random formula, against a search of its pages.
 import random
-import ./analysis { Analysis, Budget, Outcome }
+import ./analysis { Analysis, Outcome }
+import ./budget { Budget }
 import ./counterexample
 import ./formula { Page }
 import ./fraction { Fraction, one, whole, zero }

@@ -1,5 +1,6 @@
 // How many significant digits go to a logarithm, a root or an exponential. Two numbers that are
 // close take many, and if they're equal no number is enough, so more are only used bit by bit.
+import ./work
 
 // That's enough to settle most signs, and few enough to be quick.
 pub const usual_digits = 12
@@ -12,3 +13,6 @@ pub fn digits_to_confirm(digits: Size) -> Size { 2 * max(digits, 2 * usual_digit
 
 // Now and then a pair gets more, once a search has examined this many regions.
 pub fn digits_after(examined: Int) -> Size { Size(6 * examined) }
+
+// The most that a page gets if no search proposed it, whatever the effort.
+pub const most_digits_for_a_page: Size = digits_after(work.usual_effort)

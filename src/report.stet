@@ -2,6 +2,7 @@
 import scan
 import ./analysis { Analysis, Outcome }
 import ./blame { Mark }
+import ./budget { Budget }
 import ./cliffs
 import ./counterexample { Counterexample }
 import ./decimals { Figures }
@@ -59,11 +60,6 @@ fn Source.excerpt(self, span: Span) -> Text {
 
 pub type Detail = brief | usual | full
 
-// The work for tracing the blame of this many counterexamples, or for rounding them.
-pub fn pool_for(formula: Formula, effort: Int, count: Size) -> Pool {
-  Pool(work.steps_for(effort, formula.token_count) / 2, max(count, 1))
-}
-
 // Counterexamples are rounded to `places`, if it's given. `effort` limits the work on them.
 pub fn render(
   source: Source,
@@ -75,13 +71,14 @@ pub fn render(
 ) -> Text {
   proved = analysis.outcomes.count(outcome => outcome.verdict is :proved(_))
   reversed = analysis.outcomes.count(outcome => outcome.verdict is :reversed(_))
+  budget = Budget.of(formula, effort)
   var report = Report {
     source,
     formula,
     detail,
     places,
-    tracing: pool_for(formula, effort, reversed),
-    rounding: pool_for(formula, effort, reversed),
+    tracing: Pool(budget.blame, max(reversed, 1)),
+    rounding: Pool(budget.rounding, max(reversed, 1)),
   }
 
   if analysis.hazard is some(hazard) { report.add_hazard(hazard) }

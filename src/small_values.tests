@@ -1,4 +1,5 @@
-import ./analysis { Budget }
+import ./analysis
+import ./budget { Budget }
 import ./parser
 
 // The pages that are found for x, if there's no work for the usual search.

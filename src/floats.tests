@@ -2,15 +2,13 @@
 // against floating point. That shares no arithmetic with the program, and passes over any close
 // call.
 import random
-import ./analysis
 import ./budget { Budget }
 import ./fraction { Fraction }
 import ./functions { Function }
 import ./lowering { Lowered }
 import ./parser
-import ./printed { Section, halves, read_number }
+import ./printed { Section, analyzed, halves, read_number }
 import ./region { Region, signs_of }
-import ./report
 import ./samples { pick }
 import ./slopes { slopes_of }
 import ./wording
@@ -216,11 +214,9 @@ fn check_formula(seed: Int, effort: Int, budget: Budget? = none) -> List<Text> {
   }
 
   shape = random_shape(edit rng, 2 + rng.below(2))
-  source = report.Source { name: "f", text: "{declarations}score = {shape.source()}" }
-  parsed = parser.parse(source.text)
-  (found, places) = (analysis.analyze(parsed, effort, budget), Size(seed % 6))
-  text = report.render(source, parsed, found, :usual)
-  rounded = printed.read_report(report.render(source, parsed, found, :usual, places)).sections
+  file = analyzed("{declarations}score = {shape.source()}", effort, budget)
+  (text, places) = (file.report(:usual), Size(seed % 6))
+  rounded = printed.read_report(file.report(:usual, places)).sections
   (trial, sections) = (Trial { shape, grids, text }, printed.read_report(text).sections)
   is_in_doubt = sections[0].name == "score"
   for i, section in sections {
@@ -318,7 +314,7 @@ test "a plain reversal at small values is found, however wide the ranges" {
 
     // The usual search would only take longer to give up.
     budget = Budget { plain: 20_000_000, layered: 0, small: 1_000_000_000 }
-    for outcome in analysis.analyze(parser.parse(source), 1000, budget).outcomes {
+    for outcome in analyzed(source, 1000, budget).found.outcomes {
       if not shape.plainly_falls(edit rng, outcome.signal) { continue }
       if outcome.verdict is not :reversed(_) {
         panic("expected {names[outcome.signal]} to be reversed in\n{source}")

@@ -6,6 +6,7 @@ import io
 import ./analysis { Analysis }
 import ./parser
 import ./report { Detail, Source }
+import ./stages
 
 // Proves that a ranking formula rises or falls with each signal, or shows two pages that it ranks
 // the wrong way.
@@ -77,11 +78,10 @@ fn main() -> u8 {
     return Status.bad_input.exit_code
   }
 
-  found = analysis.analyze(parsed, options.effort)
-  output = report.render(source, parsed, found, options.detail(), options.decimals, options.effort)
-  io.with_stdout(add => add(output)) catch e {
+  run = stages.run(source, parsed, options.effort, options.detail(), options.decimals)
+  io.with_stdout(add => add(run.report)) catch e {
     return io.report(Status.lost_output.exit_code, "rankproof: the report is incomplete: {e}")
   }
 
-  status_of(found).exit_code
+  status_of(run.analysis).exit_code
 }

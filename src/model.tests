@@ -6,9 +6,10 @@ import ./counterexample
 import ./formula { Page }
 import ./fraction { Fraction, one, whole, zero }
 import ./parser
-import ./printed { Bound, Printed, Section, halves, read_bound, read_number, read_page }
+import ./printed {
+  Analyzed, Bound, Printed, Section, analyzed, halves, read_bound, read_number, read_page,
+}
 import ./probes { grid, moved }
-import ./report
 import ./samples { Axis, Model, Sample, Threshold, pick, ratio }
 
 // A formula, and its report.
@@ -270,14 +271,14 @@ fn blamed_values(section: Section) -> List<Fraction> {
 
 // The report on a counterexample that has these pages, as if the search had found them.
 fn Trial.report_on(self, signal: Size, pages: [Page], places: Size? = none) -> Section {
-  source = report.Source { name: "f", text: @model.source() }
-  parsed = parser.parse(source.text)
+  text = @model.source()
+  parsed = parser.parse(text)
   found = counterexample.between(parsed, signal, pages[0], pages[1][signal])
     else panic("they're ranked the wrong way")
   direction = parsed.signals[signal].direction else panic("it has one")
   outcomes: List<Outcome> = [Outcome { signal, direction, verdict: :reversed(found) }]
-  text = report.render(source, parsed, Analysis { hazard: none, outcomes }, :full, places)
-  printed.read_report(text).sections[0]
+  file = Analyzed { text, formula: parsed, found: Analysis { hazard: none, outcomes } }
+  printed.read_report(file.report(:full, places)).sections[0]
 }
 
 // The rounded counterexample is still one, and has no more places than that takes. Its scores and
@@ -370,9 +371,7 @@ fn check_model(
   effort: Int,
   budget: Budget? = none,
 ) -> Tally {
-  source = report.Source { name: "f", text: model.source() }
-  parsed = parser.parse(source.text)
-  text = report.render(source, parsed, analysis.analyze(parsed, effort, budget), :full)
+  text = analyzed(model.source(), effort, budget).report(:full)
   Trial { model, text }.check_report(edit rng)
 }
 
@@ -447,11 +446,9 @@ test "--decimals rounds each counterexample as far as it can, and changes nothin
     }
 
     places: Size = pick(edit rng, [0, 0, 1, 2, 20])
-    source = report.Source { name: "f", text: model.source() }
-    parsed = parser.parse(source.text)
-    found = analysis.analyze(parsed, 10)
-    trial = Trial { model, text: report.render(source, parsed, found, :full, places) }
-    exact = printed.read_report(report.render(source, parsed, found, :full))
+    file = analyzed(model.source(), 10)
+    trial = Trial { model, text: file.report(:full, places) }
+    exact = printed.read_report(file.report(:full))
     rounded = printed.read_report(trial.text)
     expect rounded.summary == exact.summary and rounded.sections.size == exact.sections.size
     for i, section in exact.sections {

@@ -1,8 +1,27 @@
-// Reads a printed report back, as its user would.
+// Prints a formula's report, and reads it back as its user would.
+import ./analysis { Analysis }
+import ./budget { Budget }
 import ./formula { Formula, Page }
 import ./fraction { Fraction }
 import ./parser
+import ./report { Detail, Source }
 import ./samples { Model }
+import ./stages
+import ./work
+
+// A file named f, and its analysis.
+pub data Analyzed { text: Text, formula: Formula, found: Analysis }
+
+// The effort and the budget are only the analysis's. The later stages get their usual work.
+pub fn analyzed(text: Str, effort: Int, budget: Budget? = none) -> Analyzed {
+  formula = parser.parse(text)
+  Analyzed { text, found: analysis.analyze(formula, effort, budget), formula }
+}
+
+pub fn Analyzed.report(self, detail: Detail, places: Size? = none) -> Text {
+  source = Source { name: "f", text: @text }
+  stages.report_on(source, @formula, @found, work.usual_effort, detail, places)
+}
 
 // A heading such as "x: proved increasing", and the lines under it.
 pub data Section { name: Text, verdict: Text, lines: List<Text> }

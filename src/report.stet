@@ -2,15 +2,12 @@
 import scan
 import ./analysis { Analysis, Outcome }
 import ./blame { Mark }
-import ./budget { Budget }
-import ./cliffs
 import ./counterexample { Counterexample }
 import ./decimals { Figures }
 import ./divisions { Hazard, Site }
 import ./formula { Formula, Page, Span }
 import ./verdicts { Doubt, Finding }
 import ./wording { describe_range }
-import ./work { Pool }
 
 // How many of a proof's findings are listed, unless all are asked for.
 const findings_shown = 8
@@ -60,44 +57,26 @@ fn Source.excerpt(self, span: Span) -> Text {
 
 pub type Detail = brief | usual | full
 
-// Counterexamples are rounded to `places`, if it's given. `effort` limits the work on them.
+// `figures` has what to print for each signal that's reversed. A brief report doesn't use it.
 pub fn render(
   source: Source,
   formula: Formula,
   analysis: Analysis,
+  figures: Map<Size, Figures>,
   detail: Detail,
-  places: Size? = none,
-  effort: Int = work.usual_effort,
 ) -> Text {
   proved = analysis.outcomes.count(outcome => outcome.verdict is :proved(_))
   reversed = analysis.outcomes.count(outcome => outcome.verdict is :reversed(_))
-  budget = Budget.of(formula, effort)
-  var report = Report {
-    source,
-    formula,
-    detail,
-    places,
-    tracing: Pool(budget.blame, max(reversed, 1)),
-    rounding: Pool(budget.rounding, max(reversed, 1)),
-  }
-
+  var report = Report { source, formula, detail }
   if analysis.hazard is some(hazard) { report.add_hazard(hazard) }
-  for outcome in analysis.outcomes { report.add_outcome(outcome) }
+  for outcome in analysis.outcomes { report.add_outcome(outcome, figures) }
   report.add_heading(
     "{proved} proved, {reversed} reversed, {analysis.outcomes.size - proved - reversed} undecided"
   )
   report.text
 }
 
-type Report {
-  source: Source,
-  formula: read Formula,
-  detail: Detail,
-  places: Size?,
-  tracing: Pool,
-  rounding: Pool,
-  text: Text = "",
-}
+type Report { source: Source, formula: read Formula, detail: Detail, text: Text = "" }
 
 fn Report.add_heading(edit self, line: Str) { @text.add("{line}\n") }
 
@@ -153,7 +132,7 @@ fn Report.add_hazard(edit self, hazard: Hazard) {
   @add("")
 }
 
-fn Report.add_outcome(edit self, outcome: Outcome) {
+fn Report.add_outcome(edit self, outcome: Outcome, figures: Map<Size, Figures>) {
   (name, direction) = (copy @formula.signals[outcome.signal].name, outcome.direction.name)
   match outcome.verdict {
     :proved(findings) => {
@@ -162,7 +141,7 @@ fn Report.add_outcome(edit self, outcome: Outcome) {
     }
     :reversed(found) => {
       @add_heading("{name}: NOT {direction}")
-      if @detail != :brief { @add_counterexample(name, found) }
+      if @detail != :brief { @add_counterexample(name, found, figures[outcome.signal]) }
     }
     :undecided(doubt) => {
       @add_heading("{name}: UNDECIDED whether {direction}")
@@ -201,8 +180,8 @@ fn describe_conditions(conditions: [Text]) -> Text {
   if conditions.is_empty() { "" } else { " where {conditions.join(" and ")}" }
 }
 
-fn Report.add_counterexample(edit self, name: Str, found: Counterexample) {
-  Figures { lower, higher, scores, culprit } = @figures_for(found)
+fn Report.add_counterexample(edit self, name: Str, found: Counterexample, figures: Figures) {
+  Figures { lower, higher, scores, culprit } = figures
   @add("  page A: {@describe_page(lower)}")
   @add("  page B: {@describe_page(higher)}")
   order = if found.higher.score.is_below(found.lower.score) { "lower" } else { "higher" }
@@ -214,12 +193,6 @@ fn Report.add_counterexample(edit self, name: Str, found: Counterexample) {
 
   Mark { span, values, .. } = culprit.mark
   @add_located(span, "{subject} from {values.from} to {values.to}")
-}
-
-fn Report.figures_for(edit self, found: Counterexample) -> Figures {
-  traced = @tracing.run(() => cliffs.trace(@formula, found))
-  places = @places else return decimals.as_found(traced)
-  @rounding.run(() => decimals.rounded(@formula, traced, places))
 }
 
 fn Report.describe_page(self, page: Page) -> Text {

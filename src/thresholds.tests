@@ -1,8 +1,6 @@
 // Writes one threshold in several places, of which only some matter, and sees which is named.
 import random
-import ./analysis
-import ./parser
-import ./report
+import ./printed { analyzed }
 import ./samples { pick }
 
 // What a copy does to the score.
@@ -37,9 +35,7 @@ fn check_names(edit rng: random.Rng, roles: [Role]) {
   }
 
   rng.shuffle(edit parts)
-  source = report.Source { name: "f", text: text + "score = {parts.join(" + ")}" }
-  parsed = parser.parse(source.text)
-  printed = report.render(source, parsed, analysis.analyze(parsed, 20), :full)
+  printed = analyzed(text + "score = {parts.join(" + ")}", 20).report(:full)
   if (roles.find(:pole) else roles.find(:unclear)) is some(at) {
     expect printed.contains("\n  f:{4 + at}:13: couldn't ")
     expect roles[at] == :pole or printed.contains("the jump at `{conditions[at]}` is")

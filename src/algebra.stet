@@ -244,28 +244,18 @@ fn Bounds.tightened(edit self, id: TermId, loose: Interval) -> Interval {
   atoms = form.top.atoms()
   var ranges = @ranges_of(atoms)
   if not form.top.can_bound(ranges) { return loose }
-  var top = if @terms.has_calls {
+
+  // A root's slope has no limit near zero, and taking it out as a factor may show the sign. That
+  // costs work, and would change the bounds that are printed, so it's kept to formulas with calls.
+  plain = if @terms.has_calls {
     form.top.bounds_by_factors(ranges)
   } else {
     form.top.bounds(ranges)
   }
 
-  // This atom stands for a fact's polynomial. No term has its id.
-  stand_in = @terms.all.size
-  for fact in @facts {
-    invariant every w: World {
-      if @covers(w) and w.defines(id) and (old self).covers(w) {
-        top.has(form.top.worth(w)) and are_others_within(ranges, stand_in, w)
-      }
-    }
+  var top = @by_facts(form.top, atoms, plain, edit ranges, aim: :sign)
 
-    Work.spend(20)
-    if work.is_spent() { break }
-    if not atoms.has_all(fact.atoms) { continue }
-    ranges[stand_in] = fact.range
-    top = fact.tightened(form.top, top, ranges, stand_in)
-  }
-
+  // Without calls there are none to compare, and even looking for them takes time.
   if @terms.has_calls and top.has_both_signs() { top = top.intersection(@by_calls(form.top)) }
   tight = top.times(form.bottom_range.inverse())
   prove every w: World {
@@ -275,6 +265,53 @@ fn Bounds.tightened(edit self, id: TermId, loose: Interval) -> Interval {
   }
 
   loose.intersection(tight)
+}
+
+// Tightening may stop once it has the sign, or go on because the size matters too.
+type Aim = sign | size
+
+// Tightens the bounds on `top`, by each fact that has no other atoms than its own.
+fn Bounds.by_facts(
+  self,
+  top: Polynomial,
+  atoms: Set<Atom>,
+  loose: Interval,
+  edit ranges: Map<Atom, Interval>,
+  aim: Aim,
+) -> Interval {
+  claim every w: World {
+    if @covers(w)
+        and top.is_defined(w)
+        and polynomial.are_within(old ranges, w)
+        and loose.has(top.worth(w)) {
+      result.has(top.worth(w))
+    }
+  }
+
+  // This atom stands for a fact's polynomial. No term has its id.
+  stand_in = @terms.all.size
+  var range = copy loose
+  for fact in @facts {
+    invariant every w: World {
+      if @covers(w)
+          and top.is_defined(w)
+          and polynomial.are_within(old ranges, w)
+          and loose.has(top.worth(w)) {
+        range.has(top.worth(w)) and are_others_within(ranges, stand_in, w)
+      }
+    }
+
+    Work.spend(20)
+    if work.is_spent() { break }
+    if not atoms.has_all(fact.atoms) { continue }
+    ranges[stand_in] = fact.range
+    range = match aim {
+      :sign => fact.tightened(top, range, ranges, stand_in)
+      :size => range.intersection(fact.tightened(top, interval.everything, ranges, stand_in))
+    }
+  }
+
+  range
 }
 
 // What comes after a layer often rests on its exact range, as 1 - x does on x being at most 1. A

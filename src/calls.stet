@@ -68,7 +68,7 @@ fn Bounds.of_difference(edit self, left: Form, right: Form) -> Interval {
   negated = right.times(minus_one) else return interval.everything
   form = left.plus(negated) else return interval.everything
   var ranges = @ranges_of(form.top.atoms())
-  var top = @by_facts(form.top, edit ranges)
+  var top = @of_polynomial(form.top, edit ranges)
   if top.has_both_signs() { top = top.intersection(@by_calls(form.top)) }
   range = top.times(form.bottom_range.inverse())
   prove every w: World {
@@ -87,8 +87,8 @@ fn Bounds.of_difference(edit self, left: Form, right: Form) -> Interval {
   range
 }
 
-// Unlike `tightened`, this goes on once it has the sign, since an input's size matters too.
-fn Bounds.by_facts(self, top: Polynomial, edit ranges: Map<Atom, Interval>) -> Interval {
+// This goes on once it has the sign, since an input's size matters too.
+fn Bounds.of_polynomial(self, top: Polynomial, edit ranges: Map<Atom, Interval>) -> Interval {
   claim every w: World {
     if @covers(w) and top.is_defined(w) and polynomial.are_within(old ranges, w) {
       result.has(top.worth(w))
@@ -96,23 +96,7 @@ fn Bounds.by_facts(self, top: Polynomial, edit ranges: Map<Atom, Interval>) -> I
   }
 
   if not top.can_bound(ranges) { return interval.everything }
-  var range = top.bounds_by_factors(ranges)
-  (atoms, stand_in) = (top.atoms(), @terms.all.size)
-  for fact in @facts {
-    invariant every w: World {
-      if @covers(w) and top.is_defined(w) and polynomial.are_within(old ranges, w) {
-        range.has(top.worth(w)) and are_others_within(ranges, stand_in, w)
-      }
-    }
-
-    Work.spend(20)
-    if work.is_spent() { break }
-    if not atoms.has_all(fact.atoms) { continue }
-    ranges[stand_in] = fact.range
-    range = range.intersection(fact.tightened(top, interval.everything, ranges, stand_in))
-  }
-
-  range
+  @by_facts(top, top.atoms(), top.bounds_by_factors(ranges), edit ranges, aim: :size)
 }
 
 // Bounds a polynomial by writing each call in it as another, plus their difference. Only its own
@@ -147,7 +131,9 @@ fn Bounds.by_calls(edit self, top: Polynomial) -> Interval {
       rest = rest.rewritten(atom(call), value, call)
     }
 
-    if calls.size < count { range = range.intersection(@by_facts(rest, edit ranges)) }
+    if calls.size < count {
+      range = range.intersection(@of_polynomial(rest, edit ranges))
+    }
   }
 
   range

@@ -192,6 +192,9 @@ pub fn near(formula: Formula, signal: Size, lead: Lead, most_digits: Size) -> Co
     }
     :along(values, range) => {
       page = values[..formula.signals.size]
+
+      // Undoing a call narrows the range to ends that have many digits, so round pages are tried
+      // first. Without calls, nothing is approximated, and the ends serve as they are.
       rounder = if formula.has_calls() { checker.around(page, range.low) } else { none }
       rounder else checker.check(page, range.low, range.high)
     }

@@ -22,7 +22,7 @@ pub spec fn Amount.shows(self, value: Value) -> Bool {
   match value {
     :exact(only) => @low == only and @high == only
     :within(range) => every x: Number { not range.has(x) or @has(x) }
-    :undefined | :too_long => false
+    :undefined | :unknown => false
   }
 }
 

@@ -38,7 +38,7 @@ pub fn read_page(formula: Formula, page: Page, most_digits: Size) -> Reading {
   loop {
     reading = estimator.read(0, digits)
     digits *= 2
-    if reading.values[formula.score] != :too_long or digits > most_digits or work.is_spent() {
+    if reading.values[formula.score] != :unknown or digits > most_digits or work.is_spent() {
       return reading
     }
   }
@@ -109,7 +109,7 @@ pub fn Estimator.read(self, page: Size, digits: Size) -> Reading {
 fn Reading.lack_of(self, expression: Expression) -> Value? {
   if expression is :branch(threshold, yes, no) {
     holds =
-      @settled.get(threshold) else return @lack_in([threshold.left, threshold.right]) else :too_long
+      @settled.get(threshold) else return @lack_in([threshold.left, threshold.right]) else :unknown
     return @lack_in([if holds { yes } else { no }])
   }
 
@@ -117,10 +117,10 @@ fn Reading.lack_of(self, expression: Expression) -> Value? {
   (fault, input) = expression.fault() else return lack
   inputs = @values[input].range() else return lack
   if fault.must_occur(inputs) { return :undefined }
-  if lack is none and fault.may_occur(inputs) { :too_long } else { lack }
+  if lack is none and fault.may_occur(inputs) { :unknown } else { lack }
 }
 
 fn Reading.lack_in(self, ids: [NodeId]) -> Value? {
   if ids.any(id => @values[id] is :undefined) { return :undefined }
-  if ids.any(id => @values[id] is :too_long) { :too_long } else { none }
+  if ids.any(id => @values[id] is :unknown) { :unknown } else { none }
 }

@@ -9,7 +9,7 @@ fn score(expression: Str, most_digits: Size = 50) -> Text {
     :exact(value) => "{value}"
     :within(range) => wording.describe_range(range)
     :undefined => "no value"
-    :too_long => "unknown"
+    :unknown => "unknown"
   }
 }
 

@@ -148,13 +148,15 @@ pub type Value =
   | exact(Fraction)
   | within(Interval)  // It isn't known to be a fraction.
   | undefined  // Working it out divides by zero, or takes a logarithm or a root that doesn't exist.
-  | too_long  // It would take too much work, or too many digits, to say.
+  // It may have a value or not. Its numbers are too long, or it has a call and wasn't estimated, or
+  // it rests on a close call or a tie that the digits haven't settled.
+  | unknown
 
 pub fn Value.range(self) -> Interval? {
   match self {
     :exact(value) => interval.exactly(value)
     :within(range) => range
-    :undefined | :too_long => none
+    :undefined | :unknown => none
   }
 }
 
@@ -174,8 +176,8 @@ pub fn Formula.values(self, page: [Fraction]) -> List<Value> {
 }
 
 pub fn Formula.score_of(self, page: [Fraction]) -> Value {
-  // Unless it's too long to work out, it's the exact score by meaning.stet, and is undefined just
-  // when that divides by zero.
+  // Unless it's unknown, it's the exact score by meaning.stet, and is undefined just when that
+  // divides by zero.
   claim result.agrees_with(@exact_score(exact(page)))
 
   @values(page)[@score]
@@ -191,33 +193,29 @@ fn Formula.evaluate(self, expression: Expression, page: [Fraction], values: [Val
     :signal(index) => :exact(page[index])
     :negate(operand) => {
       :exact(x) = values[operand] else return values[operand]
-      if x.length().is_affordable() { :exact(x.negated()) } else { :too_long }
+      if x.length().is_affordable() { :exact(x.negated()) } else { :unknown }
     }
     :binary(operator, left, right) => match (values[left], values[right]) {
       (:undefined, _) | (_, :undefined) => :undefined
       (_, :exact(y)) if operator == :divide and y.is_zero() => :undefined
       (:exact(x), :exact(y)) if operator.can_apply(x, y) =>
         :exact(operator.apply(x, y) else panic("the divisor isn't zero"))
-      else => :too_long
+      else => :unknown
     }
     :power(base, exponent) => {
       :exact(x) = values[base] else return values[base]
-      if x.length_of_power(exponent).is_affordable() {
-        :exact(x.power(exponent))
-      } else {
-        :too_long
-      }
+      if x.length_of_power(exponent).is_affordable() { :exact(x.power(exponent)) } else { :unknown }
     }
-    :call(_, _) => :too_long  // It takes estimates.stet to say more.
+    :call(_, _) => :unknown  // It takes estimates.stet to say more.
     :lookup(curve, argument) => {
       :exact(x) = values[argument] else return values[argument]
-      if x.length().is_affordable(count: 3) { :exact(@curves[curve].at(x)) } else { :too_long }
+      if x.length().is_affordable(count: 3) { :exact(@curves[curve].at(x)) } else { :unknown }
     }
     :branch(threshold, yes, no) => match (values[threshold.left], values[threshold.right]) {
       (:undefined, _) | (_, :undefined) => :undefined
       (:exact(x), :exact(y)) if Operator.subtract.can_apply(x, y) =>
         values[if threshold.relation.holds(x, y) { yes } else { no }]
-      else => :too_long
+      else => :unknown
     }
   }
 }

@@ -166,12 +166,12 @@ pub spec fn slope_of_line(from: Point, to: Point) -> Number {
 
 pub spec fn number_of(value: Fraction?) -> Number? { (try value).number() }
 
-// A value that's too long to work out says nothing.
+// A value that's unknown says nothing.
 pub spec fn Value.agrees_with(self, worth: Number?) -> Bool {
   match self {
     :exact(value) => worth == value.number()
     :undefined => worth is none
     :within(_) => false
-    :too_long => true
+    :unknown => true
   }
 }

@@ -1,6 +1,7 @@
 import random
 import ./formula { Signal }
 import ./fraction { whole }
+import ./interval { ends }
 import ./region { signs_of }
 import ./terms { Arms }
 
@@ -17,8 +18,7 @@ fn new_terms() -> Terms {
 
 fn bound(terms: Terms, region: Region, id: TermId) -> Text {
   var bounds = Bounds.within(terms, region) else return "no pages"
-  range = bounds.of(id)
-  "{range.low.map(low => "{low}") else "-inf"} {range.high.map(high => "{high}") else "inf"}"
+  ends(bounds.of(id))
 }
 
 test "a branch covers each arm that its test allows" {

@@ -168,27 +168,23 @@ fn Trial.check_direction(self, signal: Size) {
   }
 }
 
-fn Trial.check_counterexample(self, section: Section) {
+// The printed scores are in the wrong order, and each is that of its page. If they're rounded,
+// each is one number, within half of its last place.
+fn Trial.check_scores(self, section: Section, places: Size? = none) {
   (of_a, of_b) = halves(halves(section.lines[2], "A = ").1, ", B = ")
   @demand(ends_of(of_b).1.is_below(ends_of(of_a).0), "the wrong order")
+  slack = tolerance + (places.map(each => 0.5 / 10.0.powi(each)) else 0.0)
   for i, (low, high) in [ends_of(of_a), ends_of(of_b)] {
     page = page_in(section.lines[i])
     score = @score_of(page) else continue
-    @demand(float_of(low) - tolerance <= score <= float_of(high) + tolerance, "its score", page)
+    @demand(places is none or low == high, "one number", page)
+    @demand(float_of(low) - slack <= score <= float_of(high) + slack, "its score", page)
   }
 }
 
 // The rounded pages are ranked the wrong way too, and the rounded scores are theirs.
 fn Trial.check_rounding(self, rounded: Section, places: Size) {
-  (of_a, of_b) = halves(halves(rounded.lines[2], "A = ").1, ", B = ")
-  @demand(ends_of(of_b).1.is_below(ends_of(of_a).0), "the wrong order")
-  for i, (low, high) in [ends_of(of_a), ends_of(of_b)] {
-    page = page_in(rounded.lines[i])
-    score = @score_of(page) else continue
-    @demand(low == high, "one number", page)
-    @demand((float_of(low) - score).abs() <= 0.5 / 10.0.powi(places) + tolerance, "its score", page)
-  }
-
+  @check_scores(rounded, places)
   (a, b) = (page_in(rounded.lines[0]), page_in(rounded.lines[1]))
   if @score_of(a) is some(from) and @score_of(b) is some(to) {
     @demand(to < from + tolerance, "pages in the wrong order", b)
@@ -224,7 +220,7 @@ fn check_formula(seed: Int, effort: Int, budget: Budget? = none) -> List<Text> {
     match section.verdict {
       "HAS NO VALUE" | "DIVIDES BY ZERO" => trial.check_missing_value(section)
       "NOT increasing" => {
-        trial.check_counterexample(section)
+        trial.check_scores(section)
         trial.check_rounding(rounded[i], places)
       }
       "proved increasing" => {

@@ -1,6 +1,7 @@
 import ./fraction { whole }
 
-fn ends(range: Interval) -> Text {
+// Such as "0 inf".
+pub fn ends(range: Interval) -> Text {
   "{range.low.map(low => "{low}") else "-inf"} {range.high.map(high => "{high}") else "inf"}"
 }
 

@@ -1,7 +1,8 @@
 import ./bounds { Bounds }
+import ./interval { ends }
 import ./lowering
 import ./parser
-import ./region { Range, Region }
+import ./region { Region }
 import ./wording
 
 // The bounds on the slope in x, when x is 2 and y is 3.
@@ -14,8 +15,7 @@ fn slope(expression: Str, at_bend: AtBend = :either) -> Text {
   slopes = slopes_of(edit lowered.terms, [score], 0, at_bend)
   var at_page =
     Bounds.within(lowered.terms, Region.declared(lowered.terms)) else panic("it has a page")
-  range = at_page.of(slopes[score])
-  [range.low, range.high].map(end => end.map(value => "{value}") else "inf").join(" ")
+  ends(at_page.of(slopes[score]))
 }
 
 test "the rules of calculus" {

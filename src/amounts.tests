@@ -18,7 +18,7 @@ test "a range has four digits, and a fraction stays exact" {
   expect shown("0.00001099912..0.00001099913", "1234567") == "0.00001099..0.000011 1234567"
 }
 
-test "both get as few more as keep them from overlapping or touching" {
+test "two ranges get as few more digits as keep them from overlapping or touching" {
   expect shown("1.00011..1.00012", "1.00151..1.00152") == "1.0001..1.0002 1.0015..1.0016"
   expect shown("1.00011..1.00012", "1.00251..1.00252") == "1..1.001 1.002..1.003"
   expect shown("0.69314718055994531", "0.693147180559945309417..0.693147180559945309418")

@@ -187,7 +187,7 @@ test "numbers that are too long decide nothing" {
   expect verdict(expression, steps: few_steps) == "too long"
 }
 
-test "they do no harm if only their sign matters, or the score doesn't reach them" {
+test "long numbers do no harm if only their sign matters, or the score doesn't reach them" {
   expect verdict("x * {tower("(y + 2)")} + 1 / ({tower("3")} - 7)", steps: few_steps) == "proved"
   expect verdict("if y < 20 then -x else {tower("y")}", steps: few_steps) == "reversed"
 }
@@ -265,7 +265,7 @@ test "logarithms, roots and decay are proved" {
   expect verdict("-({expression})", x: "{range}, decreasing") == "proved"
 }
 
-test "one that turns the score around is refuted" {
+test "a logarithm, a root or a decay that turns the score around is refuted" {
   expression = each(
     "x * exp(-x / 9)",
     "exp(-(x - 9)^2)",
@@ -281,7 +281,7 @@ test "one that turns the score around is refuted" {
   expect verdict("-({expression})", x: "{range}, decreasing") == "reversed"
 }
 
-test "a threshold on one is exact where it can be" {
+test "a threshold on a logarithm or a root is exact where it can be" {
   expect verdict("if sqrt(x) < 3 then x else 9") == "proved"
   expect verdict("if log10(100 * x + 1) >= 2 then 0.99 else x") == "proved"
 }
@@ -300,7 +300,7 @@ test "equal inputs give equal results, so branches that meet are proved" {
   expect verdict(expression, x: "{each("", "whole ")}0 to 10, increasing") == "proved"
 }
 
-test "branches that nearly meet aren't" {
+test "branches whose calls only nearly meet are refuted" {
   expression = each(
     "if x < 5 then ln(1 + x) else ln(5.999999999999999)",
     "if x < 5 then ln(1 + x) else log10(6)",
@@ -343,14 +343,14 @@ test "a drop is found however far it is beyond a float" {
   expect verdict("exp(exp(exp(x)))", x: "0 to {each(1000, 1_000_000)}, decreasing") == "reversed"
 }
 
-test "a subtler tie is never called reversed" {
+test "a tie between calls that are written differently is never called reversed" {
   set_time_limit(240s)
   (first, second) = each(("ln(4)", "2 * ln(2)"), ("sqrt(2)^2", "2"), ("exp(ln(3))", "3"))
   expect verdict("if x < 5 then {first} else {second}") == "unsettled: x < 5"
   expect verdict("if x < 5 then {second} else {first}") == "unsettled: x < 5"
 }
 
-test "nor does one on a threshold hide a drop across it" {
+test "a tie on a threshold doesn't hide a drop across it" {
   range = each("0 to 20", "whole 0 to 20")
   expect verdict("if ln(1 + x) / ln(2) >= 3 then 0 else 1", x: "{range}, increasing") == "reversed"
   expect verdict("if ln(1 + x) / ln(2) >= 3 then 1 else 0", x: "{range}, increasing") == "proved"
@@ -361,7 +361,7 @@ test "a root that rests at zero doesn't hide the rest of the slope" {
   expect verdict(expression, x: "{each("", "whole ")}0 to 10, increasing") == "reversed"
 }
 
-test "nor does one with no slope hide a jump" {
+test "a root that has no slope at a threshold doesn't hide its jump" {
   expect verdict("if sqrt(x) * (y - 1) > 0 then 0 else 1") == "reversed"
   expect verdict("if x - sqrt(x) < 0 then 0 else 1", x: "0 to 0.5, increasing") == "reversed"
 }

@@ -41,13 +41,13 @@ test "a threshold is blamed only if its jump did the harm" {
   expect suspect("if x < 7 then 10 - x else 3") == "10 - x: 4 to 3"
 }
 
-test "a value that isn't a fraction is followed too, and shown as a range" {
+test "a value that isn't a fraction is followed, and shown as a range" {
   expect suspect("ln(2) * sqrt(10 - x) + exp(1)") == "10 - x: 4 to 3"
   expect suspect("1 + -ln(2) * x") == "-ln(2) * x: -4.159..-4.158 to -4.853..-4.852"
   expect suspect("ln(3) + 1 / ln(x)") == "1 / ln(x): 0.5581..0.5582 to 0.5138..0.5139"
   expect suspect("if ln(x) < ln(7) then sqrt(x) else 1") == "ln(x) < ln(7): 2.449..2.45 to 1"
 }
 
-test "it gives up if the numbers on the way are too long" with Work = Meter(1_000_000) {
+test "there's no suspect if the numbers on the way are too long" with Work = Meter(1_000_000) {
   expect suspect("0 * ((x / 9)^100)^100 - x") == "too long"
 }

@@ -36,18 +36,18 @@ test "a cliff keeps its pages, wherever it is between them" {
   expect traced("if {condition} then 9 + x else x", "1", "9") == "1, 9: {condition}: 10 to 9"
 }
 
-test "so does a tiny one, and one that's crossed with another" {
+test "a tiny cliff keeps its pages, and so does one that's crossed with another" {
   expect traced("(if x < 5 then 0.1^60 else 0) + (x - 1) * (x - 9)", "1", "9")
     .starts_with("1, 9: x < 5: ")
   expect traced("if x >= 5 and x^3 >= 125 then 0 else 1", "1", "9") == "1, 9: x^3 >= 125: 1 to 0"
   expect traced("if t(x) > 3 then 1 else 0", "1", "5") == "1, 5: t(x) > 3: 1 to 0"
 }
 
-test "even if it's too tiny to write" {
+test "a cliff that's too tiny to write is still blamed" {
   expect traced("(if x < 5 then 1 else 0) * exp(-100000 * x^2)", "0", "9") == "0, 9: x < 5: 1 to 0"
 }
 
-test "and one at a guard, beside a pole or 0 / 0" {
+test "a cliff at a guard is blamed, beside a pole or 0 / 0" {
   arm = each("ln(x)", "1 - 1 / x", "(x - x^2) / x", "(ln(1 + x) / x) * (1 - x)")
   expect traced("if x > 0 then {arm} else 2", "0", "1") == "0, 1: x > 0: 2 to 0"
 }
@@ -59,12 +59,12 @@ test "a threshold with no jump, or the right one, gives way to the arm that fall
   expect traced("if x <= 4 then sqrt(4 - x) else 1", "0", "8") == "0, 4: 4 - x: 4 to 0"
 }
 
-test "so does a guard whose arm only nears the other" {
+test "a guard isn't blamed if one arm only nears the other" {
   arm = each("x * ln(x)", "-exp(-1 / x)", "-x^2 / x", "1 / ln(x)")
   expect not traced("if x > 0 then {arm} else 0", "0", "0.2").contains("x > 0: ")
 }
 
-test "and one whose drop is made up for, or that isn't reached" {
+test "a threshold isn't blamed if its drop is made up for, or if it isn't reached" {
   expect traced("(if x < 5 then 1 else 0) + ((if x < 5 then 0 else 2) - x)", "4", "8")
     == "6, 8: (if x < 5 then 0 else 2) - x: -4 to -6"
   expect traced("if x < 3 then (if x < 7 then 9 else 0) else 5", "1", "9") == "1, 5: x < 3: 9 to 5"
@@ -113,14 +113,14 @@ test "a cliff beside a sound arm may be any comparison of its `if`" {
     == "4, 7: x <= 5: 24 to 23"
 }
 
-test "or one of an `else if`, which takes closer pages unless the arm is inside it" {
+test "a cliff in an `else if` takes closer pages, unless the sound arm is inside it" {
   expect traced("if x < 4.5 then 24 else if x <= 5 then {hump} else 23", "4", "7")
     == "4, 7: x <= 5: 24 to 23"
   expect traced("if x < 4.5 then {hump} else if x <= 5 then {hump} else 23", "4", "7")
     == "4, 6: x <= 5: 24 to 23"
 }
 
-test "its values may be ranges" {
+test "a cliff beside a sound arm may have ranges for its values" {
   expect traced("if x <= 5 then ln({hump}) else ln(24.5)", "5", "6")
     == "5, 6: x <= 5: 3.218..3.219 to 3.198..3.199"
 }
@@ -148,7 +148,7 @@ test "the smallest expression may be inside `abs`, or in an arm that both pages 
   expect traced(score, "5", "6", kind: "whole") == "5, 6: {branch}: 5 to 4"
 }
 
-test "but it's never just the signal" {
+test "the smallest expression that holds a change is never just the signal" {
   branch = "if x <= 5 and x > 5 then 0 else 10 - x"
   expect traced("1 + ({branch})", "5", "6", kind: "whole") == "5, 6: {branch}: 5 to 4"
 }

@@ -26,7 +26,7 @@ test "pages get more places if they'd be the same, or no longer ranked the wrong
   expect figures("-ln(x)", "1/300", "1", 1).pages() == "0.003, 0 and 1, 0"
 }
 
-test "they stay exact if rounding always crosses a threshold, or leaves a range" {
+test "pages stay exact if rounding always crosses a threshold, or leaves a range" {
   expect figures("if x < 1/3 then 1 else 0", "7/30", "1/3", 2).pages() == "7/30, 0 and 1/3, 0"
   expect figures("y - x", "1", "2", 2, y: "2/3").pages() == "1, 2/3 and 2, 2/3"
 }
@@ -46,7 +46,7 @@ test "scores get as few more places as show which is higher" {
   expect "{figures("1/3 - x * 0.1^40", "1", "2", 20).scores.to}" == "0.{"3".repeat(39)}1"
 }
 
-test "so do the blamed values, whatever the scores get" {
+test "blamed values get as few more places as part them, whatever the scores get" {
   expect figures("(10/3 - x) / 900", "1", "2", 1).values() == "0.003 to 0.001, by 2.3 to 1.3"
   expect figures("900 * (0 - x / 700)", "1", "2", 1).values() == "-1.3 to -2.6, by -0.001 to -0.003"
   expect figures("(0 - x / 70) / 900", "1", "2", 0).values()
@@ -77,12 +77,12 @@ test "a range that's exactly on a half stays, and the other value is still round
   expect figures("ln(2) / ln(x^8)", "2", "3", 3).values() == "0.125 to 0.079, by 0.125 to 0.079"
 }
 
-test "scores that aren't fractions get more places too" {
+test "scores that aren't fractions get as few more places as part them" {
   scores = figures("if x == 1 then ln(2) else 0.69314718055994531", "0", "1", 2).scores
   expect "{scores.from} {scores.to}" == "0.69314718055994531 0.693147180559945309"
 }
 
-test "a range that more digits don't narrow stays too" {
+test "a range stays if more digits don't narrow it" {
   score = "sqrt(x) + min(((((7/9)^100)^100)^100)^100, 1) - 5 * x"
   expect figures(score, "0", "1", 2).values() == "0..1 to -4..-3, by 0..1 to -4..-3"
 }

@@ -53,7 +53,7 @@ test "a logarithm or a root is safe if its input is, or if it's guarded or unuse
   expect hazard("let unused = ln(x) score = x") == "safe"
 }
 
-test "one that has no value at an irrational point is left undecided" {
+test "a call that only lacks a value at an irrational point is left undecided" {
   expect hazard("score = ln((x^2 - 2)^2)") == "ln((x^2 - 2)^2) undecided"
   expect hazard("score = 1 / (exp(x) - 2)") == "1 / (exp(x) - 2) undecided"
 }

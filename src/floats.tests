@@ -243,7 +243,7 @@ test "floating point contradicts nothing in a report, and nearly every signal is
   expect proved > 400 and reversed > 100 and undecided * 50 < proved + reversed
 }
 
-test "nor does it when the work runs out, at whatever point" {
+test "floating point contradicts nothing in a report, wherever the work runs out" {
   set_time_limit(120s)
   verdicts = List.filled_by(300, seed => {
     steps = seed * seed * 10
@@ -253,7 +253,7 @@ test "nor does it when the work runs out, at whatever point" {
   expect verdicts.join([]).has("proved") and verdicts.join([]).has("UNDECIDED")
 }
 
-test "nor when a formula is taken in layers" {
+test "floating point contradicts nothing in a report on a formula that's taken in layers" {
   set_time_limit(240s)
   budget = Budget { plain: 0, layered: 100_000_000 }
   verdicts = List.filled_by(200, seed => check_formula(2000 + seed, 40, budget)).join([])

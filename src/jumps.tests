@@ -47,7 +47,7 @@ test "a limit that divides by zero is noticed" {
   expect jumps("if x > 0 then 0 - 1 / x else 0") == ["to_above no limit"]
 }
 
-test "it's noticed wherever the division is" {
+test "a limit that divides by zero is noticed, wherever the division is" {
   arm = each(
     "(1 / x) / y",
     "y / (1 + 1 / x)",

@@ -91,7 +91,7 @@ test "every signal is proved if every layer rises" (seed: u32) {
   }
 }
 
-test "so is every signal of layers that have logarithms, roots and decay" {
+test "every signal is proved in rising layers that have logarithms, roots and decay" {
   set_time_limit(480s)
   var rng = random.new(0)
   for _ in 0..25 {

@@ -129,7 +129,7 @@ test "a cliff is blamed, and not the sound arm that page A never reaches" with s
   })
 }
 
-test "nor the one that page B never reaches" with scenarios {
+test "a cliff is blamed, and not the sound arm that page B never reaches" with scenarios {
   formula = """
     signal match: 0 to 1, increasing
     score = if match <= 0.5 then 4 * match * (1 - match) else 0.99
@@ -151,7 +151,7 @@ test "nor the one that page B never reaches" with scenarios {
   })
 }
 
-test "nor is it for a whole signal" with scenarios {
+test "a whole signal's cliff is blamed, and not the sound arm that one page skips" with scenarios {
   formula = """
     signal photos: whole 0 to 10, increasing
     score = if photos <= 5 then photos * (10 - photos) else 24.5
@@ -173,7 +173,7 @@ test "nor is it for a whole signal" with scenarios {
   })
 }
 
-test "nor a `let` that only one page uses, with --decimals" with scenarios {
+test "with --decimals, a cliff is blamed, and not a `let` that one page skips" with scenarios {
   formula = """
     signal km: 0 to 100, decreasing
     signal match: 0 to 1, any
@@ -197,7 +197,7 @@ test "nor a `let` that only one page uses, with --decimals" with scenarios {
   })
 }
 
-test "nor an inner `if` that only one page reaches, in place of its own cliff" with scenarios {
+test "an inner `if` that one page skips gives way to its own cliff" with scenarios {
   score = "if x < 0.8 then (if x < 0.5 then -x else x) else x"
   with_formula("signal x: whole 0 to 1, decreasing\nscore = {score}\n", () => {
     expect run_command("f").stdout.lines()[4]
@@ -227,7 +227,7 @@ test "a guilty arm is shown on pages that both reach it" with scenarios {
   })
 }
 
-test "if there are none closer, its whole `if` is blamed" with scenarios {
+test "if no closer pages both reach a guilty arm, its whole `if` is blamed" with scenarios {
   formula = """
     signal photos: whole 0 to 6, increasing
     let gallery = if photos <= 5 then photos else 16 - 2 * photos
@@ -532,7 +532,7 @@ test "a sigmoid's reversal is found beside a Gaussian decay" with scenarios {
   })
 }
 
-test "so is the decay's own" with scenarios {
+test "a Gaussian decay's own reversal is found, however wide its range" with scenarios {
   set_time_limit(240s)
   formula = """
     signal links: 0 to 1000, increasing
@@ -569,7 +569,7 @@ test "a wide range doesn't hide a reversal in a ratio" with scenarios {
   })
 }
 
-test "or in a cap" with scenarios {
+test "a wide range doesn't hide a reversal in a cap" with scenarios {
   formula = """
     signal match: 0 to 1, increasing
     signal links: 0 to 1000000, decreasing
@@ -628,7 +628,7 @@ test "a division by zero is shown, and blocks the proofs" with scenarios {
   })
 }
 
-test "so is a logarithm that has no value" with scenarios {
+test "a logarithm that has no value is shown, and blocks the proofs" with scenarios {
   expected = """
     score: HAS NO VALUE
       page: links = 0
@@ -681,7 +681,7 @@ test "a built-in function can't be called in the `let` that takes its name" with
   })
 }
 
-test "so a `where` doesn't call the built-in `ln` there" with scenarios {
+test "a `where` doesn't call the built-in `ln` in a file that has its own" with scenarios {
   formula = """
     signal x: 0 to 9, increasing
     curve ln = (0, 0), (1, 1)
@@ -755,7 +755,7 @@ test "a formula that's written in layers is proved" with scenarios {
   })
 }
 
-test "only a division by zero stands in the way of its proofs" with scenarios {
+test "a division by zero is all that blocks a layered formula's proofs" with scenarios {
   set_time_limit(480s)
   place = "    let novelty = 1 / views\n                  ^^^^^^^^^\n\n"
   var expected = """
@@ -832,7 +832,7 @@ test "--decimals makes no difference with --brief" with scenarios {
   })
 }
 
-test "nor to a proof, a doubt or a page that has no value" with scenarios {
+test "--decimals doesn't change a proof, a doubt or a page that has no value" with scenarios {
   score = each(
     "x / 7",
     "1 / (3 * x - 1)^2 * 0",
@@ -932,7 +932,7 @@ test "--decimals scores and blames the pages that it prints" with scenarios {
   })
 }
 
-test "so a steep score moves with its rounded page" with scenarios {
+test "--decimals moves a steep score with its rounded page" with scenarios {
   formula = "signal x: 0 to 1, increasing\nscore = if x < 2/3 then 1000 * x else 100 * x\n"
   stdout = """
     x: NOT increasing
@@ -951,7 +951,7 @@ test "so a steep score moves with its rounded page" with scenarios {
   })
 }
 
-test "the blamed values are kept apart, whatever places the scores get" with scenarios {
+test "--decimals keeps the blamed values apart, whatever places the scores get" with scenarios {
   formula = "signal x: 0 to 1, increasing\nscore = 1000 * (if x < 0.5 then 0.0042 else 0.0011)\n"
   stdout = """
     x: NOT increasing
@@ -970,7 +970,7 @@ test "the blamed values are kept apart, whatever places the scores get" with sce
   })
 }
 
-test "a half is rounded away from zero, and zero has no sign" with scenarios {
+test "--decimals rounds a half away from zero, and gives zero no sign" with scenarios {
   formula = "signal age: whole 0 to 1, decreasing\nscore = if age == 0 then -1/8 else -1/300\n"
   stdout = """
     age: NOT decreasing
@@ -989,7 +989,7 @@ test "a half is rounded away from zero, and zero has no sign" with scenarios {
   })
 }
 
-test "no places leaves whole numbers, with their own zeros" with scenarios {
+test "--decimals 0 leaves whole numbers, with their own zeros" with scenarios {
   formula = "signal links: whole 0 to 1, increasing\nscore = if links == 1 then 5/2 else 901/3\n"
   stdout = """
     links: NOT increasing
@@ -1008,7 +1008,7 @@ test "no places leaves whole numbers, with their own zeros" with scenarios {
   })
 }
 
-test "a range becomes one number" with scenarios {
+test "--decimals turns a range into one number" with scenarios {
   (a, b) = ("1.44269504088896340736", "0.91023922662683739361")
   stdout = """
     links: NOT increasing
@@ -1027,7 +1027,7 @@ test "a range becomes one number" with scenarios {
   })
 }
 
-test "so does a negative one, beside a proof whose bounds have more places" with scenarios {
+test "--decimals rounds a negative range, and leaves a proof's longer bounds" with scenarios {
   formula = """
     signal points: whole 0 to 5000, increasing
     signal hours: 0 to 720, decreasing
@@ -1053,7 +1053,7 @@ test "so does a negative one, beside a proof whose bounds have more places" with
   })
 }
 
-test "digits that can't be settled stay a range, at any effort" with scenarios {
+test "--decimals leaves a range whose digits can't be settled, at any effort" with scenarios {
   effort = each(1, Int.max_value())
   with_formula("signal x: whole 2 to 3, increasing score = ln(2) / ln(x^8)", () => {
     result = run_command("--decimals 2 --effort {effort} f")
@@ -1089,7 +1089,7 @@ test "a threshold with several jumps has one bound that covers them all" with sc
   })
 }
 
-test "so has one whose jump depends on another that's crossed with it" with scenarios {
+test "a jump that depends on a threshold that's crossed with it has one bound" with scenarios {
   with_formula("", () => {
     expect jump_lines("if x >= y or x^3 >= 1 then x else 0")
       == ["the jump at `x^3 >= 1` is between 0 and 10", "the jump at `x >= y` is between 0 and 10"]

@@ -392,19 +392,19 @@ test "nothing in a report is contradicted by a page" (seed: u32) {
   _ = check_formula(seed)
 }
 
-test "nor is it when the effort runs out" (seed: u32) {
+test "no page contradicts a report when the effort runs out" (seed: u32) {
   set_time_limit(120s)
   _ = check_formula(seed, effort: 1)
 }
 
-test "nor when the work runs out, at whatever point" (seed: u32, size: u8) {
+test "no page contradicts a report, wherever the work runs out" (seed: u32, size: u8) {
   set_time_limit(120s)
   steps = Int(size) * size * size / 16
   _ = check_formula(seed, budget: Budget { plain: steps, layered: steps, small: steps })
 }
 
 // A formula is only taken in layers if it's hard, so this leaves no work for the plain way.
-test "nor when a formula is taken in layers" {
+test "no page contradicts a report on a formula that's taken in layers" {
   set_time_limit(480s)
   budget = Budget { plain: 0, layered: 1_000_000_000 }
   tallies = List.filled_by(300, seed => check_formula(1000 + seed, budget: budget))
@@ -480,7 +480,7 @@ fn Trial.random_reversal(self, edit rng: random.Rng) -> List<Page>? {
   none
 }
 
-test "so it does wherever the pages are" {
+test "--decimals rounds a counterexample as far as it can, wherever its pages are" {
   set_time_limit(120s)
   var rng = random.new(0), count = 0
   for _ in 0..1500 {
@@ -512,7 +512,7 @@ test "a blamed threshold jumps the wrong way, and both pages reach a blamed expr
   expect count > 200
 }
 
-test "of the rows that do, it's the first in the table, with its own jump" (seed: u32) {
+test "of the rows that jump the wrong way, the first is blamed, with its own jump" (seed: u32) {
   var rng = random.new(seed)
   rows = List.filled_by(2 + rng.below(9), i => (whole(i), whole(rng.below(9))))
   (rises, peak) = (rng.below(2) == 0, whole(rng.below(9)))

@@ -62,7 +62,7 @@ test "an exponential's bounds are on each side of it, and close" (top: u16, size
   expect not most.inverse().is_below(under) and not over.is_below(least.inverse())
 }
 
-test "so are a logarithm's" (top: u32, bottom: u32, size: u8) {
+test "a logarithm's bounds are on each side of it, and close" (top: u32, bottom: u32, size: u8) {
   (x, digits) = (ratio(Int(top) + 1, Int(bottom) + 1), Size(1 + size % 40))
   (low, high) = ends(way => ln(x, digits, way))
   expect exp(low, 80, :up) is some(under) and (under.is_below(x) or x == one)

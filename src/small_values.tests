@@ -32,7 +32,7 @@ test "a peak between two round values is found" {
   expect pages(wide, wide, "max(0.9, exp(-((x - 14) / 2)^2 - (y - 33)^2))") == "14 to 15, at 33"
 }
 
-test "so is a drop that a steep slope hides" {
+test "a drop that a steep slope hides is found at small values" {
   expect pages(wide, wide, "x + (if x < 17.25 then y / 1000000 else 0)").contains(" to 17.25, at ")
 }
 

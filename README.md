@@ -278,7 +278,7 @@ works out an expression for each jump.
   `stet test`. Run it as `PROGRAM=tmp/rankproof slow/hostile.sh` after any change to how work is counted.
 
 The tests have hand-written traps, and check printed reports on random formulas against a separate evaluator
-(src/model.tests). The formulas use the whole language, with up to four signals, and the pages are aimed at their
+(src/model/). The formulas use the whole language, with up to four signals, and the pages are aimed at their
 thresholds. The check covers each verdict, page, score and blame, and each bound on a slope, a step or a jump.
 A `where` or a marked expression that's too long to print is only partly checked. Random formulas that have logarithms, roots
 or exponentials are checked against floating point (src/floats.tests), for their verdicts, pages and scores but not their

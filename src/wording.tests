@@ -1,7 +1,12 @@
+import random
 import ./fraction { whole }
-import ./lowering
+import ./functions { Function }
+import ./lowering { Lowered }
 import ./parser
 import ./region { signs_of }
+import ./samples { pick }
+import ./shapes { random_shape }
+import ./slopes { slopes_of }
 import ./terms { Side }
 import ./work { Meter, Work }
 
@@ -64,4 +69,44 @@ test "a long bound is rounded outward" {
 test "a bound that would take too long to print keeps its sign" {
   long = interval.exactly(whole(1).over(whole(3)).power(100_000))
   with Work = Meter(1_000_000) { expect describe_range(printable(long)) == "between 0 and 1" }
+}
+
+// A condition may be about a slope, which can have calls that the file doesn't.
+test "a `where` means the same if the file declares the built-in names that it doesn't call" {
+  var rng = random.new(0), count = 0
+  signals = "signal x: 0 to 9, increasing signal y: 0 to 9, any"
+  forms: List<Text> = [
+    "curve @ = (0, 0), (1, 1)",
+    "steps @ = (0, 0), (1, 1)",
+    "let @ = 2",
+    "signal @: 0 to 0, any",
+  ]
+  for _ in 0..500 {
+    score = random_shape(edit rng, 2).source()
+    var declarations: Text = signals
+    for name in ["ln", "log10", "exp", "sqrt"] {
+      if score.contains("{name}(") or rng.below(4) == 0 { continue }
+      declarations.add(" {pick(edit rng, forms).replace("@", name)}")
+    }
+
+    parsed = parser.parse("{declarations} score = {score}")
+    var Lowered { terms, values, .. } = lowering.lower(parsed)
+    slope = slopes_of(edit terms, values, 0)[values[parsed.score]]
+    all = Region.declared(terms)
+    rising = all.assuming(terms, slope, signs_of([:above]))
+    for condition in conditions(terms, rising, all, parsed.own_names) {
+      if condition.starts_with("(long expression #") { continue }
+      expect calls_in(condition, declarations) == calls_in(condition, signals)
+      count += 1
+    }
+  }
+
+  expect count > 400
+}
+
+// The built-in functions that a condition calls, if it's read below these declarations.
+fn calls_in(condition: Str, declarations: Str) -> List<Function> {
+  text = "{declarations} score = if {condition.replace(" = ", " == ")} then 1 else 0"
+  parsed = parser.parse(text) catch e { panic("can't read `{condition}`: {e.message}") }
+  parsed.nodes.filter_map(node => if node.expression is :call(each, _) { each } else { none })
 }

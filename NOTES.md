@@ -9,7 +9,7 @@
 6. Every signal with a direction gets one answer: a proof, two pages, or the expression that couldn't be decided. Giving up is never reported as either of the others.
 7. Every run ends with a report, and the same file and options always give the same one. So work is counted (src/work.stet), and never timed.
 8. What's blamed is true of the printed pages. A threshold or a row is only marked if crossing it moves the score the wrong way. An expression is only marked if both pages reach it, and its two values are those that it has on them.
-9. A later stage takes nothing from an earlier one, so each has its own work. Small values are only tried for a signal that's otherwise undecided, and they never give a proof or lose a counterexample. Checking the blame and rounding for `--decimals` only start once the analysis is over, and change no verdict and no exit code. Without `--decimals`, nothing is done for it.
+9. Each stage has its own work (src/budget.stet), so none costs another a proof or a counterexample. Small values are only tried for a signal that's otherwise undecided, and they never give a proof. Checking the blame and rounding for `--decimals` only start once the analysis is over, and change no verdict and no exit code. Without `--decimals`, nothing is done for it.
 
 ## Other rules
 - A report shows one page that has no value, whether a division, a logarithm or a root is the cause.

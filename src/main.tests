@@ -95,6 +95,11 @@ const news: [u8] = embed "../examples/news.rank"
 const search: [u8] = embed "../examples/search.rank"
 const readme: [u8] = embed "../README.md"
 
+// As the README shows a file or a report.
+fn as_code(text: Str) -> Text {
+  text.lines().map(line => if line.is_empty() { "" } else { "    {line}" }).join("\n")
+}
+
 test "the examples do what the README says" with scenarios {
   files = [("examples/cliff.rank", cliff.utf8_lossy()), ("news", news.utf8_lossy())]
   scenarios.run(
@@ -103,10 +108,8 @@ test "the examples do what the README says" with scenarios {
     files: files.map(((name, text)) => (name, text[..])),
     () => {
       result = run_command("examples/cliff.rank")
-      shown = result.stdout.lines()
-        .map(line => if line.is_empty() { "" } else { "    {line}" })
-        .join("\n")
-      expect result.exit_code == 1 and readme.contains(shown)
+      expect readme.contains(as_code(cliff.utf8_lossy()))
+      expect result.exit_code == 1 and readme.contains(as_code(result.stdout))
       expect run_command("news").stdout.ends_with("\n7 proved, 0 reversed, 0 undecided\n")
       expect run_command("-", input: search.utf8_lossy()).stdout
         .ends_with("\n5 proved, 0 reversed, 0 undecided\n")

@@ -295,7 +295,7 @@ pub fn Fraction.to_places(self, places: Size) -> Fraction {
 
 pub fn Fraction.is_whole(self) -> Bool {
   claim if result { @value().bottom == 1 }
-  claim if result { @number().is_whole() } by { number.is_whole(@value().top) }
+  claim if result { @number().is_whole() }
 
   @bottom().to_int() == 1
 }

@@ -37,11 +37,7 @@ pub fn power_of_ten_within(limit: Fraction) -> Fraction {
   digits =
     (limit.top().magnitude.bit_length() - limit.bottom().magnitude.bit_length()) * 30_103 / 100_000
   var power = (if digits < 0 { ten.inverse() } else { ten }).power(digits.abs())
-  proof {
-    number.wholes(10, 0)
-    base = if digits < 0 { ten.number().inverse() } else { ten.number() }
-    number.powers_keep_order(base, base, digits.abs())
-  }
+  proof { number.wholes(10, 0) }
 
   while power.is_below(limit) { power = power.times(ten) }
 

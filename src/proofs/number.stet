@@ -137,7 +137,6 @@ pub proof fn negation(a: Number) {
   (r, unit) = (a.ratio, Ratio { top: 1, bottom: 1 })
   spell_negation(a.negated(), r.negated())
   spell_sum(a, r, a.negated(), r.negated())
-  spell_product(a, r, one().negated(), unit.negated())
   signs(a, r)
   signs(a.minus(a), r.plus(r.negated()))
   compare(a.negated().negated(), r, a, r)
